@@ -1,0 +1,28 @@
+// Who may see what. Other modules look inside rows only through these functions.
+import server/http
+import server/private_rows { Reader }
+import server/saved_state { Tx }
+import ./state { Settings, State }
+
+// The right to read one team's rows.
+pub check Viewer { reader: Reader }
+
+pub fn viewer_for(caller: http.SignedIn<Text>) -> Viewer {
+  claim result.reader.owner == caller.id
+
+  Viewer { reader: private_rows.read_as(caller.id) }
+}
+
+// The team that a change is for, which a handler can't set.
+pub fn writer_for(tx: Tx) -> Viewer {
+  claim result.reader.owner == tx.user_id
+
+  Viewer { reader: private_rows.read_as(tx.user_id) }
+}
+
+pub fn Viewer.team(self) -> Str { @reader.owner }
+
+pub fn Viewer.settings(self, state: State) -> Settings {
+  stored = state.settings.get(@team()) else return Settings {}
+  stored.read(@reader) else panic("a row belongs to the team in its key")
+}

@@ -1,0 +1,29 @@
+// These tests break each rule in `State.rules` on purpose. The routes never do, so nothing else
+// would notice if a rule were weakened or removed.
+
+fn add_rows(edit state: State, team: Str) {
+  state.settings.put(team, Private(team, Settings { cap: 5 }))
+}
+
+// Returns whether the rules let `team` make this edit, starting from a State that has red's rows.
+fn is_allowed(team: Str, make_edit: fn(edit State)) -> Bool {
+  var before = State {}
+  add_rows(edit before, "red")
+  var after = copy before, tx = saved_state.fake_tx(team, Moment.epoch())
+  make_edit(edit after)
+  saved_state.run_rules(before, after, edit tx)
+  tx.broken_rule is none
+}
+
+test "a team changes only its own settings" {
+  expect is_allowed("red", state => state.settings.remove("red"))
+  expect not is_allowed("blue", state => state.settings.remove("red"))
+  expect not is_allowed("blue", state => state.settings.put("blue", Private("red", Settings {})))
+}
+
+test "a removed team's rows are deleted, and nobody else's are" {
+  var state = State {}, tx = saved_state.fake_tx("red", Moment.epoch())
+  for team in ["red", "blue"] { add_rows(edit state, team) }
+  state.remove_member(edit tx, "red")
+  expect state.settings.all().keys() == ["blue"]
+}
