@@ -1,0 +1,205 @@
+// Mount trees that share their equal parts, so that one node can stand for any number of mounts.
+//
+// A node is never changed. An edit adds new nodes up to a new root, and the old roots stay valid.
+//
+// Mounts that are stacked on one place aren't a chain, which couldn't be shared. A stack is the
+// edges at that place, lowest first, and each edge is followed by the stack on its own node's root.
+// So slipping a copy beneath a mount, or taking one out, leaves every other address as it was.
+import big { Nat }
+import ./budget { Budget, TooComplex }
+import ./hosts { Host }
+import ./lineage { Address, GroupId, Key, Tie }
+import ./paths
+
+pub type NodeId = index of Trees.nodes
+
+// A folder, by its path within a file system.
+pub type Place = index of Trees.places
+
+pub data Edge { place: Place, key: Key, node: NodeId }
+
+// A node that's `unmounted` isn't a mount. It only keeps the address of the stack on its root.
+pub type Presence = bindable | unbindable | unmounted
+
+pub data Shape {
+  row: Int,  // The posted mount that this is, or is descended from.
+  root: Place,
+  presence: Presence,
+
+  // The nearest watched group that these mounts get copies through (see propagation.Watches).
+  hears: GroupId?,
+
+  edges: List<Edge>,  // Sorted by place.
+}
+
+// Everything but `shape` is about the node and all that it leads to.
+pub data Node { shape: Shape, count: Nat, height: Int, has_unbindable: Bool }
+
+// Walks of a tree recurse, and have to fit on the stack.
+const max_height = 5_000
+
+pub type Trees {
+  pub readonly nodes: List<Node> = [],
+  pub readonly places: List<Text> = [],
+  place_ids: Map<Text, Place> = Map(),
+}
+
+pub fn Trees.place(edit self, path: Str) -> Place {
+  if @place_ids.get(path) is some(known) { return known }
+
+  place = Place(@places.size)
+  @places.push(path)
+  @place_ids[path] = place
+  place
+}
+
+fn Node.bytes(self) -> Int { 128 + 12 * @shape.edges.size + 8 * @count.limbs.size }
+
+pub fn Trees.add(edit self, take shape: Shape, edit budget: Budget) -> NodeId {
+  var count = Nat.from_u64(if shape.presence is :unmounted { 0 } else { 1 })
+  var height = 1, has_unbindable = shape.presence is :unbindable
+  for edge in shape.edges {
+    child = @nodes[edge.node]
+    count = count.add(child.count)
+    height = max(height, child.height + 1)
+    has_unbindable = has_unbindable or child.has_unbindable
+  }
+
+  if height > max_height { fail TooComplex {} }
+
+  node = Node { shape, count, height, has_unbindable }
+  budget.spend(work: 50 + node.shape.edges.size * (8 + node.count.limbs.size), memory: node.bytes())
+  @nodes.push(node)
+  NodeId(@nodes.size - 1)
+}
+
+// Like `add`, but returns none if that would leave no mounts.
+pub fn Trees.add_if_any(edit self, take shape: Shape, edit budget: Budget) -> NodeId? {
+  if shape.presence is :unmounted and shape.edges.is_empty() { return none }
+  @add(shape, edit budget)
+}
+
+// Adds a host's table, whose rows have these ties, and returns its root.
+pub fn Trees.load(edit self, host: Host, ties: [Tie], edit budget: Budget) -> NodeId {
+  mounts = host.mounts
+  var rows = Map<Int, Int>(), holders = List<(Int, Place)>()
+  for row, mount in mounts {
+    rows[mount.id] = row
+    parent = rows[mount.parent else mount.id]
+    is_stacked = parent != 0 and mount.path == mounts[parent].path
+    holders.push(
+      if is_stacked {
+        holders[parent]
+      } else {
+        (parent, @place(paths.rebase(mount.path, mounts[parent].path, mounts[parent].root)))
+      }
+    )
+  }
+
+  // Children are added before their parents, so each list of edges is built backwards.
+  var children = List.filled(mounts.size, List<Edge>())
+  for row, mount in reverse mounts {
+    shape = Shape {
+      row,
+      root: @place(mount.root),
+      presence: if ties[row] is :unbindable { :unbindable } else { :bindable },
+      hears: ties[row].hears(),
+      edges: children[row].reversed().sorted_by(edge => Int(edge.place)),
+    }
+
+    node = @add(shape, edit budget)
+    if row == 0 { return node }
+
+    (holder, place) = holders[row]
+    children[holder].push(Edge { place, key: Key(row), node })
+  }
+
+  panic("a host has a root")
+}
+
+// Mounts `edge` directly on this shape, beneath whatever is already stacked at its place.
+pub fn Shape.attach(edit self, edge: Edge) {
+  @edges.insert(@edges.partition_point(other => other.place < edge.place), edge)
+}
+
+fn Shape.last_edge_at(self, place: Place) -> Edge? {
+  edge = try @edges.get(@edges.partition_point(other => other.place <= place) - 1)
+  if edge.place == place { edge } else { none }
+}
+
+fn Shape.position_of(self, key: Key) -> Int {
+  @edges.find_where(edge => edge.key == key) else panic("an address leads to a mount")
+}
+
+// Where a path leads: a mount, and a folder of its file system.
+pub data Spot { address: Address, node: NodeId, folder: Text }
+
+// Whether the spot is the root of a mount that's attached to another.
+pub fn Trees.is_mount_point(self, spot: Spot) -> Bool {
+  not spot.address.is_empty() and spot.folder == @places[@nodes[spot.node].shape.root]
+}
+
+// Looks up a path. As on Linux, that starts at the root mount, even if others are stacked on it.
+pub fn Trees.find(self, root: NodeId, path: Str) -> Spot {
+  var spot = Spot { address: [], node: root, folder: @places[@nodes[root].shape.root] }
+  for name in path.split('/') {
+    if name.is_empty() { continue }
+    spot.folder = paths.rebase("/{name}", "/", spot.folder)
+    @climb(edit spot)
+  }
+
+  spot
+}
+
+// Like `find`, but "/" leads to the top of its stack too, which is where a new mount would go.
+pub fn Trees.find_top(self, root: NodeId, path: Str) -> Spot {
+  var spot = @find(root, path)
+  @climb(edit spot)
+  spot
+}
+
+fn Trees.climb(self, edit spot: Spot) {
+  var place = @place_ids.get(spot.folder) else return
+  while @nodes[spot.node].shape.last_edge_at(place) is some(edge) {
+    place = @nodes[edge.node].shape.root
+    spot.address.push(edge.key)
+    spot.node = edge.node
+    spot.folder = @places[place]
+  }
+}
+
+pub fn Trees.node_at(self, root: NodeId, address: [Key]) -> NodeId {
+  var node = root
+  for key in address {
+    shape = @nodes[node].shape
+    node = shape.edges[shape.position_of(key)].node
+  }
+
+  node
+}
+
+// Returns a tree like `root` that has `new` at `address`, or nothing there if that's none.
+pub fn Trees.replace(
+  edit self,
+  root: NodeId,
+  address: [Key],
+  new: NodeId?,
+  edit budget: Budget,
+) -> NodeId {
+  var trail = List<Shape>(), node = root
+  for key in address {
+    shape = @nodes[node].shape
+    node = shape.edges[shape.position_of(key)].node
+    trail.push(shape)
+  }
+
+  var below = new
+  for key in address.reversed() {
+    var shape = trail.pop() else panic("there's a shape for each key")
+    at = shape.position_of(key)
+    if below is some(child) { shape.edges[at].node = child } else { _ = shape.edges.remove(at) }
+    below = @add_if_any(shape, edit budget)
+  }
+
+  below else panic("a tree's root is never removed")
+}
