@@ -4,6 +4,7 @@
 // store. Here a group is only recorded when somebody asks about one of its mounts.
 import ./budget { Budget }
 import ./hosts { Host, PeerGroup }
+import ./numbers { Numbers }
 
 // Names what attached a mount: a row of the host's table or, after those, a step of the script.
 pub type Key = u32
@@ -47,6 +48,8 @@ pub type Lineage {
   attachments: Map<Key, Attachment> = Map(),
   made: Map<Birth, GroupId> = Map(),
   traced: Map<Address, Identity> = Map(),
+  numbered: Map<GroupId, Int> = Map(),
+  free_numbers: Numbers,
 }
 
 pub fn Lineage.new(host: Host) -> Lineage {
@@ -63,13 +66,20 @@ pub fn Lineage.new(host: Host) -> Lineage {
     :unbindable => :unbindable
   })
 
-  Lineage { groups, posted }
+  Lineage { groups, posted, free_numbers: Numbers(host.groups.map(group => group.number)) }
 }
 
 pub fn Lineage.key_of_step(self, step: Int) -> Key { Key(@posted.size + step) }
 
 pub fn Lineage.record(edit self, key: Key, take attachment: Attachment) {
   @attachments[key] = attachment
+}
+
+// The number that a forecast shows for a group. One that the script made gets it when first shown.
+pub fn Lineage.number(edit self, group: GroupId) -> Int {
+  if @groups[group].origin is :posted(posted) { return posted.number }
+  if not @numbered.has(group) { @numbered[group] = @free_numbers.next() }
+  @numbered[group]
 }
 
 pub fn Lineage.trace(edit self, address: [Key], edit budget: Budget) -> Identity {

@@ -44,6 +44,8 @@ pub type Trees {
   place_ids: Map<Text, Place> = Map(),
 }
 
+pub fn Trees.new() -> Trees { Trees {} }
+
 pub fn Trees.place(edit self, path: Str) -> Place {
   if @place_ids.get(path) is some(known) { return known }
 

@@ -3,7 +3,7 @@ import ./lineage { Lineage }
 import ./samples { mount, root_mount }
 
 fn loaded(mounts: [Mount]) -> (Trees, NodeId) {
-  var trees = Trees {}, budget = Budget {}
+  var trees = Trees(), budget = Budget {}
   host = Host([root_mount(:private)] + mounts)
   root = trees.load(host, Lineage(host).posted, edit budget)
   (trees, root)

@@ -1,0 +1,125 @@
+// Builds a tree's mounts one by one. Nothing else does, and this can't be called above the cap.
+import big { Nat }
+import ./budget { Budget }
+import ./hosts { Host, Mount, Propagation, Shared, Slave }
+import ./lineage { Address, GroupId, Lineage, Tie }
+import ./numbers { Numbers }
+import ./paths
+import ./trees { NodeId, Trees }
+
+pub fn is_within_cap(count: Nat, cap: Size) -> Bool {
+  claim result == (count.value() <= cap)
+
+  count.compare(Nat.from_u64(u64(cap))) <= 0
+}
+
+// Lists each mount, then what's mounted inside it by path, and then what's stacked on it. A posted
+// mount keeps its id.
+pub fn build(
+  host: Host,
+  trees: Trees,
+  root: NodeId,
+  cap: Size,
+  edit lineage: Lineage,
+  edit budget: Budget,
+) -> List<Mount> {
+  proved require Int(root) < trees.nodes.size and trees.nodes[root].count.value() <= cap
+  claim if succeeds { result.size == trees.nodes[root].count.value() }
+
+  var found = List<Found>()
+  _ = unfold(
+    trees,
+    Found { node: root, address: [], path: "/", parent: none },
+    edit found,
+    edit budget,
+  )
+
+  identities = found.map(each => lineage.trace(each.address, edit budget))
+  masters = standing_masters(lineage, identities.map(identity => identity.tie))
+
+  var mounts = List<Mount>(), free_ids = Numbers(host.mounts.map(mount => mount.id))
+  for at, each in found {
+    shape = trees.nodes[each.node].shape
+    mount = Mount {
+      id: if identities[at].row is some(row) { host.mounts[row].id } else { free_ids.next() },
+      parent: each.parent.map(parent => mounts[parent].id),
+      path: each.path,
+      root: trees.places[shape.root],
+      source: host.mounts[shape.row].source,
+      propagation: describe(identities[at].tie, masters, edit lineage),
+    }
+
+    budget.spend(output: 120 + mount.root.size + mount.source.size)
+    mounts.push(mount)
+  }
+
+  if trees.nodes[root].count.to_u64() != u64(mounts.size) { panic("a count is the mounts built") }
+  mounts
+}
+
+// A mount, whose `parent` is a position among those found before it.
+data Found { node: NodeId, address: Address, path: Text, parent: Int? }
+
+// Adds `here` and all that it leads to, and returns the top of the stack that starts with it.
+fn unfold(trees: Trees, here: Found, edit found: List<Found>, edit budget: Budget) -> Int? {
+  budget.spend(memory: 96 + 4 * here.address.size, output: here.path.size)
+  shape = trees.nodes[here.node].shape
+  own = if shape.presence is :unmounted {
+    here.parent
+  } else {
+    found.push(here)
+    some(found.size - 1)
+  }
+
+  edges = shape.edges.sorted_by(edge => (edge.place == shape.root, trees.places[edge.place][..]))
+  var top = own
+  for at, edge in edges {
+    if at > 0 and edges[at - 1].place != edge.place { top = own }
+    path = paths.rebase(trees.places[edge.place], trees.places[shape.root], here.path)
+    next = Found { node: edge.node, address: here.address + [edge.key], path, parent: top }
+    top = unfold(trees, next, edit found, edit budget)
+  }
+
+  if edges.last()?.place == shape.root { top } else { own }
+}
+
+// When a group has no members left, its slaves pass to its master. This returns, for each group,
+// the one that its slaves now receive from.
+fn standing_masters(lineage: Lineage, ties: [Tie]) -> List<GroupId?> {
+  var has_members = List.filled(lineage.groups.size, false)
+  for tie in ties {
+    if tie is :member(group) { has_members[Int(group)] = true }
+  }
+
+  var standing = List<GroupId?>()
+  for id: GroupId, group in lineage.groups {
+    is_elsewhere = group.origin is :posted(posted) and not posted.has_members
+    standing.push(
+      if has_members[Int(id)] or is_elsewhere {
+        id
+      } else if group.master is some(master) {
+        standing[Int(master)]
+      } else {
+        none
+      }
+    )
+  }
+
+  standing
+}
+
+fn describe(tie: Tie, masters: [GroupId?], edit lineage: Lineage) -> Propagation {
+  match tie {
+    :member(own) => {
+      group = lineage.number(own)
+      master = if lineage.groups[own].master is some(first) { masters[Int(first)] } else { none }
+      :shared(Shared { group, master: master.map(each => lineage.number(each)) })
+    }
+    :slave(first) => {
+      master = masters[Int(first)] else return :private
+      :slave(Slave { master: lineage.number(master) })
+    }
+    :private => :private
+    :unbindable => :unbindable
+  }
+}
