@@ -1,5 +1,6 @@
-// Short ways to write tables in tests.
+// Short ways to write tables and scripts in tests.
 import ./hosts { Mount, Propagation, Shared, Slave }
+import ./scripts { Step, Transfer }
 
 pub fn peer(group: Int, master: Int? = none) -> Propagation { :shared(Shared { group, master }) }
 
@@ -10,3 +11,7 @@ pub fn root_mount(propagation: Propagation) -> Mount { Mount { id: 1, path: "/",
 pub fn mount(id: Int, parent: Int, path: Str, propagation: Propagation, root: Str = "/") -> Mount {
   Mount { id, parent, path, root, propagation }
 }
+
+pub fn bind(source: Str, target: Str) -> Step { :bind(Transfer { source, target }) }
+
+pub fn rbind(source: Str, target: Str) -> Step { :rbind(Transfer { source, target }) }

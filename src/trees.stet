@@ -81,6 +81,12 @@ pub fn Trees.add_if_any(edit self, take shape: Shape, edit budget: Budget) -> No
   @add(shape, edit budget)
 }
 
+// Forgets all but the first `size` nodes.
+pub fn Trees.truncate(edit self, size: Size, edit budget: Budget) {
+  budget.memory += @nodes[size..].sum(node => node.bytes())
+  @nodes.truncate(size)
+}
+
 // Adds a host's table, whose rows have these ties, and returns its root.
 pub fn Trees.load(edit self, host: Host, ties: [Tie], edit budget: Budget) -> NodeId {
   mounts = host.mounts

@@ -1,0 +1,46 @@
+// What a bind copies.
+import ./budget { Budget }
+import ./paths
+import ./scripts { Refusal }
+import ./trees { Edge, NodeId, Place, Shape, Spot, Trees }
+
+// Returns the tree that a bind of `source` attaches. It has no unbindable mounts.
+pub fn of(edit trees: Trees, source: Spot, is_recursive: Bool, edit budget: Budget) -> NodeId {
+  claim if succeeds { not trees.nodes[result].has_unbindable }
+
+  var shape = copy trees.nodes[source.node].shape
+  if shape.presence is :unbindable { fail Refusal.source_is_unbindable }
+
+  shape.root = trees.place(source.folder)
+  shape.edges.retain(edge => {
+    is_recursive and paths.is_within(trees.places[edge.place], source.folder)
+  })
+
+  whole = trees.add(shape, edit budget)
+  tree = prune(edit trees, whole, edit budget).node else panic("the source is bindable")
+  if trees.nodes[tree].has_unbindable { panic("an unbindable mount is never copied") }
+  tree
+}
+
+// `ends_stack` means that an unbindable mount was in the stack, so all that's above it is left out.
+data Pruned { node: NodeId?, ends_stack: Bool }
+
+// Leaves out each unbindable mount, with all that's mounted in it or on it. Those are never copied,
+// so there's only one way to each, and no need to remember what has been pruned.
+fn prune(edit trees: Trees, node: NodeId, edit budget: Budget) -> Pruned {
+  if not trees.nodes[node].has_unbindable { return Pruned { node, ends_stack: false } }
+
+  shape = copy trees.nodes[node].shape
+  if shape.presence is :unbindable { return Pruned { node: none, ends_stack: true } }
+
+  var edges = List<Edge>(), ended = Set<Place>()
+  for edge in shape.edges {
+    if ended.has(edge.place) { continue }
+    pruned = prune(edit trees, edge.node, edit budget)
+    if pruned.node is some(kept) { edges.push(Edge { ..edge, node: kept }) }
+    if pruned.ends_stack { ended.add(edge.place) }
+  }
+
+  ends_stack = ended.has(shape.root)
+  Pruned { node: trees.add_if_any(Shape { ..shape, edges }, edit budget), ends_stack }
+}

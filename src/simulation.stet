@@ -1,0 +1,154 @@
+// Runs a script's steps on shared trees, and counts what each one does.
+import big { Nat }
+import json { Json }
+import ./budget { Budget }
+import ./copies
+import ./hosts { Host, Mount }
+import ./lineage { Attachment, GroupId, Key, Lineage }
+import ./listing
+import ./propagation { Reach, Watches }
+import ./scripts { Refusal, Step, Transfer }
+import ./trees { Edge, NodeId, Spot, Trees }
+
+// What one peer group and its slaves received. `group` is none for a destination that isn't shared.
+pub data Growth { group: Int?, receivers: Nat, added: Nat }
+pub Growth is Json { writes_null = true }
+
+pub data StepCount is Json {
+  step: Int,  // The first is 1.
+  refused: Refusal? = none,
+  added: Nat,
+  removed: Nat,
+  total: Nat,
+  groups: List<Growth>,  // The one that grew most is first.
+}
+
+// How things stood before a step.
+data Snapshot { root: NodeId, node_count: Int }
+
+// A step landed in a group that the trees didn't tell apart, and have to from the step `key` on.
+data Rewind { key: Key }
+
+pub type Simulation {
+  host: Host,
+  lineage: Lineage,
+  trees: Trees,
+  watches: Watches,
+  budget: Budget,
+  root: NodeId,
+  before: List<Snapshot> = [],  // One for each step so far.
+}
+
+pub fn Simulation.new(take host: Host, take budget: Budget) -> Simulation {
+  lineage = Lineage(host)
+  var trees = Trees()
+  root = trees.load(host, lineage.posted, edit budget)
+  Simulation { host, lineage, trees, watches: Watches(), budget, root }
+}
+
+pub fn Simulation.total(self) -> Nat { @trees.nodes[@root].count }
+
+// Returns the mounts as they are now, or none if there are more than `cap`.
+pub fn Simulation.list(edit self, cap: Size) -> List<Mount>? {
+  claim if succeeds { (result is none) == ((old self).total().value() > cap) }
+  claim if succeeds and result is some(mounts) { mounts.size == (old self).total().value() }
+
+  if not listing.is_within_cap(@total(), cap) { return none }
+  listing.build(@host, @trees, @root, cap, edit @lineage, edit @budget)
+}
+
+// Runs the last of `steps`, given that the others have been run.
+pub fn Simulation.advance(edit self, steps: [Step]) -> StepCount {
+  require steps.size == @before.size + 1
+
+  loop {
+    count = @run(steps[@before.size]) catch Rewind(rewind) {
+      @rewind_to(rewind.key - @lineage.key_of_step(0))
+      continue
+    }
+
+    if count.step == steps.size {
+      @budget.spend(output: (count.groups.size + 2) * (64 + 40 * count.total.limbs.size))
+      return count
+    }
+  }
+}
+
+fn Simulation.rewind_to(edit self, step: Int) {
+  @root = @before[step].root
+  @trees.truncate(@before[step].node_count, edit @budget)
+  @before.truncate(step)
+}
+
+fn Simulation.run(edit self, step: Step) -> StepCount {
+  (key, total_before) = (@lineage.key_of_step(@before.size), @total())
+  @before.push(Snapshot { root: @root, node_count: @trees.nodes.size })
+
+  var refused: Refusal? = none
+  groups = @apply(step, key) catch Refusal(why) {
+    refused = why
+    []
+  }
+
+  var added = Nat.zero()
+  for growth in groups { added = added.add(growth.added) }
+
+  // The groups were counted from the root down, and the total from the leaves up.
+  total = @total()
+  if total != total_before.add(added) { panic("the groups add up to the change in the total") }
+
+  StepCount { step: @before.size, refused, added, removed: Nat.zero(), total, groups }
+}
+
+fn Simulation.apply(edit self, step: Step, key: Key) -> List<Growth> {
+  match step {
+    :bind(transfer) => @bind(transfer, key, is_recursive: false)
+    :rbind(transfer) => @bind(transfer, key, is_recursive: true)
+  }
+}
+
+fn Simulation.bind(edit self, transfer: Transfer, key: Key, is_recursive: Bool) -> List<Growth> {
+  (source, target) = (@trees.find(@root, transfer.source), @trees.find_top(@root, transfer.target))
+  tree = copies.of(edit @trees, source, is_recursive, edit @budget)
+  group = @watched_group(target)
+  @lineage.record(key, Attachment { source: source.address, group })
+
+  shared = group else {
+    @attach(target, key, tree)
+    return [Growth { group: none, receivers: Nat.from_u64(1), added: @trees.nodes[tree].count }]
+  }
+
+  reach = Reach(@trees, @lineage, @root, shared, target.folder, edit @budget)
+  receivers = reach.count_receivers(@trees, edit @budget)
+  @root = reach.spread(edit @trees, @lineage, @watches, tree, key, edit @budget)
+  @growth(receivers, tree)
+}
+
+// Returns the peer group of the mount at `spot`, if it's shared.
+fn Simulation.watched_group(edit self, spot: Spot) -> GroupId? {
+  :member(group) = @lineage.trace(spot.address, edit @budget).tie else return none
+  if @watches.add(@lineage, group) is some(key) { fail Rewind { key } }
+  group
+}
+
+// Mounts `tree` at one spot, with no propagation.
+fn Simulation.attach(edit self, target: Spot, key: Key, tree: NodeId) {
+  var shape = copy @trees.nodes[@trees.node_at(@root, target.address)].shape
+  shape.attach(Edge { place: @trees.place(target.folder), key, node: tree })
+  parent = @trees.add(shape, edit @budget)
+  @root = @trees.replace(@root, target.address, parent, edit @budget)
+}
+
+// What each group gains when its receivers each get a copy of `tree`.
+fn Simulation.growth(edit self, receivers: Map<GroupId, Nat>, tree: NodeId) -> List<Growth> {
+  size = copy @trees.nodes[tree].count
+  var groups = List<Growth>()
+  for group, count in receivers {
+    @budget.spend(work: 100 + count.limbs.size * size.limbs.size)
+    groups.push(Growth { group: @lineage.number(group), receivers: count, added: count.mul(size) })
+  }
+
+  groups.sort_by(growth => growth.group else 0)
+  groups.sort_with((a, b) => a.added.compare(b.added) > 0)
+  groups
+}

@@ -1,0 +1,84 @@
+import ./samples { bind, mount, peer, rbind, root_mount, slave_of }
+
+data Ran { steps: List<StepCount>, table: List<Mount>? }
+
+fn run(mounts: [Mount], steps: [Step]) -> Ran {
+  var simulation = Simulation(Host(mounts), Budget {}), counts = List<StepCount>()
+  for done in 1..=steps.size { counts.push(simulation.advance(steps[..done])) }
+  Ran { steps: counts, table: simulation.list(2_000) }
+}
+
+fn Ran.totals(self) -> List<Text> { @steps.map(count => "{count.total}") }
+
+fn Ran.paths(self) -> Text {
+  (@table else panic("it isn't listed")).map(each => each.path).join(" ")
+}
+
+fn StepCount.lines(self) -> List<Text> {
+  @groups.map(growth => "{growth.group else 0}: {growth.receivers} get {growth.added}")
+}
+
+test "binding a shared root into itself takes n mounts to n + n * n, far past 128 bits" {
+  ran = run([root_mount(peer(1))], List.filled_by(12, at => rbind("/", "/tmp/m{at}")))
+  expect ran.totals()[..7]
+    == ["2", "6", "42", "1806", "3263442", "10650056950806", "113423713055421844361000442"]
+
+  var expected = Nat.from_u64(1)
+  for count in ran.steps {
+    expected = expected.add(expected.mul(expected))
+    expect count.total == expected
+  }
+
+  expect expected.bit_length() > 2_000 and ran.table is none
+}
+
+test "binding a folder onto itself doubles its stack, 200 times over" {
+  ran = run([root_mount(peer(1))], List.filled(200, bind("/a", "/a")))
+  expect ran.steps[199].total == Nat.from_u64(1).shl(200)
+}
+
+test "peers and slaves get a copy, if they show the folder, and private mounts don't" {
+  table = [
+    root_mount(:private),
+    mount(2, 1, "/a", peer(1)),
+    mount(3, 1, "/elsewhere", peer(1), root: "/y"),
+    mount(4, 1, "/peer", peer(1), root: "/x"),
+    mount(5, 1, "/private", :private),
+    mount(6, 1, "/relay", peer(2, master: 1)),
+    mount(7, 1, "/slave", slave_of(1)),
+  ]
+
+  ran = run(table, [bind("/private", "/a/x/in"), bind("/private", "/slave/own")])
+  expect ran.steps[0].lines() == ["1: 3 get 3", "2: 1 get 1"]
+  expect ran.steps[1].lines() == ["0: 1 get 1"]
+  expect ran.paths()
+    == "/ /a /a/x/in /elsewhere /peer /peer/in /private /relay /relay/x/in /slave /slave/own /slave/x/in"
+}
+
+test "an unbindable mount is left out of a recursive bind, and can't be its source" {
+  table = [
+    root_mount(peer(1)),
+    mount(2, 1, "/tmp", :unbindable),
+    mount(3, 2, "/tmp/inner", :private),
+  ]
+
+  ran = run(table, [rbind("/", "/tmp/m1"), rbind("/", "/tmp/m2"), bind("/tmp/x", "/y")])
+  expect ran.totals() == ["4", "5", "5"] and ran.paths() == "/ /tmp /tmp/inner /tmp/m1 /tmp/m2"
+  expect ran.steps[2].refused == Refusal.source_is_unbindable
+}
+
+test "a step can land in one of 2^80 groups that an earlier step made" {
+  // /big doubles 80 times, all private, and is then bound under three peers.
+  table = [
+    root_mount(:private),
+    mount(2, 1, "/big", :private),
+    mount(3, 1, "/p", peer(1)),
+    mount(4, 1, "/q", peer(1)),
+    mount(5, 1, "/r", peer(1)),
+  ]
+
+  doublings = List.filled_by(80, at => rbind("/big", "/big/{at}"))
+  ran = run(table, doublings + [rbind("/big", "/p/big"), bind("/x", "/q/big/79/40/3/x")])
+  expect ran.steps[80].added == Nat.from_u64(3).shl(80)
+  expect ran.steps[81].lines() == ["2: 3 get 3"]
+}
