@@ -1,3 +1,6 @@
+import random
+import ./hosts { Propagation }
+import ./model { Model }
 import ./samples { bind, mount, peer, rbind, root_mount, slave_of }
 
 data Ran { steps: List<StepCount>, table: List<Mount>? }
@@ -81,4 +84,88 @@ test "a step can land in one of 2^80 groups that an earlier step made" {
   ran = run(table, doublings + [rbind("/big", "/p/big"), bind("/x", "/q/big/79/40/3/x")])
   expect ran.steps[80].added == Nat.from_u64(3).shl(80)
   expect ran.steps[81].lines() == ["2: 3 get 3"]
+}
+
+// Random worlds use few names and groups, so that mounts often hide, stack on and receive from each
+// other.
+fn one_of<T: Copy>(edit rng: random.Rng, choices: [T]) -> T { choices[rng.below(choices.size)] }
+
+fn somewhere_in(edit rng: random.Rng, path: Str) -> Text {
+  below = one_of(edit rng, ["", "", "/a", "/a", "/b", "/c", "/a/b"])
+  if path != "/" { "{path}{below}" } else if below == "" { "/" } else { below }
+}
+
+fn random_table(edit rng: random.Rng) -> List<Mount> {
+  // Group 9 has no members.
+  masters: [Int?; 3] = [
+    one_of<Int?>(edit rng, [none, 9]),
+    one_of<Int?>(edit rng, [none, 1, 1]),
+    one_of<Int?>(edit rng, [none, 1, 2]),
+  ]
+
+  var table = List<Mount>()
+  for id in 1..=1 + rng.below(7) {
+    group = one_of(edit rng, [1, 1, 1, 2, 2, 3])
+    propagation: Propagation = match rng.below(12) {
+      0..=5 => peer(group, masters[group - 1])
+      6..=7 => slave_of(group)
+      8..=10 => :private
+      else => :unbindable
+    }
+
+    root = one_of(edit rng, ["/", "/", "/", "/", "/a", "/a/b"])
+    var new = Mount { id, path: "/", root, source: "disk{id}", propagation }
+    if id > 1 {
+      parent = one_of(edit rng, table)
+      new.parent = parent.id
+      new.path = somewhere_in(edit rng, parent.path)
+    }
+
+    if not table.any(other => other.parent == new.parent and other.path == new.path) {
+      table.push(new)
+    }
+  }
+
+  table
+}
+
+fn random_step(edit rng: random.Rng, table: [Mount]) -> Step {
+  (from, to) = (one_of(edit rng, table).path, one_of(edit rng, table).path)
+  target = somewhere_in(edit rng, to)
+  match rng.below(2) {
+    0 => bind(somewhere_in(edit rng, from), target)
+    else => rbind(somewhere_in(edit rng, from), target)
+  }
+}
+
+const model_limit = 250
+
+fn compare_with_model(seed: u64) {
+  var rng = random.new(seed)
+  table = random_table(edit rng)
+  var model = Model(table), simulation = Simulation(Host(table), Budget {}), steps = List<Step>()
+  for _ in 0..14 {
+    // Listing gives groups their numbers, so it's done on copies, which leaves that to later steps.
+    var listed_model = copy model, listed = copy simulation
+    expected = listed_model.list()
+    expect listed.list(model_limit) == expected
+
+    steps.push(random_step(edit rng, expected))
+    count = simulation.advance(steps)
+    if not listing.is_within_cap(count.total, model_limit) { return }
+
+    effect = model.run(steps[steps.size - 1])
+    expect count.refused == effect.refused and "{count.total}" == "{model.size()}"
+    expect count.lines().sorted()
+      == effect.received.map((group, n) => "{group}: {n} get {n * effect.copy_size}").sorted()
+  }
+}
+
+test "counts and tables are those of a model that builds every mount" (seed: u64) {
+  compare_with_model(seed)
+}
+
+test "the model agrees in 1,500 more worlds" {
+  set_time_limit(5m)
+  for seed in 0..1_500 { compare_with_model(u64(seed)) }
 }

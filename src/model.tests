@@ -1,0 +1,275 @@
+// A slow, plain model of mount propagation, which builds every mount and every group as the kernel
+// does. It calls none of the program's code.
+import ./hosts { Mount, Propagation, Shared, Slave }
+import ./scripts { Refusal, Step, Transfer }
+
+type Folder = List<Text>
+
+fn folder_of(path: Str) -> Folder {
+  path.split('/').filter(name => name != "").map(name => Text(name))
+}
+
+fn text_of(folder: [Text]) -> Text { "/" + folder.join("/") }
+
+fn begins(folder: [Text], start: [Text]) -> Bool {
+  start.size <= folder.size and folder[..start.size] == start
+}
+
+data Built {
+  posted_id: Int?,
+  parent: Int?,   // A position in Model.mounts.
+  point: Folder,  // The folder of its parent's file system that it's on.
+  root: Folder,
+  source: Text,
+  group: Int?,
+  master: Int?,
+  is_unbindable: Bool,
+  family: Int?,  // The posted group that its first ancestor was in, or was a slave of.
+}
+
+// What a step did. `received` has the number of receivers under each group, with 0 for none.
+pub data Effect { refused: Refusal? = none, received: Map<Int, Int> = Map(), copy_size: Int = 0 }
+
+pub type Model {
+  mounts: Map<Int, Built>,  // The root is 0.
+  posted_groups: Set<Int>,
+  posted_ids: Set<Int>,
+  numbers: Map<Int, Int> = Map(),  // What each new group is shown as.
+  last_id: Int = 1_000_000,        // New mounts and groups count up from here.
+}
+
+// `posted` has to start with the root.
+pub fn Model.new(posted: [Mount]) -> Model {
+  var mounts = Map<Int, Built>(), posted_groups = Set<Int>()
+  for at, mount in posted {
+    parent = posted.find_where(other => other.id == mount.parent)
+    above = posted[parent else 0]
+    (group, master): (Int?, Int?) = match mount.propagation {
+      :shared(shared) => (some(shared.group), shared.master)
+      :slave(slave) => (none, some(slave.master))
+      :private | :unbindable => (none, none)
+    }
+
+    posted_groups.extend([group, master].filter_map(number => number))
+    mounts[at] = Built {
+      posted_id: mount.id,
+      parent,
+      point: folder_of(above.root) + folder_of(mount.path)[folder_of(above.path).size..],
+      root: folder_of(mount.root),
+      source: mount.source,
+      group,
+      master,
+      is_unbindable: mount.propagation is :unbindable,
+      family: group else master,
+    }
+  }
+
+  Model { mounts, posted_groups, posted_ids: Set.of(posted.map(mount => mount.id)) }
+}
+
+pub fn Model.size(self) -> Int { @mounts.size }
+
+fn Model.fresh(edit self) -> Int {
+  @last_id += 1
+  @last_id
+}
+
+fn Model.children(self, id: Int) -> List<Int> {
+  @mounts.filter_map((child, mount) => if mount.parent == id { child } else { none })
+}
+
+fn Model.child_at(self, id: Int, point: [Text]) -> Int? {
+  for child, mount in @mounts {
+    if mount.parent == id and mount.point == point { return child }
+  }
+
+  none
+}
+
+fn Model.top_of(self, id: Int, folder: [Text]) -> (Int, Folder) {
+  child = @child_at(id, folder) else return (id, copy folder)
+  @top_of(child, @mounts[child].root)
+}
+
+fn Model.look_up(self, path: Str, is_target: Bool) -> (Int, Folder) {
+  var spot = (0, @mounts[0].root)
+  for name in folder_of(path) { spot = @top_of(spot.0, spot.1 + [name]) }
+  if is_target { @top_of(spot.0, spot.1) } else { spot }
+}
+
+// The mount and all that's below it, parents first, leaving out the branches that fail `keeps`.
+fn Model.subtree(self, id: Int, keeps: fn(Built) -> Bool) -> List<Int> {
+  var found: List<Int> = [id], done = 0
+  while done < found.size {
+    found.extend(@children(found[done]).filter(child => keeps(@mounts[child])))
+    done += 1
+  }
+
+  found
+}
+
+// A tree that isn't attached yet. Each parent is a position in the list.
+type Loose = List<Built>
+
+fn Model.loosen(self, ids: [Int]) -> Loose {
+  ids.map(id => Built {
+    ..@mounts[id],
+    posted_id: none,
+    parent: ids.find_where(other => other == @mounts[id].parent),
+  })
+}
+
+// Mounts a tree. Whatever was at that point ends up on top of it.
+fn Model.graft(edit self, tree: Loose, parent: Int, point: [Text]) {
+  covered = @child_at(parent, point)
+  ids = tree.map(_ => @fresh())
+  for at, mount in tree {
+    @mounts[ids[at]] = match mount.parent {
+      some(above) => Built { ..mount, parent: ids[above] }
+      none => Built { ..mount, parent, point: copy point }
+    }
+  }
+
+  if covered is some(id) {
+    (top, folder) = @top_of(ids[0], tree[0].root)
+    @mounts[id].parent = top
+    @mounts[id].point = folder
+  }
+}
+
+// Decides what `group`'s members and slaves get, when `upstream` is the nearest copy above them.
+fn Model.deliver(
+  edit self,
+  group: Int,
+  upstream: Loose,
+  is_destination: Bool,
+  folder: [Text],
+  edit copies: Map<Int, Loose>,
+) {
+  members = @mounts.filter_map((id, mount) => {
+    if mount.group == group and begins(folder, mount.root) { id } else { none }
+  })
+
+  tree = if is_destination or members.is_empty() {
+    copy upstream
+  } else {
+    upstream.map(mount => Built { ..mount, group: @fresh(), master: mount.group })
+  }
+
+  for id in members { copies[id] = tree }
+
+  var slave_groups = Set<Int>()
+  for id, mount in @mounts {
+    if mount.master != group { continue }
+    if mount.group is some(own) {
+      slave_groups.add(own)
+    } else if begins(folder, mount.root) {
+      copies[id] = tree.map(each => Built { ..each, group: none, master: each.group })
+    }
+  }
+
+  for own in slave_groups { @deliver(own, tree, false, folder, edit copies) }
+}
+
+// The copy of `tree` that each mount gets, when it's mounted on `target`.
+fn Model.plan(edit self, tree: Loose, target: Int, folder: [Text]) -> Map<Int, Loose> {
+  var copies = Map<Int, Loose>()
+  if @mounts[target].group is some(group) {
+    shared = tree.map(mount => Built { ..mount, group: mount.group else @fresh() })
+    @deliver(group, shared, true, folder, edit copies)
+  } else {
+    copies[target] = tree
+  }
+
+  copies
+}
+
+fn Model.effect_of(edit self, copies: Map<Int, Loose>, target: Int, copy_size: Int) -> Effect {
+  var received = Map<Int, Int>()
+  for id, _ in copies {
+    received.increment(match @mounts[target].group {
+      none => 0
+      some(group) if @posted_groups.has(group) => @mounts[id].family else panic("it has none")
+      some(group) => @number(group)
+    })
+  }
+
+  Effect { received, copy_size }
+}
+
+fn Model.bind(edit self, transfer: Transfer, is_recursive: Bool) -> Effect {
+  (source, root) = @look_up(transfer.source, false)
+  (target, folder) = @look_up(transfer.target, true)
+  if @mounts[source].is_unbindable { return Effect { refused: :source_is_unbindable } }
+
+  var tree = @loosen(@subtree(source, mount => {
+    is_recursive
+      and not mount.is_unbindable
+      and (mount.parent != source or begins(mount.point, root))
+  }))
+
+  tree[0].root = root
+  copies = @plan(tree, target, folder)
+  for receiver, received in copies { @graft(received, receiver, folder) }
+  @effect_of(copies, target, tree.size)
+}
+
+pub fn Model.run(edit self, step: Step) -> Effect {
+  match step {
+    :bind(transfer) => @bind(transfer, false)
+    :rbind(transfer) => @bind(transfer, true)
+  }
+}
+
+fn Model.number(edit self, group: Int) -> Int {
+  if @posted_groups.has(group) { return group }
+  if @numbers.get(group) is some(known) { return known }
+
+  var free = (@numbers.values().last() else 0) + 1
+  while @posted_groups.has(free) { free += 1 }
+  @numbers[group] = free
+  free
+}
+
+pub fn Model.list(edit self) -> List<Mount> {
+  var listed = List<Mount>(), last_id = 0
+  @list_from(0, none, [], edit last_id, edit listed)
+  listed
+}
+
+fn Model.list_from(
+  edit self,
+  at: Int,
+  parent: Int?,
+  path: [Text],
+  edit last_id: Int,
+  edit listed: List<Mount>,
+) {
+  mount = copy @mounts[at]
+  id = mount.posted_id else {
+    last_id += 1
+    while @posted_ids.has(last_id) { last_id += 1 }
+    last_id
+  }
+
+  propagation: Propagation = match (
+    mount.group.map(n => @number(n)),
+    mount.master.map(n => @number(n)),
+  ) {
+    (some(group), master) => :shared(Shared { group, master })
+    (none, some(master)) => :slave(Slave { master })
+    (none, none) => if mount.is_unbindable { :unbindable } else { :private }
+  }
+
+  root = text_of(mount.root)
+  listed.push(Mount { id, parent, path: text_of(path), root, source: mount.source, propagation })
+
+  children = @children(at).sorted_by(child => {
+    (@mounts[child].point == mount.root, text_of(@mounts[child].point))
+  })
+
+  for child in children {
+    inner = path + @mounts[child].point[mount.root.size..]
+    @list_from(child, id, inner, edit last_id, edit listed)
+  }
+}
