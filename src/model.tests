@@ -34,8 +34,9 @@ pub type Model {
   mounts: Map<Int, Built>,  // The root is 0.
   posted_groups: Set<Int>,
   posted_ids: Set<Int>,
-  numbers: Map<Int, Int> = Map(),  // What each new group is shown as.
-  last_id: Int = 1_000_000,        // New mounts and groups count up from here.
+  numbers: Map<Int, Int> = Map(),            // What each new group is shown as.
+  undo: List<(Text, Map<Int, Built>)> = [],  // The latest binds' targets, and what they found.
+  last_id: Int = 1_000_000,                  // New mounts and groups count up from here.
 }
 
 // `posted` has to start with the root.
@@ -209,15 +210,77 @@ fn Model.bind(edit self, transfer: Transfer, is_recursive: Bool) -> Effect {
   }))
 
   tree[0].root = root
+  @undo.push((transfer.target, @mounts))
   copies = @plan(tree, target, folder)
   for receiver, received in copies { @graft(received, receiver, folder) }
   @effect_of(copies, target, tree.size)
+}
+
+// Removes one mount. If it was the last of its group, the group's slaves pass to its master.
+fn Model.forget(edit self, id: Int) {
+  gone = @mounts.swap_remove(id) else panic("it has gone already")
+  if gone.group is none or @mounts.any((_, mount) => mount.group == gone.group) { return }
+  for other in @mounts.keys() {
+    if @mounts[other].master == gone.group { @mounts[other].master = gone.master }
+  }
+}
+
+// Removes a mount with all that's inside it, and lowers what's stacked on it into its place.
+fn Model.detach(edit self, id: Int) {
+  mount = copy @mounts[id]
+  if @child_at(id, mount.root) is some(above) {
+    @mounts[above].parent = mount.parent
+    @mounts[above].point = mount.point
+  }
+
+  for each in @subtree(id, _ => true) { @forget(each) }
+}
+
+fn Model.size_inside(self, id: Int) -> Int {
+  @subtree(id, mount => mount.parent != id or mount.point != @mounts[id].root).size
+}
+
+fn Model.receives_from(self, mount: Built, group: Int) -> Bool {
+  if mount.group == group or mount.master == group { return true }
+  master = mount.master else return false
+  member = @mounts.values().first_where(other => other.group == master) else return false
+  @receives_from(member, group)
+}
+
+fn Model.unmount(edit self, path: Str) -> Effect {
+  if @undo.last() is some((target, _)) and target == path {
+    @mounts = (@undo.pop() else panic("it's there")).1
+    return Effect {}
+  }
+
+  (id, folder) = @look_up(path, true)
+  Built { parent, point, root, .. } = copy @mounts[id]
+  if folder != root or id == 0 { return Effect { refused: :not_a_mount_point } }
+
+  size = @size_inside(id)
+  @undo.clear()
+  @detach(id)
+  group = @mounts[parent else panic("it's attached")].group else return Effect {}
+
+  found = copy self
+  for receiver in found.subtree(0, _ => true) {
+    if not @mounts.has(receiver) or not found.receives_from(found.mounts[receiver], group) {
+      continue
+    }
+
+    if found.child_at(receiver, point) is some(child) and found.size_inside(child) <= size {
+      @detach(child)
+    }
+  }
+
+  Effect {}
 }
 
 pub fn Model.run(edit self, step: Step) -> Effect {
   match step {
     :bind(transfer) => @bind(transfer, false)
     :rbind(transfer) => @bind(transfer, true)
+    :unmount(removal) => @unmount(removal.target)
   }
 }
 

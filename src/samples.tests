@@ -1,6 +1,6 @@
 // Short ways to write tables and scripts in tests.
 import ./hosts { Mount, Propagation, Shared, Slave }
-import ./scripts { Step, Transfer }
+import ./scripts { Removal, Step, Transfer }
 
 pub fn peer(group: Int, master: Int? = none) -> Propagation { :shared(Shared { group, master }) }
 
@@ -15,3 +15,5 @@ pub fn mount(id: Int, parent: Int, path: Str, propagation: Propagation, root: St
 pub fn bind(source: Str, target: Str) -> Step { :bind(Transfer { source, target }) }
 
 pub fn rbind(source: Str, target: Str) -> Step { :rbind(Transfer { source, target }) }
+
+pub fn unmount(target: Str) -> Step { :unmount(Removal { target }) }

@@ -3,10 +3,11 @@ import json { Json }
 import ./paths { AbsolutePath }
 
 pub data Transfer { source: AbsolutePath, target: AbsolutePath }
+pub data Removal { target: AbsolutePath }
 
-pub type Step = bind(Transfer) | rbind(Transfer)
+pub type Step = bind(Transfer) | rbind(Transfer) | unmount(Removal)
 pub Step is Json { tag = :member("op") }
 
 // A step that Linux would refuse changes nothing, and the script goes on.
-pub type Refusal = source_is_unbindable
+pub type Refusal = source_is_unbindable | not_a_mount_point
 pub Refusal is Json

@@ -23,8 +23,11 @@ pub data StepCount is Json {
   groups: List<Growth>,  // The one that grew most is first.
 }
 
+// A bind that nothing has followed, apart from steps that were refused or undone.
+data LastBind { step: Int, target: Text }
+
 // How things stood before a step.
-data Snapshot { root: NodeId, node_count: Int }
+data Snapshot { root: NodeId, node_count: Int, last_bind: LastBind? }
 
 // A step landed in a group that the trees didn't tell apart, and have to from the step `key` on.
 data Rewind { key: Key }
@@ -36,6 +39,7 @@ pub type Simulation {
   watches: Watches,
   budget: Budget,
   root: NodeId,
+  last_bind: LastBind? = none,
   before: List<Snapshot> = [],  // One for each step so far.
 }
 
@@ -74,15 +78,20 @@ pub fn Simulation.advance(edit self, steps: [Step]) -> StepCount {
   }
 }
 
-fn Simulation.rewind_to(edit self, step: Int) {
+fn Simulation.restore(edit self, step: Int) {
   @root = @before[step].root
+  @last_bind = @before[step].last_bind
+}
+
+fn Simulation.rewind_to(edit self, step: Int) {
+  @restore(step)
   @trees.truncate(@before[step].node_count, edit @budget)
   @before.truncate(step)
 }
 
 fn Simulation.run(edit self, step: Step) -> StepCount {
   (key, total_before) = (@lineage.key_of_step(@before.size), @total())
-  @before.push(Snapshot { root: @root, node_count: @trees.nodes.size })
+  @before.push(Snapshot { root: @root, node_count: @trees.nodes.size, last_bind: @last_bind })
 
   var refused: Refusal? = none
   groups = @apply(step, key) catch Refusal(why) {
@@ -95,15 +104,20 @@ fn Simulation.run(edit self, step: Step) -> StepCount {
 
   // The groups were counted from the root down, and the total from the leaves up.
   total = @total()
-  if total != total_before.add(added) { panic("the groups add up to the change in the total") }
+  removed = total_before.add(added).checked_sub(total) else panic("only groups add mounts")
+  if step is not :unmount(_) and not removed.is_zero() { panic("only an unmount removes mounts") }
 
-  StepCount { step: @before.size, refused, added, removed: Nat.zero(), total, groups }
+  StepCount { step: @before.size, refused, added, removed, total, groups }
 }
 
 fn Simulation.apply(edit self, step: Step, key: Key) -> List<Growth> {
   match step {
     :bind(transfer) => @bind(transfer, key, is_recursive: false)
     :rbind(transfer) => @bind(transfer, key, is_recursive: true)
+    :unmount(removal) => {
+      @unmount(removal.target)
+      []
+    }
   }
 }
 
@@ -112,6 +126,7 @@ fn Simulation.bind(edit self, transfer: Transfer, key: Key, is_recursive: Bool) 
   tree = copies.of(edit @trees, source, is_recursive, edit @budget)
   group = @watched_group(target)
   @lineage.record(key, Attachment { source: source.address, group })
+  @last_bind = LastBind { step: @before.size - 1, target: transfer.target }
 
   shared = group else {
     @attach(target, key, tree)
@@ -122,6 +137,23 @@ fn Simulation.bind(edit self, transfer: Transfer, key: Key, is_recursive: Bool) 
   receivers = reach.count_receivers(@trees, edit @budget)
   @root = reach.spread(edit @trees, @lineage, @watches, tree, key, edit @budget)
   @growth(receivers, tree)
+}
+
+fn Simulation.unmount(edit self, path: Str) {
+  // A bind's copies can cover its own target, and then that path no longer leads to it. The
+  // unmount that follows is still taken to mean the bind.
+  if @last_bind is some(bind) and bind.target == path { return @restore(bind.step) }
+
+  target = @trees.find_top(@root, path)
+  if not @trees.is_mount_point(target) { fail Refusal.not_a_mount_point }
+
+  @root = @trees.replace(@root, target.address, none, edit @budget)
+  @last_bind = none
+
+  parent = @trees.find_top(@root, path)
+  group = @watched_group(parent) else return
+  reach = Reach(@trees, @lineage, @root, group, parent.folder, edit @budget)
+  @root = reach.withdraw(edit @trees, @root, copy @trees.nodes[target.node].count, edit @budget)
 }
 
 // Returns the peer group of the mount at `spot`, if it's shared.

@@ -1,7 +1,7 @@
 import random
 import ./hosts { Propagation }
 import ./model { Model }
-import ./samples { bind, mount, peer, rbind, root_mount, slave_of }
+import ./samples { bind, mount, peer, rbind, root_mount, slave_of, unmount }
 
 data Ran { steps: List<StepCount>, table: List<Mount>? }
 
@@ -86,6 +86,37 @@ test "a step can land in one of 2^80 groups that an earlier step made" {
   expect ran.steps[81].lines() == ["2: 3 get 3"]
 }
 
+test "an unmount takes its copies too, except one that has mounts of its own" {
+  table = [
+    root_mount(:private),
+    mount(2, 1, "/a", peer(1)),
+    mount(3, 1, "/b", peer(1)),
+    mount(4, 1, "/c", slave_of(1)),
+  ]
+
+  ran = run(table, [bind("/x", "/a/m"), bind("/x", "/c/m/own"), unmount("/b/m"), unmount("/b/m")])
+  expect ran.totals() == ["7", "8", "6", "6"] and "{ran.steps[2].removed}" == "2"
+  expect ran.steps[3].refused == Refusal.not_a_mount_point
+  expect ran.paths() == "/ /a /b /c /c/m /c/m/own"
+}
+
+test "a table is listed when unmounts bring it back from far above the cap" {
+  table = [root_mount(peer(1)), mount(2, 1, "/spare", :private)]
+  binds = List.filled_by(9, at => rbind("/", "/m{at}"))
+  unmounts = List.filled_by(9, at => unmount("/m{8 - at}"))
+
+  // The step in the middle means that the unmounts have to find the copies for themselves.
+  ran = run(table, binds + [bind("/spare", "/spare/x")] + unmounts)
+  expect ran.steps[8].total.bit_length() > 128 and ran.steps[10].removed == ran.steps[8].added
+  expect ran.paths() == "/ /spare /spare/x"
+}
+
+test "a bind that covers its own target can still be unmounted" {
+  table = [root_mount(peer(1)), mount(2, 1, "/m/q", peer(1))]
+  ran = run(table, [bind("/x", "/m/q/m"), unmount("/m/q/m")])
+  expect ran.totals() == ["4", "2"] and ran.table == table
+}
+
 // Random worlds use few names and groups, so that mounts often hide, stack on and receive from each
 // other.
 fn one_of<T: Copy>(edit rng: random.Rng, choices: [T]) -> T { choices[rng.below(choices.size)] }
@@ -132,9 +163,10 @@ fn random_table(edit rng: random.Rng) -> List<Mount> {
 fn random_step(edit rng: random.Rng, table: [Mount]) -> Step {
   (from, to) = (one_of(edit rng, table).path, one_of(edit rng, table).path)
   target = somewhere_in(edit rng, to)
-  match rng.below(2) {
-    0 => bind(somewhere_in(edit rng, from), target)
-    else => rbind(somewhere_in(edit rng, from), target)
+  match rng.below(8) {
+    0..=1 => bind(somewhere_in(edit rng, from), target)
+    2..=4 => rbind(somewhere_in(edit rng, from), target)
+    else => unmount(if rng.below(8) == 0 { target } else { to })
   }
 }
 
@@ -168,4 +200,45 @@ test "counts and tables are those of a model that builds every mount" (seed: u64
 test "the model agrees in 1,500 more worlds" {
   set_time_limit(5m)
   for seed in 0..1_500 { compare_with_model(u64(seed)) }
+}
+
+fn Simulation.table(self) -> List<Mount>? {
+  var listed = copy self
+  listed.list(2_000)
+}
+
+// This doesn't use the model, which might share a mistake about what an unmount should do.
+fn undo_each_bind(seed: u64) {
+  var rng = random.new(seed)
+  var simulation = Simulation(Host(random_table(edit rng)), Budget {}), steps = List<Step>()
+  for _ in 0..10 {
+    table = simulation.table() else return
+    step = random_step(edit rng, table)
+    earlier = copy simulation
+    steps.push(step)
+    count = simulation.advance(steps)
+    :bind(transfer) | :rbind(transfer) = step else continue
+    if count.refused is not none { continue }
+
+    key = simulation.lineage.key_of_step(steps.size - 1)
+    leads_to_bind = simulation.trees.find_top(simulation.root, transfer.target).address
+      == earlier.trees.find_top(earlier.root, transfer.target).address + [key]
+
+    for has_other_steps_between in [false, true] {
+      if has_other_steps_between and not leads_to_bind { continue }
+
+      var undone = copy simulation
+      if has_other_steps_between { undone.last_bind = none }
+      expect undone.advance(steps + [unmount(transfer.target)]).removed == count.added
+      expect undone.table()?.map(each => (each.id, each.parent, each.path, each.source))
+        == table.map(each => (each.id, each.parent, each.path, each.source))
+    }
+  }
+}
+
+test "unmounting an untouched bind removes just what it added" (seed: u64) { undo_each_bind(seed) }
+
+test "so it does in 500 more worlds" {
+  set_time_limit(5m)
+  for seed in 0..500 { undo_each_bind(u64(seed)) }
 }

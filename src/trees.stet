@@ -87,6 +87,18 @@ pub fn Trees.truncate(edit self, size: Size, edit budget: Budget) {
   @nodes.truncate(size)
 }
 
+// The mounts that a node stands for, apart from the stack on its root.
+pub fn Trees.count_inside(self, node: NodeId) -> Nat {
+  Node { shape, count, .. } = @nodes[node]
+  var inside = copy count
+  for edge in shape.edges {
+    if edge.place != shape.root { continue }
+    inside = inside.checked_sub(@nodes[edge.node].count) else panic("a count includes its parts")
+  }
+
+  inside
+}
+
 // Adds a host's table, whose rows have these ties, and returns its root.
 pub fn Trees.load(edit self, host: Host, ties: [Tie], edit budget: Budget) -> NodeId {
   mounts = host.mounts
@@ -128,6 +140,14 @@ pub fn Trees.load(edit self, host: Host, ties: [Tie], edit budget: Budget) -> No
 // Mounts `edge` directly on this shape, beneath whatever is already stacked at its place.
 pub fn Shape.attach(edit self, edge: Edge) {
   @edges.insert(@edges.partition_point(other => other.place < edge.place), edge)
+}
+
+// Takes this mount away, with all that's inside it. What's stacked on it stays.
+pub fn Shape.unmount(edit self) {
+  root = @root
+  @presence = :unmounted
+  @hears = none
+  @edges.retain(edge => edge.place == root)
 }
 
 fn Shape.last_edge_at(self, place: Place) -> Edge? {
