@@ -216,6 +216,32 @@ fn Model.bind(edit self, transfer: Transfer, is_recursive: Bool) -> Effect {
   @effect_of(copies, target, tree.size)
 }
 
+fn Model.move(edit self, transfer: Transfer) -> Effect {
+  (source, root) = @look_up(transfer.source, false)
+  (target, folder) = @look_up(transfer.target, true)
+  if root != @mounts[source].root or source == 0 { return Effect { refused: :not_a_mount_point } }
+
+  ids = @subtree(source, _ => true)
+  if @mounts[@mounts[source].parent else panic("it's attached")].group is not none {
+    return Effect { refused: :parent_is_shared }
+  }
+
+  if @mounts[target].group is not none and ids.any(id => @mounts[id].is_unbindable) {
+    return Effect { refused: :source_is_unbindable }
+  }
+
+  if ids.has(target) { return Effect { refused: :target_is_in_source } }
+
+  @undo.clear()
+  var copies = @plan(@loosen(ids), target, folder)
+  arrived = copies.swap_remove(target) else panic("the target is in the plan")
+  for at, id in ids { @mounts[id].group = arrived[at].group }
+  @mounts[source].parent = target
+  @mounts[source].point = folder
+  for receiver, received in copies { @graft(received, receiver, folder) }
+  @effect_of(copies, target, ids.size)
+}
+
 // Removes one mount. If it was the last of its group, the group's slaves pass to its master.
 fn Model.forget(edit self, id: Int) {
   gone = @mounts.swap_remove(id) else panic("it has gone already")
@@ -280,6 +306,7 @@ pub fn Model.run(edit self, step: Step) -> Effect {
   match step {
     :bind(transfer) => @bind(transfer, false)
     :rbind(transfer) => @bind(transfer, true)
+    :move(transfer) => @move(transfer)
     :unmount(removal) => @unmount(removal.target)
   }
 }

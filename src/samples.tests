@@ -16,4 +16,6 @@ pub fn bind(source: Str, target: Str) -> Step { :bind(Transfer { source, target 
 
 pub fn rbind(source: Str, target: Str) -> Step { :rbind(Transfer { source, target }) }
 
+pub fn move(source: Str, target: Str) -> Step { :move(Transfer { source, target }) }
+
 pub fn unmount(target: Str) -> Step { :unmount(Removal { target }) }

@@ -5,9 +5,14 @@ import ./paths { AbsolutePath }
 pub data Transfer { source: AbsolutePath, target: AbsolutePath }
 pub data Removal { target: AbsolutePath }
 
-pub type Step = bind(Transfer) | rbind(Transfer) | unmount(Removal)
+pub type Step = bind(Transfer) | rbind(Transfer) | move(Transfer) | unmount(Removal)
 pub Step is Json { tag = :member("op") }
 
 // A step that Linux would refuse changes nothing, and the script goes on.
-pub type Refusal = source_is_unbindable | not_a_mount_point
+pub type Refusal =
+  | source_is_unbindable  // A bind of an unbindable mount, or a move of one under a shared mount.
+  | not_a_mount_point     // A move or an unmount of a plain folder, or of the root mount.
+  | parent_is_shared      // A move of a mount that's on a shared one.
+  | target_is_in_source   // A move of a mount into itself.
+
 pub Refusal is Json

@@ -114,6 +114,7 @@ fn Simulation.apply(edit self, step: Step, key: Key) -> List<Growth> {
   match step {
     :bind(transfer) => @bind(transfer, key, is_recursive: false)
     :rbind(transfer) => @bind(transfer, key, is_recursive: true)
+    :move(transfer) => @move(transfer, key)
     :unmount(removal) => {
       @unmount(removal.target)
       []
@@ -133,10 +134,48 @@ fn Simulation.bind(edit self, transfer: Transfer, key: Key, is_recursive: Bool) 
     return [Growth { group: none, receivers: Nat.from_u64(1), added: @trees.nodes[tree].count }]
   }
 
-  reach = Reach(@trees, @lineage, @root, shared, target.folder, edit @budget)
-  receivers = reach.count_receivers(@trees, edit @budget)
-  @root = reach.spread(edit @trees, @lineage, @watches, tree, key, edit @budget)
-  @growth(receivers, tree)
+  @growth(@propagate(shared, target.folder, key, tree), tree)
+}
+
+fn Simulation.move(edit self, transfer: Transfer, key: Key) -> List<Growth> {
+  (source, target) = (@trees.find(@root, transfer.source), @trees.find_top(@root, transfer.target))
+  if not @trees.is_mount_point(source) { fail Refusal.not_a_mount_point }
+
+  without_source = @trees.replace(@root, source.address, none, edit @budget)
+  parent = @trees.find(without_source, transfer.source)
+  if @lineage.trace(parent.address, edit @budget).tie is :member(_) {
+    fail Refusal.parent_is_shared
+  }
+
+  group = @watched_group(target)
+  if group is not none and @trees.nodes[source.node].has_unbindable {
+    fail Refusal.source_is_unbindable
+  }
+
+  if target.address.first_items(source.address.size) == source.address {
+    fail Refusal.target_is_in_source
+  }
+
+  @lineage.record(key, Attachment { source: source.address, group, moved_to: target.address })
+  @last_bind = none
+
+  shared = group else {
+    @root = without_source
+    @attach(target, key, source.node)
+    return []
+  }
+
+  // The tree may itself have receivers in it, so it gets its copies before it moves. Then it takes
+  // the place of the target's copy.
+  var receivers = @propagate(shared, target.folder, key, source.node)
+  arriving = @trees.node_at(@root, source.address)
+  moved = @watches.mark(edit @trees, @lineage, arriving, key, shared, edit @budget)
+  @root = @trees.replace(@root, source.address, none, edit @budget)
+  @root = @trees.replace(@root, target.address + [key], moved, edit @budget)
+
+  receivers[shared] = receivers[shared].checked_sub(Nat.from_u64(1)) else panic("the target is one")
+  receivers.retain((_, count) => not count.is_zero())
+  @growth(receivers, source.node)
 }
 
 fn Simulation.unmount(edit self, path: Str) {
@@ -161,6 +200,19 @@ fn Simulation.watched_group(edit self, spot: Spot) -> GroupId? {
   :member(group) = @lineage.trace(spot.address, edit @budget).tie else return none
   if @watches.add(@lineage, group) is some(key) { fail Rewind { key } }
   group
+}
+
+// Mounts a copy of `tree` on each mount that receives from `group`, and counts those by group.
+fn Simulation.propagate(
+  edit self,
+  group: GroupId,
+  folder: Str,
+  key: Key,
+  tree: NodeId,
+) -> Map<GroupId, Nat> {
+  reach = Reach(@trees, @lineage, @root, group, folder, edit @budget)
+  @root = reach.spread(edit @trees, @lineage, @watches, tree, key, edit @budget)
+  reach.count_receivers(@trees, edit @budget)
 }
 
 // Mounts `tree` at one spot, with no propagation.

@@ -1,7 +1,7 @@
 import random
 import ./hosts { Propagation }
 import ./model { Model }
-import ./samples { bind, mount, peer, rbind, root_mount, slave_of, unmount }
+import ./samples { bind, mount, move, peer, rbind, root_mount, slave_of, unmount }
 
 data Ran { steps: List<StepCount>, table: List<Mount>? }
 
@@ -117,6 +117,35 @@ test "a bind that covers its own target can still be unmounted" {
   expect ran.totals() == ["4", "2"] and ran.table == table
 }
 
+// This is Quiz A in the kernel's guide to shared subtrees.
+test "a mount that's moved under its own peer gets a copy of itself" {
+  table = [root_mount(:private), mount(2, 1, "/mnt", peer(1)), mount(3, 1, "/tmp", peer(1))]
+  ran = run(table, [move("/tmp", "/mnt/1")])
+  expect ran.paths() == "/ /mnt /mnt/1 /mnt/1/1" and ran.steps[0].lines() == ["1: 1 get 1"]
+  expect ran.table?.map(each => each.id) == [1, 2, 3, 4]
+}
+
+test "a move that Linux would refuse changes nothing" {
+  table = [
+    root_mount(:private),
+    mount(2, 1, "/a", peer(1)),
+    mount(3, 2, "/a/b", :private),
+    mount(4, 1, "/c", :private),
+    mount(5, 4, "/c/d", :unbindable),
+  ]
+
+  for (step, refusal) in [
+    (move("/x", "/y"), Refusal.not_a_mount_point),
+    (move("/", "/y"), Refusal.not_a_mount_point),
+    (move("/a/b", "/y"), Refusal.parent_is_shared),
+    (move("/c", "/a/y"), Refusal.source_is_unbindable),
+    (move("/c", "/c/d/y"), Refusal.target_is_in_source),
+  ] {
+    ran = run(table, [step])
+    expect ran.steps[0].refused == refusal and ran.table == table
+  }
+}
+
 // Random worlds use few names and groups, so that mounts often hide, stack on and receive from each
 // other.
 fn one_of<T: Copy>(edit rng: random.Rng, choices: [T]) -> T { choices[rng.below(choices.size)] }
@@ -163,9 +192,10 @@ fn random_table(edit rng: random.Rng) -> List<Mount> {
 fn random_step(edit rng: random.Rng, table: [Mount]) -> Step {
   (from, to) = (one_of(edit rng, table).path, one_of(edit rng, table).path)
   target = somewhere_in(edit rng, to)
-  match rng.below(8) {
+  match rng.below(11) {
     0..=1 => bind(somewhere_in(edit rng, from), target)
     2..=4 => rbind(somewhere_in(edit rng, from), target)
+    5..=7 => move(from, target)
     else => unmount(if rng.below(8) == 0 { target } else { to })
   }
 }
