@@ -100,6 +100,19 @@ test "an unmount takes its copies too, except one that has mounts of its own" {
   expect ran.paths() == "/ /a /b /c /c/m /c/m/own"
 }
 
+test "a mount on a copy that's unmounted is lowered, and is then the one at that folder" {
+  table = [
+    root_mount(:private),
+    mount(2, 1, "/a", peer(1)),
+    mount(3, 2, "/a/m", :private),
+    mount(4, 1, "/b", peer(1)),
+    mount(5, 1, "/c", slave_of(1)),
+  ]
+
+  ran = run(table, [bind("/x", "/b/m"), bind("/y", "/c/m"), unmount("/b/m"), unmount("/a/m")])
+  expect ran.totals() == ["8", "9", "6", "4"] and ran.paths() == "/ /a /b /c"
+}
+
 test "a table is listed when unmounts bring it back from far above the cap" {
   table = [root_mount(peer(1)), mount(2, 1, "/spare", :private)]
   binds = List.filled_by(9, at => rbind("/", "/m{at}"))
