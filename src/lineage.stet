@@ -146,7 +146,7 @@ fn Lineage.relay(
 
   var group = joined
   for link in chain.reversed() {
-    group = @group_for(Birth { key, receiver: link, position }, group, edit budget)
+    group = @group_for(Birth { key, receiver: link, position: copy position }, group, edit budget)
   }
 
   group

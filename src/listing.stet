@@ -76,7 +76,7 @@ fn unfold(trees: Trees, here: Found, edit found: List<Found>, edit budget: Budge
   for at, edge in edges {
     if at > 0 and edges[at - 1].place != edge.place { top = own }
     path = paths.rebase(trees.places[edge.place], trees.places[shape.root], here.path)
-    next = Found { node: edge.node, address: here.address + [edge.key], path, parent: top }
+    next = Found { node: edge.node, address: copy here.address + [edge.key], path, parent: top }
     top = unfold(trees, next, edit found, edit budget)
   }
 

@@ -1,0 +1,140 @@
+// Works out a forecast, and what it means for a team with a given cap.
+import big { Nat }
+import json { Json }
+import ./budget { Budget, TooComplex }
+import ./hosts { Host, Mount }
+import ./listing { is_within_cap }
+import ./scripts { Step }
+import ./simulation { Growth, Simulation, StepCount }
+
+// Only the table depends on the cap, so a forecast can be used again under another.
+pub data Forecast {
+  cap: Size,
+  posted: Nat,             // The number of mounts before the first step.
+  steps: List<StepCount>,  // Those that were counted.
+  is_counted: Bool,        // Whether that's all of them.
+  table: List<Mount>?,     // None if it's above the cap, or the budget ran out.
+}
+
+pub fn run(
+  take host: Host,
+  script: [Step],
+  cap: Size,
+  take budget: Budget = Budget {},
+) -> Forecast {
+  claim result.cap == cap
+  claim if result.table is some(mounts) { mounts.size <= cap }
+
+  posted = Nat.from_u64(u64(host.mounts.size))
+  var steps = List<StepCount>()
+  table = {
+    var simulation = Simulation(host, budget)
+    for done in 1..=script.size { steps.push(simulation.advance(script[..done])) }
+    simulation.list(cap)
+  } catch TooComplex(_) {
+    none
+  }
+
+  Forecast { cap, posted, is_counted: steps.size == script.size, steps, table }
+}
+
+// The number of mounts after the last step that was counted.
+pub fn Forecast.total(self) -> Nat {
+  claim result == if @steps.is_empty() { @posted } else { @steps[@steps.size - 1].total }
+
+  @steps.last()?.total else @posted
+}
+
+pub fn Forecast.peak(self) -> Nat {
+  claim result.value() >= @posted.value()
+  claim every count in @steps { result.value() >= count.total.value() }
+  claim result == @posted or any count in @steps { result == count.total }
+
+  var peak = copy @posted
+  for count in @steps {
+    if count.total.compare(peak) > 0 { peak = count.total }
+  }
+
+  peak
+}
+
+// Whether this answers the same table and script under `cap`. It doesn't if the table wasn't built
+// only because the cap was lower.
+pub fn Forecast.suits(self, cap: Size) -> Bool {
+  not @is_counted or is_within_cap(@total(), @cap) or not is_within_cap(@total(), cap)
+}
+
+// The first step that added mounts and after which the total never came back within `cap`. There's
+// none if the total is within it, or if only the posted table is to blame.
+fn Forecast.culprit(self, cap: Size) -> Int? {
+  claim if result is some(at) { 0 <= at < @steps.size and @is_to_blame(at, cap) }
+  claim every at in 0..(result else @steps.size) { not @is_to_blame(at, cap) }
+
+  var culprit: Int? = none
+  for at, count in reverse @steps {
+    invariant every later in at..@steps.size { @steps[later].total.value() > cap }
+    invariant if culprit is some(found) { at <= found < @steps.size and @is_to_blame(found, cap) }
+    invariant every other in at..(culprit else @steps.size) { not @is_to_blame(other, cap) }
+
+    if is_within_cap(count.total, cap) { break }
+    if not count.added.is_zero() { culprit = at }
+  }
+
+  culprit
+}
+
+spec fn Forecast.is_to_blame(self, at: Int, cap: Int) -> Bool {
+  0 <= at < @steps.size
+    and @steps[at].added.value() > 0
+    and every later in at..@steps.size { @steps[later].total.value() > cap }
+}
+
+pub type Verdict = within_cap | above_cap | too_complex
+pub data Cause is Json { step: Int, groups: List<Growth> }
+
+// What a team is told.
+pub data Report is Json {
+  verdict: Verdict,
+  posted: Nat,
+  total: Nat?,  // None unless every step was counted.
+  peak: Nat?,   // The same.
+  refused_steps: List<Int>,
+  cause: Cause?,
+  steps: List<StepCount>,
+  table: List<Mount>?,
+}
+
+pub fn Forecast.report(self, cap: Size) -> Report {
+  claim (result.verdict is :above_cap) == (@is_counted and @total().value() > cap)
+  claim (result.verdict is :within_cap) == (result.table is not none)
+  claim result.table == if @is_counted and @total().value() <= cap { @table } else { none }
+  claim result.steps == @steps and result.total == if @is_counted { some(@total()) } else { none }
+  claim (result.cause is not none) == any at in 0..@steps.size { @is_to_blame(at, cap) }
+  claim if result.cause is some(cause) {
+    any at in 0..@steps.size {
+      @is_to_blame(at, cap)
+        and (every earlier in 0..at { not @is_to_blame(earlier, cap) })
+        and cause.step == @steps[at].step
+        and cause.groups == @steps[at].groups
+    }
+  }
+
+  fits = is_within_cap(@total(), cap)
+  table = if @is_counted and fits { @table } else { none }
+  Report {
+    verdict: if table is not none {
+      :within_cap
+    } else if @is_counted and not fits {
+      :above_cap
+    } else {
+      :too_complex
+    },
+    posted: @posted,
+    total: if @is_counted { @total() } else { none },
+    peak: if @is_counted { @peak() } else { none },
+    refused_steps: @steps.filter(count => count.refused is not none).map(count => count.step),
+    cause: @culprit(cap).map(at => Cause { step: @steps[at].step, groups: @steps[at].groups }),
+    steps: @steps,
+    table,
+  }
+}

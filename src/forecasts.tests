@@ -1,0 +1,54 @@
+import ./samples { bind, mount, peer, rbind, root_mount, unmount }
+
+fn shared_root() -> Host { Host([root_mount(peer(7))]) }
+
+// These take a shared root to 2, 6, 42, 1806 and so on.
+fn squarings(count: Size) -> List<Step> { List.filled_by(count, at => rbind("/", "/m{at}")) }
+
+fn report_on(script: [Step], cap: Size) -> Report { run(shared_root(), script, cap).report(cap) }
+
+test "a table of exactly the cap is listed, and one above it isn't" {
+  at_cap = report_on(squarings(3), 42)
+  expect at_cap.verdict == :within_cap and at_cap.table?.size == 42 and at_cap.cause is none
+
+  above = report_on(squarings(3), 41)
+  expect above.verdict == :above_cap and above.table is none and above.total == Nat.from_u64(42)
+}
+
+test "a refusal names the step that crossed the cap for good, and its groups" {
+  script = squarings(3) + [unmount("/m2"), unmount("/none"), rbind("/", "/x"), rbind("/", "/y")]
+  report = report_on(script, 10)
+  expect json.encode(report.cause)
+    == `{"step":6,"groups":[{"group":7,"receivers":"6","added":"36"}]}`
+  expect report.refused_steps == [5]
+}
+
+test "a script that passes the cap and comes back is listed, and shows its peak" {
+  report = report_on(squarings(4) + [unmount("/m3"), unmount("/m2")], 10)
+  expect report.table?.size == 6 and report.peak == Nat.from_u64(1806) and report.cause is none
+}
+
+test "a posted table can itself be above the cap" {
+  host = Host([root_mount(:private), mount(2, 1, "/a", :private), mount(3, 1, "/b", :private)])
+  unchanged = run(host, [], 1).report(1)
+  expect unchanged.verdict == :above_cap and unchanged.cause is none
+  expect run(host, [unmount("/a"), bind("/b", "/c")], 1).report(1).cause?.step == 2
+}
+
+test "a script that runs out of budget keeps its exact steps, and has no total" {
+  report = run(shared_root(), squarings(40), 100, Budget { memory: 100_000 }).report(100)
+  expect report.verdict == :too_complex and report.total is none and report.table is none
+  expect report.steps.size >= 8 and report.steps[..8] == report_on(squarings(8), 100).steps
+  expect report.cause?.step == 4
+}
+
+test "a table that's too long to send is too complex, and is still counted" {
+  report = run(shared_root(), squarings(4), 2_000, Budget { output: 10_000 }).report(2_000)
+  expect report.verdict == :too_complex and report.total == Nat.from_u64(1806)
+}
+
+test "a forecast that suits another cap reports what a new one would" {
+  (first, second) = (each(5, 6, 7), each(5, 6, 7))
+  earlier = run(shared_root(), squarings(2), first)
+  expect earlier.suits(second) == (earlier.report(second) == report_on(squarings(2), second))
+}
