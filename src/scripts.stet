@@ -8,6 +8,13 @@ pub data Removal { target: AbsolutePath }
 pub type Step = bind(Transfer) | rbind(Transfer) | move(Transfer) | unmount(Removal)
 pub Step is Json { tag = :member("op") }
 
+pub fn Step.paths(self) -> List<Text> {
+  match self {
+    :bind(transfer) | :rbind(transfer) | :move(transfer) => [transfer.source, transfer.target]
+    :unmount(removal) => [removal.target]
+  }
+}
+
 // A step that Linux would refuse changes nothing, and the script goes on.
 pub type Refusal =
   | source_is_unbindable  // A bind of an unbindable mount, or a move of one under a shared mount.
