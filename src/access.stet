@@ -1,8 +1,8 @@
 // Who may see what. Other modules look inside rows only through these functions.
 import server/http
-import server/private_rows { Reader }
+import server/private_rows { Private, Reader }
 import server/saved_state { Tx }
-import ./state { Settings, State }
+import ./state { Key, Settings, State, Submission }
 
 // The right to read one team's rows.
 pub check Viewer { reader: Reader }
@@ -22,7 +22,19 @@ pub fn writer_for(tx: Tx) -> Viewer {
 
 pub fn Viewer.team(self) -> Str { @reader.owner }
 
+pub fn Viewer.key(self, id: Str) -> Key { (@team(), id) }
+
+// Reads a row that was found under the viewer's team.
+pub fn Viewer.open<T: Copy>(self, row: Private<T>) -> T {
+  claim row.owner == @reader.owner
+
+  row.read(@reader) else panic("a row belongs to the team in its key")
+}
+
 pub fn Viewer.settings(self, state: State) -> Settings {
-  stored = state.settings.get(@team()) else return Settings {}
-  stored.read(@reader) else panic("a row belongs to the team in its key")
+  @open(state.settings.get(@team()) else return Settings {})
+}
+
+pub fn Viewer.submission(self, state: State, id: Str) -> Submission? {
+  @open(try state.submissions.get(@key(id)))
 }

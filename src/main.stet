@@ -10,9 +10,11 @@ import server/http
 import server/members
 import server/private_rows
 import server/saved_state
+import server/saved_state_disk
 import ./access
 import ./accounts
 import ./state { database }
+import ./submissions
 import ./teams
 
 // A saved row can only be read for its team. That takes this claim and those in src/access.stet.
@@ -20,6 +22,7 @@ claim never uses private_rows.read_as except [access.viewer_for, access.writer_f
 
 fn add_routes(edit router: http.Router<Text>) {
   accounts.add_routes(edit router)
+  submissions.add_routes(edit router)
   teams.add_routes(edit router)
   router.health("/healthz", () => true)
 }
@@ -41,7 +44,7 @@ fn main() {
 
   // Check the settings first, since opening the data may upgrade it, and that can't be undone.
   http_config.validate(host)
-  with saved_state.Store = database.open() {
+  with saved_state.Store = saved_state_disk.open(database) {
     // Up to four cores serve requests. They share what's provided above, and each has its own
     // copy of anything that's created inside this call.
     cores.each(config.core_count(port), _ => {

@@ -1,8 +1,11 @@
 // These tests run the real server on a simulated network, disk and clock.
+import json
 import server/access_test { Customer }
 import server/request_search
 import server/scenarios { TestClient, anonymous, as_user, day, kill, start, wait }
 import server/two_worlds
+import ./questions { Question }
+import ./samples { peer, rbind, root_mount }
 
 fn with_server(scenario: fn()) { scenarios.run(main, scenario) }
 
@@ -29,6 +32,45 @@ test "a team's cap is its own, is in range, and survives a crash" with scenarios
   })
 }
 
+// Binds a shared root into itself, which makes 2, 6, 42 and then 1806 mounts.
+fn squarings(count: Size, folder: Str = "m") -> Text {
+  script = List.filled_by(count, at => rbind("/", "/{folder}{at}"))
+  json.encode(Question { table: [root_mount(peer(1))], script })
+}
+
+// Returns the path to poll.
+fn submit(client: TestClient, question: Str) -> Text {
+  reply = client.post("/forecasts", question)
+  expect reply.status() == 202 and reply.text_at("status") == "waiting"
+  "/forecasts/{reply.text_at("id")}"
+}
+
+test "a team lists its forecasts, newest first, and deletes them" with scenarios {
+  with_server(() => {
+    (red, blue) = (sign_up("red"), sign_up("blue"))
+    (first, second) = (submit(red, squarings(1)), submit(red, squarings(2)))
+    page = red.get("/forecasts?limit=1")
+    expect second.ends_with(page.text_at("forecasts.0.id"))
+    expect first.ends_with(
+      red.get("/forecasts?from={page.text_at("next")}").text_at("forecasts.0.id")
+    )
+
+    expect blue.get(first).status() == 404 and blue.delete(first).status() == 404
+    expect red.delete(first).status() == 204 and red.get(first).status() == 404
+    expect red.get(second).int_at("cap") == 10_000
+  })
+}
+
+test "a table that no host could have is refused when it's sent" with scenarios {
+  with_server(() => {
+    red = sign_up("red")
+    reply = red.post("/forecasts", squarings(1).replace(`"group":1`, `"group":1,"master":1`))
+    expect reply.status() == 400 and reply.text_at("field") == "table[0]"
+    expect reply.text_at("message").contains("its masters lead round in a circle")
+    expect red.get("/forecasts").int_at("forecasts.size") == 0
+  })
+}
+
 test "an old session needs the password to delete the account" with scenarios {
   with_server(() => {
     red = sign_up("red")
@@ -42,6 +84,7 @@ test "an old session needs the password to delete the account" with scenarios {
 // send that route one here.
 fn set_up_team(name: Str) -> Customer {
   (owner, spare) = (sign_up(name), log_in(name))
+  _ = submit(owner, squarings(2, name))
   Customer { people: [owner], leavers: [(spare, spare.new_request("POST", "/logout", ""))] }
 }
 
@@ -57,10 +100,9 @@ test "no sequence of requests breaks a rule" (seed: request_search.Seed) with sc
 test "nobody else can tell what a team has done" with scenarios {
   two_worlds.run(with_server, worlds => {
     (red, blue) = (set_up_team("red").people[0], set_up_team("blue").people[0])
-    _ = worlds.secretly(
-      owner: red,
-      outsiders: [blue, anonymous()],
-      () => red.put("/cap", `{"cap":7}`),
-    )
+    _ = worlds.secretly(owner: red, outsiders: [blue, anonymous()], () => {
+      _ = red.put("/cap", `{"cap":7}`)
+      red.post("/forecasts", squarings(3))
+    })
   })
 }

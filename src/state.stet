@@ -9,31 +9,71 @@ pub type Cap = Int where 1 <= it <= 100_000
 
 pub data Settings { cap: Cap = 10_000 }
 
+// A team, and an id or a digest.
+pub type Key = (Text, Text)
+
+pub type Status = waiting | done | failed
+
+// One request for a forecast.
+pub data Submission {
+  digest: Text,  // Of its table and script.
+  cap: Cap,      // The team's, when it was sent.
+  submitted_at: Moment,
+  status: Status = :waiting,
+}
+
+pub data SubmissionIndexes { waiting: store.Index<Text> }  // By team.
+
+pub SubmissionIndexes is store.Indexes<Key, Private<Submission>> {
+  fn add_keys(edit self, key: Key, row: Private<Submission>) {
+    if row.read_for_index(@waiting).status is :waiting { @waiting.add(key.0) }
+  }
+}
+
 pub type State {
   // By team. A team that has changed nothing has no row.
   pub settings: store.Table<Text, Private<Settings>> = store.Table(),
+
+  // By team and id, which is the order that they were sent in.
+  pub submissions: store.Table<Key, Private<Submission>, store.InMemory, SubmissionIndexes> =
+    store.Table(),
+
+  // The JSON of each submission that's waiting, under the same key.
+  pub questions: store.Table<Key, Private<Text>, store.OnDisk> = store.Table(),
 }
 
 pub State is store.Tables
 
 pub const database = saved_state.Database<State>.new()
 
-// Deletes a removed team's rows. The library calls it as that team.
-pub fn State.remove_member(edit self, edit tx: Tx, _member_id: Str) {
-  State { settings: _ } = self  // A new table won't compile until it's listed here.
+// Deletes some of a removed team's rows, and returns whether there may be more. A row on disk can
+// be many megabytes, so those go one at a time. The library calls it as that team.
+pub fn State.remove_some(edit self, edit tx: Tx, _team: Str) -> Bool {
+  // A new table won't compile until it's listed here.
+  State { settings: _, submissions: _, questions: _ } = self
+
   @settings.remove(tx.user_id)
+  _ = @submissions.remove_range(:under(tx.user_id))
+  not @questions.remove_range(:under(tx.user_id), limit: 1).is_empty()
+}
+
+// Whether a row is `team`'s by its key and, unless it was removed, by its owner.
+fn belongs_to<T>(team: Str, key_team: Str, row: Private<T>?) -> Bool {
+  key_team == team and (row is none or row?.owner == team)
 }
 
 pub State is saved_state.Stored {
   keeps_members = true
 
   fn rules(before: State, after: State, edit tx: Tx) {
-    State { settings } = after  // A new table won't compile until it's listed here.
+    // A new table won't compile until it's listed here.
+    State { settings, submissions, questions } = after
+    team = tx.user_id
 
-    own_settings = settings.all_changes(before.settings, (team, _, row) => {
-      team == tx.user_id and (row is none or row?.owner == team)
-    })
+    only_own = settings.all_changes(before.settings, (key, _, row) => belongs_to(team, key, row))
+      and submissions.all_changes(before.submissions, (key, _, row) => belongs_to(team, key.0, row))
+      and questions.all_changes(before.questions, (key, _, row) => belongs_to(team, key.0, row))
 
-    tx.guard_rule("a team changes only its own settings", own_settings)
+    tx.guard_rule("a team changes only its own rows", only_own)
   }
 }

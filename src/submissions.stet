@@ -1,0 +1,85 @@
+// The routes that submit, poll and delete forecasts.
+import error
+import json { Json }
+import server/http { Request, Response, SignedIn }
+import server/private_rows { Private }
+import server/verbs { Verbs }
+import ./access
+import ./questions
+import ./state { database, Cap, State, Status, Submission }
+
+const max_waiting = 100
+const max_kept = 10_000
+
+// A table or a listing can have 100,000 mounts.
+const large = http.Options { max_body: 24 << 20, memory: 1 << 30, cpu: 5s, time_limit: 2m }
+
+pub fn add_routes(edit router: http.Router<Text>) {
+  router.read("GET /forecasts", list)
+  router.with(large, group => {
+    group.write("POST /forecasts", submit)
+    group.read("GET /forecasts/:id", show)
+    group.write("DELETE /forecasts/:id", delete)
+  })
+}
+
+data View is Json { id: Text, status: Status, cap: Cap, submitted_at: Moment }
+
+fn view(id: Str, submission: Submission) -> View {
+  View { id, status: submission.status, cap: submission.cap, submitted_at: submission.submitted_at }
+}
+
+fn submit(caller: SignedIn<Text>, request: Request, body: http.Body) -> Response {
+  question = request.compute(() => questions.check(body.bytes))
+  database.write(request, caller, (state, tx) => {
+    viewer = access.writer_for(tx)
+    check_room(state, viewer.team())
+
+    (id, cap) = (tx.new_id(), viewer.settings(state).cap)
+    submission = Submission { digest: question.digest, cap, submitted_at: tx.now }
+    state.submissions.insert(viewer.key(id), Private(viewer.team(), submission))
+    state.questions.insert(viewer.key(id), Private(viewer.team(), question.text))
+    http.json_of(202, view(id, submission))
+  })
+}
+
+fn check_room(state: State, team: Str) {
+  if state.submissions.count_by(it => it.waiting, team) >= max_waiting {
+    fail error.new(429, "{max_waiting} of your forecasts are waiting", code: "too_many_waiting")
+  }
+
+  if state.submissions.count_under(team) >= max_kept {
+    fail error.conflict("delete some forecasts to make room", code: "over_quota")
+  }
+}
+
+fn show(caller: SignedIn<Text>, request: Request, id: Str) -> Response {
+  database.read(request, state => {
+    submission = error.found(access.viewer_for(caller).submission(state, id))
+    http.json_of(200, view(id, submission))
+  })
+}
+
+type PageSize = Int where 1 <= it <= 200
+data Wanted is http.Query { from: Text = "", limit: PageSize = 50 }
+data Page is Json { forecasts: List<View>, next: Text? }
+
+// The newest is first.
+fn list(caller: SignedIn<Text>, request: Request, wanted: Wanted) -> Page {
+  database.read(request, state => {
+    viewer = access.viewer_for(caller)
+    rows = state.submissions.all().under(viewer.team()).reversed()
+    page = rows.page(wanted.from, wanted.limit, ((_, id), row) => view(id, viewer.open(row)))
+    Page { forecasts: page.items, next: page.next }
+  })
+}
+
+fn delete(caller: SignedIn<Text>, request: Request, id: Str) -> Response {
+  database.write(request, caller, (state, tx) => {
+    viewer = access.writer_for(tx)
+    _ = error.found(viewer.submission(state, id))
+    state.submissions.remove(viewer.key(id))
+    state.questions.remove(viewer.key(id))
+    http.empty(204)
+  })
+}
