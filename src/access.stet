@@ -2,7 +2,7 @@
 import server/http
 import server/private_rows { Private, Reader }
 import server/saved_state { Tx }
-import ./state { Key, Settings, State, Submission }
+import ./state { Answer, Cap, Key, Settings, State, Submission }
 
 // The right to read one team's rows.
 pub check Viewer { reader: Reader }
@@ -37,4 +37,18 @@ pub fn Viewer.settings(self, state: State) -> Settings {
 
 pub fn Viewer.submission(self, state: State, id: Str) -> Submission? {
   @open(try state.submissions.get(@key(id)))
+}
+
+pub fn Viewer.answer(self, state: State, digest: Str) -> Frozen<Answer>? {
+  @open(try state.answers.get(@key(digest)))
+}
+
+pub data Waiting { id: Text, cap: Cap, question: Text }
+
+// A team's oldest waiting forecast, for the workers, which have no caller.
+pub fn next_waiting(state: State, team: Str) -> Waiting? {
+  viewer = Viewer { reader: private_rows.read_as(team) }
+  (key, row) = try state.submissions.all_with_key(it => it.waiting, team).limit(1).to_list().first()
+  question = state.questions.get(key) else panic("a waiting submission has its question")
+  Waiting { id: key.1, cap: viewer.open(row).cap, question: viewer.open(question) }
 }

@@ -16,14 +16,23 @@ import ./accounts
 import ./state { database }
 import ./submissions
 import ./teams
+import ./turns
 
-// A saved row can only be read for its team. That takes this claim and those in src/access.stet.
-claim never uses private_rows.read_as except [access.viewer_for, access.writer_for]
+// A saved row can only be read for its team, or by the workers. That takes these claims and those
+// in src/access.stet.
+claim never uses private_rows.read_as except [
+  access.viewer_for,
+  access.writer_for,
+  access.next_waiting,
+]
+
+claim never uses access.next_waiting except [turns.take_turn]
 
 fn add_routes(edit router: http.Router<Text>) {
   accounts.add_routes(edit router)
   submissions.add_routes(edit router)
   teams.add_routes(edit router)
+  turns.add_workers(edit router)
   router.health("/healthz", () => true)
 }
 

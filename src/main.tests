@@ -1,8 +1,11 @@
 // These tests run the real server on a simulated network, disk and clock.
 import json
+import tasks
 import server/access_test { Customer }
 import server/request_search
-import server/scenarios { TestClient, anonymous, as_user, day, kill, start, wait }
+import server/scenarios {
+  Reply, TestClient, anonymous, as_user, becomes_true, day, kill, start, wait,
+}
 import server/two_worlds
 import ./questions { Question }
 import ./samples { peer, rbind, root_mount }
@@ -43,6 +46,101 @@ fn submit(client: TestClient, question: Str) -> Text {
   reply = client.post("/forecasts", question)
   expect reply.status() == 202 and reply.text_at("status") == "waiting"
   "/forecasts/{reply.text_at("id")}"
+}
+
+fn finished(client: TestClient, path: Str) -> Reply {
+  expect becomes_true(15m, () => client.get(path).text_at("status") != "waiting")
+  client.get(path)
+}
+
+test "a forecast within the cap has its counts and its table" with scenarios {
+  with_server(() => {
+    red = sign_up("red")
+    reply = finished(red, submit(red, squarings(2)))
+    expect reply.text_at("status") == "done" and reply.text_at("report.verdict") == "within_cap"
+    expect reply.json_at("report.steps.1")
+      == `{"step":2,"added":"4","removed":"0","total":"6","groups":[{"group":1,"receivers":"2","added":"4"}]}`
+    expect reply.int_at("report.table.size") == 6
+    expect reply.json_at("report.table.2")
+      == `{"id":3,"parent":2,"path":"/m0/m1","root":"/","source":"","propagation":{"kind":"shared","group":1}}`
+  })
+}
+
+test "a forecast above the cap has exact counts and a cause, and no table" with scenarios {
+  with_server(() => {
+    red = sign_up("red")
+    path = submit(red, squarings(8))
+    _ = finished(red, path)
+    kill()
+    start([])
+
+    reply = red.get(path)
+    expect reply.text_at("report.verdict") == "above_cap" and not reply.contains("table")
+    expect reply.text_at("report.total") == "12864938683278671740537145998360961546653259485195806"
+    expect reply.int_at("report.cause.step") == 5
+      and reply.int_at("report.cause.groups.0.group") == 1
+  })
+}
+
+// The statuses of a team's forecasts at one moment, newest first.
+fn statuses(client: TestClient) -> List<Text> {
+  page = client.get("/forecasts")
+  List.filled_by(page.int_at("forecasts.size"), at => page.text_at("forecasts.{at}.status"))
+}
+
+test "forecasts that are sent at once all finish, each team's in order" with scenarios {
+  with_server(() => {
+    teams = [sign_up("red"), sign_up("blue")]
+    simulate(only: [], () => {
+      _ = tasks.map_index(6, at => {
+        team = teams[at % 2]
+        _ = submit(team, squarings(at % 3, "m{at}"))
+        expect statuses(team).reversed().is_sorted()  // "done" comes before "waiting".
+      })
+    })
+
+    for team in teams {
+      expect becomes_true(1m, () => statuses(team) == ["done", "done", "done"])
+    }
+  })
+}
+
+test "deleting a forecast as it runs doesn't stall the next" with scenarios {
+  with_server(() => {
+    red = sign_up("red")
+    next = simulate(only: [], () => {
+      first = submit(red, squarings(2))
+      second = submit(red, squarings(3))
+      expect red.delete(first).status() == 204
+      second
+    })
+
+    expect finished(red, next).text_at("report.total") == "42"
+  })
+}
+
+test "whatever fails, an accepted forecast is answered, and a retry doesn't add another"
+    with scenarios {
+  with_server(() => {
+    red = sign_up("red")
+    replies = simulate(() => {
+      sent = tasks.map_index(2, at => send_once(red, at))
+      wait(1s)
+      sent
+    })
+
+    for at, reply in replies {
+      path = "/forecasts/{send_once(red, at).text_at("id")}"
+      if reply.end is :status(202) { expect path.ends_with(reply.text_at("id")) }
+      expect finished(red, path).text_at("report.total") == ["2", "6"][at]
+    }
+
+    expect statuses(red) == ["done", "done"]
+  })
+}
+
+fn send_once(client: TestClient, at: Int) -> Reply {
+  client.with_header("idempotency-key", "key-{at}").post("/forecasts", squarings(at + 1))
 }
 
 test "a team lists its forecasts, newest first, and deletes them" with scenarios {

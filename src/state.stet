@@ -3,6 +3,7 @@
 import server/private_rows { Private }
 import server/saved_state { Tx }
 import server/store
+import ./forecasts { Forecast }
 
 // The most mounts that a listed table may have. The highest is Linux's default fs.mount-max.
 pub type Cap = Int where 1 <= it <= 100_000
@@ -22,11 +23,26 @@ pub data Submission {
   status: Status = :waiting,
 }
 
-pub data SubmissionIndexes { waiting: store.Index<Text> }  // By team.
+pub data SubmissionIndexes {
+  waiting: store.Index<Text>,  // By team.
+  asking: store.Index<Key>,    // By team and digest.
+}
 
 pub SubmissionIndexes is store.Indexes<Key, Private<Submission>> {
   fn add_keys(edit self, key: Key, row: Private<Submission>) {
     if row.read_for_index(@waiting).status is :waiting { @waiting.add(key.0) }
+    @asking.add((key.0, row.read_for_index(@asking).digest))
+  }
+}
+
+// `bytes` is the size of its report, which counts toward its team's quota.
+pub data Answer { forecast: Forecast, bytes: Size }
+
+pub data AnswerIndexes { bytes: store.Index<Text> }  // By team.
+
+pub AnswerIndexes is store.Indexes<Key, Private<Frozen<Answer>>> {
+  fn add_keys(edit self, key: Key, row: Private<Frozen<Answer>>) {
+    @bytes.add_amount(key.0, row.read_for_index(@bytes).bytes)
   }
 }
 
@@ -40,6 +56,10 @@ pub type State {
 
   // The JSON of each submission that's waiting, under the same key.
   pub questions: store.Table<Key, Private<Text>, store.OnDisk> = store.Table(),
+
+  // By team and digest. One is kept for as long as a submission has its digest.
+  pub answers: store.Table<Key, Private<Frozen<Answer>>, store.OnDisk, AnswerIndexes> =
+    store.Table(),
 }
 
 pub State is store.Tables
@@ -50,11 +70,12 @@ pub const database = saved_state.Database<State>.new()
 // be many megabytes, so those go one at a time. The library calls it as that team.
 pub fn State.remove_some(edit self, edit tx: Tx, _team: Str) -> Bool {
   // A new table won't compile until it's listed here.
-  State { settings: _, submissions: _, questions: _ } = self
+  State { settings: _, submissions: _, questions: _, answers: _ } = self
 
   @settings.remove(tx.user_id)
   _ = @submissions.remove_range(:under(tx.user_id))
   not @questions.remove_range(:under(tx.user_id), limit: 1).is_empty()
+    or not @answers.remove_range(:under(tx.user_id), limit: 1).is_empty()
 }
 
 // Whether a row is `team`'s by its key and, unless it was removed, by its owner.
@@ -64,15 +85,17 @@ fn belongs_to<T>(team: Str, key_team: Str, row: Private<T>?) -> Bool {
 
 pub State is saved_state.Stored {
   keeps_members = true
+  keeps_jobs = true
 
   fn rules(before: State, after: State, edit tx: Tx) {
     // A new table won't compile until it's listed here.
-    State { settings, submissions, questions } = after
+    State { settings, submissions, questions, answers } = after
     team = tx.user_id
 
     only_own = settings.all_changes(before.settings, (key, _, row) => belongs_to(team, key, row))
       and submissions.all_changes(before.submissions, (key, _, row) => belongs_to(team, key.0, row))
       and questions.all_changes(before.questions, (key, _, row) => belongs_to(team, key.0, row))
+      and answers.all_changes(before.answers, (key, _, row) => belongs_to(team, key.0, row))
 
     tx.guard_rule("a team changes only its own rows", only_own)
   }

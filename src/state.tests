@@ -1,13 +1,20 @@
 // These tests break each rule in `State.rules` on purpose. The routes never do, so nothing else
 // would notice if a rule were weakened or removed.
+import big { Nat }
 
 const submission = Submission { digest: "digest", cap: 5, submitted_at: Moment.epoch() }
+
+fn answer() -> Frozen<Answer> {
+  forecast = Forecast { cap: 5, posted: Nat.from_u64(9), steps: [], is_counted: true, table: none }
+  Frozen.of(Answer { forecast, bytes: 70 })
+}
 
 fn add_rows(edit state: State, team: Str) {
   state.settings.put(team, Private(team, Settings { cap: 5 }))
   for id in ["1", "2"] {
     state.submissions.put((team, id), Private(team, submission))
     state.questions.put((team, id), Private(team, "question"))
+    state.answers.put((team, id), Private(team, answer()))
   }
 }
 
@@ -31,6 +38,7 @@ test "a team changes only its own forecasts" {
   team = each("red", "blue")
   expect is_allowed(team, state => state.submissions.remove(("red", "1"))) == (team == "red")
   expect is_allowed(team, state => state.questions.remove(("red", "1"))) == (team == "red")
+  expect is_allowed(team, state => state.answers.remove(("red", "1"))) == (team == "red")
 }
 
 test "a removed team's rows are deleted, and nobody else's are" {
@@ -39,5 +47,6 @@ test "a removed team's rows are deleted, and nobody else's are" {
   while state.remove_some(edit tx, "red") {}
   expect state.submissions.all().keys().map(key => key.0) == ["blue", "blue"]
   expect state.questions.all().keys().map(key => key.0) == ["blue", "blue"]
+  expect state.answers.all().keys().map(key => key.0) == ["blue", "blue"]
   expect state.settings.all().keys() == ["blue"]
 }

@@ -5,11 +5,14 @@ import server/http { Request, Response, SignedIn }
 import server/private_rows { Private }
 import server/verbs { Verbs }
 import ./access
+import ./forecasts { Report }
 import ./questions
 import ./state { database, Cap, State, Status, Submission }
+import ./turns
 
 const max_waiting = 100
 const max_kept = 10_000
+const max_answer_bytes = 1 << 30
 
 // A table or a listing can have 100,000 mounts.
 const large = http.Options { max_body: 24 << 20, memory: 1 << 30, cpu: 5s, time_limit: 2m }
@@ -23,7 +26,13 @@ pub fn add_routes(edit router: http.Router<Text>) {
   })
 }
 
-data View is Json { id: Text, status: Status, cap: Cap, submitted_at: Moment }
+data View is Json {
+  id: Text,
+  status: Status,
+  cap: Cap,
+  submitted_at: Moment,
+  report: Report? = none,
+}
 
 fn view(id: Str, submission: Submission) -> View {
   View { id, status: submission.status, cap: submission.cap, submitted_at: submission.submitted_at }
@@ -39,6 +48,7 @@ fn submit(caller: SignedIn<Text>, request: Request, body: http.Body) -> Response
     submission = Submission { digest: question.digest, cap, submitted_at: tx.now }
     state.submissions.insert(viewer.key(id), Private(viewer.team(), submission))
     state.questions.insert(viewer.key(id), Private(viewer.team(), question.text))
+    turns.join_line(edit tx, viewer.team())
     http.json_of(202, view(id, submission))
   })
 }
@@ -48,15 +58,23 @@ fn check_room(state: State, team: Str) {
     fail error.new(429, "{max_waiting} of your forecasts are waiting", code: "too_many_waiting")
   }
 
-  if state.submissions.count_under(team) >= max_kept {
+  if state.submissions.count_under(team) >= max_kept
+      or state.answers.sum_by(it => it.bytes, team) >= max_answer_bytes {
     fail error.conflict("delete some forecasts to make room", code: "over_quota")
   }
 }
 
 fn show(caller: SignedIn<Text>, request: Request, id: Str) -> Response {
   database.read(request, state => {
-    submission = error.found(access.viewer_for(caller).submission(state, id))
-    http.json_of(200, view(id, submission))
+    viewer = access.viewer_for(caller)
+    submission = error.found(viewer.submission(state, id))
+    var shown = view(id, submission)
+    if submission.status is :done {
+      answer = viewer.answer(state, submission.digest) else panic("an answer outlasts its askers")
+      shown.report = answer.forecast.report(submission.cap)
+    }
+
+    http.json_of(200, shown)
   })
 }
 
@@ -77,9 +95,10 @@ fn list(caller: SignedIn<Text>, request: Request, wanted: Wanted) -> Page {
 fn delete(caller: SignedIn<Text>, request: Request, id: Str) -> Response {
   database.write(request, caller, (state, tx) => {
     viewer = access.writer_for(tx)
-    _ = error.found(viewer.submission(state, id))
+    asked = viewer.key(error.found(viewer.submission(state, id)).digest)
     state.submissions.remove(viewer.key(id))
     state.questions.remove(viewer.key(id))
+    if state.submissions.count_by(it => it.asking, asked) == 0 { state.answers.remove(asked) }
     http.empty(204)
   })
 }
