@@ -43,12 +43,14 @@ pub fn Viewer.answer(self, state: State, digest: Str) -> Frozen<Answer>? {
   @open(try state.answers.get(@key(digest)))
 }
 
-pub data Waiting { id: Text, cap: Cap, question: Text }
+// `earlier` is the team's last answer to the same table and script.
+pub data Waiting { id: Text, cap: Cap, question: Text, earlier: Frozen<Answer>? }
 
 // A team's oldest waiting forecast, for the workers, which have no caller.
 pub fn next_waiting(state: State, team: Str) -> Waiting? {
   viewer = Viewer { reader: private_rows.read_as(team) }
   (key, row) = try state.submissions.all_with_key(it => it.waiting, team).limit(1).to_list().first()
   question = state.questions.get(key) else panic("a waiting submission has its question")
-  Waiting { id: key.1, cap: viewer.open(row).cap, question: viewer.open(question) }
+  Submission { cap, digest, .. } = viewer.open(row)
+  Waiting { id: key.1, cap, question: viewer.open(question), earlier: viewer.answer(state, digest) }
 }

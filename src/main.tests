@@ -82,6 +82,47 @@ test "a forecast above the cap has exact counts and a cause, and no table" with 
   })
 }
 
+fn was_reused(reply: Reply) -> Bool { reply.json_at("reused") == "true" }
+
+test "a team's repeat is answered from its earlier work, for as long as it keeps that"
+    with scenarios {
+  with_server(() => {
+    (red, blue) = (sign_up("red"), sign_up("blue"))
+    (first, second) = (submit(red, squarings(3)), submit(red, squarings(3)))
+    report = finished(red, first).json_at("report")
+    expect not was_reused(red.get(first)) and was_reused(finished(red, second))
+    expect not was_reused(finished(blue, submit(blue, squarings(3))))
+
+    expect red.delete(first).status() == 204
+    kill()
+    start([])
+    third = submit(red, squarings(3))
+    expect was_reused(finished(red, third))
+    expect red.get(second).json_at("report") == report
+      and red.get(third).json_at("report") == report
+
+    expect red.delete(second).status() == 204 and red.delete(third).status() == 204
+    expect not was_reused(finished(red, submit(red, squarings(3))))
+  })
+}
+
+test "each forecast keeps to the cap that it was sent under" with scenarios {
+  with_server(() => {
+    red = sign_up("red")
+    paths = [41, 42, 5, 100].map(cap => {
+      expect red.put("/cap", json.object().put("cap", cap).finish()).status() == 200
+      submit(red, squarings(3))
+    })
+
+    _ = finished(red, paths[3])
+    replies = paths.map(path => red.get(path))
+    expect replies.map(reply => was_reused(reply)) == [false, false, true, true]
+    expect replies.map(reply => reply.contains("table")) == [false, true, false, true]
+    expect replies[0].int_at("report.cause.step") == 3
+      and replies[2].int_at("report.cause.step") == 2
+  })
+}
+
 // The statuses of a team's forecasts at one moment, newest first.
 fn statuses(client: TestClient) -> List<Text> {
   page = client.get("/forecasts")

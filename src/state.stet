@@ -21,6 +21,7 @@ pub data Submission {
   cap: Cap,      // The team's, when it was sent.
   submitted_at: Moment,
   status: Status = :waiting,
+  is_reused: Bool = false,  // Whether it was answered from earlier work.
 }
 
 pub data SubmissionIndexes {

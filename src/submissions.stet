@@ -31,11 +31,13 @@ data View is Json {
   status: Status,
   cap: Cap,
   submitted_at: Moment,
+  reused: Bool,
   report: Report? = none,
 }
 
 fn view(id: Str, submission: Submission) -> View {
-  View { id, status: submission.status, cap: submission.cap, submitted_at: submission.submitted_at }
+  Submission { status, cap, submitted_at, is_reused, .. } = submission
+  View { id, status, cap, submitted_at, reused: is_reused }
 }
 
 fn submit(caller: SignedIn<Text>, request: Request, body: http.Body) -> Response {

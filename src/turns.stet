@@ -46,13 +46,17 @@ pub fn join_line(edit tx: Tx, team: Str) {
   if Turns {}.count_for(tx, team) == 0 { Turns {}.add(edit tx, team, team) }
 }
 
-pub type Outcome = answered(Frozen<Answer>) | failed
+pub type Outcome = answered(Frozen<Answer>) | reused | failed
 pub data Turn { id: Text, outcome: Outcome }
 
 // Returns none if the team has deleted all that was waiting.
 pub fn take_turn(team: Str) -> Turn? {
   next = try store.read_state(database.state(), state => access.next_waiting(state, team))
-  Turn { id: next.id, outcome: work_out(next.question, next.cap) }
+  is_answered = next.earlier is some(earlier) and earlier.forecast.suits(next.cap)
+  Turn {
+    id: next.id,
+    outcome: if is_answered { :reused } else { work_out(next.question, next.cap) },
+  }
 }
 
 // A forecast that panics or passes a limit would do so at every try, and its team's others would
@@ -94,9 +98,11 @@ fn save(edit state: State, viewer: access.Viewer, turn: Turn) {
       state.answers.put(viewer.key(submission.digest), Private(viewer.team(), answer))
       Status.done
     }
+    :reused => :done
     :failed => :failed
   }
 
+  submission.is_reused = turn.outcome is :reused
   state.submissions.put(viewer.key(turn.id), Private(viewer.team(), submission))
   state.questions.remove(viewer.key(turn.id))
 }
