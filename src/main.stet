@@ -13,6 +13,7 @@ import server/saved_state
 import server/saved_state_disk
 import ./access
 import ./accounts
+import ./keys
 import ./state { database }
 import ./submissions
 import ./teams
@@ -30,6 +31,7 @@ claim never uses access.next_waiting except [turns.take_turn]
 
 fn add_routes(edit router: http.Router<Text>) {
   accounts.add_routes(edit router)
+  keys.add_routes(edit router)
   submissions.add_routes(edit router)
   teams.add_routes(edit router)
   turns.add_workers(edit router)

@@ -210,6 +210,33 @@ test "a table that no host could have is refused when it's sent" with scenarios 
   })
 }
 
+// Returns a client that has a new key of `owner`'s, and the path that revokes it.
+fn new_key(owner: TestClient, name: Str) -> (TestClient, Text) {
+  reply = owner.post("/keys", "label={name}+ci&password={name}+password", :form)
+  script = as_user("{name} ci").with_header("authorization", "Bearer {reply.text_at("key")}")
+  (script, "/keys/{reply.text_at("id")}")
+}
+
+test "a key submits and polls for its team, and nothing else, until it's revoked" with scenarios {
+  with_server(() => {
+    (red, blue) = (sign_up("red"), sign_up("blue"))
+    expect red.post("/keys", "label=ci&password=a+wrong+guess", :form).status() == 403
+    (script, key_path) = new_key(red, "red")
+    expect red.get("/keys").text_at("keys.0.label") == "red ci"
+
+    path = submit(script, squarings(2))
+    expect finished(script, path).text_at("report.total") == "6" and red.get(path).status() == 200
+    expect new_key(blue, "blue").0.get(path).status() == 404
+
+    expect script.put("/cap", `{"cap":100000}`).status() == 401
+    expect script.post("/keys", "label=more&password=red+password", :form).status() == 401
+    expect script.delete(path).status() == 401 and script.delete(key_path).status() == 401
+
+    expect blue.delete(key_path).status() == 404 and red.delete(key_path).status() == 204
+    expect script.get(path).status() == 401
+  })
+}
+
 test "an old session needs the password to delete the account" with scenarios {
   with_server(() => {
     red = sign_up("red")
@@ -224,7 +251,15 @@ test "an old session needs the password to delete the account" with scenarios {
 fn set_up_team(name: Str) -> Customer {
   (owner, spare) = (sign_up(name), log_in(name))
   _ = submit(owner, squarings(2, name))
-  Customer { people: [owner], leavers: [(spare, spare.new_request("POST", "/logout", ""))] }
+  (script, _) = new_key(owner, name)
+  (old_script, key_path) = new_key(owner, name)
+  Customer {
+    people: [owner, script],
+    leavers: [
+      (spare, spare.new_request("POST", "/logout", "")),
+      (old_script, owner.new_request("DELETE", key_path, "")),
+    ],
+  }
 }
 
 test "each route keeps teams apart" with scenarios {

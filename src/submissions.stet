@@ -6,6 +6,7 @@ import server/private_rows { Private }
 import server/verbs { Verbs }
 import ./access
 import ./forecasts { Report }
+import ./keys
 import ./questions
 import ./state { database, Cap, State, Status, Submission }
 import ./turns
@@ -18,10 +19,13 @@ const max_answer_bytes = 1 << 30
 const large = http.Options { max_body: 24 << 20, memory: 1 << 30, cpu: 5s, time_limit: 2m }
 
 pub fn add_routes(edit router: http.Router<Text>) {
-  router.read("GET /forecasts", list)
   router.with(large, group => {
-    group.write("POST /forecasts", submit)
-    group.read("GET /forecasts/:id", show)
+    group.with(keys.allowed, for_scripts => {
+      for_scripts.write("POST /forecasts", submit)
+      for_scripts.read("GET /forecasts", list)
+      for_scripts.read("GET /forecasts/:id", show)
+    })
+
     group.write("DELETE /forecasts/:id", delete)
   })
 }
