@@ -29,7 +29,7 @@ pub fn run(
   var steps = List<StepCount>()
   table = {
     var simulation = Simulation(host, budget)
-    for done in 1..=script.size { steps.push(simulation.advance(script[..done])) }
+    for _ in script { steps.push(simulation.advance(script)) }
     simulation.list(cap)
   } catch TooComplex(_) {
     none

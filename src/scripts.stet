@@ -8,6 +8,13 @@ pub data Removal { target: AbsolutePath }
 pub type Step = bind(Transfer) | rbind(Transfer) | move(Transfer) | unmount(Removal)
 pub Step is Json { tag = :member("op") }
 
+pub fn Step.target(self) -> Str {
+  match self {
+    :bind(transfer) | :rbind(transfer) | :move(transfer) => transfer.target
+    :unmount(removal) => removal.target
+  }
+}
+
 pub fn Step.paths(self) -> List<Text> {
   match self {
     :bind(transfer) | :rbind(transfer) | :move(transfer) => [transfer.source, transfer.target]

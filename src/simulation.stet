@@ -61,21 +61,37 @@ pub fn Simulation.list(edit self, cap: Size) -> List<Mount>? {
   listing.build(@host, @trees, @root, cap, edit @lineage, edit @budget)
 }
 
-// Runs the last of `steps`, given that the others have been run.
-pub fn Simulation.advance(edit self, steps: [Step]) -> StepCount {
-  require steps.size == @before.size + 1
+// Runs the first step of `script` that hasn't been run.
+pub fn Simulation.advance(edit self, script: [Step]) -> StepCount {
+  require @before.size < script.size
 
+  wanted = @before.size + 1
   loop {
-    count = @run(steps[@before.size]) catch Rewind(rewind) {
-      @rewind_to(rewind.key - @lineage.key_of_step(0))
+    count = @run(script[@before.size]) catch Rewind(rewind) {
+      key = min(rewind.key, @watch_ahead(script[wanted..]) else rewind.key)
+      @rewind_to(key - @lineage.key_of_step(0))
       continue
     }
 
-    if count.step == steps.size {
+    if count.step == wanted {
       @budget.spend(output: (count.groups.size + 2) * (64 + 40 * count.total.limbs.size))
       return count
     }
   }
+}
+
+// Watches the groups that later steps look likely to land in, so that one rewind serves them all.
+// A wrong guess changes no count. Returns the first step that has to be run again for them.
+fn Simulation.watch_ahead(edit self, steps: [Step]) -> Key? {
+  var keys = List<Key>()
+  for step in steps {
+    var address = @trees.find_top(@root, step.target()).address
+    if step is :unmount(_) { _ = address.pop() }
+    :member(group) = @lineage.trace(address, edit @budget).tie else continue
+    if @watches.add(@lineage, group) is some(key) { keys.push(key) }
+  }
+
+  keys.min()
 }
 
 fn Simulation.restore(edit self, step: Int) {

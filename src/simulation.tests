@@ -7,7 +7,7 @@ data Ran { steps: List<StepCount>, table: List<Mount>? }
 
 fn run(mounts: [Mount], steps: [Step]) -> Ran {
   var simulation = Simulation(Host(mounts), Budget {}), counts = List<StepCount>()
-  for done in 1..=steps.size { counts.push(simulation.advance(steps[..done])) }
+  for _ in steps { counts.push(simulation.advance(steps)) }
   Ran { steps: counts, table: simulation.list(2_000) }
 }
 
@@ -84,6 +84,16 @@ test "a step can land in one of 2^80 groups that an earlier step made" {
   ran = run(table, doublings + [rbind("/big", "/p/big"), bind("/x", "/q/big/79/40/3/x")])
   expect ran.steps[80].added == Nat.from_u64(3).shl(80)
   expect ran.steps[81].lines() == ["2: 3 get 3"]
+}
+
+test "many steps that land in earlier binds take one rewind between them" {
+  table = [root_mount(peer(1)), mount(2, 1, "/p", :private)]
+  script = List.filled_by(100, at => bind("/p", "/m{at}"))
+    + List.filled_by(100, at => bind("/p", "/m{at}/inner"))
+
+  var simulation = Simulation(Host(table), Budget { work: 5_000_000 })
+  for _ in script { _ = simulation.advance(script) }
+  expect simulation.total() == Nat.from_u64(202)
 }
 
 test "an unmount takes its copies too, except one that has mounts of its own" {
@@ -219,6 +229,7 @@ fn compare_with_model(seed: u64) {
   var rng = random.new(seed)
   table = random_table(edit rng)
   var model = Model(table), simulation = Simulation(Host(table), Budget {}), steps = List<Step>()
+  var counts = List<StepCount>()
   for _ in 0..14 {
     // Listing gives groups their numbers, so it's done on copies, which leaves that to later steps.
     var listed_model = copy model, listed = copy simulation
@@ -227,13 +238,17 @@ fn compare_with_model(seed: u64) {
 
     steps.push(random_step(edit rng, expected))
     count = simulation.advance(steps)
-    if not listing.is_within_cap(count.total, model_limit) { return }
+    counts.push(count)
+    if not listing.is_within_cap(count.total, model_limit) { break }
 
     effect = model.run(steps[steps.size - 1])
     expect count.refused == effect.refused and "{count.total}" == "{model.size()}"
     expect count.lines().sorted()
       == effect.received.map((group, n) => "{group}: {n} get {n * effect.copy_size}").sorted()
   }
+
+  // A simulation that can see the later steps watches more groups, and that changes nothing.
+  expect run(table, steps) == Ran { steps: counts, table: simulation.list(2_000) }
 }
 
 test "counts and tables are those of a model that builds every mount" (seed: u64) {
