@@ -11,7 +11,7 @@ pub fn of(edit trees: Trees, source: Spot, is_recursive: Bool, edit budget: Budg
   var shape = copy trees.nodes[source.node].shape
   if shape.presence is :unbindable { fail Refusal.source_is_unbindable }
 
-  shape.root = trees.place(source.folder)
+  shape.root = trees.place(source.folder, edit budget)
   shape.edges.retain(edge => {
     is_recursive and paths.is_within(trees.places[edge.place], source.folder)
   })

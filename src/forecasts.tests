@@ -52,3 +52,14 @@ test "a forecast that suits another cap reports what a new one would" {
   earlier = run(shared_root(), squarings(2), first)
   expect earlier.suits(second) == (earlier.report(second) == report_on(squarings(2), second))
 }
+
+test "folders that get longer at each step count against the budget" {
+  script = List.filled(1_000, bind("/m" + "/a".repeat(2_000), "/m"))
+  expect not run(shared_root(), script, 100, Budget { work: 50_000_000 }).is_counted
+}
+
+test "a long chain of masters is listed in linear time" {
+  chain = List.filled_by(2_000, at => mount(at + 2, 1, "/{at}", peer(at + 8, master: at + 7)))
+  host = Host([root_mount(peer(7))] + chain)
+  expect run(host, [bind("/x", "/m")], 5_000, Budget { work: 5_000_000 }).table?.size == 4_002
+}

@@ -138,13 +138,17 @@ fn Lineage.relay(
   position: [Key],
   edit budget: Budget,
 ) -> GroupId {
-  var chain = List<GroupId>(), upstream = receiver
+  var chain = List<GroupId>(), upstream = receiver, group = joined
   while upstream != destination {
+    if @made.get(Birth { key, receiver: upstream, position: copy position }) is some(known) {
+      group = known
+      break
+    }
+
     chain.push(upstream)
     upstream = @groups[upstream].master else panic("a receiver is downstream of the destination")
   }
 
-  var group = joined
   for link in chain.reversed() {
     group = @group_for(Birth { key, receiver: link, position: copy position }, group, edit budget)
   }

@@ -158,7 +158,7 @@ pub fn Reach.spread(
     copies[id] = watches.mark(edit trees, lineage, upstream, key, id, edit budget)
   }
 
-  place = trees.place(@folder)
+  place = trees.place(@folder, edit budget)
   var changed = Map<NodeId, NodeId>(), root: NodeId? = none
   for node in @holders {
     var shape = copy trees.nodes[node].shape
@@ -184,7 +184,7 @@ pub fn Reach.withdraw(
   limit: Nat,
   edit budget: Budget,
 ) -> NodeId {
-  var withdrawal = Withdrawal { reach: copy self, place: trees.place(@folder), limit }
+  var withdrawal = Withdrawal { reach: copy self, place: trees.place(@folder, edit budget), limit }
   withdrawal.visit(edit trees, root, false, edit budget).node else panic("the root is on nothing")
 }
 

@@ -85,7 +85,7 @@ pub fn Simulation.advance(edit self, script: [Step]) -> StepCount {
 fn Simulation.watch_ahead(edit self, steps: [Step]) -> Key? {
   var keys = List<Key>()
   for step in steps {
-    var address = @trees.find_top(@root, step.target()).address
+    var address = @trees.find_top(@root, step.target(), edit @budget).address
     if step is :unmount(_) { _ = address.pop() }
     :member(group) = @lineage.trace(address, edit @budget).tie else continue
     if @watches.add(@lineage, group) is some(key) { keys.push(key) }
@@ -139,7 +139,8 @@ fn Simulation.apply(edit self, step: Step, key: Key) -> List<Growth> {
 }
 
 fn Simulation.bind(edit self, transfer: Transfer, key: Key, is_recursive: Bool) -> List<Growth> {
-  (source, target) = (@trees.find(@root, transfer.source), @trees.find_top(@root, transfer.target))
+  source = @trees.find(@root, transfer.source, edit @budget)
+  target = @trees.find_top(@root, transfer.target, edit @budget)
   tree = copies.of(edit @trees, source, is_recursive, edit @budget)
   group = @watched_group(target)
   @lineage.record(key, Attachment { source: source.address, group })
@@ -154,11 +155,12 @@ fn Simulation.bind(edit self, transfer: Transfer, key: Key, is_recursive: Bool) 
 }
 
 fn Simulation.move(edit self, transfer: Transfer, key: Key) -> List<Growth> {
-  (source, target) = (@trees.find(@root, transfer.source), @trees.find_top(@root, transfer.target))
+  source = @trees.find(@root, transfer.source, edit @budget)
+  target = @trees.find_top(@root, transfer.target, edit @budget)
   if not @trees.is_mount_point(source) { fail Refusal.not_a_mount_point }
 
   without_source = @trees.replace(@root, source.address, none, edit @budget)
-  parent = @trees.find(without_source, transfer.source)
+  parent = @trees.find(without_source, transfer.source, edit @budget)
   if @lineage.trace(parent.address, edit @budget).tie is :member(_) {
     fail Refusal.parent_is_shared
   }
@@ -199,13 +201,13 @@ fn Simulation.unmount(edit self, path: Str) {
   // unmount that follows is still taken to mean the bind.
   if @last_bind is some(bind) and bind.target == path { return @restore(bind.step) }
 
-  target = @trees.find_top(@root, path)
+  target = @trees.find_top(@root, path, edit @budget)
   if not @trees.is_mount_point(target) { fail Refusal.not_a_mount_point }
 
   @root = @trees.replace(@root, target.address, none, edit @budget)
   @last_bind = none
 
-  parent = @trees.find_top(@root, path)
+  parent = @trees.find_top(@root, path, edit @budget)
   group = @watched_group(parent) else return
   reach = Reach(@trees, @lineage, @root, group, parent.folder, edit @budget)
   @root = reach.withdraw(edit @trees, @root, copy @trees.nodes[target.node].count, edit @budget)
@@ -234,7 +236,7 @@ fn Simulation.propagate(
 // Mounts `tree` at one spot, with no propagation.
 fn Simulation.attach(edit self, target: Spot, key: Key, tree: NodeId) {
   var shape = copy @trees.nodes[@trees.node_at(@root, target.address)].shape
-  shape.attach(Edge { place: @trees.place(target.folder), key, node: tree })
+  shape.attach(Edge { place: @trees.place(target.folder, edit @budget), key, node: tree })
   parent = @trees.add(shape, edit @budget)
   @root = @trees.replace(@root, target.address, parent, edit @budget)
 }

@@ -265,6 +265,11 @@ fn Simulation.table(self) -> List<Mount>? {
   listed.list(2_000)
 }
 
+fn Simulation.address_of(self, path: Str) -> List<Key> {
+  var budget = Budget {}
+  @trees.find_top(@root, path, edit budget).address
+}
+
 // This doesn't use the model, which might share a mistake about what an unmount should do.
 fn undo_each_bind(seed: u64) {
   var rng = random.new(seed)
@@ -279,8 +284,8 @@ fn undo_each_bind(seed: u64) {
     if count.refused is not none { continue }
 
     key = simulation.lineage.key_of_step(steps.size - 1)
-    leads_to_bind = simulation.trees.find_top(simulation.root, transfer.target).address
-      == earlier.trees.find_top(earlier.root, transfer.target).address + [key]
+    leads_to_bind =
+      simulation.address_of(transfer.target) == earlier.address_of(transfer.target) + [key]
 
     for has_other_steps_between in [false, true] {
       if has_other_steps_between and not leads_to_bind { continue }

@@ -46,9 +46,10 @@ pub type Trees {
 
 pub fn Trees.new() -> Trees { Trees {} }
 
-pub fn Trees.place(edit self, path: Str) -> Place {
+pub fn Trees.place(edit self, path: Str, edit budget: Budget) -> Place {
   if @place_ids.get(path) is some(known) { return known }
 
+  budget.spend(memory: 64 + 2 * path.size)
   place = Place(@places.size)
   @places.push(path)
   @place_ids[path] = place
@@ -111,7 +112,10 @@ pub fn Trees.load(edit self, host: Host, ties: [Tie], edit budget: Budget) -> No
       if is_stacked {
         holders[parent]
       } else {
-        (parent, @place(paths.rebase(mount.path, mounts[parent].path, mounts[parent].root)))
+        (
+          parent,
+          @place(paths.rebase(mount.path, mounts[parent].path, mounts[parent].root), edit budget),
+        )
       }
     )
   }
@@ -121,7 +125,7 @@ pub fn Trees.load(edit self, host: Host, ties: [Tie], edit budget: Budget) -> No
   for row, mount in reverse mounts {
     shape = Shape {
       row,
-      root: @place(mount.root),
+      root: @place(mount.root, edit budget),
       presence: if ties[row] is :unbindable { :unbindable } else { :bindable },
       hears: ties[row].hears(),
       edges: children[row].reversed().sorted_by(edge => Int(edge.place)),
@@ -168,10 +172,11 @@ pub fn Trees.is_mount_point(self, spot: Spot) -> Bool {
 }
 
 // Looks up a path. As on Linux, that starts at the root mount, even if others are stacked on it.
-pub fn Trees.find(self, root: NodeId, path: Str) -> Spot {
+pub fn Trees.find(self, root: NodeId, path: Str, edit budget: Budget) -> Spot {
   var spot = Spot { address: [], node: root, folder: @places[@nodes[root].shape.root] }
   for name in path.split('/') {
     if name.is_empty() { continue }
+    budget.spend(work: 50 + spot.folder.size / 4)
     spot.folder = paths.rebase("/{name}", "/", spot.folder)
     @climb(edit spot)
   }
@@ -180,8 +185,8 @@ pub fn Trees.find(self, root: NodeId, path: Str) -> Spot {
 }
 
 // Like `find`, but "/" leads to the top of its stack too, which is where a new mount would go.
-pub fn Trees.find_top(self, root: NodeId, path: Str) -> Spot {
-  var spot = @find(root, path)
+pub fn Trees.find_top(self, root: NodeId, path: Str, edit budget: Budget) -> Spot {
+  var spot = @find(root, path, edit budget)
   @climb(edit spot)
   spot
 }

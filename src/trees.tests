@@ -16,16 +16,20 @@ test "a path leads to the top of each stack, and not to what that hides" {
     mount(4, 2, "/a", :private, root: "/inner"),
   ])
 
-  spot = trees.find(root, "/a/hidden")
+  var budget = Budget {}
+  spot = trees.find(root, "/a/hidden", edit budget)
   expect spot.address == [3] and spot.folder == "/inner/hidden"
-  expect trees.is_mount_point(trees.find(root, "/a")) and not trees.is_mount_point(spot)
+  expect trees.is_mount_point(trees.find(root, "/a", edit budget))
+    and not trees.is_mount_point(spot)
   expect trees.nodes[root].count == Nat.from_u64(4)
 }
 
 test "a mount on / is only found as a target" {
   (trees, root) = loaded([mount(2, 1, "/", :private)])
-  expect trees.find(root, "/").address == [] and trees.find(root, "/a").address == []
-  expect trees.find_top(root, "/").address == [1]
+  var budget = Budget {}
+  expect trees.find(root, "/", edit budget).address == []
+    and trees.find(root, "/a", edit budget).address == []
+  expect trees.find_top(root, "/", edit budget).address == [1]
 }
 
 test "an edit leaves the old tree as it was" {
