@@ -1,13 +1,19 @@
-// Checks the built server, for what a simulation can't show: real sockets, files, time and memory.
+// Checks the built server, for what a simulation can't show: real sockets, files, time and stack.
 import exec
 import json { Json }
 import settings
-import unix
+import tasks
 import web
 
 data Login is Json { name: Text, password: Text }
 data Joined is Json { token: Text }
-data Cap is Json { cap: Int }
+data Propagation is Json { kind: Text, group: Int? = none }
+data Mount is Json { id: Int, parent: Int?, path: Text, propagation: Propagation }
+data Step is Json { op: Text, source: Text? = none, target: Text }
+data Question is Json { table: List<Mount>, script: List<Step> }
+data Report is Json { verdict: Text, total: Text?, table: List<Mount> = [] }
+data Forecast is Json { id: Text, status: Text, report: Report? }
+data Page is Json { forecasts: List<Forecast> }
 
 // Starts the server, and waits until it says that it's ready.
 fn start() -> exec.Child {
@@ -18,21 +24,92 @@ fn start() -> exec.Child {
   server
 }
 
-fn main() {
+fn join(name: Str) -> web.Client {
   url = settings.url("URL") else panic("URL isn't set")
-  var api = web.Client { site: web.site(url) }, server = start()
-  login = Login { name: "ann", password: "a long password" }
-  token = api.post_json<Joined>("/join", json.encode(login)).token
+  var api = web.Client { site: web.site(url) }
+  token =
+    api.post_json<Joined>("/join", json.encode(Login { name, password: "a long password" })).token
   api.auth = web.bearer_from_secret(copy token, url)
+  _ = api.request("/cap", web.Request { method: "PUT", body: :json(`{"cap":100000}`) })
+  api
+}
 
-  // The team is really on the disk.
+fn submit(api: web.Client, table: List<Mount>, script: List<Step>) -> Text {
+  api.post_json<Forecast>("/forecasts", json.encode(Question { table, script })).id
+}
+
+fn report(api: web.Client, id: Str) -> Report {
+  for _ in 0..2_400 {
+    forecast =
+      api.request("/forecasts/{id}", web.Request { max_body: 100 << 20 }).parse_json<Forecast>()
+    if forecast.status != "waiting" { return forecast.report else panic("a forecast failed") }
+    _ = tasks.sleep(50ms)
+  }
+
+  panic("a forecast is still waiting")
+}
+
+fn mount(id: Int, parent: Int?, path: Str, group: Int? = none) -> Mount {
+  kind = if group is none { "private" } else { "shared" }
+  Mount { id, parent, path, propagation: Propagation { kind, group } }
+}
+
+fn rbind(source: Str, target: Str) -> Step { Step { op: "rbind", source, target } }
+
+// One team has more slow forecasts than there are workers, and another's goes straight past them.
+// Then the server is killed, and the slow ones still finish.
+fn check_backlog(edit server: exec.Child) {
+  (red, blue) = (join("red"), join("blue"))
+  root: List<Mount> = [mount(1, none, "/", group: 1)]
+  slow = List.filled_by(6, at => submit(red, root, List.filled(1_000, rbind("/{at}", "/{at}"))))
+  if report(blue, submit(blue, root, [rbind("/", "/a")])).total != "2" { panic("a wrong total") }
+
+  waiting = red.get_json<Page>("/forecasts").forecasts.count(each => each.status == "waiting")
+  if waiting < 4 { panic("a team waited behind another's backlog") }
+
   _ = exec.stop(server, :kill, 0s)
   server = start()
-  if api.get_json<Cap>("/cap").cap != 10_000 { panic("the cap is wrong") }
-
-  // On Windows, :term is a kill.
-  stopped = exec.stop(server, :term, 10s)
-  if stopped is not :exited(0) and Process.system() is not :windows {
-    panic("the server didn't stop cleanly")
+  for id in slow {
+    if report(red, id).verdict != "too_complex" { panic("a slow forecast has the wrong verdict") }
   }
+}
+
+// A body of nearly 24 MiB, whose listing has 100,000 mounts and nearly fills an answer.
+fn check_largest(api: web.Client) {
+  var table: List<Mount> = [mount(1, none, "/"), mount(2, 1, "/pods")]
+  for id in 3..=99_999 {
+    table.push(mount(id, 2, "/pods/{id.zero_pad(160)}", group: id))
+  }
+
+  far = "/" + "x".repeat(200)
+  id = submit(api, table, [Step { op: "move", source: "/pods", target: far }, rbind("/a", "/b")])
+  if report(api, id).table.size != 100_000 { panic("the largest table isn't listed") }
+  _ = api.request("/forecasts/{id}", web.Request { method: "DELETE" })
+}
+
+// Mounts that are nested as deeply as a path allows, and then nearly as deeply as a tree does.
+fn check_deepest(api: web.Client) {
+  var table: List<Mount> = [mount(1, none, "/")]
+  for id in 2..=2_048 { table.push(mount(id, id - 1, "/a".repeat(id - 1))) }
+  table[2_047].propagation = Propagation { kind: "unbindable" }
+  deepest = "/a".repeat(2_047)
+  script: List<Step> = [rbind("/", deepest), rbind("/a".repeat(1_200), "/b")]
+  if report(api, submit(api, table, script)).table.size != 4_942 { panic("a wrong deep table") }
+
+  // This takes a shared root to a depth of 4,096, which the unmount has to walk.
+  squarings =
+    List.filled_by(12, at => rbind("/", "/m{at}")) + [Step { op: "unmount", target: "/m0" }]
+  verdict = report(api, submit(api, [mount(1, none, "/", group: 1)], squarings)).verdict
+  if verdict != "above_cap" { panic("a deep tree isn't counted") }
+}
+
+fn main() {
+  var server = start()
+  check_backlog(edit server)
+
+  green = join("green")
+  check_largest(green)
+  check_deepest(green)
+
+  if exec.stop(server, :term, 30s) is not :exited(0) { panic("the server didn't stop cleanly") }
 }
