@@ -305,3 +305,33 @@ test "so it does in 500 more worlds" {
   set_time_limit(5m)
   for seed in 0..500 { undo_each_bind(u64(seed)) }
 }
+
+// This doesn't use the model either. Each posted mount has its own source, which its copies keep.
+test "an unbindable mount is never copied, and a private one never receives a copy" {
+  set_time_limit(5m)
+  for seed in 0..500 {
+    var rng = random.new(u64(seed))
+    posted = random_table(edit rng)
+    var simulation = Simulation(Host(posted), Budget {}), steps = List<Step>()
+    var before = simulation.table() else panic("a posted table is small")
+    for _ in 0..8 {
+      steps.push(random_step(edit rng, before))
+      count = simulation.advance(steps)
+      after = simulation.table() else break
+      has_propagated = count.groups.any(growth => growth.group is not none)
+      for each in posted {
+        if each.propagation is :unbindable {
+          expect after.count(other => other.source == each.source) <= 1
+        }
+
+        is_private = after.any(other => other.id == each.id and other.propagation is :private)
+        if has_propagated and is_private {
+          expect after.count(other => other.parent == each.id)
+            <= before.count(other => other.parent == each.id)
+        }
+      }
+
+      before = after
+    }
+  }
+}
