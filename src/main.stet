@@ -27,7 +27,7 @@ claim never uses private_rows.read_as except [
   access.next_waiting,
 ]
 
-claim never uses access.next_waiting except [turns.take_turn]
+claim never uses access.next_waiting except [turns.add_workers]
 
 fn add_routes(edit router: http.Router<Text>) {
   accounts.add_routes(edit router)

@@ -46,11 +46,11 @@ pub fn join_line(edit tx: Tx, team: Str) {
   if Turns {}.count_for(tx, team) == 0 { Turns {}.add(edit tx, team, team) }
 }
 
-pub type Outcome = answered(Frozen<Answer>) | reused | failed
-pub data Turn { id: Text, outcome: Outcome }
+type Outcome = answered(Frozen<Answer>) | reused | failed
+data Turn { id: Text, outcome: Outcome }
 
 // Returns none if the team has deleted all that was waiting.
-pub fn take_turn(team: Str) -> Turn? {
+fn take_turn(team: Str) -> Turn? {
   next = try store.read_state(database.state(), state => access.next_waiting(state, team))
   is_answered = next.earlier is some(earlier) and earlier.forecast.suits(next.cap)
   Turn {
