@@ -22,3 +22,29 @@
 5. My forecasts run in the order that I sent them, and another team's backlog doesn't hold them up.
 6. A forecast that was accepted gets its answer, even after a crash.
 7. No other team can see or change my forecasts, my cap or my keys.
+
+## Other rules
+- Every path is taken to be a folder that exists, with no symbolic links. It has to be absolute, with
+  no empty, `.` or `..` parts.
+- As on Linux, a lookup starts at the root mount even if others are stacked on it, a mount that's
+  attached to a shared one becomes shared, and a copy slips beneath a mount that's already there.
+- A step that Linux would refuse changes nothing, and the script goes on. Its `refused` is
+  `source_is_unbindable`, `not_a_mount_point`, `parent_is_shared` or `target_is_in_source`.
+- An unmount takes the top mount at its path, with all that's inside it. Each receiver of its parent
+  loses the mount at the same folder, unless that holds more mounts than the one that was named.
+- If a bind's copies cover its own target, an unmount of that target undoes it only if it comes
+  next, apart from steps that were refused or undone. Later, it means whatever the path leads to.
+- A step's `groups` are only for what it adds, and `group` is null if its target isn't shared. A
+  posted group's slaves are counted under it even after its last member is unmounted.
+- The cause is the first step that added mounts and after which the total stayed above the cap.
+  There's none if only the posted table is to blame. The last total alone decides the verdict.
+- Posted mounts and groups keep their numbers, and new ones take the lowest that are free.
+- A forecast keeps the cap that its team had when it was sent.
+- A repeat waits its turn like any other, and is answered from the same team's work, while that
+  team keeps a forecast of it. It's worked out again if a higher cap now lets its table be listed.
+- A forecast's budget is a few seconds' work, 256 MiB of trees, nesting 5,000 deep and a report of
+  48 MiB. That's 12 binds of a shared root into itself (834 digits), about 500 of a folder onto
+  itself, or about 200 steps on a mount that has 100,000 others directly inside it.
+- A forecast that hits a bug ends with the status `failed`, and the team's next one runs.
+- A request may have 24 MiB, 100,000 mounts, 1,000 steps and paths of 4,096 bytes.
+- A team may have 100 forecasts waiting (then 429), and keep 10,000, or 1 GiB of reports (then 409).
