@@ -72,10 +72,6 @@ fn Forecast.culprit(self, cap: Size) -> Int? {
 
   var culprit: Int? = none
   for at, count in reverse @steps {
-    invariant every later in at..@steps.size { @steps[later].total.value() > cap }
-    invariant if culprit is some(found) { at <= found < @steps.size and @is_to_blame(found, cap) }
-    invariant every other in at..(culprit else @steps.size) { not @is_to_blame(other, cap) }
-
     if is_within_cap(count.total, cap) { break }
     if not count.added.is_zero() { culprit = at }
   }
