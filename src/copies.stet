@@ -36,6 +36,8 @@ fn prune(edit trees: Trees, node: NodeId, edit budget: Budget) -> Pruned {
   var edges = List<Edge>(), ended = Set<Place>()
   for edge in shape.edges {
     if ended.has(edge.place) { continue }
+
+    // allow(may-not-terminate): a child is older than its parent, and a tree's height is limited.
     pruned = prune(edit trees, edge.node, edit budget)
     if pruned.node is some(kept) { edges.push(Edge { ..edge, node: kept }) }
     if pruned.ends_stack { ended.add(edge.place) }

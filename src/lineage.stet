@@ -92,6 +92,7 @@ pub fn Lineage.trace(edit self, address: [Key], edit budget: Budget) -> Identity
 
   if @traced.get(address) is some(known) { return known }
 
+  // allow(may-not-terminate): that only traces addresses whose keys are all before this one.
   identity = @trace_attached(address, key, edit budget)
   budget.spend(work: 200, memory: 96 + 4 * address.size)
   @traced[address] = identity

@@ -101,6 +101,7 @@ fn Reach.search(
   budget.spend(work: 4 + 2 * shape.edges.size)
   var holds = @line_of(trees, shape) is not none
   for edge in shape.edges {
+    // allow(may-not-terminate): a child is older than its parent, and a tree's height is limited.
     if @search(trees, edge.node, edit leads, edit budget) { holds = true }
   }
 
@@ -223,6 +224,7 @@ fn Withdrawal.visit(
       is_next_exposed = if is_on_root { exposes_next } else { receives and edge.place == @place }
     }
 
+    // allow(may-not-terminate): a child is older than its parent, and a tree's height is limited.
     left = @visit(edit trees, edge.node, is_next_exposed, edit budget)
     if left.node is some(kept) { edges.push(Edge { ..edge, node: kept }) }
     is_next_exposed = left.exposes_next
