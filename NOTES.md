@@ -10,6 +10,8 @@
 - **Linux or the spec, for an unmount?** On Linux, `umount -l` of a recursive bind can also take
   the source's submounts, and the spec says that exactly the added mounts go. The spec wins, so a
   forecast doesn't warn of that loss.
+- **What touches a bind?** A later step that mounts something in or on one of its mounts, copies one
+  along with its parent, moves one or unmounts one. A step that has itself been undone doesn't count.
 - **What if a count can't be worked out?** A script can double the *digits* of its count at every
   step, so no machine answers them all. Such a forecast says `too_complex`, with the exact counts of
   the steps that it reached. It never estimates.
@@ -32,8 +34,8 @@
   `source_is_unbindable`, `not_a_mount_point`, `parent_is_shared` or `target_is_in_source`.
 - An unmount takes the top mount at its path, with all that's inside it. Each receiver of its parent
   loses the mount at the same folder, unless that holds more mounts than the one that was named.
-- If a bind's copies cover its own target, an unmount of that target undoes it only if it comes
-  next, apart from steps that were refused or undone. Later, it means whatever the path leads to.
+- An unmount of an untouched bind's target means that bind, even if its own copies have covered that
+  path. If another step has covered it, the unmount means whatever the path leads to.
 - A step's `groups` are only for what it adds, and `group` is null if its target isn't shared. A
   posted group's slaves are counted under it even after its last member is unmounted.
 - The cause is the first step that added mounts and after which the total stayed above the cap.

@@ -25,6 +25,11 @@ data Built {
   master: Int?,
   is_unbindable: Bool,
   family: Int?,  // The posted group that its first ancestor was in, or was a slave of.
+
+  // These say whether a bind has been touched. Steps count from 1, and 0 is the posted table.
+  placed_by: Int = 0,      // The step that made it or last moved it.
+  attached_by: Int = 0,    // The step that named it, or named the mount that it's a copy of.
+  put_in: List<Int> = [],  // The steps whose mounts it was put in or on.
 }
 
 // What a step did. `received` has the number of receivers under each group, with 0 for none.
@@ -34,9 +39,10 @@ pub type Model {
   mounts: Map<Int, Built>,  // The root is 0.
   posted_groups: Set<Int>,
   posted_ids: Set<Int>,
-  numbers: Map<Int, Int> = Map(),            // What each new group is shown as.
-  undo: List<(Text, Map<Int, Built>)> = [],  // The latest binds' targets, and what they found.
-  last_id: Int = 1_000_000,                  // New mounts and groups count up from here.
+  numbers: Map<Int, Int> = Map(),  // What each new group is shown as.
+  step: Int = 0,
+  binds: Map<Int, (Text, Int)> = Map(),  // By step, each one's target and how many mounts it added.
+  last_id: Int = 1_000_000,              // New mounts and groups count up from here.
 }
 
 // `posted` has to start with the root.
@@ -120,6 +126,16 @@ fn Model.loosen(self, ids: [Int]) -> Loose {
   })
 }
 
+// Notes that this step has put a tree, whose root is the first of `ids`, on `parent`.
+fn Model.stamp(edit self, ids: [Int], parent: Int) {
+  put_in = @mounts[parent].put_in + [@mounts[parent].placed_by]
+  @mounts[ids[0]].attached_by = @step
+  for id in ids {
+    @mounts[id].placed_by = @step
+    @mounts[id].put_in = put_in
+  }
+}
+
 // Mounts a tree. Whatever was at that point ends up on top of it.
 fn Model.graft(edit self, tree: Loose, parent: Int, point: [Text]) {
   covered = @child_at(parent, point)
@@ -131,6 +147,7 @@ fn Model.graft(edit self, tree: Loose, parent: Int, point: [Text]) {
     }
   }
 
+  @stamp(ids, parent)
   if covered is some(id) {
     (top, folder) = @top_of(ids[0], tree[0].root)
     @mounts[id].parent = top
@@ -210,8 +227,8 @@ fn Model.bind(edit self, transfer: Transfer, is_recursive: Bool) -> Effect {
   }))
 
   tree[0].root = root
-  @undo.push((transfer.target, @mounts))
   copies = @plan(tree, target, folder)
+  @binds[@step] = (transfer.target, copies.size * tree.size)
   for receiver, received in copies { @graft(received, receiver, folder) }
   @effect_of(copies, target, tree.size)
 }
@@ -232,12 +249,12 @@ fn Model.move(edit self, transfer: Transfer) -> Effect {
 
   if ids.has(target) { return Effect { refused: :target_is_in_source } }
 
-  @undo.clear()
   var copies = @plan(@loosen(ids), target, folder)
   arrived = copies.swap_remove(target) else panic("the target is in the plan")
   for at, id in ids { @mounts[id].group = arrived[at].group }
   @mounts[source].parent = target
   @mounts[source].point = folder
+  @stamp(ids, target)
   for receiver, received in copies { @graft(received, receiver, folder) }
   @effect_of(copies, target, ids.size)
 }
@@ -273,18 +290,27 @@ fn Model.receives_from(self, mount: Built, group: Int) -> Bool {
   @receives_from(member, group)
 }
 
-fn Model.unmount(edit self, path: Str) -> Effect {
-  if @undo.last() is some((target, _)) and target == path {
-    @mounts = (@undo.pop() else panic("it's there")).1
-    return Effect {}
-  }
+// The spec's rule: if `step` was a bind on `path` that nothing has touched, just its mounts go.
+fn Model.undo(edit self, step: Int, path: Str) -> Bool {
+  added = @mounts.filter_map((id, mount) => if mount.placed_by == step { id } else { none })
+  is_touched = @mounts.any((_, mount) => {
+    mount.placed_by > step and (mount.attached_by == step or mount.put_in.has(step))
+  })
 
+  if is_touched or @binds.get(step) != (Text(path), added.size) { return false }
+
+  for id in added.sorted().reversed() { @detach(id) }
+  true
+}
+
+fn Model.unmount(edit self, path: Str) -> Effect {
   (id, folder) = @look_up(path, true)
+  if @undo(@mounts[id].placed_by, path) { return Effect {} }
+
   Built { parent, point, root, .. } = copy @mounts[id]
   if folder != root or id == 0 { return Effect { refused: :not_a_mount_point } }
 
   size = @size_inside(id)
-  @undo.clear()
   @detach(id)
   group = @mounts[parent else panic("it's attached")].group else return Effect {}
 
@@ -303,6 +329,7 @@ fn Model.unmount(edit self, path: Str) -> Effect {
 }
 
 pub fn Model.run(edit self, step: Step) -> Effect {
+  @step += 1
   match step {
     :bind(transfer) => @bind(transfer, false)
     :rbind(transfer) => @bind(transfer, true)

@@ -9,6 +9,7 @@ import ./listing
 import ./propagation { Reach, Watches }
 import ./scripts { Refusal, Step, Transfer }
 import ./trees { Edge, NodeId, Spot, Trees }
+import ./undoing
 
 // What one peer group and its slaves received. `group` is none for a destination that isn't shared.
 pub data Growth { group: Int?, receivers: Nat, added: Nat }
@@ -23,11 +24,8 @@ pub data StepCount is Json {
   groups: List<Growth>,  // The one that grew most is first.
 }
 
-// A bind that nothing has followed, apart from steps that were refused or undone.
-data LastBind { step: Int, target: Text }
-
-// How things stood before a step.
-data Snapshot { root: NodeId, node_count: Int, last_bind: LastBind? }
+// How things stood before a step, and its target if it's a bind.
+data Snapshot { root: NodeId, node_count: Int, bound: Text? }
 
 // A step landed in a group that the trees didn't tell apart, and have to from the step `key` on.
 data Rewind { key: Key }
@@ -39,7 +37,6 @@ pub type Simulation {
   watches: Watches,
   budget: Budget,
   root: NodeId,
-  last_bind: LastBind? = none,
   before: List<Snapshot> = [],  // One for each step so far.
 }
 
@@ -94,20 +91,16 @@ fn Simulation.watch_ahead(edit self, steps: [Step]) -> Key? {
   keys.min()
 }
 
-fn Simulation.restore(edit self, step: Int) {
-  @root = @before[step].root
-  @last_bind = @before[step].last_bind
-}
-
 fn Simulation.rewind_to(edit self, step: Int) {
-  @restore(step)
+  @root = @before[step].root
   @trees.truncate(@before[step].node_count, edit @budget)
   @before.truncate(step)
 }
 
 fn Simulation.run(edit self, step: Step) -> StepCount {
   (key, total_before) = (@lineage.key_of_step(@before.size), @total())
-  @before.push(Snapshot { root: @root, node_count: @trees.nodes.size, last_bind: @last_bind })
+  bound: Text? = if step is :bind(_) | :rbind(_) { step.target() } else { none }
+  @before.push(Snapshot { root: @root, node_count: @trees.nodes.size, bound })
 
   var refused: Refusal? = none
   groups = @apply(step, key) catch Refusal(why) {
@@ -144,7 +137,6 @@ fn Simulation.bind(edit self, transfer: Transfer, key: Key, is_recursive: Bool) 
   tree = copies.of(edit @trees, source, is_recursive, edit @budget)
   group = @watched_group(target)
   @lineage.record(key, Attachment { source: source.address, group })
-  @last_bind = LastBind { step: @before.size - 1, target: transfer.target }
 
   shared = group else {
     @attach(target, key, tree)
@@ -175,7 +167,6 @@ fn Simulation.move(edit self, transfer: Transfer, key: Key) -> List<Growth> {
   }
 
   @lineage.record(key, Attachment { source: source.address, group, moved_to: target.address })
-  @last_bind = none
 
   shared = group else {
     @root = without_source
@@ -197,20 +188,30 @@ fn Simulation.move(edit self, transfer: Transfer, key: Key) -> List<Growth> {
 }
 
 fn Simulation.unmount(edit self, path: Str) {
-  // A bind's copies can cover its own target, and then that path no longer leads to it. The
-  // unmount that follows is still taken to mean the bind.
-  if @last_bind is some(bind) and bind.target == path { return @restore(bind.step) }
-
   target = @trees.find_top(@root, path, edit @budget)
+  if @without_bind(path, target) is some(root) {
+    @root = root
+    return
+  }
+
   if not @trees.is_mount_point(target) { fail Refusal.not_a_mount_point }
 
   @root = @trees.replace(@root, target.address, none, edit @budget)
-  @last_bind = none
 
   parent = @trees.find_top(@root, path, edit @budget)
   group = @watched_group(parent) else return
   reach = Reach(@trees, @lineage, @root, group, parent.folder, edit @budget)
   @root = reach.withdraw(edit @trees, @root, copy @trees.nodes[target.node].count, edit @budget)
+}
+
+// If `path` was the target of a bind that nothing has touched, returns the tree without that bind.
+// Its copies can cover its own target, so it's enough that `spot` is in one of its mounts.
+fn Simulation.without_bind(edit self, path: Str, spot: Spot) -> NodeId? {
+  key = try spot.address.max()
+  step = Int(key) - @lineage.key_of_step(0)
+  before = try @before.get(step)
+  if before.bound != path { return none }
+  undoing.undo(edit @trees, @root, key, before.root, @before[step + 1].root, edit @budget)
 }
 
 // Returns the peer group of the mount at `spot`, if it's shared.

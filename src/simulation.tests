@@ -128,7 +128,7 @@ test "a table is listed when unmounts bring it back from far above the cap" {
   binds = List.filled_by(9, at => rbind("/", "/m{at}"))
   unmounts = List.filled_by(9, at => unmount("/m{8 - at}"))
 
-  // The step in the middle means that the unmounts have to find the copies for themselves.
+  // The step in the middle means that the unmounts can't just go back to an earlier tree.
   ran = run(table, binds + [bind("/spare", "/spare/x")] + unmounts)
   expect ran.steps[8].total.bit_length() > 128 and ran.steps[10].removed == ran.steps[8].added
   expect ran.paths() == "/ /spare /spare/x"
@@ -138,6 +138,23 @@ test "a bind that covers its own target can still be unmounted" {
   table = [root_mount(peer(1)), mount(2, 1, "/m/q", peer(1))]
   ran = run(table, [bind("/x", "/m/q/m"), unmount("/m/q/m")])
   expect ran.totals() == ["4", "2"] and ran.table == table
+}
+
+test "so it can after a step that doesn't touch it" {
+  table = [root_mount(peer(1)), mount(2, 1, "/m/q", peer(1)), mount(3, 1, "/zz", :private)]
+  ran = run(table, [bind("/x", "/m/q/m"), bind("/zz/p", "/zz/q"), unmount("/m/q/m")])
+  expect ran.totals() == ["5", "6", "4"] and ran.paths() == "/ /m/q /zz /zz/q"
+}
+
+test "a bind that has been copied is touched, and its unmount takes the new copy too" {
+  table = [root_mount(:private), mount(2, 1, "/a", peer(1))]
+  ran = run(table, [bind("/x", "/a/m"), rbind("/a", "/b"), unmount("/a/m")])
+  expect ran.totals() == ["3", "5", "3"] and ran.paths() == "/ /a /b"
+}
+
+test "a bind that a later mount hides isn't what its target means" {
+  ran = run([root_mount(:private)], [bind("/x", "/a/m"), bind("/x", "/a"), unmount("/a/m")])
+  expect ran.steps[2].refused == Refusal.not_a_mount_point and ran.paths() == "/ /a /a/m"
 }
 
 // This is Quiz A in the kernel's guide to shared subtrees.
@@ -265,36 +282,44 @@ fn Simulation.table(self) -> List<Mount>? {
   listed.list(2_000)
 }
 
-fn Simulation.address_of(self, path: Str) -> List<Key> {
-  var budget = Budget {}
-  @trees.find_top(@root, path, edit budget).address
+// A table without the numbers of its groups, which depend on the order that they were shown in.
+fn outline(table: [Mount]) -> List<(Int, Int?, Text, Text, Text)> {
+  table.map(each => (each.id, each.parent, each.path, each.root, each.source))
 }
 
-// This doesn't use the model, which might share a mistake about what an unmount should do.
+// Adds a private mount, which the random steps are kept away from.
+fn with_aside(table: [Mount]) -> List<Mount> { table + [mount(99, 1, "/zz", :private)] }
+
+// This doesn't use the model, which might share a mistake about what an unmount should do. A bind
+// and its unmount have to leave the table that the script would have made without them.
 fn undo_each_bind(seed: u64) {
   var rng = random.new(seed)
-  var simulation = Simulation(Host(random_table(edit rng)), Budget {}), steps = List<Step>()
+  posted = with_aside(random_table(edit rng))
+  var simulation = Simulation(Host(posted), Budget {}), steps = List<Step>()
   for _ in 0..10 {
     table = simulation.table() else return
-    step = random_step(edit rng, table)
+    step = random_step(edit rng, table.filter(each => not each.path.contains("zz")))
     earlier = copy simulation
     steps.push(step)
     count = simulation.advance(steps)
     :bind(transfer) | :rbind(transfer) = step else continue
     if count.refused is not none { continue }
 
-    key = simulation.lineage.key_of_step(steps.size - 1)
-    leads_to_bind =
-      simulation.address_of(transfer.target) == earlier.address_of(transfer.target) + [key]
+    aside = bind("/zz/p", "/zz/q")
+    betweens: [List<Step>; 3] = [
+      [],
+      [aside],
+      [aside, move("/zz/q", "/zz/r"), aside, unmount("/zz/r")],
+    ]
+    for between in betweens {
+      var undone = copy simulation, unbound = copy earlier
+      for _ in between {
+        _ = undone.advance(steps + between)
+        _ = unbound.advance(steps[..steps.size - 1] + between)
+      }
 
-    for has_other_steps_between in [false, true] {
-      if has_other_steps_between and not leads_to_bind { continue }
-
-      var undone = copy simulation
-      if has_other_steps_between { undone.last_bind = none }
-      expect undone.advance(steps + [unmount(transfer.target)]).removed == count.added
-      expect undone.table()?.map(each => (each.id, each.parent, each.path, each.source))
-        == table.map(each => (each.id, each.parent, each.path, each.source))
+      expect undone.advance(steps + between + [unmount(transfer.target)]).removed == count.added
+      expect undone.table().map(left => outline(left)) == unbound.table().map(left => outline(left))
     }
   }
 }

@@ -32,8 +32,8 @@ pub data Shape {
   edges: List<Edge>,  // Sorted by place.
 }
 
-// Everything but `shape` is about the node and all that it leads to.
-pub data Node { shape: Shape, count: Nat, height: Int, has_unbindable: Bool }
+// Everything but `shape` is about the node and all that it leads to. `latest` is the highest key.
+pub data Node { shape: Shape, count: Nat, height: Int, latest: Key, has_unbindable: Bool }
 
 // Walks of a tree recurse, and have to fit on the stack.
 const max_height = 5_000
@@ -60,17 +60,18 @@ fn Node.bytes(self) -> Int { 128 + 12 * @shape.edges.size + 8 * @count.limbs.siz
 
 pub fn Trees.add(edit self, take shape: Shape, edit budget: Budget) -> NodeId {
   var count = Nat.from_u64(if shape.presence is :unmounted { 0 } else { 1 })
-  var height = 1, has_unbindable = shape.presence is :unbindable
+  var height = 1, latest = Key(0), has_unbindable = shape.presence is :unbindable
   for edge in shape.edges {
     child = @nodes[edge.node]
     count = count.add(child.count)
     height = max(height, child.height + 1)
+    latest = max(latest, max(edge.key, child.latest))
     has_unbindable = has_unbindable or child.has_unbindable
   }
 
   if height > max_height { fail TooComplex {} }
 
-  node = Node { shape, count, height, has_unbindable }
+  node = Node { shape, count, height, latest, has_unbindable }
   budget.spend(work: 50 + node.shape.edges.size * (8 + node.count.limbs.size), memory: node.bytes())
   @nodes.push(node)
   NodeId(@nodes.size - 1)
