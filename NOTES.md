@@ -8,8 +8,8 @@
   so one that it made has a line only when a step lands in it. What it receives as a slave is
   counted under its nearest master that has a line.
 - **Linux or the spec, for an unmount?** On Linux, `umount -l` of a recursive bind can also take
-  the source's submounts, and the spec says that exactly the added mounts go. The spec wins, so a
-  forecast doesn't warn of that loss.
+  the source's submounts, and the spec says that exactly the added mounts go. The spec wins, and the
+  source is spared even once the bind has been touched. So a forecast doesn't warn of that loss.
 - **What touches a bind?** A later step that mounts something in or on one of its mounts, copies one
   along with its parent, moves one or unmounts one. A step that has itself been undone doesn't count.
 - **What if a count can't be worked out?** A script can double the *digits* of its count at every
@@ -32,8 +32,9 @@
   attached to a shared one becomes shared, and a copy slips beneath a mount that's already there.
 - A step that Linux would refuse changes nothing, and the script goes on. Its `refused` is
   `source_is_unbindable`, `not_a_mount_point`, `parent_is_shared` or `target_is_in_source`.
-- An unmount takes the top mount at its path, with all that's inside it. Each receiver of its parent
-  loses the mount at the same folder, unless that holds more mounts than the one that was named.
+- An unmount takes the top mount at its path, with all that's inside it. As on Linux, each of those
+  also goes from the same folder on every receiver of its parent, unless something inside it there
+  stays. Unlike on Linux, that only reaches the mounts at the named one's folder, and their insides.
 - An unmount of an untouched bind's target means that bind, even if its own copies have covered that
   path. If another step has covered it, the unmount means whatever the path leads to.
 - A step's `groups` are only for what it adds, and `group` is null if its target isn't shared. A
@@ -43,10 +44,12 @@
 - Posted mounts and groups keep their numbers, and new ones take the lowest that are free.
 - A forecast keeps the cap that its team had when it was sent.
 - A repeat waits its turn like any other, and is answered from the same team's work, while that
-  team keeps a forecast of it. It's worked out again if a higher cap now lets its table be listed.
+  team keeps a forecast of it. It's worked out again if a higher cap now lets its table be listed,
+  or if a release has changed these rules. A forecast that's done keeps the report that it had.
 - A forecast's budget is a few seconds' work, 256 MiB of trees, nesting 5,000 deep and a report of
   48 MiB. That's 12 binds of a shared root into itself (834 digits), about 500 of a folder onto
-  itself, or about 200 steps on a mount that has 100,000 others directly inside it.
+  itself, or about 200 steps on a mount that has 100,000 others directly inside it. An unmount
+  also spends it on each group of the tree that has a mount at a folder where a copy differs.
 - A forecast that hits a bug ends with the status `failed`, and the team's next one runs.
 - A request may have 24 MiB, 100,000 mounts, 1,000 steps and paths of 4,096 bytes.
 - A team may have 100 forecasts waiting (then 429), and keep 10,000, or 1 GiB of reports (then 409).

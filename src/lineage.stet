@@ -75,6 +75,18 @@ pub fn Lineage.record(edit self, key: Key, take attachment: Attachment) {
   @attachments[key] = attachment
 }
 
+// The step that made `group`, or 0 if it was posted.
+pub fn Lineage.born(self, group: GroupId) -> Key {
+  if @groups[group].origin is :made(birth) { birth.key } else { 0 }
+}
+
+// Say that one mount receives from another, and has since the step `since` shared them both. This
+// is whether the same is sure to be true of their children that have this key. It is if that step
+// shared those too, or a later one propagated them.
+pub fn Lineage.stays_tied(self, since: Key, key: Key) -> Bool {
+  key < since or (key > since and @attachments.get(key)?.group is not none)
+}
+
 // The number that a forecast shows for a group. One that the script made gets it when first shown.
 pub fn Lineage.number(edit self, group: GroupId) -> Int {
   if @groups[group].origin is :posted(posted) { return posted.number }

@@ -279,8 +279,9 @@ fn Model.detach(edit self, id: Int) {
   for each in @subtree(id, _ => true) { @forget(each) }
 }
 
-fn Model.size_inside(self, id: Int) -> Int {
-  @subtree(id, mount => mount.parent != id or mount.point != @mounts[id].root).size
+// The mount and all that's inside it, but not what's stacked on it.
+fn Model.inside(self, id: Int) -> List<Int> {
+  @subtree(id, mount => mount.parent != id or mount.point != @mounts[id].root)
 }
 
 fn Model.receives_from(self, mount: Built, group: Int) -> Bool {
@@ -307,25 +308,34 @@ fn Model.unmount(edit self, path: Str) -> Effect {
   (id, folder) = @look_up(path, true)
   if @undo(@mounts[id].placed_by, path) { return Effect {} }
 
-  Built { parent, point, root, .. } = copy @mounts[id]
-  if folder != root or id == 0 { return Effect { refused: :not_a_mount_point } }
+  if folder != @mounts[id].root or id == 0 { return Effect { refused: :not_a_mount_point } }
 
-  size = @size_inside(id)
-  @detach(id)
-  group = @mounts[parent else panic("it's attached")].group else return Effect {}
+  // The kernel's rule for `umount -l`. Every mount that's unmounted has candidates, and a candidate
+  // goes unless something that isn't one is inside it.
+  named = @subtree(id, _ => true)
+  candidates = Set.of(named + named.flat_map(each => @candidates_of(each)))
+  on_linux = candidates.keys().filter(each => @inside(each).all(inner => candidates.has(inner)))
 
-  found = copy self
-  for receiver in found.subtree(0, _ => true) {
-    if not @mounts.has(receiver) or not found.receives_from(found.mounts[receiver], group) {
-      continue
-    }
-
-    if found.child_at(receiver, point) is some(child) and found.size_inside(child) <= size {
-      @detach(child)
-    }
+  // The one departure, which is in NOTES.md: nothing goes but the named mount and its candidates,
+  // and what's inside those.
+  in_scope = Set.of(named + @candidates_of(id).flat_map(each => @inside(each)))
+  for each in on_linux {
+    if in_scope.has(each) and @mounts.has(each) { @detach(each) }
   }
 
   Effect {}
+}
+
+// The mounts at the same folder as this one, on all that receive from its parent.
+fn Model.candidates_of(self, id: Int) -> List<Int> {
+  Built { parent, point, .. } = @mounts[id]
+  group = @mounts[parent else panic("it's attached")].group else return []
+  @mounts.filter_map((other, mount) => {
+    is_candidate =
+      mount.point == point and mount.parent is some(above) and @receives_from(@mounts[above], group)
+
+    if is_candidate { other } else { none }
+  })
 }
 
 pub fn Model.run(edit self, step: Step) -> Effect {

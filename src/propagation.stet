@@ -4,7 +4,7 @@ import big { Nat }
 import ./budget { Budget }
 import ./lineage { GroupId, Key, Lineage }
 import ./paths
-import ./trees { Edge, NodeId, Place, Shape, Trees }
+import ./trees { Edge, NodeId, Shape, Trees }
 
 // The groups that the trees tell apart. Mounts in other groups share nodes, and hear the nearest
 // watched group upstream of them, which is all that matters until a step lands in one of them.
@@ -110,8 +110,11 @@ fn Reach.search(
   holds
 }
 
+// Whether `node` is a receiver, or leads to one.
+pub fn Reach.holds(self, node: NodeId) -> Bool { @holders.has(node) }
+
 // If these mounts are receivers, returns the group that they're counted under.
-fn Reach.line_of(self, trees: Trees, shape: Shape) -> GroupId? {
+pub fn Reach.line_of(self, trees: Trees, shape: Shape) -> GroupId? {
   // A mount that hears no group, as a private or an unbindable one doesn't, receives nothing.
   claim if shape.hears is none { result is none }
 
@@ -174,64 +177,4 @@ pub fn Reach.spread(
   }
 
   root else panic("the destination is itself a receiver")
-}
-
-// Returns a tree like `root` in which each receiver has lost the mount at the folder, unless that
-// holds more than `limit` mounts, and so has some of its own.
-pub fn Reach.withdraw(
-  self,
-  edit trees: Trees,
-  root: NodeId,
-  limit: Nat,
-  edit budget: Budget,
-) -> NodeId {
-  var withdrawal = Withdrawal { reach: copy self, place: trees.place(@folder, edit budget), limit }
-  withdrawal.visit(edit trees, root, false, edit budget).node else panic("the root is on nothing")
-}
-
-type Withdrawal { reach: Reach, place: Place, limit: Nat, done: Map<(NodeId, Bool), Left> = Map() }
-
-// What's left of a node. `exposes_next` means that its stack ends in a receiver whose root is the
-// folder, so the next mount in that stack is one to take away.
-data Left { node: NodeId?, exposes_next: Bool }
-
-// `is_exposed` means that the node's lowest mount is directly on a receiver, at the folder.
-fn Withdrawal.visit(
-  edit self,
-  edit trees: Trees,
-  node: NodeId,
-  is_exposed: Bool,
-  edit budget: Budget,
-) -> Left {
-  if not is_exposed and not @reach.holders.has(node) { return Left { node, exposes_next: false } }
-  if @done.get((node, is_exposed)) is some(known) { return known }
-
-  var shape = copy trees.nodes[node].shape
-  var exposes_next = is_exposed and shape.presence is :unmounted
-  if is_exposed and not exposes_next and trees.count_inside(node).compare(@limit) <= 0 {
-    shape.unmount()
-  }
-
-  // A mount that goes passes nothing on. Otherwise, in a stack of peers, undoing a bind would take
-  // the older mounts as well as its copies.
-  receives = @reach.line_of(trees, shape) is not none
-  if receives and shape.root == @place { exposes_next = true }
-
-  var edges = List<Edge>(), is_next_exposed = false
-  for at, edge in shape.edges {
-    is_on_root = edge.place == shape.root
-    if at == 0 or shape.edges[at - 1].place != edge.place {
-      is_next_exposed = if is_on_root { exposes_next } else { receives and edge.place == @place }
-    }
-
-    // allow(may-not-terminate): a child is older than its parent, and a tree's height is limited.
-    left = @visit(edit trees, edge.node, is_next_exposed, edit budget)
-    if left.node is some(kept) { edges.push(Edge { ..edge, node: kept }) }
-    is_next_exposed = left.exposes_next
-    if is_on_root { exposes_next = left.exposes_next }
-  }
-
-  left = Left { node: trees.add_if_any(Shape { ..shape, edges }, edit budget), exposes_next }
-  @done[(node, is_exposed)] = left
-  left
 }

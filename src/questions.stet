@@ -12,6 +12,9 @@ const max_mounts = 100_000  // Linux's default fs.mount-max.
 const max_steps = 1_000
 const max_path_bytes = 4_096  // Linux's PATH_MAX.
 
+// Raise this when a question's answer changes, so that a repeat isn't given the old one.
+const rules_version = 2
+
 // A valid question, as JSON that doesn't depend on how it was spaced or its fields were ordered.
 pub data Checked { text: Text, digest: Text }
 
@@ -34,7 +37,7 @@ pub fn check(body: [u8]) -> Checked {
   }
 
   text = json.encode(question)
-  Checked { digest: codec.hex(sha256.sha256(text)), text }
+  Checked { digest: "{rules_version}:{codec.hex(sha256.sha256(text))}", text }
 }
 
 fn check_paths(field: Str, paths: [Text]) {

@@ -10,6 +10,7 @@ import ./propagation { Reach, Watches }
 import ./scripts { Refusal, Step, Transfer }
 import ./trees { Edge, NodeId, Spot, Trees }
 import ./undoing
+import ./unmounting { Withdrawal }
 
 // What one peer group and its slaves received. `group` is none for a destination that isn't shared.
 pub data Growth { group: Int?, receivers: Nat, added: Nat }
@@ -200,8 +201,17 @@ fn Simulation.unmount(edit self, path: Str) {
 
   parent = @trees.find_top(@root, path, edit @budget)
   group = @watched_group(parent) else return
-  reach = Reach(@trees, @lineage, @root, group, parent.folder, edit @budget)
-  @root = reach.withdraw(edit @trees, @root, copy @trees.nodes[target.node].count, edit @budget)
+  var withdrawal = Withdrawal(edit @trees, @lineage, @root, target, parent, group, edit @budget)
+  size = @trees.nodes.size
+  var left = withdrawal.apply(edit @trees, @lineage, @root, edit @budget)
+  losers = withdrawal.find_losers(@trees, edit @lineage, edit @budget)
+  if not losers.is_empty() {
+    @watch(losers)
+    @trees.truncate(size, edit @budget)
+    left = withdrawal.apply(edit @trees, @lineage, @root, edit @budget)
+  }
+
+  @root = left
 }
 
 // If `path` was the target of a bind that nothing has touched, returns the tree without that bind.
@@ -217,8 +227,18 @@ fn Simulation.without_bind(edit self, path: Str, spot: Spot) -> NodeId? {
 // Returns the peer group of the mount at `spot`, if it's shared.
 fn Simulation.watched_group(edit self, spot: Spot) -> GroupId? {
   :member(group) = @lineage.trace(spot.address, edit @budget).tie else return none
-  if @watches.add(@lineage, group) is some(key) { fail Rewind { key } }
+  @watch([group])
   group
+}
+
+// Fails with a Rewind unless the trees already tell these groups apart.
+fn Simulation.watch(edit self, groups: [GroupId]) {
+  var keys = List<Key>()
+  for group in groups {
+    if @watches.add(@lineage, group) is some(key) { keys.push(key) }
+  }
+
+  if keys.min() is some(key) { fail Rewind { key } }
 }
 
 // Mounts a copy of `tree` on each mount that receives from `group`, and counts those by group.

@@ -110,6 +110,66 @@ test "an unmount takes its copies too, except one that has mounts of its own" {
   expect ran.paths() == "/ /a /b /c /c/m /c/m/own"
 }
 
+// A shared /a with a slave /c, and a private tree to bind there.
+fn master_and_slave() -> List<Mount> {
+  [
+    root_mount(:private),
+    mount(2, 1, "/a", peer(1)),
+    mount(3, 1, "/c", slave_of(1)),
+    mount(4, 1, "/src", :private),
+    mount(5, 4, "/src/k", :private),
+  ]
+}
+
+test "a copy keeps a mount of its own, even if it's no larger than the one that's unmounted" {
+  script = [rbind("/src", "/a/m"), unmount("/c/m/k"), bind("/x", "/c/m/own"), unmount("/a/m")]
+  expect run(master_and_slave(), script).paths() == "/ /a /c /c/m /c/m/own /src /src/k"
+}
+
+test "a copy that stays still loses what its original held" {
+  script = [rbind("/src", "/a/m"), bind("/x", "/c/m/own"), unmount("/a/m")]
+  expect run(master_and_slave(), script).paths() == "/ /a /c /c/m /c/m/own /src /src/k"
+}
+
+test "a slave's own mount goes if it has taken the place of a copy" {
+  script = [rbind("/src", "/a/m"), unmount("/c/m/k"), bind("/x", "/c/m/k"), unmount("/a/m")]
+  expect run(master_and_slave(), script).paths() == "/ /a /c /src /src/k"
+}
+
+test "a mount that only looks like a copy keeps what's in it, and a real one doesn't" {
+  is_shared = each(false, true)
+  inner: Propagation = if is_shared { peer(2) } else { :private }
+  table = [
+    root_mount(:private),
+    mount(2, 1, "/a", peer(1)),
+    mount(3, 2, "/a/m", inner),
+    mount(4, 3, "/a/m/k", :private),
+  ]
+
+  ran = run(table, [rbind("/a", "/b"), unmount("/a/m")])
+  expect ran.paths() == if is_shared { "/ /a /b" } else { "/ /a /b /b/m /b/m/k" }
+}
+
+test "a copy of 2^80 mounts loses them all, and keeps the one that's its own" {
+  doublings = List.filled_by(80, at => rbind("/src", "/src/{at}"))
+  script = [rbind("/src", "/a/m"), bind("/x", "/c/m/79/own"), unmount("/a/m")]
+  ran = run(master_and_slave(), doublings + script)
+  expect ran.steps[82].total == ran.steps[79].total.add(Nat.from_u64(3))
+}
+
+test "an unmount deep in a shared root's 10^26 copies of itself is counted" {
+  table = [root_mount(peer(1)), mount(2, 1, "/p", :private)]
+  script = List.filled_by(7, at => rbind("/", "/m{at}")) + [unmount("/m1/m0")]
+  steps = run(table, script).steps
+  expect steps[7].total == run(table, script[1..7]).steps[5].total
+}
+
+test "an unmount spares the source's own mounts, which Linux would take" {
+  table = [root_mount(:private), mount(2, 1, "/a", peer(1)), mount(3, 2, "/a/k", :private)]
+  ran = run(table, [rbind("/a", "/b"), bind("/x", "/b/k/touch"), unmount("/b")])
+  expect ran.paths() == "/ /a /a/k"
+}
+
 test "a mount on a copy that's unmounted is lowered, and is then the one at that folder" {
   table = [
     root_mount(:private),
@@ -144,6 +204,13 @@ test "so it can after a step that doesn't touch it" {
   table = [root_mount(peer(1)), mount(2, 1, "/m/q", peer(1)), mount(3, 1, "/zz", :private)]
   ran = run(table, [bind("/x", "/m/q/m"), bind("/zz/p", "/zz/q"), unmount("/m/q/m")])
   expect ran.totals() == ["5", "6", "4"] and ran.paths() == "/ /m/q /zz /zz/q"
+}
+
+test "but not once one of its copies has been moved" {
+  aside: List<Mount> = [mount(3, 1, "/zz", :private), mount(4, 3, "/zz/c", slave_of(1))]
+  table = [root_mount(peer(1)), mount(2, 1, "/m/q", peer(1))] + aside
+  ran = run(table, [bind("/x", "/m/q/m"), move("/zz/c", "/zz/d"), unmount("/m/q/m")])
+  expect ran.steps[1].refused is none and ran.steps[2].refused == Refusal.not_a_mount_point
 }
 
 test "a bind that has been copied is touched, and its unmount takes the new copy too" {
@@ -275,6 +342,156 @@ test "counts and tables are those of a model that builds every mount" (seed: u64
 test "the model agrees in 1,500 more worlds" {
   set_time_limit(5m)
   for seed in 0..1_500 { compare_with_model(u64(seed)) }
+}
+
+// A change to one mount of a tree or of its copies, which is most often to stack another on it.
+fn tampering_step(edit rng: random.Rng, table: [Mount]) -> Step {
+  (source, target) = (one_of(edit rng, table[1..]).path, one_of(edit rng, table[1..]).path)
+  match rng.below(12) {
+    0..=2 => bind(source, target)
+    3 => bind("/x", target)
+    4 => bind(source, "{target}/k")
+    5 => rbind(source, one_of<Text>(edit rng, [target, "{target}/k", "/a/m", "/new"]))
+    6 => move(source, one_of<Text>(edit rng, [target, "{target}/k", "/a/m"]))
+    else => unmount(target)
+  }
+}
+
+// Random steps seldom unmount a tree whose copies differ from it. So this makes such copies, and
+// tries every unmount after each step.
+fn compare_unmounts_with_model(seed: u64) {
+  var rng = random.new(seed)
+  kinds: [Propagation; 5] = [:private, :private, peer(1), peer(3), slave_of(3)]
+  table = [
+    root_mount(:private),
+    mount(2, 1, "/a", peer(1)),
+    mount(3, 1, "/b", one_of(edit rng, [peer(1), peer(2, master: 1), slave_of(1)])),
+    mount(4, 1, "/src", one_of(edit rng, kinds)),
+    mount(5, 4, "/src/k", one_of(edit rng, kinds)),
+    mount(6, 5, one_of(edit rng, ["/src/k", "/src/k/k"]), one_of(edit rng, kinds)),
+  ]
+
+  var model = Model(table), simulation = Simulation(Host(table), Budget {})
+  var steps: List<Step> = [rbind("/src", "/a/m")]
+  for _ in 0..8 {
+    if not listing.is_within_cap(simulation.advance(steps).total, 40) { return }
+    _ = model.run(steps[steps.size - 1])
+
+    mounts = simulation.table() else panic("it's small")
+    if mounts.size == 1 { return }
+
+    for path in Set.of(mounts.map(each => each.path)) {
+      var unmounted = copy simulation, expected = copy model
+      _ = unmounted.advance(steps + [unmount(path)])
+      _ = expected.run(unmount(path))
+      expect unmounted.table() == expected.list()
+    }
+
+    steps.push(tampering_step(edit rng, mounts))
+  }
+}
+
+// Returns the paths that are left, once the model has agreed on the whole table.
+fn checked_paths(table: [Mount], script: [Step]) -> Text {
+  var model = Model(table)
+  for step in script { expect model.run(step).refused is none }
+
+  // The two number their new groups in different orders.
+  ran = run(table, script)
+  expect ran.table.map(mounts => outline(mounts)) == outline(model.list())
+  ran.paths()
+}
+
+// The next tests have copies that seem to mirror the unmounted tree, and that random worlds miss.
+// In this table, /b and /c each relay what /a sends.
+fn two_relays() -> List<Mount> {
+  [
+    root_mount(:private),
+    mount(2, 1, "/a", peer(1)),
+    mount(3, 1, "/b", peer(2, master: 1)),
+    mount(4, 1, "/c", peer(3, master: 1)),
+    mount(5, 1, "/src", :private),
+    mount(6, 5, "/src/k", :private),
+  ]
+}
+
+test "a copy that another bind made of the same source isn't tied to the unmounted tree" {
+  script = [rbind("/src", "/a/m"), unmount("/b/m"), rbind("/src", "/b/m"), unmount("/a/m")]
+  expect checked_paths(two_relays(), script) == "/ /a /b /b/m /b/m/k /c /src /src/k"
+}
+
+test "two copies aren't tied by a peer that has slipped beneath one of them" {
+  slip = [rbind("/src", "/a/m"), bind("/b", "/y"), bind("/c", "/z"), bind("/z/m", "/y/m")]
+  (named, other) = each(("/b/m", "/c/m"), ("/c/m", "/b/m"))
+  paths = checked_paths(two_relays(), slip + [unmount(named)])
+  expect paths.contains("{other}/k") and not paths.contains("{named}/k")
+}
+
+test "what's stacked on a copy stays if that copy's original has already gone" {
+  table = two_relays() + [mount(7, 1, "/d", slave_of(2))]
+  script = [
+    rbind("/src", "/a/m"),
+    bind("/x", "/d/m/k/own"),
+    bind("/x", "/b/m/k"),
+    unmount("/a/m/k"),
+    unmount("/b/m"),
+  ]
+
+  expect checked_paths(table, script).contains("/d/m /d/m/k /d/m/k/own /d/m/k /src")
+}
+
+test "the top of a copy's stack goes only if the original has a mount there too" {
+  table = [
+    root_mount(:private),
+    mount(2, 1, "/a", peer(1)),
+    mount(3, 1, "/c", slave_of(1)),
+    mount(4, 1, "/p", peer(2)),
+    mount(5, 1, "/src", peer(2)),
+    mount(6, 5, "/src/k", :private),
+  ]
+
+  // Two mounts slip beneath /src/k, and then all three are copied.
+  stack: List<Step> = [bind("/x", "/p/k"), bind("/y", "/p/k"), rbind("/src", "/a/m")]
+  replaced = [unmount("/c/m/k"), bind("/z", "/c/m/k")]
+  expect checked_paths(table, stack + replaced + [unmount("/a/m")]).contains("/c /p")
+
+  outlived = [bind("/z", "/c/m/k/own"), unmount("/a/m/k"), unmount("/c/m/k/own")]
+  expect checked_paths(table, stack + outlived + [unmount("/a/m")]).contains("/c /c/m /c/m/k /p")
+}
+
+test "the copy that a moved slave gets of itself is a slave, so its unmount goes no deeper" {
+  table = [
+    root_mount(:private),
+    mount(2, 1, "/a", peer(1)),
+    mount(3, 1, "/t", slave_of(1)),
+    mount(4, 3, "/t/k", :private),
+  ]
+
+  script = [move("/t", "/a/m"), rbind("/a/m", "/z"), unmount("/a/m/m")]
+  expect checked_paths(table, script) == "/ /a /a/m /a/m/k /z /z/k /z/m /z/m/k"
+}
+
+test "two peers that look alike can hold mounts in different groups" {
+  inner = [mount(6, 5, "/src/k/p", peer(2)), mount(7, 6, "/src/k/p/q", :private)]
+  table = master_and_slave() + inner + [mount(8, 7, "/src/k/p/q/r", :private)]
+  script = [
+    rbind("/src/k", "/src/l"),
+    rbind("/src", "/a/m"),
+    unmount("/c/m/l/p/q/r"),
+    bind("/x", "/c/m/l/p/q/r"),
+    unmount("/a/m"),
+  ]
+
+  expect checked_paths(table, script).starts_with("/ /a /c /src")
+}
+
+test "an unmount takes what the model's does, however its copies were changed" (seed: u64) {
+  compare_unmounts_with_model(seed)
+}
+
+test "so it does in 600 more worlds" {
+  set_time_limit(5m)
+  for seed in 0..600 { compare_unmounts_with_model(u64(seed)) }
 }
 
 fn Simulation.table(self) -> List<Mount>? {

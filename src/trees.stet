@@ -89,18 +89,6 @@ pub fn Trees.truncate(edit self, size: Size, edit budget: Budget) {
   @nodes.truncate(size)
 }
 
-// The mounts that a node stands for, apart from the stack on its root.
-pub fn Trees.count_inside(self, node: NodeId) -> Nat {
-  Node { shape, count, .. } = @nodes[node]
-  var inside = copy count
-  for edge in shape.edges {
-    if edge.place != shape.root { continue }
-    inside = inside.checked_sub(@nodes[edge.node].count) else panic("a count includes its parts")
-  }
-
-  inside
-}
-
 // Adds a host's table, whose rows have these ties, and returns its root.
 pub fn Trees.load(edit self, host: Host, ties: [Tie], edit budget: Budget) -> NodeId {
   mounts = host.mounts
@@ -155,9 +143,10 @@ pub fn Shape.unmount(edit self) {
   @edges.retain(edge => edge.place == root)
 }
 
-fn Shape.last_edge_at(self, place: Place) -> Edge? {
-  edge = try @edges.get(@edges.partition_point(other => other.place <= place) - 1)
-  if edge.place == place { edge } else { none }
+// The edges at one place, lowest first.
+pub fn Shape.edges_at(self, place: Place) -> [Edge] {
+  from = @edges.partition_point(other => other.place < place)
+  @edges[from..@edges.partition_point(other => other.place <= place)]
 }
 
 fn Shape.position_of(self, key: Key) -> Int {
@@ -194,7 +183,7 @@ pub fn Trees.find_top(self, root: NodeId, path: Str, edit budget: Budget) -> Spo
 
 fn Trees.climb(self, edit spot: Spot) {
   var place = @place_ids.get(spot.folder) else return
-  while @nodes[spot.node].shape.last_edge_at(place) is some(edge) {
+  while @nodes[spot.node].shape.edges_at(place).last() is some(edge) {
     place = @nodes[edge.node].shape.root
     spot.address.push(edge.key)
     spot.node = edge.node
