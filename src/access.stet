@@ -31,6 +31,9 @@ pub fn Viewer.open<T: Copy>(self, row: Private<T>) -> T {
   row.read(@reader) else panic("a row belongs to the team in its key")
 }
 
+// Reads a row if it's there and is the team's. This is for the rules, which mustn't panic.
+pub fn Viewer.peek<T: Copy>(self, row: Private<T>?) -> T? { (try row).read(@reader) }
+
 pub fn Viewer.settings(self, state: State) -> Settings {
   @open(state.settings.get(@team()) else return Settings {})
 }

@@ -3,6 +3,7 @@
 import server/private_rows { Private }
 import server/saved_state { Tx }
 import server/store
+import ./access { Viewer }
 import ./forecasts { Forecast }
 
 // The most mounts that a listed table may have. The highest is Linux's default fs.mount-max.
@@ -84,6 +85,11 @@ fn belongs_to<T>(team: Str, key_team: Str, row: Private<T>?) -> Bool {
   key_team == team and (row is none or row?.owner == team)
 }
 
+// Whether the submission at `key`, if it's waiting, has its question.
+fn State.has_question_for(self, viewer: Viewer, key: Key) -> Bool {
+  viewer.peek(@submissions.get(key))?.status != :waiting or @questions.has(key)
+}
+
 pub State is saved_state.Stored {
   keeps_members = true
   keeps_jobs = true
@@ -98,6 +104,40 @@ pub State is saved_state.Stored {
       and questions.all_changes(before.questions, (key, _, row) => belongs_to(team, key.0, row))
       and answers.all_changes(before.answers, (key, _, row) => belongs_to(team, key.0, row))
 
-    tx.guard_rule("a team changes only its own rows", only_own)
+    kept_only_own = tx.keeps_rule("a team changes only its own rows", only_own)
+    proved require kept_only_own
+
+    viewer = access.writer_for(tx)
+    has_question = submissions.all_changes(
+      before.submissions,
+      (key, _, _) => after.has_question_for(viewer, key),
+    )
+      and questions.all_changes(
+        before.questions,
+        (key, _, _) => after.has_question_for(viewer, key),
+      )
+
+    kept_has_question = tx.keeps_rule("a waiting submission has its question", has_question)
+    proved require kept_has_question
+
+    has_answer = submissions.all_changes(before.submissions, (key, _, row) => {
+      submission = viewer.peek(row) else return true
+      submission.status != :done or answers.has((key.0, submission.digest))
+    })
+      and answers.all_changes(before.answers, (key, _, row) => {
+        row is not none or submissions.count_by(it => it.asking, key) == 0
+      })
+
+    kept_has_answer = tx.keeps_rule("a done submission has its answer", has_answer)
+    proved require kept_has_answer
+
+    keeps_cap = submissions.all_changes(before.submissions, (_, old_row, new_row) => {
+      submission = viewer.peek(new_row) else return true
+      submission.cap == (viewer.peek(old_row)?.cap else viewer.settings(before).cap)
+    })
+
+    kept_keeps_cap =
+      tx.keeps_rule("a submission keeps the cap that its team had when it was sent", keeps_cap)
+    proved require kept_keeps_cap
   }
 }

@@ -98,7 +98,13 @@ fn save(edit state: State, viewer: access.Viewer, turn: Turn) {
       state.answers.put(viewer.key(submission.digest), Private(viewer.team(), answer))
       Status.done
     }
-    :reused => :done
+    :reused => {
+      if not state.answers.has(viewer.key(submission.digest)) {
+        panic("an answer outlasts its askers")
+      }
+
+      :done
+    }
     :failed => :failed
   }
 
