@@ -51,6 +51,11 @@ pub data Waiting { id: Text, cap: Cap, question: Text, earlier: Frozen<Answer>? 
 
 // A team's oldest waiting forecast, for the workers, which have no caller.
 pub fn next_waiting(state: State, team: Str) -> Waiting? {
+  // It has the cap that it was saved with, whatever the team's is now.
+  claim if result is some(next) {
+    state.submissions.row((team, next.id))?.read(private_rows.read_as(team))?.cap == next.cap
+  }
+
   viewer = Viewer { reader: private_rows.read_as(team) }
   (key, row) = try state.submissions.all_with_key(it => it.waiting, team).limit(1).to_list().first()
   question = state.questions.get(key) else panic("a waiting submission has its question")

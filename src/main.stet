@@ -13,7 +13,9 @@ import server/saved_state
 import server/saved_state_disk
 import ./access
 import ./accounts
+import ./forecasts
 import ./keys
+import ./listing
 import ./state { database }
 import ./submissions
 import ./teams
@@ -28,6 +30,10 @@ claim never uses private_rows.read_as except [
 ]
 
 claim never uses access.next_waiting except [turns.add_workers]
+
+// Mounts are only built for a waiting submission, and so under its cap (src/turns.stet).
+claim never uses listing.build except [forecasts.run]
+claim never uses forecasts.run except [turns.decide]
 
 fn add_routes(edit router: http.Router<Text>) {
   accounts.add_routes(edit router)

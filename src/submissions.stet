@@ -72,16 +72,42 @@ fn check_room(state: State, team: Str) {
 
 fn show(caller: SignedIn<Text>, request: Request, id: Str) -> Response {
   database.read(request, state => {
-    viewer = access.viewer_for(caller)
-    submission = error.found(viewer.submission(state, id))
-    var shown = view(id, submission)
-    if submission.status is :done {
-      answer = viewer.answer(state, submission.digest) else panic("an answer outlasts its askers")
-      shown.report = answer.forecast.report(submission.cap)
-    }
-
-    http.json_of(200, shown)
+    http.json_of(200, error.found(poll(state, access.viewer_for(caller), id)))
   })
+}
+
+fn poll(state: State, viewer: access.Viewer, id: Str) -> View? {
+  // A report is under the cap that its submission was saved with, and not that of the earlier work.
+  claim if succeeds {
+    result?.cap == viewer.peek(state.submissions.row(viewer.key(id)))?.cap
+  }
+
+  claim if succeeds and result is some(shown) {
+    (shown.report is not none) == (shown.status is :done)
+  }
+
+  claim if succeeds
+      and result is some(shown)
+      and shown.report is some(report)
+      and report.total is some(total) {
+    (report.verdict is :above_cap) == (total.value() > shown.cap)
+  }
+
+  claim if succeeds
+      and result is some(shown)
+      and shown.report is some(report)
+      and report.table is not none {
+    report.total is some(total) and total.value() <= shown.cap
+  }
+
+  submission = try viewer.submission(state, id)
+  var shown = view(id, submission)
+  if submission.status is :done {
+    answer = viewer.answer(state, submission.digest) else panic("an answer outlasts its askers")
+    shown.report = answer.forecast.report(submission.cap)
+  }
+
+  shown
 }
 
 type PageSize = Int where 1 <= it <= 200

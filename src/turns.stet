@@ -51,7 +51,20 @@ data Turn { id: Text, outcome: Outcome }
 
 // Returns none if the team has deleted all that was waiting.
 fn take_turn(team: Str) -> Turn? {
-  next = try store.read_state(database.state(), state => access.next_waiting(state, team))
+  decide(try store.read_state(database.state(), state => access.next_waiting(state, team)))
+}
+
+fn decide(next: access.Waiting) -> Turn {
+  // A forecast is worked out under the cap that it was sent with.
+  claim before forecasts.run(_, _, cap, _) { cap == next.cap }
+
+  // Earlier work is used whenever it suits that cap, and only then.
+  claim if succeeds {
+    result.id == next.id
+      and (result.outcome is :reused)
+        == (next.earlier is some(earlier) and earlier.forecast.suits(next.cap))
+  }
+
   is_answered = next.earlier is some(earlier) and earlier.forecast.suits(next.cap)
   Turn {
     id: next.id,
