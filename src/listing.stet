@@ -5,7 +5,7 @@ import ./hosts { Host, Mount, Propagation, Shared, Slave }
 import ./lineage { Address, GroupId, Lineage, Tie }
 import ./numbers { Numbers }
 import ./paths
-import ./trees { NodeId, Trees }
+import ./trees { NodeId, Trees, count_at, count_is_exact, count_is_of_parts, count_of }
 
 pub fn is_within_cap(count: Nat, cap: Size) -> Bool {
   claim result == (count.value() <= cap)
@@ -25,6 +25,7 @@ pub fn build(
 ) -> List<Mount> {
   proved require Int(root) < trees.nodes.size and trees.nodes[root].count.value() <= cap
   claim if succeeds { result.size == trees.nodes[root].count.value() }
+  claim if succeeds { result.size == trees.mounts_in(root) } by { count_is_exact(trees, root) }
 
   var found = List<Found>()
   _ = unfold(
@@ -53,7 +54,6 @@ pub fn build(
     mounts.push(mount)
   }
 
-  if trees.nodes[root].count.to_u64() != u64(mounts.size) { panic("a count is the mounts built") }
   mounts
 }
 
@@ -62,6 +62,10 @@ data Found { node: NodeId, address: Address, path: Text, parent: Int? }
 
 // Adds `here` and all that it leads to, and returns the top of the stack that starts with it.
 fn unfold(trees: Trees, here: Found, edit found: List<Found>, edit budget: Budget) -> Int? {
+  claim if succeeds {
+    found.size == old found.size + count_at(here.node, trees.nodes)
+  }
+
   budget.spend(memory: 96 + 4 * here.address.size, output: here.path.size)
   shape = trees.nodes[here.node].shape
   own = if shape.presence is :unmounted {
@@ -73,7 +77,10 @@ fn unfold(trees: Trees, here: Found, edit found: List<Found>, edit budget: Budge
 
   edges = shape.edges.sorted_by(edge => (edge.place == shape.root, trees.places[edge.place][..]))
   var top = own
+  proof count_is_of_parts(trees, here.node)
   for at, edge in edges {
+    invariant found.size == old found.size + shape.own_count() + count_of(edges[..at], trees.nodes)
+
     if at > 0 and edges[at - 1].place != edge.place { top = own }
     path = paths.rebase(trees.places[edge.place], trees.places[shape.root], here.path)
     next = Found { node: edge.node, address: copy here.address + [edge.key], path, parent: top }

@@ -5,6 +5,8 @@
 // Mounts that are stacked on one place aren't a chain, which couldn't be shared. A stack is the
 // edges at that place, lowest first, and each edge is followed by the stack on its own node's root.
 // So slipping a copy beneath a mount, or taking one out, leaves every other address as it was.
+part counting
+
 import big { Nat }
 import ./budget { Budget, TooComplex }
 import ./hosts { Host }
@@ -43,6 +45,27 @@ pub type Trees {
   pub readonly places: List<Text> = [],
   place_ids: Map<Text, Place> = Map(),
 }
+  claim every at, node in @nodes { node.is_sound(@nodes[..at]) }
+
+// Whether a node's children are among the nodes before it, and its totals are theirs plus its own.
+spec fn Node.is_sound(self, older: [Node]) -> Bool {
+  (every edge in @shape.edges { Int(edge.node) < older.size })
+    and @count.value() == @shape.own_count() + count_of(@shape.edges, older)
+}
+
+pub spec fn Shape.own_count(self) -> Int {
+  if @presence is :unmounted { 0 } else { 1 }
+}
+
+pub spec fn count_of(edges: [Edge], nodes: [Node]) -> Int {
+  edges.sum(edge => count_at(edge.node, nodes))
+}
+
+pub spec fn count_at(node: NodeId, nodes: [Node]) -> Int {
+  claim result >= 0
+
+  if nodes.get(Int(node)) is some(found) { found.count.value() } else { 0 }
+}
 
 pub fn Trees.new() -> Trees { Trees {} }
 
@@ -61,7 +84,9 @@ fn Node.bytes(self) -> Int { 128 + 12 * @shape.edges.size + 8 * @count.limbs.siz
 pub fn Trees.add(edit self, take shape: Shape, edit budget: Budget) -> NodeId {
   var count = Nat.from_u64(if shape.presence is :unmounted { 0 } else { 1 })
   var height = 1, latest = Key(0), has_unbindable = shape.presence is :unbindable
-  for edge in shape.edges {
+  for at, edge in shape.edges {
+    invariant count.value() == shape.own_count() + count_of(shape.edges[..at], @nodes)
+
     child = @nodes[edge.node]
     count = count.add(child.count)
     height = max(height, child.height + 1)

@@ -1,0 +1,51 @@
+// What a tree's count means, and the proof that it's right.
+part of trees
+
+// The number of mounts that a node stands for, which is one for each way down from it to a mount.
+// This doesn't look at any node's count.
+pub spec fn Trees.mounts_in(self, node: NodeId) -> Int {
+  @mounts_through(Int(node), @nodes.get(Int(node))?.shape.edges.size else 0)
+}
+
+// The same, by only the node's first `size` edges.
+spec fn Trees.mounts_through(self, node: Int, size: Int) -> Int {
+  decreases (max(node, 0), max(size, 0))
+
+  shape = @nodes.get(node)?.shape else return 0
+  edge = shape.edges.get(size - 1) else return shape.own_count()
+  child = Int(edge.node)
+  if child >= node { return 0 }
+  @mounts_through(node, size - 1) + @mounts_through(child, @nodes[child].shape.edges.size)
+}
+
+// Every node's count is exact, however large it is.
+pub proof fn count_is_exact(trees: Trees, node: NodeId) {
+  require Int(node) < trees.nodes.size
+  claim trees.nodes[node].count.value() == trees.mounts_in(node)
+
+  count_is_of_parts(trees, node)
+  part_is_exact(trees, node, trees.nodes[node].shape.edges.size)
+}
+
+proof fn part_is_exact(trees: Trees, node: NodeId, size: Int) {
+  require Int(node) < trees.nodes.size and 0 <= size <= trees.nodes[node].shape.edges.size
+  decreases (Int(node), size)
+  claim trees.mounts_through(Int(node), size)
+    == trees.nodes[node].shape.own_count()
+      + count_of(trees.nodes[node].shape.edges[..size], trees.nodes)
+
+  if size > 0 {
+    child = trees.nodes[node].shape.edges[size - 1].node
+    count_is_of_parts(trees, node)
+    count_is_of_parts(trees, child)
+    part_is_exact(trees, node, size - 1)
+    part_is_exact(trees, child, trees.nodes[child].shape.edges.size)
+  }
+}
+
+pub proof fn count_is_of_parts(trees: Trees, node: NodeId) {
+  require Int(node) < trees.nodes.size
+  claim every edge in trees.nodes[node].shape.edges { edge.node < node }
+  claim count_at(node, trees.nodes)
+    == trees.nodes[node].shape.own_count() + count_of(trees.nodes[node].shape.edges, trees.nodes)
+}
