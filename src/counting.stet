@@ -49,3 +49,21 @@ pub proof fn count_is_of_parts(trees: Trees, node: NodeId) {
   claim count_at(node, trees.nodes)
     == trees.nodes[node].shape.own_count() + count_of(trees.nodes[node].shape.edges, trees.nodes)
 }
+
+// Adding nodes doesn't change what older edges lead to.
+proof fn counts_are_kept(lists: [List<Edge>], older: [Node], nodes: [Node]) {
+  require older.is_prefix_of(nodes)
+  require every edges in lists {
+    every edge in edges { Int(edge.node) < older.size }
+  }
+
+  claim lists.sum(edges => count_of(edges, nodes)) == lists.sum(edges => count_of(edges, older))
+
+  prove every edges in lists { count_of(edges, nodes) == count_of(edges, older) }
+}
+
+proof fn count_with_edge(lists: [List<Edge>], at: Int, edge: Edge, nodes: [Node]) {
+  require 0 <= at < lists.size
+  claim lists.with_item_at(at, lists[at] + [edge]).sum(edges => count_of(edges, nodes))
+    == lists.sum(edges => count_of(edges, nodes)) + count_at(edge.node, nodes)
+}

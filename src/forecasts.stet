@@ -24,18 +24,42 @@ pub fn run(
 ) -> Forecast {
   claim result.cap == cap
   claim if result.table is some(mounts) { mounts.size <= cap }
+  claim if result.table is some(mounts) {
+    result.is_counted and mounts.size == result.total().value()
+  }
+
+  // The steps are the script's, in order, and each one's total follows from the one before.
+  claim result.posted.value() == (old host).mounts.size
+  claim result.steps.size <= script.size and result.is_counted == (result.steps.size == script.size)
+  claim are_chained(result.posted, result.steps)
 
   posted = Nat.from_u64(u64(host.mounts.size))
   var steps = List<StepCount>()
   table = {
     var simulation = Simulation(host, budget)
-    for _ in script { steps.push(simulation.advance(script)) }
+    for at in 0..script.size {
+      invariant steps.size == at and simulation.steps_run() == at and are_chained(posted, steps)
+      invariant simulation.total().value() == total_before(at, posted, steps).value()
+
+      steps.push(simulation.advance(script))
+    }
+
     simulation.list(cap)
   } catch TooComplex(_) {
     none
   }
 
   Forecast { cap, posted, is_counted: steps.size == script.size, steps, table }
+}
+
+spec fn total_before(at: Int, posted: Nat, steps: [StepCount]) -> Nat {
+  steps.get(at - 1)?.total else posted
+}
+
+spec fn are_chained(posted: Nat, steps: [StepCount]) -> Bool {
+  every at, count in steps {
+    count.step == at + 1 and count.follows(total_before(at, posted, steps))
+  }
 }
 
 // The number of mounts after the last step that was counted.

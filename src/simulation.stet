@@ -8,7 +8,7 @@ import ./lineage { Attachment, GroupId, Key, Lineage }
 import ./listing
 import ./propagation { Reach, Watches }
 import ./scripts { Refusal, Step, Transfer }
-import ./trees { Edge, NodeId, Spot, Trees }
+import ./trees { Edge, NodeId, Spot, Trees, count_is_exact }
 import ./undoing
 import ./unmounting { Withdrawal }
 
@@ -24,6 +24,15 @@ pub data StepCount is Json {
   total: Nat,
   groups: List<Growth>,  // The one that grew most is first.
 }
+
+// Whether the step added what its groups did, and its total is `before` plus that, less what it
+// removed.
+pub spec fn StepCount.follows(self, before: Nat) -> Bool {
+  @added.value() == @groups.sum(growth => growth.added.value())
+    and @total.value() == before.value() + @added.value() - @removed.value()
+}
+
+data Effect { refused: Refusal? = none, groups: List<Growth> = [] }
 
 // How things stood before a step, and its target if it's a bind.
 data Snapshot { root: NodeId, node_count: Int, bound: Text? }
@@ -42,13 +51,23 @@ pub type Simulation {
 }
 
 pub fn Simulation.new(take host: Host, take budget: Budget) -> Simulation {
+  claim if succeeds {
+    result.total().value() == (old host).mounts.size and result.steps_run() == 0
+  }
+
   lineage = Lineage(host)
   var trees = Trees()
   root = trees.load(host, lineage.posted, edit budget)
   Simulation { host, lineage, trees, watches: Watches(), budget, root }
 }
 
-pub fn Simulation.total(self) -> Nat { @trees.nodes[@root].count }
+pub spec fn Simulation.steps_run(self) -> Int { @before.size }
+
+pub fn Simulation.total(self) -> Nat {
+  claim result.value() == @trees.mounts_in(@root) by { count_is_exact(@trees, @root) }
+
+  @trees.nodes[@root].count
+}
 
 // Returns the mounts as they are now, or none if there are more than `cap`.
 pub fn Simulation.list(edit self, cap: Size) -> List<Mount>? {
@@ -62,19 +81,46 @@ pub fn Simulation.list(edit self, cap: Size) -> List<Mount>? {
 // Runs the first step of `script` that hasn't been run.
 pub fn Simulation.advance(edit self, script: [Step]) -> StepCount {
   require @before.size < script.size
+  claim if succeeds {
+    result.step == old @before.size + 1 and result.step == @before.size
+  }
 
-  wanted = @before.size + 1
+  claim if succeeds {
+    result.total == @total() and result.follows((old self).total())
+  }
+
+  // This holds because it's checked below, on every call.
+  claim if succeeds and script[old @before.size] is not :unmount(_) { result.removed.value() == 0 }
+
+  (step, total_before) = (@before.size + 1, @total())
+  Effect { refused, groups } = take @run_through(script, step)
+
+  var added = Nat.zero()
+  for growth in groups { added = added.add(growth.added) }
+
+  // The groups were counted from the root down, and the total from the leaves up.
+  total = @total()
+  removed = total_before.add(added).checked_sub(total) else panic("only groups add mounts")
+  may_remove = script[step - 1] is :unmount(_) and refused is none
+  if not may_remove and not removed.is_zero() { panic("only an unmount removes mounts") }
+
+  @budget.spend(output: (groups.size + 2) * (64 + 40 * total.limbs.size))
+  StepCount { step, refused, added, removed, total, groups }
+}
+
+// Runs steps, and earlier ones again if it has to, until `count` have been run. Returns what the
+// last of those did.
+fn Simulation.run_through(edit self, script: [Step], count: Int) -> Effect {
+  claim if succeeds { @before.size == count }
+
   loop {
-    count = @run(script[@before.size]) catch Rewind(rewind) {
-      key = min(rewind.key, @watch_ahead(script[wanted..]) else rewind.key)
+    effect = @run(script[@before.size]) catch Rewind(rewind) {
+      key = min(rewind.key, @watch_ahead(script[count..]) else rewind.key)
       @rewind_to(key - @lineage.key_of_step(0))
       continue
     }
 
-    if count.step == wanted {
-      @budget.spend(output: (count.groups.size + 2) * (64 + 40 * count.total.limbs.size))
-      return count
-    }
+    if @before.size == count { return effect }
   }
 }
 
@@ -98,26 +144,13 @@ fn Simulation.rewind_to(edit self, step: Int) {
   @before.truncate(step)
 }
 
-fn Simulation.run(edit self, step: Step) -> StepCount {
-  (key, total_before) = (@lineage.key_of_step(@before.size), @total())
+fn Simulation.run(edit self, step: Step) -> Effect {
+  key = @lineage.key_of_step(@before.size)
   bound: Text? = if step is :bind(_) | :rbind(_) { step.target() } else { none }
   @before.push(Snapshot { root: @root, node_count: @trees.nodes.size, bound })
 
-  var refused: Refusal? = none
-  groups = @apply(step, key) catch Refusal(why) {
-    refused = why
-    []
-  }
-
-  var added = Nat.zero()
-  for growth in groups { added = added.add(growth.added) }
-
-  // The groups were counted from the root down, and the total from the leaves up.
-  total = @total()
-  removed = total_before.add(added).checked_sub(total) else panic("only groups add mounts")
-  if step is not :unmount(_) and not removed.is_zero() { panic("only an unmount removes mounts") }
-
-  StepCount { step: @before.size, refused, added, removed, total, groups }
+  groups = @apply(step, key) catch Refusal(why) { return Effect { refused: why } }
+  Effect { groups }
 }
 
 fn Simulation.apply(edit self, step: Step, key: Key) -> List<Growth> {
@@ -264,7 +297,19 @@ fn Simulation.attach(edit self, target: Spot, key: Key, tree: NodeId) {
 
 // What each group gains when its receivers each get a copy of `tree`.
 fn Simulation.growth(edit self, receivers: Map<GroupId, Nat>, tree: NodeId) -> List<Growth> {
+  claim if succeeds { result.size == receivers.size }
+  claim if succeeds {
+    every growth in result {
+      growth.added.value() == growth.receivers.value() * (old self).trees.mounts_in(tree)
+    }
+  }
+
+  claim if succeeds {
+    result.sum(growth => growth.receivers.value()) == receivers.values().sum(count => count.value())
+  }
+
   size = copy @trees.nodes[tree].count
+  proof count_is_exact(@trees, tree)
   var groups = List<Growth>()
   for group, count in receivers {
     @budget.spend(work: 100 + count.limbs.size * size.limbs.size)

@@ -82,6 +82,18 @@ pub fn Trees.place(edit self, path: Str, edit budget: Budget) -> Place {
 fn Node.bytes(self) -> Int { 128 + 12 * @shape.edges.size + 8 * @count.limbs.size }
 
 pub fn Trees.add(edit self, take shape: Shape, edit budget: Budget) -> NodeId {
+  claim if succeeds {
+    Int(result) == old @nodes.size and @nodes.size == old @nodes.size + 1
+  }
+
+  claim if succeeds {
+    @nodes[..Int(result)] == old @nodes and @nodes[result].shape == old shape
+  }
+
+  claim if succeeds {
+    count_at(result, @nodes) == (old shape).own_count() + count_of((old shape).edges, old @nodes)
+  }
+
   var count = Nat.from_u64(if shape.presence is :unmounted { 0 } else { 1 })
   var height = 1, latest = Key(0), has_unbindable = shape.presence is :unbindable
   for at, edge in shape.edges {
@@ -116,6 +128,10 @@ pub fn Trees.truncate(edit self, size: Size, edit budget: Budget) {
 
 // Adds a host's table, whose rows have these ties, and returns its root.
 pub fn Trees.load(edit self, host: Host, ties: [Tie], edit budget: Budget) -> NodeId {
+  claim if succeeds {
+    Int(result) < @nodes.size and count_at(result, @nodes) == host.mounts.size
+  }
+
   mounts = host.mounts
   var rows = Map<Int, Int>(), holders = List<(Int, Place)>()
   for row, mount in mounts {
@@ -137,6 +153,13 @@ pub fn Trees.load(edit self, host: Host, ties: [Tie], edit budget: Budget) -> No
   // Children are added before their parents, so each list of edges is built backwards.
   var children = List.filled(mounts.size, List<Edge>())
   for row, mount in reverse mounts {
+    invariant children.size == mounts.size
+    invariant every edges in children {
+      every each in edges { Int(each.node) < @nodes.size }
+    }
+
+    invariant children[..row].sum(edges => count_of(edges, @nodes)) == mounts.size - row
+
     shape = Shape {
       row,
       root: @place(mount.root, edit budget),
@@ -145,11 +168,20 @@ pub fn Trees.load(edit self, host: Host, ties: [Tie], edit budget: Budget) -> No
       edges: children[row].reversed().sorted_by(edge => Int(edge.place)),
     }
 
+    spec older = @nodes
+    prove count_of(shape.edges, older) == count_of(children[row], older)
     node = @add(shape, edit budget)
+    proof counts_are_kept(children[..row], older, @nodes)
     if row == 0 { return node }
 
     (holder, place) = holders[row]
-    children[holder].push(Edge { place, key: Key(row), node })
+    if holder >= row { panic("a mount comes after its parent") }
+
+    edge = Edge { place, key: Key(row), node }
+    proof count_with_edge(children[..row], holder, edge, @nodes)
+    spec wanted = children[..row].with_item_at(holder, children[holder] + [edge])
+    children[holder].push(edge)
+    prove children[..row] == wanted
   }
 
   panic("a host has a root")
