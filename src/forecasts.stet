@@ -33,27 +33,59 @@ pub fn run(
   claim result.steps.size <= script.size and result.is_counted == (result.steps.size == script.size)
   claim are_chained(result.posted, result.steps)
 
+  // No mount is built unless the count is within the cap.
+  claim before listing.build(_, trees, root, _, _) { trees.mounts_in(root) <= cap }
+
+  counted = count_steps(host, script, budget)
+  Forecast {
+    cap,
+    posted: counted.posted,
+    steps: counted.steps,
+    is_counted: counted.steps.size == script.size,
+    table: if counted.end is some(end) and is_within_cap(end.total(), cap) {
+      table_of(end)
+    } else {
+      none
+    },
+  }
+}
+
+// What's worked out without the cap. There's no `end` if the budget ran out.
+data Counted { posted: Nat, steps: List<StepCount>, end: Simulation? }
+
+fn count_steps(take host: Host, script: [Step], take budget: Budget) -> Counted {
+  claim result.posted.value() == (old host).mounts.size
+  claim result.steps.size <= script.size and are_chained(result.posted, result.steps)
+  claim if result.end is some(end) {
+    result.steps.size == script.size
+      and end.mounts() == total_before(script.size, result.posted, result.steps)
+  }
+
   posted = Nat.from_u64(u64(host.mounts.size))
   var steps = List<StepCount>()
-  table = {
+  end = {
     var simulation = Simulation(host, budget)
     for at in 0..script.size {
       invariant steps.size == at and simulation.steps_run() == at and are_chained(posted, steps)
-      invariant simulation.total().value() == total_before(at, posted, steps).value()
+      invariant simulation.mounts() == total_before(at, posted, steps)
 
       steps.push(simulation.advance(script))
     }
 
-    simulation.list(cap)
+    some(simulation)
   } catch TooComplex(_) {
     none
   }
 
-  Forecast { cap, posted, is_counted: steps.size == script.size, steps, table }
+  Counted { posted, steps, end }
 }
 
-spec fn total_before(at: Int, posted: Nat, steps: [StepCount]) -> Nat {
-  steps.get(at - 1)?.total else posted
+fn table_of(take simulation: Simulation) -> List<Mount>? {
+  simulation.build() catch TooComplex(_) { none }
+}
+
+spec fn total_before(at: Int, posted: Nat, steps: [StepCount]) -> Int {
+  (steps.get(at - 1)?.total else posted).value()
 }
 
 spec fn are_chained(posted: Nat, steps: [StepCount]) -> Bool {
@@ -86,6 +118,25 @@ pub fn Forecast.peak(self) -> Nat {
 // only because the cap was lower.
 pub fn Forecast.suits(self, cap: Size) -> Bool {
   not @is_counted or is_within_cap(@total(), @cap) or not is_within_cap(@total(), cap)
+}
+
+// A forecast that suits a cap reports just what a new one would.
+pub proof fn reuse_changes_nothing(
+  host: Host,
+  script: [Step],
+  budget: Budget,
+  first: Size,
+  second: Size,
+) {
+  claim if run(host, script, first, budget) returns earlier
+      and run(host, script, second, budget) returns new {
+    if earlier.suits(second) { earlier.report(second) == new.report(second) }
+  }
+
+  // A repeat under the same cap, or a lower one, is never worked out again.
+  claim if second <= first and run(host, script, first, budget) returns earlier {
+    earlier.suits(second)
+  }
 }
 
 // The first step that added mounts and after which the total never came back within `cap`. There's

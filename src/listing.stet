@@ -1,4 +1,5 @@
-// Builds a tree's mounts one by one. Nothing else does, and this can't be called above the cap.
+// Builds a tree's mounts one by one. Nothing else does, and src/main.stet claims that only
+// `forecasts.run` calls this, which it's proved not to do above the cap.
 import big { Nat }
 import ./budget { Budget }
 import ./hosts { Host, Mount, Propagation, Shared, Slave }
@@ -19,12 +20,10 @@ pub fn build(
   host: Host,
   trees: Trees,
   root: NodeId,
-  cap: Size,
   edit lineage: Lineage,
   edit budget: Budget,
 ) -> List<Mount> {
-  proved require Int(root) < trees.nodes.size and trees.nodes[root].count.value() <= cap
-  claim if succeeds { result.size == trees.nodes[root].count.value() }
+  require Int(root) < trees.nodes.size
   claim if succeeds { result.size == trees.mounts_in(root) } by { count_is_exact(trees, root) }
 
   var found = List<Found>()

@@ -7,7 +7,7 @@ fn listed(mounts: [Mount], without: [Address] = []) -> List<Mount> {
   var trees = Trees(), lineage = Lineage(host), budget = Budget {}
   var root = trees.load(host, lineage.posted, edit budget)
   for address in without { root = trees.replace(root, address, none, edit budget) }
-  build(host, trees, root, 100, edit lineage, edit budget)
+  build(host, trees, root, edit lineage, edit budget)
 }
 
 test "a posted table is listed as it was, in order of path with stacks last" {

@@ -27,9 +27,9 @@ pub data StepCount is Json {
 
 // Whether the step added what its groups did, and its total is `before` plus that, less what it
 // removed.
-pub spec fn StepCount.follows(self, before: Nat) -> Bool {
+pub spec fn StepCount.follows(self, before: Int) -> Bool {
   @added.value() == @groups.sum(growth => growth.added.value())
-    and @total.value() == before.value() + @added.value() - @removed.value()
+    and @total.value() == before + @added.value() - @removed.value()
 }
 
 data Effect { refused: Refusal? = none, groups: List<Growth> = [] }
@@ -52,30 +52,32 @@ pub type Simulation {
 
 pub fn Simulation.new(take host: Host, take budget: Budget) -> Simulation {
   claim if succeeds {
-    result.total().value() == (old host).mounts.size and result.steps_run() == 0
+    result.mounts() == (old host).mounts.size and result.steps_run() == 0
   }
 
   lineage = Lineage(host)
   var trees = Trees()
   root = trees.load(host, lineage.posted, edit budget)
+  proof count_is_exact(trees, root)
   Simulation { host, lineage, trees, watches: Watches(), budget, root }
 }
 
 pub spec fn Simulation.steps_run(self) -> Int { @before.size }
 
+// The number of mounts that there are now.
+pub spec fn Simulation.mounts(self) -> Int { @trees.mounts_in(@root) }
+
 pub fn Simulation.total(self) -> Nat {
-  claim result.value() == @trees.mounts_in(@root) by { count_is_exact(@trees, @root) }
+  claim result.value() == @mounts() by { count_is_exact(@trees, @root) }
 
   @trees.nodes[@root].count
 }
 
-// Returns the mounts as they are now, or none if there are more than `cap`.
-pub fn Simulation.list(edit self, cap: Size) -> List<Mount>? {
-  claim if succeeds { (result is none) == ((old self).total().value() > cap) }
-  claim if succeeds and result is some(mounts) { mounts.size == (old self).total().value() }
+// Builds the mounts as they are now, so check the total first.
+pub fn Simulation.build(edit self) -> List<Mount> {
+  claim if succeeds { result.size == (old self).mounts() }
 
-  if not listing.is_within_cap(@total(), cap) { return none }
-  listing.build(@host, @trees, @root, cap, edit @lineage, edit @budget)
+  listing.build(@host, @trees, @root, edit @lineage, edit @budget)
 }
 
 // Runs the first step of `script` that hasn't been run.
@@ -86,7 +88,7 @@ pub fn Simulation.advance(edit self, script: [Step]) -> StepCount {
   }
 
   claim if succeeds {
-    result.total == @total() and result.follows((old self).total())
+    result.total.value() == @mounts() and result.follows((old self).mounts())
   }
 
   // This holds because it's checked below, on every call.

@@ -5,6 +5,10 @@ import ./samples { bind, mount, move, peer, rbind, root_mount, slave_of, unmount
 
 data Ran { steps: List<StepCount>, table: List<Mount>? }
 
+fn Simulation.list(edit self, cap: Size) -> List<Mount>? {
+  if listing.is_within_cap(@total(), cap) { @build() } else { none }
+}
+
 fn run(mounts: [Mount], steps: [Step]) -> Ran {
   var simulation = Simulation(Host(mounts), Budget {}), counts = List<StepCount>()
   for _ in steps { counts.push(simulation.advance(steps)) }
