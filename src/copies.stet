@@ -2,14 +2,15 @@
 import ./budget { Budget }
 import ./paths
 import ./scripts { Refusal }
-import ./trees { Edge, NodeId, Place, Shape, Spot, Trees }
+import ./trees { Edge, NodeId, Place, Shape, Spot, Trees, holds_at, unbindable_is_exact }
 
 // Returns the tree that a bind of `source` attaches. It has no unbindable mounts.
 pub fn of(edit trees: Trees, source: Spot, is_recursive: Bool, edit budget: Budget) -> NodeId {
   claim if succeeds { not trees.nodes[result].has_unbindable }
+  claim if succeeds { trees.is_all_bindable(result) } by { unbindable_is_exact(trees, result) }
 
   var shape = copy trees.nodes[source.node].shape
-  if shape.presence is :unbindable { fail Refusal.source_is_unbindable }
+  if trees.is_unbindable(shape) { fail Refusal.source_is_unbindable }
 
   shape.root = trees.place(source.folder, edit budget)
   shape.edges.retain(edge => {
@@ -17,9 +18,7 @@ pub fn of(edit trees: Trees, source: Spot, is_recursive: Bool, edit budget: Budg
   })
 
   whole = trees.add(shape, edit budget)
-  tree = prune(edit trees, whole, edit budget).node else panic("the source is bindable")
-  if trees.nodes[tree].has_unbindable { panic("an unbindable mount is never copied") }
-  tree
+  prune(edit trees, whole, edit budget).node else panic("the source is bindable")
 }
 
 // `ends_stack` means that an unbindable mount was in the stack, so all that's above it is left out.
@@ -28,13 +27,23 @@ data Pruned { node: NodeId?, ends_stack: Bool }
 // Leaves out each unbindable mount, with all that's mounted in it or on it. Those are never copied,
 // so there's only one way to each, and no need to remember what has been pruned.
 fn prune(edit trees: Trees, node: NodeId, edit budget: Budget) -> Pruned {
+  claim if succeeds { (old trees).nodes.is_prefix_of(trees.nodes) }
+  claim if succeeds and result.node is some(kept) {
+    Int(kept) < trees.nodes.size and not holds_at(kept, trees.nodes)
+  }
+
   if not trees.nodes[node].has_unbindable { return Pruned { node, ends_stack: false } }
 
   shape = copy trees.nodes[node].shape
-  if shape.presence is :unbindable { return Pruned { node: none, ends_stack: true } }
+  if trees.is_unbindable(shape) { return Pruned { node: none, ends_stack: true } }
 
   var edges = List<Edge>(), ended = Set<Place>()
   for edge in shape.edges {
+    invariant (old trees).nodes.is_prefix_of(trees.nodes)
+    invariant every each in edges {
+      Int(each.node) < trees.nodes.size and not holds_at(each.node, trees.nodes)
+    }
+
     if ended.has(edge.place) { continue }
 
     // allow(may-not-terminate): a child is older than its parent, and a tree's height is limited.

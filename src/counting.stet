@@ -67,3 +67,17 @@ proof fn count_with_edge(lists: [List<Edge>], at: Int, edge: Edge, nodes: [Node]
   claim lists.with_item_at(at, lists[at] + [edge]).sum(edges => count_of(edges, nodes))
     == lists.sum(edges => count_of(edges, nodes)) + count_at(edge.node, nodes)
 }
+
+// A node's `has_unbindable` is right.
+pub proof fn unbindable_is_exact(trees: Trees, node: NodeId) {
+  require Int(node) < trees.nodes.size
+  decreases Int(node)
+  claim trees.nodes[node].has_unbindable == not trees.is_all_bindable(node)
+
+  count_is_of_parts(trees, node)
+  prove every edge in trees.nodes[node].shape.edges {
+    holds_at(edge.node, trees.nodes) == not trees.is_all_bindable(edge.node)
+  } by {
+    unbindable_is_exact(trees, edge.node)
+  }
+}

@@ -53,6 +53,12 @@ pub type Lineage {
 }
 
 pub fn Lineage.new(host: Host) -> Lineage {
+  claim result.posted.size == host.mounts.size
+  claim every row, mount in host.mounts {
+    (result.posted[row] is :private) == (mount.propagation is :private)
+      and (result.posted[row] is :unbindable) == (mount.propagation is :unbindable)
+  }
+
   var ids = Map<Int, GroupId>(), groups = List<Group>()
   for at, group in host.groups {
     ids[group.number] = GroupId(at)

@@ -153,6 +153,9 @@ pub fn Reach.spread(
   key: Key,
   edit budget: Budget,
 ) -> NodeId {
+  // A mount that hears no group gets no copy.
+  claim before Shape.attach(receiver, _) { receiver.hears is not none }
+
   var copies = Map<GroupId, NodeId>()
   for id: GroupId, group in lineage.groups {
     if @lines[Int(id)] is none { continue }

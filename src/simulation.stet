@@ -8,7 +8,7 @@ import ./lineage { Attachment, GroupId, Key, Lineage }
 import ./listing
 import ./propagation { Reach, Watches }
 import ./scripts { Refusal, Step, Transfer }
-import ./trees { Edge, NodeId, Spot, Trees, count_is_exact }
+import ./trees { Edge, NodeId, Spot, Trees, count_is_exact, unbindable_is_exact }
 import ./undoing
 import ./unmounting { Withdrawal }
 
@@ -49,14 +49,23 @@ pub type Simulation {
   root: NodeId,
   before: List<Snapshot> = [],  // One for each step so far.
 }
+  claim @trees.is_for(@host)
 
 pub fn Simulation.new(take host: Host, take budget: Budget) -> Simulation {
   claim if succeeds {
     result.mounts() == (old host).mounts.size and result.steps_run() == 0
   }
 
+  // A mount that was posted as private or unbindable starts out hearing no group.
+  claim if succeeds {
+    every node in result.trees.nodes {
+      (old host).mounts.get(node.shape.row) is some(mount)
+        and (node.shape.hears is none) == (mount.propagation is :private | :unbindable)
+    }
+  }
+
   lineage = Lineage(host)
-  var trees = Trees()
+  var trees = Trees(host)
   root = trees.load(host, lineage.posted, edit budget)
   proof count_is_exact(trees, root)
   Simulation { host, lineage, trees, watches: Watches(), budget, root }
@@ -212,6 +221,7 @@ fn Simulation.move(edit self, transfer: Transfer, key: Key) -> List<Growth> {
 
   // The tree may itself have receivers in it, so it gets its copies before it moves. Then it takes
   // the place of the target's copy.
+  proof unbindable_is_exact(@trees, source.node)
   var receivers = @propagate(shared, target.folder, key, source.node)
   arriving = @trees.node_at(@root, source.address)
   moved = @watches.mark(edit @trees, @lineage, arriving, key, shared, edit @budget)
@@ -284,6 +294,8 @@ fn Simulation.propagate(
   key: Key,
   tree: NodeId,
 ) -> Map<GroupId, Nat> {
+  proved require @trees.is_all_bindable(tree)
+
   reach = Reach(@trees, @lineage, @root, group, folder, edit @budget)
   @root = reach.spread(edit @trees, @lineage, @watches, tree, key, edit @budget)
   reach.count_receivers(@trees, edit @budget)

@@ -21,7 +21,7 @@ pub type Place = index of Trees.places
 pub data Edge { place: Place, key: Key, node: NodeId }
 
 // A node that's `unmounted` isn't a mount. It only keeps the address of the stack on its root.
-pub type Presence = bindable | unbindable | unmounted
+pub type Presence = mounted | unmounted
 
 pub data Shape {
   row: Int,  // The posted mount that this is, or is descended from.
@@ -41,11 +41,25 @@ pub data Node { shape: Shape, count: Nat, height: Int, latest: Key, has_unbindab
 const max_height = 5_000
 
 pub type Trees {
+  pub readonly unbindable_rows: List<Bool>,  // Whether each row was posted as unbindable.
   pub readonly nodes: List<Node> = [],
   pub readonly places: List<Text> = [],
   place_ids: Map<Text, Place> = Map(),
 }
   claim every at, node in @nodes { node.is_sound(@nodes[..at]) }
+  claim every node in @nodes {
+    node.has_unbindable
+      == (is_unbindable_in(node.shape, @unbindable_rows)
+        or any edge in node.shape.edges { holds_at(edge.node, @nodes) })
+  }
+
+spec fn is_unbindable_in(shape: Shape, rows: [Bool]) -> Bool {
+  shape.presence is :mounted and rows.get(shape.row) == true
+}
+
+pub spec fn holds_at(node: NodeId, nodes: [Node]) -> Bool {
+  nodes.get(Int(node))?.has_unbindable == true
+}
 
 // Whether a node's children are among the nodes before it, and its totals are theirs plus its own.
 spec fn Node.is_sound(self, older: [Node]) -> Bool {
@@ -67,7 +81,30 @@ pub spec fn count_at(node: NodeId, nodes: [Node]) -> Int {
   if nodes.get(Int(node)) is some(found) { found.count.value() } else { 0 }
 }
 
-pub fn Trees.new() -> Trees { Trees {} }
+pub fn Trees.new(host: Host) -> Trees {
+  claim result.is_for(host) and result.nodes.is_empty()
+
+  Trees { unbindable_rows: host.mounts.map(mount => mount.propagation is :unbindable) }
+}
+
+pub spec fn Trees.is_for(self, host: Host) -> Bool {
+  @unbindable_rows.size == host.mounts.size and every row, mount in host.mounts {
+    @unbindable_rows[row] == (mount.propagation is :unbindable)
+  }
+}
+
+pub fn Trees.is_unbindable(self, shape: Shape) -> Bool {
+  shape.presence is :mounted and @unbindable_rows[shape.row]
+}
+
+// Whether none of the mounts that a node stands for was posted as unbindable, or is a copy of one.
+pub spec fn Trees.is_all_bindable(self, node: NodeId) -> Bool {
+  decreases Int(node)
+
+  shape = @nodes.get(Int(node))?.shape else return false
+  not is_unbindable_in(shape, @unbindable_rows)
+    and every edge in shape.edges { edge.node < node and @is_all_bindable(edge.node) }
+}
 
 pub fn Trees.place(edit self, path: Str, edit budget: Budget) -> Place {
   if @place_ids.get(path) is some(known) { return known }
@@ -95,9 +132,13 @@ pub fn Trees.add(edit self, take shape: Shape, edit budget: Budget) -> NodeId {
   }
 
   var count = Nat.from_u64(if shape.presence is :unmounted { 0 } else { 1 })
-  var height = 1, latest = Key(0), has_unbindable = shape.presence is :unbindable
+  var height = 1, latest = Key(0), has_unbindable = @is_unbindable(shape)
   for at, edge in shape.edges {
     invariant count.value() == shape.own_count() + count_of(shape.edges[..at], @nodes)
+
+    invariant has_unbindable
+      == (is_unbindable_in(shape, @unbindable_rows)
+        or any done in shape.edges[..at] { holds_at(done.node, @nodes) })
 
     child = @nodes[edge.node]
     count = count.add(child.count)
@@ -132,6 +173,13 @@ pub fn Trees.load(edit self, host: Host, ties: [Tie], edit budget: Budget) -> No
     Int(result) < @nodes.size and count_at(result, @nodes) == host.mounts.size
   }
 
+  // Each new node hears what its row does.
+  claim if succeeds {
+    every at in old @nodes.size..@nodes.size {
+      ties.get(@nodes[at].shape.row) is some(tie) and @nodes[at].shape.hears == tie.hears()
+    }
+  }
+
   mounts = host.mounts
   var rows = Map<Int, Int>(), holders = List<(Int, Place)>()
   for row, mount in mounts {
@@ -154,6 +202,10 @@ pub fn Trees.load(edit self, host: Host, ties: [Tie], edit budget: Budget) -> No
   var children = List.filled(mounts.size, List<Edge>())
   for row, mount in reverse mounts {
     invariant children.size == mounts.size
+    invariant every at in old @nodes.size..@nodes.size {
+      ties.get(@nodes[at].shape.row) is some(tie) and @nodes[at].shape.hears == tie.hears()
+    }
+
     invariant every edges in children {
       every each in edges { Int(each.node) < @nodes.size }
     }
@@ -163,7 +215,7 @@ pub fn Trees.load(edit self, host: Host, ties: [Tie], edit budget: Budget) -> No
     shape = Shape {
       row,
       root: @place(mount.root, edit budget),
-      presence: if ties[row] is :unbindable { :unbindable } else { :bindable },
+      presence: :mounted,
       hears: ties[row].hears(),
       edges: children[row].reversed().sorted_by(edge => Int(edge.place)),
     }

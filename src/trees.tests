@@ -3,8 +3,8 @@ import ./lineage { Lineage }
 import ./samples { mount, root_mount }
 
 fn loaded(mounts: [Mount]) -> (Trees, NodeId) {
-  var trees = Trees(), budget = Budget {}
   host = Host([root_mount(:private)] + mounts)
+  var trees = Trees(host), budget = Budget {}
   root = trees.load(host, Lineage(host).posted, edit budget)
   (trees, root)
 }
