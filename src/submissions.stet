@@ -8,7 +8,7 @@ import ./access
 import ./forecasts { Report }
 import ./keys
 import ./questions
-import ./state { database, Cap, State, Status, Submission }
+import ./state { database, Answer, Cap, Key, Settings, State, Status, Submission }
 import ./turns
 
 const max_waiting = 100
@@ -108,6 +108,36 @@ fn poll(state: State, viewer: access.Viewer, id: Str) -> View? {
   }
 
   shown
+}
+
+// Nothing calls this. It's the proof that a poll's reply doesn't depend on another team's rows,
+// whether those are added, changed or removed.
+pub fn poll_ignores_others(
+  edit state: State,
+  viewer: access.Viewer,
+  id: Str,
+  key: Key,
+  submission: Private<Submission>?,
+  answer: Private<Frozen<Answer>>?,
+  question: Private<Text>?,
+  settings: Private<Settings>?,
+) -> ProofOnly<Bool> fails nothing {
+  claim result
+
+  if key.0 == viewer.team() { return proof_only(true) }
+
+  before = poll(state, viewer, id)
+  if submission is some(row) {
+    state.submissions.put(key, row)
+  } else {
+    state.submissions.remove(key)
+  }
+
+  if answer is some(row) { state.answers.put(key, row) } else { state.answers.remove(key) }
+  if question is some(row) { state.questions.put(key, row) } else { state.questions.remove(key) }
+  if settings is some(row) { state.settings.put(key.0, row) } else { state.settings.remove(key.0) }
+  after = poll(state, viewer, id)
+  proof_only(identical(before, after))
 }
 
 type PageSize = Int where 1 <= it <= 200
