@@ -56,6 +56,12 @@ fn mount(id: Int, parent: Int?, path: Str, group: Int? = none) -> Mount {
 
 fn rbind(source: Str, target: Str) -> Step { Step { op: "rbind", source, target } }
 
+// The ids of a team's forecasts that are waiting.
+fn waiting(api: web.Client) -> List<Text> {
+  forecasts = api.get_json<Page>("/forecasts").forecasts
+  forecasts.filter(each => each.status == "waiting").map(each => each.id)
+}
+
 // One team has more slow forecasts than there are workers, and another's goes straight past them.
 // Then the server is killed, and the slow ones still finish.
 fn check_backlog(edit server: exec.Child) {
@@ -64,13 +70,46 @@ fn check_backlog(edit server: exec.Child) {
   slow = List.filled_by(6, at => submit(red, root, List.filled(1_000, rbind("/{at}", "/{at}"))))
   if report(blue, submit(blue, root, [rbind("/", "/a")])).total != "2" { panic("a wrong total") }
 
-  waiting = red.get_json<Page>("/forecasts").forecasts.count(each => each.status == "waiting")
-  if waiting < 4 { panic("a team waited behind another's backlog") }
+  if waiting(red).size < 4 { panic("a team waited behind another's backlog") }
 
   _ = exec.stop(server, :kill, 0s)
   server = start()
   for id in slow {
     if report(red, id).verdict != "too_complex" { panic("a slow forecast has the wrong verdict") }
+  }
+}
+
+// Six teams each send a backlog, so the first four take every worker. A seventh team's forecast
+// only waits for the turns that are ahead of it, and the last two teams aren't starved.
+fn check_busy_workers() {
+  backlog = 12
+  (teams, latecomer) = (List.filled_by(6, at => join("busy{at}")), join("latecomer"))
+  root: List<Mount> = [mount(1, none, "/", group: 1)]
+  for team in teams {
+    for at in 0..backlog {
+      _ = submit(team, root, List.filled(350, rbind("/{at}", "/{at}")))
+    }
+  }
+
+  id = submit(latecomer, root, [rbind("/", "/a")])
+  before = teams.map(team => waiting(team).size)
+  if report(latecomer, id).total != "2" { panic("a wrong total") }
+
+  // A team can finish the forecast that was running or in line, and one more while this one runs.
+  for at, team in teams {
+    left = waiting(team).size
+    if left == 0 or before[at] - left > 2 { panic("a team waited behind the others' backlogs") }
+  }
+
+  while teams.any(team => waiting(team).size == backlog) { _ = tasks.sleep(50ms) }
+  for at, team in teams {
+    if before[at] - waiting(team).size > 4 { panic("a team kept its worker from another") }
+  }
+
+  for team in teams {
+    for each in waiting(team) {
+      _ = team.request("/forecasts/{each}", web.Request { method: "DELETE" })
+    }
   }
 }
 
@@ -106,6 +145,7 @@ fn check_deepest(api: web.Client) {
 fn main() {
   var server = start()
   check_backlog(edit server)
+  check_busy_workers()
 
   green = join("green")
   check_largest(green)
