@@ -77,7 +77,10 @@ fn Search.visit(edit self, trees: Trees, edit lineage: Lineage, stop: Stop, edit
   if lineage.trace(@address, edit budget).tie is :member(group) {
     if @seen.has((stop, group)) { peer_since = lineage.born(group) }
     @seen.add((stop, group))
-    for place in @places_on(shape, stop) { @found.add((place, group)) }
+    for place in @places_on(shape, stop) {
+      budget.spend(memory: 32)
+      @found.add((place, group))
+    }
   }
 
   for at, edge in shape.edges {
@@ -130,7 +133,7 @@ fn Search.is_tied(
   if @tied.get((edge.node, latest)) is some(known) { return known }
 
   edges = trees.nodes[edge.node].shape.edges
-  budget.spend(work: 50 + 20 * edges.size)
+  budget.spend(work: 50 + 20 * edges.size, memory: 32)
   var is_tied = true
   for inner in edges {
     // allow(may-not-terminate): a child is older than its parent, and a tree's height is limited.

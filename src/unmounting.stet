@@ -30,6 +30,9 @@ data Left {
   is_mirror: Bool,  // Whether all that was stacked on the node had an original.
 }
 
+// What it takes to remember a visit, until `apply` returns.
+const bytes_per_visit = 64
+
 pub type Withdrawal {
   reach: Reach,  // The receivers of the named mount's parent.
   place: Place,  // Where it was on that parent.
@@ -76,9 +79,10 @@ pub fn Withdrawal.apply(
   root: NodeId,
   edit budget: Budget,
 ) -> NodeId {
-  @done.clear()
-  @visit(edit trees, lineage, Visit { node: root }, edit budget).node
-    else panic("the root is no candidate")
+  left = @visit(edit trees, lineage, Visit { node: root }, edit budget)
+  budget.memory += bytes_per_visit * @done.size
+  @done = Map()
+  left.node else panic("the root is no candidate")
 }
 
 // Returns the groups whose receivers may have candidates that `apply` didn't know of. If there are
@@ -108,7 +112,7 @@ fn Withdrawal.visit(
   if @done.get(visit) is some(known) { return known }
 
   var shape = copy trees.nodes[node].shape, kept = List<Edge>()
-  budget.spend(work: 100 + 4 * shape.edges.size)
+  budget.spend(work: 100 + 4 * shape.edges.size, memory: bytes_per_visit)
   var left = Left { node, top: node, is_mirror: true }
   for stack in shape.edges.chunks_by(edge => edge.place) {
     place = stack[0].place

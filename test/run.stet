@@ -135,11 +135,30 @@ fn check_deepest(api: web.Client) {
   script: List<Step> = [rbind("/", deepest), rbind("/a".repeat(1_200), "/b")]
   if report(api, submit(api, table, script)).table.size != 4_942 { panic("a wrong deep table") }
 
-  // This takes a shared root to a depth of 4,096, which the unmount has to walk.
-  squarings =
-    List.filled_by(12, at => rbind("/", "/m{at}")) + [Step { op: "unmount", target: "/m0" }]
-  verdict = report(api, submit(api, [mount(1, none, "/", group: 1)], squarings)).verdict
-  if verdict != "above_cap" { panic("a deep tree isn't counted") }
+  // This takes a shared root to a depth of 4,096, which each kind of unmount has to walk.
+  root: List<Mount> = [mount(1, none, "/", group: 1), mount(2, 1, "/p")]
+  squarings = List.filled_by(12, at => rbind("/", "/m{at}"))
+  for target in ["/m0", "/m1/m0", "/m11"] {
+    steps = squarings + [rbind("/p", "/p/aside"), Step { op: "unmount", target }]
+    verdict = report(api, submit(api, root, steps)).verdict
+    if verdict != "above_cap" { panic("a deep tree isn't counted") }
+  }
+
+  // A posted copy isn't known to mirror its original, so each of its mounts is asked about.
+  var chain: List<Mount> = [
+    mount(1, none, "/"),
+    mount(2, 1, "/p", group: 1),
+    mount(3, 1, "/q", group: 1),
+  ]
+  for id in 4..=2_000 {
+    chain.push(mount(id, if id == 4 { 2 } else { id - 1 }, "/p" + "/a".repeat(id - 3), group: id))
+    chain.push(
+      mount(id + 2_000, if id == 4 { 3 } else { id + 1_999 }, "/q" + "/a".repeat(id - 3), group: id)
+    )
+  }
+
+  id = submit(api, chain, [Step { op: "unmount", target: "/p/a" }])
+  if report(api, id).total != "3" { panic("a deep copy isn't unmounted") }
 }
 
 fn main() {
