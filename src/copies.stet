@@ -39,7 +39,6 @@ fn prune(edit trees: Trees, node: NodeId, edit budget: Budget) -> Pruned {
 
   var edges = List<Edge>(), ended = Set<Place>()
   for edge in shape.edges {
-    invariant (old trees).nodes.is_prefix_of(trees.nodes)
     invariant every each in edges {
       Int(each.node) < trees.nodes.size and not holds_at(each.node, trees.nodes)
     }

@@ -36,7 +36,6 @@ proof fn part_is_exact(trees: Trees, node: NodeId, size: Int) {
 
   if size > 0 {
     child = trees.nodes[node].shape.edges[size - 1].node
-    count_is_of_parts(trees, node)
     count_is_of_parts(trees, child)
     part_is_exact(trees, node, size - 1)
     part_is_exact(trees, child, trees.nodes[child].shape.edges.size)
@@ -58,14 +57,6 @@ proof fn counts_are_kept(lists: [List<Edge>], older: [Node], nodes: [Node]) {
   }
 
   claim lists.sum(edges => count_of(edges, nodes)) == lists.sum(edges => count_of(edges, older))
-
-  prove every edges in lists { count_of(edges, nodes) == count_of(edges, older) }
-}
-
-proof fn count_with_edge(lists: [List<Edge>], at: Int, edge: Edge, nodes: [Node]) {
-  require 0 <= at < lists.size
-  claim lists.with_item_at(at, lists[at] + [edge]).sum(edges => count_of(edges, nodes))
-    == lists.sum(edges => count_of(edges, nodes)) + count_at(edge.node, nodes)
 }
 
 // A node's `has_unbindable` is right.
@@ -74,7 +65,6 @@ pub proof fn unbindable_is_exact(trees: Trees, node: NodeId) {
   decreases Int(node)
   claim trees.nodes[node].has_unbindable == not trees.is_all_bindable(node)
 
-  count_is_of_parts(trees, node)
   prove every edge in trees.nodes[node].shape.edges {
     holds_at(edge.node, trees.nodes) == not trees.is_all_bindable(edge.node)
   } by {

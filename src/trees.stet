@@ -134,8 +134,6 @@ pub fn Trees.add(edit self, take shape: Shape, edit budget: Budget) -> NodeId {
   var count = Nat.from_u64(if shape.presence is :unmounted { 0 } else { 1 })
   var height = 1, latest = Key(0), has_unbindable = @is_unbindable(shape)
   for at, edge in shape.edges {
-    invariant count.value() == shape.own_count() + count_of(shape.edges[..at], @nodes)
-
     invariant has_unbindable
       == (is_unbindable_in(shape, @unbindable_rows)
         or any done in shape.edges[..at] { holds_at(done.node, @nodes) })
@@ -201,15 +199,6 @@ pub fn Trees.load(edit self, host: Host, ties: [Tie], edit budget: Budget) -> No
   // Children are added before their parents, so each list of edges is built backwards.
   var children = List.filled(mounts.size, List<Edge>())
   for row, mount in reverse mounts {
-    invariant children.size == mounts.size
-    invariant every at in old @nodes.size..@nodes.size {
-      ties.get(@nodes[at].shape.row) is some(tie) and @nodes[at].shape.hears == tie.hears()
-    }
-
-    invariant every edges in children {
-      every each in edges { Int(each.node) < @nodes.size }
-    }
-
     invariant children[..row].sum(edges => count_of(edges, @nodes)) == mounts.size - row
 
     shape = Shape {
@@ -230,10 +219,7 @@ pub fn Trees.load(edit self, host: Host, ties: [Tie], edit budget: Budget) -> No
     if holder >= row { panic("a mount comes after its parent") }
 
     edge = Edge { place, key: Key(row), node }
-    proof count_with_edge(children[..row], holder, edge, @nodes)
-    spec wanted = children[..row].with_item_at(holder, children[holder] + [edge])
     children[holder].push(edge)
-    prove children[..row] == wanted
   }
 
   panic("a host has a root")
