@@ -5,7 +5,7 @@
 // Mounts that are stacked on one place aren't a chain, which couldn't be shared. A stack is the
 // edges at that place, lowest first, and each edge is followed by the stack on its own node's root.
 // So slipping a copy beneath a mount, or taking one out, leaves every other address as it was.
-part counting
+part meaning
 
 import big { Nat }
 import ./budget { Budget, TooComplex }
@@ -53,57 +53,14 @@ pub type Trees {
         or any edge in node.shape.edges { holds_at(edge.node, @nodes) })
   }
 
-spec fn is_unbindable_in(shape: Shape, rows: [Bool]) -> Bool {
-  shape.presence is :mounted and rows.get(shape.row) == true
-}
-
-pub spec fn holds_at(node: NodeId, nodes: [Node]) -> Bool {
-  nodes.get(Int(node))?.has_unbindable == true
-}
-
-// Whether a node's children are among the nodes before it, and its totals are theirs plus its own.
-spec fn Node.is_sound(self, older: [Node]) -> Bool {
-  (every edge in @shape.edges { Int(edge.node) < older.size })
-    and @count.value() == @shape.own_count() + count_of(@shape.edges, older)
-}
-
-pub spec fn Shape.own_count(self) -> Int {
-  if @presence is :unmounted { 0 } else { 1 }
-}
-
-pub spec fn count_of(edges: [Edge], nodes: [Node]) -> Int {
-  edges.sum(edge => count_at(edge.node, nodes))
-}
-
-pub spec fn count_at(node: NodeId, nodes: [Node]) -> Int {
-  claim result >= 0
-
-  if nodes.get(Int(node)) is some(found) { found.count.value() } else { 0 }
-}
-
 pub fn Trees.new(host: Host) -> Trees {
   claim result.is_for(host) and result.nodes.is_empty()
 
   Trees { unbindable_rows: host.mounts.map(mount => mount.propagation is :unbindable) }
 }
 
-pub spec fn Trees.is_for(self, host: Host) -> Bool {
-  @unbindable_rows.size == host.mounts.size and every row, mount in host.mounts {
-    @unbindable_rows[row] == (mount.propagation is :unbindable)
-  }
-}
-
 pub fn Trees.is_unbindable(self, shape: Shape) -> Bool {
   shape.presence is :mounted and @unbindable_rows[shape.row]
-}
-
-// Whether none of the mounts that a node stands for was posted as unbindable, or is a copy of one.
-pub spec fn Trees.is_all_bindable(self, node: NodeId) -> Bool {
-  decreases Int(node)
-
-  shape = @nodes.get(Int(node))?.shape else return false
-  not is_unbindable_in(shape, @unbindable_rows)
-    and every edge in shape.edges { edge.node < node and @is_all_bindable(edge.node) }
 }
 
 pub fn Trees.place(edit self, path: Str, edit budget: Budget) -> Place {
@@ -217,9 +174,7 @@ pub fn Trees.load(edit self, host: Host, ties: [Tie], edit budget: Budget) -> No
 
     (holder, place) = holders[row]
     if holder >= row { panic("a mount comes after its parent") }
-
-    edge = Edge { place, key: Key(row), node }
-    children[holder].push(edge)
+    children[holder].push(Edge { place, key: Key(row), node })
   }
 
   panic("a host has a root")

@@ -1,5 +1,25 @@
-// What a tree's count means, and the proof that it's right.
+// What a node's `count` and `has_unbindable` mean, and the proofs that they're right.
 part of trees
+
+// Whether a node's children are among the nodes before it, and its count is theirs plus its own.
+spec fn Node.is_sound(self, older: [Node]) -> Bool {
+  (every edge in @shape.edges { Int(edge.node) < older.size })
+    and @count.value() == @shape.own_count() + count_of(@shape.edges, older)
+}
+
+pub spec fn Shape.own_count(self) -> Int {
+  if @presence is :unmounted { 0 } else { 1 }
+}
+
+pub spec fn count_of(edges: [Edge], nodes: [Node]) -> Int {
+  edges.sum(edge => count_at(edge.node, nodes))
+}
+
+pub spec fn count_at(node: NodeId, nodes: [Node]) -> Int {
+  claim result >= 0
+
+  if nodes.get(Int(node)) is some(found) { found.count.value() } else { 0 }
+}
 
 // The number of mounts that a node stands for, which is one for each way down from it to a mount.
 // This doesn't look at any node's count.
@@ -57,6 +77,30 @@ proof fn counts_are_kept(lists: [List<Edge>], older: [Node], nodes: [Node]) {
   }
 
   claim lists.sum(edges => count_of(edges, nodes)) == lists.sum(edges => count_of(edges, older))
+}
+
+// Whether the trees know just which of this host's mounts are unbindable.
+pub spec fn Trees.is_for(self, host: Host) -> Bool {
+  @unbindable_rows.size == host.mounts.size and every row, mount in host.mounts {
+    @unbindable_rows[row] == (mount.propagation is :unbindable)
+  }
+}
+
+spec fn is_unbindable_in(shape: Shape, rows: [Bool]) -> Bool {
+  shape.presence is :mounted and rows.get(shape.row) == true
+}
+
+pub spec fn holds_at(node: NodeId, nodes: [Node]) -> Bool {
+  nodes.get(Int(node))?.has_unbindable == true
+}
+
+// Whether none of the mounts that a node stands for was posted as unbindable, or is a copy of one.
+pub spec fn Trees.is_all_bindable(self, node: NodeId) -> Bool {
+  decreases Int(node)
+
+  shape = @nodes.get(Int(node))?.shape else return false
+  not is_unbindable_in(shape, @unbindable_rows)
+    and every edge in shape.edges { edge.node < node and @is_all_bindable(edge.node) }
 }
 
 // A node's `has_unbindable` is right.
