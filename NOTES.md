@@ -42,14 +42,17 @@
 - The cause is the first step that added mounts and after which the total stayed above the cap.
   There's none if only the posted table is to blame. The last total alone decides the verdict.
 - Posted mounts and groups keep their numbers, and new ones take the lowest that are free.
+- Four forecasts run at once, and teams take turns. So when more than four are busy, a team's next
+  forecast waits for at most one forecast of each of the others.
 - A forecast keeps the cap that its team had when it was sent.
 - A repeat waits its turn like any other, and is answered from the same team's work, while that
   team keeps a forecast of it. It's worked out again if a higher cap now lets its table be listed,
   or if a release has changed these rules. A forecast that's done keeps the report that it had.
 - A forecast's budget is a few seconds' work, 256 MiB of trees, nesting 5,000 deep and a report of
   48 MiB. That's 12 binds of a shared root into itself (834 digits), about 500 of a folder onto
-  itself, or about 200 steps on a mount that has 100,000 others directly inside it. An unmount
-  also spends it on each group of the tree that has a mount at a folder where a copy differs.
+  itself, or about 200 steps on a mount that has 100,000 others directly inside it. An unmount of
+  a tree with millions of peer groups can use it up, if a copy has mounts of its own at folders that
+  those groups use too.
 - A forecast that hits a bug ends with the status `failed`, and the team's next one runs.
 - A request may have 24 MiB, 100,000 mounts, 1,000 steps and paths of 4,096 bytes.
 - A team may have 100 forecasts waiting (then 429), and keep 10,000, or 1 GiB of reports (then 409).

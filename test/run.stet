@@ -139,7 +139,7 @@ fn check_deepest(api: web.Client) {
   root: List<Mount> = [mount(1, none, "/", group: 1), mount(2, 1, "/p")]
   squarings = List.filled_by(12, at => rbind("/", "/m{at}"))
   for target in ["/m0", "/m1/m0", "/m11"] {
-    steps = squarings + [rbind("/p", "/p/aside"), Step { op: "unmount", target }]
+    steps = copy squarings + [rbind("/p", "/p/aside"), Step { op: "unmount", target }]
     verdict = report(api, submit(api, root, steps)).verdict
     if verdict != "above_cap" { panic("a deep tree isn't counted") }
   }
