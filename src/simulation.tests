@@ -187,6 +187,39 @@ test "a mount on a copy that's unmounted is lowered, and is then the one at that
   expect ran.totals() == ["8", "9", "6", "4"] and ran.paths() == "/ /a /b /c"
 }
 
+// /a and /b are peers, and /g and /s are in groups of their own.
+fn with_lowest(kind: Propagation) -> List<Mount> {
+  [
+    root_mount(:private),
+    mount(2, 1, "/a", peer(1)),
+    mount(3, 2, "/a/m", :private),
+    mount(4, 1, "/b", peer(1)),
+    mount(5, 4, "/b/m", kind),
+    mount(6, 1, "/g", peer(2)),
+    mount(7, 1, "/s", peer(3)),
+  ]
+}
+
+// Unmounts the posted /b/m from beneath another mount, and then copies what's left there to /s/b/m.
+fn copy_lowered() -> List<Step> { [bind("/x", "/b/m"), unmount("/a/m"), rbind("/b", "/s/b")] }
+
+test "a slave that was unmounted from beneath a stack receives nothing more" {
+  later = [bind("/x", "/s/b/m/k"), bind("/x", "/g/y"), unmount("/s/b/m")]
+  ran = run(with_lowest(slave_of(2)), copy_lowered() + later)
+  expect ran.steps[4].lines() == ["2: 1 get 1"] and ran.totals() == ["8", "6", "8", "9", "10", "7"]
+}
+
+test "an unbindable mount that was unmounted from beneath a stack doesn't stop the forecast" {
+  ran = run(with_lowest(:unbindable), copy_lowered() + [bind("/x", "/s/b/m/k"), unmount("/s/b/m")])
+  expect ran.totals() == ["8", "6", "8", "9", "6"]
+}
+
+test "nor does it when it was inside a tree that's unmounted" {
+  table = [root_mount(peer(1)), mount(2, 1, "/a", :unbindable)]
+  binds = [rbind("/", "/a"), rbind("/a", "/a/a"), rbind("/a/a", "/a")]
+  expect checked_paths(table, binds + [unmount("/"), rbind("/", "/a"), unmount("/")]) == "/ /a"
+}
+
 test "a table is listed when unmounts bring it back from far above the cap" {
   table = [root_mount(peer(1)), mount(2, 1, "/spare", :private)]
   binds = List.filled_by(9, at => rbind("/", "/m{at}"))
