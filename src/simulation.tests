@@ -428,6 +428,45 @@ fn compare_unmounts_with_model(seed: u64) {
   }
 }
 
+// Random steps seldom copy what an unmount has left beneath a stack. So this starts with that, and
+// runs the script whole, with each unmount as a last step that the others can look ahead to.
+fn compare_lowered_with_model(seed: u64) {
+  var rng = random.new(seed)
+  kinds: [Propagation; 5] = [:private, :unbindable, slave_of(2), slave_of(3), peer(4, master: 2)]
+  table = with_lowest(one_of(edit rng, kinds))
+  var model = Model(table), script = copy_lowered()
+  for step in script { _ = model.run(step) }
+  for _ in 0..4 {
+    var listed = copy model
+    mounts = listed.list()
+    if not 1 < mounts.size <= 25 { return }
+
+    step = tampering_step(edit rng, mounts)
+    script.push(step)
+    _ = model.run(step)
+  }
+
+  if model.size() > 40 { return }
+
+  var listed = copy model
+  for path in Set.of(listed.list().map(each => each.path)) {
+    var expected = copy model
+    _ = expected.run(unmount(path))
+    ran = run(table, script + [unmount(path)])
+    expect ran.steps[..script.size] == run(table, script).steps
+    expect ran.table.map(mounts => outline(mounts)) == outline(expected.list())
+  }
+}
+
+test "a mount that has gone from beneath a stack plays no part in later steps" (seed: u64) {
+  compare_lowered_with_model(seed)
+}
+
+test "nor does it in 300 more worlds" {
+  set_time_limit(5m)
+  for seed in 0..300 { compare_lowered_with_model(u64(seed)) }
+}
+
 // Returns the paths that are left, once the model has agreed on the whole table.
 fn checked_paths(table: [Mount], script: [Step]) -> Text {
   var model = Model(table)

@@ -33,6 +33,7 @@ pub data Shape {
 
   edges: List<Edge>,  // Sorted by place.
 }
+  where presence is :mounted or hears is none  // What has been unmounted receives nothing.
 
 // Everything but `shape` is about the node and all that it leads to. `latest` is the highest key.
 pub data Node { shape: Shape, count: Nat, height: Int, latest: Key, has_unbindable: Bool }
@@ -188,8 +189,8 @@ pub fn Shape.attach(edit self, edge: Edge) {
 // Takes this mount away, with all that's inside it. What's stacked on it stays.
 pub fn Shape.unmount(edit self) {
   root = @root
-  @presence = :unmounted
   @hears = none
+  @presence = :unmounted
   @edges.retain(edge => edge.place == root)
 }
 
