@@ -74,7 +74,7 @@ fn Search.visit(edit self, trees: Trees, edit lineage: Lineage, stop: Stop, edit
 
   // If a peer with the same node has been visited, what's tied to its mounts adds nothing.
   var peer_since: Key? = none
-  if lineage.trace(@address, edit budget).tie is :member(group) {
+  if trees.group_of(stop.node, @address, edit lineage, edit budget) is some(group) {
     if @seen.has((stop, group)) { peer_since = lineage.born(group) }
     @seen.add((stop, group))
     for place in @places_on(shape, stop) {

@@ -15,10 +15,12 @@ import ./access
 import ./accounts
 import ./forecasts
 import ./keys
+import ./lineage
 import ./listing
 import ./state { database }
 import ./submissions
 import ./teams
+import ./trees
 import ./turns
 
 // A saved row can only be read for its team, or by the workers. That takes these claims and those
@@ -34,6 +36,9 @@ claim never uses access.next_waiting except [turns.add_workers]
 // Mounts are only built for a waiting submission, and so under its cap (src/turns.stet).
 claim never uses listing.build except [forecasts.run]
 claim never uses forecasts.run except [turns.decide]
+
+// An address may be that of an unmounted node, which has no group. Only these tell the two apart.
+claim never uses lineage.Lineage.trace except [trees.Trees.group_of, listing.build]
 
 fn add_routes(edit router: http.Router<Text>) {
   accounts.add_routes(edit router)

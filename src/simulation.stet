@@ -140,9 +140,14 @@ fn Simulation.run_through(edit self, script: [Step], count: Int) -> Effect {
 fn Simulation.watch_ahead(edit self, steps: [Step]) -> Key? {
   var keys = List<Key>()
   for step in steps {
-    var address = @trees.find_top(@root, step.target(), edit @budget).address
-    if step is :unmount(_) { _ = address.pop() }
-    :member(group) = @lineage.trace(address, edit @budget).tie else continue
+    spot = @trees.find_top(@root, step.target(), edit @budget)
+    (node, address) = if step is :unmount(_) and spot.holder is some(holder) {
+      (holder, spot.address[..spot.address.size - 1])
+    } else {
+      (spot.node, spot.address[..])
+    }
+
+    group = @trees.group_of(node, address, edit @lineage, edit @budget) else continue
     if @watches.add(@lineage, group) is some(key) { keys.push(key) }
   }
 
@@ -198,7 +203,7 @@ fn Simulation.move(edit self, transfer: Transfer, key: Key) -> List<Growth> {
 
   without_source = @trees.replace(@root, source.address, none, edit @budget)
   parent = @trees.find(without_source, transfer.source, edit @budget)
-  if @lineage.trace(parent.address, edit @budget).tie is :member(_) {
+  if @trees.group_of(parent.node, parent.address, edit @lineage, edit @budget) is not none {
     fail Refusal.parent_is_shared
   }
 
@@ -271,7 +276,7 @@ fn Simulation.without_bind(edit self, path: Str, spot: Spot) -> NodeId? {
 
 // Returns the peer group of the mount at `spot`, if it's shared.
 fn Simulation.watched_group(edit self, spot: Spot) -> GroupId? {
-  :member(group) = @lineage.trace(spot.address, edit @budget).tie else return none
+  group = try @trees.group_of(spot.node, spot.address, edit @lineage, edit @budget)
   @watch([group])
   group
 }

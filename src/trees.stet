@@ -10,7 +10,7 @@ part meaning
 import big { Nat }
 import ./budget { Budget, TooComplex }
 import ./hosts { Host }
-import ./lineage { Address, GroupId, Key, Tie }
+import ./lineage { Address, GroupId, Key, Lineage, Tie }
 import ./paths
 
 pub type NodeId = index of Trees.nodes
@@ -204,8 +204,8 @@ fn Shape.position_of(self, key: Key) -> Int {
   @edges.find_where(edge => edge.key == key) else panic("an address leads to a mount")
 }
 
-// Where a path leads: a mount, and a folder of its file system.
-pub data Spot { address: Address, node: NodeId, folder: Text }
+// Where a path leads: a mount, and a folder of its file system. `holder` has the edge to it.
+pub data Spot { address: Address, node: NodeId, folder: Text, holder: NodeId? = none }
 
 // Whether the spot is the root of a mount that's attached to another.
 pub fn Trees.is_mount_point(self, spot: Spot) -> Bool {
@@ -237,6 +237,7 @@ fn Trees.climb(self, edit spot: Spot) {
   while @nodes[spot.node].shape.edges_at(place).last() is some(edge) {
     place = @nodes[edge.node].shape.root
     spot.address.push(edge.key)
+    spot.holder = spot.node
     spot.node = edge.node
     spot.folder = @places[place]
   }
@@ -250,6 +251,19 @@ pub fn Trees.node_at(self, root: NodeId, address: [Key]) -> NodeId {
   }
 
   node
+}
+
+// The peer group of `node`, which is at `address`, if it's a mount and is shared.
+pub fn Trees.group_of(
+  self,
+  node: NodeId,
+  address: [Key],
+  edit lineage: Lineage,
+  edit budget: Budget,
+) -> GroupId? {
+  if @nodes[node].shape.presence is :unmounted { return none }
+  :member(group) = lineage.trace(address, edit budget).tie else return none
+  group
 }
 
 // Returns a tree like `root` that has `new` at `address`, or nothing there if that's none.
