@@ -1,4 +1,5 @@
-import ./samples { bind, mount, peer, rbind, root_mount, unmount }
+import ./hosts { Propagation }
+import ./samples { bind, mount, move, peer, rbind, root_mount, unmount }
 
 fn shared_root() -> Host { Host([root_mount(peer(7))]) }
 
@@ -33,6 +34,34 @@ test "a posted table can itself be above the cap" {
   unchanged = run(host, [], 1).report(1)
   expect unchanged.verdict == :above_cap and unchanged.cause is none
   expect run(host, [unmount("/a"), bind("/b", "/c")], 1).report(1).cause?.step == 2
+}
+
+// Seven mounts, of which six are in /big.
+fn big_under(propagation: Propagation) -> Host {
+  inner = List.filled_by(5, at => mount(at + 3, 2, "/big/{at}", :private))
+  Host([root_mount(propagation), mount(2, 1, "/big", :private)] + inner)
+}
+
+fn cause_of(host: Host, script: [Step], cap: Size) -> Int? {
+  report = run(host, script, cap).report(cap)
+  expect report.verdict == :above_cap
+  report.cause?.step
+}
+
+test "a step whose mounts have all been unmounted isn't the cause" {
+  script = [rbind("/big", "/a"), rbind("/big", "/b"), unmount("/a")]
+  expect cause_of(big_under(:private), script, 10) == 2
+  expect cause_of(big_under(:private), [bind("/x", "/a"), unmount("/a")], 5) is none
+}
+
+test "nor is one that only grew with those mounts" {
+  script = [rbind("/", "/a"), bind("/x", "/y"), rbind("/big", "/b"), unmount("/a")]
+  expect cause_of(big_under(peer(1)), script, 8) == 3
+}
+
+test "a step is still the cause when its mounts have been moved" {
+  moves = [move("/a", "/b/in"), move("/b", "/c"), bind("/x", "/d"), unmount("/d")]
+  expect cause_of(big_under(:private), [rbind("/big", "/a"), bind("/x", "/b")] + moves, 10) == 1
 }
 
 test "a script that runs out of budget keeps its exact steps, and has no total" {
