@@ -25,6 +25,7 @@ data Built {
   master: Int?,
   is_unbindable: Bool,
   family: Int?,  // The posted group that its first ancestor was in, or was a slave of.
+  made_by: Int = 0,  // The step that made it, wherever it has been moved since.
 
   // These say whether a bind has been touched. Steps count from 1, and 0 is the posted table.
   placed_by: Int = 0,      // The step that made it or last moved it.
@@ -76,6 +77,12 @@ pub fn Model.new(posted: [Mount]) -> Model {
 
 pub fn Model.size(self) -> Int { @mounts.size }
 
+// With the mounts lined up oldest first, the step that made the first new one that's past the cap.
+pub fn Model.cause(self, cap: Size) -> Int? {
+  makers = @mounts.values().map(mount => mount.made_by).sorted()
+  makers[min(cap, makers.size)..].first_where(step => step > 0)
+}
+
 fn Model.fresh(edit self) -> Int {
   @last_id += 1
   @last_id
@@ -122,6 +129,7 @@ fn Model.loosen(self, ids: [Int]) -> Loose {
   ids.map(id => Built {
     ..@mounts[id],
     posted_id: none,
+    made_by: @step,
     parent: ids.find_where(other => other == @mounts[id].parent),
   })
 }

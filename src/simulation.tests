@@ -1,4 +1,5 @@
 import random
+import ./forecasts
 import ./hosts { Propagation }
 import ./model { Model }
 import ./samples { bind, mount, move, peer, rbind, root_mount, slave_of, unmount }
@@ -379,6 +380,30 @@ test "counts and tables are those of a model that builds every mount" (seed: u64
 test "the model agrees in 1,500 more worlds" {
   set_time_limit(5m)
   for seed in 0..1_500 { compare_with_model(u64(seed)) }
+}
+
+fn compare_causes_with_model(seed: u64) {
+  var rng = random.new(seed)
+  table = random_table(edit rng)
+  var model = Model(table), script = List<Step>()
+  while script.size < 12 and model.size() <= 20 {
+    var listed = copy model
+    step = random_step(edit rng, listed.list())
+    script.push(step)
+    _ = model.run(step)
+  }
+
+  forecast = forecasts.run(Host(table), script, 1)
+  for cap in 1..=model.size() { expect forecast.report(cap).cause?.step == model.cause(cap) }
+}
+
+test "the cause is the step that made the result's first mount past the cap" (seed: u64) {
+  compare_causes_with_model(seed)
+}
+
+test "so it is in 1,000 more worlds" {
+  set_time_limit(5m)
+  for seed in 0..1_000 { compare_causes_with_model(u64(seed)) }
 }
 
 // A change to one mount of a tree or of its copies, which is most often to stack another on it.
