@@ -5,7 +5,7 @@ import ./budget { Budget, TooComplex }
 import ./hosts { Host, Mount }
 import ./listing { is_within_cap }
 import ./scripts { Step }
-import ./simulation { Growth, Simulation, StepCount }
+import ./simulation { Growth, Simulation, StepCount, Tally }
 
 // Only the table depends on the cap, so a forecast can be used again under another.
 pub data Forecast {
@@ -14,6 +14,10 @@ pub data Forecast {
   steps: List<StepCount>,  // Those that were counted.
   is_counted: Bool,        // Whether that's all of them.
   table: List<Mount>?,     // None if it's above the cap, or the budget ran out.
+
+  // Each step's counts, less the mounts that later steps unmount. It's empty if none were
+  // unmounted, or the budget ran out.
+  lasting: List<Tally> = [],
 }
 
 pub fn run(
@@ -42,6 +46,7 @@ pub fn run(
     posted: counted.posted,
     steps: counted.steps,
     is_counted: counted.steps.size == script.size,
+    lasting: counted.lasting,
     table: if counted.end is some(end) and is_within_cap(end.total(), cap) {
       table_of(end)
     } else {
@@ -51,7 +56,7 @@ pub fn run(
 }
 
 // What's worked out without the cap. There's no `end` if the budget ran out.
-data Counted { posted: Nat, steps: List<StepCount>, end: Simulation? }
+data Counted { posted: Nat, steps: List<StepCount>, lasting: List<Tally>, end: Simulation? }
 
 fn count_steps(take host: Host, script: [Step], take budget: Budget) -> Counted {
   claim result.posted.value() == (old host).mounts.size
@@ -77,7 +82,15 @@ fn count_steps(take host: Host, script: [Step], take budget: Budget) -> Counted 
     none
   }
 
-  Counted { posted, steps, end }
+  has_removed = steps.any(count => not count.removed.is_zero())
+  lasting = if has_removed and end is some(simulation) { lasting_of(simulation) } else { [] }
+  Counted { posted, steps, lasting, end }
+}
+
+// This has a budget of its own, so that it can't keep a table from being listed.
+fn lasting_of(simulation: Simulation) -> List<Tally> {
+  var budget = Budget {}
+  simulation.lasting(edit budget) catch TooComplex(_) { [] }
 }
 
 fn table_of(take simulation: Simulation) -> List<Mount>? {
@@ -139,16 +152,24 @@ pub proof fn reuse_changes_nothing(
   }
 }
 
-// The first step that added mounts and after which the total never came back within `cap`. There's
-// none if the total is within it, or if only the posted table is to blame.
+// What the step at `at` answers for, which is only the mounts that last, where those are known.
+fn Forecast.tally(self, at: Int) -> Tally {
+  require 0 <= at < @steps.size
+
+  @lasting.get(at) else Tally { added: @steps[at].added, total: @steps[at].total }
+}
+
+// The first step that added mounts and after which the total never came back within `cap`, going by
+// their tallies. There's none if the total is within it, or if only the posted table is to blame.
 fn Forecast.culprit(self, cap: Size) -> Int? {
   claim if result is some(at) { 0 <= at < @steps.size and @is_to_blame(at, cap) }
   claim every at in 0..(result else @steps.size) { not @is_to_blame(at, cap) }
 
   var culprit: Int? = none
-  for at, count in reverse @steps {
-    if is_within_cap(count.total, cap) { break }
-    if not count.added.is_zero() { culprit = at }
+  for at in reverse 0..@steps.size {
+    tally = @tally(at)
+    if is_within_cap(tally.total, cap) { break }
+    if not tally.added.is_zero() { culprit = at }
   }
 
   culprit
@@ -156,8 +177,8 @@ fn Forecast.culprit(self, cap: Size) -> Int? {
 
 spec fn Forecast.is_to_blame(self, at: Int, cap: Int) -> Bool {
   0 <= at < @steps.size
-    and @steps[at].added.value() > 0
-    and every later in at..@steps.size { @steps[later].total.value() > cap }
+    and @tally(at).added.value() > 0
+    and every later in at..@steps.size { @tally(later).total.value() > cap }
 }
 
 pub type Verdict = within_cap | above_cap | too_complex

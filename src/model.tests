@@ -24,7 +24,7 @@ data Built {
   group: Int?,
   master: Int?,
   is_unbindable: Bool,
-  family: Int?,  // The posted group that its first ancestor was in, or was a slave of.
+  family: Int?,      // The posted group that its first ancestor was in, or was a slave of.
   made_by: Int = 0,  // The step that made it, wherever it has been moved since.
 
   // These say whether a bind has been touched. Steps count from 1, and 0 is the posted table.

@@ -6,9 +6,10 @@ import ./copies
 import ./hosts { Host, Mount }
 import ./lineage { Attachment, GroupId, Key, Lineage }
 import ./listing
+import ./makers
 import ./propagation { Reach, Watches }
 import ./scripts { Refusal, Step, Transfer }
-import ./trees { Edge, NodeId, Spot, Trees, count_is_exact, unbindable_is_exact }
+import ./trees { Edge, Move, NodeId, Shape, Spot, Trees, count_is_exact, unbindable_is_exact }
 import ./undoing
 import ./unmounting { Withdrawal }
 
@@ -31,6 +32,9 @@ pub spec fn StepCount.follows(self, before: Int) -> Bool {
   @added.value() == @groups.sum(growth => growth.added.value())
     and @total.value() == before + @added.value() - @removed.value()
 }
+
+// Some of the mounts that a step added, and those with the ones that are older.
+pub data Tally { added: Nat, total: Nat }
 
 data Effect { refused: Refusal? = none, groups: List<Growth> = [] }
 
@@ -87,6 +91,24 @@ pub fn Simulation.build(edit self) -> List<Mount> {
   claim if succeeds { result.size == (old self).mounts() }
 
   listing.build(@host, @trees, @root, edit @lineage, edit @budget)
+}
+
+// For each step, counts only the mounts that are still there now.
+pub fn Simulation.lasting(self, edit budget: Budget) -> List<Tally> {
+  made = makers.count(@trees, @root, edit budget)
+  var total = Nat.zero(), tallies = List<Tally>()
+  for maker, count in made {
+    if maker < @lineage.key_of_step(0) { total = total.add(count) }
+  }
+
+  for step in 0..@before.size {
+    added = made.get(@lineage.key_of_step(step)) else Nat.zero()
+    total = total.add(added)
+    tallies.push(Tally { added, total })
+  }
+
+  if total != @total() { panic("each mount has one maker") }
+  tallies
 }
 
 // Runs the first step of `script` that hasn't been run.
@@ -217,10 +239,11 @@ fn Simulation.move(edit self, transfer: Transfer, key: Key) -> List<Growth> {
   }
 
   @lineage.record(key, Attachment { source: source.address, group, moved_to: target.address })
+  move = Move { key, maker: makers.of(@trees, @root, source.address) }
 
   shared = group else {
     @root = without_source
-    @attach(target, key, source.node)
+    @attach(target, key, @moved(source.node, move))
     return []
   }
 
@@ -228,7 +251,7 @@ fn Simulation.move(edit self, transfer: Transfer, key: Key) -> List<Growth> {
   // the place of the target's copy.
   proof unbindable_is_exact(@trees, source.node)
   var receivers = @propagate(shared, target.folder, key, source.node)
-  arriving = @trees.node_at(@root, source.address)
+  arriving = @moved(@trees.node_at(@root, source.address), move)
   moved = @watches.mark(edit @trees, @lineage, arriving, key, shared, edit @budget)
   @root = @trees.replace(@root, source.address, none, edit @budget)
   @root = @trees.replace(@root, target.address + [key], moved, edit @budget)
@@ -236,6 +259,10 @@ fn Simulation.move(edit self, transfer: Transfer, key: Key) -> List<Growth> {
   receivers[shared] = receivers[shared].checked_sub(Nat.from_u64(1)) else panic("the target is one")
   receivers.retain((_, count) => not count.is_zero())
   @growth(receivers, source.node)
+}
+
+fn Simulation.moved(edit self, node: NodeId, move: Move) -> NodeId {
+  @trees.add(Shape { ..@trees.nodes[node].shape, moved: move }, edit @budget)
 }
 
 fn Simulation.unmount(edit self, path: Str) {

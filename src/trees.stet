@@ -23,6 +23,10 @@ pub data Edge { place: Place, key: Key, node: NodeId }
 // A node that's `unmounted` isn't a mount. It only keeps the address of the stack on its root.
 pub type Presence = mounted | unmounted
 
+// The step `key` moved a mount that `maker` had made. That's only true across the edge with this
+// key, since a bind of the mount copies its shape.
+pub data Move { key: Key, maker: Key }
+
 pub data Shape {
   row: Int,  // The posted mount that this is, or is descended from.
   root: Place,
@@ -32,6 +36,7 @@ pub data Shape {
   hears: GroupId?,
 
   edges: List<Edge>,  // Sorted by place.
+  moved: Move? = none,
 }
   where presence is :mounted or hears is none  // What has been unmounted receives nothing.
 
@@ -200,6 +205,8 @@ pub fn Shape.edges_at(self, place: Place) -> [Edge] {
   @edges[from..@edges.partition_point(other => other.place <= place)]
 }
 
+pub fn Shape.edge(self, key: Key) -> Edge { @edges[@position_of(key)] }
+
 fn Shape.position_of(self, key: Key) -> Int {
   @edges.find_where(edge => edge.key == key) else panic("an address leads to a mount")
 }
@@ -245,10 +252,7 @@ fn Trees.climb(self, edit spot: Spot) {
 
 pub fn Trees.node_at(self, root: NodeId, address: [Key]) -> NodeId {
   var node = root
-  for key in address {
-    shape = @nodes[node].shape
-    node = shape.edges[shape.position_of(key)].node
-  }
+  for key in address { node = @nodes[node].shape.edge(key).node }
 
   node
 }
@@ -277,7 +281,7 @@ pub fn Trees.replace(
   var trail = List<Shape>(), node = root
   for key in address {
     shape = @nodes[node].shape
-    node = shape.edges[shape.position_of(key)].node
+    node = shape.edge(key).node
     trail.push(shape)
   }
 

@@ -1,0 +1,52 @@
+// Works out which step made each of a tree's mounts. A posted mount's maker is its row.
+import big { Nat }
+import ./budget { Budget }
+import ./lineage { Key }
+import ./trees { Edge, NodeId, Trees }
+
+// The maker of the mount at `edge`, on one that `parent` made.
+fn across(trees: Trees, edge: Edge, parent: Key) -> Key {
+  if parent > edge.key { return parent }  // It was copied along with its parent.
+  move = trees.nodes[edge.node].shape.moved else return edge.key
+  if move.key == edge.key { move.maker } else { edge.key }
+}
+
+pub fn of(trees: Trees, root: NodeId, address: [Key]) -> Key {
+  var node = root, maker = Key(0)
+  for key in address {
+    edge = trees.nodes[node].shape.edge(key)
+    maker = across(trees, edge, maker)
+    node = edge.node
+  }
+
+  maker
+}
+
+// Counts a tree's mounts by their makers, from the ways that lead from the root to each node.
+pub fn count(trees: Trees, root: NodeId, edit budget: Budget) -> Map<Key, Nat> {
+  var ways = Map<NodeId, Map<Key, Nat>>(), made = Map<Key, Nat>()
+  ways[root] = Map.of_pairs([(Key(0), Nat.from_u64(1))])
+  for id: NodeId, node in reverse trees.nodes {
+    arrivals = ways.swap_remove(id) else continue
+    for maker, here in arrivals {
+      budget.spend(work: 100 + here.limbs.size * node.count.limbs.size)
+      if maker >= node.latest {
+        add_to(edit made, maker, here.mul(node.count))
+        continue
+      }
+
+      budget.spend(work: node.shape.edges.size * (200 + 16 * here.limbs.size))
+      if node.shape.presence is :mounted { add_to(edit made, maker, here) }
+      for edge in node.shape.edges {
+        add_to(edit ways.get_or_insert(edge.node, Map()), across(trees, edge, maker), here)
+      }
+    }
+  }
+
+  made
+}
+
+fn add_to(edit counts: Map<Key, Nat>, maker: Key, amount: Nat) {
+  edit count = counts.get_or_insert(maker, Nat.zero())
+  count = count.add(amount)
+}
