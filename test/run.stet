@@ -161,6 +161,26 @@ fn check_deepest(api: web.Client) {
   if report(api, id).total != "3" { panic("a deep copy isn't unmounted") }
 }
 
+// A host whose /big has 99,000 mounts of this kind directly inside it.
+fn wide_host(kind: Str) -> List<Mount> {
+  inner = List.filled_by(99_000, at => {
+    Mount { id: at + 4, parent: 2, path: "/big/{at}", propagation: Propagation { kind } }
+  })
+
+  small_host() + inner
+}
+
+fn small_host() -> List<Mount> {
+  [mount(1, none, "/"), mount(2, 1, "/big"), mount(3, 1, "/shared", group: 1)]
+}
+
+// Each of these binds copies one mount, however many its source has beside the folder.
+fn check_wide_source(api: web.Client) {
+  script = List.filled_by(997, at => Step { op: "bind", source: "/big/data", target: "/to/{at}" })
+  id = submit(api, wide_host("private"), script)
+  if report(api, id).table.size != 100_000 { panic("binds of a wide mount aren't listed") }
+}
+
 fn main() {
   var server = start()
   check_backlog(edit server)
@@ -169,6 +189,7 @@ fn main() {
   green = join("green")
   check_largest(green)
   check_deepest(green)
+  check_wide_source(green)
 
   if exec.stop(server, :term, 30s) is not :exited(0) { panic("the server didn't stop cleanly") }
 }
