@@ -181,6 +181,67 @@ fn check_wide_source(api: web.Client) {
   if report(api, id).table.size != 100_000 { panic("binds of a wide mount aren't listed") }
 }
 
+// Repeats a step between ones that make the forecast go back and run them all again, 63 times.
+fn with_rewinds(setup: [Step], repeated: fn(Int) -> Step) -> List<Step> {
+  var script = copy setup + List.filled_by(6, at => rbind("/p", "/p/{at}"))
+  script.push(rbind("/p", "/shared/p"))
+  while script.size < 870 { script.push(repeated(script.size)) }
+  for at in 1..64 {
+    names = [5, 4, 3, 2, 1, 0].filter(bit => (at >> bit) % 2 == 1).map(bit => "/{bit}")
+    script.extend([rbind("/shared/p{names.join("")}", "/q{at}"), rbind("/x", "/q{at}/x")])
+  }
+
+  script
+}
+
+// Each kind of step, on each kind of mount that's costly to work on.
+fn costly_questions() -> List<Question> {
+  lengthen = List.filled(120, rbind("/big/" + "n".repeat(4_000), "/big"))
+  hosts: List<(List<Mount>, List<Step>)> = [
+    (wide_host("private"), []),
+    (wide_host("unbindable"), []),
+    (small_host(), lengthen),
+  ]
+
+  var questions = List<Question>()
+  for (mounts, setup) in hosts {
+    table = mounts + [mount(200_000, 1, "/p")]
+    for (op, source) in [("bind", "/big/x"), ("rbind", "/big/x"), ("rbind", "/big")] {
+      script = with_rewinds(setup, at => Step { op, source, target: "/to/{at}" })
+      questions.push(Question { table, script })
+    }
+
+    for step in [
+      Step { op: "move", source: "/big", target: "/big" },
+      Step { op: "unmount", target: "/big/x" },
+    ] {
+      questions.push(Question { table, script: with_rewinds(setup, _ => step) })
+    }
+  }
+
+  // Thousands of peers show the long folder, and each step reaches them all.
+  var script = lengthen + [rbind("/big", "/shared/l")]
+  script.extend(List.filled_by(11, at => rbind("/shared/l", "/shared/l/{at}")))
+  for _ in 0..430 {
+    script.extend([rbind("/x", "/shared/l/x"), Step { op: "unmount", target: "/shared/l/x" }])
+  }
+
+  questions + [Question { table: small_host(), script }]
+}
+
+// Whatever a script makes costly, its budget ends it in seconds, and never the worker's limits.
+fn check_budget() {
+  (teams, questions) = (List.filled_by(3, at => join("costly{at}")), costly_questions())
+  _ = tasks.map_index(teams.size, team => {
+    for at in team..questions.size by 3 {
+      id = submit(teams[team], questions[at].table, questions[at].script)
+      sent = Clock.monotonic()
+      _ = report(teams[team], id)
+      if Clock.monotonic() - sent > 20s { panic("a forecast outran its budget") }
+    }
+  })
+}
+
 fn main() {
   var server = start()
   check_backlog(edit server)
@@ -190,6 +251,7 @@ fn main() {
   check_largest(green)
   check_deepest(green)
   check_wide_source(green)
+  check_budget()
 
   if exec.stop(server, :term, 30s) is not :exited(0) { panic("the server didn't stop cleanly") }
 }
