@@ -9,15 +9,17 @@ pub fn of(edit trees: Trees, source: Spot, is_recursive: Bool, edit budget: Budg
   claim if succeeds { not trees.nodes[result].has_unbindable }
   claim if succeeds { trees.is_all_bindable(result) } by { unbindable_is_exact(trees, result) }
 
-  var shape = copy trees.nodes[source.node].shape
-  if trees.is_unbindable(shape) { fail Refusal.source_is_unbindable }
+  if trees.is_unbindable(trees.nodes[source.node].shape) { fail Refusal.source_is_unbindable }
 
-  shape.root = trees.place(source.folder, edit budget)
-  shape.edges.retain(edge => {
-    is_recursive and paths.is_within(trees.places[edge.place], source.folder)
-  })
+  root = trees.place(source.folder, edit budget)
+  shape = trees.nodes[source.node].shape
+  var edges = List<Edge>()
+  if is_recursive {
+    budget.spend(work: shape.edges.size * (8 + source.folder.size / 16))
+    edges = shape.edges.filter(edge => paths.is_within(trees.places[edge.place], source.folder))
+  }
 
-  whole = trees.add(shape, edit budget)
+  whole = trees.add(Shape { ..shape, root, edges }, edit budget)
   prune(edit trees, whole, edit budget).node else panic("the source is bindable")
 }
 
@@ -34,9 +36,10 @@ fn prune(edit trees: Trees, node: NodeId, edit budget: Budget) -> Pruned {
 
   if not trees.nodes[node].has_unbindable { return Pruned { node, ends_stack: false } }
 
-  shape = copy trees.nodes[node].shape
-  if trees.is_unbindable(shape) { return Pruned { node: none, ends_stack: true } }
+  if trees.is_unbindable(trees.nodes[node].shape) { return Pruned { node: none, ends_stack: true } }
 
+  shape = copy trees.nodes[node].shape
+  budget.spend(work: 40 * shape.edges.size)
   var edges = List<Edge>(), ended = Set<Place>()
   for edge in shape.edges {
     invariant every each in edges {

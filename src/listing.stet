@@ -67,6 +67,7 @@ fn unfold(trees: Trees, here: Found, edit found: List<Found>, edit budget: Budge
 
   budget.spend(memory: 96 + 4 * here.address.size, output: here.path.size)
   shape = trees.nodes[here.node].shape
+  budget.spend(work: (shape.edges.size + 1) * (20 + trees.places[shape.root].size / 16))
   own = if shape.presence is :unmounted {
     here.parent
   } else {

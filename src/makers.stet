@@ -35,7 +35,8 @@ pub fn count(trees: Trees, root: NodeId, edit budget: Budget) -> Map<Key, Nat> {
         continue
       }
 
-      budget.spend(work: node.shape.edges.size * (200 + 16 * here.limbs.size))
+      size = node.shape.edges.size
+      budget.spend(work: size * (200 + here.limbs.size), memory: size * (88 + 8 * here.limbs.size))
       if node.shape.presence is :mounted { add_to(edit made, maker, here) }
       for edge in node.shape.edges {
         add_to(edit ways.get_or_insert(edge.node, Map()), across(trees, edge, maker), here)

@@ -4,7 +4,7 @@ import big { Nat }
 import ./budget { Budget }
 import ./lineage { GroupId, Key, Lineage }
 import ./paths
-import ./trees { Edge, NodeId, Shape, Trees }
+import ./trees { Edge, NodeId, Place, Shape, Trees }
 
 // The groups that the trees tell apart. Mounts in other groups share nodes, and hear the nearest
 // watched group upstream of them, which is all that matters until a step lands in one of them.
@@ -62,6 +62,9 @@ pub type Reach {
   // For each group that's downstream, the group that a forecast counts it under.
   lines: List<GroupId?>,
 
+  // For each root that those groups' mounts have, whether it shows the folder.
+  shows: Map<Place, Bool> = Map(),
+
   // The nodes that lead to a receiver, each after its children.
   holders: Set<NodeId> = Set(),
 }
@@ -99,7 +102,12 @@ fn Reach.search(
 
   shape = trees.nodes[node].shape
   budget.spend(work: 4 + 2 * shape.edges.size)
-  var holds = @line_of(trees, shape) is not none
+  if @line_heard_by(shape) is not none and not @shows.has(shape.root) {
+    budget.spend(work: 20 + @folder.size / 16)
+    @shows[shape.root] = paths.is_within(@folder, trees.places[shape.root])
+  }
+
+  var holds = @line_of(shape) is not none
   for edge in shape.edges {
     // allow(may-not-terminate): a child is older than its parent, and a tree's height is limited.
     if @search(trees, edge.node, edit leads, edit budget) { holds = true }
@@ -114,13 +122,15 @@ fn Reach.search(
 pub fn Reach.holds(self, node: NodeId) -> Bool { @holders.has(node) }
 
 // If these mounts are receivers, returns the group that they're counted under.
-pub fn Reach.line_of(self, trees: Trees, shape: Shape) -> GroupId? {
+pub fn Reach.line_of(self, shape: Shape) -> GroupId? {
   // A mount that hears no group, as a private or an unbindable one doesn't, receives nothing.
   claim if shape.hears is none { result is none }
 
-  line = try @lines[Int(try shape.hears)]
-  if paths.is_within(@folder, trees.places[shape.root]) { line } else { none }
+  line = try @line_heard_by(shape)
+  if @shows[shape.root] { line } else { none }
 }
+
+fn Reach.line_heard_by(self, shape: Shape) -> GroupId? { @lines[Int(try shape.hears)] }
 
 // Counts the receivers in each group, by counting the ways from the root to each node.
 pub fn Reach.count_receivers(self, trees: Trees, edit budget: Budget) -> Map<GroupId, Nat> {
@@ -129,7 +139,7 @@ pub fn Reach.count_receivers(self, trees: Trees, edit budget: Budget) -> Map<Gro
     here = ways.swap_remove(node) else Nat.from_u64(1)  // Nothing leads to the root.
     shape = trees.nodes[node].shape
     budget.spend(work: 50 + shape.edges.size * (8 + here.limbs.size))
-    if @line_of(trees, shape) is some(line) {
+    if @line_of(shape) is some(line) {
       add_to(edit receivers.get_or_insert(line, Nat.zero()), here)
     }
 
@@ -170,7 +180,7 @@ pub fn Reach.spread(
   for node in @holders {
     var shape = copy trees.nodes[node].shape
     for edit edge in shape.edges { edge.node = changed.get(edge.node) else edge.node }
-    if shape.hears is some(group) and @line_of(trees, shape) is not none {
+    if shape.hears is some(group) and @line_of(shape) is not none {
       shape.attach(Edge { place, key, node: copies[group] })
     }
 

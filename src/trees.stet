@@ -226,7 +226,7 @@ pub fn Trees.find(self, root: NodeId, path: Str, edit budget: Budget) -> Spot {
     if name.is_empty() { continue }
     budget.spend(work: 50 + spot.folder.size / 4)
     spot.folder = paths.rebase("/{name}", "/", spot.folder)
-    @climb(edit spot)
+    @climb(edit spot, edit budget)
   }
 
   spot
@@ -235,14 +235,15 @@ pub fn Trees.find(self, root: NodeId, path: Str, edit budget: Budget) -> Spot {
 // Like `find`, but "/" leads to the top of its stack too, which is where a new mount would go.
 pub fn Trees.find_top(self, root: NodeId, path: Str, edit budget: Budget) -> Spot {
   var spot = @find(root, path, edit budget)
-  @climb(edit spot)
+  @climb(edit spot, edit budget)
   spot
 }
 
-fn Trees.climb(self, edit spot: Spot) {
+fn Trees.climb(self, edit spot: Spot, edit budget: Budget) {
   var place = @place_ids.get(spot.folder) else return
   while @nodes[spot.node].shape.edges_at(place).last() is some(edge) {
     place = @nodes[edge.node].shape.root
+    budget.spend(work: 8 + @places[place].size / 4)
     spot.address.push(edge.key)
     spot.holder = spot.node
     spot.node = edge.node

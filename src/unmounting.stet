@@ -176,7 +176,7 @@ fn Withdrawal.examine(
 ) {
   shape = trees.nodes[parent].shape
   place = if is_lowest { edge.place } else { shape.root }
-  if place == @place and @reach.line_of(trees, shape) is not none {
+  if place == @place and @reach.line_of(shape) is not none {
     next.is_candidate = true
     if is_lowest {
       next.original = original_of(trees, lineage, edge, @edge, @since)
