@@ -76,6 +76,12 @@ test "a table that's too long to send is too complex, and is still counted" {
   expect report.verdict == :too_complex and report.total == Nat.from_u64(1806)
 }
 
+test "a label counts for its size in the report, with its escapes" {
+  host = Host([Mount { ..root_mount(:private), source: "\u{1}".repeat(1_000) }])
+  script = List.filled_by(9, at => bind("/", "/{at}"))
+  expect run(host, script, 10, Budget { output: 20_000 }).report(10).verdict == :too_complex
+}
+
 test "a forecast that suits another cap reports what a new one would" {
   (first, second) = (each(5, 6, 7), each(5, 6, 7))
   earlier = run(shared_root(), squarings(2), first)
