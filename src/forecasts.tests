@@ -82,6 +82,14 @@ test "a label counts for its size in the report, with its escapes" {
   expect run(host, script, 10, Budget { output: 20_000 }).report(10).verdict == :too_complex
 }
 
+test "no table is listed in more bytes than its budget" (text: Text, id: Int, group: Int) {
+  name = "/x" + text.replace("/", "").repeat(10)
+  root = Mount { id, path: "/", root: name, source: text, propagation: peer(group) }
+  script = List.filled_by(3, at => rbind("/", "{name}{at}"))
+  size = json.encode(run(Host([root]), script, 42).table else panic("it's small")).size
+  expect run(Host([root]), script, 42, Budget { output: size - 1 }).table is none
+}
+
 test "a forecast that suits another cap reports what a new one would" {
   (first, second) = (each(5, 6, 7), each(5, 6, 7))
   earlier = run(shared_root(), squarings(2), first)
