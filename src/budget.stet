@@ -6,7 +6,7 @@ pub data TooComplex {}
 pub data Budget {
   work: Int = 1_000_000_000,  // Roughly, links followed and words added.
   memory: Int = 256 << 20,    // Bytes kept while counting.
-  output: Int = 48 << 20,     // Bytes in the answer, which has to fit in one change to the store.
+  output: Int = 48 << 20,     // Bytes of steps and table as JSON, which one change has to store.
 }
 
 pub fn Budget.spend(edit self, work: Int = 0, memory: Int = 0, output: Int = 0) {

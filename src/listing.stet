@@ -1,6 +1,7 @@
 // Builds a tree's mounts one by one. Nothing else does, and src/main.stet claims that only
 // `forecasts.run` calls this, which it's proved not to do above the cap.
 import big { Nat }
+import json
 import ./budget { Budget }
 import ./hosts { Host, Mount, Propagation, Shared, Slave }
 import ./lineage { Address, GroupId, Lineage, Tie }
@@ -37,6 +38,7 @@ pub fn build(
   identities = found.map(each => lineage.trace(each.address, edit budget))
   masters = standing_masters(lineage, identities.map(identity => identity.tie))
 
+  budget.spend(output: 1)  // The list has two brackets, and no comma at its end.
   var mounts = List<Mount>(), free_ids = Numbers(host.mounts.map(mount => mount.id))
   for at, each in found {
     shape = trees.nodes[each.node].shape
@@ -49,7 +51,8 @@ pub fn build(
       propagation: describe(identities[at].tie, masters, edit lineage),
     }
 
-    budget.spend(output: 120 + mount.root.size + mount.source.size)
+    // It takes its JSON and a comma, of which `unfold` has paid for the path.
+    budget.spend(output: json.encode(mount).size + 1 - mount.path.size)
     mounts.push(mount)
   }
 
