@@ -10,11 +10,23 @@
 - **Linux or the spec, for an unmount?** On Linux, `umount -l` of a recursive bind can also take
   the source's submounts, and the spec says that exactly the added mounts go. The spec wins, and the
   source is spared even once the bind has been touched. So a forecast doesn't warn of that loss.
+- **Should that go for posted mounts too?** It does, though the spec only speaks of an untouched
+  bind. If /c/dev is a peer of /dev, unmounting it leaves /dev/pts, which Linux would take. A later
+  bind under /dev/pts then counts as 1, where on Linux it would land in /dev's group and multiply.
+  Following Linux for all but untouched binds would close that gap.
 - **What touches a bind?** A later step that mounts something in or on one of its mounts, copies one
   along with its parent, moves one or unmounts one. A step that has itself been undone doesn't count.
 - **What if a count can't be worked out?** A script can double the *digits* of its count at every
   step, so no machine answers them all. Such a forecast says `too_complex`, with the exact counts of
   the steps that it reached. It never estimates.
+- **Is the budget large enough?** A long script can use it up with a result that's within the cap,
+  as 1,000 binds that each reach 50 mounts do. A larger one needs more memory for each worker.
+- **Which step is to blame if the posted table is already above the cap?** The first that leaves a
+  mount, however few. The one that grew most might help more.
+- **Should a line of mountinfo be taken as it is?** `propagate_from`, and a `root` that isn't a plain
+  path, have to be changed first (README.md). Most container hosts have such roots.
+- **Should old forecasts expire?** They don't, and a key can't delete one. So CI gets 409 after
+  10,000, until someone signs in and deletes some.
 
 ## Rules that must always hold
 1. Every count is the number of mounts that I would really get, however large it is.
@@ -50,11 +62,11 @@
 - A repeat waits its turn like any other, and is answered from the same team's work, while that
   team keeps a forecast of it. It's worked out again if a higher cap now lets its table be listed,
   or if a release has changed these rules. A forecast that's done keeps the report that it had.
-- A forecast's budget is a few seconds' work, 256 MiB of trees, nesting 5,000 deep and a report of
-  48 MiB. That's 12 binds of a shared root into itself (834 digits), about 500 of a folder onto
-  itself, or about 200 steps on a mount that has 100,000 others directly inside it. An unmount of
-  a tree with millions of peer groups can use it up, if a copy has mounts of its own at folders that
-  those groups use too.
+- A forecast's budget is a few seconds' work, 256 MiB of trees, nesting 5,000 deep and 48 MiB of
+  steps and table. That's 12 binds of a shared root into itself (834 digits), about 500 of a folder
+  onto itself, about 200 that each reach 1,000 mounts, or about 200 steps on a mount that has 100,000
+  others directly inside it. An unmount of a tree with millions of peer groups can use it up, if a
+  copy has mounts of its own at folders that those groups use too.
 - A forecast that hits a bug ends with the status `failed`, and the team's next one runs.
 - A request may have 24 MiB, 100,000 mounts, 1,000 steps and paths of 4,096 bytes.
 - A team may have 100 forecasts waiting (then 429), and keep 10,000, or 1 GiB of reports (then 409).
