@@ -51,9 +51,10 @@
   path. If another step has covered it, the unmount means whatever the path leads to.
 - A step's `groups` are only for what it adds, and `group` is null if its target isn't shared. A
   posted group's slaves are counted under it even after its last member is unmounted.
-- The last total alone decides the verdict. With the result's mounts lined up oldest first, the cause
-  is the step that made the first new one past the cap. There's none if they were all posted. If the
-  budget runs out first, it's the first step that added mounts and left the total above the cap for
+- The last total alone decides the verdict. With the result's mounts lined up oldest first, the
+  cause is the step that made the first new one past the cap. There's none if they were all posted.
+- If a forecast is too complex, or its copies hold millions of different mounts, the cause goes by
+  the totals alone. It's then the first step that added mounts and left the total above the cap for
   good, even if those were unmounted later.
 - Posted mounts and groups keep their numbers, and new ones take the lowest that are free.
 - Four forecasts run at once, and teams take turns. So when more than four are busy, a team's next

@@ -33,7 +33,7 @@ pub spec fn StepCount.follows(self, before: Int) -> Bool {
     and @total.value() == before + @added.value() - @removed.value()
 }
 
-// Some of the mounts that a step added, and those with the ones that are older.
+// The mounts that are put down to one step, and their total with all that came before.
 pub data Tally { added: Nat, total: Nat }
 
 data Effect { refused: Refusal? = none, groups: List<Growth> = [] }
