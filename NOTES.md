@@ -1,12 +1,6 @@
 # Notes
 
 ## Open questions
-- **Is a table of exactly the cap listed?** The spec refuses what is "above the cap" and lists what
-  is "under" it. It's listed.
-- **Which group is an added mount counted under?** The group whose peers and slaves *received* it,
-  since that's what multiplies a bind. A script can itself make more groups than could be printed,
-  so one that it made has a line only when a step lands in it. What it receives as a slave is
-  counted under its nearest master that has a line.
 - **Linux or the spec, for an unmount?** On Linux, `umount -l` of a recursive bind can also take
   the source's submounts, and the spec says that exactly the added mounts go. The spec wins, and the
   source is spared even once the bind has been touched. So a forecast doesn't warn of that loss.
@@ -14,32 +8,26 @@
   bind. If /c/dev is a peer of /dev, unmounting it leaves /dev/pts, which Linux would take. A later
   bind under /dev/pts then counts as 1, where on Linux it would land in /dev's group and multiply.
   Following Linux for all but untouched binds would close that gap.
-- **What touches a bind?** A later step that mounts something in or on one of its mounts, copies one
-  along with its parent, moves one or unmounts one. A step that has itself been undone doesn't count.
-- **What if a count can't be worked out?** A script can double the *digits* of its count at every
-  step, so no machine answers them all. Such a forecast says `too_complex`, with the exact counts of
-  the steps that it reached. It never estimates.
-- **Is the budget large enough?** A long script can use it up with a result that's within the cap,
-  as 1,000 binds that each reach 50 mounts do. A larger one needs more memory for each worker.
 - **Which step is to blame if the posted table is already above the cap?** The first that leaves a
   mount, however few. The one that grew most might help more.
-- **Should a line of mountinfo be taken as it is?** `propagate_from`, and a `root` that isn't a plain
-  path, have to be changed first (README.md). Most container hosts have such roots.
-- **Should old forecasts expire?** They don't, and a key can't delete one. So CI gets 409 after
-  10,000, until someone signs in and deletes some.
+- **Should a `root` that isn't a plain path be taken as it is?** It has to be left out (README.md).
+  Most container hosts have such roots.
 
 ## Rules that must always hold
 1. Every count is the number of mounts that I would really get, however large it is.
 2. A table above my cap is never built or listed. I'm told which step and groups are to blame.
+   A table within my cap is listed, unless the budget runs out.
 3. An unbindable mount is never copied, and a private mount never receives a propagated copy.
 4. Unmounting a bind that nothing has touched since removes exactly the mounts that it added.
 5. My forecasts run in the order that I sent them, and another team's backlog doesn't hold them up.
 6. A forecast that was accepted gets its answer, even after a crash.
 7. No other team can see or change my forecasts, my cap or my keys.
+8. A key can't delete a waiting forecast, or another team's.
 
 ## Other rules
 - Every path is taken to be a folder that exists, with no symbolic links. It has to be absolute, with
   no empty, `.` or `..` parts.
+- A mount that has `propagate_from` is posted with that group as its `master`.
 - As on Linux, a lookup starts at the root mount even if others are stacked on it, a mount that's
   attached to a shared one becomes shared, and a copy slips beneath a mount that's already there.
 - A step that Linux would refuse changes nothing, and the script goes on. Its `refused` is
@@ -47,12 +35,19 @@
 - An unmount takes the top mount at its path, with all that's inside it. As on Linux, each of those
   also goes from the same folder on every receiver of its parent, unless something inside it there
   stays. Unlike on Linux, that only reaches the mounts at the named one's folder, and their insides.
+- A bind is touched while any of its mounts has been unmounted or moved, or has a later step's mount
+  in or on it, or while a later copy holds one of them together with the mount that the bind put it
+  on. So merely binding from a bind doesn't touch it.
 - An unmount of an untouched bind's target means that bind, even if its own copies have covered that
   path. If another step has covered it, the unmount means whatever the path leads to.
+- An added mount is counted under the group whose peers and slaves receive it. A group that the
+  script made has a line only when a step lands in it, and what it receives as a slave is counted
+  under its nearest master that has a line.
 - A step's `groups` are only for what it adds, and `group` is null if its target isn't shared. A
   posted group's slaves are counted under it even after its last member is unmounted.
-- The last total alone decides the verdict. With the result's mounts lined up oldest first, the
-  cause is the step that made the first new one past the cap. There's none if they were all posted.
+- The last total alone decides the verdict, and a table of exactly the cap is listed.
+- With the result's mounts lined up oldest first, the cause is the step that made the first new one
+  past the cap. There's none if they were all posted.
 - If a forecast is too complex, or its copies hold millions of different mounts, the cause goes by
   the totals alone. It's then the first step that added mounts and left the total above the cap for
   good, even if those were unmounted later.
@@ -68,6 +63,11 @@
   onto itself, about 200 that each reach 1,000 mounts, or about 200 steps on a mount that has 100,000
   others directly inside it. An unmount of a tree with millions of peer groups can use it up, if a
   copy has mounts of its own at folders that those groups use too.
+- A forecast that runs out of budget says `too_complex`, with the exact counts of the steps that it
+  reached, and never estimates. That can happen even if the result is within the cap, as with 1,000
+  binds that each reach 50 mounts.
 - A forecast that hits a bug ends with the status `failed`, and the team's next one runs.
 - A request may have 24 MiB, 100,000 mounts, 1,000 steps and paths of 4,096 bytes.
 - A team may have 100 forecasts waiting (then 429), and keep 10,000, or 1 GiB of reports (then 409).
+- Forecasts don't expire. A key may delete its team's that are `done` or `failed`. Its delete of a
+  waiting one gets 409 and changes nothing.
