@@ -45,7 +45,7 @@ pub data Identity { tie: Tie, row: Int? }
 pub type Lineage {
   pub readonly groups: List<Group>,  // Each comes after its master.
   pub readonly posted: List<Tie>,    // By row.
-  attachments: Map<Key, Attachment> = Map(),
+  pub readonly attachments: Map<Key, Attachment> = Map(),
   made: Map<Birth, GroupId> = Map(),
   traced: Map<Address, Identity> = Map(),
   numbered: Map<GroupId, Int> = Map(),

@@ -1,0 +1,144 @@
+// Names peer groups so that a walk down a tree can tell which one each mount is in, where tracing
+// each mount's lineage would take too long.
+//
+// A name is a posted group and then some keys. A group that a step made is named by its birth: the
+// name of the receiver, the step's key, and then the position in the copy. So a child's name is its
+// parent's and one more key, unless the child has kept the group of its source.
+import ./budget { Budget }
+import ./lineage { GroupId, Key, Lineage }
+
+pub type Name = index of Names.spellings
+pub type Spelling = posted(GroupId) | extended(Name, Key)
+
+// A name that a mount has. There are too many to keep, so `name` is none unless it has been spelled
+// out. `era` is that of its latest key.
+pub data Label { era: Int, name: Name? }
+
+// The era of the name that this gives the child at an edge of `era`, if it gives one.
+pub fn Label.era_across(self, era: Int) -> Int? {
+  if era == @era and era % 2 == 0 { none } else { max(era, @era) }
+}
+
+// What a walk knows of a mount.
+pub data Standing {
+  // Each step that shares a mount offers it a name. The oldest is its group's, and there are none
+  // if it isn't shared. The others are for the mounts inside it that weren't yet shared then.
+  labels: List<Label> = [],
+
+  // The latest step that gave it to a slave, so that it isn't a peer of its source, or else 0.
+  cut: Key = 0,
+}
+
+pub type Names {
+  pub readonly spellings: List<Spelling> = [],  // Each comes after the one that it extends.
+  ids: Map<Spelling, Name> = Map(),
+  destinations: Map<Key, Name> = Map(),  // The group that each step landed in.
+  sources: Map<Key, Standing> = Map(),
+  nested: List<Key> = [],  // In order.
+}
+
+pub fn Names.new() -> Names { Names {} }
+
+// Notes that the step `key` moved a tree that received copies of itself.
+pub fn Names.note_nested(edit self, key: Key) { @nested.push_unique(key) }
+
+// A name that the posted table gave says nothing of the posted mounts inside, and nor does one from
+// a nested move about the copies that it put inside. Each of those has an even era to itself, and
+// the steps between them share an odd one. Only the oldest name of an era can ever be a group's.
+pub fn Names.era(self, lineage: Lineage, key: Key) -> Int {
+  if key < lineage.key_of_step(0) { return 0 }
+
+  before = @nested.partition_point(each => each < key)
+  2 * before + if @nested.get(before) == key { 2 } else { 1 }
+}
+
+// The standing of the mount at `address`, with all its names spelled out. Start a walk with this.
+pub fn Names.at(edit self, lineage: Lineage, address: [Key], edit budget: Budget) -> Standing {
+  budget.spend(work: 8 * lineage.attachments.size)
+  for key, attachment in lineage.attachments {
+    if attachment.group is some(group) and not @destinations.has(key) {
+      @destinations[key] = @of_group(lineage, group, edit budget)
+    }
+  }
+
+  @spell_out(lineage, address, edit budget)
+}
+
+// The standing of the child at the edge `key`.
+pub fn Names.across(
+  edit self,
+  lineage: Lineage,
+  parent: Standing,
+  key: Key,
+  edit budget: Budget,
+  spells_out: Bool = false,
+) -> Standing {
+  budget.spend(work: 30 + 20 * parent.labels.size)
+  var child = if parent.cut > key {
+    Standing { cut: parent.cut }
+  } else if @destinations.get(key) is some(group) and parent.labels.first()?.name != group {
+    Standing { cut: key }
+  } else {
+    // allow(may-not-terminate): a step's source only has earlier keys.
+    @of_source(lineage, key, edit budget)
+  }
+
+  edge_era = @era(lineage, key)
+  for label in parent.labels {
+    era = label.era_across(edge_era) else continue
+    if child.labels.last()?.era == era { continue }
+
+    var name: Name? = none
+    if label.name is some(above) {
+      spelling: Spelling = :extended(above, key)
+      name = if spells_out { @spell(spelling, edit budget) } else { @ids.get(spelling) }
+    }
+
+    child.labels.push(Label { era, name })
+  }
+
+  child
+}
+
+fn Names.spell_out(edit self, lineage: Lineage, address: [Key], edit budget: Budget) -> Standing {
+  var standing = @of_source(lineage, 0, edit budget)
+  for key in address {
+    standing = @across(lineage, standing, key, edit budget, spells_out: true)
+  }
+
+  standing
+}
+
+// The standing of a posted row, or of the mount that a step copied or moved.
+fn Names.of_source(edit self, lineage: Lineage, key: Key, edit budget: Budget) -> Standing {
+  if lineage.posted.get(key) is some(tie) {
+    :member(group) = tie else return Standing {}
+    return Standing { labels: [Label { era: 0, name: @spell(:posted(group), edit budget) }] }
+  }
+
+  if not @sources.has(key) {
+    @sources[key] = @spell_out(lineage, lineage.attachments[key].source, edit budget)
+  }
+
+  @sources[key]
+}
+
+fn Names.of_group(edit self, lineage: Lineage, group: GroupId, edit budget: Budget) -> Name {
+  :made(birth) = lineage.groups[group].origin else return @spell(:posted(group), edit budget)
+
+  // allow(may-not-terminate): a receiver is older than the groups of its copies.
+  var name = @of_group(lineage, birth.receiver, edit budget)
+  for key in [birth.key] + birth.position { name = @spell(:extended(name, key), edit budget) }
+  name
+}
+
+fn Names.spell(edit self, spelling: Spelling, edit budget: Budget) -> Name {
+  budget.spend(work: 20)
+  if @ids.get(spelling) is some(known) { return known }
+
+  budget.spend(memory: 48)
+  name = Name(@spellings.size)
+  @spellings.push(spelling)
+  @ids[spelling] = name
+  name
+}

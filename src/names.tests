@@ -1,0 +1,67 @@
+import ./hosts { Host }
+import ./lineage { Address, Attachment }
+import ./samples { mount, peer, root_mount, slave_of }
+
+// Each of these is a row, and so a key. The steps' keys start at 8.
+fn posted() -> Lineage {
+  Lineage(Host([
+    root_mount(:private),
+    mount(2, 1, "/a", peer(1)),
+    mount(3, 1, "/peer", peer(1)),
+    mount(4, 1, "/slave", slave_of(1)),
+    mount(5, 1, "/relay", peer(2, master: 1)),
+    mount(6, 1, "/source", :private),
+    mount(7, 6, "/source/shared", peer(3)),
+    mount(8, 7, "/source/shared/private", :private),
+  ]))
+}
+
+fn Lineage.group_at(edit self, address: [Key]) -> GroupId? {
+  var budget = Budget {}
+  :member(group) = @trace(address, edit budget).tie else return none
+  group
+}
+
+// Checks that each mount's oldest name is that of the group that its lineage gives.
+fn check(edit names: Names, edit lineage: Lineage, addresses: [Address]) {
+  var budget = Budget {}
+  for address in addresses {
+    name = names.at(lineage, address, edit budget).labels.first()?.name
+    group = lineage.group_at(address)
+    expect name == group.map(own => names.of_group(lineage, own, edit budget))
+  }
+}
+
+test "a copy is named by its group, whoever received it and whatever its source was" {
+  var names = Names(), lineage = posted()
+  lineage.record(8, Attachment { source: [5], group: lineage.group_at([1]) })
+  receiver: Key = each(1, 2, 3, 4)
+  check(edit names, edit lineage, [[receiver, 8], [receiver, 8, 6], [receiver, 8, 6, 7]])
+
+  // It's then copied to a private mount, and into a group that the first step made.
+  lineage.record(9, Attachment { source: [receiver, 8], group: none })
+  lineage.record(10, Attachment { source: [9], group: lineage.group_at([1, 8]) })
+  copies: List<Address> = [[9], [2, 8, 10], [3, 8, 10], [4, 8, 10]]
+  for at in copies { check(edit names, edit lineage, [at, at + [6], at + [6, 7]]) }
+}
+
+test "the copy that a moved slave gets of itself is only shared by a later step" {
+  var names = Names(), lineage = posted()
+  lineage.record(8, Attachment { source: [3], group: lineage.group_at([1]), moved_to: [1] })
+  names.note_nested(8)
+  lineage.record(9, Attachment { source: [1, 8], group: lineage.group_at([4]) })
+  expect lineage.group_at([1, 8, 8]) is none and lineage.group_at([4, 9, 8]) is not none
+  check(edit names, edit lineage, [[1, 8], [1, 8, 8], [2, 8], [4, 9], [4, 9, 8]])
+}
+
+test "a walk only spells out the names that steps have landed in" {
+  var names = Names(), lineage = posted(), budget = Budget {}
+  lineage.record(8, Attachment { source: [5], group: lineage.group_at([1]) })
+  lineage.record(9, Attachment { source: [], group: lineage.group_at([1, 8]) })
+  var standing = names.at(lineage, [1], edit budget)
+  standing = names.across(lineage, standing, 8, edit budget)
+  expect standing.labels[0].name is not none
+
+  for key in [Key(6), 7] { standing = names.across(lineage, standing, key, edit budget) }
+  expect standing.labels == [Label { era: 1, name: none }]
+}
