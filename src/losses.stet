@@ -1,0 +1,69 @@
+// Sets of peer groups, each with the places where it loses a mount. A set is kept by its groups'
+// names (src/names.stet), and shares its equal parts, so it can hold any number of them.
+import ./budget { Budget }
+import ./lineage { Key }
+import ./trees { Place }
+
+pub type LossId = index of Losses.all
+
+// What's lost by the group of one name, and by those whose names go on from it. Both are sorted.
+pub data Loss { places: List<Place>, next: List<(Key, LossId)> }
+
+pub type Losses {
+  pub readonly all: List<Loss> = [],
+  ids: Map<Loss, LossId> = Map(),
+  unions: Map<List<LossId>, LossId> = Map(),
+}
+
+pub fn Losses.new() -> Losses { Losses {} }
+
+// The lists may be in any order, and have repeats.
+pub fn Losses.add(
+  edit self,
+  take places: List<Place>,
+  take branches: List<(Key, LossId)>,
+  edit budget: Budget,
+) -> LossId {
+  budget.spend(work: 100 + 10 * places.size + 30 * branches.size)
+  places.sort_by_int(place => Int(place))
+  places.dedup()
+  branches.sort_by_int(((key, _)) => Int(key))
+
+  var next = List<(Key, LossId)>()
+  for same in branches.chunks_by(((key, _)) => key) {
+    // allow(may-not-terminate): a loss is older than those that lead to it.
+    next.push((same[0].0, @union(same.map(((_, id)) => id), edit budget)))
+  }
+
+  loss = Loss { places, next }
+  if @ids.get(loss) is some(known) { return known }
+
+  budget.spend(scratch: 192 + 8 * loss.places.size + 16 * loss.next.size)
+  id = LossId(@all.size)
+  @all.push(loss)
+  @ids[loss] = id
+  id
+}
+
+pub fn Losses.union(edit self, take parts: List<LossId>, edit budget: Budget) -> LossId {
+  parts.sort_by_int(id => Int(id))
+  parts.dedup()
+  if parts is [only] { return only }
+  if @unions.get(parts) is some(known) { return known }
+
+  budget.spend(scratch: 64 + 4 * parts.size)
+  places = parts.flat_map(part => @all[part].places)
+  id = @add(places, parts.flat_map(part => @all[part].next), edit budget)
+  @unions[parts] = id
+  id
+}
+
+pub fn Loss.has(self, place: Place) -> Bool {
+  @places.get(@places.partition_point(other => other < place)) == place
+}
+
+// What's lost under the name that has `key` added to this one's.
+pub fn Loss.after(self, key: Key) -> LossId? {
+  (found, id) = try @next.get(@next.partition_point(((other, _)) => other < key))
+  if found == key { id } else { none }
+}
