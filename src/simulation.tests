@@ -169,10 +169,61 @@ test "an unmount deep in a shared root's 10^26 copies of itself is counted" {
   expect steps[7].total == run(table, script[1..7]).steps[5].total
 }
 
-test "an unmount spares the source's own mounts, which Linux would take" {
+test "a touched bind's unmount takes the source's own mounts too" {
   table = [root_mount(:private), mount(2, 1, "/a", peer(1)), mount(3, 2, "/a/k", :private)]
   ran = run(table, [rbind("/a", "/b"), bind("/x", "/b/k/touch"), unmount("/b")])
-  expect ran.paths() == "/ /a /a/k"
+  expect ran.paths() == "/ /a"
+}
+
+test "a posted mount's unmount takes what's inside its peers, and later steps land beneath" {
+  table = [
+    root_mount(:private),
+    mount(2, 1, "/dev", peer(1)),
+    mount(3, 1, "/c/dev", peer(1)),
+    mount(4, 1, "/d/dev", peer(1)),
+    mount(5, 1, "/e/dev", peer(1)),
+    mount(6, 2, "/dev/pts", :private),
+    mount(7, 3, "/c/dev/pts", :private),
+  ]
+
+  expect run(table, [unmount("/c/dev")]).paths() == "/ /d/dev /dev /e/dev"
+  ran = run(table, [unmount("/c/dev"), bind("/x", "/dev/pts/y")])
+  expect "{ran.steps[0].removed}" == "3" and ran.steps[1].lines() == ["1: 3 get 3"]
+  expect ran.totals() == ["4", "7"]
+}
+
+fn shared_dev() -> List<Mount> {
+  [
+    root_mount(peer(1)),
+    mount(2, 1, "/dev", peer(2)),
+    mount(3, 2, "/dev/pts", peer(3)),
+    mount(4, 2, "/dev/shm", peer(4)),
+  ]
+}
+
+test "unmounting a chroot's /dev takes the host's /dev/pts, and all but what holds a mount" {
+  script = [rbind("/dev", "/chroot/dev"), bind("/x", "/chroot/dev/y"), unmount("/chroot/dev")]
+  ran = run(shared_dev(), script)
+  expect ran.totals() == ["7", "9", "2"] and ran.paths() == "/ /dev"
+
+  held = run(shared_dev() + [mount(5, 4, "/dev/shm/k", :unbindable)], script)
+  expect held.totals() == ["8", "10", "4"] and held.paths() == "/ /dev /dev/shm /dev/shm/k"
+}
+
+test "binding from a bind doesn't touch it" {
+  binds = [rbind("/dev", "/chroot/dev"), rbind("/chroot/dev", "/other/dev")]
+  ran = run(shared_dev(), binds + [unmount("/chroot/dev")])
+  expect ran.totals() == ["7", "10", "7"]
+  expect ran.paths() == "/ /dev /dev/pts /dev/shm /other/dev /other/dev/pts /other/dev/shm"
+}
+
+test "unmounting a shared root's first copy of itself takes all the others" {
+  (table, binds) = ([root_mount(peer(1))], List.filled_by(8, at => rbind("/", "/{at + 1}")))
+  expect run(table, binds[..3] + [unmount("/1")]).totals() == ["2", "6", "42", "1"]
+
+  ran = run(table, binds + [unmount("/1")])
+  expect ran.totals()[7..] == ["12864938683278671740537145998360961546653259485195806", "1"]
+  expect ran.table == table
 }
 
 test "a mount on a copy that's unmounted is lowered, and is then the one at that folder" {
