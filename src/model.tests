@@ -323,12 +323,8 @@ fn Model.unmount(edit self, path: Str) -> Effect {
   named = @subtree(id, _ => true)
   candidates = Set.of(named + named.flat_map(each => @candidates_of(each)))
   on_linux = candidates.keys().filter(each => @inside(each).all(inner => candidates.has(inner)))
-
-  // The one departure, which is in NOTES.md: nothing goes but the named mount and its candidates,
-  // and what's inside those.
-  in_scope = Set.of(named + @candidates_of(id).flat_map(each => @inside(each)))
   for each in on_linux {
-    if in_scope.has(each) and @mounts.has(each) { @detach(each) }
+    if @mounts.has(each) { @detach(each) }
   }
 
   Effect {}

@@ -162,6 +162,21 @@ test "a copy of 2^80 mounts loses them all, and keeps the one that's its own" {
   expect ran.steps[82].total == ran.steps[79].total.add(Nat.from_u64(3))
 }
 
+test "an unmount reaches 2^80 groups' peers and slaves elsewhere, but not their master's" {
+  table = master_and_slave() + [mount(6, 1, "/relay", peer(2, master: 1))]
+  doublings = List.filled_by(80, at => rbind("/src", "/src/{at}"))
+  copies = [rbind("/src", "/a/m"), rbind("/a/m/79", "/half"), rbind("/relay/m", "/whole")]
+  script = doublings + copies + [bind("/x", "/a/m/touch")]
+
+  // /src has 2^81 mounts. Only the tops of /half and /whole are left of its copies.
+  src = Nat.from_u64(1).shl(81)
+  expect run(table, script + [unmount("/a/m")]).steps[84].total == src.add(Nat.from_u64(6))
+
+  // /relay/m goes with the inside of its peer /whole, and its master /a/m keeps all that it has.
+  expect run(table, script + [unmount("/relay/m")]).steps[84].removed
+    == src.add(src).add(Nat.from_u64(1))
+}
+
 test "an unmount deep in a shared root's 10^26 copies of itself is counted" {
   table = [root_mount(peer(1)), mount(2, 1, "/p", :private)]
   script = List.filled_by(7, at => rbind("/", "/m{at}")) + [unmount("/m1/m0")]
@@ -470,6 +485,17 @@ fn tampering_step(edit rng: random.Rng, table: [Mount]) -> Step {
   }
 }
 
+// Tries every unmount on a simulation and a model that have both run these steps.
+fn compare_each_unmount(simulation: Simulation, model: Model, steps: [Step]) {
+  mounts = simulation.table() else panic("it's small")
+  for path in Set.of(mounts.map(each => each.path)) {
+    var unmounted = copy simulation, expected = copy model
+    _ = unmounted.advance(steps + [unmount(path)])
+    _ = expected.run(unmount(path))
+    expect unmounted.table() == expected.list()
+  }
+}
+
 // Random steps seldom unmount a tree whose copies differ from it. So this makes such copies, and
 // tries every unmount after each step.
 fn compare_unmounts_with_model(seed: u64) {
@@ -493,13 +519,7 @@ fn compare_unmounts_with_model(seed: u64) {
     mounts = simulation.table() else panic("it's small")
     if mounts.size == 1 { return }
 
-    for path in Set.of(mounts.map(each => each.path)) {
-      var unmounted = copy simulation, expected = copy model
-      _ = unmounted.advance(steps + [unmount(path)])
-      _ = expected.run(unmount(path))
-      expect unmounted.table() == expected.list()
-    }
-
+    compare_each_unmount(simulation, model, steps)
     steps.push(tampering_step(edit rng, mounts))
   }
 }
@@ -644,6 +664,63 @@ test "an unmount takes what the model's does, however its copies were changed" (
 test "so it does in 600 more worlds" {
   set_time_limit(5m)
   for seed in 0..600 { compare_unmounts_with_model(u64(seed)) }
+}
+
+// A step that copies or moves a whole tree, to where it may be shared, relayed or left as it is.
+fn scattering_step(edit rng: random.Rng, table: [Mount], new: Str) -> Step {
+  trees = table[1..].filter(each => table.any(inner => inner.parent == each.id))
+  source = one_of(edit rng, if trees.is_empty() { table } else { trees[..] }).path
+  anywhere = one_of(edit rng, table).path
+  folder = one_of<Text>(edit rng, ["", "/a", "/a", "/b", anywhere.trim_suffix("/")])
+  match rng.below(10) {
+    0..=4 => rbind(source, "{folder}/{new}")
+    5..=6 => move(source, "{folder}/{new}")
+    else => tampering_step(edit rng, table)
+  }
+}
+
+// The receivers of a tree's mounts can be anywhere, in groups that no step has landed in. So this
+// scatters copies of copies, and tries every unmount after each step.
+fn compare_scattered_with_model(seed: u64) {
+  var rng = random.new(seed)
+  kinds: [Propagation; 7] = [
+    :private,
+    :private,
+    :private,
+    slave_of(1),
+    slave_of(1),
+    slave_of(2),
+    peer(3),
+  ]
+
+  table = [
+    root_mount(:private),
+    mount(2, 1, "/a", peer(1)),
+    mount(3, 1, "/b", one_of(edit rng, [peer(1), peer(2, master: 1), peer(2), slave_of(1)])),
+    mount(4, 1, "/src", one_of(edit rng, kinds)),
+    mount(5, 4, "/src/k", one_of(edit rng, kinds)),
+    mount(6, 5, "/src/k/k", one_of(edit rng, kinds)),
+  ]
+
+  var model = Model(table), simulation = Simulation(Host(table), Budget {}), steps = List<Step>()
+  for at in 0..6 {
+    mounts = simulation.table() else panic("it's small")
+    if mounts.size == 1 { return }
+
+    steps.push(scattering_step(edit rng, mounts, "{at}"))
+    if not listing.is_within_cap(simulation.advance(steps).total, 60) { return }
+    _ = model.run(steps[at])
+    compare_each_unmount(simulation, model, steps)
+  }
+}
+
+test "an unmount reaches the receivers that the model's does, wherever they are" (seed: u64) {
+  compare_scattered_with_model(seed)
+}
+
+test "so it does in 400 more worlds" {
+  set_time_limit(5m)
+  for seed in 0..400 { compare_scattered_with_model(u64(seed)) }
 }
 
 fn Simulation.table(self) -> List<Mount>? {
