@@ -1,20 +1,14 @@
 # Notes
 
 ## Open questions
-- **Linux or the spec, for an unmount?** On Linux, `umount -l` of a recursive bind can also take
-  the source's submounts, and the spec says that exactly the added mounts go. The spec wins, and the
-  source is spared even once the bind has been touched. So a forecast doesn't warn of that loss.
-- **Should that go for posted mounts too?** It does, though the spec only speaks of an untouched
-  bind. If /c/dev is a peer of /dev, unmounting it leaves /dev/pts, which Linux would take. A later
-  bind under /dev/pts then counts as 1, where on Linux it would land in /dev's group and multiply.
-  Following Linux for all but untouched binds would close that gap.
 - **Which step is to blame if the posted table is already above the cap?** The first that leaves a
   mount, however few. The one that grew most might help more.
 - **Should a `root` that isn't a plain path be taken as it is?** It has to be left out (README.md).
   Most container hosts have such roots.
 
 ## Rules that must always hold
-1. Every count is the number of mounts that I would really get, however large it is.
+1. Every count is the number of mounts that I would really get, however large it is. Unless it undoes
+   an untouched bind, an unmount removes just the mounts that Linux would.
 2. A table above my cap is never built or listed. I'm told which step and groups are to blame.
    A table within my cap is listed, unless the budget runs out.
 3. An unbindable mount is never copied, and a private mount never receives a propagated copy.
@@ -32,9 +26,9 @@
   attached to a shared one becomes shared, and a copy slips beneath a mount that's already there.
 - A step that Linux would refuse changes nothing, and the script goes on. Its `refused` is
   `source_is_unbindable`, `not_a_mount_point`, `parent_is_shared` or `target_is_in_source`.
-- An unmount takes the top mount at its path, with all that's inside it. As on Linux, each of those
-  also goes from the same folder on every receiver of its parent, unless something inside it there
-  stays. Unlike on Linux, that only reaches the mounts at the named one's folder, and their insides.
+- An unmount is `umount -l`. It takes the top mount at its path, with all that's inside it. Each of
+  those also goes from the same folder on every receiver of its parent, wherever that is, unless
+  something inside it there stays. What's stacked on it there, and stays, is lowered into its place.
 - A bind is touched while any of its mounts has been unmounted or moved, or has a later step's mount
   in or on it, or while a later copy holds one of them together with the mount that the bind put it
   on. So merely binding from a bind doesn't touch it.
@@ -61,8 +55,9 @@
 - A forecast's budget is a few seconds' work, 256 MiB of trees, nesting 5,000 deep and 48 MiB of
   steps and table. That's 12 binds of a shared root into itself (834 digits), about 500 of a folder
   onto itself, about 200 that each reach 1,000 mounts, or about 200 steps on a mount that has 100,000
-  others directly inside it. An unmount of a tree with millions of peer groups can use it up, if a
-  copy has mounts of its own at folders that those groups use too.
+  others directly inside it. An unmount looks at each different mount in a shared tree, so about 40
+  of a tree with 100,000 use it up, and so does one that reaches a chain of 10,000 masters that each
+  lose a mount.
 - A forecast that runs out of budget says `too_complex`, with the exact counts of the steps that it
   reached, and never estimates. That can happen even if the result is within the cap, as with 1,000
   binds that each reach 50 mounts.

@@ -5,8 +5,8 @@ pub data TooComplex {}
 
 pub data Budget {
   work: Int = 1_000_000_000,  // Roughly, links followed and words added.
-  memory: Int = 256 << 20,    // Bytes kept while counting.
-  output: Int = 48 << 20,     // Bytes of steps and table as JSON, which one change has to store.
+  memory: Int = 256 << 20,  // Bytes kept while counting.
+  output: Int = 48 << 20,  // Bytes of steps and table as JSON, which one change has to store.
   scratch: Int = 0,  // The part of the memory spent that's only needed until the step ends.
 }
 

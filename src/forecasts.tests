@@ -1,5 +1,5 @@
 import ./hosts { Propagation }
-import ./samples { bind, mount, move, peer, rbind, root_mount, unmount }
+import ./samples { bind, mount, move, peer, rbind, root_mount, slave_of, unmount }
 
 fn shared_root() -> Host { Host([root_mount(peer(7))]) }
 
@@ -37,8 +37,8 @@ test "a posted table can itself be above the cap" {
 }
 
 // Seven mounts, of which six are in /big.
-fn big_under(propagation: Propagation) -> Host {
-  inner = List.filled_by(5, at => mount(at + 3, 2, "/big/{at}", :private))
+fn big_under(propagation: Propagation, inside: Propagation = :private) -> Host {
+  inner = List.filled_by(5, at => mount(at + 3, 2, "/big/{at}", inside))
   Host([root_mount(propagation), mount(2, 1, "/big", :private)] + inner)
 }
 
@@ -55,8 +55,8 @@ test "a step whose mounts have all been unmounted isn't the cause" {
 }
 
 test "nor is one that only grew with those mounts" {
-  script = [rbind("/", "/a"), bind("/x", "/y"), rbind("/big", "/b"), unmount("/a")]
-  expect cause_of(big_under(peer(1)), script, 8) == 3
+  script = [rbind("/big", "/a"), bind("/x", "/y"), bind("/x", "/big/z"), unmount("/a")]
+  expect cause_of(big_under(peer(1), inside: slave_of(1)), script, 13) == 3
 }
 
 test "a step is still the cause when its mounts have been moved" {

@@ -43,7 +43,7 @@ pub data Attachment {
 pub data Identity { tie: Tie, row: Int? }
 
 pub type Lineage {
-  pub readonly groups: List<Group>,  // Each comes after its master.
+  pub readonly groups: List<Group>,  // Each comes after its master, and posted ones first.
   pub readonly posted: List<Tie>,    // By row.
   pub readonly attachments: Map<Key, Attachment> = Map(),
   made: Map<Birth, GroupId> = Map(),
@@ -79,18 +79,6 @@ pub fn Lineage.key_of_step(self, step: Int) -> Key { Key(@posted.size + step) }
 
 pub fn Lineage.record(edit self, key: Key, take attachment: Attachment) {
   @attachments[key] = attachment
-}
-
-// The step that made `group`, or 0 if it was posted.
-pub fn Lineage.born(self, group: GroupId) -> Key {
-  if @groups[group].origin is :made(birth) { birth.key } else { 0 }
-}
-
-// Say that one mount receives from another, and has since the step `since` shared them both. This
-// is whether the same is sure to be true of their children that have this key. It is if that step
-// shared those too, or a later one propagated them.
-pub fn Lineage.stays_tied(self, since: Key, key: Key) -> Bool {
-  key < since or (key > since and @attachments.get(key)?.group is not none)
 }
 
 // The number that a forecast shows for a group. One that the script made gets it when first shown.

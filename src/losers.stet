@@ -1,48 +1,117 @@
-// Finds the groups that lose a mount when a tree is unmounted. The tree may have too many mounts to
-// ask about them all, so this only looks at the places that it has been asked about.
+// Finds the groups that lose a mount when a tree is unmounted, and tells which of them any other
+// mount receives from. There may be too many of both to visit, so this goes by the groups' names.
 import ./budget { Budget }
-import ./lineage { Address, GroupId, Key, Lineage }
-import ./trees { Edge, NodeId, Place, Shape, Spot, Trees }
+import ./lineage { GroupId, Key, Lineage }
+import ./losses { LossId, Losses }
+import ./names { Name, Names, Standing }
+import ./trees { Edge, Node, NodeId, Place, Shape, Spot, Trees }
 
-pub type Losers { asked: Set<Place> = Set(), found: Set<(Place, GroupId)> = Set() }
+// What a mount receives, as the losses under the names of its own group and of those upstream.
+// It's sorted, and leaves out the names that lead to no loss.
+pub type Heard = List<LossId>
 
-pub fn Losers.new() -> Losers { Losers {} }
+pub type Losers {
+  losses: Losses,
+  is_lost: List<Bool>,  // For each place, whether any group loses a mount there.
 
-// Whether these mounts receive from a group that has been found to lose a mount at `place`.
-pub fn Losers.ask(
-  edit self,
-  lineage: Lineage,
-  shape: Shape,
-  place: Place,
-  edit budget: Budget,
-) -> Bool {
-  budget.spend(work: 20)
-  @asked.add(place)
-  var upstream = shape.hears
-  while not @found.is_empty() and upstream is some(group) {
-    budget.spend(work: 10)
-    if @found.has((place, group)) { return true }
-    upstream = lineage.groups[group].master
-  }
-
-  false
+  // For each posted group, the nearest one at or upstream of it whose name leads to a loss.
+  nearest: List<GroupId?>,
+  by_posted: Map<GroupId, LossId>,
+  by_source: Map<Key, Heard> = Map(),
 }
 
-// Finds the groups of `tree` that have a mount at a place that was asked about, and returns them.
-// `ask` only knows of a group once the trees tell it apart.
-pub fn Losers.find(
-  edit self,
-  trees: Trees,
-  edit lineage: Lineage,
-  tree: Spot,
+// `named` has been taken off `parent`. Returns none if no group loses anything.
+pub fn find(
+  edit trees: Trees,
+  lineage: Lineage,
+  edit names: Names,
+  named: Spot,
+  parent: Spot,
   edit budget: Budget,
-) -> List<GroupId> {
-  if @asked.is_empty() { return [] }
+) -> Losers? {
+  var search = Search { losses: Losses() }
+  if names.at(lineage, parent.address, edit budget).labels.first()?.name is some(name) {
+    place = trees.place(parent.folder, edit budget)
+    search.enter(name, search.losses.add([place], [], edit budget))
+  }
 
-  var search = Search { asked: copy @asked, address: tree.address }
-  search.visit(trees, edit lineage, Stop { node: tree.node, is_covered: false }, edit budget)
-  @found = search.found
-  @found.map(((_, group)) => group)
+  top = Stop { node: named.node, is_covered: false }
+  standing = names.at(lineage, named.address, edit budget)
+  _ = search.visit(trees, lineage, edit names, top, standing, edit budget)
+  by_posted = search.gather(names, edit budget)
+  if by_posted.is_empty() { return none }
+
+  budget.spend(work: 8 * lineage.groups.size + trees.places.size / 8)
+  var is_lost = List.filled(trees.places.size, false), nearest = List<GroupId?>()
+  for loss in search.losses.all {
+    for place in loss.places { is_lost[Int(place)] = true }
+  }
+
+  for id: GroupId, group in lineage.groups {
+    if group.origin is :made(_) { break }  // Those come after all that were posted.
+    upstream = if group.master is some(master) { nearest[Int(master)] } else { none }
+    nearest.push(if by_posted.has(id) { id } else { upstream })
+  }
+
+  Losers { losses: search.losses, is_lost, nearest, by_posted }
+}
+
+pub fn Losers.is_lost_anywhere(self, place: Place) -> Bool { @is_lost[Int(place)] }
+
+// Whether a mount that hears this has a candidate at `place`, if anything is mounted there.
+pub fn Losers.is_lost_to(self, heard: [LossId], place: Place) -> Bool {
+  @is_lost_anywhere(place) and heard.any(id => @losses.all[id].has(place))
+}
+
+// What the mount at `address` hears.
+pub fn Losers.at(edit self, lineage: Lineage, address: [Key], edit budget: Budget) -> Heard {
+  var heard = @of_source(lineage, 0, edit budget)
+  for key in address { heard = @across(lineage, heard, key, edit budget) }
+  heard
+}
+
+// What the child at the edge `key` hears. That's all that its source did, and the groups that were
+// made for it under those that its parent hears.
+pub fn Losers.across(
+  edit self,
+  lineage: Lineage,
+  parent: [LossId],
+  key: Key,
+  edit budget: Budget,
+) -> Heard {
+  // allow(may-not-terminate): a step's source only has earlier keys.
+  var heard = @of_source(lineage, key, edit budget)
+  budget.spend(work: 10 + 10 * parent.size)
+  for id in parent {
+    if @losses.all[id].after(key) is some(next) { heard.push(next) }
+  }
+
+  heard.sort_by_int(id => Int(id))
+  heard.dedup()
+  heard
+}
+
+// What a posted row hears, or the mount that a step copied or moved.
+pub fn Losers.of_source(edit self, lineage: Lineage, key: Key, edit budget: Budget) -> Heard {
+  if lineage.posted.get(key) is some(tie) {
+    var heard = Heard(), upstream = tie.hears()
+    while upstream is some(own) and @nearest[Int(own)] is some(group) {
+      budget.spend(work: 10)
+      heard.push(@by_posted[group])
+      upstream = lineage.groups[group].master
+    }
+
+    return heard
+  }
+
+  if not @by_source.has(key) {
+    heard = @at(lineage, lineage.attachments[key].source, edit budget)
+    budget.spend(scratch: 64 + 4 * heard.size)
+    @by_source[key] = heard
+  }
+
+  budget.spend(work: 10 + 4 * @by_source[key].size)
+  @by_source[key]
 }
 
 // `is_covered` means that another edge is above the node's stack.
@@ -57,89 +126,94 @@ fn Stop.next(self, shape: Shape, at: Int) -> Stop {
   }
 }
 
-type Search {
-  asked: Set<Place>,
-  address: Address,  // Of the mount that's being visited.
-  found: Set<(Place, GroupId)> = Set(),
-  seen: Set<(Stop, GroupId)> = Set(),
-  leads: Map<Stop, Bool> = Map(),
-  tied: Map<(NodeId, Key), Bool> = Map(),
-}
-
-fn Search.visit(edit self, trees: Trees, edit lineage: Lineage, stop: Stop, edit budget: Budget) {
-  if not @leads_to_place(trees, stop, edit budget) { return }
-
-  shape = trees.nodes[stop.node].shape
-  budget.spend(work: 50 + 20 * shape.edges.size)
-
-  // If a peer with the same node has been visited, what's tied to its mounts adds nothing.
-  var peer_since: Key? = none
-  if trees.group_of(stop.node, @address, edit lineage, edit budget) is some(group) {
-    if @seen.has((stop, group)) { peer_since = lineage.born(group) }
-    @seen.add((stop, group))
-    for place in @places_on(shape, stop) {
-      budget.spend(memory: 32)
-      @found.add((place, group))
-    }
-  }
-
-  for at, edge in shape.edges {
-    if peer_since is some(since) and @is_tied(trees, lineage, edge, since, edit budget) { continue }
-
-    @address.push(edge.key)
-
-    // allow(may-not-terminate): a child is older than its parent, and a tree's height is limited.
-    @visit(trees, edit lineage, stop.next(shape, at), edit budget)
-    _ = @address.pop()
-  }
-}
-
-// The places that were asked about, at which something is mounted directly on this stop's mount.
-fn Search.places_on(self, shape: Shape, stop: Stop) -> List<Place> {
+// The places at which something is mounted directly on this stop's mount.
+fn Stop.places(self, shape: Shape) -> List<Place> {
   if shape.presence is :unmounted { return [] }
 
   var places = shape.edges.map(edge => edge.place)
-  if stop.is_covered { places.push(shape.root) }
-  places.filter(place => @asked.has(place))
+  if @is_covered { places.push(shape.root) }
+  places
 }
 
-fn Search.leads_to_place(edit self, trees: Trees, stop: Stop, edit budget: Budget) -> Bool {
-  if @leads.get(stop) is some(known) { return known }
-
-  shape = trees.nodes[stop.node].shape
-  budget.spend(work: 50 + 20 * shape.edges.size)
-  var leads = not @places_on(shape, stop).is_empty()
-  for at in 0..shape.edges.size {
-    // allow(may-not-terminate): a child is older than its parent, and a tree's height is limited.
-    leads = leads or @leads_to_place(trees, stop.next(shape, at), edit budget)
-  }
-
-  @leads[stop] = leads
-  leads
+// A walk of the unmounted tree.
+type Search {
+  losses: Losses,
+  entered: Map<Name, List<LossId>> = Map(),
+  done: Map<(Stop, Standing), List<LossId?>> = Map(),
 }
 
-// Whether all that `edge` leads to stays tied, on two mounts that have been since the step `since`.
-fn Search.is_tied(
+fn Search.enter(edit self, name: Name, loss: LossId) { @entered.get_or_insert(name, []).push(loss) }
+
+// Finds what's lost under each of the stop's labels. If its name is spelled out, that's entered.
+// Otherwise it's returned, at the label's position, for the parent to put under its own name.
+fn Search.visit(
   edit self,
   trees: Trees,
   lineage: Lineage,
-  edge: Edge,
-  since: Key,
+  edit names: Names,
+  stop: Stop,
+  take standing: Standing,
   edit budget: Budget,
-) -> Bool {
-  if not lineage.stays_tied(since, edge.key) { return false }
+) -> List<LossId?> {
+  Node { shape, latest, has_hearer, .. } = trees.nodes[stop.node]
+  is_all_private = standing.labels.is_empty() and not has_hearer and latest < lineage.key_of_step(0)
+  if is_all_private { return [] }
 
-  latest = max(since, edge.key)
-  if @tied.get((edge.node, latest)) is some(known) { return known }
+  // All cuts after the node's latest key have the same effect, so they can share a visit.
+  standing.cut = min(standing.cut, latest + 1)
+  if @done.get((stop, standing)) is some(known) { return known }
 
-  edges = trees.nodes[edge.node].shape.edges
-  budget.spend(work: 50 + 20 * edges.size, memory: 32)
-  var is_tied = true
-  for inner in edges {
+  labels = standing.labels
+  budget.spend(work: 100 + 4 * shape.edges.size, scratch: 128 + 32 * labels.size)
+  var branches = List.filled(labels.size, List<(Key, LossId)>())
+  for at, edge in shape.edges {
+    next = stop.next(shape, at)
+    if trees.nodes[edge.node].shape.edges.is_empty() and not next.is_covered { continue }
+
+    child = names.across(lineage, standing, edge.key, edit budget)
+
     // allow(may-not-terminate): a child is older than its parent, and a tree's height is limited.
-    is_tied = is_tied and @is_tied(trees, lineage, inner, latest, edit budget)
+    for below, loss in @visit(trees, lineage, edit names, next, child, edit budget) {
+      id = loss else continue
+      era = names.era(lineage, edge.key)
+      from = labels.find_where(label => label.era_across(era) == child.labels[below].era)
+      branches[from else panic("a source's names are spelled out")].push((edge.key, id))
+    }
   }
 
-  @tied[(edge.node, latest)] = is_tied
-  is_tied
+  var found = List<LossId?>.filled(labels.size, none)
+  for at, label in labels {
+    places = if at == 0 { stop.places(shape) } else { [] }
+    if places.is_empty() and branches[at].is_empty() { continue }
+
+    id = @losses.add(places, branches[at], edit budget)
+    if label.name is some(name) { @enter(name, id) } else { found[at] = id }
+  }
+
+  @done[(stop, standing)] = found
+  found
+}
+
+// Puts all that was entered under the posted groups that its names start with.
+fn Search.gather(edit self, names: Names, edit budget: Budget) -> Map<GroupId, LossId> {
+  var stems = Set<Name>()
+  for name, _ in @entered {
+    var stem = name
+    while not stems.has(stem) {
+      stems.add(stem)
+      if names.spellings[stem] is :extended(above, _) { stem = above }
+    }
+  }
+
+  var by_posted = Map<GroupId, LossId>()
+  for name in stems.keys().sorted_by(stem => -Int(stem)) {
+    budget.spend(work: 100)
+    id = @losses.union(@entered[name], edit budget)
+    match names.spellings[name] {
+      :posted(group) => by_posted[group] = id
+      :extended(above, key) => @enter(above, @losses.add([], [(key, id)], edit budget))
+    }
+  }
+
+  by_posted
 }

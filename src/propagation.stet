@@ -118,11 +118,8 @@ fn Reach.search(
   holds
 }
 
-// Whether `node` is a receiver, or leads to one.
-pub fn Reach.holds(self, node: NodeId) -> Bool { @holders.has(node) }
-
 // If these mounts are receivers, returns the group that they're counted under.
-pub fn Reach.line_of(self, shape: Shape) -> GroupId? {
+fn Reach.line_of(self, shape: Shape) -> GroupId? {
   // A mount that hears no group, as a private or an unbindable one doesn't, receives nothing.
   claim if shape.hears is none { result is none }
 

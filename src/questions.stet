@@ -13,7 +13,7 @@ const max_steps = 1_000
 const max_path_bytes = 4_096  // Linux's PATH_MAX.
 
 // Raise this when a question's answer changes, so that a repeat isn't given the old one.
-const rules_version = 3
+const rules_version = 4
 
 // A valid question, as JSON that doesn't depend on how it was spaced or its fields were ordered.
 pub data Checked { text: Text, digest: Text }

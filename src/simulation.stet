@@ -6,12 +6,14 @@ import ./copies
 import ./hosts { Host, Mount }
 import ./lineage { Attachment, GroupId, Key, Lineage }
 import ./listing
+import ./losers
 import ./makers
+import ./names { Names }
 import ./propagation { Reach, Watches }
 import ./scripts { Refusal, Step, Transfer }
 import ./trees { Edge, Move, NodeId, Shape, Spot, Trees, count_is_exact, unbindable_is_exact }
 import ./undoing
-import ./unmounting { Withdrawal }
+import ./unmounting
 
 // What one peer group and its slaves received. `group` is none for a destination that isn't shared.
 pub data Growth { group: Int?, receivers: Nat, added: Nat }
@@ -49,6 +51,7 @@ pub type Simulation {
   lineage: Lineage,
   trees: Trees,
   watches: Watches,
+  names: Names,
   budget: Budget,
   root: NodeId,
   before: List<Snapshot> = [],  // One for each step so far.
@@ -72,7 +75,7 @@ pub fn Simulation.new(take host: Host, take budget: Budget) -> Simulation {
   var trees = Trees(host)
   root = trees.load(host, lineage.posted, edit budget)
   proof count_is_exact(trees, root)
-  Simulation { host, lineage, trees, watches: Watches(), budget, root }
+  Simulation { host, lineage, trees, watches: Watches(), names: Names(), budget, root }
 }
 
 pub spec fn Simulation.steps_run(self) -> Int { @before.size }
@@ -162,14 +165,10 @@ fn Simulation.run_through(edit self, script: [Step], count: Int) -> Effect {
 fn Simulation.watch_ahead(edit self, steps: [Step]) -> Key? {
   var keys = List<Key>()
   for step in steps {
-    spot = @trees.find_top(@root, step.target(), edit @budget)
-    (node, address) = if step is :unmount(_) and spot.holder is some(holder) {
-      (holder, spot.address[..spot.address.size - 1])
-    } else {
-      (spot.node, spot.address[..])
-    }
+    if step is :unmount(_) { continue }
 
-    group = @trees.group_of(node, address, edit @lineage, edit @budget) else continue
+    spot = @trees.find_top(@root, step.target(), edit @budget)
+    group = @trees.group_of(spot.node, spot.address, edit @lineage, edit @budget) else continue
     if @watches.add(@lineage, group) is some(key) { keys.push(key) }
   }
 
@@ -251,7 +250,9 @@ fn Simulation.move(edit self, transfer: Transfer, key: Key) -> List<Growth> {
   // the place of the target's copy.
   proof unbindable_is_exact(@trees, source.node)
   var receivers = @propagate(shared, target.folder, key, source.node)
-  arriving = @moved(@trees.node_at(@root, source.address), move)
+  received = @trees.node_at(@root, source.address)
+  if received != source.node { @names.note_nested(key) }
+  arriving = @moved(received, move)
   moved = @watches.mark(edit @trees, @lineage, arriving, key, shared, edit @budget)
   @root = @trees.replace(@root, source.address, none, edit @budget)
   @root = @trees.replace(@root, target.address + [key], moved, edit @budget)
@@ -277,18 +278,11 @@ fn Simulation.unmount(edit self, path: Str) {
   @root = @trees.replace(@root, target.address, none, edit @budget)
 
   parent = @trees.find_top(@root, path, edit @budget)
-  group = @watched_group(parent) else return
-  var withdrawal = Withdrawal(edit @trees, @lineage, @root, target, parent, group, edit @budget)
-  size = @trees.nodes.size
-  var left = withdrawal.apply(edit @trees, @lineage, @root, edit @budget)
-  losers = withdrawal.find_losers(@trees, edit @lineage, edit @budget)
-  if not losers.is_empty() {
-    @watch(losers)
-    @trees.truncate(size, edit @budget)
-    left = withdrawal.apply(edit @trees, @lineage, @root, edit @budget)
+  if losers.find(edit @trees, @lineage, edit @names, target, parent, edit @budget) is some(found) {
+    @root = unmounting.spread(edit @trees, @lineage, @root, found, edit @budget)
   }
 
-  @root = left
+  @budget.free_scratch()
 }
 
 // If `path` was the target of a bind that nothing has touched, returns the tree without that bind.
@@ -301,21 +295,12 @@ fn Simulation.without_bind(edit self, path: Str, spot: Spot) -> NodeId? {
   undoing.undo(edit @trees, @root, key, before.root, @before[step + 1].root, edit @budget)
 }
 
-// Returns the peer group of the mount at `spot`, if it's shared.
+// Returns the peer group of the mount at `spot`, if it's shared. Fails with a Rewind unless the
+// trees already tell that group apart.
 fn Simulation.watched_group(edit self, spot: Spot) -> GroupId? {
   group = try @trees.group_of(spot.node, spot.address, edit @lineage, edit @budget)
-  @watch([group])
+  if @watches.add(@lineage, group) is some(key) { fail Rewind { key } }
   group
-}
-
-// Fails with a Rewind unless the trees already tell these groups apart.
-fn Simulation.watch(edit self, groups: [GroupId]) {
-  var keys = List<Key>()
-  for group in groups {
-    if @watches.add(@lineage, group) is some(key) { keys.push(key) }
-  }
-
-  if keys.min() is some(key) { fail Rewind { key } }
 }
 
 // Mounts a copy of `tree` on each mount that receives from `group`, and counts those by group.

@@ -180,8 +180,8 @@ test "an unmount reaches 2^80 groups' peers and slaves elsewhere, but not their 
 test "an unmount deep in a shared root's 10^26 copies of itself is counted" {
   table = [root_mount(peer(1)), mount(2, 1, "/p", :private)]
   script = List.filled_by(7, at => rbind("/", "/m{at}")) + [unmount("/m1/m0")]
-  steps = run(table, script).steps
-  expect steps[7].total == run(table, script[1..7]).steps[5].total
+  expect run(table, script).totals()[7] == "1"
+  expect checked_paths(table, script[..2] + [script[7]]) == "/ /m0 /m0/m1 /m1"
 }
 
 test "a touched bind's unmount takes the source's own mounts too" {
@@ -284,7 +284,7 @@ test "an unbindable mount that was unmounted from beneath a stack doesn't stop t
 test "nor does it when it was inside a tree that's unmounted" {
   table = [root_mount(peer(1)), mount(2, 1, "/a", :unbindable)]
   binds = [rbind("/", "/a"), rbind("/a", "/a/a"), rbind("/a/a", "/a")]
-  expect checked_paths(table, binds + [unmount("/"), rbind("/", "/a"), unmount("/")]) == "/ /a"
+  expect checked_paths(table, binds + [unmount("/"), rbind("/", "/a"), unmount("/")]) == "/"
 }
 
 test "a table is listed when unmounts bring it back from far above the cap" {
@@ -733,8 +733,11 @@ fn outline(table: [Mount]) -> List<(Int, Int?, Text, Text, Text)> {
   table.map(each => (each.id, each.parent, each.path, each.root, each.source))
 }
 
-// Adds a private mount, which the random steps are kept away from.
-fn with_aside(table: [Mount]) -> List<Mount> { table + [mount(99, 1, "/zz", :private)] }
+// Adds a private mount, which the random steps are kept away from. It holds one that's never
+// copied, so that the unmount of a copy of the root can't take it.
+fn with_aside(table: [Mount]) -> List<Mount> {
+  table + [mount(99, 1, "/zz", :private), mount(100, 99, "/zz/pin", :unbindable)]
+}
 
 // This doesn't use the model, which might share a mistake about what an unmount should do. A bind
 // and its unmount have to leave the table that the script would have made without them.

@@ -41,7 +41,14 @@ pub data Shape {
   where presence is :mounted or hears is none  // What has been unmounted receives nothing.
 
 // Everything but `shape` is about the node and all that it leads to. `latest` is the highest key.
-pub data Node { shape: Shape, count: Nat, height: Int, latest: Key, has_unbindable: Bool }
+pub data Node {
+  shape: Shape,
+  count: Nat,
+  height: Int,
+  latest: Key,
+  has_unbindable: Bool,
+  has_hearer: Bool,
+}
 
 // Walks of a tree recurse, and have to fit on the stack.
 const max_height = 5_000
@@ -96,6 +103,7 @@ pub fn Trees.add(edit self, take shape: Shape, edit budget: Budget) -> NodeId {
 
   var count = Nat.from_u64(if shape.presence is :unmounted { 0 } else { 1 })
   var height = 1, latest = Key(0), has_unbindable = @is_unbindable(shape)
+  var has_hearer = shape.hears is not none
   for at, edge in shape.edges {
     invariant has_unbindable
       == (is_unbindable_in(shape, @unbindable_rows)
@@ -106,11 +114,12 @@ pub fn Trees.add(edit self, take shape: Shape, edit budget: Budget) -> NodeId {
     height = max(height, child.height + 1)
     latest = max(latest, max(edge.key, child.latest))
     has_unbindable = has_unbindable or child.has_unbindable
+    has_hearer = has_hearer or child.has_hearer
   }
 
   if height > max_height { fail TooComplex {} }
 
-  node = Node { shape, count, height, latest, has_unbindable }
+  node = Node { shape, count, height, latest, has_unbindable, has_hearer }
   budget.spend(work: 50 + node.shape.edges.size * (8 + node.count.limbs.size), memory: node.bytes())
   @nodes.push(node)
   NodeId(@nodes.size - 1)
@@ -211,8 +220,8 @@ fn Shape.position_of(self, key: Key) -> Int {
   @edges.find_where(edge => edge.key == key) else panic("an address leads to a mount")
 }
 
-// Where a path leads: a mount, and a folder of its file system. `holder` has the edge to it.
-pub data Spot { address: Address, node: NodeId, folder: Text, holder: NodeId? = none }
+// Where a path leads: a mount, and a folder of its file system.
+pub data Spot { address: Address, node: NodeId, folder: Text }
 
 // Whether the spot is the root of a mount that's attached to another.
 pub fn Trees.is_mount_point(self, spot: Spot) -> Bool {
@@ -245,7 +254,6 @@ fn Trees.climb(self, edit spot: Spot, edit budget: Budget) {
     place = @nodes[edge.node].shape.root
     budget.spend(work: 8 + @places[place].size / 4)
     spot.address.push(edge.key)
-    spot.holder = spot.node
     spot.node = edge.node
     spot.folder = @places[place]
   }

@@ -7,7 +7,7 @@ import web
 
 data Login is Json { name: Text, password: Text }
 data Joined is Json { token: Text }
-data Propagation is Json { kind: Text, group: Int? = none }
+data Propagation is Json { kind: Text, group: Int? = none, master: Int? = none }
 data Mount is Json { id: Int, parent: Int?, path: Text, propagation: Propagation }
 data Step is Json { op: Text, source: Text? = none, target: Text }
 data Question is Json { table: List<Mount>, script: List<Step> }
@@ -138,13 +138,14 @@ fn check_deepest(api: web.Client) {
   // This takes a shared root to a depth of 4,096, which each kind of unmount has to walk.
   root: List<Mount> = [mount(1, none, "/", group: 1), mount(2, 1, "/p")]
   squarings = List.filled_by(12, at => rbind("/", "/m{at}"))
-  for target in ["/m0", "/m1/m0", "/m11"] {
+  for (target, left) in [("/m0", "3"), ("/m1/m0", "3"), ("/m11", "")] {
     steps = copy squarings + [rbind("/p", "/p/aside"), Step { op: "unmount", target }]
-    verdict = report(api, submit(api, root, steps)).verdict
-    if verdict != "above_cap" { panic("a deep tree isn't counted") }
+    Report { verdict, total, .. } = report(api, submit(api, root, steps))
+    is_right = if left.is_empty() { verdict == "above_cap" } else { total == left }
+    if not is_right { panic("a deep tree isn't counted") }
   }
 
-  // A posted copy isn't known to mirror its original, so each of its mounts is asked about.
+  // Each mount of a posted chain takes its peer in another.
   var chain: List<Mount> = [
     mount(1, none, "/"),
     mount(2, 1, "/p", group: 1),
@@ -179,6 +180,19 @@ fn check_wide_source(api: web.Client) {
   script = List.filled_by(997, at => Step { op: "bind", source: "/big/data", target: "/to/{at}" })
   id = submit(api, wide_host("private"), script)
   if report(api, id).table.size != 100_000 { panic("binds of a wide mount aren't listed") }
+}
+
+// A touched copy of 96,000 mounts, each in a new group, takes the inside of its own copy with it.
+fn check_large_unmount(api: web.Client) {
+  var table = small_host()
+  for at in 0..48_000 {
+    id = 4 + 2 * at
+    table.extend([mount(id, 2, "/big/{at}"), mount(id + 1, id, "/big/{at}/{at}")])
+  }
+
+  copies = [rbind("/big", "/shared/m"), rbind("/shared/m", "/far"), rbind("/x", "/shared/m/x")]
+  id = submit(api, table, copies + [Step { op: "unmount", target: "/shared/m" }])
+  if report(api, id).table.size != table.size + 1 { panic("a large unmount has a wrong table") }
 }
 
 // Repeats a step between ones that make the forecast go back and run them all again, 63 times.
@@ -226,7 +240,32 @@ fn costly_questions() -> List<Question> {
     script.extend([rbind("/x", "/shared/l/x"), Step { op: "unmount", target: "/shared/l/x" }])
   }
 
-  questions + [Question { table: small_host(), script }]
+  questions.push(Question { table: small_host(), script })
+
+  // Each unmount is of a wide shared tree, or reaches a long chain of groups that each lose a
+  // mount.
+  touched: List<Step> = [
+    rbind("/big", "/shared/m"),
+    rbind("/x", "/shared/m/x"),
+    Step { op: "unmount", target: "/shared/m" },
+  ]
+
+  var chain = small_host()
+  for at in 0..24_000 {
+    (id, group) = (4 + 4 * at, at + 2)
+    propagation = Propagation { kind: "shared", group, master: group - 1 }
+    chain.extend([
+      Mount { id, parent: 2, path: "/big/{at}", propagation },
+      mount(id + 1, id, "/big/{at}/{at}"),
+      Mount { id: id + 2, parent: 1, path: "/{at}", propagation },
+      mount(id + 3, id + 2, "/{at}/0"),
+    ])
+  }
+
+  questions + [
+    Question { table: wide_host("private"), script: List.filled_by(999, at => touched[at % 3]) },
+    Question { table: chain, script: [Step { op: "unmount", target: "/big" }] },
+  ]
 }
 
 // Whatever a script makes costly, its budget ends it in seconds, and never the worker's limits.
@@ -251,6 +290,7 @@ fn main() {
   check_largest(green)
   check_deepest(green)
   check_wide_source(green)
+  check_large_unmount(green)
   check_budget()
 
   if exec.stop(server, :term, 30s) is not :exited(0) { panic("the server didn't stop cleanly") }
