@@ -8,7 +8,7 @@ import server/scenarios {
 }
 import server/two_worlds
 import ./questions { Question }
-import ./samples { peer, rbind, root_mount }
+import ./samples { bind, peer, rbind, root_mount }
 
 fn with_server(scenario: fn()) { scenarios.run(main, scenario) }
 
@@ -207,6 +207,38 @@ test "a table that no host could have is refused when it's sent" with scenarios 
     expect reply.status() == 400 and reply.text_at("field") == "table[0]"
     expect reply.text_at("message").contains("its masters lead round in a circle")
     expect red.get("/forecasts").int_at("forecasts.size") == 0
+  })
+}
+
+// The root of /c/hosts is `hosts`.
+fn container_host(hosts: Str) -> Text {
+  net = `"root":"net:[4026532285]","propagation":{"kind":"shared","group":2}}`
+  mounts = [
+    `{"id":1,"path":"/","propagation":{"kind":"shared","group":1}}`,
+    `{"id":2,"parent":1,"path":"/c/hosts","root":"`
+      + hosts
+      + `","propagation":{"kind":"shared","group":1}}`,
+    `{"id":3,"parent":1,"path":"/run/netns/a",` + net,
+    `{"id":4,"parent":1,"path":"/var/netns/a",` + net,
+  ]
+
+  script = [bind("/x", "/mnt"), bind("/x", "/run/netns/a")]
+  `{"table":[` + mounts.join(",") + `],"script":` + json.encode(script) + "}"
+}
+
+test "a container host's roots are counted, and listed as they were posted" with scenarios {
+  with_server(() => {
+    red = sign_up("red")
+    reply = finished(red, submit(red, container_host("/etc/hosts//deleted")))
+    expect reply.text_at("report.steps.0.added") == "1"
+    expect reply.text_at("report.steps.1.added") == "2" and reply.text_at("report.total") == "7"
+    expect [1, 3, 5].map(row => reply.text_at("report.table.{row}.root"))
+      == ["/etc/hosts//deleted", "net:[4026532285]", "net:[4026532285]"]
+
+    for root in ["etc/hosts", "/etc//hosts"] {
+      refused = red.post("/forecasts", container_host(root))
+      expect refused.status() == 400 and refused.text_at("field") == "table[1].root"
+    }
   })
 }
 
