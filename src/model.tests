@@ -11,6 +11,14 @@ fn folder_of(path: Str) -> Folder {
 
 fn text_of(folder: [Text]) -> Text { "/" + folder.join("/") }
 
+// A folder of a file system starts with the tree that it's in, since no plain root leads to a
+// deleted folder or a namespace.
+fn folder_of_root(root: Str) -> Folder {
+  (path, deleted) = root.cut_text("//deleted")
+  tree: Text = if deleted is none and root.starts_with("/") { "plain" } else { "cut off" }
+  [tree] + folder_of(path)
+}
+
 fn begins(folder: [Text], start: [Text]) -> Bool {
   start.size <= folder.size and folder[..start.size] == start
 }
@@ -20,6 +28,7 @@ data Built {
   parent: Int?,   // A position in Model.mounts.
   point: Folder,  // The folder of its parent's file system that it's on.
   root: Folder,
+  posted_root: Text,  // That of its first ancestor.
   source: Text,
   group: Int?,
   master: Int?,
@@ -62,8 +71,9 @@ pub fn Model.new(posted: [Mount]) -> Model {
     mounts[at] = Built {
       posted_id: mount.id,
       parent,
-      point: folder_of(above.root) + folder_of(mount.path)[folder_of(above.path).size..],
-      root: folder_of(mount.root),
+      point: folder_of_root(above.root) + folder_of(mount.path)[folder_of(above.path).size..],
+      root: folder_of_root(mount.root),
+      posted_root: mount.root,
       source: mount.source,
       group,
       master,
@@ -392,7 +402,12 @@ fn Model.list_from(
     (none, none) => if mount.is_unbindable { :unbindable } else { :private }
   }
 
-  root = text_of(mount.root)
+  root = if mount.root == folder_of_root(mount.posted_root) {
+    copy mount.posted_root
+  } else {
+    text_of(mount.root[1..]) + if mount.root[0] == "plain" { "" } else { "//deleted" }
+  }
+
   listed.push(Mount { id, parent, path: text_of(path), root, source: mount.source, propagation })
 
   children = @children(at).sorted_by(child => {

@@ -1,7 +1,9 @@
+import json
 import random
 import ./forecasts
 import ./hosts { Propagation }
 import ./model { Model }
+import ./questions { Question }
 import ./samples { bind, mount, move, peer, rbind, root_mount, slave_of, unmount }
 
 data Ran { steps: List<StepCount>, table: List<Mount>? }
@@ -366,7 +368,13 @@ fn somewhere_in(edit rng: random.Rng, path: Str) -> Text {
   if path != "/" { "{path}{below}" } else if below == "" { "/" } else { below }
 }
 
-fn random_table(edit rng: random.Rng) -> List<Mount> {
+const plain_roots: List<Text> = ["/", "/", "/", "/", "/a", "/a/b"]
+
+const container_roots: List<Text> = [
+  "/", "/", "/a", "/a//deleted", "/a//deleted", "/a/b//deleted", "net:[7]", "net:[7]", "net:[70]",
+]
+
+fn random_table(edit rng: random.Rng, roots: [Text] = plain_roots) -> List<Mount> {
   // Group 9 has no members.
   masters: [Int?; 3] = [
     one_of<Int?>(edit rng, [none, 9]),
@@ -384,7 +392,7 @@ fn random_table(edit rng: random.Rng) -> List<Mount> {
       else => :unbindable
     }
 
-    root = one_of(edit rng, ["/", "/", "/", "/", "/a", "/a/b"])
+    root = one_of(edit rng, roots)
     var new = Mount { id, path: "/", root, source: "disk{id}", propagation }
     if id > 1 {
       parent = one_of(edit rng, table)
@@ -413,9 +421,9 @@ fn random_step(edit rng: random.Rng, table: [Mount]) -> Step {
 
 const model_limit = 250
 
-fn compare_with_model(seed: u64) {
+fn compare_with_model(seed: u64, roots: [Text] = plain_roots) {
   var rng = random.new(seed)
-  table = random_table(edit rng)
+  table = random_table(edit rng, roots)
   var model = Model(table), simulation = Simulation(Host(table), Budget {}), steps = List<Step>()
   var counts = List<StepCount>()
   for _ in 0..14 {
@@ -446,6 +454,32 @@ test "counts and tables are those of a model that builds every mount" (seed: u64
 test "the model agrees in 1,500 more worlds" {
   set_time_limit(5m)
   for seed in 0..1_500 { compare_with_model(u64(seed)) }
+}
+
+test "it agrees where roots aren't plain paths too" {
+  set_time_limit(5m)
+  for seed in 0..400 { compare_with_model(u64(seed), container_roots) }
+}
+
+// This doesn't use the model. A bind from inside such a root lists a root that nobody posted.
+test "a listed table can be posted again, and a bind then does the same to it" {
+  set_time_limit(5m)
+  for seed in 0..400 {
+    var rng = random.new(u64(seed))
+    var simulation = Simulation(Host(random_table(edit rng, container_roots)), Budget {})
+    var steps = List<Step>()
+    for _ in 0..6 {
+      table = simulation.table() else break
+      step = random_step(edit rng, table)
+      posted = questions.check(json.encode(Question { table, script: [step] }))
+      again = json.decode<Question>(posted.text).table
+      expect run(again, []).table == table
+
+      steps.push(step)
+      total = simulation.advance(steps).total
+      if step is not :unmount(_) { expect run(again, [step]).steps[0].total == total }
+    }
+  }
 }
 
 fn compare_causes_with_model(seed: u64) {
