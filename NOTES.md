@@ -3,8 +3,11 @@
 ## Open questions
 - **Which step is to blame if the posted table is already above the cap?** The first that leaves a
   mount, however few. The one that grew most might help more.
-- **Should a `root` that isn't a plain path be taken as it is?** It has to be left out (README.md).
-  Most container hosts have such roots.
+- **Can every listed table be posted again?** Its form is always accepted, but a request's limits
+  still apply. A listing can have 48 MiB, and binds can nest a path or a root past 4,096 bytes.
+- **What does a bind from inside a deleted folder or a namespace do?** Linux would refuse it, as it
+  would any path that doesn't exist. Here every path exists, so it's counted, and its root is listed
+  in a form that can be posted: `/a/b//deleted`, or `/net:[1]/b//deleted`.
 
 ## Rules that must always hold
 1. Every count is the number of mounts that I would really get, however large it is. Unless it undoes
@@ -21,6 +24,8 @@
 ## Other rules
 - Every path is taken to be a folder that exists, with no symbolic links. It has to be absolute, with
   no empty, `.` or `..` parts.
+- Mounts with the same deleted or namespace `root` show the same folder. No plain root shows it, and
+  it holds no plain root's folder. `/a//deleted` does hold `/a/b//deleted`.
 - A mount that has `propagate_from` is posted with that group as its `master`.
 - As on Linux, a lookup starts at the root mount even if others are stacked on it, a mount that's
   attached to a shared one becomes shared, and a copy slips beneath a mount that's already there.

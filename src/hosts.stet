@@ -1,6 +1,6 @@
 // A host's mount table, as a team posts it and as a forecast lists it.
 import json { Json }
-import ./paths { AbsolutePath }
+import ./paths { AbsolutePath, Root }
 
 // A shared mount is in a peer group, and the group may also receive from a master.
 pub data Shared { group: Int, master: Int? = none }
@@ -13,8 +13,8 @@ pub data Mount is Json {
   id: Int,
   parent: Int? = none,
   path: AbsolutePath,
-  root: AbsolutePath = "/",  // The folder of its file system that it shows.
-  source: Text = "",         // A label, such as a device, which its copies keep.
+  root: Root = "/",
+  source: Text = "",  // A label, such as a device, which its copies keep.
   propagation: Propagation,
 }
 

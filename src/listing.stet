@@ -46,7 +46,7 @@ pub fn build(
       id: if identities[at].row is some(row) { host.mounts[row].id } else { free_ids.next() },
       parent: each.parent.map(parent => mounts[parent].id),
       path: each.path,
-      root: trees.places[shape.root],
+      root: paths.root_of(trees.places[shape.root], host.mounts[shape.row].root),
       source: host.mounts[shape.row].source,
       propagation: describe(identities[at].tie, masters, edit lineage),
     }

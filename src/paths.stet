@@ -9,9 +9,46 @@ fn is_normal(path: Str) -> Bool {
   names.split('/').all(name => name != "" and name != "." and name != "..")
 }
 
+// The folder of its file system that a mount shows.
+pub type Root = Text
+  where is_root(it), "must be a plain absolute path, one followed by //deleted, or like net:[123]"
+
+const deleted = "//deleted"
+const word_bytes = ascii_set_where(c => c is 'a'..='z' | 'A'..='Z' | '0'..='9' | '_')
+
+fn is_root(root: Str) -> Bool {
+  is_normal(root)
+    or is_namespace(root)
+    or (root.strip_suffix(deleted) is some(path) and is_normal(path))
+}
+
+fn is_namespace(root: Str) -> Bool {
+  (word, rest) = root.cut_text(":[")
+  number = rest?.strip_suffix("]") else return false
+  word.get(0)?.is_letter() == true
+    and word.bytes.all(byte => word_bytes.has(byte))
+    and not number.is_empty()
+    and number.bytes.all(byte => byte.is_digit())
+}
+
+// The folders that no plain root leads to are kept under this, which isn't within "/".
+const cut_off = "cut off"
+
+// The folder that a root shows, in the form that `is_within` and `rebase` take.
+pub fn folder_of(root: Str) -> Text {
+  if root.strip_suffix(deleted) is some(path) { return rebase(path, "/", cut_off) }
+  if root.starts_with("/") { root } else { "{cut_off}/{root}" }
+}
+
+// The root that shows `folder`, for a mount that's descended from one that was posted as `posted`.
+pub fn root_of(folder: Str, posted: Str) -> Text {
+  if folder.starts_with("/") { return folder }
+  if folder == folder_of(posted) { posted } else { rebase(folder, cut_off, "/") + deleted }
+}
+
 // Whether `path` is `folder`, or somewhere below it.
 pub fn is_within(path: Str, folder: Str) -> Bool {
-  if folder == "/" { return true }
+  if folder == "/" { return path.starts_with("/") }
   rest = path.strip_prefix(folder) else return false
   rest.is_empty() or rest.starts_with("/")
 }
@@ -33,3 +70,22 @@ expect not is_within("/ab", "/a") and not is_within("/", "/a")
 
 expect rebase("/a/b", "/a", "/x") == "/x/b" and rebase("/a/b", "/a", "/") == "/b"
 expect rebase("/a", "/", "/x") == "/x/a" and rebase("/", "/", "/x") == "/x"
+
+expect ["/", "/a", "/a//deleted", "///deleted", "/deleted", "net:[1]"].all(root => is_root(root))
+
+expect not ["", "a", "/a//b", "//deleted", "a//deleted", "/a///deleted", "/a//deleted/b"].any(
+  root => is_root(root)
+)
+
+expect not ["net:[]", ":[1]", "net:[-1]", "a/b:[1]", "net:[1]/a", "net:[1]//deleted", "net:1"].any(
+  root => is_root(root)
+)
+
+test "no plain root shows a deleted folder or a namespace, and neither holds a plain one" {
+  cut = folder_of(each("/a//deleted", "///deleted", "net:[1]"))
+  plain = folder_of(each("/", "/a", "/a/deleted", "/a/b", "/net:[1]"))
+  expect not is_within(cut, plain) and not is_within(plain, cut)
+}
+
+expect root_of(folder_of("/a//deleted") + "/b", "/a//deleted") == "/a/b//deleted"
+expect root_of(folder_of("net:[1]") + "/b", "net:[1]") == "/net:[1]/b//deleted"

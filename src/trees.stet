@@ -15,7 +15,7 @@ import ./paths
 
 pub type NodeId = index of Trees.nodes
 
-// A folder, by its path within a file system.
+// A folder, by its path within a file system (see paths.folder_of).
 pub type Place = index of Trees.places
 
 pub data Edge { place: Place, key: Key, node: NodeId }
@@ -160,10 +160,8 @@ pub fn Trees.load(edit self, host: Host, ties: [Tie], edit budget: Budget) -> No
       if is_stacked {
         holders[parent]
       } else {
-        (
-          parent,
-          @place(paths.rebase(mount.path, mounts[parent].path, mounts[parent].root), edit budget),
-        )
+        shown = paths.folder_of(mounts[parent].root)
+        (parent, @place(paths.rebase(mount.path, mounts[parent].path, shown), edit budget))
       }
     )
   }
@@ -175,7 +173,7 @@ pub fn Trees.load(edit self, host: Host, ties: [Tie], edit budget: Budget) -> No
 
     shape = Shape {
       row,
-      root: @place(mount.root, edit budget),
+      root: @place(paths.folder_of(mount.root), edit budget),
       presence: :mounted,
       hears: ties[row].hears(),
       edges: children[row].reversed().sorted_by(edge => Int(edge.place)),
