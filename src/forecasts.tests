@@ -48,6 +48,17 @@ fn cause_of(host: Host, script: [Step], cap: Size) -> Int? {
   report.cause?.step
 }
 
+test "if the posted mounts are above the cap by themselves, the step that grew most is the cause" {
+  host = Host([root_mount(:private), mount(2, 1, "/a", :private), mount(3, 2, "/a/k", :private)])
+  script = [bind("/x", "/y"), rbind("/a", "/b"), rbind("/a", "/c")]
+  expect run(host, script, 2).steps.map(count => "{count.total}") == ["4", "6", "8"]
+  expect cause_of(host, script, 2) == 2 and cause_of(host, script, 3) == 1
+
+  // Only the mounts that are left count, whether a step made them or they were posted.
+  expect cause_of(host, script + [unmount("/b/k")], 2) == 3
+  expect cause_of(host, script + [unmount("/a/k")], 2) == 1
+}
+
 test "a step whose mounts have all been unmounted isn't the cause" {
   script = [rbind("/big", "/a"), rbind("/big", "/b"), unmount("/a")]
   expect cause_of(big_under(:private), script, 10) == 2
