@@ -87,10 +87,15 @@ pub fn Model.new(posted: [Mount]) -> Model {
 
 pub fn Model.size(self) -> Int { @mounts.size }
 
-// With the mounts lined up oldest first, the step that made the first new one that's past the cap.
+// With the mounts lined up oldest first, the step that made the first one that's past the cap. If
+// that one was posted, it's the earliest of the steps that made the most.
 pub fn Model.cause(self, cap: Size) -> Int? {
   makers = @mounts.values().map(mount => mount.made_by).sorted()
-  makers[min(cap, makers.size)..].first_where(step => step > 0)
+  first = try makers.get(cap)
+  if first > 0 { return first }
+
+  steps = makers.filter(step => step > 0)
+  steps.sorted_by(step => -steps.count(other => other == step)).first()
 }
 
 fn Model.fresh(edit self) -> Int {

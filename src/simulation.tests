@@ -497,7 +497,7 @@ fn compare_causes_with_model(seed: u64) {
   for cap in 1..=model.size() { expect forecast.report(cap).cause?.step == model.cause(cap) }
 }
 
-test "the cause is the step that made the result's first mount past the cap" (seed: u64) {
+test "the cause is the step that the model blames, under every cap" (seed: u64) {
   compare_causes_with_model(seed)
 }
 
