@@ -1,8 +1,6 @@
 # Notes
 
 ## Open questions
-- **Which step is to blame if the posted table is already above the cap?** The first that leaves a
-  mount, however few. The one that grew most might help more.
 - **Can every listed table be posted again?** Its form is always accepted, but a request's limits
   still apply. A listing can have 48 MiB, and binds can nest a path or a root past 4,096 bytes.
 - **What does a bind from inside a deleted folder or a namespace do?** Linux would refuse it, as it
@@ -45,8 +43,9 @@
 - A step's `groups` are only for what it adds, and `group` is null if its target isn't shared. A
   posted group's slaves are counted under it even after its last member is unmounted.
 - The last total alone decides the verdict, and a table of exactly the cap is listed.
-- With the result's mounts lined up oldest first, the cause is the step that made the first new one
-  past the cap. There's none if they were all posted.
+- With the result's mounts lined up oldest first, the cause is the step that made the first one past
+  the cap. If the posted mounts that are left are above the cap by themselves, it's the step with the
+  most mounts left, and the earliest on a tie. There's none if no step has any.
 - If a forecast is too complex, or its copies hold millions of different mounts, the cause goes by
   the totals alone. It's then the first step that added mounts and left the total above the cap for
   good, even if those were unmounted later.

@@ -18,6 +18,10 @@ pub data Forecast {
   // Each step's counts, less the mounts that later steps unmount. It's empty if none were
   // unmounted, or the budget ran out.
   lasting: List<Tally> = [],
+
+  // How many of the posted mounts are in the result. It's none if the budget ran out, and in an
+  // earlier release's forecasts, which keep the cause that they had.
+  posted_left: Nat? = none,
 }
 
 pub fn run(
@@ -47,6 +51,7 @@ pub fn run(
     steps: counted.steps,
     is_counted: counted.steps.size == script.size,
     lasting: counted.lasting,
+    posted_left: counted.posted_left,
     table: if counted.end is some(end) and is_within_cap(end.total(), cap) {
       table_of(end)
     } else {
@@ -56,7 +61,13 @@ pub fn run(
 }
 
 // What's worked out without the cap. There's no `end` if the budget ran out.
-data Counted { posted: Nat, steps: List<StepCount>, lasting: List<Tally>, end: Simulation? }
+data Counted {
+  posted: Nat,
+  steps: List<StepCount>,
+  lasting: List<Tally>,
+  posted_left: Nat?,
+  end: Simulation?,
+}
 
 fn count_steps(take host: Host, script: [Step], take budget: Budget) -> Counted {
   claim result.posted.value() == (old host).mounts.size
@@ -84,7 +95,13 @@ fn count_steps(take host: Host, script: [Step], take budget: Budget) -> Counted 
 
   has_removed = steps.any(count => not count.removed.is_zero())
   lasting = if has_removed and end is some(simulation) { lasting_of(simulation) } else { [] }
-  Counted { posted, steps, lasting, end }
+  posted_left: Nat? = if not has_removed and end is not none {
+    posted
+  } else {
+    lasting.first().map(first => first.total.checked_sub(first.added) else panic("it's a part"))
+  }
+
+  Counted { posted, steps, lasting, posted_left, end }
 }
 
 // This has a budget of its own, so that it can't keep a table from being listed.
@@ -159,11 +176,16 @@ fn Forecast.tally(self, at: Int) -> Tally {
   @lasting.get(at) else Tally { added: @steps[at].added, total: @steps[at].total }
 }
 
-// The first step that added mounts and after which the total never came back within `cap`, going by
-// their tallies. There's none if the total is within it, or if only the posted table is to blame.
+// The first step that's to blame. There's none if the total is within `cap`, or if only the posted
+// table is.
 fn Forecast.culprit(self, cap: Size) -> Int? {
   claim if result is some(at) { 0 <= at < @steps.size and @is_to_blame(at, cap) }
   claim every at in 0..(result else @steps.size) { not @is_to_blame(at, cap) }
+  claim if @is_posted_above(cap) and result is none {
+    every at in 0..@steps.size { @tally(at).added.value() == 0 }
+  }
+
+  if @is_posted_above(cap) { return @largest_step() }
 
   var culprit: Int? = none
   for at in reverse 0..@steps.size {
@@ -175,10 +197,52 @@ fn Forecast.culprit(self, cap: Size) -> Int? {
   culprit
 }
 
+// Whether the posted mounts that are left are known to be above `cap` by themselves.
+fn Forecast.is_posted_above(self, cap: Size) -> Bool {
+  @posted_left is some(left) and not is_within_cap(left, cap)
+}
+
+// The earliest of the steps that have the most mounts left, unless none has any.
+fn Forecast.largest_step(self) -> Int? {
+  claim @is_largest(result, @steps.size)
+
+  var largest: Int? = none, most = Nat.zero()
+  for at in 0..@steps.size {
+    invariant @is_largest(largest, at)
+    invariant most.value() == if largest is some(step) { @tally(step).added.value() } else { 0 }
+
+    added = @tally(at).added
+    if added.compare(most) > 0 {
+      largest = at
+      most = added
+    }
+  }
+
+  largest
+}
+
+// The same, of the first `count` steps.
+spec fn Forecast.is_largest(self, step: Int?, count: Int) -> Bool {
+  if step is some(at) {
+    0 <= at < count
+      and @tally(at).added.value() > 0
+      and (every other in 0..count { @tally(other).added.value() <= @tally(at).added.value() })
+      and every earlier in 0..at { @tally(earlier).added.value() < @tally(at).added.value() }
+  } else {
+    every other in 0..count { @tally(other).added.value() == 0 }
+  }
+}
+
+// Going by their tallies, a step that added mounts is to blame if the total never came back within
+// `cap`. But if the posted mounts are above it by themselves, only those that added most are.
 spec fn Forecast.is_to_blame(self, at: Int, cap: Int) -> Bool {
   0 <= at < @steps.size
     and @tally(at).added.value() > 0
-    and every later in at..@steps.size { @tally(later).total.value() > cap }
+    and if @posted_left is some(left) and left.value() > cap {
+      every other in 0..@steps.size { @tally(other).added.value() <= @tally(at).added.value() }
+    } else {
+      every later in at..@steps.size { @tally(later).total.value() > cap }
+    }
 }
 
 pub type Verdict = within_cap | above_cap | too_complex

@@ -59,6 +59,15 @@ test "if the posted mounts are above the cap by themselves, the step that grew m
   expect cause_of(host, script + [unmount("/a/k")], 2) == 1
 }
 
+test "that isn't so where the cause goes by the totals alone, or in an earlier release's forecast" {
+  host = Host([root_mount(peer(7)), mount(2, 1, "/a", :private)])
+  expect run(host, squarings(40), 1, Budget { memory: 100_000 }).report(1).cause?.step == 1
+
+  forecast = run(host, squarings(3), 1)
+  expect forecast.report(1).cause?.step == 3
+  expect Forecast { ..forecast, posted_left: none }.report(1).cause?.step == 1
+}
+
 test "a step whose mounts have all been unmounted isn't the cause" {
   script = [rbind("/big", "/a"), rbind("/big", "/b"), unmount("/a")]
   expect cause_of(big_under(:private), script, 10) == 2
