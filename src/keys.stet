@@ -1,14 +1,25 @@
-// The keys that a team's CI scripts submit and poll with.
+// The keys that a team's CI scripts submit, poll and tidy up with.
 import json { Json }
 import server/account
 import server/api_keys { Key }
 import server/http { Request, Response, SignedIn }
 import server/members
+import server/rules
 import server/verbs { Verbs }
 import ./state { database }
 
 // A key works only on the routes that have these options. The rest need a session.
 pub const allowed = http.Options { caller_kinds: ["_", "key"] }
+
+// Whether the caller sent a key. The library only says so by refusing to list its sessions.
+pub fn is_key(caller: SignedIn<Text>) -> Bool {
+  _ = database.members().list_sessions(rules.caller(caller)) catch e {
+    if e.server_kind() is :by_key { return true }
+    fail e
+  }
+
+  false
+}
 
 pub fn add_routes(edit router: http.Router<Text>) {
   router.with(members.slow, group => group.write("POST /keys", create))

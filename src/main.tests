@@ -249,7 +249,7 @@ fn new_key(owner: TestClient, name: Str) -> (TestClient, Text) {
   (script, "/keys/{reply.text_at("id")}")
 }
 
-test "a key submits and polls for its team, and nothing else, until it's revoked" with scenarios {
+test "a key works on its team's forecasts, and nothing else, until it's revoked" with scenarios {
   with_server(() => {
     (red, blue) = (sign_up("red"), sign_up("blue"))
     expect red.post("/keys", "label=ci&password=a+wrong+guess", :form).status() == 403
@@ -262,10 +262,54 @@ test "a key submits and polls for its team, and nothing else, until it's revoked
 
     expect script.put("/cap", `{"cap":100000}`).status() == 401
     expect script.post("/keys", "label=more&password=red+password", :form).status() == 401
-    expect script.delete(path).status() == 401 and script.delete(key_path).status() == 401
+    expect script.delete(key_path).status() == 401 and script.delete("/me").status() == 401
 
     expect blue.delete(key_path).status() == 404 and red.delete(key_path).status() == 204
     expect script.get(path).status() == 401
+  })
+}
+
+// Submits forecasts until the last one is waiting behind others, and returns its path.
+fn left_waiting(client: TestClient) -> Text {
+  _ = tasks.map_index(20, at => submit(client, squarings(1, "ahead{at}")))
+  submit(client, squarings(3))
+}
+
+test "a key deletes its team's finished forecasts, and no others" with scenarios {
+  with_server(() => {
+    (red, blue) = (sign_up("red"), sign_up("blue"))
+    script = new_key(red, "red").0
+    (own, others) = (submit(red, squarings(2)), submit(blue, squarings(2)))
+    _ = (finished(red, own), finished(blue, others))
+    expect script.delete(others).status() == 404 and blue.get(others).status() == 200
+    expect script.delete(own).status() == 204 and script.get(own).status() == 404
+
+    waiting = left_waiting(script)
+    expect script.delete(waiting).status() == 409
+    expect finished(script, waiting).text_at("report.total") == "42"
+
+    blues = left_waiting(blue)
+    expect script.delete(blues).status() == 404 and blue.get(blues).text_at("status") == "waiting"
+    expect blue.delete(blues).status() == 204
+  })
+}
+
+test "keys that race a forecast's worker either delete it once or leave it to finish"
+    with scenarios {
+  with_server(() => {
+    red = sign_up("red")
+    script = new_key(red, "red").0
+    (path, replies) = simulate(only: [], () => {
+      path = submit(script, squarings(3))
+      (path, tasks.map_index(3, _ => script.delete(path).status()))
+    })
+
+    if replies.has(204) {
+      expect replies.count(status => status == 204) == 1 and red.get(path).status() == 404
+      expect replies.all(status => status is 204 | 404 | 409)
+    } else {
+      expect replies == [409, 409, 409] and finished(red, path).text_at("report.total") == "42"
+    }
   })
 }
 

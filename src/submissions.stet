@@ -24,9 +24,8 @@ pub fn add_routes(edit router: http.Router<Text>) {
       for_scripts.write("POST /forecasts", submit)
       for_scripts.read("GET /forecasts", list)
       for_scripts.read("GET /forecasts/:id", show)
+      for_scripts.write("DELETE /forecasts/:id", delete)
     })
-
-    group.write("DELETE /forecasts/:id", delete)
   })
 }
 
@@ -155,12 +154,26 @@ fn list(caller: SignedIn<Text>, request: Request, wanted: Wanted) -> Page {
 }
 
 fn delete(caller: SignedIn<Text>, request: Request, id: Str) -> Response {
+  is_key = keys.is_key(caller)
   database.write(request, caller, (state, tx) => {
-    viewer = access.writer_for(tx)
-    asked = viewer.key(error.found(viewer.submission(state, id)).digest)
-    state.submissions.remove(viewer.key(id))
-    state.questions.remove(viewer.key(id))
-    if state.submissions.count_by(it => it.asking, asked) == 0 { state.answers.remove(asked) }
+    remove(edit state, access.writer_for(tx), id, is_key)
     http.empty(204)
   })
+}
+
+fn remove(edit state: State, viewer: access.Viewer, id: Str, is_key: Bool) {
+  // It's refused just if the team has no such forecast, or a key asks for one that's waiting.
+  spec status = viewer.peek((old state).submissions.row(viewer.key(id)))?.status
+  claim fails == (status is none or (is_key and status == :waiting))
+  claim if fails { identical(state, old state) } else { not state.submissions.has(viewer.key(id)) }
+
+  submission = error.found(viewer.submission(state, id))
+  if is_key and submission.status is :waiting {
+    fail error.conflict("a key can't delete a forecast that's waiting", code: "still_waiting")
+  }
+
+  asked = viewer.key(submission.digest)
+  state.submissions.remove(viewer.key(id))
+  state.questions.remove(viewer.key(id))
+  if state.submissions.count_by(it => it.asking, asked) == 0 { state.answers.remove(asked) }
 }

@@ -1,4 +1,5 @@
 import big { Nat }
+import server/saved_state
 import ./forecasts { Forecast }
 import ./state { Answer }
 
@@ -34,4 +35,18 @@ test "a team whose answers have reached 1 GiB has to delete some" {
 
   check_room(state, "blue")
   expect check_room(state, "red") fails error.Error { status: 409, .. }
+}
+
+test "a key deletes a forecast that's done or failed, and a session deletes any" {
+  (status, is_key) = (each(Status.all), each(true, false))
+  var state = with_submissions(1, status)
+  viewer = access.writer_for(saved_state.fake_tx("red", Moment.epoch()))
+  is_kept = is_key and status is :waiting
+  if is_kept {
+    expect remove(edit state, viewer, "0", is_key) fails error.Error { status: 409, .. }
+  } else {
+    remove(edit state, viewer, "0", is_key)
+  }
+
+  expect state.submissions.has(("red", "0")) == is_kept
 }
