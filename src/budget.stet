@@ -1,7 +1,8 @@
 // What one forecast may use. It's counted, and not timed, so that the same table and script always
 // get the same answer.
 
-pub data TooComplex {}
+// Its field is private, so no other module can say that the budget has run out.
+pub type TooComplex { left: Budget }
 
 pub data Budget {
   work: Int = 1_000_000_000,  // Roughly, links followed and words added.
@@ -15,7 +16,14 @@ pub fn Budget.spend(edit self, work: Int = 0, memory: Int = 0, output: Int = 0, 
   @memory -= memory + scratch
   @scratch += scratch
   @output -= output
-  if @work < 0 or @memory < 0 or @output < 0 { fail TooComplex {} }
+  if @work < 0 or @memory < 0 or @output < 0 { fail TooComplex { left: self } }
+}
+
+// Walks of a tree recurse, and have to fit on the stack.
+const max_height = 5_000
+
+pub fn Budget.allow_height(self, height: Int) {
+  if height > max_height { fail TooComplex { left: self } }
 }
 
 pub fn Budget.free_scratch(edit self) {

@@ -44,6 +44,9 @@ pub fn run(
   // No mount is built unless the count is within the cap.
   claim before listing.build(_, trees, root, _, _) { trees.mounts_in(root) <= cap }
 
+  // A table within the cap is listed, unless the budget runs out.
+  claim if result.table is none and result.total().value() <= cap { has_run_out() }
+
   counted = count_steps(host, script, budget)
   Forecast {
     cap,
@@ -58,6 +61,11 @@ pub fn run(
       none
     },
   }
+}
+
+// These can only fail with TooComplex, and only the budget can make one.
+spec fn has_run_out() -> Bool {
+  Simulation.new failed _ or Simulation.advance failed _ or listing.build failed _
 }
 
 // What's worked out without the cap. There's no `end` if the budget ran out.
@@ -76,6 +84,8 @@ fn count_steps(take host: Host, script: [Step], take budget: Budget) -> Counted 
     result.steps.size == script.size
       and end.mounts() == total_before(script.size, result.posted, result.steps)
   }
+
+  claim if result.end is none { has_run_out() }
 
   posted = Nat.from_u64(u64(host.mounts.size))
   var steps = List<StepCount>()

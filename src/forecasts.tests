@@ -16,6 +16,12 @@ test "a table of exactly the cap is listed, and one above it isn't" {
   expect above.verdict == :above_cap and above.table is none and above.total == Nat.from_u64(42)
 }
 
+test "a large table that's within the cap is listed" {
+  host = Host([root_mount(peer(1)), mount(2, 1, "/k", peer(2))])
+  report = run(host, List.filled(16, bind("/k", "/k")), 100_000).report(100_000)
+  expect report.verdict == :within_cap and report.table?.size == 65_537
+}
+
 test "a refusal names the step that crossed the cap for good, and its groups" {
   script = squarings(3) + [unmount("/m2"), unmount("/none"), rbind("/", "/x"), rbind("/", "/y")]
   report = report_on(script, 10)

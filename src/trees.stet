@@ -8,7 +8,7 @@
 part meaning
 
 import big { Nat }
-import ./budget { Budget, TooComplex }
+import ./budget { Budget }
 import ./hosts { Host }
 import ./lineage { Address, GroupId, Key, Lineage, Tie }
 import ./paths
@@ -49,9 +49,6 @@ pub data Node {
   has_unbindable: Bool,
   has_hearer: Bool,
 }
-
-// Walks of a tree recurse, and have to fit on the stack.
-const max_height = 5_000
 
 pub type Trees {
   pub readonly unbindable_rows: List<Bool>,  // Whether each row was posted as unbindable.
@@ -117,8 +114,7 @@ pub fn Trees.add(edit self, take shape: Shape, edit budget: Budget) -> NodeId {
     has_hearer = has_hearer or child.has_hearer
   }
 
-  if height > max_height { fail TooComplex {} }
-
+  budget.allow_height(height)
   node = Node { shape, count, height, latest, has_unbindable, has_hearer }
   budget.spend(work: 50 + node.shape.edges.size * (8 + node.count.limbs.size), memory: node.bytes())
   @nodes.push(node)
