@@ -1,6 +1,43 @@
+import big { Nat }
 import sim
+import server/saved_state
+import ./forecasts { Forecast }
+import ./samples { root_mount }
+import ./state { Submission }
 
 test "a forecast that panics ends as failed, so that it isn't tried forever" {
   sim.allow_panics(1)
   expect work_out("not a question", 10) is :failed
+}
+
+// Red's first forecast was answered by an earlier release, whose rules made it 9 mounts. A repeat,
+// under `cap`, was still waiting when this release started. It now takes its turn.
+fn after_a_release(cap: Cap) -> (State, access.Viewer) {
+  checked = questions.check(json.encode(Question { table: [root_mount(:private)], script: [] }))
+  digest = "3:{checked.digest.cut(':').1 else panic("it starts with its version")}"
+  repeat = Submission { digest, cap, submitted_at: Moment.epoch() }
+  forecast = Forecast { cap: 5, posted: Nat.from_u64(9), steps: [], is_counted: true, table: none }
+
+  var state = State {}
+  state.answers.put(("red", digest), Private("red", Frozen.of(Answer { forecast, bytes: 70 })))
+  state.submissions.put(("red", "1"), Private("red", Submission {
+    ..repeat,
+    cap: 5,
+    status: :done,
+  }))
+
+  state.submissions.put(("red", "2"), Private("red", repeat))
+  state.questions.put(("red", "2"), Private("red", checked.text))
+  viewer = access.writer_for(saved_state.fake_tx("red", Moment.epoch()))
+  save(edit state, viewer, decide(access.next_waiting(state, "red") else panic("one is waiting")))
+  (state, viewer)
+}
+
+fn total_of(state: State, viewer: access.Viewer, id: Str) -> Nat? {
+  (try viewer.answer(state, (try viewer.submission(state, id)).digest)).forecast.total()
+}
+
+test "a repeat that waited through a release follows the new rules" {
+  (state, viewer) = after_a_release(cap: 5)
+  expect total_of(state, viewer, "2") == Nat.from_u64(1)
 }
