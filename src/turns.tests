@@ -12,7 +12,7 @@ test "a forecast that panics ends as failed, so that it isn't tried forever" {
 
 // Red's first forecast was answered by an earlier release, whose rules made it 9 mounts. A repeat,
 // under `cap`, was still waiting when this release started. It now takes its turn.
-fn after_a_release(cap: Cap) -> (State, access.Viewer) {
+fn after_a_release(cap: Cap, keeps_first: Bool = true) -> (State, access.Viewer) {
   checked = questions.check(json.encode(Question { table: [root_mount(:private)], script: [] }))
   digest = "3:{checked.digest.cut(':').1 else panic("it starts with its version")}"
   repeat = Submission { digest, cap, submitted_at: Moment.epoch() }
@@ -26,6 +26,7 @@ fn after_a_release(cap: Cap) -> (State, access.Viewer) {
     status: :done,
   }))
 
+  if not keeps_first { state.submissions.remove(("red", "1")) }
   state.submissions.put(("red", "2"), Private("red", repeat))
   state.questions.put(("red", "2"), Private("red", checked.text))
   viewer = access.writer_for(saved_state.fake_tx("red", Moment.epoch()))
@@ -40,4 +41,12 @@ fn total_of(state: State, viewer: access.Viewer, id: Str) -> Nat? {
 test "a repeat that waited through a release follows the new rules" {
   (state, viewer) = after_a_release(cap: 5)
   expect total_of(state, viewer, "2") == Nat.from_u64(1)
+}
+
+test "under any cap, it changes no report that's done, and leaves no answer that nobody asked for" {
+  keeps_first = each(true, false)
+  (state, viewer) = after_a_release(each(1..=12), keeps_first)
+  expect total_of(state, viewer, "2") == Nat.from_u64(1)
+  expect total_of(state, viewer, "1") == if keeps_first { some(Nat.from_u64(9)) } else { none }
+  expect state.answers.all().keys().size == state.submissions.all().keys().size
 }
