@@ -55,7 +55,8 @@
 - A forecast keeps the cap that its team had when it was sent.
 - A repeat waits its turn like any other, and is answered from the same team's work, while that
   team keeps a forecast of it. It's worked out again if a higher cap now lets its table be listed,
-  or if a release has changed these rules. A forecast that's done keeps the report that it had.
+  or if a release has changed these rules, even while it waited. A forecast that's done keeps the
+  report that it had.
 - A forecast's budget is a few seconds' work, 256 MiB of trees, nesting 5,000 deep and 48 MiB of
   steps and table. That's 12 binds of a shared root into itself (834 digits), about 500 of a folder
   onto itself, about 200 that each reach 1,000 mounts, or about 200 steps on a mount that has 100,000

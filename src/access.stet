@@ -2,6 +2,7 @@
 import server/http
 import server/private_rows { Private, Reader }
 import server/saved_state { Tx }
+import ./questions
 import ./state { Answer, Cap, Key, Settings, State, Submission }
 
 // The right to read one team's rows.
@@ -46,7 +47,7 @@ pub fn Viewer.answer(self, state: State, digest: Str) -> Frozen<Answer>? {
   @open(try state.answers.get(@key(digest)))
 }
 
-// `earlier` is the team's last answer to the same table and script.
+// `earlier` is the team's last answer to the same table and script, under today's rules.
 pub data Waiting { id: Text, cap: Cap, question: Text, earlier: Frozen<Answer>? }
 
 // A team's oldest waiting forecast, for the workers, which have no caller.
@@ -60,5 +61,6 @@ pub fn next_waiting(state: State, team: Str) -> Waiting? {
   (key, row) = try state.submissions.all_with_key(it => it.waiting, team).limit(1).to_list().first()
   question = state.questions.get(key) else panic("a waiting submission has its question")
   Submission { cap, digest, .. } = viewer.open(row)
-  Waiting { id: key.1, cap, question: viewer.open(question), earlier: viewer.answer(state, digest) }
+  earlier = if questions.is_current(digest) { viewer.answer(state, digest) } else { none }
+  Waiting { id: key.1, cap, question: viewer.open(question), earlier }
 }

@@ -40,6 +40,9 @@ pub fn check(body: [u8]) -> Checked {
   Checked { digest: "{rules_version}:{codec.hex(sha256.sha256(text))}", text }
 }
 
+// Whether a digest was made under today's rules.
+pub fn is_current(digest: Str) -> Bool { digest.starts_with("{rules_version}:") }
+
 fn check_paths(field: Str, paths: [Text]) {
   if paths.any(path => path.size > max_path_bytes) {
     fail invalid(field, "has a path of over {max_path_bytes} bytes")

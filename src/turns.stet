@@ -106,16 +106,16 @@ fn end_turn(edit state: State, edit tx: Tx, operator: Operator, team: Str, turn:
 
 fn save(edit state: State, viewer: access.Viewer, turn: Turn) {
   var submission = viewer.submission(state, turn.id) else panic("it was just found")
+  asked = viewer.key(submission.digest)
   submission.status = match turn.outcome {
     :answered(answer) => {
+      // One that was sent before the rules changed mustn't replace an answer under the old ones.
+      if not questions.is_current(submission.digest) { submission.digest += ":{turn.id}" }
       state.answers.put(viewer.key(submission.digest), Private(viewer.team(), answer))
       Status.done
     }
     :reused => {
-      if not state.answers.has(viewer.key(submission.digest)) {
-        panic("an answer outlasts its askers")
-      }
-
+      if not state.answers.has(asked) { panic("an answer outlasts its askers") }
       :done
     }
     :failed => :failed
@@ -124,4 +124,5 @@ fn save(edit state: State, viewer: access.Viewer, turn: Turn) {
   submission.is_reused = turn.outcome is :reused
   state.submissions.put(viewer.key(turn.id), Private(viewer.team(), submission))
   state.questions.remove(viewer.key(turn.id))
+  if state.submissions.count_by(it => it.asking, asked) == 0 { state.answers.remove(asked) }
 }
