@@ -8,8 +8,8 @@
   in a form that can be posted: `/a/b//deleted`, or `/net:[1]/b//deleted`.
 
 ## Rules that must always hold
-1. Every count is the number of mounts that I would really get, however large it is. Unless it undoes
-   an untouched bind, an unmount removes just the mounts that Linux would.
+1. Every count is the number of mounts that I would really get, however large it is. Unless it
+   undoes an untouched bind, an unmount removes just the mounts that Linux would.
 2. A table above my cap is never built or listed. I'm told which step and groups are to blame.
    A table within my cap is listed, unless the budget runs out.
 3. An unbindable mount is never copied, and a private mount never receives a propagated copy.
@@ -44,8 +44,8 @@
   posted group's slaves are counted under it even after its last member is unmounted.
 - The last total alone decides the verdict, and a table of exactly the cap is listed.
 - With the result's mounts lined up oldest first, the cause is the step that made the first one past
-  the cap. If the posted mounts that are left are above the cap by themselves, it's the step with the
-  most mounts left, and the earliest on a tie. There's none if no step has any.
+  the cap. If the posted mounts that are left are above the cap by themselves, it's the step with
+  the most mounts left, and the earliest on a tie. There's none if no step has any.
 - If a forecast is too complex, or its copies hold millions of different mounts, the cause goes by
   the totals alone. It's then the first step that added mounts and left the total above the cap for
   good, even if those were unmounted later.
@@ -59,10 +59,10 @@
   report that it had.
 - A forecast's budget is a few seconds' work, 256 MiB of trees, nesting 5,000 deep and 48 MiB of
   steps and table. That's 12 binds of a shared root into itself (834 digits), about 500 of a folder
-  onto itself, about 200 that each reach 1,000 mounts, or about 200 steps on a mount that has 100,000
-  others directly inside it. An unmount looks at each different mount in a shared tree, so about 40
-  of a tree with 100,000 use it up, and so does one that reaches a chain of 10,000 masters that each
-  lose a mount.
+  onto itself, about 200 that each reach 1,000 mounts, or about 200 steps on a mount that has
+  100,000 others directly inside it. An unmount looks at each different mount in a shared tree, so
+  about 40 of a tree with 100,000 use it up, and so does one that reaches a chain of 10,000 masters
+  that each lose a mount.
 - A forecast that runs out of budget says `too_complex`, with the exact counts of the steps that it
   reached, and never estimates. That can happen even if the result is within the cap, as with 1,000
   binds that each reach 50 mounts.

@@ -42,6 +42,8 @@ pub fn build(
   var mounts = List<Mount>(), free_ids = Numbers(host.mounts.map(mount => mount.id))
   for at, each in found {
     shape = trees.nodes[each.node].shape
+
+    // allow(slow-guard): it reads the root once, and keeps out any that couldn't be posted again.
     mount = Mount {
       id: if identities[at].row is some(row) { host.mounts[row].id } else { free_ids.next() },
       parent: each.parent.map(parent => mounts[parent].id),
