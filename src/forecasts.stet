@@ -218,6 +218,7 @@ fn Forecast.largest_step(self) -> Int? {
 
   var largest: Int? = none, most = Nat.zero()
   for at in 0..@steps.size {
+    // `largest` is the answer for the steps so far.
     invariant @is_largest(largest, at)
     invariant most.value() == if largest is some(step) { @tally(step).added.value() } else { 0 }
 

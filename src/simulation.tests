@@ -559,7 +559,7 @@ fn compare_unmounts_with_model(seed: u64) {
 }
 
 // Random steps seldom copy what an unmount has left beneath a stack. So this starts with that, and
-// runs the script whole, with each unmount as a last step that the others can look ahead to.
+// runs the script whole, with each unmount as a last step that mustn't change the others.
 fn compare_lowered_with_model(seed: u64) {
   var rng = random.new(seed)
   kinds: [Propagation; 5] = [:private, :unbindable, slave_of(2), slave_of(3), peer(4, master: 2)]
