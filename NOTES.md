@@ -1,47 +1,62 @@
 # Notes
 
 ## Open questions
-- **Can every listed table be posted again?** Its form is always accepted, but a request's limits
-  still apply. A listing can have 48 MiB, and binds can nest a path or a root past 4,096 bytes.
-- **What does a bind from inside a deleted folder or a namespace do?** Linux would refuse it, as it
-  would any path that doesn't exist. Here every path exists, so it's counted, and its root is listed
-  in a form that can be posted: `/a/b//deleted`, or `/net:[1]/b//deleted`.
+None.
 
 ## Rules that must always hold
 1. Every count is the number of mounts that I would really get, however large it is. Unless it
-   undoes an untouched bind, an unmount removes just the mounts that Linux would.
+   undoes an untouched bind, an unmount removes just the mounts that Linux would. Both hold after a
+   make too, even one that named more mounts than could ever be built.
 2. A table above my cap is never built or listed. I'm told which step and groups are to blame.
    A table within my cap is listed, unless the budget runs out.
-3. An unbindable mount is never copied, and a private mount never receives a propagated copy.
+3. An unbindable mount is never copied, and a private mount never receives a propagated copy. That
+   goes for one that I've made so, until a later step changes it again.
 4. Unmounting a bind that nothing has touched since removes exactly the mounts that it added.
 5. My forecasts run in the order that I sent them, and another team's backlog doesn't hold them up.
 6. A forecast that was accepted gets its answer, even after a crash.
 7. No other team can see or change my forecasts, my cap or my keys.
 8. A key can't delete a waiting forecast, or another team's.
+9. A make adds, removes and moves no mount. It changes only those that it names, and the slaves of a
+   group that it empties.
 
 ## Other rules
 - Every path is taken to be a folder that exists, with no symbolic links. It has to be absolute, with
   no empty, `.` or `..` parts.
 - Mounts with the same deleted or namespace `root` show the same folder. No plain root shows it, and
   it holds no plain root's folder. `/a//deleted` does hold `/a/b//deleted`.
+- A bind from inside a deleted or namespace root is counted, though Linux would refuse it. Its root
+  is listed in a form that can be posted: `/a/b//deleted`, or `/net:[1]/b//deleted`.
 - A mount that has `propagate_from` is posted with that group as its `master`.
 - As on Linux, a lookup starts at the root mount even if others are stacked on it, a mount that's
   attached to a shared one becomes shared, and a copy slips beneath a mount that's already there.
 - A step that Linux would refuse changes nothing, and the script goes on. Its `refused` is
   `source_is_unbindable`, `not_a_mount_point`, `parent_is_shared` or `target_is_in_source`.
+- A make's target is looked up as a bind's source is, so `/` is the root mount, and it has to be a
+  mount point. A recursive kind also names all that descends from it, even if that's covered or
+  unbindable. A make isn't propagated.
+- `shared` gives a mount that isn't shared a new group, with the master that it had. `slave` makes a
+  shared mount a slave of its group, and leaves any other alone. `private` and `unbindable` take a
+  mount from its group and its master. `shared` and `private` make it bindable again.
+- When a group's last member is unmounted or leaves it, its slaves pass to its master, or have none.
+  That includes a member that has just become its slave.
+- A copy takes the propagation that its original has then. A later make of one leaves the other.
 - An unmount is `umount -l`. It takes the top mount at its path, with all that's inside it. Each of
   those also goes from the same folder on every receiver of its parent, wherever that is, unless
   something inside it there stays. What's stacked on it there, and stays, is lowered into its place.
 - A bind is touched while any of its mounts has been unmounted or moved, or has a later step's mount
   in or on it, or while a later copy holds one of them together with the mount that the bind put it
   on. So merely binding from a bind doesn't touch it.
+- A bind is touched for good once a later make names one of its mounts, or a mount that it put one
+  of them on, even if that changes nothing. A refused make touches nothing.
 - An unmount of an untouched bind's target means that bind, even if its own copies have covered that
   path. If another step has covered it, the unmount means whatever the path leads to.
 - An added mount is counted under the group whose peers and slaves receive it. A group that the
   script made has a line only when a step lands in it, and what it receives as a slave is counted
   under its nearest master that has a line.
 - A step's `groups` are only for what it adds, and `group` is null if its target isn't shared. A
-  posted group's slaves are counted under it even after its last member is unmounted.
+  posted group's slaves are counted under it even after its last member has gone.
+- A make's `added` and `removed` are 0, and its `groups` is empty. It's never the cause, and the
+  mounts that it names still belong to the steps that made them.
 - The last total alone decides the verdict, and a table of exactly the cap is listed.
 - With the result's mounts lined up oldest first, the cause is the step that made the first one past
   the cap. If the posted mounts that are left are above the cap by themselves, it's the step with
@@ -67,7 +82,8 @@
   reached, and never estimates. That can happen even if the result is within the cap, as with 1,000
   binds that each reach 50 mounts.
 - A forecast that hits a bug ends with the status `failed`, and the team's next one runs.
-- A request may have 24 MiB, 100,000 mounts, 1,000 steps and paths of 4,096 bytes.
+- A request may have 24 MiB, 100,000 mounts, 1,000 steps and paths of 4,096 bytes. So may a
+  listing that's posted again, though a listing can be larger, and binds can nest a longer path.
 - A team may have 100 forecasts waiting (then 429), and keep 10,000, or 1 GiB of reports (then 409).
 - Forecasts don't expire. A key may delete its team's that are `done` or `failed`. Its delete of a
   waiting one gets 409 and changes nothing.
