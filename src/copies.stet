@@ -9,7 +9,7 @@ pub fn of(edit trees: Trees, source: Spot, is_recursive: Bool, edit budget: Budg
   claim if succeeds { not trees.nodes[result].has_unbindable }
   claim if succeeds { trees.is_all_bindable(result) } by { unbindable_is_exact(trees, result) }
 
-  if trees.is_unbindable(trees.nodes[source.node].shape) { fail Refusal.source_is_unbindable }
+  if trees.nodes[source.node].shape.is_unbindable { fail Refusal.source_is_unbindable }
 
   root = trees.place(source.folder, edit budget)
   shape = trees.nodes[source.node].shape
@@ -36,7 +36,7 @@ fn prune(edit trees: Trees, node: NodeId, edit budget: Budget) -> Pruned {
 
   if not trees.nodes[node].has_unbindable { return Pruned { node, ends_stack: false } }
 
-  if trees.is_unbindable(trees.nodes[node].shape) { return Pruned { node: none, ends_stack: true } }
+  if trees.nodes[node].shape.is_unbindable { return Pruned { node: none, ends_stack: true } }
 
   shape = copy trees.nodes[node].shape
   budget.spend(work: 40 * shape.edges.size)

@@ -4,7 +4,7 @@ import ./samples { mount, peer, root_mount, slave_of }
 // Lists a posted table, after taking out the mounts at these addresses.
 fn listed(mounts: [Mount], without: [Address] = []) -> List<Mount> {
   host = Host(mounts)
-  var trees = Trees(host), lineage = Lineage(host), budget = Budget {}
+  var trees = Trees(), lineage = Lineage(host), budget = Budget {}
   var root = trees.load(host, lineage.posted, edit budget)
   for address in without { root = trees.replace(root, address, none, edit budget) }
   build(host, trees, root, edit lineage, edit budget)

@@ -79,27 +79,16 @@ proof fn counts_are_kept(lists: [List<Edge>], older: [Node], nodes: [Node]) {
   claim lists.sum(edges => count_of(edges, nodes)) == lists.sum(edges => count_of(edges, older))
 }
 
-// Whether the trees know just which of this host's mounts are unbindable.
-pub spec fn Trees.is_for(self, host: Host) -> Bool {
-  @unbindable_rows.size == host.mounts.size and every row, mount in host.mounts {
-    @unbindable_rows[row] == (mount.propagation is :unbindable)
-  }
-}
-
-spec fn is_unbindable_in(shape: Shape, rows: [Bool]) -> Bool {
-  shape.presence is :mounted and rows.get(shape.row) == true
-}
-
 pub spec fn holds_at(node: NodeId, nodes: [Node]) -> Bool {
   nodes.get(Int(node))?.has_unbindable == true
 }
 
-// Whether none of the mounts that a node stands for was posted as unbindable, or is a copy of one.
+// Whether none of the mounts that a node stands for is unbindable.
 pub spec fn Trees.is_all_bindable(self, node: NodeId) -> Bool {
   decreases Int(node)
 
   shape = @nodes.get(Int(node))?.shape else return false
-  not is_unbindable_in(shape, @unbindable_rows)
+  not shape.is_unbindable
     and every edge in shape.edges { edge.node < node and @is_all_bindable(edge.node) }
 }
 

@@ -56,23 +56,24 @@ pub type Simulation {
   root: NodeId,
   before: List<Snapshot> = [],  // One for each step so far.
 }
-  claim @trees.is_for(@host)
 
 pub fn Simulation.new(take host: Host, take budget: Budget) -> Simulation {
   claim if succeeds {
     result.mounts() == (old host).mounts.size and result.steps_run() == 0
   }
 
-  // A mount that was posted as private or unbindable starts out hearing no group.
+  // A mount that was posted as private or unbindable starts out hearing no group, and just
+  // those that were posted as unbindable start out so.
   claim if succeeds {
     every node in result.trees.nodes {
       (old host).mounts.get(node.shape.row) is some(mount)
         and (node.shape.hears is none) == (mount.propagation is :private | :unbindable)
+        and node.shape.is_unbindable == (mount.propagation is :unbindable)
     }
   }
 
   lineage = Lineage(host)
-  var trees = Trees(host)
+  var trees = Trees()
   root = trees.load(host, lineage.posted, edit budget)
   proof count_is_exact(trees, root)
   Simulation { host, lineage, trees, watches: Watches(), names: Names(), budget, root }

@@ -31,6 +31,7 @@ pub data Shape {
   row: Int,  // The posted mount that this is, or is descended from.
   root: Place,
   presence: Presence,
+  is_unbindable: Bool,
 
   // The nearest watched group that these mounts get copies through (see propagation.Watches).
   hears: GroupId?,
@@ -38,7 +39,8 @@ pub data Shape {
   edges: List<Edge>,  // Sorted by place.
   moved: Move? = none,
 }
-  where presence is :mounted or hears is none  // What has been unmounted receives nothing.
+  where presence is :mounted or hears is none,  // What has been unmounted receives nothing.
+    not is_unbindable or (presence is :mounted and hears is none)
 
 // Everything but `shape` is about the node and all that it leads to. `latest` is the highest key.
 pub data Node {
@@ -51,7 +53,6 @@ pub data Node {
 }
 
 pub type Trees {
-  pub readonly unbindable_rows: List<Bool>,  // Whether each row was posted as unbindable.
   pub readonly nodes: List<Node> = [],
   pub readonly places: List<Text> = [],
   place_ids: Map<Text, Place> = Map(),
@@ -59,19 +60,10 @@ pub type Trees {
   claim every at, node in @nodes { node.is_sound(@nodes[..at]) }
   claim every node in @nodes {
     node.has_unbindable
-      == (is_unbindable_in(node.shape, @unbindable_rows)
-        or any edge in node.shape.edges { holds_at(edge.node, @nodes) })
+      == (node.shape.is_unbindable or any edge in node.shape.edges { holds_at(edge.node, @nodes) })
   }
 
-pub fn Trees.new(host: Host) -> Trees {
-  claim result.is_for(host) and result.nodes.is_empty()
-
-  Trees { unbindable_rows: host.mounts.map(mount => mount.propagation is :unbindable) }
-}
-
-pub fn Trees.is_unbindable(self, shape: Shape) -> Bool {
-  shape.presence is :mounted and @unbindable_rows[shape.row]
-}
+pub fn Trees.new() -> Trees { Trees {} }
 
 pub fn Trees.place(edit self, path: Str, edit budget: Budget) -> Place {
   if @place_ids.get(path) is some(known) { return known }
@@ -99,12 +91,11 @@ pub fn Trees.add(edit self, take shape: Shape, edit budget: Budget) -> NodeId {
   }
 
   var count = Nat.from_u64(if shape.presence is :unmounted { 0 } else { 1 })
-  var height = 1, latest = Key(0), has_unbindable = @is_unbindable(shape)
+  var height = 1, latest = Key(0), has_unbindable = shape.is_unbindable
   var has_hearer = shape.hears is not none
   for at, edge in shape.edges {
     invariant has_unbindable
-      == (is_unbindable_in(shape, @unbindable_rows)
-        or any done in shape.edges[..at] { holds_at(done.node, @nodes) })
+      == (shape.is_unbindable or any done in shape.edges[..at] { holds_at(done.node, @nodes) })
 
     child = @nodes[edge.node]
     count = count.add(child.count)
@@ -139,10 +130,12 @@ pub fn Trees.load(edit self, host: Host, ties: [Tie], edit budget: Budget) -> No
     Int(result) < @nodes.size and count_at(result, @nodes) == host.mounts.size
   }
 
-  // Each new node hears what its row does.
+  // Each new node hears what its row does, and is unbindable if that is.
   claim if succeeds {
     every at in old @nodes.size..@nodes.size {
-      ties.get(@nodes[at].shape.row) is some(tie) and @nodes[at].shape.hears == tie.hears()
+      ties.get(@nodes[at].shape.row) is some(tie)
+        and @nodes[at].shape.hears == tie.hears()
+        and @nodes[at].shape.is_unbindable == (tie is :unbindable)
     }
   }
 
@@ -171,6 +164,7 @@ pub fn Trees.load(edit self, host: Host, ties: [Tie], edit budget: Budget) -> No
       row,
       root: @place(paths.folder_of(mount.root), edit budget),
       presence: :mounted,
+      is_unbindable: ties[row] is :unbindable,
       hears: ties[row].hears(),
       edges: children[row].reversed().sorted_by(edge => Int(edge.place)),
     }
@@ -198,6 +192,7 @@ pub fn Shape.attach(edit self, edge: Edge) {
 pub fn Shape.unmount(edit self) {
   root = @root
   @hears = none
+  @is_unbindable = false
   @presence = :unmounted
   @edges.retain(edge => edge.place == root)
 }

@@ -4,7 +4,7 @@ import ./samples { mount, root_mount }
 
 fn loaded(mounts: [Mount]) -> (Trees, NodeId) {
   host = Host([root_mount(:private)] + mounts)
-  var trees = Trees(host), budget = Budget {}
+  var trees = Trees(), budget = Budget {}
   root = trees.load(host, Lineage(host).posted, edit budget)
   (trees, root)
 }
