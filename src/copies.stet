@@ -27,7 +27,7 @@ pub fn of(edit trees: Trees, source: Spot, is_recursive: Bool, edit budget: Budg
 data Pruned { node: NodeId?, ends_stack: Bool }
 
 // Leaves out each unbindable mount, with all that's mounted in it or on it. Those are never copied,
-// so there's only one way to each, and no need to remember what has been pruned.
+// so this only walks the ways to posted ones and to makes' targets, and needn't remember them.
 fn prune(edit trees: Trees, node: NodeId, edit budget: Budget) -> Pruned {
   claim if succeeds { (old trees).nodes.is_prefix_of(trees.nodes) }
   claim if succeeds and result.node is some(kept) {

@@ -5,6 +5,7 @@
 import ./budget { Budget }
 import ./hosts { Host, PeerGroup }
 import ./numbers { Numbers }
+import ./scripts { Kind }
 
 // Names what attached a mount: a row of the host's table or, after those, a step of the script.
 pub type Key = u32
@@ -26,8 +27,9 @@ pub fn Tie.hears(self) -> GroupId? {
 }
 
 // The step `key` made this group for the copies, received by `receiver`, of the mount that's at
-// `position` in its source.
-pub data Birth { key: Key, receiver: GroupId, position: Address }
+// `position` in its source. A make has no receiver, and made it for the mount that's at `position`
+// in its target.
+pub data Birth { key: Key, receiver: GroupId?, position: Address }
 
 pub type Origin = posted(PeerGroup) | made(Birth)
 pub data Group { origin: Origin, master: GroupId? }
@@ -39,6 +41,15 @@ pub data Attachment {
   moved_to: Address? = none,  // The destination of a move.
 }
 
+// A make that was carried out.
+pub data Remake { key: Key, kind: Kind, target: Address }
+
+// Whether it named the mount that was then at `address`.
+fn Remake.names(self, address: [Key]) -> Bool {
+  address.first_items(@target.size) == @target
+    and (@kind.is_recursive or address.size == @target.size)
+}
+
 // `row` is the posted mount that this one is, if it isn't a copy.
 pub data Identity { tie: Tie, row: Int? }
 
@@ -46,8 +57,9 @@ pub type Lineage {
   pub readonly groups: List<Group>,  // Each comes after its master, and posted ones first.
   pub readonly posted: List<Tie>,    // By row.
   pub readonly attachments: Map<Key, Attachment> = Map(),
+  pub readonly remakes: List<Remake> = [],  // Those so far, in order.
   made: Map<Birth, GroupId> = Map(),
-  traced: Map<Address, Identity> = Map(),
+  traced: Map<Address, Identity> = Map(),  // As each was when it came to its address.
   numbered: Map<GroupId, Int> = Map(),
   free_numbers: Numbers,
 }
@@ -81,6 +93,18 @@ pub fn Lineage.record(edit self, key: Key, take attachment: Attachment) {
   @attachments[key] = attachment
 }
 
+pub fn Lineage.record_remake(edit self, take remake: Remake) { @remakes.push(remake) }
+
+// Forgets the makes from the step `key` on, until they're run again.
+pub fn Lineage.rewind_to(edit self, key: Key) { @remakes.truncate(@remakes_before(key).size) }
+
+pub fn Lineage.remakes_before(self, key: Key) -> [Remake] {
+  @remakes[..@remakes.partition_point(remake => remake.key < key)]
+}
+
+// A key that's after every step's.
+pub const end_of_script: Key = u32.max_value()
+
 // The number that a forecast shows for a group. One that the script made gets it when first shown.
 pub fn Lineage.number(edit self, group: GroupId) -> Int {
   if @groups[group].origin is :posted(posted) { return posted.number }
@@ -89,8 +113,51 @@ pub fn Lineage.number(edit self, group: GroupId) -> Int {
 }
 
 pub fn Lineage.trace(edit self, address: [Key], edit budget: Budget) -> Identity {
-  budget.spend(work: 20 + 4 * address.size)
+  @trace_before(address, end_of_script, edit budget)
+}
+
+// Traces a mount as it was just before the step `end`.
+fn Lineage.trace_before(edit self, address: [Key], end: Key, edit budget: Budget) -> Identity {
   key = address.max() else 0
+  var identity = @trace_placed(address, key, edit budget)
+
+  // The makes that named it, latest first. Those before one that cut all its ties don't matter.
+  var named = List<Int>()
+  for at in reverse @remakes_before(key).size..@remakes_before(end).size {
+    budget.spend(work: 3 + @remakes[at].target.size / 8)
+    if not @remakes[at].names(address) { continue }
+
+    named.push(at)
+    if @remakes[at].kind.change is :private | :unbindable { break }
+  }
+
+  for at in named.reversed() {
+    identity.tie = @remade(identity.tie, at, address, edit budget)
+  }
+
+  identity
+}
+
+// What the make at `at` does to the tie of the mount at `address`. A group that this leaves with no
+// members is kept, since its slaves still get what its master sends.
+fn Lineage.remade(edit self, tie: Tie, at: Int, address: [Key], edit budget: Budget) -> Tie {
+  match @remakes[at].kind.change {
+    :shared => {
+      if tie is :member(_) { return tie }
+
+      position = copy address[@remakes[at].target.size..]
+      birth = Birth { key: @remakes[at].key, receiver: none, position }
+      :member(@group_for(birth, tie.hears(), edit budget))
+    }
+    :slave => if tie is :member(group) { :slave(group) } else { tie }
+    :private => :private
+    :unbindable => :unbindable
+  }
+}
+
+// Traces a mount as it was placed by `key`, which is the latest in its address.
+fn Lineage.trace_placed(edit self, address: [Key], key: Key, edit budget: Budget) -> Identity {
+  budget.spend(work: 20 + 4 * address.size)
   if key < @posted.size {
     row = Int(address.last() else 0)
     return Identity { tie: @posted[row], row }
@@ -110,7 +177,7 @@ fn Lineage.trace_attached(edit self, address: [Key], key: Key, edit budget: Budg
   Attachment { source, group, moved_to } = copy @attachments[key]
   split = address.find_last_where(each => each == key) else panic("the key is from the address")
   (receiver, position) = (address[..split], address[split + 1..])
-  original = @trace(source + position, edit budget)
+  original = @trace_before(source + position, key, edit budget)
   row = if moved_to is some(destination) and destination == receiver { original.row } else { none }
   destination = group else return Identity { tie: original.tie, row }
 
@@ -125,7 +192,7 @@ fn Lineage.trace_attached(edit self, address: [Key], key: Key, edit budget: Budg
 
   // A moved tree can receive copies of itself, which it does as it was before the move.
   before = if receiver.find(key) is some(at) { source + receiver[at + 1..] } else { copy receiver }
-  tie: Tie = match @trace(before, edit budget).tie {
+  tie: Tie = match @trace_before(before, key, edit budget).tie {
     :member(own) => :member(@relay(own, destination, joined, key, position, edit budget))
     :slave(master) => :slave(@relay(master, destination, joined, key, position, edit budget))
     :private | :unbindable => panic("a private mount never receives a copy")

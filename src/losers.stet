@@ -211,6 +211,7 @@ fn Search.gather(edit self, names: Names, edit budget: Budget) -> Map<GroupId, L
     id = @losses.union(@entered[name], edit budget)
     match names.spellings[name] {
       :posted(group) => by_posted[group] = id
+      :remade(_) => {}
       :extended(above, key) => @enter(above, @losses.add([], [(key, id)], edit budget))
     }
   }

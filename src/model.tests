@@ -1,7 +1,7 @@
 // A slow, plain model of mount propagation, which builds every mount and every group as the kernel
 // does. It calls none of the program's code.
 import ./hosts { Mount, Propagation, Shared, Slave }
-import ./scripts { Refusal, Step, Transfer }
+import ./scripts { Make, Refusal, Step, Transfer }
 
 type Folder = List<Text>
 
@@ -282,9 +282,31 @@ fn Model.move(edit self, transfer: Transfer) -> Effect {
   @effect_of(copies, target, ids.size)
 }
 
-// Removes one mount. If it was the last of its group, the group's slaves pass to its master.
+fn Model.make(edit self, make: Make) -> Effect {
+  (target, folder) = @look_up(make.target, false)
+  if folder != @mounts[target].root { return Effect { refused: :not_a_mount_point } }
+
+  for id in @subtree(target, _ => make.kind is :rshared | :rslave | :rprivate | :runbindable) {
+    was = copy @mounts[id]
+    @mounts[id] = match make.kind {
+      :shared | :rshared => Built { ..was, group: was.group else @fresh(), is_unbindable: false }
+      :slave | :rslave => Built { ..was, group: none, master: was.group else was.master }
+      :private | :rprivate => Built { ..was, group: none, master: none, is_unbindable: false }
+      :unbindable | :runbindable => Built { ..was, group: none, master: none, is_unbindable: true }
+    }
+
+    @pass_on_slaves(was)
+  }
+
+  Effect {}
+}
+
 fn Model.forget(edit self, id: Int) {
-  gone = @mounts.swap_remove(id) else panic("it has gone already")
+  @pass_on_slaves(@mounts.swap_remove(id) else panic("it has gone already"))
+}
+
+// If `gone` was the last of its group, the group's slaves pass to its master.
+fn Model.pass_on_slaves(edit self, gone: Built) {
   if gone.group is none or @mounts.any((_, mount) => mount.group == gone.group) { return }
   for other in @mounts.keys() {
     if @mounts[other].master == gone.group { @mounts[other].master = gone.master }
@@ -364,6 +386,7 @@ pub fn Model.run(edit self, step: Step) -> Effect {
     :rbind(transfer) => @bind(transfer, true)
     :move(transfer) => @move(transfer)
     :unmount(removal) => @unmount(removal.target)
+    :make(make) => @make(make)
   }
 }
 

@@ -1,14 +1,14 @@
 // Names peer groups so that a walk down a tree can tell which one each mount is in, where tracing
 // each mount's lineage would take too long.
 //
-// A name is a posted group and then some keys. A group that a step made is named by its birth: the
-// name of the receiver, the step's key, and then the position in the copy. So a child's name is its
-// parent's and one more key, unless the child has kept the group of its source.
+// A name is a posted group or a make, and then some keys. A group that a step made is named by its
+// birth: the name of the receiver if there's one, the step's key, and then the position. So a
+// child's name is its parent's and one more key, unless the child has kept the group of its source.
 import ./budget { Budget }
 import ./lineage { GroupId, Key, Lineage }
 
 pub type Name = index of Names.spellings
-pub type Spelling = posted(GroupId) | extended(Name, Key)
+pub type Spelling = posted(GroupId) | remade(Key) | extended(Name, Key)
 
 // A name that a mount has. There are too many to keep, so `name` is none unless it has been spelled
 // out. `era` is that of its latest key.
@@ -127,8 +127,16 @@ fn Names.of_group(edit self, lineage: Lineage, group: GroupId, edit budget: Budg
   :made(birth) = lineage.groups[group].origin else return @spell(:posted(group), edit budget)
 
   // allow(may-not-terminate): a receiver is older than the groups of its copies.
-  var name = @of_group(lineage, birth.receiver, edit budget)
-  for key in [birth.key] + birth.position { name = @spell(:extended(name, key), edit budget) }
+  var name = @spell(
+    if birth.receiver is some(receiver) {
+      :extended(@of_group(lineage, receiver, edit budget), birth.key)
+    } else {
+      :remade(birth.key)
+    },
+    edit budget,
+  )
+
+  for key in birth.position { name = @spell(:extended(name, key), edit budget) }
   name
 }
 

@@ -22,20 +22,21 @@ pub fn Watches.add(edit self, lineage: Lineage, group: GroupId) -> Key? {
 
     watched.add(next)
     earliest = birth.key
-    next = birth.receiver  // Its copies can only be told apart if it can.
+    next = birth.receiver else break  // Its copies can only be told apart if it can.
   }
 
   earliest
 }
 
 // Returns `tree` as the step `key` gives it to `receiver`, with the watched groups that that makes.
+// A make has no receiver, and `tree` is its target.
 pub fn Watches.mark(
   self,
   edit trees: Trees,
   lineage: Lineage,
   tree: NodeId,
   key: Key,
-  receiver: GroupId,
+  receiver: GroupId?,
   edit budget: Budget,
 ) -> NodeId {
   watched = @by_step.get(key) else return tree

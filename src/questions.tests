@@ -24,6 +24,16 @@ test "a refusal names the field" {
   expect bad_field("[") is not none
 }
 
+test "a make needs a kind that's known, and a target" {
+  kind = each("shared", "slave", "private", "unbindable")
+  step = `{"op":"make","target":"/","kind":"` + each("", "r") + kind + `"}`
+  expect bad_field(body(root, step)) is none
+  expect bad_field(body(root, step.replace(kind, "rbind"))) == "script[0].kind"
+  expect bad_field(body(root, `{"op":"make","target":"/"}`)) == "script[0].kind"
+  expect bad_field(body(root, `{"op":"make","kind":"slave"}`)) == "script[0].target"
+  expect bad_field(body(root, step.replace("/", "/".pad_end(4_097, 'a')))) == "script[0]"
+}
+
 test "a question may reach each limit, and not pass it" {
   fits = each(true, false)
   extra = if fits { 0 } else { 1 }

@@ -1,6 +1,6 @@
 // Short ways to write tables and scripts in tests.
 import ./hosts { Mount, Propagation, Shared, Slave }
-import ./scripts { Removal, Step, Transfer }
+import ./scripts { Kind, Make, Removal, Step, Transfer }
 
 pub fn peer(group: Int, master: Int? = none) -> Propagation { :shared(Shared { group, master }) }
 
@@ -19,3 +19,5 @@ pub fn rbind(source: Str, target: Str) -> Step { :rbind(Transfer { source, targe
 pub fn move(source: Str, target: Str) -> Step { :move(Transfer { source, target }) }
 
 pub fn unmount(target: Str) -> Step { :unmount(Removal { target }) }
+
+pub fn make(kind: Kind, target: Str) -> Step { :make(Make { kind, target }) }

@@ -4,13 +4,14 @@ import json { Json }
 import ./budget { Budget }
 import ./copies
 import ./hosts { Host, Mount }
-import ./lineage { Attachment, GroupId, Key, Lineage }
+import ./lineage { Attachment, GroupId, Key, Lineage, Remake }
 import ./listing
 import ./losers
 import ./makers
 import ./names { Names }
 import ./propagation { Reach, Watches }
-import ./scripts { Refusal, Step, Transfer }
+import ./remaking { Remaking }
+import ./scripts { Make, Refusal, Step, Transfer }
 import ./trees { Edge, Move, NodeId, Shape, Spot, Trees, count_is_exact, unbindable_is_exact }
 import ./undoing
 import ./unmounting
@@ -52,6 +53,7 @@ pub type Simulation {
   trees: Trees,
   watches: Watches,
   names: Names,
+  remaking: Remaking = Remaking(),
   budget: Budget,
   root: NodeId,
   before: List<Snapshot> = [],  // One for each step so far.
@@ -166,7 +168,7 @@ fn Simulation.run_through(edit self, script: [Step], count: Int) -> Effect {
 fn Simulation.watch_ahead(edit self, steps: [Step]) -> Key? {
   var keys = List<Key>()
   for step in steps {
-    if step is :unmount(_) { continue }
+    if step is :unmount(_) | :make(_) { continue }
 
     spot = @trees.find_top(@root, step.target(), edit @budget)
     group = @trees.group_of(spot.node, spot.address, edit @lineage, edit @budget) else continue
@@ -179,6 +181,8 @@ fn Simulation.watch_ahead(edit self, steps: [Step]) -> Key? {
 fn Simulation.rewind_to(edit self, step: Int) {
   @root = @before[step].root
   @trees.truncate(@before[step].node_count, edit @budget)
+  @remaking.truncate(@before[step].node_count, edit @budget)
+  @lineage.rewind_to(@lineage.key_of_step(step))
   @before.truncate(step)
 }
 
@@ -198,6 +202,10 @@ fn Simulation.apply(edit self, step: Step, key: Key) -> List<Growth> {
     :move(transfer) => @move(transfer, key)
     :unmount(removal) => {
       @unmount(removal.target)
+      []
+    }
+    :make(make) => {
+      @make(make, key)
       []
     }
   }
@@ -265,6 +273,18 @@ fn Simulation.move(edit self, transfer: Transfer, key: Key) -> List<Growth> {
 
 fn Simulation.moved(edit self, node: NodeId, move: Move) -> NodeId {
   @trees.add(Shape { ..@trees.nodes[node].shape, moved: move }, edit @budget)
+}
+
+fn Simulation.make(edit self, make: Make, key: Key) {
+  target = @trees.find(@root, make.target, edit @budget)
+  if not @trees.is_mount_root(target) { fail Refusal.not_a_mount_point }
+
+  @lineage.record_remake(Remake { key, kind: make.kind, target: target.address })
+  changed = @remaking.apply(edit @trees, target.node, make.kind, edit @budget)
+  marked = @watches.mark(edit @trees, @lineage, changed, key, none, edit @budget)
+  if marked != target.node {
+    @root = @trees.replace(@root, target.address, marked, edit @budget)
+  }
 }
 
 fn Simulation.unmount(edit self, path: Str) {

@@ -4,7 +4,8 @@ import ./forecasts
 import ./hosts { Propagation }
 import ./model { Model }
 import ./questions { Question }
-import ./samples { bind, mount, move, peer, rbind, root_mount, slave_of, unmount }
+import ./scripts { Kind }
+import ./samples { bind, make, mount, move, peer, rbind, root_mount, slave_of, unmount }
 
 data Ran { steps: List<StepCount>, table: List<Mount>? }
 
@@ -421,7 +422,10 @@ fn random_step(edit rng: random.Rng, table: [Mount]) -> Step {
 
 const model_limit = 250
 
-fn compare_with_model(seed: u64, roots: [Text] = plain_roots) {
+// Draws a step for a table.
+type Draw = fn(edit random.Rng, [Mount]) -> Step
+
+fn compare_with_model(seed: u64, roots: [Text] = plain_roots, draw: Draw = random_step) {
   var rng = random.new(seed)
   table = random_table(edit rng, roots)
   var model = Model(table), simulation = Simulation(Host(table), Budget {}), steps = List<Step>()
@@ -432,7 +436,7 @@ fn compare_with_model(seed: u64, roots: [Text] = plain_roots) {
     expected = listed_model.list()
     expect listed.list(model_limit) == expected
 
-    steps.push(random_step(edit rng, expected))
+    steps.push(draw(edit rng, expected))
     count = simulation.advance(steps)
     counts.push(count)
     if not listing.is_within_cap(count.total, model_limit) { break }
@@ -842,4 +846,26 @@ test "an unbindable mount is never copied, and a private one never receives a co
       before = after
     }
   }
+}
+
+// Makes are mostly of the kinds that leave something to propagate.
+fn random_make(edit rng: random.Rng, table: [Mount]) -> Step {
+  likely: [Kind; 6] = [:shared, :rshared, :rshared, :slave, :rslave, :private]
+  kind = if rng.below(2) == 0 { one_of(edit rng, likely) } else { one_of(edit rng, Kind.all) }
+  path = one_of(edit rng, table).path
+  make(kind, if rng.below(12) == 0 { somewhere_in(edit rng, path) } else { path })
+}
+
+fn step_or_make(edit rng: random.Rng, table: [Mount]) -> Step {
+  step = random_step(edit rng, table)
+  if step is :unmount(_) { random_make(edit rng, table) } else { step }
+}
+
+test "the model agrees on scripts with makes" (seed: u64) {
+  compare_with_model(seed, draw: step_or_make)
+}
+
+test "so it does in 1,000 more worlds with makes" {
+  set_time_limit(5m)
+  for seed in 0..1_000 { compare_with_model(u64(seed), draw: step_or_make) }
 }

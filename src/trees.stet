@@ -212,9 +212,13 @@ fn Shape.position_of(self, key: Key) -> Int {
 // Where a path leads: a mount, and a folder of its file system.
 pub data Spot { address: Address, node: NodeId, folder: Text }
 
+pub fn Trees.is_mount_root(self, spot: Spot) -> Bool {
+  spot.folder == @places[@nodes[spot.node].shape.root]
+}
+
 // Whether the spot is the root of a mount that's attached to another.
 pub fn Trees.is_mount_point(self, spot: Spot) -> Bool {
-  not spot.address.is_empty() and spot.folder == @places[@nodes[spot.node].shape.root]
+  not spot.address.is_empty() and @is_mount_root(spot)
 }
 
 // Looks up a path. As on Linux, that starts at the root mount, even if others are stacked on it.
