@@ -40,6 +40,7 @@ data Built {
   placed_by: Int = 0,      // The step that made it or last moved it.
   attached_by: Int = 0,    // The step that named it, or named the mount that it's a copy of.
   put_in: List<Int> = [],  // The steps whose mounts it was put in or on.
+  hosted: List<Int> = [],  // The steps that put a mount directly on this very one.
 }
 
 // What a step did. `received` has the number of receivers under each group, with 0 for none.
@@ -52,6 +53,7 @@ pub type Model {
   numbers: Map<Int, Int> = Map(),  // What each new group is shown as.
   step: Int = 0,
   binds: Map<Int, (Text, Int)> = Map(),  // By step, each one's target and how many mounts it added.
+  touched: Set<Int> = Set(),             // The steps that makes have touched.
   last_id: Int = 1_000_000,              // New mounts and groups count up from here.
 }
 
@@ -145,6 +147,7 @@ fn Model.loosen(self, ids: [Int]) -> Loose {
     ..@mounts[id],
     posted_id: none,
     made_by: @step,
+    hosted: [],
     parent: ids.find_where(other => other == @mounts[id].parent),
   })
 }
@@ -152,6 +155,7 @@ fn Model.loosen(self, ids: [Int]) -> Loose {
 // Notes that this step has put a tree, whose root is the first of `ids`, on `parent`.
 fn Model.stamp(edit self, ids: [Int], parent: Int) {
   put_in = @mounts[parent].put_in + [@mounts[parent].placed_by]
+  @mounts[parent].hosted.push(@step)
   @mounts[ids[0]].attached_by = @step
   for id in ids {
     @mounts[id].placed_by = @step
@@ -288,6 +292,7 @@ fn Model.make(edit self, make: Make) -> Effect {
 
   for id in @subtree(target, _ => make.kind is :rshared | :rslave | :rprivate | :runbindable) {
     was = copy @mounts[id]
+    @touched.extend(was.hosted + [was.made_by])
     @mounts[id] = match make.kind {
       :shared | :rshared => Built { ..was, group: was.group else @fresh(), is_unbindable: false }
       :slave | :rslave => Built { ..was, group: none, master: was.group else was.master }
@@ -343,7 +348,9 @@ fn Model.undo(edit self, step: Int, path: Str) -> Bool {
     mount.placed_by > step and (mount.attached_by == step or mount.put_in.has(step))
   })
 
-  if is_touched or @binds.get(step) != (Text(path), added.size) { return false }
+  if is_touched or @touched.has(step) or @binds.get(step) != (Text(path), added.size) {
+    return false
+  }
 
   for id in added.sorted().reversed() { @detach(id) }
   true

@@ -43,8 +43,8 @@ pub fn Step.paths(self) -> List<Text> {
 // A step that Linux would refuse changes nothing, and the script goes on.
 pub type Refusal =
   | source_is_unbindable  // A bind of an unbindable mount, or a move of one under a shared mount.
-  | not_a_mount_point  // A move, unmount or make of a plain folder, or one of the first two of /.
-  | parent_is_shared  // A move of a mount that's on a shared one.
-  | target_is_in_source  // A move of a mount into itself.
+  | not_a_mount_point     // It names a plain folder, or moves or unmounts the root mount.
+  | parent_is_shared      // A move of a mount that's on a shared one.
+  | target_is_in_source   // A move of a mount into itself.
 
 pub Refusal is Json

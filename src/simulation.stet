@@ -41,8 +41,8 @@ pub data Tally { added: Nat, total: Nat }
 
 data Effect { refused: Refusal? = none, groups: List<Growth> = [] }
 
-// How things stood before a step, and its target if it's a bind.
-data Snapshot { root: NodeId, node_count: Int, bound: Text? }
+// How things stood before a step, its target if it's a bind, and what it touched if it's a make.
+data Snapshot { root: NodeId, node_count: Int, bound: Text?, touched: Set<Key> = Set() }
 
 // A step landed in a group that the trees didn't tell apart, and have to from the step `key` on.
 data Rewind { key: Key }
@@ -279,6 +279,10 @@ fn Simulation.make(edit self, make: Make, key: Key) {
   target = @trees.find(@root, make.target, edit @budget)
   if not @trees.is_mount_root(target) { fail Refusal.not_a_mount_point }
 
+  first = @lineage.key_of_step(0)
+  @before[key - first].touched =
+    undoing.touched_by_make(@trees, target, make.kind.is_recursive, first, edit @budget)
+
   @lineage.record_remake(Remake { key, kind: make.kind, target: target.address })
   changed = @remaking.apply(edit @trees, target.node, make.kind, edit @budget)
   marked = @watches.mark(edit @trees, @lineage, changed, key, none, edit @budget)
@@ -312,7 +316,7 @@ fn Simulation.without_bind(edit self, path: Str, spot: Spot) -> NodeId? {
   key = try spot.address.max()
   step = Int(key) - @lineage.key_of_step(0)
   before = try @before.get(step)
-  if before.bound != path { return none }
+  if before.bound != path or @before[step..].any(later => later.touched.has(key)) { return none }
   undoing.undo(edit @trees, @root, key, before.root, @before[step + 1].root, edit @budget)
 }
 

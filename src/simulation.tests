@@ -869,3 +869,27 @@ test "so it does in 1,000 more worlds with makes" {
   set_time_limit(5m)
   for seed in 0..1_000 { compare_with_model(u64(seed), draw: step_or_make) }
 }
+
+test "a make touches a bind if it names one of its mounts, or one that they were put on" {
+  (step, is_touched) = each(
+    (make(:shared, "/chroot/dev/pts"), true),
+    (make(:shared, "/chroot/dev"), true),
+    (make(:shared, "/"), true),
+    (make(:rshared, "/"), true),
+    (make(:private, "/dev/pts"), false),
+    (make(:rshared, "/dev"), false),
+    (make(:rprivate, "/chroot/dev/x"), false),
+  )
+
+  ran = run(shared_dev(), [rbind("/dev", "/chroot/dev"), step, unmount("/chroot/dev")])
+  expect ran.totals() == ["7", "7", if is_touched { "2" } else { "4" }]
+}
+
+test "so does a make of a mount that received a copy" {
+  table = shared_dev() + [mount(5, 1, "/p", :private), mount(6, 5, "/p/q", peer(1))]
+  (step, is_touched) =
+    each((make(:shared, "/p/q"), true), (make(:rshared, "/p"), true), (make(:private, "/p"), false))
+
+  ran = run(table, [rbind("/dev", "/chroot/dev"), step, unmount("/chroot/dev")])
+  expect ran.totals() == ["12", "12", if is_touched { "4" } else { "6" }]
+}

@@ -2,7 +2,7 @@
 // the other mounts since.
 import ./budget { Budget }
 import ./lineage { Key }
-import ./trees { Edge, NodeId, Shape, Trees }
+import ./trees { Edge, NodeId, Shape, Spot, Trees }
 
 // Returns a tree like `root` without the mounts that the bind `key` added, when it took the tree
 // from `before` to `after`. Returns none if a later step has touched them.
@@ -29,6 +29,41 @@ pub fn undo(
 
   trees.truncate(size, edit budget)
   none
+}
+
+// The steps that a make of `target` touches, which are those that put the mounts that it names
+// where they are, or put another on one of them. `first` is the first step's key.
+pub fn touched_by_make(
+  trees: Trees,
+  target: Spot,
+  is_recursive: Bool,
+  first: Key,
+  edit budget: Budget,
+) -> Set<Key> {
+  // A mount was placed by the latest key in its address, so an edge with an earlier one is a copy.
+  // For each node, this has the earliest key that placed one of its mounts. Parents are taken
+  // first.
+  var placed_by = Map.of_pairs([(target.node, max(target.address.max() else 0, first - 1))])
+  var touched = Set.of(placed_by.values()), waiting = Heap.of([target.node], (a, b) => a > b)
+  while waiting.pop((a, b) => a > b) is some(node) {
+    placed = placed_by[node]
+    if trees.nodes[node].latest <= placed { continue }
+
+    edges = trees.nodes[node].shape.edges
+    budget.spend(work: 100 + 4 * edges.size)
+    for edge in edges {
+      key = max(placed, edge.key)
+      if key > placed { touched.add(key) }
+      if not is_recursive or trees.nodes[edge.node].latest <= key { continue }
+
+      budget.spend(work: 50)
+      if not placed_by.has(edge.node) { waiting.push(edge.node, (a, b) => a > b) }
+      placed_by[edge.node] = min(key, placed_by.get(edge.node) else key)
+    }
+  }
+
+  budget.spend(work: 20 * touched.size)
+  touched
 }
 
 data Touched {}
