@@ -102,6 +102,8 @@ pub fn Lineage.remakes_before(self, key: Key) -> [Remake] {
   @remakes[..@remakes.partition_point(remake => remake.key < key)]
 }
 
+pub fn Lineage.remake(self, key: Key) -> read Remake { @remakes[@remakes_before(key).size] }
+
 // A key that's after every step's.
 pub const end_of_script: Key = u32.max_value()
 

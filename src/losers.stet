@@ -3,7 +3,7 @@
 import ./budget { Budget }
 import ./lineage { GroupId, Key, Lineage }
 import ./losses { LossId, Losses }
-import ./names { Name, Names, Standing }
+import ./names { Name, Names, Standing, own_label, own_name }
 import ./trees { Edge, Node, NodeId, Place, Shape, Spot, Trees }
 
 // What a mount receives, as the losses under the names of its own group and of those upstream.
@@ -30,7 +30,7 @@ pub fn find(
   edit budget: Budget,
 ) -> Losers? {
   var search = Search { losses: Losses() }
-  if names.at(lineage, parent.address, edit budget).labels.first()?.name is some(name) {
+  if own_name(names.at(lineage, parent.address, edit budget)) is some(name) {
     place = trees.place(parent.folder, edit budget)
     search.enter(name, search.losses.add([place], [], edit budget))
   }
@@ -156,15 +156,18 @@ fn Search.visit(
   edit budget: Budget,
 ) -> List<LossId?> {
   Node { shape, latest, has_hearer, .. } = trees.nodes[stop.node]
-  is_all_private = standing.labels.is_empty() and not has_hearer and latest < lineage.key_of_step(0)
+  is_all_private = not standing.may_gain() and not has_hearer and latest < lineage.key_of_step(0)
   if is_all_private { return [] }
 
   // All cuts after the node's latest key have the same effect, so they can share a visit.
   standing.cut = min(standing.cut, latest + 1)
   if @done.get((stop, standing)) is some(known) { return known }
 
-  labels = standing.labels
-  budget.spend(work: 100 + 4 * shape.edges.size, scratch: 128 + 32 * labels.size)
+  labels = standing.gains
+  budget.spend(
+    work: 100 + 4 * shape.edges.size,
+    scratch: 128 + 32 * labels.size + standing.aim_bytes(),
+  )
   var branches = List.filled(labels.size, List<(Key, LossId)>())
   for at, edge in shape.edges {
     next = stop.next(shape, at)
@@ -175,19 +178,19 @@ fn Search.visit(
     // allow(may-not-terminate): a child is older than its parent, and a tree's height is limited.
     for below, loss in @visit(trees, lineage, edit names, next, child, edit budget) {
       id = loss else continue
-      era = names.era(lineage, edge.key)
-      from = labels.find_where(label => label.era_across(era) == child.labels[below].era)
+      from = names.origin(lineage, standing, edge.key, child.gains[below])
       branches[from else panic("a source's names are spelled out")].push((edge.key, id))
     }
   }
 
+  own = own_label(standing)
   var found = List<LossId?>.filled(labels.size, none)
   for at, label in labels {
-    places = if at == 0 { stop.places(shape) } else { [] }
+    places = if at == own { stop.places(shape) } else { [] }
     if places.is_empty() and branches[at].is_empty() { continue }
 
     id = @losses.add(places, branches[at], edit budget)
-    if label.name is some(name) { @enter(name, id) } else { found[at] = id }
+    if label.value.name is some(name) { @enter(name, id) } else { found[at] = id }
   }
 
   @done[(stop, standing)] = found

@@ -5,7 +5,8 @@
 // birth: the name of the receiver if there's one, the step's key, and then the position. So a
 // child's name is its parent's and one more key, unless the child has kept the group of its source.
 import ./budget { Budget }
-import ./lineage { GroupId, Key, Lineage }
+import ./histories { Gain, History }
+import ./lineage { GroupId, Key, Lineage, end_of_script }
 
 pub type Name = index of Names.spellings
 pub type Spelling = posted(GroupId) | remade(Key) | extended(Name, Key)
@@ -19,15 +20,18 @@ pub fn Label.era_across(self, era: Int) -> Int? {
   if era == @era and era % 2 == 0 { none } else { max(era, @era) }
 }
 
-// What a walk knows of a mount.
-pub data Standing {
-  // Each step that shares a mount offers it a name. The oldest is its group's, and there are none
-  // if it isn't shared. The others are for the mounts inside it that weren't yet shared then.
-  labels: List<Label> = [],
+// What a walk knows of a mount. Each step that shares it offers it a name, and the oldest that
+// lasts is its group's. The others are for the mounts inside it. Its names are taken away by any
+// make but one that shares, and by a step that gives it to a slave, so that it isn't a peer of its
+// source.
+pub type Standing = History<Label>
 
-  // The latest step that gave it to a slave, so that it isn't a peer of its source, or else 0.
-  cut: Key = 0,
+// Which of its names is its group's, if it's shared.
+pub fn own_label(standing: Standing) -> Int? {
+  standing.gains.find_where(gain => gain.span.lasts())
 }
+
+pub fn own_name(standing: Standing) -> Name? { standing.gains[try own_label(standing)].value.name }
 
 pub type Names {
   pub readonly spellings: List<Spelling> = [],  // Each comes after the one that it extends.
@@ -44,7 +48,8 @@ pub fn Names.note_nested(edit self, key: Key) { @nested.push_unique(key) }
 
 // A name that the posted table gave says nothing of the posted mounts inside, and nor does one from
 // a nested move about the copies that it put inside. Each of those has an even era to itself, and
-// the steps between them share an odd one. Only the oldest name of an era can ever be a group's.
+// the steps between them share an odd one. Only the oldest name of an era can ever be a group's,
+// unless a make comes between them.
 pub fn Names.era(self, lineage: Lineage, key: Key) -> Int {
   if key < lineage.key_of_step(0) { return 0 }
 
@@ -61,7 +66,7 @@ pub fn Names.at(edit self, lineage: Lineage, address: [Key], edit budget: Budget
     }
   }
 
-  @spell_out(lineage, address, edit budget)
+  @spell_out(lineage, address, end_of_script, edit budget)
 }
 
 // The standing of the child at the edge `key`.
@@ -73,20 +78,24 @@ pub fn Names.across(
   edit budget: Budget,
   spells_out: Bool = false,
 ) -> Standing {
-  budget.spend(work: 30 + 20 * parent.labels.size)
+  budget.spend(work: 30 + 20 * parent.gains.size)
+  name_then = parent.gains.first_where(gain => gain.span.until > key)?.value.name
   var child = if parent.cut > key {
     Standing { cut: parent.cut }
-  } else if @destinations.get(key) is some(group) and parent.labels.first()?.name != group {
+  } else if @destinations.get(key) is some(group) and name_then != group {
     Standing { cut: key }
   } else {
     // allow(may-not-terminate): a step's source only has earlier keys.
     @of_source(lineage, key, edit budget)
   }
 
+  child.follow(lineage, parent.aims, key, edit budget)
   edge_era = @era(lineage, key)
-  for label in parent.labels {
+  for gain in parent.gains {
+    label = gain.value
     era = label.era_across(edge_era) else continue
-    if child.labels.last()?.era == era { continue }
+    span = child.span_across(gain.span, key) else continue
+    if child.gains.last() is some(last) and last.value.era == era and last.span == span { continue }
 
     var name: Name? = none
     if label.name is some(above) {
@@ -94,14 +103,46 @@ pub fn Names.across(
       name = if spells_out { @spell(spelling, edit budget) } else { @ids.get(spelling) }
     }
 
-    child.labels.push(Label { era, name })
+    child.gains.push(Gain { value: Label { era, name }, span })
   }
 
+  @arrive(lineage, edit child, edit budget)
   child
 }
 
-fn Names.spell_out(edit self, lineage: Lineage, address: [Key], edit budget: Budget) -> Standing {
+// Which of the parent's names led to one that `across` gave its child, and that no make did.
+pub fn Names.origin(
+  self,
+  lineage: Lineage,
+  parent: Standing,
+  key: Key,
+  child: Gain<Label>,
+) -> Int? {
+  era = @era(lineage, key)
+  parent.gains.find_where(gain => {
+    gain.span.reaches(key)
+      and gain.value.era_across(era) == child.value.era
+      and max(gain.span.since, key) >= child.span.since
+  })
+}
+
+fn Names.arrive(edit self, lineage: Lineage, edit standing: Standing, edit budget: Budget) {
+  standing.arrive(lineage, edit budget, (make, left) => {
+    Label { era: @era(lineage, make), name: @spell(:remade(make), edit left) }
+  })
+}
+
+// The standing of the mount that was at `address` just before the step `end`.
+fn Names.spell_out(
+  edit self,
+  lineage: Lineage,
+  address: [Key],
+  end: Key,
+  edit budget: Budget,
+) -> Standing {
   var standing = @of_source(lineage, 0, edit budget)
+  standing.aim_at(lineage.remakes_before(end), edit budget)
+  @arrive(lineage, edit standing, edit budget)
   for key in address {
     standing = @across(lineage, standing, key, edit budget, spells_out: true)
   }
@@ -113,11 +154,13 @@ fn Names.spell_out(edit self, lineage: Lineage, address: [Key], edit budget: Bud
 fn Names.of_source(edit self, lineage: Lineage, key: Key, edit budget: Budget) -> Standing {
   if lineage.posted.get(key) is some(tie) {
     :member(group) = tie else return Standing {}
-    return Standing { labels: [Label { era: 0, name: @spell(:posted(group), edit budget) }] }
+    label = Label { era: 0, name: @spell(:posted(group), edit budget) }
+    return Standing { gains: [Gain { value: label }] }
   }
 
   if not @sources.has(key) {
-    @sources[key] = @spell_out(lineage, lineage.attachments[key].source, edit budget)
+    @sources[key] = @spell_out(lineage, lineage.attachments[key].source, key, edit budget)
+    budget.spend(memory: @sources[key].aim_bytes())
   }
 
   @sources[key]

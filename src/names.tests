@@ -1,6 +1,7 @@
 import ./hosts { Host }
-import ./lineage { Address, Attachment }
+import ./lineage { Address, Attachment, Remake }
 import ./samples { mount, peer, root_mount, slave_of }
+import ./scripts { Kind }
 
 // Each of these is a row, and so a key. The steps' keys start at 8.
 fn posted() -> Lineage {
@@ -26,7 +27,7 @@ fn Lineage.group_at(edit self, address: [Key]) -> GroupId? {
 fn check(edit names: Names, edit lineage: Lineage, addresses: [Address]) {
   var budget = Budget {}
   for address in addresses {
-    name = names.at(lineage, address, edit budget).labels.first()?.name
+    name = own_name(names.at(lineage, address, edit budget))
     group = lineage.group_at(address)
     expect name == group.map(own => names.of_group(lineage, own, edit budget))
   }
@@ -60,8 +61,35 @@ test "a walk only spells out the names that steps have landed in" {
   lineage.record(9, Attachment { source: [], group: lineage.group_at([1, 8]) })
   var standing = names.at(lineage, [1], edit budget)
   standing = names.across(lineage, standing, 8, edit budget)
-  expect standing.labels[0].name is not none
+  expect standing.gains[0].value.name is not none
 
   for key in [Key(6), 7] { standing = names.across(lineage, standing, key, edit budget) }
-  expect standing.labels == [Label { era: 1, name: none }]
+  expect standing.gains == [Gain { value: Label { era: 1, name: none } }]
+}
+
+test "a mount is named by its group after any two makes, and so are its copies" {
+  var names = Names(), lineage = posted()
+  source: List<Address> = [[5], [5, 6], [5, 6, 7]]
+
+  // An unbindable mount would have no copies to name.
+  first = each(Kind.all.filter(kind => kind.change is not :unbindable))
+  lineage.record_remake(Remake { key: 8, kind: first, target: source[each(0, 1)] })
+  receiver: Key = each(1, 4)
+  lineage.record(9, Attachment { source: [5], group: lineage.group_at([1]) })
+  target: Address = [receiver, 9, 6]
+  lineage.record_remake(Remake { key: 10, kind: each(Kind.all), target: target[..each(1, 3)] })
+  check(edit names, edit lineage, source)
+  for at in [Key(1), 2, 3, 4] {
+    check(edit names, edit lineage, [[at, 9], [at, 9, 6], [at, 9, 6, 7]])
+  }
+}
+
+test "a mount that has left its group still names what it received there" {
+  var names = Names(), lineage = posted()
+  lineage.record(8, Attachment { source: [5], group: lineage.group_at([1]) })
+  lineage.record_remake(Remake { key: 9, kind: :private, target: [1] })
+  lineage.record_remake(Remake { key: 10, kind: :shared, target: [1] })
+  lineage.record(11, Attachment { source: [5], group: lineage.group_at([1]) })
+  expect lineage.group_at([1, 8]) == lineage.group_at([2, 8])
+  check(edit names, edit lineage, [[1], [1, 8], [1, 8, 6, 7], [1, 11], [1, 11, 6, 7]])
 }

@@ -1,0 +1,99 @@
+// Lets a walk down a tree follow the makes that named each mount, or a mount that it's a copy of.
+//
+// A mount gains things, such as a group's name, when a step shares it, and makes take them away. A
+// child gains what its parent had when it was attached, and what has come to both of them since.
+import ./budget { Budget }
+import ./lineage { Key, Lineage, Remake, end_of_script }
+
+// When a mount had a gain.
+pub data Span {
+  // Of the makes that the walk is following, just those after this key came after the gain. It's
+  // no more exact than that, so that mounts with different pasts can share a visit.
+  since: Key = 0,
+
+  until: Key = end_of_script,  // The make that took it from this mount alone.
+  is_deep: Bool = true,        // Whether the mounts that were then inside this one gained with it.
+}
+
+// Whether the child at the edge `key` has a part in the gain.
+pub fn Span.reaches(self, key: Key) -> Bool { key < @until and (@is_deep or key > @since) }
+
+// Whether the mount itself still has the gain.
+pub fn Span.lasts(self) -> Bool { @until == end_of_script }
+
+pub data Gain<T> { value: T, span: Span = Span {} }
+
+// A make whose target is `depth` keys down from its root, and then across the edge `next`. There's
+// no `next` once the walk is at the target.
+pub data Aim { make: Key, shares: Bool, depth: Int, next: Key? }
+
+pub data History<T> {
+  gains: List<Gain<T>> = [],  // Oldest first.
+
+  // The latest step that took all gains from this mount and those that were then inside it, or 0.
+  cut: Key = 0,
+
+  aims: List<Aim> = [],  // The makes since then whose targets are inside it, in order.
+}
+
+// Has the root mount's history follow these makes. Call `arrive` next.
+pub fn History.aim_at(edit self, remakes: [Remake], edit budget: Budget) {
+  budget.spend(work: 10 * remakes.size)
+  for remake in remakes {
+    shares = remake.kind.change is :shared
+    @aims.push(Aim { make: remake.key, shares, depth: 0, next: remake.target.first() })
+  }
+}
+
+// Has the child at the edge `key` follow the makes that its parent's lead to. They came after the
+// edge, and so after those of the child's source.
+pub fn History.follow(edit self, lineage: Lineage, parent: [Aim], key: Key, edit budget: Budget) {
+  budget.spend(work: 2 * (parent.size + @aims.size))
+  for aim in parent {
+    if aim.next != key { continue }
+
+    budget.spend(work: 30)
+    depth = aim.depth + 1
+    @aims.push(Aim { ..aim, depth, next: lineage.remake(aim.make).target.get(depth) })
+  }
+}
+
+// The span that this child has, at the edge `key`, for its part in a gain of its parent's.
+pub fn History.span_across(self, parent: Span, key: Key) -> Span? {
+  if not parent.reaches(key) { return none }
+
+  earlier = @aims.partition_point(aim => aim.make <= max(parent.since, key))
+  Span { since: @aims.get(earlier - 1)?.make else 0 }
+}
+
+// Carries out the makes whose target is this mount. One that shares it gives it what `gained`
+// returns, and any other takes away what it has gained so far.
+pub fn History.arrive<T, E>(
+  edit self,
+  lineage: Lineage,
+  edit budget: Budget,
+  gained: fn(Key, edit Budget) -> T fails E,
+) {
+  for aim in @aims.filter(aim => aim.next is none) {
+    budget.spend(work: 50 + 4 * @gains.size)
+    (key, is_deep) = (aim.make, lineage.remake(aim.make).kind.is_recursive)
+    earlier = @gains.find_where(gain => gain.span.since >= key) else @gains.size
+    if aim.shares {
+      span = Span { since: key, is_deep }
+      @gains.insert(earlier, Gain { value: gained(key, edit budget), span })
+    } else if is_deep {
+      @gains.remove_range(0, earlier)
+      @cut = key
+    } else {
+      for edit gain in @gains[..earlier] { gain.span.until = min(gain.span.until, key) }
+    }
+  }
+
+  @aims.retain(aim => aim.next is not none and aim.make > @cut)
+}
+
+// Whether this mount, or one inside it, may have gained anything but from the edges in between.
+pub fn History.may_gain(self) -> Bool { not @gains.is_empty() or @aims.any(aim => aim.shares) }
+
+// The bytes that following makes adds to a history that's kept.
+pub fn History.aim_bytes(self) -> Int { 24 * @aims.size }
