@@ -1,14 +1,23 @@
 // Finds the groups that lose a mount when a tree is unmounted, and tells which of them any other
 // mount receives from. There may be too many of both to visit, so this goes by the groups' names.
 import ./budget { Budget }
-import ./lineage { GroupId, Key, Lineage }
+import ./histories { Gain, History }
+import ./lineage { GroupId, Key, Lineage, Remake }
 import ./losses { LossId, Losses }
-import ./names { Name, Names, Standing, own_label, own_name }
+import ./names { Name, Names, Spelling, Standing, own_label, own_name }
 import ./trees { Edge, Node, NodeId, Place, Shape, Spot, Trees }
 
 // What a mount receives, as the losses under the names of its own group and of those upstream.
-// It's sorted, and leaves out the names that lead to no loss.
-pub type Heard = List<LossId>
+// Each gain is sorted, and leaves out the names that lead to no loss. Only a make that takes the
+// mount from its master takes them away.
+pub type Heard = History<List<LossId>>
+
+pub fn size_of(heard: Heard) -> Int { heard.gains.sum(gain => gain.value.size) }
+
+// Without makes there's at most one gain, which is paid for with whatever keeps it.
+pub fn bytes_of(heard: Heard) -> Int {
+  4 * size_of(heard) + 56 * max(heard.gains.size - 1, 0) + heard.aim_bytes()
+}
 
 pub type Losers {
   losses: Losses,
@@ -16,7 +25,8 @@ pub type Losers {
 
   // For each posted group, the nearest one at or upstream of it whose name leads to a loss.
   nearest: List<GroupId?>,
-  by_posted: Map<GroupId, LossId>,
+  by_stem: Map<Spelling, LossId>,  // Under each posted group or make that a name starts with.
+  remakes: List<Remake>,           // Those that change what a mount hears of these losses.
   by_source: Map<Key, Heard> = Map(),
 }
 
@@ -38,8 +48,8 @@ pub fn find(
   top = Stop { node: named.node, is_covered: false }
   standing = names.at(lineage, named.address, edit budget)
   _ = search.visit(trees, lineage, edit names, top, standing, edit budget)
-  by_posted = search.gather(names, edit budget)
-  if by_posted.is_empty() { return none }
+  by_stem = search.gather(names, edit budget)
+  if by_stem.is_empty() { return none }
 
   budget.spend(work: 8 * lineage.groups.size + trees.places.size / 8)
   var is_lost = List.filled(trees.places.size, false), nearest = List<GroupId?>()
@@ -50,67 +60,104 @@ pub fn find(
   for id: GroupId, group in lineage.groups {
     if group.origin is :made(_) { break }  // Those come after all that were posted.
     upstream = if group.master is some(master) { nearest[Int(master)] } else { none }
-    nearest.push(if by_posted.has(id) { id } else { upstream })
+    nearest.push(if by_stem.has(:posted(id)) { id } else { upstream })
   }
 
-  Losers { losses: search.losses, is_lost, nearest, by_posted }
+  budget.spend(work: lineage.remakes.sum(remake => 30 + remake.target.size))
+  remakes = lineage.remakes.filter(remake => match remake.kind.change {
+    :shared => by_stem.has(:remade(remake.key))
+    :slave => false
+    :private | :unbindable => true
+  })
+
+  Losers { losses: search.losses, is_lost, nearest, by_stem, remakes }
 }
 
 pub fn Losers.is_lost_anywhere(self, place: Place) -> Bool { @is_lost[Int(place)] }
 
 // Whether a mount that hears this has a candidate at `place`, if anything is mounted there.
-pub fn Losers.is_lost_to(self, heard: [LossId], place: Place) -> Bool {
-  @is_lost_anywhere(place) and heard.any(id => @losses.all[id].has(place))
+pub fn Losers.is_lost_to(self, heard: Heard, place: Place) -> Bool {
+  @is_lost_anywhere(place)
+    and heard.gains.any(
+      gain => gain.span.lasts() and gain.value.any(id => @losses.all[id].has(place))
+    )
 }
 
-// What the mount at `address` hears.
-pub fn Losers.at(edit self, lineage: Lineage, address: [Key], edit budget: Budget) -> Heard {
+// What the mount that was at `address` just before the step `end` hears.
+pub fn Losers.at(
+  edit self,
+  lineage: Lineage,
+  address: [Key],
+  end: Key,
+  edit budget: Budget,
+) -> Heard {
   var heard = @of_source(lineage, 0, edit budget)
+  heard.aim_at(@remakes[..@remakes.partition_point(remake => remake.key < end)], edit budget)
+  @arrive(lineage, edit heard, edit budget)
   for key in address { heard = @across(lineage, heard, key, edit budget) }
   heard
 }
 
 // What the child at the edge `key` hears. That's all that its source did, and the groups that were
-// made for it under those that its parent hears.
+// made for it under those that its parent heard, less what makes have taken away since.
 pub fn Losers.across(
   edit self,
   lineage: Lineage,
-  parent: [LossId],
+  parent: Heard,
   key: Key,
   edit budget: Budget,
 ) -> Heard {
   // allow(may-not-terminate): a step's source only has earlier keys.
-  var heard = @of_source(lineage, key, edit budget)
-  budget.spend(work: 10 + 10 * parent.size)
-  for id in parent {
-    if @losses.all[id].after(key) is some(next) { heard.push(next) }
+  var heard = if parent.cut > key {
+    Heard { cut: parent.cut }
+  } else {
+    @of_source(lineage, key, edit budget)
   }
 
-  heard.sort_by_int(id => Int(id))
-  heard.dedup()
+  budget.spend(work: 10 + 10 * size_of(parent))
+  heard.follow(lineage, parent.aims, key, edit budget)
+  for gain in parent.gains {
+    span = heard.span_across(gain.span, key) else continue
+    for id in gain.value {
+      next = @losses.all[id].after(key) else continue
+      if heard.gains.last()?.span != span { heard.gains.push(Gain { value: [], span }) }
+      heard.gains[heard.gains.size - 1].value.push(next)
+    }
+  }
+
+  for edit gain in heard.gains {
+    gain.value.sort_by_int(id => Int(id))
+    gain.value.dedup()
+  }
+
+  @arrive(lineage, edit heard, edit budget)
   heard
+}
+
+fn Losers.arrive(self, lineage: Lineage, edit heard: Heard, edit budget: Budget) {
+  heard.arrive(lineage, edit budget, (make, _) => [@by_stem[:remade(make)]])
 }
 
 // What a posted row hears, or the mount that a step copied or moved.
 pub fn Losers.of_source(edit self, lineage: Lineage, key: Key, edit budget: Budget) -> Heard {
   if lineage.posted.get(key) is some(tie) {
-    var heard = Heard(), upstream = tie.hears()
+    var ids = List<LossId>(), upstream = tie.hears()
     while upstream is some(own) and @nearest[Int(own)] is some(group) {
       budget.spend(work: 10)
-      heard.push(@by_posted[group])
+      ids.push(@by_stem[:posted(group)])
       upstream = lineage.groups[group].master
     }
 
-    return heard
+    return if ids.is_empty() { Heard {} } else { Heard { gains: [Gain { value: ids }] } }
   }
 
   if not @by_source.has(key) {
-    heard = @at(lineage, lineage.attachments[key].source, edit budget)
-    budget.spend(scratch: 64 + 4 * heard.size)
+    heard = @at(lineage, lineage.attachments[key].source, key, edit budget)
+    budget.spend(scratch: 64 + bytes_of(heard))
     @by_source[key] = heard
   }
 
-  budget.spend(work: 10 + 4 * @by_source[key].size)
+  budget.spend(work: 10 + bytes_of(@by_source[key]))
   @by_source[key]
 }
 
@@ -197,8 +244,8 @@ fn Search.visit(
   found
 }
 
-// Puts all that was entered under the posted groups that its names start with.
-fn Search.gather(edit self, names: Names, edit budget: Budget) -> Map<GroupId, LossId> {
+// Puts all that was entered under the posted groups and makes that its names start with.
+fn Search.gather(edit self, names: Names, edit budget: Budget) -> Map<Spelling, LossId> {
   var stems = Set<Name>()
   for name, _ in @entered {
     var stem = name
@@ -208,16 +255,15 @@ fn Search.gather(edit self, names: Names, edit budget: Budget) -> Map<GroupId, L
     }
   }
 
-  var by_posted = Map<GroupId, LossId>()
+  var by_stem = Map<Spelling, LossId>()
   for name in stems.keys().sorted_by(stem => -Int(stem)) {
     budget.spend(work: 100)
     id = @losses.union(@entered[name], edit budget)
     match names.spellings[name] {
-      :posted(group) => by_posted[group] = id
-      :remade(_) => {}
+      :posted(_) | :remade(_) => by_stem[names.spellings[name]] = id
       :extended(above, key) => @enter(above, @losses.add([], [(key, id)], edit budget))
     }
   }
 
-  by_posted
+  by_stem
 }

@@ -486,13 +486,13 @@ test "a listed table can be posted again, and a bind then does the same to it" {
   }
 }
 
-fn compare_causes_with_model(seed: u64) {
+fn compare_causes_with_model(seed: u64, draw: Draw = random_step) {
   var rng = random.new(seed)
   table = random_table(edit rng)
   var model = Model(table), script = List<Step>()
   while script.size < 12 and model.size() <= 20 {
     var listed = copy model
-    step = random_step(edit rng, listed.list())
+    step = draw(edit rng, listed.list())
     script.push(step)
     _ = model.run(step)
   }
@@ -719,7 +719,7 @@ fn scattering_step(edit rng: random.Rng, table: [Mount], new: Str) -> Step {
 
 // The receivers of a tree's mounts can be anywhere, in groups that no step has landed in. So this
 // scatters copies of copies, and tries every unmount after each step.
-fn compare_scattered_with_model(seed: u64) {
+fn compare_scattered_with_model(seed: u64, has_makes: Bool = false) {
   var rng = random.new(seed)
   kinds: [Propagation; 7] = [
     :private,
@@ -741,11 +741,18 @@ fn compare_scattered_with_model(seed: u64) {
   ]
 
   var model = Model(table), simulation = Simulation(Host(table), Budget {}), steps = List<Step>()
-  for at in 0..6 {
+  for at in 0..(if has_makes { 12 } else { 6 }) {
     mounts = simulation.table() else panic("it's small")
     if mounts.size == 1 { return }
 
-    steps.push(scattering_step(edit rng, mounts, "{at}"))
+    is_make = has_makes and rng.below(2) == 0
+    steps.push(
+      if is_make {
+        random_make(edit rng, mounts)
+      } else {
+        scattering_step(edit rng, mounts, "{at}")
+      }
+    )
     if not listing.is_within_cap(simulation.advance(steps).total, 60) { return }
     _ = model.run(steps[at])
     compare_each_unmount(simulation, model, steps)
@@ -857,8 +864,7 @@ fn random_make(edit rng: random.Rng, table: [Mount]) -> Step {
 }
 
 fn step_or_make(edit rng: random.Rng, table: [Mount]) -> Step {
-  step = random_step(edit rng, table)
-  if step is :unmount(_) { random_make(edit rng, table) } else { step }
+  if rng.below(3) == 0 { random_make(edit rng, table) } else { random_step(edit rng, table) }
 }
 
 test "the model agrees on scripts with makes" (seed: u64) {
@@ -892,4 +898,31 @@ test "so does a make of a mount that received a copy" {
 
   ran = run(table, [rbind("/dev", "/chroot/dev"), step, unmount("/chroot/dev")])
   expect ran.totals() == ["12", "12", if is_touched { "4" } else { "6" }]
+}
+
+test "the model blames the same step in 500 worlds with makes" {
+  set_time_limit(5m)
+  for seed in 0..500 { compare_causes_with_model(u64(seed), step_or_make) }
+}
+
+test "an unmount reaches the receivers that makes have left or given it" (seed: u64) {
+  compare_scattered_with_model(seed, has_makes: true)
+}
+
+test "so it does in 300 more worlds with makes" {
+  set_time_limit(5m)
+  for seed in 0..300 { compare_scattered_with_model(u64(seed), has_makes: true) }
+}
+
+test "a make of a later copy of a bind doesn't touch it" {
+  table = shared_dev() + [mount(5, 1, "/p", :private), mount(6, 5, "/p/q", peer(1))]
+  script = [
+    rbind("/dev", "/chroot/dev"),
+    rbind("/p/q", "/p/copy"),
+    make(:rprivate, "/p/copy"),
+    unmount("/p/copy"),
+    unmount("/chroot/dev"),
+  ]
+
+  expect checked_paths(table, script) == "/ /dev /dev/pts /dev/shm /p /p/q"
 }

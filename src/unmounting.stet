@@ -3,8 +3,8 @@
 // Each mount that's unmounted has candidates, which are the mounts at the same folder on all that
 // receive from its parent. A candidate goes unless something inside it stays.
 import ./budget { Budget }
-import ./lineage { Lineage }
-import ./losers { Heard, Losers }
+import ./lineage { Lineage, end_of_script }
+import ./losers { Heard, Losers, bytes_of, size_of }
 import ./trees { Edge, NodeId, Shape, Trees }
 
 // Returns a tree like `root` without the candidates that go.
@@ -16,7 +16,7 @@ pub fn spread(
   edit budget: Budget,
 ) -> NodeId {
   budget.spend(work: trees.nodes.size / 8)
-  heard = losers.at(lineage, [], edit budget)
+  heard = losers.at(lineage, [], end_of_script, edit budget)
   var withdrawal = Withdrawal { losers, leads: List.filled(trees.nodes.size, none) }
   _ = withdrawal.search(trees, lineage, root, edit budget)
   visit = Visit { node: root, heard, is_candidate: false }
@@ -56,7 +56,7 @@ fn Withdrawal.search(
     has_place = has_place or below is not :nothing or @losers.is_lost_anywhere(edge.place)
     has_receiver = has_receiver
       or below is :receiver
-      or (below is :place and not @losers.of_source(lineage, edge.key, edit budget).is_empty())
+      or (below is :place and @losers.of_source(lineage, edge.key, edit budget).may_gain())
   }
 
   lead: Lead = if has_receiver { :receiver } else if has_place { :place } else { :nothing }
@@ -72,7 +72,7 @@ fn Withdrawal.visit(
   edit budget: Budget,
 ) -> Left {
   Visit { node, heard, is_candidate } = visit
-  if not is_candidate and heard.is_empty() and @leads[Int(node)] != :receiver {
+  if not is_candidate and not heard.may_gain() and @leads[Int(node)] != :receiver {
     return Left { node, is_next_candidate: false }
   }
 
@@ -86,7 +86,7 @@ fn Withdrawal.visit(
   if @done.get(visit) is some(known) { return known }
 
   var shape = copy trees.nodes[node].shape, kept = List<Edge>()
-  budget.spend(work: 100 + (3 + heard.size) * shape.edges.size, scratch: 80 + 4 * heard.size)
+  budget.spend(work: 100 + (3 + size_of(heard)) * shape.edges.size, scratch: 80 + bytes_of(heard))
   var is_next_candidate = @losers.is_lost_to(heard, shape.root)
   for stack in shape.edges.chunks_by(edge => edge.place) {
     place = stack[0].place
@@ -100,15 +100,18 @@ fn Withdrawal.visit(
 
     for edge in stack {
       // Where no place is lost, it doesn't matter what's heard.
-      next = Visit {
+      var next = Visit {
         node: edge.node,
         heard: if @leads[Int(edge.node)] == :nothing {
-          []
+          Heard {}
         } else {
           @losers.across(lineage, heard, edge.key, edit budget)
         },
         is_candidate: below.is_next_candidate,
       }
+
+      // All cuts after the node's latest key have the same effect, so they can share a visit.
+      next.heard.cut = min(next.heard.cut, trees.nodes[edge.node].latest + 1)
 
       // allow(may-not-terminate): a child is older than its parent, and a tree's height is limited.
       below = @visit(edit trees, lineage, next, edit budget)
