@@ -210,6 +210,22 @@ test "a table that no host could have is refused when it's sent" with scenarios 
   })
 }
 
+test "a make is reported as a step that adds nothing, and needs a kind" with scenarios {
+  with_server(() => {
+    red = sign_up("red")
+    question = squarings(1).replace("}]}", `},{"op":"make","kind":"unbindable","target":"/m0"}]}`)
+    reply = finished(red, submit(red, question))
+    expect reply.json_at("report.steps.1")
+      == `{"step":2,"added":"0","removed":"0","total":"2","groups":[]}`
+    expect reply.text_at("report.table.1.propagation.kind") == "unbindable"
+
+    for kind in [`"kind":"rbind",`, ""] {
+      refusal = red.post("/forecasts", question.replace(`"kind":"unbindable",`, kind))
+      expect refusal.status() == 400 and refusal.text_at("field") == "script[1].kind"
+    }
+  })
+}
+
 // The root of /c/hosts is `hosts`.
 fn container_host(hosts: Str) -> Text {
   net = `"root":"net:[4026532285]","propagation":{"kind":"shared","group":2}}`
