@@ -66,6 +66,12 @@ table may_alter(node: Node, change: Change) -> Bool {
 
 // A mount that's made shared or a slave goes on receiving all that it did.
 fn changed(take shape: Shape, change: Change) -> Shape {
+  // It stays where it is, with all that's in it.
+  claim result == Shape { ..old shape, is_unbindable: result.is_unbindable, hears: result.hears }
+
+  claim if change is :private | :unbindable { result.hears is none }
+  claim if change is :unbindable and result.presence is :mounted { result.is_unbindable }
+
   if shape.presence is :unmounted { return shape }
 
   match change {

@@ -3,6 +3,7 @@ import random
 import ./forecasts
 import ./hosts { Propagation }
 import ./model { Model }
+import ./paths
 import ./questions { Question }
 import ./scripts { Kind }
 import ./samples { bind, make, mount, move, peer, rbind, root_mount, slave_of, unmount }
@@ -800,10 +801,11 @@ fn undo_each_bind(seed: u64) {
     if count.refused is not none { continue }
 
     aside = bind("/zz/p", "/zz/q")
-    betweens: [List<Step>; 3] = [
+    betweens: [List<Step>; 4] = [
       [],
       [aside],
       [aside, move("/zz/q", "/zz/r"), aside, unmount("/zz/r")],
+      [aside, make(:runbindable, "/zz"), make(:shared, "/zz/q")],
     ]
     for between in betweens {
       var undone = copy simulation, unbound = copy earlier
@@ -1120,4 +1122,104 @@ test "copies of a tree that are each made private still share their nodes" {
   var simulation = Simulation(Host(table), Budget { memory: 4 << 20 })
   for _ in script { _ = simulation.advance(script) }
   expect simulation.total() == Nat.from_u64(1_002 + 100 * 1_001)
+}
+
+// Each step is of any kind that the tests above draw. One that would make the world large is
+// dropped, so that a script can be long enough for makes to pile up on the same mounts.
+fn compare_long_with_model(seed: u64) {
+  var rng = random.new(seed)
+  table = if rng.below(2) == 0 { random_table(edit rng) } else { two_relays() }
+  var model = Model(table), simulation = Simulation(Host(table), Budget {}), steps = List<Step>()
+  for at in 0..24 {
+    mounts = simulation.table() else panic("it's small")
+    inner = mounts.filter(each => each.parent is none or each.path != "/")
+    step = match rng.below(5) {
+      0..=1 => random_make(edit rng, mounts)
+      2..=3 if inner.size > 1 => scattering_step(edit rng, inner, "{at}")
+      else => random_step(edit rng, mounts)
+    }
+
+    var tried = copy simulation
+    if not listing.is_within_cap(tried.advance(steps + [step]).total, 30) { continue }
+
+    simulation = tried
+    steps.push(step)
+    _ = model.run(step)
+    if at % 4 == 3 { compare_each_unmount(simulation, model, steps) }
+  }
+}
+
+test "the model agrees on long scripts of makes, copies and unmounts" (seed: u64) {
+  compare_long_with_model(seed)
+}
+
+test "so it does in 200 more worlds" {
+  set_time_limit(5m)
+  for seed in 0..200 { compare_long_with_model(u64(seed)) }
+}
+
+// Checks each step of 500 random scripts with makes, given the tables before and after it. They're
+// listed by the simulation itself, so that their groups keep their numbers.
+fn check_each_step(check: fn(Step, StepCount, [Mount], [Mount])) {
+  for seed in 0..500 {
+    var rng = random.new(u64(seed))
+    var before = random_table(edit rng), steps = List<Step>()
+    var simulation = Simulation(Host(before), Budget {})
+    before = simulation.build()
+    for _ in 0..12 {
+      steps.push(step_or_make(edit rng, before))
+      count = simulation.advance(steps)
+      after = simulation.list(100) else break
+      check(steps[steps.size - 1], count, before, after)
+      before = after
+    }
+  }
+}
+
+fn ties_of(mount: Mount) -> (Int?, Int?) {
+  match mount.propagation {
+    :shared(shared) => (some(shared.group), shared.master)
+    :slave(slave) => (none, some(slave.master))
+    :private | :unbindable => (none, none)
+  }
+}
+
+// The next two don't use the model.
+test "a make moves no mount, and only changes those it names and the slaves of groups it empties" {
+  set_time_limit(5m)
+  check_each_step((step, count, before, after) => {
+    :make(Make { kind, target }) = step else return
+    expect outline(after) == outline(before) and count.groups.is_empty()
+    for at, was in before {
+      may_be_named = count.refused is none
+        and if kind.is_recursive { paths.is_within(was.path, target) } else { was.path == target }
+      if may_be_named or after[at] == was { continue }
+
+      (group, master) = ties_of(was)
+      expect ties_of(after[at]).0 == group and after[at].propagation is not :unbindable
+      expect master is not none and before.any(each => ties_of(each).0 == master)
+      expect not after.any(each => ties_of(each).0 == master)
+    }
+  })
+}
+
+test "a mount that a make left unbindable isn't copied, and one that it left private gets no copy" {
+  set_time_limit(5m)
+  check_each_step((step, count, before, after) => {
+    has_propagated = count.groups.any(growth => growth.group is not none)
+    for was in before {
+      // Each posted mount has its own source, which its copies keep.
+      alike = before.filter(each => each.source == was.source)
+      if alike.all(each => each.propagation is :unbindable) {
+        expect after.count(each => each.source == was.source) <= alike.size
+      }
+
+      // Only a posted mount keeps its id, and a move can make it shared.
+      is_posted = was.source == "disk{was.id}"
+      if has_propagated and is_posted and was.propagation is :private and step is not :move(_) {
+        expect after.count(each => each.parent == was.id)
+          <= before.count(each => each.parent == was.id)
+      }
+    }
+  })
 }
