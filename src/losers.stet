@@ -4,7 +4,7 @@ import ./budget { Budget }
 import ./histories { Gain, History }
 import ./lineage { GroupId, Key, Lineage, Remake }
 import ./losses { LossId, Losses }
-import ./names { Name, Names, Spelling, Standing, own_label, own_name }
+import ./names { Name, Names, Standing, own_label, own_name }
 import ./trees { Edge, Node, NodeId, Place, Shape, Spot, Trees }
 
 // What a mount receives, as the losses under the names of its own group and of those upstream.
@@ -19,14 +19,17 @@ pub fn bytes_of(heard: Heard) -> Int {
   4 * size_of(heard) + 56 * max(heard.gains.size - 1, 0) + heard.aim_bytes()
 }
 
+// What's lost under each posted group and each make that a name starts with.
+data Gathered { posted: Map<GroupId, LossId> = Map(), remade: Map<Key, LossId> = Map() }
+
 pub type Losers {
   losses: Losses,
   is_lost: List<Bool>,  // For each place, whether any group loses a mount there.
 
   // For each posted group, the nearest one at or upstream of it whose name leads to a loss.
   nearest: List<GroupId?>,
-  by_stem: Map<Spelling, LossId>,  // Under each posted group or make that a name starts with.
-  remakes: List<Remake>,           // Those that change what a mount hears of these losses.
+  gathered: Gathered,
+  remakes: List<Remake>,  // Those that change what a mount hears of these losses.
   by_source: Map<Key, Heard> = Map(),
 }
 
@@ -48,8 +51,8 @@ pub fn find(
   top = Stop { node: named.node, is_covered: false }
   standing = names.at(lineage, named.address, edit budget)
   _ = search.visit(trees, lineage, edit names, top, standing, edit budget)
-  by_stem = search.gather(names, edit budget)
-  if by_stem.is_empty() { return none }
+  gathered = search.gather(names, edit budget)
+  if gathered.posted.is_empty() and gathered.remade.is_empty() { return none }
 
   budget.spend(work: 8 * lineage.groups.size + trees.places.size / 8)
   var is_lost = List.filled(trees.places.size, false), nearest = List<GroupId?>()
@@ -60,17 +63,17 @@ pub fn find(
   for id: GroupId, group in lineage.groups {
     if group.origin is :made(_) { break }  // Those come after all that were posted.
     upstream = if group.master is some(master) { nearest[Int(master)] } else { none }
-    nearest.push(if by_stem.has(:posted(id)) { id } else { upstream })
+    nearest.push(if gathered.posted.has(id) { id } else { upstream })
   }
 
   budget.spend(work: lineage.remakes.sum(remake => 30 + remake.target.size))
   remakes = lineage.remakes.filter(remake => match remake.kind.change {
-    :shared => by_stem.has(:remade(remake.key))
+    :shared => gathered.remade.has(remake.key)
     :slave => false
     :private | :unbindable => true
   })
 
-  Losers { losses: search.losses, is_lost, nearest, by_stem, remakes }
+  Losers { losses: search.losses, is_lost, nearest, gathered, remakes }
 }
 
 pub fn Losers.is_lost_anywhere(self, place: Place) -> Bool { @is_lost[Int(place)] }
@@ -135,7 +138,7 @@ pub fn Losers.across(
 }
 
 fn Losers.arrive(self, lineage: Lineage, edit heard: Heard, edit budget: Budget) {
-  heard.arrive(lineage, edit budget, (make, _) => [@by_stem[:remade(make)]])
+  heard.arrive(lineage, edit budget, (make, _) => [@gathered.remade[make]])
 }
 
 // What a posted row hears, or the mount that a step copied or moved.
@@ -144,7 +147,7 @@ pub fn Losers.of_source(edit self, lineage: Lineage, key: Key, edit budget: Budg
     var ids = List<LossId>(), upstream = tie.hears()
     while upstream is some(own) and @nearest[Int(own)] is some(group) {
       budget.spend(work: 10)
-      ids.push(@by_stem[:posted(group)])
+      ids.push(@gathered.posted[group])
       upstream = lineage.groups[group].master
     }
 
@@ -245,7 +248,7 @@ fn Search.visit(
 }
 
 // Puts all that was entered under the posted groups and makes that its names start with.
-fn Search.gather(edit self, names: Names, edit budget: Budget) -> Map<Spelling, LossId> {
+fn Search.gather(edit self, names: Names, edit budget: Budget) -> Gathered {
   var stems = Set<Name>()
   for name, _ in @entered {
     var stem = name
@@ -255,15 +258,16 @@ fn Search.gather(edit self, names: Names, edit budget: Budget) -> Map<Spelling, 
     }
   }
 
-  var by_stem = Map<Spelling, LossId>()
+  var found = Gathered {}
   for name in stems.keys().sorted_by(stem => -Int(stem)) {
     budget.spend(work: 100)
     id = @losses.union(@entered[name], edit budget)
     match names.spellings[name] {
-      :posted(_) | :remade(_) => by_stem[names.spellings[name]] = id
+      :posted(group) => found.posted[group] = id
+      :remade(key) => found.remade[key] = id
       :extended(above, key) => @enter(above, @losses.add([], [(key, id)], edit budget))
     }
   }
 
-  by_stem
+  found
 }
