@@ -48,7 +48,10 @@ pub fn History.aim_at(edit self, remakes: [Remake], edit budget: Budget) {
 // Has the child at the edge `key` follow the makes that its parent's lead to. They came after the
 // edge, and so after those of the child's source.
 pub fn History.follow(edit self, lineage: Lineage, parent: [Aim], key: Key, edit budget: Budget) {
-  budget.spend(work: 2 * (parent.size + @aims.size))
+  // What makes have added to the source's history has been copied, and will be hashed.
+  budget.spend(
+    work: 2 * parent.size + 10 * @aims.size + 20 * min(@gains.size, lineage.remakes.size)
+  )
   for aim in parent {
     if aim.next != key { continue }
 

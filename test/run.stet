@@ -9,7 +9,7 @@ data Login is Json { name: Text, password: Text }
 data Joined is Json { token: Text }
 data Propagation is Json { kind: Text, group: Int? = none, master: Int? = none }
 data Mount is Json { id: Int, parent: Int?, path: Text, propagation: Propagation }
-data Step is Json { op: Text, source: Text? = none, target: Text }
+data Step is Json { op: Text, source: Text? = none, kind: Text? = none, target: Text }
 data Question is Json { table: List<Mount>, script: List<Step> }
 data Report is Json { verdict: Text, total: Text?, table: List<Mount> = [] }
 data Forecast is Json { id: Text, status: Text, report: Report? }
@@ -55,6 +55,8 @@ fn mount(id: Int, parent: Int?, path: Str, group: Int? = none) -> Mount {
 }
 
 fn rbind(source: Str, target: Str) -> Step { Step { op: "rbind", source, target } }
+
+fn make(kind: Str, target: Str) -> Step { Step { op: "make", kind, target } }
 
 // The ids of a team's forecasts that are waiting.
 fn waiting(api: web.Client) -> List<Text> {
@@ -195,6 +197,21 @@ fn check_large_unmount(api: web.Client) {
   if report(api, id).table.size != table.size + 1 { panic("a large unmount has a wrong table") }
 }
 
+// The most makes that a script can have, each of 99,000 mounts, and makes of the deepest tree.
+fn check_large_makes(api: web.Client) {
+  script = List.filled_by(1_000, at => make(if at % 2 == 0 { "rprivate" } else { "rshared" }, "/"))
+  table = report(api, submit(api, wide_host("unbindable"), script)).table
+  if Set.of(table.filter_map(each => each.propagation.group)).size != 99_003 {
+    panic("a large make has a wrong table")
+  }
+
+  // Each make rewrites a tree that's 4,096 deep, and the unmount walks the half that's in /m0.
+  squarings = List.filled_by(12, at => rbind("/", "/m{at}"))
+  makes = [make("runbindable", "/"), make("rshared", "/"), Step { op: "unmount", target: "/m0" }]
+  id = submit(api, [mount(1, none, "/", group: 1)], squarings + makes)
+  if report(api, id).verdict != "above_cap" { panic("a deep make isn't counted") }
+}
+
 // Repeats a step between ones that make the forecast go back and run them all again, 63 times.
 fn with_rewinds(setup: [Step], repeated: fn(Int) -> Step) -> List<Step> {
   var script = copy setup + List.filled_by(6, at => rbind("/p", "/p/{at}"))
@@ -268,9 +285,39 @@ fn costly_questions() -> List<Question> {
   ]
 }
 
+// Makes of a wide tree that undo each other, and unmounts that have hundreds of makes to follow
+// into each of 20,000 peers.
+fn costly_makes() -> List<Question> {
+  var questions = List<Question>()
+  for kinds in [["rslave", "rshared"], ["runbindable", "rprivate"]] {
+    script = List.filled_by(1_000, at => make(kinds[at % 2], "/"))
+    questions.push(Question { table: wide_host("private"), script })
+  }
+
+  peers = List.filled_by(20_000, at => mount(at + 6, 2, "/big/{at}", group: 1))
+  table = small_host() + [mount(4, 1, "/s"), mount(5, 4, "/s/k")] + peers
+  for target in ["/s", "/s/k"] {
+    var script =
+      List.filled_by(800, at => make(if at % 2 == 0 { "slave" } else { "rshared" }, target))
+    script.extend(List.filled_by(20, at => rbind("/s", "/shared/{at}")))
+    for _ in 0..60 {
+      script.extend([
+        rbind("/big", "/c"),
+        make("shared", "/c"),
+        Step { op: "unmount", target: "/c" },
+      ])
+    }
+
+    questions.push(Question { table, script })
+  }
+
+  questions
+}
+
 // Whatever a script makes costly, its budget ends it in seconds, and never the worker's limits.
 fn check_budget() {
-  (teams, questions) = (List.filled_by(3, at => join("costly{at}")), costly_questions())
+  teams = List.filled_by(3, at => join("costly{at}"))
+  questions = costly_questions() + costly_makes()
   _ = tasks.map_index(teams.size, team => {
     for at in team..questions.size by 3 {
       id = submit(teams[team], questions[at].table, questions[at].script)
@@ -291,6 +338,7 @@ fn main() {
   check_deepest(green)
   check_wide_source(green)
   check_large_unmount(green)
+  check_large_makes(green)
   check_budget()
 
   if exec.stop(server, :term, 30s) is not :exited(0) { panic("the server didn't stop cleanly") }
