@@ -922,11 +922,41 @@ test "a make of a later copy of a bind doesn't touch it" {
     rbind("/dev", "/chroot/dev"),
     rbind("/p/q", "/p/copy"),
     make(:rprivate, "/p/copy"),
+    bind("/x", "/p/copy/y"),
+    make(:private, "/p/copy"),
     unmount("/p/copy"),
     unmount("/chroot/dev"),
   ]
 
   expect checked_paths(table, script) == "/ /dev /dev/pts /dev/shm /p /p/q"
+}
+
+test "a make of both the bind and such a copy touches it, even once the copy has gone" {
+  inner = [
+    mount(5, 1, "/p", :private),
+    mount(6, 5, "/p/t", :private),
+    mount(7, 6, "/p/t/u", peer(5)),
+  ]
+  script = [
+    rbind("/dev", "/p/t/u/dev"),
+    rbind("/p/t", "/p/copy"),
+    bind("/x", "/p/t/u/y"),
+    make(:rshared, "/p"),
+    make(:rprivate, "/p/copy"),
+    unmount("/p/copy"),
+    unmount("/p/t/u/dev"),
+  ]
+
+  expect checked_paths(shared_dev() + inner, script) == "/ /dev /p /p/t /p/t/u /p/t/u/y"
+}
+
+test "a make names what's stacked on a mount that has gone from beneath it" {
+  makes: List<Step> = [make(each(Kind.all), "/s/b"), make(each(Kind.all), "/")]
+  (table, script) =
+    (with_lowest(slave_of(2)), copy_lowered() + makes + [rbind("/s", "/z"), unmount("/s/b")])
+  var model = Model(table)
+  for step in script { _ = model.run(step) }
+  expect run(table, script).table.map(mounts => outline(mounts)) == outline(model.list())
 }
 
 fn Ran.propagations(self) -> List<Propagation> {
