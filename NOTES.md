@@ -77,7 +77,9 @@ None.
   onto itself, about 200 that each reach 1,000 mounts, or about 200 steps on a mount that has
   100,000 others directly inside it. An unmount looks at each different mount in a shared tree, so
   about 40 of a tree with 100,000 use it up, and so does one that reaches a chain of 10,000 masters
-  that each lose a mount.
+  that each lose a mount. On a tree of 100,000 different mounts, it's about a dozen recursive makes
+  that each undo the last, as `runbindable` and `rprivate` do, or about 20 of `rslave` and
+  `rshared` if the table is to be listed.
 - A forecast that runs out of budget says `too_complex`, with the exact counts of the steps that it
   reached, and never estimates. That can happen even if the result is within the cap, as with 1,000
   binds that each reach 50 mounts.

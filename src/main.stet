@@ -1,5 +1,5 @@
-// A service that forecasts how many mounts a script of binds, moves and unmounts would make.
-// NOTES.md lists the rules that must always hold, and README.md says what checks each one.
+// A service that forecasts how many mounts a script of binds, moves, unmounts and makes would
+// leave. NOTES.md lists the rules that must always hold, and README.md says what checks each one.
 
 import cores
 import settings
