@@ -18,6 +18,8 @@ None.
 8. A key can't delete a waiting forecast, or another team's.
 9. A make adds, removes and moves no mount. It changes only those that it names, and the slaves of a
    group that it empties.
+10. A host gets the same report whether I post its mountinfo or its table.
+11. A mountinfo with a bad line is never forecast, even in part.
 
 ## Other rules
 - Every path is taken to be a folder that exists, with no symbolic links. It has to be absolute, with
@@ -26,7 +28,22 @@ None.
   it holds no plain root's folder. `/a//deleted` does hold `/a/b//deleted`.
 - A bind from inside a deleted or namespace root is counted, though Linux would refuse it. Its root
   is listed in a form that can be posted: `/a/b//deleted`, or `/net:[1]/b//deleted`.
-- A mount that has `propagate_from` is posted with that group as its `master`.
+- A mount that has `propagate_from` has that group as its `master`. In a `mountinfo` that goes for
+  any line with the tag, whatever its `master` tag says, and even if it has none.
+- A request has a `table` or a `mountinfo`. With both, its 400 has the `field` `mountinfo`, and with
+  neither, `table`. A table's rules and limits apply to a mountinfo's decoded mounts.
+- Only a line feed ends a line of mountinfo, and empty lines are skipped. Single spaces separate its
+  fields, and only the source may be empty. The device numbers, the type, the options, whatever
+  follows the last options and any tag that Linux never prints, such as `unbindable:1`, are ignored.
+- In a line's root, mount point and source, `\001` to `\177` are decoded, once. Any other backslash
+  stands for itself.
+- A line is bad if it lacks a field, has one of `shared`, `master`, `propagate_from` and
+  `unbindable` twice, or is unbindable as well as shared or a slave. So is one whose id, parent or
+  group isn't digits, or is too large for a table. A bare `shared` lacks its group, and so is bad.
+- A mountinfo's root is its first mount at `/` whose parent is itself, or isn't in the text. A second
+  such line is bad.
+- A bad mountinfo's 400 names one line, counting empty ones, even if several are bad. It names none
+  if the text has no root, or too many mounts.
 - As on Linux, a lookup starts at the root mount even if others are stacked on it, a mount that's
   attached to a shared one becomes shared, and a copy slips beneath a mount that's already there.
 - A step that Linux would refuse changes nothing, and the script goes on. Its `refused` is
@@ -71,7 +88,8 @@ None.
 - A repeat waits its turn like any other, and is answered from the same team's work, while that
   team keeps a forecast of it. It's worked out again if a higher cap now lets its table be listed,
   or if a release has changed these rules, even while it waited. A forecast that's done keeps the
-  report that it had.
+  report that it had. The same mounts in the same order, with the same script, are a repeat
+  whether they're posted as a table or as mountinfo.
 - A forecast's budget is a few seconds' work, 256 MiB of trees, nesting 5,000 deep and 48 MiB of
   steps and table. That's 12 binds of a shared root into itself (834 digits), about 500 of a folder
   onto itself, about 200 that each reach 1,000 mounts, or about 200 steps on a mount that has
@@ -86,6 +104,7 @@ None.
 - A forecast that hits a bug ends with the status `failed`, and the team's next one runs.
 - A request may have 24 MiB, 100,000 mounts, 1,000 steps and paths of 4,096 bytes. So may a
   listing that's posted again, though a listing can be larger, and binds can nest a longer path.
+  A mountinfo's 24 MiB are those of its request, and not of the table that it decodes to.
 - A team may have 100 forecasts waiting (then 429), and keep 10,000, or 1 GiB of reports (then 409).
 - Forecasts don't expire. A key may delete its team's that are `done` or `failed`. Its delete of a
   waiting one gets 409 and changes nothing.
