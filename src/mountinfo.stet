@@ -1,0 +1,105 @@
+// Reads the text of /proc/self/mountinfo as the mounts of a table.
+import ./hosts { Mount, Propagation, Shared, Slave }
+import ./paths { AbsolutePath, Root }
+
+pub table Flaw        | message: Literal {
+  missing_field       | "it lacks a field"
+  bad_number          | "an id, parent or group must be digits, and less than 2^63"
+  bad_root            | "its root must be a plain absolute path, one followed by //deleted, or like net:[123]"
+  bad_mount_point     | "its mount point must be an absolute path with no empty, . or .. parts"
+  repeated_tag        | "it has a tag twice"
+  unbindable_and_tied | "it's unbindable as well as shared or a slave"
+}
+
+// Reads a line such as `23 22 0:5 / /dev rw shared:2 - devtmpfs udev rw`. Fails with a Flaw.
+fn parse_line(line: Str) -> Mount {
+  var fields = Fields { rest: line }
+  id = number(fields.next())
+  parent = number(fields.next())
+  _device = fields.next()
+  root = Root.of(unescape(fields.next())) else fail Flaw.bad_root
+  path = AbsolutePath.of(unescape(fields.next())) else fail Flaw.bad_mount_point
+  _options = fields.next()
+
+  var tags = Tags {}
+  loop {
+    tag = fields.next()
+    if tag == "-" { break }
+    tags.add(tag)
+  }
+
+  _type = fields.next()
+  source = unescape(fields.next_or_empty())
+  _more_options = fields.next()  // Some file systems print spaces in these, so more may follow.
+  Mount { id, parent, path, root, source, propagation: tags.propagation() }
+}
+
+// What's left of a line, which is none after its last field.
+type Fields { rest: Str? }
+
+fn Fields.next_or_empty(edit self) -> Str {
+  (field, rest) = (@rest else fail Flaw.missing_field).cut(' ')
+  @rest = rest
+  field
+}
+
+fn Fields.next(edit self) -> Str {
+  field = @next_or_empty()
+  if field.is_empty() { fail Flaw.missing_field }
+  field
+}
+
+fn number(digits: Str) -> Int { digits.bytes.parse_digits(10) else fail Flaw.bad_number }
+
+// The tags that Linux prints.
+data Tags {
+  shared: Int? = none,
+  master: Int? = none,
+  propagate_from: Int? = none,
+  is_unbindable: Bool = false,
+}
+
+fn Tags.add(edit self, tag: Str) {
+  match tag.cut(':') {
+    ("shared", group) => set_group(edit @shared, group)
+    ("master", group) => set_group(edit @master, group)
+    ("propagate_from", group) => set_group(edit @propagate_from, group)
+    ("unbindable", none) => if replace(edit @is_unbindable, true) { fail Flaw.repeated_tag }
+    else => {}
+  }
+}
+
+fn set_group(edit group: Int?, digits: Str?) {
+  if group is not none { fail Flaw.repeated_tag }
+  group = number(digits else fail Flaw.bad_number)
+}
+
+fn Tags.propagation(self) -> Propagation {
+  // Linux prints propagate_from when the master has no mount in the text. It names the nearest
+  // group above that has one, whose copies reach this mount.
+  master = @propagate_from else @master
+  if @is_unbindable {
+    if @shared is not none or master is not none { fail Flaw.unbindable_and_tied }
+    return :unbindable
+  }
+
+  if @shared is some(group) { return :shared(Shared { group, master }) }
+  :slave(Slave { master: master else return :private })
+}
+
+// Decodes \001 to \177. Any other backslash stands for itself.
+fn unescape(field: Str) -> Text {
+  var decoded = ""
+  for at, part in field.split('\\') {
+    if at == 0 {
+      decoded.add(part)
+    } else if part.bytes.slice(0, 3)?.parse_digits(8) is some(code) and 1 <= code <= 127 {
+      decoded.push(u8(code))
+      decoded.add(part[3..])
+    } else {
+      decoded.add("\\{part}")
+    }
+  }
+
+  decoded
+}
