@@ -5,10 +5,43 @@ import ./paths { AbsolutePath, Root }
 pub table Flaw        | message: Literal {
   missing_field       | "it lacks a field"
   bad_number          | "an id, parent or group must be digits, and less than 2^63"
-  bad_root            | "its root must be a plain absolute path, one followed by //deleted, or like net:[123]"
-  bad_mount_point     | "its mount point must be an absolute path with no empty, . or .. parts"
+  bad_root            | "its root must be a plain path, one with //deleted, or like net:[123]"
+  bad_mount_point     | "its mount point must be absolute, with no empty, . or .. parts"
   repeated_tag        | "it has a tag twice"
   unbindable_and_tied | "it's unbindable as well as shared or a slave"
+}
+
+pub data BadLine { line_number: Int, flaw: Flaw }
+pub type BadText = no_root | too_many_mounts
+
+// The mounts in the text's order, and the number of each one's line. `Host.new` has yet to check
+// that they make a tree.
+pub data Parsed { mounts: List<Mount>, line_numbers: List<Int> }
+
+pub fn parse(text: Str, max_mounts: Size) -> Parsed {
+  var mounts = List<Mount>(), line_numbers = List<Int>()
+
+  // This isn't `lines()`, which would hold every empty line, and take a CR as part of a line's end.
+  for at, line in text.split('\n') {
+    if line.is_empty() { continue }
+    if mounts.size == max_mounts { fail BadText.too_many_mounts }
+    mounts.push(parse_line(line) catch flaw { fail BadLine { line_number: at + 1, flaw } })
+    line_numbers.push(at + 1)
+  }
+
+  root = find_root(mounts) else fail BadText.no_root
+  mounts[root].parent = none
+  Parsed { mounts, line_numbers }
+}
+
+// If a later mount could be the root too, it keeps its parent, for which `Host.new` refuses it.
+fn find_root(mounts: [Mount]) -> Int? {
+  ids = Set.of(mounts.map(mount => mount.id))
+  mounts.find_where(mount => {
+    mount.path == "/"
+      and mount.parent is some(parent)
+      and (parent == mount.id or not ids.has(parent))
+  })
 }
 
 // Reads a line such as `23 22 0:5 / /dev rw shared:2 - devtmpfs udev rw`. Fails with a Flaw.

@@ -81,3 +81,27 @@ test "an escape is decoded once, and any other backslash stands for itself" {
 
 expect unescape(`a\134040b\9`) == `a\040b\9` and unescape(`\\040\040\`) == `\  \`
 expect [`\`, `\\`, `\04`, `\40`, `\048`, `\+40`, `\0é`, `\04é`].all(text => unescape(text) == text)
+
+fn line_of(id: Int, parent: Int, path: Str) -> Text { "{id} {parent} 0:1 / {path} rw - tmpfs t rw" }
+
+test "the root is the mount at / whose parent is itself, or isn't in the text" {
+  lines = [line_of(3, 2, "/"), line_of(4, 9, "/a"), line_of(2, each(2, 0, 9), "/")]
+  expect parse(lines.join("\n"), 3).mounts.map(each => each.parent) == [2, 9, none]
+}
+
+test "a text needs a root" {
+  text = each("", "\n\n", line_of(1, 1, "/a"), "{line_of(1, 2, "/")}\n{line_of(2, 1, "/")}")
+  expect parse(text, 9) fails :no_root
+}
+
+test "empty lines have numbers, and aren't mounts" {
+  text = "\n{line_of(1, 1, "/")}\n\n\n{line_of(2, 1, "/a")}\n"
+  expect parse(text, 2).line_numbers == [2, 5]
+  expect parse(text, 1) fails :too_many_mounts
+  expect parse(text + each(" ", "\r", "3"), 9) fails BadLine { line_number: 6, .. }
+}
+
+test "only a line feed ends a line, and only a space ends a field" {
+  path = "/a\r\tb\u{a0}\u{2028}c"
+  expect parse("{line_of(1, 1, "/")}\r\n{line_of(2, 1, path)}\r\n", 2).mounts[1].path == path
+}
