@@ -7,8 +7,10 @@ import server/scenarios {
   Reply, TestClient, anonymous, as_user, becomes_true, day, kill, start, wait,
 }
 import server/two_worlds
+import ./hosts { Mount }
 import ./questions { Question }
-import ./samples { bind, peer, rbind, root_mount }
+import ./samples { bind, peer, rbind, root_mount, unmount }
+import ./scripts { Step }
 
 fn with_server(scenario: fn()) { scenarios.run(main, scenario) }
 
@@ -255,6 +257,152 @@ test "a container host's roots are counted, and listed as they were posted" with
       refused = red.post("/forecasts", container_host(root))
       expect refused.status() == 400 and refused.text_at("field") == "table[1].root"
     }
+  })
+}
+
+fn with_mountinfo(text: Str, script: List<Step>) -> Text {
+  json.object().put("mountinfo", text).put("script", script).finish()
+}
+
+const dev_host = """
+  22 1 8:1 / / rw,relatime shared:1 - ext4 /dev/sda1 rw
+  23 22 0:5 / /dev rw,nosuid shared:2 - devtmpfs udev rw,size=4k
+  24 23 0:21 / /dev/pts rw shared:3 - devpts devpts rw,gid=5
+  """
+
+fn chroot_dev(text: Str) -> Text { with_mountinfo(text, [rbind("/dev", "/chroot/dev")]) }
+
+// The mount that a finished forecast lists at `path`.
+fn listed_at(reply: Reply, path: Str) -> Mount {
+  table = json.decode<List<Mount>>(reply.json_at("report.table"))
+  table.first_where(mount => mount.path == path) else panic("it isn't listed")
+}
+
+test "a host's mountinfo is forecast, however its lines are laid out" with scenarios {
+  with_server(() => {
+    red = sign_up("red")
+    reply = finished(red, submit(red, chroot_dev(dev_host)))
+    expect reply.text_at("report.posted") == "3" and reply.text_at("report.total") == "5"
+    expect listed_at(reply, "/") == Mount { ..root_mount(peer(1)), id: 22, source: "/dev/sda1" }
+    expect listed_at(reply, "/chroot/dev/pts").propagation == peer(3)
+    expect listed_at(reply, "/chroot/dev/pts").source == "devpts"
+
+    for text in [
+      dev_host.lines().reversed().join("\n"),
+      dev_host.replace("\n", "\n\n"),
+      dev_host + "\n",
+      dev_host.replace("22 1 ", "22 22 "),
+      dev_host.replace("shared:2", "shared:2 later:7"),
+    ] {
+      again = finished(red, submit(red, chroot_dev(text)))
+      expect again.json_at("report") == reply.json_at("report")
+    }
+  })
+}
+
+test "a mountinfo's slaves receive copies, and its unbindable mounts aren't bound" with scenarios {
+  with_server(() => {
+    red = sign_up("red")
+    text = """
+      1 1 0:1 / / rw - rootfs rootfs rw
+      2 1 0:2 / /a rw shared:1 - tmpfs t rw
+      3 1 0:2 / /b rw shared:2 master:1 - tmpfs t rw
+      4 1 0:2 / /c rw master:2 - tmpfs t rw
+      5 1 0:3 / /u rw unbindable - tmpfs t rw
+      """
+
+    script: List<Step> = [bind("/x", "/a/m"), bind("/u", "/v")]
+    reply = finished(red, submit(red, with_mountinfo(text, script)))
+    expect reply.text_at("report.steps.0.added") == "3"
+    expect reply.json_at("report.steps.0.groups")
+      == `[{"group":2,"receivers":"2","added":"2"},{"group":1,"receivers":"1","added":"1"}]`
+    expect reply.text_at("report.steps.1.refused") == "source_is_unbindable"
+    expect reply.text_at("report.total") == "8" and listed_at(reply, "/").propagation == :private
+
+    // /c still receives when there's a group between it and group 2, in another namespace.
+    further = text.replace("master:2", "master:9 propagate_from:2")
+    again = finished(red, submit(red, with_mountinfo(further, script)))
+    expect again.json_at("report") == reply.json_at("report")
+  })
+}
+
+test "a mountinfo's roots, mount points and sources are listed decoded" with scenarios {
+  with_server(() => {
+    red = sign_up("red")
+    text = [
+      `1 0 8:1 / / rw - ext4 /dev/sda1 rw`,
+      `2 1 8:2 /old\040logs//deleted /my\040disk rw - ext4 a\134040b\9 rw`,
+      `3 1 0:4 net:[4026532285] /run/netns/n rw - nsfs - rw`,
+      `4 1 0:9 / /t rw - tmpfs  rw`,
+    ].join("\n")
+
+    reply = finished(red, submit(red, with_mountinfo(text, [])))
+    listed = ["/my disk", "/run/netns/n", "/t"].map(path => listed_at(reply, path))
+    expect listed.map(each => each.id) == [2, 3, 4]
+    expect listed.map(each => each.root) == ["/old logs//deleted", "net:[4026532285]", "/"]
+    expect listed.map(each => each.source) == [`a\040b\9`, "-", ""]
+
+    unmounted = finished(red, submit(red, with_mountinfo(text, [unmount("/my disk")])))
+    expect unmounted.text_at("report.total") == "3"
+  })
+}
+
+test "the same mounts are a repeat, whichever way they're posted" with scenarios {
+  with_server(() => {
+    red = sign_up("red")
+    expect not was_reused(finished(red, submit(red, chroot_dev(dev_host))))
+
+    table: List<Mount> = [
+      Mount { id: 22, path: "/", source: "/dev/sda1", propagation: peer(1) },
+      Mount { id: 23, parent: 22, path: "/dev", source: "udev", propagation: peer(2) },
+      Mount { id: 24, parent: 23, path: "/dev/pts", source: "devpts", propagation: peer(3) },
+    ]
+
+    as_table = json.encode(Question { table, script: [rbind("/dev", "/chroot/dev")] })
+    for repeat in [as_table, chroot_dev(dev_host.replace("relatime", "noatime"))] {
+      expect was_reused(finished(red, submit(red, repeat)))
+    }
+
+    reply = finished(red, submit(red, chroot_dev(dev_host.replace(" shared:3", ""))))
+    expect not was_reused(reply) and listed_at(reply, "/dev/pts").propagation == :private
+    expect listed_at(reply, "/chroot/dev/pts").propagation == peer(3)
+  })
+}
+
+// Returns the message of the 400 that a question gets for its mountinfo.
+fn mountinfo_refusal(client: TestClient, question: Str) -> Text {
+  reply = client.post("/forecasts", question)
+  expect reply.status() == 400 and reply.text_at("field") == "mountinfo"
+  expect statuses(client).is_empty()
+  reply.text_at("message")
+}
+
+test "a bad mountinfo is refused, with the number of its bad line" with scenarios {
+  with_server(() => {
+    red = sign_up("red")
+    for (line, reason) in [
+      ("25 22 0:6 / /t rw shared:4", "it lacks a field"),
+      ("25 22 0:6 / /t rw - tmpfs t", "it lacks a field"),
+      ("25 22 0:6 / /t rw shared:x - tmpfs t rw", "an id, parent or group must be digits"),
+      ("25 22 0:6 / /t rw shared:4 shared:5 - tmpfs t rw", "it has a tag twice"),
+      ("25 22 0:6 / /t rw master:1 unbindable - tmpfs t rw", "it's unbindable as well as"),
+      ("25 22 0:6 / /t/../u rw - tmpfs t rw", "its mount point must be absolute"),
+      ("25 99 0:6 / /t rw - tmpfs t rw", "its parent isn't in the table"),
+      ("24 22 0:6 / /t rw - tmpfs t rw", "another mount has this id"),
+      ("25 99 0:6 / / rw - tmpfs t rw", "its parent isn't in the table"),
+      ("25 25 0:6 / / rw - tmpfs t rw", "its parents don't lead to the root"),
+      ("25 22 0:6 / /t rw shared:3 master:1 - tmpfs t rw", "its peers have a different master"),
+    ] {
+      message = mountinfo_refusal(red, chroot_dev("{dev_host}\n\n{line}"))
+      expect message.starts_with("mountinfo: line 5: {reason}")
+    }
+
+    for text in ["", dev_host.lines()[1..].join("\n")] {
+      expect mountinfo_refusal(red, chroot_dev(text)).starts_with("mountinfo: has no mount at /")
+    }
+
+    both = squarings(1).replace(`"script"`, `"mountinfo":` + json.quote(dev_host) + `,"script"`)
+    expect mountinfo_refusal(red, both) == "mountinfo: can't be posted with a table"
   })
 }
 

@@ -24,6 +24,17 @@ test "a refusal names the field" {
   expect bad_field("[") is not none
 }
 
+test "a body has a table or a mountinfo, and a null is neither" {
+  text = `"mountinfo":"1 1 0:1 / / rw - tmpfs t rw"`
+  expect bad_field(`{"script":[],` + text + "}") is none
+  expect bad_field(`{"script":[]}`) == "table"
+  expect bad_field(`{"script":[],"table":null,` + text + "}") == "table"
+  expect bad_field(`{"script":[],"table":[],` + text + "}") == "mountinfo"
+  expect bad_field(`{"script":[],"mountinfo":null,"table":[` + root + "]}") == "mountinfo"
+  expect bad_field(`{"script":[],"mountinfo":[]}`) == "mountinfo"
+  expect bad_field("\{{text}}") == "script"
+}
+
 test "a make needs a kind that's known, and a target" {
   kind = each("shared", "slave", "private", "unbindable")
   step = `{"op":"make","target":"/","kind":"` + each("", "r") + kind + `"}`
