@@ -1,4 +1,6 @@
-import ./samples { bind, mount, root_mount }
+import random
+import ./hosts { Propagation }
+import ./samples { bind, mount, peer, root_mount, slave_of }
 
 const root = `{"id":1,"path":"/","propagation":{"kind":"private"}}`
 
@@ -68,4 +70,144 @@ test "a digest depends on what's asked, and not on its layout" {
   reordered = `{ "propagation": {"kind": "private"}, "root": "/", "path": "/", "id": 1 }`
   expect check(body(reordered, "")).digest == digest
   expect check(body(root, `{"op":"unmount","target":"/"}`)).digest != digest
+}
+
+fn one_of<T: Copy>(edit rng: random.Rng, choices: [T]) -> T { choices[rng.below(choices.size)] }
+
+// A table whose names look like mountinfo's own syntax, in any order. It has one root, but may
+// break a table's other rules.
+fn awkward_table(edit rng: random.Rng) -> List<Mount> {
+  names: List<Text> = [
+    "a",
+    "-",
+    " ",
+    " - ",
+    "\n",
+    "\t\r",
+    "\u{1}\u{7f}",
+    `\`,
+    `\040`,
+    "é",
+    "shared:1",
+  ]
+  kinds: List<Propagation> = [
+    peer(1),
+    peer(2, master: 1),
+    peer(2),
+    slave_of(2),
+    :private,
+    :unbindable,
+  ]
+  var table = List<Mount>()
+  for id in 1..=1 + rng.below(6) {
+    name = one_of(edit rng, names)
+    var new = root_mount(one_of(edit rng, kinds))
+    new.id = id
+    new.root = one_of<Text>(edit rng, ["/", "/{name}", "/{name}//deleted", "net:[7]"])
+    new.source = one_of(edit rng, names).repeat(rng.below(3))
+    if id > 1 {
+      parent = one_of(edit rng, table)
+      new.parent = parent.id
+      new.path = if rng.below(5) == 0 {
+        parent.path
+      } else {
+        "{parent.path.trim_suffix("/")}/{name}"
+      }
+    }
+
+    table.push(new)
+  }
+
+  rng.shuffle(edit table)
+  table
+}
+
+// A mount as Linux prints it. This shares no code with src/mountinfo.stet.
+fn printed(each: Mount, root_parent: Int) -> Text {
+  tags = match each.propagation {
+    :shared(own) if own.master is some(master) => " shared:{own.group} master:{master}"
+    :shared(own) => " shared:{own.group}"
+    :slave(slave) => " master:77 propagate_from:{slave.master}"
+    :private => ""
+    :unbindable => " unbindable"
+  }
+
+  place = "{escaped(each.root)} {escaped(each.path)}"
+  "{each.id} {each.parent else root_parent} 0:1 {place} rw{tags} - tmpfs {escaped(each.source)} rw"
+}
+
+fn escaped(field: Str) -> Text {
+  field.replace(`\`, `\134`).replace(" ", `\040`).replace("\t", `\011`).replace("\n", `\012`)
+}
+
+fn mountinfo_body(lines: [Text], script: List<Step> = []) -> Text {
+  json.object().put("mountinfo", lines.join("\n")).put("script", script).finish()
+}
+
+// A report is worked out from the checked text alone, and a repeat is found by the digest.
+test "a host is the same question as mountinfo and as a table, or has the same fault" {
+  var accepted = 0
+  for seed in 0..2_000 {
+    var rng = random.new(u64(seed))
+    question = Question { table: awkward_table(edit rng), script: [bind("/a", `/\040`)] }
+    root_parent = one_of(edit rng, [0, 1, 99])
+    text = mountinfo_body(question.table.map(each => printed(each, root_parent)), question.script)
+    _ = Host(question.table) catch e {
+      expect refusal(json.encode(question)) == "table[{e.row}]: {e.fault.message}"
+      expect refusal(text) == "mountinfo: line {e.row + 1}: {e.fault.message}"
+      continue
+    }
+
+    expect check(text) == check(json.encode(question))
+    accepted += 1
+  }
+
+  expect 1_000 <= accepted <= 1_900
+}
+
+// The message of a body's 400, or none if it's accepted.
+fn refusal(text: Str) -> Text? {
+  _ = check(text) catch e {
+    expect e.status == 400
+    return e.public_message()
+  }
+
+  none
+}
+
+test "a line that's cut short refuses the whole text, wherever it is" {
+  var lines = [
+    root_mount(peer(1)),
+    mount(2, 1, "/a b", slave_of(1)),
+    mount(3, 1, "/c", :private),
+  ].flat_map(each => [printed(each, 0), ""])
+
+  expect refusal(mountinfo_body(lines)) is none
+  at = each(0, 2, 4)
+  whole = lines[at]
+  for size in 1..=whole.size - "rw".size {
+    lines[at] = whole[..size]
+    expect refusal(mountinfo_body(lines))?.starts_with("mountinfo: line {at + 1}: ") == true
+  }
+}
+
+test "a mountinfo may have as many mounts as a table, and no more" {
+  var lines: List<Text> = ["1 1 0:1 / / rw - tmpfs t rw", ""]
+  for at in 1..=99_999 { lines.push("{at + 1} 1 0:1 / /{at} rw - tmpfs t rw") }
+  expect refusal(mountinfo_body(lines)) is none
+
+  lines.push("100001 1 0:1 / /100000 rw - tmpfs t rw")
+  expect refusal(mountinfo_body(lines)) == "mountinfo: has over 100000 mounts"
+}
+
+test "a mountinfo's paths are measured once they're decoded" {
+  spaces = each(4_095, 4_096)
+  long_path = "/" + `\040`.repeat(spaces)
+  place = each("/ {long_path}", "{long_path} /a")
+  text = mountinfo_body(["1 1 0:1 / / rw - tmpfs t rw", "", "2 1 0:1 {place} rw - tmpfs t rw"])
+  if spaces == 4_095 {
+    expect refusal(text) is none
+  } else {
+    expect refusal(text) == "mountinfo: line 3: has a path of over 4096 bytes"
+  }
 }
