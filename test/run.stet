@@ -128,6 +128,25 @@ fn check_largest(api: web.Client) {
   _ = api.request("/forecasts/{id}", web.Request { method: "DELETE" })
 }
 
+// A mountinfo of nearly 24 MiB and 100,000 mounts. Its escapes grow, so it's saved as a table of
+// about 33 MiB, which is more than any posted table takes.
+fn check_largest_mountinfo(api: web.Client) {
+  var text = "1 1 0:1 / / rw - tmpfs t rw\n"
+  for id in 2..=100_000 {
+    text.add("{id} 1 0:1 / /{id}{`\001`.repeat(39)} rw shared:{id} - tmpfs t rw\n")
+  }
+
+  body = json.object().put("mountinfo", text).put("script", List<Step>()).finish()
+  id = api.post_json<Forecast>("/forecasts", body).id
+  table = report(api, id).table
+  ending = "\u{1}".repeat(39)
+  if table.size != 100_000 or not table[1..].all(each => each.path == "/{each.id}{ending}") {
+    panic("the largest mountinfo isn't listed")
+  }
+
+  _ = api.request("/forecasts/{id}", web.Request { method: "DELETE" })
+}
+
 // Mounts that are nested as deeply as a path allows, and then nearly as deeply as a tree does.
 fn check_deepest(api: web.Client) {
   var table: List<Mount> = [mount(1, none, "/")]
@@ -335,6 +354,7 @@ fn main() {
 
   green = join("green")
   check_largest(green)
+  check_largest_mountinfo(green)
   check_deepest(green)
   check_wide_source(green)
   check_large_unmount(green)
