@@ -19,10 +19,17 @@ pub type BadText = no_root | too_many_mounts
 pub data Parsed { mounts: List<Mount>, line_numbers: List<Int> }
 
 pub fn parse(text: Str, max_mounts: Size) -> Parsed {
+  // A text is read whole or not at all. No line is left out, and no line's flaw is passed over.
+  spec line_count = count_filled(text.split('\n').remaining())
+  claim if succeeds { result.mounts.size == line_count }
+  claim fails == (parse_line failed _ or line_count > max_mounts or find_root returned none)
+
   var mounts = List<Mount>(), line_numbers = List<Int>()
 
   // This isn't `lines()`, which would hold every empty line, and take a CR as part of a line's end.
   for at, line in text.split('\n') {
+    invariant mounts.size + count_filled(_rest.remaining()) == line_count
+
     if line.is_empty() { continue }
     if mounts.size == max_mounts { fail BadText.too_many_mounts }
     mounts.push(parse_line(line) catch flaw { fail BadLine { line_number: at + 1, flaw } })
@@ -33,6 +40,8 @@ pub fn parse(text: Str, max_mounts: Size) -> Parsed {
   mounts[root].parent = none
   Parsed { mounts, line_numbers }
 }
+
+spec fn count_filled(lines: [List<u8>]) -> Int { lines.count(line => not line.is_empty()) }
 
 // If a later mount could be the root too, it keeps its parent, for which `Host.new` refuses it.
 fn find_root(mounts: [Mount]) -> Int? {

@@ -25,6 +25,9 @@ pub data Checked { text: Text, digest: Text }
 
 // Fails with 400, and the field that's at fault, unless the body is a question about a real table.
 pub fn check(body: [u8]) -> Checked {
+  claim if mountinfo.parse failed _ or Host.new failed _ { fails }
+  claim if succeeds { Host.new returned _ }
+
   (question, form) = read_body(body)
   if question.table.size > max_mounts { fail too_many_mounts("table") }
   if question.script.size > max_steps { fail invalid("script", "has over {max_steps} steps") }
