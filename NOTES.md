@@ -30,8 +30,8 @@ None.
   is listed in a form that can be posted: `/a/b//deleted`, or `/net:[1]/b//deleted`.
 - A mount that has `propagate_from` has that group as its `master`. In a `mountinfo` that goes for
   any line with the tag, whatever its `master` tag says, and even if it has none.
-- A request has a `table` or a `mountinfo`. With both, its 400 has the `field` `mountinfo`, and with
-  neither, `table`. A table's rules and limits apply to a mountinfo's decoded mounts.
+- A request has a `table` or a `mountinfo`. With both, its 400 has the `field` `mountinfo`. With a
+  script alone, that's `table`. A table's rules and limits apply to a mountinfo's decoded mounts.
 - Only a line feed ends a line of mountinfo, and empty lines are skipped. Single spaces separate its
   fields, and only the source may be empty. The device numbers, the type, the options, whatever
   follows the last options and any tag that Linux never prints, such as `unbindable:1`, are ignored.
