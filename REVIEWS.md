@@ -57,3 +57,51 @@ These follow NOTES.md, but could hurt a user. Each was seen.
 7. **Should waiting forecasts count toward the 1 GiB quota?** It's only tested at submission. 40
    requests of under 2 KB, sent together, left a team with 1.7 GiB of reports. Anyone who can reach
    the server can sign up and send 100.
+
+## 2027-01-07, again, at 26b52b0
+No new bug. The code is as it was for the review above, and its bug is still there.
+
+### What was tried
+This review looked where that one didn't, and all of it went through the built server.
+- 73,000 random hosts and scripts, against another model that builds every mount, for the rest of a
+  report: each step's `groups`, `receivers` and `removed`, `peak`, the cause's groups, and which
+  numbers mounts and groups get. All agreed. These scripts never unmount a bind's target, and no
+  running kernel was compared.
+- 2,400 bodies, about 400 of them odd or damaged, sent to this release and to the one before
+  mountinfo. Each that has a `table`, and no `mountinfo`, got the same answer from both.
+- Upgrades from four earlier releases, each killed with 63 forecasts waiting. Those, and later
+  repeats, got today's answers. The 400 that were done kept their reports.
+- The data folder: each file cut short, damaged or missing, a second server on it, a link to it,
+  20 seconds in which its files couldn't grow, and eight kills during one forecast.
+- Memory: four of the costliest forecasts at once with `STET_MEMORY=3G`, beside up to 40 callers with
+  large polls or posts. Every forecast was answered. Some of those requests got 503, or 500 with
+  `unsure`, which is the server library holding off callers.
+- Counts of 3,500 digits, steps with 96,000 groups, long chains of masters and of copies, and a
+  container host of 1,000 pods.
+- All three quotas, paging while deleting, idempotency keys, a name that's used again after its team
+  has left, and twelve busy teams taking turns.
+
+### For the owner to decide
+Each was seen. They're numbered on from the seven above.
+
+8. **Should `within_cap` go to a script that passes the cap on its way?** With a cap of 5, rbind a
+   shared root on `/a` to `/e`, and unmount those in reverse. It's `within_cap`, with a total of 1
+   and a `peak` of 3,263,442. README.md says to look at `peak`, but a CI script that goes by the
+   verdict would pass a script that a real host couldn't get through.
+9. **Should a report show a path that isn't the mount that was meant?** Any path is taken to be a
+   folder, with no links. Post a private root with a shared `/run`, and rbind `/run` on `/run/a`,
+   `/run/b` and `/run/c`. The total is 43. Spelled `/var/run`, which is a link to it on most hosts,
+   it's 9. So it is if the mount is `/my disk`, and the script has `/my\040disk`, copied from the
+   mountinfo. The only sign is a `group` of null. README.md mentions neither.
+10. **Should a forecast that's short of memory say so?** With `STET_MEMORY=768M`, 1,000 binds of `/a`
+    on itself under a shared root end as `failed`, with no report or reason. With 1G they're
+    `too_complex`. README.md asks for 3 GB, where this wasn't seen, but NOTES.md gives only a bug as
+    the meaning of `failed`.
+11. **Should a few moves of a large tree use up the budget?** This adds to question 5. Post a private
+    `/m0` with 90,000 mounts in it, under a cap of 100,000, and move it to `/m1`, then `/m2`, and so
+    on. 20 moves are listed. 30 are `too_complex`, with a total of 90,002, where NOTES.md suggests
+    about 200 steps for such a mount.
+12. **Should the server start when its journal has been cut short?** Kill it with 40 forecasts done,
+    and cut the journal to half, as a broken copy would. It starts, and 20 of them get 404. The log
+    only says that an incomplete line was removed. That's the store's way, and no kill alone lost
+    anything.
