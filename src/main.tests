@@ -406,6 +406,28 @@ test "a bad mountinfo is refused, with the number of its bad line" with scenario
   })
 }
 
+test "a mountinfo whose lines have run together is refused" with scenarios {
+  with_server(() => {
+    red = sign_up("red")
+    expect red.put("/cap", `{"cap":5000}`).status() == 200
+    script = List.filled_by(4, at => rbind("/", "/h{at}"))
+    for joint in [" ", "\r", `\n`, ""] {
+      question = with_mountinfo("{dev_host}\n".replace("\n", joint), script)
+      expect mountinfo_refusal(red, question).starts_with("mountinfo: line 1: ")
+    }
+
+    question = with_mountinfo(dev_host.replace("\n24", " 24"), script)
+    expect mountinfo_refusal(red, question).starts_with("mountinfo: line 2: ")
+
+    for ending in ["\n", "\r\n"] {
+      text = "{dev_host}\n".replace("\n", ending)
+      reply = finished(red, submit(red, with_mountinfo(text, script)))
+      expect reply.text_at("report.verdict") == "above_cap"
+      expect reply.text_at("report.total") == "5418"
+    }
+  })
+}
+
 // Returns a client that has a new key of `owner`'s, and the path that revokes it.
 fn new_key(owner: TestClient, name: Str) -> (TestClient, Text) {
   reply = owner.post("/keys", "label={name}+ci&password={name}+password", :form)
