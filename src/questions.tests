@@ -191,6 +191,37 @@ test "a line that's cut short refuses the whole text, wherever it is" {
   }
 }
 
+// The lines of random hosts that are accepted. Some have spaces in their last options.
+fn sound_hosts() -> List<List<Text>> {
+  var rng = random.new(1), hosts = List<List<Text>>()
+  endings: List<Text> = ["", "", "\r", " ", ",addr=1:2", `,path=C:\My Files - 2`]
+  while hosts.size < 200 {
+    table = awkward_table(edit rng)
+    _ = Host(table) catch _ { continue }
+    lines = table.map(each => printed(each, 0) + one_of(edit rng, endings))
+    expect refusal(mountinfo_body(lines)) is none
+    hosts.push(lines)
+  }
+
+  hosts
+}
+
+fn is_refused_at(lines: [Text], at: Int) -> Bool {
+  refusal(mountinfo_body(lines))?.starts_with("mountinfo: line {at + 1}: ") == true
+}
+
+test "no mount is lost with its line feed, whatever has taken that one's place" {
+  joint = each("", " ", "  ", "\r", "\t", ",", " - ", `\n`, `\012`, "\u{2028}", "<br>")
+  for lines in sound_hosts() {
+    for at in 0..lines.size - 1 {
+      for end in at + 2..=lines.size {
+        joined = lines[at..end].join(joint)
+        expect is_refused_at(copy lines[..at] + [joined] + lines[end..], at)
+      }
+    }
+  }
+}
+
 test "a mountinfo may have as many mounts as a table, and no more" {
   var lines: List<Text> = ["1 1 0:1 / / rw - tmpfs t rw", ""]
   for at in 1..=99_999 { lines.push("{at + 1} 1 0:1 / /{at} rw - tmpfs t rw") }
