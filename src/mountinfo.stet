@@ -7,6 +7,7 @@ pub table Flaw        | message: Literal {
   bad_number          | "an id, parent or group must be digits, and less than 2^63"
   bad_root            | "its root must be a plain path, one with //deleted, or like net:[123]"
   bad_mount_point     | "its mount point must be absolute, with no empty, . or .. parts"
+  run_together        | "it has device numbers after its last options, so lines have run together"
   repeated_tag        | "it has a tag twice"
   unbindable_and_tied | "it's unbindable as well as shared or a slave"
 }
@@ -72,8 +73,24 @@ fn parse_line(line: Str) -> Mount {
 
   _type = fields.next()
   source = unescape(fields.next_or_empty())
-  _more_options = fields.next()  // Some file systems print spaces in these, so more may follow.
+  _more_options = fields.next()
+
+  // Some file systems print spaces in those, so more may follow. But every line has device numbers,
+  // so they give away one that has lost the line feed before it.
+  if fields.rest is some(rest) and rest.split(' ').any(field => is_device_numbers(field)) {
+    fail Flaw.run_together
+  }
+
   Mount { id, parent, path, root, source, propagation: tags.propagation() }
+}
+
+fn is_device_numbers(field: Str) -> Bool {
+  (major, some(minor)) = field.cut(':') else return false
+  is_digits(major) and is_digits(minor)
+}
+
+fn is_digits(text: Str) -> Bool {
+  not text.is_empty() and text.bytes.all(byte => byte.is_digit())
 }
 
 // What's left of a line, which is none after its last field.

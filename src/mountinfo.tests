@@ -10,6 +10,18 @@ test "a line gives a mount, whatever its device, type and options" {
   expect parse_line(line) == Mount { ..mount(23, 22, "/dev", peer(2), root: "/d"), source: "udev" }
 }
 
+test "no field after the last options may be device numbers, however long" {
+  (start, end) =
+    (each("2 1 0:6 / /t rw - nfs4 1:2 3:4", "2 1 0:6 / /t rw - 9p t a b "), each("", " x"))
+  for field in ["0:3", "007:0", "9".repeat(30) + ":1"] {
+    expect parse_line("{start} {field}{end}") fails :run_together
+  }
+
+  for field in ["", "3", ":", "0:", ":3", "0:3:4", "a=0:3", "0:3,", "-0:3", "0:+3", "١:١"] {
+    expect parse_line("{start} {field}{end}").id == 2
+  }
+}
+
 fn propagation_of(tags: Str) -> Propagation {
   parse_line("2 1 0:6 / /t rw {tags} - tmpfs t rw").propagation
 }
