@@ -428,6 +428,36 @@ test "a mountinfo whose lines have run together is refused" with scenarios {
   })
 }
 
+fn after_root(line: Str, script: List<Step> = []) -> Text {
+  with_mountinfo("1 1 0:1 / / rw - ext4 d rw\n{line}", script)
+}
+
+test "a line whose fields are out of place is refused, and one that only looks odd isn't"
+    with scenarios {
+  with_server(() => {
+    red = sign_up("red")
+    for line in [
+      "2 1 0:1 / /a shared:1 - ext4 d rw",
+      "2 1 0:1 / /a unbindable - ext4 d rw",
+      "2 1 0:2 / /my disk rw shared:1 - ext4 d rw",
+      "2 1 0:2 / /my rows rw - ext4 d rw",
+      "2 1 0:2 / /a rw - ext4 d rw 3 1 0:3 / /b",
+    ] {
+      expect mountinfo_refusal(red, after_root(line)).starts_with("mountinfo: line 2: ")
+    }
+
+    script = ["a", "b", "c"].map(name => rbind("/my disk", "/my disk/{name}"))
+    for (line, total) in [
+      (`2 1 0:2 / /c ro - 9p d rw,path=C:\My Files - Work;uid=0`, "9"),
+      (`2 1 0:2 / /n ro,nosuid - nfs4 10:20 rw,addr=1:2`, "9"),
+      (`2 1 0:2 / /my\040disk rw shared:1 - ext4 d rw`, "43"),
+    ] {
+      reply = finished(red, submit(red, after_root(line, script)))
+      expect reply.text_at("report.posted") == "2" and reply.text_at("report.total") == total
+    }
+  })
+}
+
 // Returns a client that has a new key of `owner`'s, and the path that revokes it.
 fn new_key(owner: TestClient, name: Str) -> (TestClient, Text) {
   reply = owner.post("/keys", "label={name}+ci&password={name}+password", :form)
