@@ -222,6 +222,27 @@ test "no mount is lost with its line feed, whatever has taken that one's place" 
   }
 }
 
+test "a line is refused if it has lost a field before its tags, or a space has split one" {
+  for lines in sound_hosts() {
+    for at, line in lines {
+      fields = line.split(' ').map(field => Text(field))
+      var damaged = List.filled_by(6, lost => (copy fields[..lost] + fields[lost + 1..]).join(" "))
+
+      // A space can split the root or the mount point anywhere, as when `\040` has been decoded.
+      for path in 3..=4 {
+        start = fields[..path].join(" ").size + 1
+        for split in start..=start + fields[path].size {
+          if line.bytes[..split].utf8() is some(left) { damaged.push("{left} {line[split..]}") }
+        }
+      }
+
+      for each in damaged {
+        expect is_refused_at(copy lines[..at] + [each] + lines[at + 1..], at)
+      }
+    }
+  }
+}
+
 test "a mountinfo may have as many mounts as a table, and no more" {
   var lines: List<Text> = ["1 1 0:1 / / rw - tmpfs t rw", ""]
   for at in 1..=99_999 { lines.push("{at + 1} 1 0:1 / /{at} rw - tmpfs t rw") }
