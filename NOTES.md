@@ -33,9 +33,12 @@ None.
 - A request has a `table` or a `mountinfo`. With both, its 400 has the `field` `mountinfo`. With a
   script alone, that's `table`. A table's rules and limits apply to a mountinfo's decoded mounts.
 - Only a line feed ends a line of mountinfo, and empty lines are skipped. Single spaces separate its
-  fields, and only the source may be empty. The device numbers, the type, the options and any tag
-  that Linux never prints, such as `unbindable:1`, are ignored. So is whatever follows the last
+  fields, and only the source may be empty. The device numbers, the type, the last options and any
+  tag that Linux never prints, such as `unbindable:1`, are ignored. So is whatever follows the last
   options, unless README.md's rule for lines that have run together refuses it.
+- A line is bad unless its sixth field is `rw` or `ro`, alone or followed by a comma and anything
+  else. So an unescaped space in a mount point is refused, unless the next word is such a field. One
+  in a source only cuts that label short.
 - In a line's root, mount point and source, `\001` to `\177` are decoded, once. Any other backslash
   stands for itself.
 - A line is bad if it lacks a field, has one of `shared`, `master`, `propagate_from` and

@@ -7,6 +7,7 @@ pub table Flaw        | message: Literal {
   bad_number          | "an id, parent or group must be digits, and less than 2^63"
   bad_root            | "its root must be a plain path, one with //deleted, or like net:[123]"
   bad_mount_point     | "its mount point must be absolute, with no empty, . or .. parts"
+  bad_options         | "its sixth field must be its options, which start with rw or ro"
   run_together        | "it has device numbers after its last options, so lines have run together"
   repeated_tag        | "it has a tag twice"
   unbindable_and_tied | "it's unbindable as well as shared or a slave"
@@ -62,7 +63,7 @@ fn parse_line(line: Str) -> Mount {
   _device = fields.next()
   root = Root.of(unescape(fields.next())) else fail Flaw.bad_root
   path = AbsolutePath.of(unescape(fields.next())) else fail Flaw.bad_mount_point
-  _options = fields.next()
+  options = fields.next()
 
   var tags = Tags {}
   loop {
@@ -75,8 +76,11 @@ fn parse_line(line: Str) -> Mount {
   source = unescape(fields.next_or_empty())
   _more_options = fields.next()
 
-  // Some file systems print spaces in those, so more may follow. But every line has device numbers,
-  // so they give away one that has lost the line feed before it.
+  // If a field has been lost or split, something else has taken the options' place.
+  if options.cut(',').0 is not "rw" | "ro" { fail Flaw.bad_options }
+
+  // Some file systems print spaces in their last options, so more may follow. But every line has
+  // device numbers, and they give away one that has lost the line feed before it.
   if fields.rest is some(rest) and rest.split(' ').any(field => is_device_numbers(field)) {
     fail Flaw.run_together
   }

@@ -3,11 +3,22 @@ import ./samples { mount, peer, slave_of }
 test "a line gives a mount, whatever its device, type and options" {
   line = each(
     "23 22 0:5 /d /dev rw,nosuid shared:2 - devtmpfs udev rw,size=4k",
-    "023 22 x /d /dev master:9 shared:02 - - udev shared:3",
+    "023 22 x /d /dev ro,master:9 shared:02 - - udev shared:3",
     "23 22 0:5 /d /dev rw shared:2 - 9p udev rw,path=C:\\Program Files - x y z",
   )
 
   expect parse_line(line) == Mount { ..mount(23, 22, "/dev", peer(2), root: "/d"), source: "udev" }
+}
+
+test "the options are rw or ro, alone or before a comma" {
+  mode = each("rw", "ro")
+  for options in ["{mode}", "{mode},", "{mode},x,,shared:1"] {
+    expect parse_line("2 1 0:6 / /t {options} - tmpfs t rw").propagation == :private
+  }
+
+  for options in ["{mode}x", "x{mode}", ",{mode}", "nosuid,{mode}", "{mode}\\054", "r", "RW"] {
+    expect parse_line("2 1 0:6 / /t {options} - tmpfs t rw") fails :bad_options
+  }
 }
 
 test "no field after the last options may be device numbers, however long" {
