@@ -458,6 +458,66 @@ test "a line whose fields are out of place is refused, and one that only looks o
   })
 }
 
+const cgroup_host = """
+  1 1 0:1 / / rw - ext4 d rw
+  2 1 0:9 /.. /a rw shared:1 - cgroup2 c rw
+  3 1 0:9 /../x.slice /b rw shared:1 - cgroup2 c rw
+  4 1 0:9 /../../x.slice /c rw shared:1 - cgroup2 c rw
+  5 1 0:9 / /d rw shared:1 - cgroup2 c rw
+  """
+
+test "a host in a cgroup namespace is forecast, and its roots are listed as they were posted"
+    with scenarios {
+  with_server(() => {
+    red = sign_up("red")
+    script: List<Step> = [bind("/t", "/a/x.slice/m"), bind("/a/y", "/e")]
+    reply = finished(red, submit(red, with_mountinfo(cgroup_host, script)))
+    expect reply.text_at("report.steps.0.added") == "2" and reply.text_at("report.total") == "8"
+
+    listed = json.decode<List<Mount>>(reply.json_at("report.table"))
+    expect listed.map(each => "{each.path} {each.root}") == [
+      "/ /",
+      "/a /..",
+      "/a/x.slice/m /t",
+      "/b /../x.slice",
+      "/b/m /t",
+      "/c /../../x.slice",
+      "/d /",
+      "/e /../y",
+    ]
+
+    as_table = json.encode(Question { table: listed.filter(each => each.id <= 5), script })
+    expect was_reused(finished(red, submit(red, as_table)))
+
+    again = finished(red, submit(red, json.encode(Question { table: listed, script: [] })))
+    expect again.json_at("report.table") == reply.json_at("report.table")
+  })
+}
+
+test "anywhere but at the start of a root, .. is refused" with scenarios {
+  with_server(() => {
+    red = sign_up("red")
+    for place in [".. /a", "/../ /a", "/a/.. /a", "/../a/../b /a", "/..//deleted /a", "/ /../a"] {
+      question = after_root("2 1 0:9 {place} rw - cgroup2 c rw")
+      expect mountinfo_refusal(red, question).starts_with("mountinfo: line 2: ")
+    }
+
+    for root in ["..", "/../", "/a/..", "/../a/../b", "/..//deleted"] {
+      refused = red.post("/forecasts", container_host(root))
+      expect refused.status() == 400 and refused.text_at("field") == "table[1].root"
+    }
+
+    for (path, field) in [
+      ("/c/hosts", "table[1].path"),
+      ("/x", "script[0].source"),
+      ("/mnt", "script[0].target"),
+    ] {
+      refused = red.post("/forecasts", container_host("/").replace(path, "/../a"))
+      expect refused.status() == 400 and refused.text_at("field") == field
+    }
+  })
+}
+
 // Returns a client that has a new key of `owner`'s, and the path that revokes it.
 fn new_key(owner: TestClient, name: Str) -> (TestClient, Text) {
   reply = owner.post("/keys", "label={name}+ci&password={name}+password", :form)
