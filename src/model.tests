@@ -12,11 +12,18 @@ fn folder_of(path: Str) -> Folder {
 fn text_of(folder: [Text]) -> Text { "/" + folder.join("/") }
 
 // A folder of a file system starts with the tree that it's in, since no plain root leads to a
-// deleted folder or a namespace.
+// deleted folder or a namespace. Each number of `..` is a tree too, which is named by them.
 fn folder_of_root(root: Str) -> Folder {
   (path, deleted) = root.cut_text("//deleted")
-  tree: Text = if deleted is none and root.starts_with("/") { "plain" } else { "cut off" }
-  [tree] + folder_of(path)
+  names = folder_of(path)
+  climbs = names.count(name => name == "..")
+  tree: Text = if deleted is none and root.starts_with("/") {
+    "/..".repeat(climbs)
+  } else {
+    "cut off"
+  }
+
+  [tree] + names[climbs..]
 }
 
 fn begins(folder: [Text], start: [Text]) -> Bool {
@@ -439,8 +446,10 @@ fn Model.list_from(
 
   root = if mount.root == folder_of_root(mount.posted_root) {
     copy mount.posted_root
+  } else if mount.root[0] == "cut off" {
+    text_of(mount.root[1..]) + "//deleted"
   } else {
-    text_of(mount.root[1..]) + if mount.root[0] == "plain" { "" } else { "//deleted" }
+    mount.root[0] + text_of(mount.root[1..])
   }
 
   listed.push(Mount { id, parent, path: text_of(path), root, source: mount.source, propagation })

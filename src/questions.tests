@@ -103,7 +103,8 @@ fn awkward_table(edit rng: random.Rng) -> List<Mount> {
     name = one_of(edit rng, names)
     var new = root_mount(one_of(edit rng, kinds))
     new.id = id
-    new.root = one_of<Text>(edit rng, ["/", "/{name}", "/{name}//deleted", "net:[7]"])
+    roots: List<Text> = ["/", "/{name}", "/{name}//deleted", "net:[7]", "/..", "/../../{name}"]
+    new.root = one_of(edit rng, roots)
     new.source = one_of(edit rng, names).repeat(rng.below(3))
     if id > 1 {
       parent = one_of(edit rng, table)

@@ -376,6 +376,12 @@ const container_roots: List<Text> = [
   "/", "/", "/a", "/a//deleted", "/a//deleted", "/a/b//deleted", "net:[7]", "net:[7]", "net:[70]",
 ]
 
+// These are seen from inside a cgroup namespace, beside others that they have to stay apart from.
+const cgroup_roots: List<Text> = [
+  "/", "/a", "/..", "/..", "/..", "/../a", "/../a/b", "/../..", "/../..", "/../../a", "/..a",
+  "/../..a", "///deleted", "net:[7]",
+]
+
 fn random_table(edit rng: random.Rng, roots: [Text] = plain_roots) -> List<Mount> {
   // Group 9 has no members.
   masters: [Int?; 3] = [
@@ -463,15 +469,17 @@ test "the model agrees in 1,500 more worlds" {
 
 test "it agrees where roots aren't plain paths too" {
   set_time_limit(5m)
-  for seed in 0..400 { compare_with_model(u64(seed), container_roots) }
+  roots = each(container_roots, cgroup_roots)
+  for seed in 0..400 { compare_with_model(u64(seed), roots) }
 }
 
 // This doesn't use the model. A bind from inside such a root lists a root that nobody posted.
 test "a listed table can be posted again, and a bind then does the same to it" {
   set_time_limit(5m)
+  roots = each(container_roots, cgroup_roots)
   for seed in 0..400 {
     var rng = random.new(u64(seed))
-    var simulation = Simulation(Host(random_table(edit rng, container_roots)), Budget {})
+    var simulation = Simulation(Host(random_table(edit rng, roots)), Budget {})
     var steps = List<Step>()
     for _ in 0..6 {
       table = simulation.table() else break
