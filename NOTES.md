@@ -6,7 +6,8 @@ None.
 ## Rules that must always hold
 1. Every count is the number of mounts that I would really get, however large it is. Unless it
    undoes an untouched bind, an unmount removes just the mounts that Linux would. Both hold after a
-   make too, even one that named more mounts than could ever be built.
+   make too, even one that named more mounts than could ever be built. Symbolic links, and roots
+   with different numbers of `/..`, are the accepted limits on this (README.md).
 2. A table above my cap is never built or listed. I'm told which step and groups are to blame.
    A table within my cap is listed, unless the budget runs out.
 3. An unbindable mount is never copied, and a private mount never receives a propagated copy. That
@@ -24,8 +25,11 @@ None.
 ## Other rules
 - Every path is taken to be a folder that exists, with no symbolic links. It has to be absolute, with
   no empty, `.` or `..` parts.
-- Mounts with the same deleted or namespace `root` show the same folder. No plain root shows it, and
-  it holds no plain root's folder. `/a//deleted` does hold `/a/b//deleted`.
+- Mounts with the same deleted or namespace `root` show the same folder. No root that's plain or
+  starts with `/..` shows it, and it holds no such root's folder. `/a//deleted` does hold
+  `/a/b//deleted`.
+- A bind from inside a root that starts with `/..` gets a root of that form, such as `/../a/b`. Such
+  a root can't end in `//deleted`.
 - A bind from inside a deleted or namespace root is counted, though Linux would refuse it. Its root
   is listed in a form that can be posted: `/a/b//deleted`, or `/net:[1]/b//deleted`.
 - A mount that has `propagate_from` has that group as its `master`. In a `mountinfo` that goes for

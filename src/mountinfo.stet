@@ -5,7 +5,7 @@ import ./paths { AbsolutePath, Root }
 pub table Flaw        | message: Literal {
   missing_field       | "it lacks a field"
   bad_number          | "an id, parent or group must be digits, and less than 2^63"
-  bad_root            | "its root must be a plain path, one with //deleted, or like net:[123]"
+  bad_root            | "its root must be a plain path, or like /../a, /a//deleted or net:[123]"
   bad_mount_point     | "its mount point must be absolute, with no empty, . or .. parts"
   bad_options         | "its sixth field must be its options, which start with rw or ro"
   run_together        | "it has device numbers after its last options, so lines have run together"
