@@ -9,7 +9,7 @@ import server/scenarios {
 import server/two_worlds
 import ./hosts { Mount }
 import ./questions { Question }
-import ./samples { bind, peer, rbind, root_mount, unmount }
+import ./samples { bind, mount, peer, rbind, root_mount, unmount }
 import ./scripts { Step }
 
 fn with_server(scenario: fn()) { scenarios.run(main, scenario) }
@@ -81,6 +81,52 @@ test "a forecast above the cap has exact counts and a cause, and no table" with 
     expect reply.text_at("report.total") == "12864938683278671740537145998360961546653259485195806"
     expect reply.int_at("report.cause.step") == 5
       and reply.int_at("report.cause.groups.0.group") == 1
+  })
+}
+
+fn has_field(reply: Reply, name: Str) -> Bool {
+  json.parse(reply.json_at("report")).root().get(name) is not none
+}
+
+test "a blowup that runs out of budget is above the cap, unless an unmount is still to come"
+    with scenarios {
+  with_server(() => {
+    red = sign_up("red")
+    rbinds = List.filled_by(13, at => rbind("/", "/{at + 1}"))
+    undone: List<Step> = [bind("/x", "/m"), unmount("/m")]
+    for (script, verdict, counted, cause) in [
+      (copy rbinds, "above_cap", 12, 5),
+      (copy rbinds + [unmount("/13")], "too_complex", 12, 5),
+      (undone + rbinds, "above_cap", 14, 7),
+    ] {
+      question = json.encode(Question { table: [root_mount(peer(1))], script })
+      reply = finished(red, submit(red, question))
+      expect reply.text_at("report.verdict") == verdict
+      expect reply.int_at("report.steps.size") == counted
+      expect reply.int_at("report.cause.step") == cause
+      expect not ["total", "peak", "table"].any(name => has_field(reply, name))
+    }
+
+    reply = finished(red, submit(red, squarings(12)))
+    expect reply.text_at("report.verdict") == "above_cap" and has_field(reply, "peak")
+    expect reply.text_at("report.total").size == 834 and reply.int_at("report.cause.step") == 5
+  })
+}
+
+test "a long script is above a cap that it has passed, and too complex under one that it hasn't"
+    with scenarios {
+  with_server(() => {
+    red = sign_up("red")
+    peers = List.filled_by(50, at => mount(at + 2, 1, "/p{at}", peer(1)))
+    script = List.filled_by(1_000, at => bind("/x", "/p0/m{at + 1}"))
+    question = json.encode(Question { table: [root_mount(:private)] + peers, script })
+    low = finished(red, submit(red, question))
+    expect low.text_at("report.verdict") == "above_cap" and low.int_at("report.cause.step") == 199
+
+    expect red.put("/cap", `{"cap":100000}`).status() == 200
+    high = finished(red, submit(red, question))
+    expect high.text_at("report.verdict") == "too_complex" and not has_field(high, "cause")
+    expect was_reused(high) and high.json_at("report.steps") == low.json_at("report.steps")
   })
 }
 
