@@ -179,6 +179,22 @@ pub proof fn reuse_changes_nothing(
   }
 }
 
+// A team is told `above_cap` just when the steps that were counted leave the total above its cap,
+// and no other step could lower it. Only an unmount can (see Simulation.advance).
+pub proof fn above_cap_is_certain(
+  host: Host,
+  script: [Step],
+  budget: Budget,
+  first: Size,
+  cap: Size,
+) {
+  claim if run(host, script, first, budget) returns forecast {
+    (forecast.report(cap).verdict is :above_cap)
+      == (forecast.total().value() > cap
+        and every step in script[forecast.steps.size..] { step is not :unmount(_) })
+  }
+}
+
 // What the step at `at` answers for, which is only the mounts that last, where those are known.
 fn Forecast.tally(self, at: Int) -> Tally {
   require 0 <= at < @steps.size

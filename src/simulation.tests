@@ -495,7 +495,8 @@ test "a listed table can be posted again, and a bind then does the same to it" {
   }
 }
 
-fn compare_causes_with_model(seed: u64, draw: Draw = random_step) {
+// A table, a script that leaves it small enough to try under every cap, and the model's result.
+fn small_world(seed: u64, draw: Draw) -> (List<Mount>, List<Step>, Model) {
   var rng = random.new(seed)
   table = random_table(edit rng)
   var model = Model(table), script = List<Step>()
@@ -506,6 +507,11 @@ fn compare_causes_with_model(seed: u64, draw: Draw = random_step) {
     _ = model.run(step)
   }
 
+  (table, script, model)
+}
+
+fn compare_causes_with_model(seed: u64, draw: Draw = random_step) {
+  (table, script, model) = small_world(seed, draw)
   forecast = forecasts.run(Host(table), script, 1)
   for cap in 1..=model.size() { expect forecast.report(cap).cause?.step == model.cause(cap) }
 }
@@ -517,6 +523,34 @@ test "the cause is the step that the model blames, under every cap" (seed: u64) 
 test "so it is in 1,000 more worlds" {
   set_time_limit(5m)
   for seed in 0..1_000 { compare_causes_with_model(u64(seed)) }
+}
+
+// These run out anywhere from before a small world's first step to after its last.
+const short_budgets: List<Budget> = List.filled_by(20, at => Budget { work: 25 * at * at })
+
+test "wherever the budget runs out, above_cap is true, and is said if nothing left could undo it" {
+  set_time_limit(5m)
+  var early_verdicts = 0
+  for seed in 0..300 {
+    (table, script, model) = small_world(u64(seed), step_or_make)
+    for budget in short_budgets {
+      forecast = forecasts.run(Host(table), script, 1, budget)
+      uncounted = script[forecast.steps.size..]
+      may_fall = uncounted.any(step => step is :unmount(_))
+      for cap in 1..=25 {
+        report = forecast.report(cap)
+        is_above = report.verdict is :above_cap
+        if is_above { expect model.size() > cap }
+        expect is_above == (not may_fall and not listing.is_within_cap(forecast.total(), cap))
+        if uncounted.is_empty() { continue }
+
+        expect report.total is none and report.peak is none and report.table is none
+        if is_above { early_verdicts += 1 }
+      }
+    }
+  }
+
+  expect early_verdicts > 1_000
 }
 
 // A change to one mount of a tree or of its copies, which is most often to stack another on it.
