@@ -21,6 +21,8 @@ None.
    group that it empties.
 10. A host gets the same report whether I post its mountinfo or its table.
 11. A mountinfo with a bad line is never forecast, even in part.
+12. I'm told `above_cap` only when the result is certain to be above my cap, and no count is ever
+    estimated.
 
 ## Other rules
 - Every path is taken to be a folder that exists, with no symbolic links. It has to be absolute, with
@@ -82,7 +84,8 @@ None.
   posted group's slaves are counted under it even after its last member has gone.
 - A make's `added` and `removed` are 0, and its `groups` is empty. It's never the cause, and the
   mounts that it names still belong to the steps that made them.
-- The last total alone decides the verdict, and a table of exactly the cap is listed.
+- Once every step is counted, the last total alone decides the verdict. A table of exactly the cap
+  is listed.
 - With the result's mounts lined up oldest first, the cause is the step that made the first one past
   the cap. If the posted mounts that are left are above the cap by themselves, it's the step with
   the most mounts left, and the earliest on a tie. There's none if no step has any.
@@ -106,9 +109,11 @@ None.
   that each lose a mount. On a tree of 100,000 different mounts, it's about a dozen recursive makes
   that each undo the last, as `runbindable` and `rprivate` do, or about 20 of `rslave` and
   `rshared` if the table is to be listed.
-- A forecast that runs out of budget says `too_complex`, with the exact counts of the steps that it
-  reached, and never estimates. That can happen even if the result is within the cap, as with 1,000
-  binds that each reach 50 mounts.
+- A forecast can be `too_complex` even if the result is within the cap, as with 1,000 binds that
+  each reach 50 mounts under a cap of 100,000. If only listing the table is too costly, its report
+  still has `total` and `peak`.
+- The step that runs out of budget is one of the uncounted ones. Any uncounted unmount keeps a
+  forecast `too_complex`, even one that would be refused or would remove little.
 - A forecast that hits a bug ends with the status `failed`, and the team's next one runs.
 - A request may have 24 MiB, 100,000 mounts, 1,000 steps and paths of 4,096 bytes. So may a
   listing that's posted again, though a listing can be larger, and binds can nest a longer path.

@@ -22,6 +22,10 @@ pub data Forecast {
   // How many of the posted mounts are in the result. It's none if the budget ran out, and in an
   // earlier release's forecasts, which keep the cause that they had.
   posted_left: Nat? = none,
+
+  // Whether none of the uncounted steps is an unmount, so that they can't lower the total. It's
+  // false in an earlier release's forecasts, which keep the verdict that they had.
+  can_only_grow: Bool = false,
 }
 
 pub fn run(
@@ -55,6 +59,7 @@ pub fn run(
     is_counted: counted.steps.size == script.size,
     lasting: counted.lasting,
     posted_left: counted.posted_left,
+    can_only_grow: script[counted.steps.size..].all(step => step is not :unmount(_)),
     table: if counted.end is some(end) and is_within_cap(end.total(), cap) {
       table_of(end)
     } else {
@@ -288,7 +293,8 @@ pub data Report is Json {
 }
 
 pub fn Forecast.report(self, cap: Size) -> Report {
-  claim (result.verdict is :above_cap) == (@is_counted and @total().value() > cap)
+  claim (result.verdict is :above_cap)
+    == ((@is_counted or @can_only_grow) and @total().value() > cap)
   claim (result.verdict is :within_cap) == (result.table is not none)
   claim result.table == if @is_counted and @total().value() <= cap { @table } else { none }
   claim result.steps == @steps and result.total == if @is_counted { some(@total()) } else { none }
@@ -307,7 +313,7 @@ pub fn Forecast.report(self, cap: Size) -> Report {
   Report {
     verdict: if table is not none {
       :within_cap
-    } else if @is_counted and not fits {
+    } else if (@is_counted or @can_only_grow) and not fits {
       :above_cap
     } else {
       :too_complex

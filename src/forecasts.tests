@@ -91,8 +91,10 @@ test "a step is still the cause when its mounts have been moved" {
 }
 
 test "a script that runs out of budget keeps its exact steps, and has no total" {
-  report = run(shared_root(), squarings(40), 100, Budget { memory: 100_000 }).report(100)
-  expect report.verdict == :too_complex and report.total is none and report.table is none
+  (last, verdict) =
+    each((bind("/x", "/y"), Verdict.above_cap), (unmount("/y"), Verdict.too_complex))
+  report = run(shared_root(), squarings(40) + [last], 100, Budget { memory: 100_000 }).report(100)
+  expect report.verdict == verdict and report.total is none and report.table is none
   expect report.steps.size >= 8 and report.steps[..8] == report_on(squarings(8), 100).steps
   expect report.cause?.step == 4
 }

@@ -18,7 +18,7 @@ const max_steps = 1_000
 const max_path_bytes = 4_096  // Linux's PATH_MAX.
 
 // Raise this when a question's answer changes, so that a repeat isn't given the old one.
-const rules_version = 4
+const rules_version = 5
 
 // A valid question, as JSON that doesn't depend on its spacing, its fields' order or its Form.
 pub data Checked { text: Text, digest: Text }

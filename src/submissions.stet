@@ -95,6 +95,13 @@ fn poll(state: State, viewer: access.Viewer, id: Str) -> View? {
   claim if succeeds
       and result is some(shown)
       and shown.report is some(report)
+      and report.verdict is :above_cap {
+    (report.steps.last()?.total else report.posted).value() > shown.cap
+  }
+
+  claim if succeeds
+      and result is some(shown)
+      and shown.report is some(report)
       and report.table is not none {
     report.total is some(total) and total.value() <= shown.cap
   }

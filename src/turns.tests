@@ -2,7 +2,7 @@ import big { Nat }
 import sim
 import server/saved_state
 import ./forecasts { Forecast }
-import ./samples { root_mount }
+import ./samples { peer, rbind, root_mount }
 import ./state { Submission }
 
 test "a forecast that panics ends as failed, so that it isn't tried forever" {
@@ -49,4 +49,31 @@ test "under any cap, it changes no report that's done, and leaves no answer that
   expect total_of(state, viewer, "2") == Nat.from_u64(1)
   expect total_of(state, viewer, "1") == if keeps_first { some(Nat.from_u64(9)) } else { none }
   expect state.answers.all().keys().size == state.submissions.all().keys().size
+}
+
+test "a blowup that the last release found too complex stays so, and its repeat is above the cap" {
+  script = List.filled_by(13, at => rbind("/", "/{at + 1}"))
+  question = Question { table: [root_mount(peer(1))], script }
+  checked = questions.check(json.encode(question))
+  digest = "4:{checked.digest.cut(':').1 else panic("it starts with its version")}"
+
+  // That release saved no other fields of it.
+  Forecast { posted, steps, .. } = forecasts.run(Host(question.table), script, 10_000)
+  forecast = Forecast { cap: 10_000, posted, steps, is_counted: false, table: none }
+  first = Submission { digest, cap: 10_000, submitted_at: Moment.epoch(), status: :done }
+  repeat = Submission { ..first, digest: checked.digest, status: :waiting }
+
+  var state = State {}
+  state.answers.put(("red", digest), Private("red", Frozen.of(Answer { forecast, bytes: 70 })))
+  state.submissions.put(("red", "1"), Private("red", first))
+  state.submissions.put(("red", "2"), Private("red", repeat))
+  state.questions.put(("red", "2"), Private("red", checked.text))
+  viewer = access.writer_for(saved_state.fake_tx("red", Moment.epoch()))
+  save(edit state, viewer, decide(access.next_waiting(state, "red") else panic("one is waiting")))
+
+  reports = [digest, checked.digest].map(key => {
+    (viewer.answer(state, key) else panic("it's done")).forecast.report(10_000)
+  })
+
+  expect reports[0].verdict == :too_complex and reports[1].verdict == :above_cap
 }

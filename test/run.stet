@@ -77,7 +77,8 @@ fn check_backlog(edit server: exec.Child) {
   _ = exec.stop(server, :kill, 0s)
   server = start()
   for id in slow {
-    if report(red, id).verdict != "too_complex" { panic("a slow forecast has the wrong verdict") }
+    Report { verdict, total, .. } = report(red, id)
+    if verdict != "above_cap" or total is not none { panic("a slow forecast has a wrong report") }
   }
 }
 
