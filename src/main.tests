@@ -88,6 +88,8 @@ fn has_field(reply: Reply, name: Str) -> Bool {
   json.parse(reply.json_at("report")).root().get(name) is not none
 }
 
+fn is_by_totals(reply: Reply) -> Bool { reply.json_at("report.cause.by_totals") == "true" }
+
 test "a blowup that runs out of budget is above the cap, unless an unmount is still to come"
     with scenarios {
   with_server(() => {
@@ -103,13 +105,14 @@ test "a blowup that runs out of budget is above the cap, unless an unmount is st
       reply = finished(red, submit(red, question))
       expect reply.text_at("report.verdict") == verdict
       expect reply.int_at("report.steps.size") == counted
-      expect reply.int_at("report.cause.step") == cause
+      expect reply.int_at("report.cause.step") == cause and is_by_totals(reply)
       expect not ["total", "peak", "table"].any(name => has_field(reply, name))
     }
 
     reply = finished(red, submit(red, squarings(12)))
     expect reply.text_at("report.verdict") == "above_cap" and has_field(reply, "peak")
     expect reply.text_at("report.total").size == 834 and reply.int_at("report.cause.step") == 5
+    expect not reply.contains("by_totals")
   })
 }
 
@@ -122,11 +125,40 @@ test "a long script is above a cap that it has passed, and too complex under one
     question = json.encode(Question { table: [root_mount(:private)] + peers, script })
     low = finished(red, submit(red, question))
     expect low.text_at("report.verdict") == "above_cap" and low.int_at("report.cause.step") == 199
+    expect is_by_totals(low)
 
     expect red.put("/cap", `{"cap":100000}`).status() == 200
     high = finished(red, submit(red, question))
     expect high.text_at("report.verdict") == "too_complex" and not has_field(high, "cause")
     expect was_reused(high) and high.json_at("report.steps") == low.json_at("report.steps")
+  })
+}
+
+// Step 1's copy of /big is unmounted at the end, so step 2 is to blame under a cap of 20,100.
+fn copies_of_big(count: Size) -> Text {
+  inner = List.filled_by(19_997, at => mount(at + 3, 2, "/big/{at}", :private))
+  table = [root_mount(:private), mount(2, 1, "/big", :private)] + inner
+  var script: List<Step> = [rbind("/big", "/tmp1")]
+  for n in 1..=count {
+    script.extend([rbind("/big", "/c{n}"), bind("/x", "/c{n}/own")])
+  }
+
+  json.encode(Question { table, script: script + [unmount("/tmp1")] })
+}
+
+test "a cause that was too costly to find says that it goes by the totals" with scenarios {
+  set_time_limit(5m)
+  with_server(() => {
+    red = sign_up("red")
+    expect red.put("/cap", `{"cap":20100}`).status() == 200
+    many = finished(red, submit(red, copies_of_big(200)))
+    expect many.text_at("report.verdict") == "above_cap"
+    expect many.text_at("report.total") == "4019799"
+    expect many.int_at("report.cause.step") == 2 or is_by_totals(many)
+
+    few = finished(red, submit(red, copies_of_big(10)))
+    expect few.text_at("report.total") == "219989" and few.int_at("report.cause.step") == 2
+    expect not few.contains("by_totals")
   })
 }
 
