@@ -109,7 +109,12 @@ fn count_steps(take host: Host, script: [Step], take budget: Budget) -> Counted 
   }
 
   has_removed = steps.any(count => not count.removed.is_zero())
-  lasting = if has_removed and end is some(simulation) { lasting_of(simulation) } else { [] }
+  lasting = if has_removed and end is some(simulation) {
+    lasting_of(simulation, budget)
+  } else {
+    []
+  }
+
   posted_left: Nat? = if not has_removed and end is not none {
     posted
   } else {
@@ -119,9 +124,9 @@ fn count_steps(take host: Host, script: [Step], take budget: Budget) -> Counted 
   Counted { posted, steps, lasting, posted_left, end }
 }
 
-// This has a budget of its own, so that it can't keep a table from being listed.
-fn lasting_of(simulation: Simulation) -> List<Tally> {
-  var budget = Budget {}
+// This has a whole budget of its own, so that it can't keep a table from being listed.
+fn lasting_of(simulation: Simulation, whole: Budget) -> List<Tally> {
+  var budget = copy whole
   simulation.lasting(edit budget) catch TooComplex(_) { [] }
 }
 
@@ -278,7 +283,12 @@ spec fn Forecast.is_to_blame(self, at: Int, cap: Int) -> Bool {
 }
 
 pub type Verdict = within_cap | above_cap | too_complex
-pub data Cause is Json { step: Int, groups: List<Growth> }
+
+pub data Cause is Json {
+  step: Int,
+  groups: List<Growth>,
+  by_totals: Bool? = none,  // It's true, or is left out.
+}
 
 // What a team is told.
 pub data Report is Json {
@@ -326,4 +336,29 @@ pub fn Forecast.report(self, cap: Size) -> Report {
     steps: @steps,
     table,
   }
+}
+
+// A cause names a step that has mounts in the result, unless it says that it goes by the totals.
+pub proof fn cause_is_true_or_marked(
+  host: Host,
+  script: [Step],
+  budget: Budget,
+  first: Size,
+  cap: Size,
+) {
+  claim if run(host, script, first, budget) returns forecast
+      and forecast.report(cap).cause is some(cause) {
+    if forecast.is_counted and forecast.mounts_left_by(cause.step) is some(left) {
+      cause.by_totals is none and left > 0
+    } else {
+      cause.by_totals == true
+    }
+  }
+}
+
+// How many of a step's mounts are left, if they were counted or no step has removed any.
+spec fn Forecast.mounts_left_by(self, step: Int) -> Int? {
+  if @lasting.get(step - 1) is some(tally) { return tally.added.value() }
+  if any count in @steps { count.removed.value() > 0 } { return none }
+  @steps.get(step - 1)?.added.value()
 }

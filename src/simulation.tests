@@ -513,7 +513,10 @@ fn small_world(seed: u64, draw: Draw) -> (List<Mount>, List<Step>, Model) {
 fn compare_causes_with_model(seed: u64, draw: Draw = random_step) {
   (table, script, model) = small_world(seed, draw)
   forecast = forecasts.run(Host(table), script, 1)
-  for cap in 1..=model.size() { expect forecast.report(cap).cause?.step == model.cause(cap) }
+  for cap in 1..=model.size() {
+    cause = forecast.report(cap).cause
+    expect cause?.step == model.cause(cap) and cause?.by_totals is none
+  }
 }
 
 test "the cause is the step that the model blames, under every cap" (seed: u64) {
@@ -551,6 +554,27 @@ test "wherever the budget runs out, above_cap is true, and is said if nothing le
   }
 
   expect early_verdicts > 1_000
+}
+
+test "wherever the budget runs out, a cause is the model's or says that it goes by the totals" {
+  set_time_limit(5m)
+  var marked_though_counted = 0
+  for seed in 0..300 {
+    (table, script, model) = small_world(u64(seed), step_or_make)
+    for budget in short_budgets {
+      forecast = forecasts.run(Host(table), script, 1, budget)
+      for cap in 1..=25 {
+        cause = forecast.report(cap).cause else continue
+        if cause.by_totals != true {
+          expect forecast.is_counted and cause.step == model.cause(cap)
+        } else if forecast.is_counted {
+          marked_though_counted += 1
+        }
+      }
+    }
+  }
+
+  expect marked_though_counted > 50
 }
 
 // A change to one mount of a tree or of its copies, which is most often to stack another on it.
