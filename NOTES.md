@@ -23,6 +23,7 @@ None.
 11. A mountinfo with a bad line is never forecast, even in part.
 12. I'm told `above_cap` only when the result is certain to be above my cap, and no count is ever
     estimated.
+13. In a new report, a cause without `by_totals` names a step that has mounts in the result.
 
 ## Other rules
 - Every path is taken to be a folder that exists, with no symbolic links. It has to be absolute, with
@@ -89,9 +90,10 @@ None.
 - With the result's mounts lined up oldest first, the cause is the step that made the first one past
   the cap. If the posted mounts that are left are above the cap by themselves, it's the step with
   the most mounts left, and the earliest on a tie. There's none if no step has any.
-- If a forecast is too complex, or its copies hold millions of different mounts, the cause goes by
-  the totals alone. It's then the first step that added mounts and left the total above the cap for
-  good, even if those were unmounted later.
+- A cause goes by the totals alone if some steps are uncounted, or if mounts were unmounted and the
+  copies hold millions of different ones. It's then the first step that added mounts and left the
+  total above the cap for good, even if the posted mounts were already above it. A report that was
+  done before `by_totals` existed doesn't gain it.
 - Posted mounts and groups keep their numbers, and new ones take the lowest that are free.
 - Four forecasts run at once, and teams take turns. So when more than four are busy, a team's next
   forecast waits for at most one forecast of each of the others.

@@ -26,6 +26,10 @@ pub data Forecast {
   // Whether none of the uncounted steps is an unmount, so that they can't lower the total. It's
   // false in an earlier release's forecasts, which keep the verdict that they had.
   can_only_grow: Bool = false,
+
+  // Whether the budget ran out before the mounts that last were known, so that a cause goes by the
+  // totals alone. An earlier release's forecasts don't say.
+  is_by_totals: Bool = false,
 }
 
 pub fn run(
@@ -60,6 +64,7 @@ pub fn run(
     lasting: counted.lasting,
     posted_left: counted.posted_left,
     can_only_grow: script[counted.steps.size..].all(step => step is not :unmount(_)),
+    is_by_totals: counted.posted_left is none,
     table: if counted.end is some(end) and is_within_cap(end.total(), cap) {
       table_of(end)
     } else {
@@ -91,6 +96,14 @@ fn count_steps(take host: Host, script: [Step], take budget: Budget) -> Counted 
   }
 
   claim if result.end is none { has_run_out() }
+
+  // The mounts that last are known if every step was counted, and they were found or none has gone.
+  claim result.lasting.is_empty() or result.lasting.size == result.steps.size
+  claim if not result.steps.is_empty() {
+    (result.posted_left is not none)
+      == (result.steps.size == script.size
+        and (not result.lasting.is_empty() or not has_removed_any(result.steps)))
+  }
 
   posted = Nat.from_u64(u64(host.mounts.size))
   var steps = List<StepCount>()
@@ -132,6 +145,10 @@ fn lasting_of(simulation: Simulation, whole: Budget) -> List<Tally> {
 
 fn table_of(take simulation: Simulation) -> List<Mount>? {
   simulation.build() catch TooComplex(_) { none }
+}
+
+spec fn has_removed_any(steps: [StepCount]) -> Bool {
+  any count in steps { count.removed.value() > 0 }
 }
 
 spec fn total_before(at: Int, posted: Nat, steps: [StepCount]) -> Int {
@@ -332,7 +349,11 @@ pub fn Forecast.report(self, cap: Size) -> Report {
     total: if @is_counted { @total() } else { none },
     peak: if @is_counted { @peak() } else { none },
     refused_steps: @steps.filter(count => count.refused is not none).map(count => count.step),
-    cause: @culprit(cap).map(at => Cause { step: @steps[at].step, groups: @steps[at].groups }),
+    cause: @culprit(cap).map(at => Cause {
+      step: @steps[at].step,
+      groups: @steps[at].groups,
+      by_totals: if @is_by_totals { true } else { none },
+    }),
     steps: @steps,
     table,
   }
@@ -359,6 +380,6 @@ pub proof fn cause_is_true_or_marked(
 // How many of a step's mounts are left, if they were counted or no step has removed any.
 spec fn Forecast.mounts_left_by(self, step: Int) -> Int? {
   if @lasting.get(step - 1) is some(tally) { return tally.added.value() }
-  if any count in @steps { count.removed.value() > 0 } { return none }
+  if has_removed_any(@steps) { return none }
   @steps.get(step - 1)?.added.value()
 }

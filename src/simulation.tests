@@ -496,11 +496,11 @@ test "a listed table can be posted again, and a bind then does the same to it" {
 }
 
 // A table, a script that leaves it small enough to try under every cap, and the model's result.
-fn small_world(seed: u64, draw: Draw) -> (List<Mount>, List<Step>, Model) {
+fn small_world(seed: u64, draw: Draw, max_steps: Size = 12) -> (List<Mount>, List<Step>, Model) {
   var rng = random.new(seed)
   table = random_table(edit rng)
   var model = Model(table), script = List<Step>()
-  while script.size < 12 and model.size() <= 20 {
+  while script.size < max_steps and model.size() <= 20 {
     var listed = copy model
     step = draw(edit rng, listed.list())
     script.push(step)
@@ -558,9 +558,12 @@ test "wherever the budget runs out, above_cap is true, and is said if nothing le
 
 test "wherever the budget runs out, a cause is the model's or says that it goes by the totals" {
   set_time_limit(5m)
+
+  // It takes a short script for the steps to cost less than finding the mounts that last.
   var marked_though_counted = 0
-  for seed in 0..300 {
-    (table, script, model) = small_world(u64(seed), step_or_make)
+  for seed in 0..1_500 {
+    max_steps = if seed < 300 { 12 } else { 2 + seed % 2 }
+    (table, script, model) = small_world(u64(seed), step_or_make, max_steps)
     for budget in short_budgets {
       forecast = forecasts.run(Host(table), script, 1, budget)
       for cap in 1..=25 {

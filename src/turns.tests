@@ -76,4 +76,6 @@ test "a blowup that the last release found too complex stays so, and its repeat 
   })
 
   expect reports[0].verdict == :too_complex and reports[1].verdict == :above_cap
+  expect reports.map(report => report.cause?.step) == [5, 5]
+  expect reports.map(report => report.cause?.by_totals) == [none, true]
 }
