@@ -148,6 +148,18 @@ fn check_largest_mountinfo(api: web.Client) {
   _ = api.request("/forecasts/{id}", web.Request { method: "DELETE" })
 }
 
+// 100,000 mounts are inside one whose root has as many `/..` as a path allows. The rest of the 24
+// MiB are words after a line's last options, each of which is nearly device numbers.
+fn check_largest_cgroup_host(api: web.Client) {
+  var text = "1 1 0:1 {"/..".repeat(1_365)} / rw - cgroup2 c rw{" 0:".repeat(6_000_000)}\n"
+  for id in 2..=100_000 { text.add("{id} 1 0:1 /../{id} /{id} rw - cgroup2 c rw\n") }
+
+  body = json.object().put("mountinfo", text).put("script", List<Step>()).finish()
+  if report(api, api.post_json<Forecast>("/forecasts", body).id).table.size != 100_000 {
+    panic("the largest cgroup host isn't listed")
+  }
+}
+
 // Mounts that are nested as deeply as a path allows, and then nearly as deeply as a tree does.
 fn check_deepest(api: web.Client) {
   var table: List<Mount> = [mount(1, none, "/")]
@@ -356,6 +368,7 @@ fn main() {
   green = join("green")
   check_largest(green)
   check_largest_mountinfo(green)
+  check_largest_cgroup_host(green)
   check_deepest(green)
   check_wide_source(green)
   check_large_unmount(green)
