@@ -1,4 +1,6 @@
 # Reviews
+Nothing below is still open. The bug is fixed, and so are questions 1, 2 and 3, and the verdict of
+the worst blowups in 5. The owner has settled the rest, and the behavior that they describe stays.
 
 ## 2027-01-07, at 3694d27
 One small bug, in reading a damaged mountinfo. No wrong count was found for a well-formed host.
