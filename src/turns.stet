@@ -124,5 +124,9 @@ fn save(edit state: State, viewer: access.Viewer, turn: Turn) {
   submission.is_reused = turn.outcome is :reused
   state.submissions.put(viewer.key(turn.id), Private(viewer.team(), submission))
   state.questions.remove(viewer.key(turn.id))
-  if state.submissions.count_by(it => it.asking, asked) == 0 { state.answers.remove(asked) }
+
+  // If it has just been given a digest of its own, nothing may be asking for the old answer now.
+  if submission.digest != asked.1 and state.submissions.count_by(it => it.asking, asked) == 0 {
+    state.answers.remove(asked)
+  }
 }
