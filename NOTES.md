@@ -27,7 +27,8 @@ None.
 
 ## Other rules
 - Every path is taken to be a folder that exists, with no symbolic links. It has to be absolute, with
-  no empty, `.` or `..` parts.
+  no empty, `.` or `..` parts. `\040` isn't decoded in a script's paths, so `/my\040disk` isn't
+  `/my disk` there.
 - Mounts with the same deleted or namespace `root` show the same folder. No root that's plain or
   starts with `/..` shows it, and it holds no such root's folder. `/a//deleted` does hold
   `/a/b//deleted`.
@@ -94,7 +95,8 @@ None.
   copies hold millions of different ones. It's then the first step that added mounts and left the
   total above the cap for good, even if the posted mounts were already above it. A report that was
   done before `by_totals` existed doesn't gain it.
-- Posted mounts and groups keep their numbers, and new ones take the lowest that are free.
+- Posted mounts and groups keep their numbers. New ones take the lowest that the posted table didn't
+  use, so the number of a posted one that has gone isn't used again.
 - Four forecasts run at once, and teams take turns. So when more than four are busy, a team's next
   forecast waits for at most one forecast of each of the others.
 - A forecast keeps the cap that its team had when it was sent.
@@ -113,13 +115,16 @@ None.
   `rshared` if the table is to be listed.
 - A forecast can be `too_complex` even if the result is within the cap, as with 1,000 binds that
   each reach 50 mounts under a cap of 100,000. If only listing the table is too costly, its report
-  still has `total` and `peak`.
+  still has `total` and `peak`. Moves of a large tree use up the budget early: a tree of 90,000
+  mounts is listed after 20 moves, and not after 30.
 - The step that runs out of budget is one of the uncounted ones. Any uncounted unmount keeps a
   forecast `too_complex`, even one that would be refused or would remove little.
-- A forecast that hits a bug ends with the status `failed`, and the team's next one runs.
+- A forecast that hits a bug ends with the status `failed`, and the team's next one runs. So can a
+  costly one, if the server has too little memory.
 - A request may have 24 MiB, 100,000 mounts, 1,000 steps and paths of 4,096 bytes. So may a
   listing that's posted again, though a listing can be larger, and binds can nest a longer path.
   A mountinfo's 24 MiB are those of its request, and not of the table that it decodes to.
 - A team may have 100 forecasts waiting (then 429), and keep 10,000, or 1 GiB of reports (then 409).
+  That's only tested at submission, so forecasts that are waiting can take a team past 1 GiB.
 - Forecasts don't expire. A key may delete its team's that are `done` or `failed`. Its delete of a
   waiting one gets 409 and changes nothing.
