@@ -99,6 +99,15 @@ test "a script that runs out of budget keeps its exact steps, and has no total" 
   expect report.cause?.step == 4
 }
 
+test "binds that each reach 99 peers run out of the whole budget after exactly 659 steps" {
+  set_time_limit(5m)
+  peers = List.filled_by(99, at => mount(at + 2, 1, "/p{at}", peer(1)))
+  script = List.filled_by(1_000, at => bind("/x", "/p0/m{at + 1}"))
+  report = run(Host([root_mount(:private)] + peers), script, 100_000).report(100_000)
+  expect report.verdict == :too_complex and report.steps.size == 659
+  expect report.steps[658].total == Nat.from_u64(65_341)
+}
+
 test "a table that's too long to send is too complex, and is still counted" {
   report = run(shared_root(), squarings(4), 2_000, Budget { output: 10_000 }).report(2_000)
   expect report.verdict == :too_complex and report.total == Nat.from_u64(1806)

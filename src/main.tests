@@ -131,6 +131,8 @@ test "a long script is above a cap that it has passed, and too complex under one
     high = finished(red, submit(red, question))
     expect high.text_at("report.verdict") == "too_complex" and not has_field(high, "cause")
     expect was_reused(high) and high.json_at("report.steps") == low.json_at("report.steps")
+    expect high.int_at("report.steps.size") == 932
+    expect high.text_at("report.steps.931.total") == "46651"
   })
 }
 
@@ -183,6 +185,55 @@ test "a team's repeat is answered from its earlier work, for as long as it keeps
 
     expect red.delete(second).status() == 204 and red.delete(third).status() == 204
     expect not was_reused(finished(red, submit(red, squarings(3))))
+  })
+}
+
+// Step 1 adds two mounts to each of two groups, and step 2 unmounts those of group 2.
+fn half_unmounted() -> Text {
+  table = [
+    root_mount(:private),
+    mount(2, 1, "/a", peer(1)),
+    mount(3, 1, "/d", peer(1)),
+    mount(4, 1, "/b", peer(2, master: 1)),
+    mount(5, 1, "/c", peer(2, master: 1)),
+  ]
+
+  json.encode(Question { table, script: [bind("/x", "/a/m"), unmount("/b/m")] })
+}
+
+test "a cause lists every group that its step added to, even one whose mounts have gone"
+    with scenarios {
+  with_server(() => {
+    red = sign_up("red")
+    expect red.put("/cap", `{"cap":6}`).status() == 200
+    reply = finished(red, submit(red, half_unmounted()))
+    expect reply.text_at("report.verdict") == "above_cap"
+    expect reply.text_at("report.steps.1.removed") == "2"
+    expect reply.text_at("report.total") == "7" and reply.text_at("report.peak") == "9"
+    expect reply.json_at("report.cause")
+      == `{"step":1,"groups":[{"group":1,"receivers":"2","added":"2"},{"group":2,"receivers":"2","added":"2"}]}`
+  })
+}
+
+test "a saved cause keeps or lacks by_totals after a restart, and so does its repeat's"
+    with scenarios {
+  with_server(() => {
+    red = sign_up("red")
+    expect red.put("/cap", `{"cap":6}`).status() == 200
+    asked = [half_unmounted(), squarings(13)]
+    paths = asked.map(question => submit(red, question))
+    replies = paths.map(path => finished(red, path))
+    expect replies[0].int_at("report.cause.step") == 1 and not replies[0].contains("by_totals")
+    expect replies[1].int_at("report.cause.step") == 3 and is_by_totals(replies[1])
+
+    kill()
+    start([])
+    for at, question in asked {
+      report = replies[at].json_at("report")
+      expect red.get(paths[at]).json_at("report") == report
+      repeat = finished(red, submit(red, question))
+      expect was_reused(repeat) and repeat.json_at("report") == report
+    }
   })
 }
 
@@ -278,6 +329,22 @@ test "a team lists its forecasts, newest first, and deletes them" with scenarios
     expect red.delete(first).status() == 204 and red.get(first).status() == 404
     expect red.get(second).int_at("cap") == 10_000
   })
+}
+
+test "a page has 1 to 200 forecasts, and none of their reports" with scenarios {
+  with_server(() => {
+    red = sign_up("red")
+    _ = finished(red, submit(red, squarings(1)))
+    expect [0, 201].all(limit => red.get("/forecasts?limit={limit}").status() == 400)
+
+    page = red.get("/forecasts?limit=200")
+    expect page.status() == 200 and page.text_at("forecasts.0.status") == "done"
+    expect not page.body.contains("report")
+  })
+}
+
+test "anyone can ask whether the server is up" with scenarios {
+  with_server(() => { expect anonymous().get("/healthz").status() == 200 })
 }
 
 test "a table that no host could have is refused when it's sent" with scenarios {
@@ -536,6 +603,19 @@ test "a line whose fields are out of place is refused, and one that only looks o
   })
 }
 
+test "an escape isn't decoded in a script's paths" with scenarios {
+  with_server(() => {
+    red = sign_up("red")
+    line = `2 1 0:2 / /my\040disk rw shared:1 - ext4 d rw`
+    for (disk, total, group) in [(`/my\040disk`, "9", "null"), ("/my disk", "43", "1")] {
+      script = ["a", "b", "c"].map(name => rbind(disk, "{disk}/{name}"))
+      reply = finished(red, submit(red, after_root(line, script)))
+      expect reply.text_at("report.total") == total
+      expect every at in 0..3 { reply.json_at("report.steps.{at}.groups.0.group") == group }
+    }
+  })
+}
+
 const cgroup_host = """
   1 1 0:1 / / rw - ext4 d rw
   2 1 0:9 /.. /a rw shared:1 - cgroup2 c rw
@@ -620,6 +700,18 @@ test "a key works on its team's forecasts, and nothing else, until it's revoked"
 
     expect blue.delete(key_path).status() == 404 and red.delete(key_path).status() == 204
     expect script.get(path).status() == 401
+  })
+}
+
+test "a key outlasts the session that made it, and not its account" with scenarios {
+  with_server(() => {
+    red = sign_up("red")
+    script = new_key(red, "red").0
+    expect red.post("/logout", "").status() == 204
+    expect red.get("/forecasts").status() == 401 and script.get("/forecasts").status() == 200
+
+    expect log_in("red").delete("/me").status() == 204
+    expect script.get("/forecasts").status() == 401
   })
 }
 

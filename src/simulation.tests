@@ -1114,6 +1114,14 @@ test "a mount can be bound just while no make has left it unbindable" {
   expect ran.propagations() == [:private, :private, :unbindable, :private, :private]
 }
 
+test "the numbers of a posted mount and group that have gone aren't used again" {
+  table = [root_mount(:private), mount(2, 1, "/a", peer(1)), mount(4, 1, "/b", peer(3))]
+  binds: List<Step> = [unmount("/a"), bind("/x", "/d"), bind("/x", "/c")]
+  ran = run(table, binds + [make(:shared, "/d"), make(:shared, "/c")])
+  expect ran.paths() == "/ /b /c /d" and ran.table?.map(each => each.id) == [1, 4, 3, 5]
+  expect ran.propagations()[2..] == [peer(2), peer(4)]
+}
+
 test "a mount that's made private keeps the copy that it had received" {
   ran = run(two_peers(), [bind("/x", "/a/m"), make(:private, "/b"), unmount("/a/m")])
   expect ran.totals() == ["5", "5", "4"] and ran.paths() == "/ /a /b /b/m"

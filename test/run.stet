@@ -11,8 +11,18 @@ data Propagation is Json { kind: Text, group: Int? = none, master: Int? = none }
 data Mount is Json { id: Int, parent: Int?, path: Text, propagation: Propagation }
 data Step is Json { op: Text, source: Text? = none, kind: Text? = none, target: Text }
 data Question is Json { table: List<Mount>, script: List<Step> }
-data Report is Json { verdict: Text, total: Text?, table: List<Mount> = [] }
-data Forecast is Json { id: Text, status: Text, report: Report? }
+data StepNumber is Json { step: Int }
+
+data Report is Json {
+  verdict: Text,
+  total: Text?,
+  peak: Text?,
+  cause: StepNumber?,
+  steps: List<StepNumber>,
+  table: List<Mount> = [],
+}
+
+data Forecast is Json { id: Text, status: Text, reused: Bool, report: Report? }
 data Page is Json { forecasts: List<Forecast> }
 
 // Starts the server, and waits until it says that it's ready.
@@ -229,6 +239,32 @@ fn check_large_unmount(api: web.Client) {
   if report(api, id).table.size != table.size + 1 { panic("a large unmount has a wrong table") }
 }
 
+// Moves of a tree of 90,000 mounts leave enough of the budget to list it after 20, and not after
+// 30. Those are still counted, so they answer a repeat under a lower cap.
+fn check_large_moves() {
+  api = join("movers")
+  inner = List.filled_by(90_000, at => mount(at + 3, 2, "/m0/{at}"))
+  table = [mount(1, none, "/"), mount(2, 1, "/m0")] + inner
+  moves = List.filled_by(30, at => Step { op: "move", source: "/m{at}", target: "/m{at + 1}" })
+  if report(api, submit(api, table, moves[..20])).table.size != 90_002 {
+    panic("20 large moves aren't listed")
+  }
+
+  long = report(api, submit(api, table, moves))
+  is_counted = long.steps.size == 30 and long.total == "90002" and long.peak == "90002"
+  if long.verdict != "too_complex" or not is_counted or not long.table.is_empty() {
+    panic("30 large moves have a wrong report")
+  }
+
+  _ = api.request("/cap", web.Request { method: "PUT", body: :json(`{"cap":90001}`) })
+  id = submit(api, table, moves)
+  Report { verdict, cause, .. } = report(api, id)
+  is_reused = api.get_json<Forecast>("/forecasts/{id}").reused
+  if verdict != "above_cap" or cause is not none or not is_reused {
+    panic("a repeat of large moves has a wrong report")
+  }
+}
+
 // The most makes that a script can have, each of 99,000 mounts, and makes of the deepest tree.
 fn check_large_makes(api: web.Client) {
   script = List.filled_by(1_000, at => make(if at % 2 == 0 { "rprivate" } else { "rshared" }, "/"))
@@ -373,6 +409,7 @@ fn main() {
   check_wide_source(green)
   check_large_unmount(green)
   check_large_makes(green)
+  check_large_moves()
   check_budget()
 
   if exec.stop(server, :term, 30s) is not :exited(0) { panic("the server didn't stop cleanly") }
