@@ -1,4 +1,6 @@
-// Works out a forecast, and what it means for a team with a given cap.
+// Works out a forecast, which is what's saved of a table and script.
+part reports
+
 import big { Nat }
 import json { Json }
 import ./budget { Budget, TooComplex }
@@ -168,19 +170,6 @@ pub fn Forecast.total(self) -> Nat {
   @steps.last()?.total else @posted
 }
 
-pub fn Forecast.peak(self) -> Nat {
-  claim result.value() >= @posted.value()
-  claim every count in @steps { result.value() >= count.total.value() }
-  claim result == @posted or any count in @steps { result == count.total }
-
-  var peak = copy @posted
-  for count in @steps {
-    if count.total.compare(peak) > 0 { peak = count.total }
-  }
-
-  peak
-}
-
 // Whether this answers the same table and script under `cap`. It doesn't if the table wasn't built
 // only because the cap was lower.
 pub fn Forecast.suits(self, cap: Size) -> Bool {
@@ -203,22 +192,6 @@ pub proof fn reuse_changes_nothing(
   // A repeat under the same cap, or a lower one, is never worked out again.
   claim if second <= first and run(host, script, first, budget) returns earlier {
     earlier.suits(second)
-  }
-}
-
-// A team is told `above_cap` just when the steps that were counted leave the total above its cap,
-// and no other step could lower it. Only an unmount can (see Simulation.advance).
-pub proof fn above_cap_is_certain(
-  host: Host,
-  script: [Step],
-  budget: Budget,
-  first: Size,
-  cap: Size,
-) {
-  claim if run(host, script, first, budget) returns forecast {
-    (forecast.report(cap).verdict is :above_cap)
-      == (forecast.total().value() > cap
-        and every step in script[forecast.steps.size..] { step is not :unmount(_) })
   }
 }
 
@@ -297,89 +270,4 @@ spec fn Forecast.is_to_blame(self, at: Int, cap: Int) -> Bool {
     } else {
       every later in at..@steps.size { @tally(later).total.value() > cap }
     }
-}
-
-pub type Verdict = within_cap | above_cap | too_complex
-
-pub data Cause is Json {
-  step: Int,
-  groups: List<Growth>,
-  by_totals: Bool? = none,  // It's true, or is left out.
-}
-
-// What a team is told.
-pub data Report is Json {
-  verdict: Verdict,
-  posted: Nat,
-  total: Nat?,  // None unless every step was counted.
-  peak: Nat?,   // The same.
-  refused_steps: List<Int>,
-  cause: Cause?,
-  steps: List<StepCount>,
-  table: List<Mount>?,
-}
-
-pub fn Forecast.report(self, cap: Size) -> Report {
-  claim (result.verdict is :above_cap)
-    == ((@is_counted or @can_only_grow) and @total().value() > cap)
-  claim (result.verdict is :within_cap) == (result.table is not none)
-  claim result.table == if @is_counted and @total().value() <= cap { @table } else { none }
-  claim result.steps == @steps and result.total == if @is_counted { some(@total()) } else { none }
-  claim (result.cause is not none) == any at in 0..@steps.size { @is_to_blame(at, cap) }
-  claim if result.cause is some(cause) {
-    any at in 0..@steps.size {
-      @is_to_blame(at, cap)
-        and (every earlier in 0..at { not @is_to_blame(earlier, cap) })
-        and cause.step == @steps[at].step
-        and cause.groups == @steps[at].groups
-    }
-  }
-
-  fits = is_within_cap(@total(), cap)
-  table = if @is_counted and fits { @table } else { none }
-  Report {
-    verdict: if table is not none {
-      :within_cap
-    } else if (@is_counted or @can_only_grow) and not fits {
-      :above_cap
-    } else {
-      :too_complex
-    },
-    posted: @posted,
-    total: if @is_counted { @total() } else { none },
-    peak: if @is_counted { @peak() } else { none },
-    refused_steps: @steps.filter(count => count.refused is not none).map(count => count.step),
-    cause: @culprit(cap).map(at => Cause {
-      step: @steps[at].step,
-      groups: @steps[at].groups,
-      by_totals: if @is_by_totals { true } else { none },
-    }),
-    steps: @steps,
-    table,
-  }
-}
-
-// A cause names a step that has mounts in the result, unless it says that it goes by the totals.
-pub proof fn cause_is_true_or_marked(
-  host: Host,
-  script: [Step],
-  budget: Budget,
-  first: Size,
-  cap: Size,
-) {
-  claim if run(host, script, first, budget) returns forecast
-      and forecast.report(cap).cause is some(cause) {
-    if forecast.is_counted and forecast.mounts_left_by(cause.step) is some(left) {
-      cause.by_totals is none and left > 0
-    } else {
-      cause.by_totals == true
-    }
-  }
-}
-
-// How many of a step's mounts are left, if they were counted or no step has removed any.
-spec fn Forecast.mounts_left_by(self, step: Int) -> Int? {
-  if @lasting.get(step - 1) is some(tally) { return tally.added.value() }
-  if has_removed_any(@steps) { return none }
-  @steps.get(step - 1)?.added.value()
 }
