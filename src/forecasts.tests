@@ -151,3 +151,20 @@ test "a long chain of masters is listed in linear time" {
   host = Host([root_mount(peer(7))] + chain)
   expect run(host, [bind("/x", "/m")], 5_000, Budget { work: 5_000_000 }).table?.size == 4_002
 }
+
+test "each release's forecast keeps the cause that it had, by the fields that it saved" {
+  // /a is unmounted again, and /c is the largest copy. The posted mounts are above the cap.
+  script = [rbind("/big", "/a"), bind("/x", "/b"), rbind("/big", "/c"), unmount("/a")]
+  today = run(big_under(:private), script, 5)
+  Forecast { cap, posted, steps, is_counted, table, lasting, posted_left, .. } = today
+  first = Forecast { cap, posted, steps, is_counted, table }
+  (saved, step) = each(
+    (first, 1),
+    (Forecast { ..first, lasting }, 2),
+    (Forecast { ..first, lasting, posted_left }, 3),
+    (today, 3),
+  )
+
+  cause = saved.report(5).cause
+  expect cause?.step == step and cause?.by_totals is none
+}

@@ -3,12 +3,6 @@ part of forecasts
 
 pub type Verdict = within_cap | above_cap | too_complex
 
-pub data Cause is Json {
-  step: Int,
-  groups: List<Growth>,
-  by_totals: Bool? = none,  // It's true, or is left out.
-}
-
 // What a team is told.
 pub data Report is Json {
   verdict: Verdict,
@@ -51,11 +45,7 @@ pub fn Forecast.report(self, cap: Size) -> Report {
     total: if @is_counted { @total() } else { none },
     peak: if @is_counted { @peak() } else { none },
     refused_steps: @steps.filter(count => count.refused is not none).map(count => count.step),
-    cause: @culprit(cap).map(at => Cause {
-      step: @steps[at].step,
-      groups: @steps[at].groups,
-      by_totals: if @is_by_totals { true } else { none },
-    }),
+    cause: @cause(cap),
     steps: @steps,
     table,
   }
@@ -88,29 +78,4 @@ pub proof fn above_cap_is_certain(
       == (forecast.total().value() > cap
         and every step in script[forecast.steps.size..] { step is not :unmount(_) })
   }
-}
-
-// A cause names a step that has mounts in the result, unless it says that it goes by the totals.
-pub proof fn cause_is_true_or_marked(
-  host: Host,
-  script: [Step],
-  budget: Budget,
-  first: Size,
-  cap: Size,
-) {
-  claim if run(host, script, first, budget) returns forecast
-      and forecast.report(cap).cause is some(cause) {
-    if forecast.is_counted and forecast.mounts_left_by(cause.step) is some(left) {
-      cause.by_totals is none and left > 0
-    } else {
-      cause.by_totals == true
-    }
-  }
-}
-
-// How many of a step's mounts are left, if they were counted or no step has removed any.
-spec fn Forecast.mounts_left_by(self, step: Int) -> Int? {
-  if @lasting.get(step - 1) is some(tally) { return tally.added.value() }
-  if has_removed_any(@steps) { return none }
-  @steps.get(step - 1)?.added.value()
 }

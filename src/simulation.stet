@@ -39,6 +39,9 @@ pub spec fn StepCount.follows(self, before: Int) -> Bool {
 // The mounts that are put down to one step, and their total with all that came before.
 pub data Tally { added: Nat, total: Nat }
 
+// The mounts that are there now: the number that were posted, and a tally for each step.
+pub data Remains { posted: Nat, steps: List<Tally> }
+
 data Effect { refused: Refusal? = none, groups: List<Growth> = [] }
 
 // How things stood before a step, its target if it's a bind, and what it touched if it's a make.
@@ -99,22 +102,24 @@ pub fn Simulation.build(edit self) -> List<Mount> {
   listing.build(@host, @trees, @root, edit @lineage, edit @budget)
 }
 
-// For each step, counts only the mounts that are still there now.
-pub fn Simulation.lasting(self, edit budget: Budget) -> List<Tally> {
+pub fn Simulation.remains(self, edit budget: Budget) -> Remains {
+  claim if succeeds { result.steps.size == @steps_run() }
+
   made = makers.count(@trees, @root, edit budget)
-  var total = Nat.zero(), tallies = List<Tally>()
+  var posted = Nat.zero()
   for maker, count in made {
-    if maker < @lineage.key_of_step(0) { total = total.add(count) }
+    if maker < @lineage.key_of_step(0) { posted = posted.add(count) }
   }
 
+  var total = copy posted, steps = List<Tally>()
   for step in 0..@before.size {
     added = made.get(@lineage.key_of_step(step)) else Nat.zero()
     total = total.add(added)
-    tallies.push(Tally { added, total })
+    steps.push(Tally { added, total })
   }
 
   if total != @total() { panic("each mount has one maker") }
-  tallies
+  Remains { posted, steps }
 }
 
 // Runs the first step of `script` that hasn't been run.
