@@ -1,18 +1,15 @@
 import ./hosts { Propagation }
-import ./samples { bind, mount, move, peer, rbind, root_mount, slave_of, unmount }
+import ./samples { bind, mount, move, peer, rbind, root_mount, self_binds, slave_of, unmount }
 
 fn shared_root() -> Host { Host([root_mount(peer(7))]) }
-
-// These take a shared root to 2, 6, 42, 1806 and so on.
-fn squarings(count: Size) -> List<Step> { List.filled_by(count, at => rbind("/", "/m{at}")) }
 
 fn report_on(script: [Step], cap: Size) -> Report { run(shared_root(), script, cap).report(cap) }
 
 test "a table of exactly the cap is listed, and one above it isn't" {
-  at_cap = report_on(squarings(3), 42)
+  at_cap = report_on(self_binds(3), 42)
   expect at_cap.verdict == :within_cap and at_cap.table?.size == 42 and at_cap.cause is none
 
-  above = report_on(squarings(3), 41)
+  above = report_on(self_binds(3), 41)
   expect above.verdict == :above_cap and above.table is none and above.total == Nat.from_u64(42)
 }
 
@@ -23,7 +20,7 @@ test "a large table that's within the cap is listed" {
 }
 
 test "a refusal names the step that crossed the cap for good, and its groups" {
-  script = squarings(3) + [unmount("/m2"), unmount("/none"), rbind("/", "/x"), rbind("/", "/y")]
+  script = self_binds(3) + [unmount("/3"), unmount("/none"), rbind("/", "/x"), rbind("/", "/y")]
   report = report_on(script, 10)
   expect json.encode(report.cause)
     == `{"step":6,"groups":[{"group":7,"receivers":"6","added":"36"}]}`
@@ -31,7 +28,7 @@ test "a refusal names the step that crossed the cap for good, and its groups" {
 }
 
 test "a script that passes the cap and comes back is listed, and shows its peak" {
-  report = report_on(squarings(4) + [unmount("/m3"), unmount("/m2")], 10)
+  report = report_on(self_binds(4) + [unmount("/4"), unmount("/3")], 10)
   expect report.table?.size == 6 and report.peak == Nat.from_u64(1806) and report.cause is none
 }
 
@@ -67,9 +64,9 @@ test "if the posted mounts are above the cap by themselves, the step that grew m
 
 test "that isn't so where the cause goes by the totals alone, or in an earlier release's forecast" {
   host = Host([root_mount(peer(7)), mount(2, 1, "/a", :private)])
-  expect run(host, squarings(40), 1, Budget { memory: 100_000 }).report(1).cause?.step == 1
+  expect run(host, self_binds(40), 1, Budget { memory: 100_000 }).report(1).cause?.step == 1
 
-  forecast = run(host, squarings(3), 1)
+  forecast = run(host, self_binds(3), 1)
   expect forecast.report(1).cause?.step == 3
   expect Forecast { ..forecast, posted_left: none }.report(1).cause?.step == 1
 }
@@ -93,9 +90,9 @@ test "a step is still the cause when its mounts have been moved" {
 test "a script that runs out of budget keeps its exact steps, and has no total" {
   (last, verdict) =
     each((bind("/x", "/y"), Verdict.above_cap), (unmount("/y"), Verdict.too_complex))
-  report = run(shared_root(), squarings(40) + [last], 100, Budget { memory: 100_000 }).report(100)
+  report = run(shared_root(), self_binds(40) + [last], 100, Budget { memory: 100_000 }).report(100)
   expect report.verdict == verdict and report.total is none and report.table is none
-  expect report.steps.size >= 8 and report.steps[..8] == report_on(squarings(8), 100).steps
+  expect report.steps.size >= 8 and report.steps[..8] == report_on(self_binds(8), 100).steps
   expect report.cause?.step == 4
 }
 
@@ -109,7 +106,7 @@ test "binds that each reach 99 peers run out of the whole budget after exactly 6
 }
 
 test "a table that's too long to send is too complex, and is still counted" {
-  report = run(shared_root(), squarings(4), 2_000, Budget { output: 10_000 }).report(2_000)
+  report = run(shared_root(), self_binds(4), 2_000, Budget { output: 10_000 }).report(2_000)
   expect report.verdict == :too_complex and report.total == Nat.from_u64(1806)
 }
 
@@ -129,8 +126,8 @@ test "no table is listed in more bytes than its budget" (text: Text, id: Int, gr
 
 test "a forecast that suits another cap reports what a new one would" {
   (first, second) = (each(5, 6, 7), each(5, 6, 7))
-  earlier = run(shared_root(), squarings(2), first)
-  expect earlier.suits(second) == (earlier.report(second) == report_on(squarings(2), second))
+  earlier = run(shared_root(), self_binds(2), first)
+  expect earlier.suits(second) == (earlier.report(second) == report_on(self_binds(2), second))
 }
 
 test "folders that get longer at each step count against the budget" {

@@ -9,7 +9,7 @@ import server/scenarios {
 import server/two_worlds
 import ./hosts { Mount }
 import ./questions { Question }
-import ./samples { bind, mount, peer, rbind, root_mount, unmount }
+import ./samples { bind, mount, mountinfo_body, peer, rbind, root_mount, self_binds, unmount }
 import ./scripts { Step }
 
 fn with_server(scenario: fn()) { scenarios.run(main, scenario) }
@@ -37,10 +37,9 @@ test "a team's cap is its own, is in range, and survives a crash" with scenarios
   })
 }
 
-// Binds a shared root into itself, which makes 2, 6, 42 and then 1806 mounts.
-fn squarings(count: Size, folder: Str = "m") -> Text {
-  script = List.filled_by(count, at => rbind("/", "/{folder}{at}"))
-  json.encode(Question { table: [root_mount(peer(1))], script })
+// A request that binds a shared root into itself, which makes 2, 6, 42 and then 1806 mounts.
+fn blowup(count: Size, prefix: Str = "") -> Text {
+  json.encode(Question { table: [root_mount(peer(1))], script: self_binds(count, prefix: prefix) })
 }
 
 // Returns the path to poll.
@@ -58,20 +57,20 @@ fn finished(client: TestClient, path: Str) -> Reply {
 test "a forecast within the cap has its counts and its table" with scenarios {
   with_server(() => {
     red = sign_up("red")
-    reply = finished(red, submit(red, squarings(2)))
+    reply = finished(red, submit(red, blowup(2)))
     expect reply.text_at("status") == "done" and reply.text_at("report.verdict") == "within_cap"
     expect reply.json_at("report.steps.1")
       == `{"step":2,"added":"4","removed":"0","total":"6","groups":[{"group":1,"receivers":"2","added":"4"}]}`
     expect reply.int_at("report.table.size") == 6
     expect reply.json_at("report.table.2")
-      == `{"id":3,"parent":2,"path":"/m0/m1","root":"/","source":"","propagation":{"kind":"shared","group":1}}`
+      == `{"id":3,"parent":2,"path":"/1/2","root":"/","source":"","propagation":{"kind":"shared","group":1}}`
   })
 }
 
 test "a forecast above the cap has exact counts and a cause, and no table" with scenarios {
   with_server(() => {
     red = sign_up("red")
-    path = submit(red, squarings(8))
+    path = submit(red, blowup(8))
     _ = finished(red, path)
     kill()
     start([])
@@ -94,7 +93,7 @@ test "a blowup that runs out of budget is above the cap, unless an unmount is st
     with scenarios {
   with_server(() => {
     red = sign_up("red")
-    rbinds = List.filled_by(13, at => rbind("/", "/{at + 1}"))
+    rbinds = self_binds(13)
     undone: List<Step> = [bind("/x", "/m"), unmount("/m")]
     for (script, verdict, counted, cause) in [
       (copy rbinds, "above_cap", 12, 5),
@@ -109,7 +108,7 @@ test "a blowup that runs out of budget is above the cap, unless an unmount is st
       expect not ["total", "peak", "table"].any(name => has_field(reply, name))
     }
 
-    reply = finished(red, submit(red, squarings(12)))
+    reply = finished(red, submit(red, blowup(12)))
     expect reply.text_at("report.verdict") == "above_cap" and has_field(reply, "peak")
     expect reply.text_at("report.total").size == 834 and reply.int_at("report.cause.step") == 5
     expect not reply.contains("by_totals")
@@ -170,21 +169,21 @@ test "a team's repeat is answered from its earlier work, for as long as it keeps
     with scenarios {
   with_server(() => {
     (red, blue) = (sign_up("red"), sign_up("blue"))
-    (first, second) = (submit(red, squarings(3)), submit(red, squarings(3)))
+    (first, second) = (submit(red, blowup(3)), submit(red, blowup(3)))
     report = finished(red, first).json_at("report")
     expect not was_reused(red.get(first)) and was_reused(finished(red, second))
-    expect not was_reused(finished(blue, submit(blue, squarings(3))))
+    expect not was_reused(finished(blue, submit(blue, blowup(3))))
 
     expect red.delete(first).status() == 204
     kill()
     start([])
-    third = submit(red, squarings(3))
+    third = submit(red, blowup(3))
     expect was_reused(finished(red, third))
     expect red.get(second).json_at("report") == report
       and red.get(third).json_at("report") == report
 
     expect red.delete(second).status() == 204 and red.delete(third).status() == 204
-    expect not was_reused(finished(red, submit(red, squarings(3))))
+    expect not was_reused(finished(red, submit(red, blowup(3))))
   })
 }
 
@@ -220,7 +219,7 @@ test "a saved cause keeps or lacks by_totals after a restart, and so does its re
   with_server(() => {
     red = sign_up("red")
     expect red.put("/cap", `{"cap":6}`).status() == 200
-    asked = [half_unmounted(), squarings(13)]
+    asked = [half_unmounted(), blowup(13)]
     paths = asked.map(question => submit(red, question))
     replies = paths.map(path => finished(red, path))
     expect replies[0].int_at("report.cause.step") == 1 and not replies[0].contains("by_totals")
@@ -242,7 +241,7 @@ test "each forecast keeps to the cap that it was sent under" with scenarios {
     red = sign_up("red")
     paths = [41, 42, 5, 100].map(cap => {
       expect red.put("/cap", json.object().put("cap", cap).finish()).status() == 200
-      submit(red, squarings(3))
+      submit(red, blowup(3))
     })
 
     _ = finished(red, paths[3])
@@ -266,7 +265,7 @@ test "forecasts that are sent at once all finish, each team's in order" with sce
     simulate(only: [], () => {
       _ = tasks.map_index(6, at => {
         team = teams[at % 2]
-        _ = submit(team, squarings(at % 3, "m{at}"))
+        _ = submit(team, blowup(at % 3, "m{at}"))
         expect statuses(team).reversed().is_sorted()  // "done" comes before "waiting".
       })
     })
@@ -281,8 +280,8 @@ test "deleting a forecast as it runs doesn't stall the next" with scenarios {
   with_server(() => {
     red = sign_up("red")
     next = simulate(only: [], () => {
-      first = submit(red, squarings(2))
-      second = submit(red, squarings(3))
+      first = submit(red, blowup(2))
+      second = submit(red, blowup(3))
       expect red.delete(first).status() == 204
       second
     })
@@ -312,13 +311,13 @@ test "whatever fails, an accepted forecast is answered, and a retry doesn't add 
 }
 
 fn send_once(client: TestClient, at: Int) -> Reply {
-  client.with_header("idempotency-key", "key-{at}").post("/forecasts", squarings(at + 1))
+  client.with_header("idempotency-key", "key-{at}").post("/forecasts", blowup(at + 1))
 }
 
 test "a team lists its forecasts, newest first, and deletes them" with scenarios {
   with_server(() => {
     (red, blue) = (sign_up("red"), sign_up("blue"))
-    (first, second) = (submit(red, squarings(1)), submit(red, squarings(2)))
+    (first, second) = (submit(red, blowup(1)), submit(red, blowup(2)))
     page = red.get("/forecasts?limit=1")
     expect second.ends_with(page.text_at("forecasts.0.id"))
     expect first.ends_with(
@@ -334,7 +333,7 @@ test "a team lists its forecasts, newest first, and deletes them" with scenarios
 test "a page has 1 to 200 forecasts, and none of their reports" with scenarios {
   with_server(() => {
     red = sign_up("red")
-    _ = finished(red, submit(red, squarings(1)))
+    _ = finished(red, submit(red, blowup(1)))
     expect [0, 201].all(limit => red.get("/forecasts?limit={limit}").status() == 400)
 
     page = red.get("/forecasts?limit=200")
@@ -350,7 +349,7 @@ test "anyone can ask whether the server is up" with scenarios {
 test "a table that no host could have is refused when it's sent" with scenarios {
   with_server(() => {
     red = sign_up("red")
-    reply = red.post("/forecasts", squarings(1).replace(`"group":1`, `"group":1,"master":1`))
+    reply = red.post("/forecasts", blowup(1).replace(`"group":1`, `"group":1,"master":1`))
     expect reply.status() == 400 and reply.text_at("field") == "table[0]"
     expect reply.text_at("message").contains("its masters lead round in a circle")
     expect red.get("/forecasts").int_at("forecasts.size") == 0
@@ -360,7 +359,7 @@ test "a table that no host could have is refused when it's sent" with scenarios 
 test "a make is reported as a step that adds nothing, and needs a kind" with scenarios {
   with_server(() => {
     red = sign_up("red")
-    question = squarings(1).replace("}]}", `},{"op":"make","kind":"unbindable","target":"/m0"}]}`)
+    question = blowup(1).replace("}]}", `},{"op":"make","kind":"unbindable","target":"/1"}]}`)
     reply = finished(red, submit(red, question))
     expect reply.json_at("report.steps.1")
       == `{"step":2,"added":"0","removed":"0","total":"2","groups":[]}`
@@ -405,17 +404,13 @@ test "a container host's roots are counted, and listed as they were posted" with
   })
 }
 
-fn with_mountinfo(text: Str, script: List<Step>) -> Text {
-  json.object().put("mountinfo", text).put("script", script).finish()
-}
-
 const dev_host = """
   22 1 8:1 / / rw,relatime shared:1 - ext4 /dev/sda1 rw
   23 22 0:5 / /dev rw,nosuid shared:2 - devtmpfs udev rw,size=4k
   24 23 0:21 / /dev/pts rw shared:3 - devpts devpts rw,gid=5
   """
 
-fn chroot_dev(text: Str) -> Text { with_mountinfo(text, [rbind("/dev", "/chroot/dev")]) }
+fn chroot_dev(text: Str) -> Text { mountinfo_body(text, [rbind("/dev", "/chroot/dev")]) }
 
 // The mount that a finished forecast lists at `path`.
 fn listed_at(reply: Reply, path: Str) -> Mount {
@@ -457,7 +452,7 @@ test "a mountinfo's slaves receive copies, and its unbindable mounts aren't boun
       """
 
     script: List<Step> = [bind("/x", "/a/m"), bind("/u", "/v")]
-    reply = finished(red, submit(red, with_mountinfo(text, script)))
+    reply = finished(red, submit(red, mountinfo_body(text, script)))
     expect reply.text_at("report.steps.0.added") == "3"
     expect reply.json_at("report.steps.0.groups")
       == `[{"group":2,"receivers":"2","added":"2"},{"group":1,"receivers":"1","added":"1"}]`
@@ -466,7 +461,7 @@ test "a mountinfo's slaves receive copies, and its unbindable mounts aren't boun
 
     // /c still receives when there's a group between it and group 2, in another namespace.
     further = text.replace("master:2", "master:9 propagate_from:2")
-    again = finished(red, submit(red, with_mountinfo(further, script)))
+    again = finished(red, submit(red, mountinfo_body(further, script)))
     expect again.json_at("report") == reply.json_at("report")
   })
 }
@@ -481,13 +476,13 @@ test "a mountinfo's roots, mount points and sources are listed decoded" with sce
       `4 1 0:9 / /t rw - tmpfs  rw`,
     ].join("\n")
 
-    reply = finished(red, submit(red, with_mountinfo(text, [])))
+    reply = finished(red, submit(red, mountinfo_body(text, [])))
     listed = ["/my disk", "/run/netns/n", "/t"].map(path => listed_at(reply, path))
     expect listed.map(each => each.id) == [2, 3, 4]
     expect listed.map(each => each.root) == ["/old logs//deleted", "net:[4026532285]", "/"]
     expect listed.map(each => each.source) == [`a\040b\9`, "-", ""]
 
-    unmounted = finished(red, submit(red, with_mountinfo(text, [unmount("/my disk")])))
+    unmounted = finished(red, submit(red, mountinfo_body(text, [unmount("/my disk")])))
     expect unmounted.text_at("report.total") == "3"
   })
 }
@@ -546,7 +541,7 @@ test "a bad mountinfo is refused, with the number of its bad line" with scenario
       expect mountinfo_refusal(red, chroot_dev(text)).starts_with("mountinfo: has no mount at /")
     }
 
-    both = squarings(1).replace(`"script"`, `"mountinfo":` + json.quote(dev_host) + `,"script"`)
+    both = blowup(1).replace(`"script"`, `"mountinfo":` + json.quote(dev_host) + `,"script"`)
     expect mountinfo_refusal(red, both) == "mountinfo: can't be posted with a table"
   })
 }
@@ -555,18 +550,18 @@ test "a mountinfo whose lines have run together is refused" with scenarios {
   with_server(() => {
     red = sign_up("red")
     expect red.put("/cap", `{"cap":5000}`).status() == 200
-    script = List.filled_by(4, at => rbind("/", "/h{at}"))
+    script = self_binds(4)
     for joint in [" ", "\r", `\n`, ""] {
-      question = with_mountinfo("{dev_host}\n".replace("\n", joint), script)
+      question = mountinfo_body("{dev_host}\n".replace("\n", joint), script)
       expect mountinfo_refusal(red, question).starts_with("mountinfo: line 1: ")
     }
 
-    question = with_mountinfo(dev_host.replace("\n24", " 24"), script)
+    question = mountinfo_body(dev_host.replace("\n24", " 24"), script)
     expect mountinfo_refusal(red, question).starts_with("mountinfo: line 2: ")
 
     for ending in ["\n", "\r\n"] {
       text = "{dev_host}\n".replace("\n", ending)
-      reply = finished(red, submit(red, with_mountinfo(text, script)))
+      reply = finished(red, submit(red, mountinfo_body(text, script)))
       expect reply.text_at("report.verdict") == "above_cap"
       expect reply.text_at("report.total") == "5418"
     }
@@ -574,7 +569,7 @@ test "a mountinfo whose lines have run together is refused" with scenarios {
 }
 
 fn after_root(line: Str, script: List<Step> = []) -> Text {
-  with_mountinfo("1 1 0:1 / / rw - ext4 d rw\n{line}", script)
+  mountinfo_body("1 1 0:1 / / rw - ext4 d rw\n{line}", script)
 }
 
 test "a line whose fields are out of place is refused, and one that only looks odd isn't"
@@ -629,7 +624,7 @@ test "a host in a cgroup namespace is forecast, and its roots are listed as they
   with_server(() => {
     red = sign_up("red")
     script: List<Step> = [bind("/t", "/a/x.slice/m"), bind("/a/y", "/e")]
-    reply = finished(red, submit(red, with_mountinfo(cgroup_host, script)))
+    reply = finished(red, submit(red, mountinfo_body(cgroup_host, script)))
     expect reply.text_at("report.steps.0.added") == "2" and reply.text_at("report.total") == "8"
 
     listed = json.decode<List<Mount>>(reply.json_at("report.table"))
@@ -690,7 +685,7 @@ test "a key works on its team's forecasts, and nothing else, until it's revoked"
     (script, key_path) = new_key(red, "red")
     expect red.get("/keys").text_at("keys.0.label") == "red ci"
 
-    path = submit(script, squarings(2))
+    path = submit(script, blowup(2))
     expect finished(script, path).text_at("report.total") == "6" and red.get(path).status() == 200
     expect new_key(blue, "blue").0.get(path).status() == 404
 
@@ -717,15 +712,15 @@ test "a key outlasts the session that made it, and not its account" with scenari
 
 // Submits forecasts until the last one is waiting behind others, and returns its path.
 fn left_waiting(client: TestClient) -> Text {
-  _ = tasks.map_index(20, at => submit(client, squarings(1, "ahead{at}")))
-  submit(client, squarings(3))
+  _ = tasks.map_index(20, at => submit(client, blowup(1, "ahead{at}")))
+  submit(client, blowup(3))
 }
 
 test "a key deletes its team's finished forecasts, and no others" with scenarios {
   with_server(() => {
     (red, blue) = (sign_up("red"), sign_up("blue"))
     script = new_key(red, "red").0
-    (own, others) = (submit(red, squarings(2)), submit(blue, squarings(2)))
+    (own, others) = (submit(red, blowup(2)), submit(blue, blowup(2)))
     _ = (finished(red, own), finished(blue, others))
     expect script.delete(others).status() == 404 and blue.get(others).status() == 200
     expect script.delete(own).status() == 204 and script.get(own).status() == 404
@@ -746,7 +741,7 @@ test "keys that race a forecast's worker either delete it once or leave it to fi
     red = sign_up("red")
     script = new_key(red, "red").0
     (path, replies) = simulate(only: [], () => {
-      path = submit(script, squarings(3))
+      path = submit(script, blowup(3))
       (path, tasks.map_index(3, _ => script.delete(path).status()))
     })
 
@@ -772,7 +767,7 @@ test "an old session needs the password to delete the account" with scenarios {
 // send that route one here.
 fn set_up_team(name: Str) -> Customer {
   (owner, spare) = (sign_up(name), log_in(name))
-  _ = submit(owner, squarings(2, name))
+  _ = submit(owner, blowup(2, name))
   (script, _) = new_key(owner, name)
   (old_script, key_path) = new_key(owner, name)
   Customer {
@@ -798,7 +793,7 @@ test "nobody else can tell what a team has done" with scenarios {
     (red, blue) = (set_up_team("red").people[0], set_up_team("blue").people[0])
     _ = worlds.secretly(owner: red, outsiders: [blue, anonymous()], () => {
       _ = red.put("/cap", `{"cap":7}`)
-      red.post("/forecasts", squarings(3))
+      red.post("/forecasts", blowup(3))
     })
   })
 }

@@ -1,50 +1,52 @@
 import random
 import ./hosts { Propagation }
-import ./samples { bind, mount, peer, root_mount, slave_of }
+import ./samples { bind, mount, mountinfo_body, one_of, peer, root_mount, slave_of }
 
 const root = `{"id":1,"path":"/","propagation":{"kind":"private"}}`
 
 fn body(table: Str, script: Str) -> Text { `{"table":[` + table + `],"script":[` + script + "]}" }
 
-// The field that a 400 names, or none if the body is accepted.
-fn bad_field(text: Str) -> Text? {
+data Refused { field: Text, message: Text }
+
+// A body's 400, or none if it's accepted.
+fn refusal(text: Str) -> Refused? {
   _ = check(text) catch e {
     expect e.status == 400
-    return error.field_of(e)
+    return Refused { field: error.field_of(e), message: e.public_message() }
   }
 
   none
 }
 
 test "a refusal names the field" {
-  expect bad_field(body(root, `{"op":"unmount","target":"/a"}`)) is none
-  expect bad_field(body("", "")) == "table"
-  expect bad_field(body("{root},{root}", "")) == "table[1]"
-  expect bad_field(body(root, `{"op":"unmount","target":"a"}`)) == "script[0].target"
-  expect bad_field(body(root, `{"op":"bind","source":"/","target":"/","recursive":true}`))
+  expect refusal(body(root, `{"op":"unmount","target":"/a"}`)) is none
+  expect refusal(body("", ""))?.field == "table"
+  expect refusal(body("{root},{root}", ""))?.field == "table[1]"
+  expect refusal(body(root, `{"op":"unmount","target":"a"}`))?.field == "script[0].target"
+  expect refusal(body(root, `{"op":"bind","source":"/","target":"/","recursive":true}`))?.field
     == "script[0].recursive"
-  expect bad_field("[") is not none
+  expect refusal("[") is not none
 }
 
 test "a body has a table or a mountinfo, and a null is neither" {
   text = `"mountinfo":"1 1 0:1 / / rw - tmpfs t rw"`
-  expect bad_field(`{"script":[],` + text + "}") is none
-  expect bad_field(`{"script":[]}`) == "table"
-  expect bad_field(`{"script":[],"table":null,` + text + "}") == "table"
-  expect bad_field(`{"script":[],"table":[],` + text + "}") == "mountinfo"
-  expect bad_field(`{"script":[],"mountinfo":null,"table":[` + root + "]}") == "mountinfo"
-  expect bad_field(`{"script":[],"mountinfo":[]}`) == "mountinfo"
-  expect bad_field("\{{text}}") == "script"
+  expect refusal(`{"script":[],` + text + "}") is none
+  expect refusal(`{"script":[]}`)?.field == "table"
+  expect refusal(`{"script":[],"table":null,` + text + "}")?.field == "table"
+  expect refusal(`{"script":[],"table":[],` + text + "}")?.field == "mountinfo"
+  expect refusal(`{"script":[],"mountinfo":null,"table":[` + root + "]}")?.field == "mountinfo"
+  expect refusal(`{"script":[],"mountinfo":[]}`)?.field == "mountinfo"
+  expect refusal("\{{text}}")?.field == "script"
 }
 
 test "a make needs a kind that's known, and a target" {
   kind = each("shared", "slave", "private", "unbindable")
   step = `{"op":"make","target":"/","kind":"` + each("", "r") + kind + `"}`
-  expect bad_field(body(root, step)) is none
-  expect bad_field(body(root, step.replace(kind, "rbind"))) == "script[0].kind"
-  expect bad_field(body(root, `{"op":"make","target":"/"}`)) == "script[0].kind"
-  expect bad_field(body(root, `{"op":"make","kind":"slave"}`)) == "script[0].target"
-  expect bad_field(body(root, step.replace("/", "/".pad_end(4_097, 'a')))) == "script[0]"
+  expect refusal(body(root, step)) is none
+  expect refusal(body(root, step.replace(kind, "rbind")))?.field == "script[0].kind"
+  expect refusal(body(root, `{"op":"make","target":"/"}`))?.field == "script[0].kind"
+  expect refusal(body(root, `{"op":"make","kind":"slave"}`))?.field == "script[0].target"
+  expect refusal(body(root, step.replace("/", "/".pad_end(4_097, 'a'))))?.field == "script[0]"
 }
 
 test "a question may reach each limit, and not pass it" {
@@ -61,7 +63,7 @@ test "a question may reach each limit, and not pass it" {
       script,
     },
   ] {
-    expect (bad_field(json.encode(question)) is none) == fits
+    expect (refusal(json.encode(question)) is none) == fits
   }
 }
 
@@ -71,8 +73,6 @@ test "a digest depends on what's asked, and not on its layout" {
   expect check(body(reordered, "")).digest == digest
   expect check(body(root, `{"op":"unmount","target":"/"}`)).digest != digest
 }
-
-fn one_of<T: Copy>(edit rng: random.Rng, choices: [T]) -> T { choices[rng.below(choices.size)] }
 
 // A table whose names look like mountinfo's own syntax, in any order. It has one root, but may
 // break a table's other rules.
@@ -141,10 +141,6 @@ fn escaped(field: Str) -> Text {
   field.replace(`\`, `\134`).replace(" ", `\040`).replace("\t", `\011`).replace("\n", `\012`)
 }
 
-fn mountinfo_body(lines: [Text], script: List<Step> = []) -> Text {
-  json.object().put("mountinfo", lines.join("\n")).put("script", script).finish()
-}
-
 // A report is worked out from the checked text alone, and a repeat is found by the digest.
 test "a host is the same question as mountinfo and as a table, or has the same fault" {
   var accepted = 0
@@ -152,10 +148,11 @@ test "a host is the same question as mountinfo and as a table, or has the same f
     var rng = random.new(u64(seed))
     question = Question { table: awkward_table(edit rng), script: [bind("/a", `/\040`)] }
     root_parent = one_of(edit rng, [0, 1, 99])
-    text = mountinfo_body(question.table.map(each => printed(each, root_parent)), question.script)
+    lines = question.table.map(each => printed(each, root_parent))
+    text = mountinfo_body(lines.join("\n"), question.script)
     _ = Host(question.table) catch e {
-      expect refusal(json.encode(question)) == "table[{e.row}]: {e.fault.message}"
-      expect refusal(text) == "mountinfo: line {e.row + 1}: {e.fault.message}"
+      expect refusal(json.encode(question))?.message == "table[{e.row}]: {e.fault.message}"
+      expect refusal(text)?.message == "mountinfo: line {e.row + 1}: {e.fault.message}"
       continue
     }
 
@@ -166,14 +163,9 @@ test "a host is the same question as mountinfo and as a table, or has the same f
   expect 1_000 <= accepted <= 1_900
 }
 
-// The message of a body's 400, or none if it's accepted.
-fn refusal(text: Str) -> Text? {
-  _ = check(text) catch e {
-    expect e.status == 400
-    return e.public_message()
-  }
-
-  none
+fn is_refused_at(lines: [Text], at: Int) -> Bool {
+  refusal(mountinfo_body(lines.join("\n")))?.message.starts_with("mountinfo: line {at + 1}: ")
+    == true
 }
 
 test "a line that's cut short refuses the whole text, wherever it is" {
@@ -183,12 +175,12 @@ test "a line that's cut short refuses the whole text, wherever it is" {
     mount(3, 1, "/c", :private),
   ].flat_map(each => [printed(each, 0), ""])
 
-  expect refusal(mountinfo_body(lines)) is none
+  expect refusal(mountinfo_body(lines.join("\n"))) is none
   at = each(0, 2, 4)
   whole = lines[at]
   for size in 1..=whole.size - "rw".size {
     lines[at] = whole[..size]
-    expect refusal(mountinfo_body(lines))?.starts_with("mountinfo: line {at + 1}: ") == true
+    expect is_refused_at(lines, at)
   }
 }
 
@@ -200,15 +192,11 @@ fn sound_hosts() -> List<List<Text>> {
     table = awkward_table(edit rng)
     _ = Host(table) catch _ { continue }
     lines = table.map(each => printed(each, 0) + one_of(edit rng, endings))
-    expect refusal(mountinfo_body(lines)) is none
+    expect refusal(mountinfo_body(lines.join("\n"))) is none
     hosts.push(lines)
   }
 
   hosts
-}
-
-fn is_refused_at(lines: [Text], at: Int) -> Bool {
-  refusal(mountinfo_body(lines))?.starts_with("mountinfo: line {at + 1}: ") == true
 }
 
 test "no mount is lost with its line feed, whatever has taken that one's place" {
@@ -247,20 +235,20 @@ test "a line is refused if it has lost a field before its tags, or a space has s
 test "a mountinfo may have as many mounts as a table, and no more" {
   var lines: List<Text> = ["1 1 0:1 / / rw - tmpfs t rw", ""]
   for at in 1..=99_999 { lines.push("{at + 1} 1 0:1 / /{at} rw - tmpfs t rw") }
-  expect refusal(mountinfo_body(lines)) is none
+  expect refusal(mountinfo_body(lines.join("\n"))) is none
 
   lines.push("100001 1 0:1 / /100000 rw - tmpfs t rw")
-  expect refusal(mountinfo_body(lines)) == "mountinfo: has over 100000 mounts"
+  expect refusal(mountinfo_body(lines.join("\n")))?.message == "mountinfo: has over 100000 mounts"
 }
 
 test "a mountinfo's paths are measured once they're decoded" {
   spaces = each(4_095, 4_096)
   long_path = "/" + `\040`.repeat(spaces)
   place = each("/ {long_path}", "{long_path} /a")
-  text = mountinfo_body(["1 1 0:1 / / rw - tmpfs t rw", "", "2 1 0:1 {place} rw - tmpfs t rw"])
+  text = mountinfo_body("1 1 0:1 / / rw - tmpfs t rw\n\n2 1 0:1 {place} rw - tmpfs t rw")
   if spaces == 4_095 {
     expect refusal(text) is none
   } else {
-    expect refusal(text) == "mountinfo: line 3: has a path of over 4096 bytes"
+    expect refusal(text)?.message == "mountinfo: line 3: has a path of over 4096 bytes"
   }
 }

@@ -1,4 +1,8 @@
-// Short ways to write tables and scripts in tests.
+// Short ways to write tables, scripts and other inputs in tests.
+import big { Nat }
+import json
+import random
+import ./forecasts { Forecast }
 import ./hosts { Mount, Propagation, Shared, Slave }
 import ./scripts { Kind, Make, Removal, Step, Transfer }
 
@@ -21,3 +25,34 @@ pub fn move(source: Str, target: Str) -> Step { :move(Transfer { source, target 
 pub fn unmount(target: Str) -> Step { :unmount(Removal { target }) }
 
 pub fn make(kind: Kind, target: Str) -> Step { :make(Make { kind, target }) }
+
+// Rbinds `source` inside itself `count` times, on the folders 1, 2 and so on, each after `prefix`.
+// Each bind is followed by these makes of its target. That doubles a private tree each time, and
+// takes a shared root to 2, 6, 42 and then 1806 mounts.
+pub fn self_binds(
+  count: Size,
+  source: Str = "/",
+  prefix: Str = "",
+  makes: [Kind] = [],
+) -> List<Step> {
+  var script = List<Step>()
+  for number in 1..=count {
+    target = "{source.trim_suffix("/")}/{prefix}{number}"
+    script.push(rbind(source, target))
+    for kind in makes { script.push(make(kind, target)) }
+  }
+
+  script
+}
+
+// A request that posts `text` as its mountinfo.
+pub fn mountinfo_body(text: Str, script: List<Step> = []) -> Text {
+  json.object().put("mountinfo", text).put("script", script).finish()
+}
+
+// A forecast of nine posted mounts and no steps, for a test that just needs one to store.
+pub fn nine_mounts() -> Forecast {
+  Forecast { cap: 5, posted: Nat.from_u64(9), steps: [], is_counted: true, table: none }
+}
+
+pub fn one_of<T: Copy>(edit rng: random.Rng, choices: [T]) -> T { choices[rng.below(choices.size)] }

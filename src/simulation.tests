@@ -6,7 +6,9 @@ import ./model { Model }
 import ./paths
 import ./questions { Question }
 import ./scripts { Kind }
-import ./samples { bind, make, mount, move, peer, rbind, root_mount, slave_of, unmount }
+import ./samples {
+  bind, make, mount, move, one_of, peer, rbind, root_mount, self_binds, slave_of, unmount,
+}
 
 data Ran { steps: List<StepCount>, table: List<Mount>? }
 
@@ -31,7 +33,7 @@ fn StepCount.lines(self) -> List<Text> {
 }
 
 test "binding a shared root into itself takes n mounts to n + n * n, far past 128 bits" {
-  ran = run([root_mount(peer(1))], List.filled_by(12, at => rbind("/", "/tmp/m{at}")))
+  ran = run([root_mount(peer(1))], self_binds(12, prefix: "tmp/m"))
   expect ran.totals()[..7]
     == ["2", "6", "42", "1806", "3263442", "10650056950806", "113423713055421844361000442"]
 
@@ -89,8 +91,8 @@ test "a step can land in one of 2^80 groups that an earlier step made" {
     mount(5, 1, "/r", peer(1)),
   ]
 
-  doublings = List.filled_by(80, at => rbind("/big", "/big/{at}"))
-  ran = run(table, doublings + [rbind("/big", "/p/big"), bind("/x", "/q/big/79/40/3/x")])
+  later = [rbind("/big", "/p/big"), bind("/x", "/q/big/80/41/4/x")]
+  ran = run(table, self_binds(80, "/big") + later)
   expect ran.steps[80].added == Nat.from_u64(3).shl(80)
   expect ran.steps[81].lines() == ["2: 3 get 3"]
 }
@@ -160,17 +162,15 @@ test "a mount that only looks like a copy keeps what's in it, and a real one doe
 }
 
 test "a copy of 2^80 mounts loses them all, and keeps the one that's its own" {
-  doublings = List.filled_by(80, at => rbind("/src", "/src/{at}"))
-  script = [rbind("/src", "/a/m"), bind("/x", "/c/m/79/own"), unmount("/a/m")]
-  ran = run(master_and_slave(), doublings + script)
+  script = [rbind("/src", "/a/m"), bind("/x", "/c/m/80/own"), unmount("/a/m")]
+  ran = run(master_and_slave(), self_binds(80, "/src") + script)
   expect ran.steps[82].total == ran.steps[79].total.add(Nat.from_u64(3))
 }
 
 test "an unmount reaches 2^80 groups' peers and slaves elsewhere, but not their master's" {
   table = master_and_slave() + [mount(6, 1, "/relay", peer(2, master: 1))]
-  doublings = List.filled_by(80, at => rbind("/src", "/src/{at}"))
-  copies = [rbind("/src", "/a/m"), rbind("/a/m/79", "/half"), rbind("/relay/m", "/whole")]
-  script = doublings + copies + [bind("/x", "/a/m/touch")]
+  copies = [rbind("/src", "/a/m"), rbind("/a/m/80", "/half"), rbind("/relay/m", "/whole")]
+  script = self_binds(80, "/src") + copies + [bind("/x", "/a/m/touch")]
 
   // /src has 2^81 mounts. Only the tops of /half and /whole are left of its copies.
   src = Nat.from_u64(1).shl(81)
@@ -183,9 +183,9 @@ test "an unmount reaches 2^80 groups' peers and slaves elsewhere, but not their 
 
 test "an unmount deep in a shared root's 10^26 copies of itself is counted" {
   table = [root_mount(peer(1)), mount(2, 1, "/p", :private)]
-  script = List.filled_by(7, at => rbind("/", "/m{at}")) + [unmount("/m1/m0")]
+  script = self_binds(7) + [unmount("/2/1")]
   expect run(table, script).totals()[7] == "1"
-  expect checked_paths(table, script[..2] + [script[7]]) == "/ /m0 /m0/m1 /m1"
+  expect checked_paths(table, script[..2] + [script[7]]) == "/ /1 /1/2 /2"
 }
 
 test "a touched bind's unmount takes the source's own mounts too" {
@@ -237,7 +237,7 @@ test "binding from a bind doesn't touch it" {
 }
 
 test "unmounting a shared root's first copy of itself takes all the others" {
-  (table, binds) = ([root_mount(peer(1))], List.filled_by(8, at => rbind("/", "/{at + 1}")))
+  (table, binds) = ([root_mount(peer(1))], self_binds(8))
   expect run(table, binds[..3] + [unmount("/1")]).totals() == ["2", "6", "42", "1"]
 
   ran = run(table, binds + [unmount("/1")])
@@ -293,8 +293,8 @@ test "nor does it when it was inside a tree that's unmounted" {
 
 test "a table is listed when unmounts bring it back from far above the cap" {
   table = [root_mount(peer(1)), mount(2, 1, "/spare", :private)]
-  binds = List.filled_by(9, at => rbind("/", "/m{at}"))
-  unmounts = List.filled_by(9, at => unmount("/m{8 - at}"))
+  binds = self_binds(9)
+  unmounts = List.filled_by(9, at => unmount("/{9 - at}"))
 
   // The step in the middle means that the unmounts can't just go back to an earlier tree.
   ran = run(table, binds + [bind("/spare", "/spare/x")] + unmounts)
@@ -363,8 +363,6 @@ test "a move that Linux would refuse changes nothing" {
 
 // Random worlds use few names and groups, so that mounts often hide, stack on and receive from each
 // other.
-fn one_of<T: Copy>(edit rng: random.Rng, choices: [T]) -> T { choices[rng.below(choices.size)] }
-
 fn somewhere_in(edit rng: random.Rng, path: Str) -> Text {
   below = one_of(edit rng, ["", "", "/a", "/a", "/b", "/c", "/a/b"])
   if path != "/" { "{path}{below}" } else if below == "" { "/" } else { below }
@@ -1042,17 +1040,6 @@ test "a chroot's /dev that's made rslave doesn't take the host's mounts with it"
   expect run(shared_dev(), only_top).totals() == ["7", "7", "9"]
 }
 
-// Binds `source` at `count` places inside itself, and follows each bind with these makes.
-fn doublings_with(kinds: [Kind], count: Size, source: Str = "") -> List<Step> {
-  var script = List<Step>()
-  for at in 1..=count {
-    script.push(rbind(if source == "" { "/" } else { source }, "{source}/{at}"))
-    for kind in kinds { script.push(make(kind, "{source}/{at}")) }
-  }
-
-  script
-}
-
 test "making each copy of a shared root unbindable or private cures its blowup, and rslave doesn't" {
   (kind, totals) = each(
     (Kind.unbindable, "2 2 3 3 4 4 5 5"),
@@ -1060,7 +1047,7 @@ test "making each copy of a shared root unbindable or private cures its blowup, 
     (Kind.rslave, "2 2 6 6 42 42 1806 1806"),
   )
 
-  expect run([root_mount(peer(1))], doublings_with([kind], 4)).totals().join(" ") == totals
+  expect run([root_mount(peer(1))], self_binds(4, makes: [kind])).totals().join(" ") == totals
 }
 
 test "the slaves of a group that a make empties pass to its master, and are counted under it" {
@@ -1144,7 +1131,7 @@ test "a mount can be moved once its parent has been made private" {
 
 test "makes of half a shared root's 10^52 mounts are exact" {
   table = [root_mount(peer(1))]
-  binds = List.filled_by(8, at => rbind("/", "/{at + 1}"))
+  binds = self_binds(8)
   later = [
     make(:rslave, "/1"),
     make(:rshared, "/1"),
@@ -1193,13 +1180,13 @@ test "a make after each of 150 doublings is counted, and so is an unmount of the
     ([:private], Nat.from_u64(1 + 149 + 149 * 148 / 2)),
   )
 
-  ran = run([root_mount(peer(1))], doublings_with(kinds, 150) + [unmount("/150")])
+  ran = run([root_mount(peer(1))], self_binds(150, makes: kinds) + [unmount("/150")])
   expect ran.steps.last_items(2).map(count => count.total) == [half.add(half), left]
 }
 
 test "an unmount reaches the 2^80 groups that a make made, except where later makes cut them off" {
   table = [root_mount(:private), mount(2, 1, "/src", :private)]
-  start = doublings_with([], 80, "/src") + [make(:rshared, "/src"), rbind("/src", "/copy")]
+  start = self_binds(80, "/src") + [make(:rshared, "/src"), rbind("/src", "/copy")]
   touch = make(:shared, "/copy")
 
   // /src/80 has 2^79 mounts. This is how many of /src's are left, apart from its top.

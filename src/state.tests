@@ -1,14 +1,11 @@
 // These tests break each rule in `State.rules` on purpose. The routes never do, so nothing else
 // would notice if a rule were weakened or removed.
-import big { Nat }
+import ./samples { nine_mounts }
 
 const waiting = Submission { digest: "digest", cap: 5, submitted_at: Moment.epoch() }
 const done = Submission { ..waiting, status: :done }
 
-fn answer() -> Frozen<Answer> {
-  forecast = Forecast { cap: 5, posted: Nat.from_u64(9), steps: [], is_counted: true, table: none }
-  Frozen.of(Answer { forecast, bytes: 70 })
-}
+fn answer() -> Frozen<Answer> { Frozen.of(Answer { forecast: nine_mounts(), bytes: 70 }) }
 
 // The first submission is waiting, and the second is done. Nothing needs the spare rows.
 fn add_rows(edit state: State, team: Str) {

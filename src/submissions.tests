@@ -1,6 +1,5 @@
-import big { Nat }
 import server/saved_state
-import ./forecasts { Forecast }
+import ./samples { nine_mounts }
 import ./state { Answer }
 
 fn with_submissions(count: Int, status: Status) -> State {
@@ -23,14 +22,11 @@ test "a team may have 100 forecasts waiting, and 10,000 in all" {
 }
 
 test "a team whose answers have reached 1 GiB has to delete some" {
-  forecast = Forecast { cap: 5, posted: Nat.from_u64(9), steps: [], is_counted: true, table: none }
+  answer = Frozen.of(Answer { forecast: nine_mounts(), bytes: 1 << 29 })
   var state = State {}
   for id in ["a", "b"] {
     check_room(state, "red")
-    state.answers.insert(("red", id), Private("red", Frozen.of(Answer {
-      forecast,
-      bytes: 1 << 29,
-    })))
+    state.answers.insert(("red", id), Private("red", answer))
   }
 
   check_room(state, "blue")

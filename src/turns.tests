@@ -2,7 +2,7 @@ import big { Nat }
 import sim
 import server/saved_state
 import ./forecasts { Forecast }
-import ./samples { peer, rbind, root_mount }
+import ./samples { nine_mounts, peer, root_mount, self_binds }
 import ./state { Submission }
 
 test "a forecast that panics ends as failed, so that it isn't tried forever" {
@@ -10,71 +10,73 @@ test "a forecast that panics ends as failed, so that it isn't tried forever" {
   expect work_out("not a question", 10) is :failed
 }
 
-// Red's first forecast was answered by an earlier release, whose rules made it 9 mounts. A repeat,
-// under `cap`, was still waiting when this release started. It now takes its turn.
-fn after_a_release(cap: Cap, keeps_first: Bool = true) -> (State, access.Viewer) {
-  checked = questions.check(json.encode(Question { table: [root_mount(:private)], script: [] }))
-  digest = "3:{checked.digest.cut(':').1 else panic("it starts with its version")}"
-  repeat = Submission { digest, cap, submitted_at: Moment.epoch() }
-  forecast = Forecast { cap: 5, posted: Nat.from_u64(9), steps: [], is_counted: true, table: none }
+// The digest that a release with these rules gave a question.
+fn digest_under(rules_version: Int, question: Question) -> Text {
+  today = questions.check(json.encode(question)).digest
+  "{rules_version}:{today.cut(':').1 else panic("it starts with its version")}"
+}
 
+fn sent(digest: Str, cap: Cap) -> Submission {
+  Submission { digest, cap, submitted_at: Moment.epoch() }
+}
+
+// Red's submission "1" of `question` was answered with `forecast` by an earlier release, which gave
+// it `digest`. Its `repeat` is "2", and now takes its turn.
+fn after_a_release(
+  question: Question,
+  digest: Str,
+  forecast: Forecast,
+  repeat: Submission,
+  keeps_first: Bool = true,
+) -> (State, access.Viewer) {
   var state = State {}
   state.answers.put(("red", digest), Private("red", Frozen.of(Answer { forecast, bytes: 70 })))
-  state.submissions.put(("red", "1"), Private("red", Submission {
-    ..repeat,
-    cap: 5,
-    status: :done,
-  }))
+  first = Submission { ..sent(digest, forecast.cap), status: :done }
+  if keeps_first { state.submissions.put(("red", "1"), Private("red", first)) }
 
-  if not keeps_first { state.submissions.remove(("red", "1")) }
   state.submissions.put(("red", "2"), Private("red", repeat))
-  state.questions.put(("red", "2"), Private("red", checked.text))
+  state.questions.put(("red", "2"), Private("red", json.encode(question)))
   viewer = access.writer_for(saved_state.fake_tx("red", Moment.epoch()))
   save(edit state, viewer, decide(access.next_waiting(state, "red") else panic("one is waiting")))
   (state, viewer)
 }
 
-fn total_of(state: State, viewer: access.Viewer, id: Str) -> Nat? {
-  (try viewer.answer(state, (try viewer.submission(state, id)).digest)).forecast.total()
+fn forecast_of(state: State, viewer: access.Viewer, id: Str) -> Forecast? {
+  (try viewer.answer(state, (try viewer.submission(state, id)).digest)).forecast
+}
+
+// The earlier release's rules made a lone root 9 mounts. The repeat was sent to it too, under
+// `cap`.
+fn waited_through_a_release(cap: Cap, keeps_first: Bool = true) -> (State, access.Viewer) {
+  question = Question { table: [root_mount(:private)], script: [] }
+  digest = digest_under(3, question)
+  after_a_release(question, digest, nine_mounts(), sent(digest, cap), keeps_first)
 }
 
 test "a repeat that waited through a release follows the new rules" {
-  (state, viewer) = after_a_release(cap: 5)
-  expect total_of(state, viewer, "2") == Nat.from_u64(1)
+  (state, viewer) = waited_through_a_release(cap: 5)
+  expect forecast_of(state, viewer, "2")?.total() == Nat.from_u64(1)
 }
 
-test "under any cap, it changes no report that's done, and leaves no answer that nobody asked for" {
+test "a repeat that waited through a release changes no done report, and leaves no spare answer" {
   keeps_first = each(true, false)
-  (state, viewer) = after_a_release(each(1..=12), keeps_first)
-  expect total_of(state, viewer, "2") == Nat.from_u64(1)
-  expect total_of(state, viewer, "1") == if keeps_first { some(Nat.from_u64(9)) } else { none }
+  (state, viewer) = waited_through_a_release(each(1..=12), keeps_first)
+  expect forecast_of(state, viewer, "2")?.total() == Nat.from_u64(1)
+  expect forecast_of(state, viewer, "1") == if keeps_first { some(nine_mounts()) } else { none }
   expect state.answers.all().keys().size == state.submissions.all().keys().size
 }
 
-test "a blowup that the last release found too complex stays so, and its repeat is above the cap" {
-  script = List.filled_by(13, at => rbind("/", "/{at + 1}"))
-  question = Question { table: [root_mount(peer(1))], script }
-  checked = questions.check(json.encode(question))
-  digest = "4:{checked.digest.cut(':').1 else panic("it starts with its version")}"
+test "a blowup that an earlier release found too complex stays so, and its repeat is above the cap" {
+  question = Question { table: [root_mount(peer(1))], script: self_binds(13) }
 
   // That release saved no other fields of it.
-  Forecast { posted, steps, .. } = forecasts.run(Host(question.table), script, 10_000)
+  Forecast { posted, steps, .. } = forecasts.run(Host(question.table), question.script, 10_000)
   forecast = Forecast { cap: 10_000, posted, steps, is_counted: false, table: none }
-  first = Submission { digest, cap: 10_000, submitted_at: Moment.epoch(), status: :done }
-  repeat = Submission { ..first, digest: checked.digest, status: :waiting }
+  repeat = sent(questions.check(json.encode(question)).digest, 10_000)
+  (state, viewer) = after_a_release(question, digest_under(4, question), forecast, repeat)
 
-  var state = State {}
-  state.answers.put(("red", digest), Private("red", Frozen.of(Answer { forecast, bytes: 70 })))
-  state.submissions.put(("red", "1"), Private("red", first))
-  state.submissions.put(("red", "2"), Private("red", repeat))
-  state.questions.put(("red", "2"), Private("red", checked.text))
-  viewer = access.writer_for(saved_state.fake_tx("red", Moment.epoch()))
-  save(edit state, viewer, decide(access.next_waiting(state, "red") else panic("one is waiting")))
-
-  reports = [digest, checked.digest].map(key => {
-    (viewer.answer(state, key) else panic("it's done")).forecast.report(10_000)
-  })
-
+  reports =
+    ["1", "2"].map(id => (forecast_of(state, viewer, id) else panic("it's done")).report(10_000))
   expect reports[0].verdict == :too_complex and reports[1].verdict == :above_cap
   expect reports.map(report => report.cause?.step) == [5, 5]
   expect reports.map(report => report.cause?.by_totals) == [none, true]
