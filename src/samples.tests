@@ -45,6 +45,58 @@ pub fn self_binds(
   script
 }
 
+pub fn two_peers() -> List<Mount> {
+  [root_mount(:private), mount(2, 1, "/a", peer(1)), mount(3, 1, "/b", peer(1))]
+}
+
+pub fn shared_dev() -> List<Mount> {
+  [
+    root_mount(peer(1)),
+    mount(2, 1, "/dev", peer(2)),
+    mount(3, 2, "/dev/pts", peer(3)),
+    mount(4, 2, "/dev/shm", peer(4)),
+  ]
+}
+
+// A shared /a with a slave /c, and a private tree to bind there.
+pub fn master_and_slave() -> List<Mount> {
+  [
+    root_mount(:private),
+    mount(2, 1, "/a", peer(1)),
+    mount(3, 1, "/c", slave_of(1)),
+    mount(4, 1, "/src", :private),
+    mount(5, 4, "/src/k", :private),
+  ]
+}
+
+// /b and /c each relay what /a sends.
+pub fn two_relays() -> List<Mount> {
+  [
+    root_mount(:private),
+    mount(2, 1, "/a", peer(1)),
+    mount(3, 1, "/b", peer(2, master: 1)),
+    mount(4, 1, "/c", peer(3, master: 1)),
+    mount(5, 1, "/src", :private),
+    mount(6, 5, "/src/k", :private),
+  ]
+}
+
+// /a and /b are peers, and /g and /s are in groups of their own.
+pub fn with_lowest(kind: Propagation) -> List<Mount> {
+  [
+    root_mount(:private),
+    mount(2, 1, "/a", peer(1)),
+    mount(3, 2, "/a/m", :private),
+    mount(4, 1, "/b", peer(1)),
+    mount(5, 4, "/b/m", kind),
+    mount(6, 1, "/g", peer(2)),
+    mount(7, 1, "/s", peer(3)),
+  ]
+}
+
+// Unmounts the posted /b/m from beneath another mount, and then copies what's left there to /s/b/m.
+pub fn copy_lowered() -> List<Step> { [bind("/x", "/b/m"), unmount("/a/m"), rbind("/b", "/s/b")] }
+
 // A request that posts `text` as its mountinfo.
 pub fn mountinfo_body(text: Str, script: List<Step> = []) -> Text {
   json.object().put("mountinfo", text).put("script", script).finish()

@@ -6,30 +6,14 @@ import ./model { Model }
 import ./paths
 import ./questions { Question }
 import ./scripts { Kind }
+import ./runs { Ran, checked_paths, lines_of, outline, run, table_of, table_within }
 import ./samples {
-  bind, make, mount, move, one_of, peer, rbind, root_mount, self_binds, slave_of, unmount,
+  bind, copy_lowered, make, master_and_slave, mount, move, one_of, peer, rbind, root_mount,
+  self_binds, shared_dev, slave_of, two_peers, two_relays, unmount, with_lowest,
 }
-
-data Ran { steps: List<StepCount>, table: List<Mount>? }
-
-fn Simulation.list(edit self, cap: Size) -> List<Mount>? {
-  if listing.is_within_cap(@total(), cap) { @build() } else { none }
-}
-
-fn run(mounts: [Mount], steps: [Step]) -> Ran {
-  var simulation = Simulation(Host(mounts), Budget {}), counts = List<StepCount>()
-  for _ in steps { counts.push(simulation.advance(steps)) }
-  Ran { steps: counts, table: simulation.list(2_000) }
-}
-
-fn Ran.totals(self) -> List<Text> { @steps.map(count => "{count.total}") }
-
-fn Ran.paths(self) -> Text {
-  (@table else panic("it isn't listed")).map(each => each.path).join(" ")
-}
-
-fn StepCount.lines(self) -> List<Text> {
-  @groups.map(growth => "{growth.group else 0}: {growth.receivers} get {growth.added}")
+import ./worlds {
+  Draw, cgroup_roots, container_roots, plain_roots, random_make, random_step, random_table,
+  scattering_step, short_budgets, small_world, step_or_make, tampering_step,
 }
 
 test "binding a shared root into itself takes n mounts to n + n * n, far past 128 bits" {
@@ -63,8 +47,8 @@ test "peers and slaves get a copy, if they show the folder, and private mounts d
   ]
 
   ran = run(table, [bind("/private", "/a/x/in"), bind("/private", "/slave/own")])
-  expect ran.steps[0].lines() == ["1: 3 get 3", "2: 1 get 1"]
-  expect ran.steps[1].lines() == ["0: 1 get 1"]
+  expect lines_of(ran.steps[0]) == ["1: 3 get 3", "2: 1 get 1"]
+  expect lines_of(ran.steps[1]) == ["0: 1 get 1"]
   expect ran.paths()
     == "/ /a /a/x/in /elsewhere /peer /peer/in /private /relay /relay/x/in /slave /slave/own /slave/x/in"
 }
@@ -94,7 +78,7 @@ test "a step can land in one of 2^80 groups that an earlier step made" {
   later = [rbind("/big", "/p/big"), bind("/x", "/q/big/80/41/4/x")]
   ran = run(table, self_binds(80, "/big") + later)
   expect ran.steps[80].added == Nat.from_u64(3).shl(80)
-  expect ran.steps[81].lines() == ["2: 3 get 3"]
+  expect lines_of(ran.steps[81]) == ["2: 3 get 3"]
 }
 
 test "many steps that land in earlier binds take one rewind between them" {
@@ -119,17 +103,6 @@ test "an unmount takes its copies too, except one that has mounts of its own" {
   expect ran.totals() == ["7", "8", "6", "6"] and "{ran.steps[2].removed}" == "2"
   expect ran.steps[3].refused == Refusal.not_a_mount_point
   expect ran.paths() == "/ /a /b /c /c/m /c/m/own"
-}
-
-// A shared /a with a slave /c, and a private tree to bind there.
-fn master_and_slave() -> List<Mount> {
-  [
-    root_mount(:private),
-    mount(2, 1, "/a", peer(1)),
-    mount(3, 1, "/c", slave_of(1)),
-    mount(4, 1, "/src", :private),
-    mount(5, 4, "/src/k", :private),
-  ]
 }
 
 test "a copy keeps a mount of its own, even if it's no larger than the one that's unmounted" {
@@ -207,17 +180,8 @@ test "a posted mount's unmount takes what's inside its peers, and later steps la
 
   expect run(table, [unmount("/c/dev")]).paths() == "/ /d/dev /dev /e/dev"
   ran = run(table, [unmount("/c/dev"), bind("/x", "/dev/pts/y")])
-  expect "{ran.steps[0].removed}" == "3" and ran.steps[1].lines() == ["1: 3 get 3"]
+  expect "{ran.steps[0].removed}" == "3" and lines_of(ran.steps[1]) == ["1: 3 get 3"]
   expect ran.totals() == ["4", "7"]
-}
-
-fn shared_dev() -> List<Mount> {
-  [
-    root_mount(peer(1)),
-    mount(2, 1, "/dev", peer(2)),
-    mount(3, 2, "/dev/pts", peer(3)),
-    mount(4, 2, "/dev/shm", peer(4)),
-  ]
 }
 
 test "unmounting a chroot's /dev takes the host's /dev/pts, and all but what holds a mount" {
@@ -258,26 +222,11 @@ test "a mount on a copy that's unmounted is lowered, and is then the one at that
   expect ran.totals() == ["8", "9", "6", "4"] and ran.paths() == "/ /a /b /c"
 }
 
-// /a and /b are peers, and /g and /s are in groups of their own.
-fn with_lowest(kind: Propagation) -> List<Mount> {
-  [
-    root_mount(:private),
-    mount(2, 1, "/a", peer(1)),
-    mount(3, 2, "/a/m", :private),
-    mount(4, 1, "/b", peer(1)),
-    mount(5, 4, "/b/m", kind),
-    mount(6, 1, "/g", peer(2)),
-    mount(7, 1, "/s", peer(3)),
-  ]
-}
-
-// Unmounts the posted /b/m from beneath another mount, and then copies what's left there to /s/b/m.
-fn copy_lowered() -> List<Step> { [bind("/x", "/b/m"), unmount("/a/m"), rbind("/b", "/s/b")] }
-
 test "a slave that was unmounted from beneath a stack receives nothing more" {
   later = [bind("/x", "/s/b/m/k"), bind("/x", "/g/y"), unmount("/s/b/m")]
   ran = run(with_lowest(slave_of(2)), copy_lowered() + later)
-  expect ran.steps[4].lines() == ["2: 1 get 1"] and ran.totals() == ["8", "6", "8", "9", "10", "7"]
+  expect lines_of(ran.steps[4]) == ["2: 1 get 1"]
+    and ran.totals() == ["8", "6", "8", "9", "10", "7"]
 }
 
 test "an unbindable mount that was unmounted from beneath a stack doesn't stop the forecast" {
@@ -336,7 +285,7 @@ test "a bind that a later mount hides isn't what its target means" {
 test "a mount that's moved under its own peer gets a copy of itself" {
   table = [root_mount(:private), mount(2, 1, "/mnt", peer(1)), mount(3, 1, "/tmp", peer(1))]
   ran = run(table, [move("/tmp", "/mnt/1")])
-  expect ran.paths() == "/ /mnt /mnt/1 /mnt/1/1" and ran.steps[0].lines() == ["1: 1 get 1"]
+  expect ran.paths() == "/ /mnt /mnt/1 /mnt/1/1" and lines_of(ran.steps[0]) == ["1: 1 get 1"]
   expect ran.table?.map(each => each.id) == [1, 2, 3, 4]
 }
 
@@ -361,74 +310,7 @@ test "a move that Linux would refuse changes nothing" {
   }
 }
 
-// Random worlds use few names and groups, so that mounts often hide, stack on and receive from each
-// other.
-fn somewhere_in(edit rng: random.Rng, path: Str) -> Text {
-  below = one_of(edit rng, ["", "", "/a", "/a", "/b", "/c", "/a/b"])
-  if path != "/" { "{path}{below}" } else if below == "" { "/" } else { below }
-}
-
-const plain_roots: List<Text> = ["/", "/", "/", "/", "/a", "/a/b"]
-
-const container_roots: List<Text> = [
-  "/", "/", "/a", "/a//deleted", "/a//deleted", "/a/b//deleted", "net:[7]", "net:[7]", "net:[70]",
-]
-
-// These are seen from inside a cgroup namespace, beside others that they have to stay apart from.
-const cgroup_roots: List<Text> = [
-  "/", "/a", "/..", "/..", "/..", "/../a", "/../a/b", "/../..", "/../..", "/../../a", "/..a",
-  "/../..a", "///deleted", "net:[7]",
-]
-
-fn random_table(edit rng: random.Rng, roots: [Text] = plain_roots) -> List<Mount> {
-  // Group 9 has no members.
-  masters: [Int?; 3] = [
-    one_of<Int?>(edit rng, [none, 9]),
-    one_of<Int?>(edit rng, [none, 1, 1]),
-    one_of<Int?>(edit rng, [none, 1, 2]),
-  ]
-
-  var table = List<Mount>()
-  for id in 1..=1 + rng.below(7) {
-    group = one_of(edit rng, [1, 1, 1, 2, 2, 3])
-    propagation: Propagation = match rng.below(12) {
-      0..=5 => peer(group, masters[group - 1])
-      6..=7 => slave_of(group)
-      8..=10 => :private
-      else => :unbindable
-    }
-
-    root = one_of(edit rng, roots)
-    var new = Mount { id, path: "/", root, source: "disk{id}", propagation }
-    if id > 1 {
-      parent = one_of(edit rng, table)
-      new.parent = parent.id
-      new.path = somewhere_in(edit rng, parent.path)
-    }
-
-    if not table.any(other => other.parent == new.parent and other.path == new.path) {
-      table.push(new)
-    }
-  }
-
-  table
-}
-
-fn random_step(edit rng: random.Rng, table: [Mount]) -> Step {
-  (from, to) = (one_of(edit rng, table).path, one_of(edit rng, table).path)
-  target = somewhere_in(edit rng, to)
-  match rng.below(11) {
-    0..=1 => bind(somewhere_in(edit rng, from), target)
-    2..=4 => rbind(somewhere_in(edit rng, from), target)
-    5..=7 => move(from, target)
-    else => unmount(if rng.below(8) == 0 { target } else { to })
-  }
-}
-
 const model_limit = 250
-
-// Draws a step for a table.
-type Draw = fn(edit random.Rng, [Mount]) -> Step
 
 fn compare_with_model(seed: u64, roots: [Text] = plain_roots, draw: Draw = random_step) {
   var rng = random.new(seed)
@@ -439,7 +321,7 @@ fn compare_with_model(seed: u64, roots: [Text] = plain_roots, draw: Draw = rando
     // Listing gives groups their numbers, so it's done on copies, which leaves that to later steps.
     var listed_model = copy model, listed = copy simulation
     expected = listed_model.list()
-    expect listed.list(model_limit) == expected
+    expect table_within(edit listed, model_limit) == expected
 
     steps.push(draw(edit rng, expected))
     count = simulation.advance(steps)
@@ -448,12 +330,12 @@ fn compare_with_model(seed: u64, roots: [Text] = plain_roots, draw: Draw = rando
 
     effect = model.run(steps[steps.size - 1])
     expect count.refused == effect.refused and "{count.total}" == "{model.size()}"
-    expect count.lines().sorted()
+    expect lines_of(count).sorted()
       == effect.received.map((group, n) => "{group}: {n} get {n * effect.copy_size}").sorted()
   }
 
   // A simulation that can see the later steps watches more groups, and that changes nothing.
-  expect run(table, steps) == Ran { steps: counts, table: simulation.list(2_000) }
+  expect run(table, steps) == Ran { steps: counts, table: table_within(edit simulation, 2_000) }
 }
 
 test "counts and tables are those of a model that builds every mount" (seed: u64) {
@@ -480,7 +362,7 @@ test "a listed table can be posted again, and a bind then does the same to it" {
     var simulation = Simulation(Host(random_table(edit rng, roots)), Budget {})
     var steps = List<Step>()
     for _ in 0..6 {
-      table = simulation.table() else break
+      table = table_of(simulation) else break
       step = random_step(edit rng, table)
       posted = questions.check(json.encode(Question { table, script: [step] }))
       again = json.decode<Question>(posted.text).table
@@ -491,21 +373,6 @@ test "a listed table can be posted again, and a bind then does the same to it" {
       if step is not :unmount(_) { expect run(again, [step]).steps[0].total == total }
     }
   }
-}
-
-// A table, a script that leaves it small enough to try under every cap, and the model's result.
-fn small_world(seed: u64, draw: Draw, max_steps: Size = 12) -> (List<Mount>, List<Step>, Model) {
-  var rng = random.new(seed)
-  table = random_table(edit rng)
-  var model = Model(table), script = List<Step>()
-  while script.size < max_steps and model.size() <= 20 {
-    var listed = copy model
-    step = draw(edit rng, listed.list())
-    script.push(step)
-    _ = model.run(step)
-  }
-
-  (table, script, model)
 }
 
 fn compare_causes_with_model(seed: u64, draw: Draw = random_step) {
@@ -525,9 +392,6 @@ test "so it is in 1,000 more worlds" {
   set_time_limit(5m)
   for seed in 0..1_000 { compare_causes_with_model(u64(seed)) }
 }
-
-// These run out anywhere from before a small world's first step to after its last.
-const short_budgets: List<Budget> = List.filled_by(20, at => Budget { work: 25 * at * at })
 
 test "wherever the budget runs out, above_cap is true, and is said if nothing left could undo it" {
   set_time_limit(5m)
@@ -578,27 +442,14 @@ test "wherever the budget runs out, a cause is the model's or says that it goes 
   expect marked_though_counted > 50
 }
 
-// A change to one mount of a tree or of its copies, which is most often to stack another on it.
-fn tampering_step(edit rng: random.Rng, table: [Mount]) -> Step {
-  (source, target) = (one_of(edit rng, table[1..]).path, one_of(edit rng, table[1..]).path)
-  match rng.below(12) {
-    0..=2 => bind(source, target)
-    3 => bind("/x", target)
-    4 => bind(source, "{target}/k")
-    5 => rbind(source, one_of<Text>(edit rng, [target, "{target}/k", "/a/m", "/new"]))
-    6 => move(source, one_of<Text>(edit rng, [target, "{target}/k", "/a/m"]))
-    else => unmount(target)
-  }
-}
-
 // Tries every unmount on a simulation and a model that have both run these steps.
 fn compare_each_unmount(simulation: Simulation, model: Model, steps: [Step]) {
-  mounts = simulation.table() else panic("it's small")
+  mounts = table_of(simulation) else panic("it's small")
   for path in Set.of(mounts.map(each => each.path)) {
     var unmounted = copy simulation, expected = copy model
     _ = unmounted.advance(steps + [unmount(path)])
     _ = expected.run(unmount(path))
-    expect unmounted.table() == expected.list()
+    expect table_of(unmounted) == expected.list()
   }
 }
 
@@ -622,7 +473,7 @@ fn compare_unmounts_with_model(seed: u64) {
     if not listing.is_within_cap(simulation.advance(steps).total, 40) { return }
     _ = model.run(steps[steps.size - 1])
 
-    mounts = simulation.table() else panic("it's small")
+    mounts = table_of(simulation) else panic("it's small")
     if mounts.size == 1 { return }
 
     compare_each_unmount(simulation, model, steps)
@@ -669,30 +520,7 @@ test "nor does it in 300 more worlds" {
   for seed in 0..300 { compare_lowered_with_model(u64(seed)) }
 }
 
-// Returns the paths that are left, once the model has agreed on the whole table.
-fn checked_paths(table: [Mount], script: [Step]) -> Text {
-  var model = Model(table)
-  for step in script { expect model.run(step).refused is none }
-
-  // The two number their new groups in different orders.
-  ran = run(table, script)
-  expect ran.table.map(mounts => outline(mounts)) == outline(model.list())
-  ran.paths()
-}
-
 // The next tests have copies that seem to mirror the unmounted tree, and that random worlds miss.
-// In this table, /b and /c each relay what /a sends.
-fn two_relays() -> List<Mount> {
-  [
-    root_mount(:private),
-    mount(2, 1, "/a", peer(1)),
-    mount(3, 1, "/b", peer(2, master: 1)),
-    mount(4, 1, "/c", peer(3, master: 1)),
-    mount(5, 1, "/src", :private),
-    mount(6, 5, "/src/k", :private),
-  ]
-}
-
 test "a copy that another bind made of the same source isn't tied to the unmounted tree" {
   script = [rbind("/src", "/a/m"), unmount("/b/m"), rbind("/src", "/b/m"), unmount("/a/m")]
   expect checked_paths(two_relays(), script) == "/ /a /b /b/m /b/m/k /c /src /src/k"
@@ -772,19 +600,6 @@ test "so it does in 600 more worlds" {
   for seed in 0..600 { compare_unmounts_with_model(u64(seed)) }
 }
 
-// A step that copies or moves a whole tree, to where it may be shared, relayed or left as it is.
-fn scattering_step(edit rng: random.Rng, table: [Mount], new: Str) -> Step {
-  trees = table[1..].filter(each => table.any(inner => inner.parent == each.id))
-  source = one_of(edit rng, if trees.is_empty() { table } else { trees[..] }).path
-  anywhere = one_of(edit rng, table).path
-  folder = one_of<Text>(edit rng, ["", "/a", "/a", "/b", anywhere.trim_suffix("/")])
-  match rng.below(10) {
-    0..=4 => rbind(source, "{folder}/{new}")
-    5..=6 => move(source, "{folder}/{new}")
-    else => tampering_step(edit rng, table)
-  }
-}
-
 // The receivers of a tree's mounts can be anywhere, in groups that no step has landed in. So this
 // scatters copies of copies, and tries every unmount after each step.
 fn compare_scattered_with_model(seed: u64, has_makes: Bool = false) {
@@ -810,7 +625,7 @@ fn compare_scattered_with_model(seed: u64, has_makes: Bool = false) {
 
   var model = Model(table), simulation = Simulation(Host(table), Budget {}), steps = List<Step>()
   for at in 0..(if has_makes { 12 } else { 6 }) {
-    mounts = simulation.table() else panic("it's small")
+    mounts = table_of(simulation) else panic("it's small")
     if mounts.size == 1 { return }
 
     is_make = has_makes and rng.below(2) == 0
@@ -836,16 +651,6 @@ test "so it does in 400 more worlds" {
   for seed in 0..400 { compare_scattered_with_model(u64(seed)) }
 }
 
-fn Simulation.table(self) -> List<Mount>? {
-  var listed = copy self
-  listed.list(2_000)
-}
-
-// A table without the numbers of its groups, which depend on the order that they were shown in.
-fn outline(table: [Mount]) -> List<(Int, Int?, Text, Text, Text)> {
-  table.map(each => (each.id, each.parent, each.path, each.root, each.source))
-}
-
 // Adds a private mount, which the random steps are kept away from. It holds one that's never
 // copied, so that the unmount of a copy of the root can't take it.
 fn with_aside(table: [Mount]) -> List<Mount> {
@@ -859,7 +664,7 @@ fn undo_each_bind(seed: u64) {
   posted = with_aside(random_table(edit rng))
   var simulation = Simulation(Host(posted), Budget {}), steps = List<Step>()
   for _ in 0..10 {
-    table = simulation.table() else return
+    table = table_of(simulation) else return
     step = random_step(edit rng, table.filter(each => not each.path.contains("zz")))
     earlier = copy simulation
     steps.push(step)
@@ -882,7 +687,8 @@ fn undo_each_bind(seed: u64) {
       }
 
       expect undone.advance(steps + between + [unmount(transfer.target)]).removed == count.added
-      expect undone.table().map(left => outline(left)) == unbound.table().map(left => outline(left))
+      expect table_of(undone).map(left => outline(left))
+        == table_of(unbound).map(left => outline(left))
     }
   }
 }
@@ -901,11 +707,11 @@ test "an unbindable mount is never copied, and a private one never receives a co
     var rng = random.new(u64(seed))
     posted = random_table(edit rng)
     var simulation = Simulation(Host(posted), Budget {}), steps = List<Step>()
-    var before = simulation.table() else panic("a posted table is small")
+    var before = table_of(simulation) else panic("a posted table is small")
     for _ in 0..8 {
       steps.push(random_step(edit rng, before))
       count = simulation.advance(steps)
-      after = simulation.table() else break
+      after = table_of(simulation) else break
       has_propagated = count.groups.any(growth => growth.group is not none)
       for each in posted {
         if each.propagation is :unbindable {
@@ -922,18 +728,6 @@ test "an unbindable mount is never copied, and a private one never receives a co
       before = after
     }
   }
-}
-
-// Makes are mostly of the kinds that leave something to propagate.
-fn random_make(edit rng: random.Rng, table: [Mount]) -> Step {
-  likely: [Kind; 6] = [:shared, :rshared, :rshared, :slave, :rslave, :private]
-  kind = if rng.below(2) == 0 { one_of(edit rng, likely) } else { one_of(edit rng, Kind.all) }
-  path = one_of(edit rng, table).path
-  make(kind, if rng.below(12) == 0 { somewhere_in(edit rng, path) } else { path })
-}
-
-fn step_or_make(edit rng: random.Rng, table: [Mount]) -> Step {
-  if rng.below(3) == 0 { random_make(edit rng, table) } else { random_step(edit rng, table) }
 }
 
 test "the model agrees on scripts with makes" (seed: u64) {
@@ -1026,10 +820,6 @@ test "a make names what's stacked on a mount that has gone from beneath it" {
   expect run(table, script).table.map(mounts => outline(mounts)) == outline(model.list())
 }
 
-fn Ran.propagations(self) -> List<Propagation> {
-  (@table else panic("it isn't listed")).map(each => each.propagation)
-}
-
 test "a chroot's /dev that's made rslave doesn't take the host's mounts with it" {
   (start, rest) =
     (rbind("/dev", "/chroot/dev"), [bind("/x", "/chroot/dev/y"), unmount("/chroot/dev")])
@@ -1059,19 +849,15 @@ test "the slaves of a group that a make empties pass to its master, and are coun
   ]
 
   private = run(table, [make(:private, "/b"), bind("/x", "/a/m")])
-  expect private.steps[1].lines() == ["1: 1 get 1", "2: 1 get 1"]
+  expect lines_of(private.steps[1]) == ["1: 1 get 1", "2: 1 get 1"]
   expect private.paths() == "/ /a /a/m /b /c /c/m"
   expect private.propagations()[3..5] == [:private, slave_of(1)]
 
   slave = run(table, [make(:slave, "/b"), bind("/x", "/a/m")])
-  expect slave.steps[1].lines() == ["2: 2 get 2", "1: 1 get 1"]
+  expect lines_of(slave.steps[1]) == ["2: 2 get 2", "1: 1 get 1"]
   expect slave.propagations()[3..] == [slave_of(1), slave_of(3), slave_of(1), slave_of(3)]
 
   expect run(table, [make(:rslave, "/")]).propagations() == List.filled(4, Propagation.private)
-}
-
-fn two_peers() -> List<Mount> {
-  [root_mount(:private), mount(2, 1, "/a", peer(1)), mount(3, 1, "/b", peer(1))]
 }
 
 test "a slave that's made shared gets a group of its own, and keeps its master" {
@@ -1080,7 +866,7 @@ test "a slave that's made shared gets a group of its own, and keeps its master" 
   expect ran.totals() == ["3", "3", "4", "6", "9"]
   expect ran.paths() == "/ /a /a/n /b /b/m /b/n /c /c/m /c/n"
   expect ran.propagations()[3] == peer(2, master: 1) and ran.propagations()[6] == peer(2, master: 1)
-  expect ran.steps[3].lines() == ["2: 2 get 2"] and ran.steps[4].lines() == ["1: 3 get 3"]
+  expect lines_of(ran.steps[3]) == ["2: 2 get 2"] and lines_of(ran.steps[4]) == ["1: 3 get 3"]
 }
 
 test "a mount can be bound just while no make has left it unbindable" {
@@ -1225,7 +1011,7 @@ fn compare_long_with_model(seed: u64) {
   table = if rng.below(2) == 0 { random_table(edit rng) } else { two_relays() }
   var model = Model(table), simulation = Simulation(Host(table), Budget {}), steps = List<Step>()
   for at in 0..24 {
-    mounts = simulation.table() else panic("it's small")
+    mounts = table_of(simulation) else panic("it's small")
     inner = mounts.filter(each => each.parent is none or each.path != "/")
     step = match rng.below(5) {
       0..=1 => random_make(edit rng, mounts)
@@ -1263,7 +1049,7 @@ fn check_each_step(check: fn(Step, StepCount, [Mount], [Mount])) {
     for _ in 0..12 {
       steps.push(step_or_make(edit rng, before))
       count = simulation.advance(steps)
-      after = simulation.list(100) else break
+      after = table_within(edit simulation, 100) else break
       check(steps[steps.size - 1], count, before, after)
       before = after
     }
