@@ -62,7 +62,7 @@ test "if the posted mounts are above the cap by themselves, the step that grew m
   expect cause_of(host, script + [unmount("/a/k")], 2) == 1
 }
 
-test "that isn't so where the cause goes by the totals alone, or in an earlier release's forecast" {
+test "a cause that goes by the totals, or an earlier release's, isn't the step that grew most" {
   host = Host([root_mount(peer(7)), mount(2, 1, "/a", :private)])
   expect run(host, self_binds(40), 1, Budget { memory: 100_000 }).report(1).cause?.step == 1
 
@@ -77,7 +77,7 @@ test "a step whose mounts have all been unmounted isn't the cause" {
   expect cause_of(big_under(:private), [bind("/x", "/a"), unmount("/a")], 5) is none
 }
 
-test "nor is one that only grew with those mounts" {
+test "a step that only grew with mounts that have been unmounted isn't the cause" {
   script = [rbind("/big", "/a"), bind("/x", "/y"), bind("/x", "/big/z"), unmount("/a")]
   expect cause_of(big_under(peer(1), inside: slave_of(1)), script, 13) == 3
 }
@@ -135,7 +135,7 @@ test "folders that get longer at each step count against the budget" {
   expect not run(shared_root(), script, 100, Budget { work: 50_000_000 }).is_counted
 }
 
-test "so does each later lookup of such a folder" {
+test "each lookup of a long folder counts against the budget" {
   growth = List.filled(8, bind("/m/" + "a".repeat(4_000), "/m"))
   lookups = List.filled(900, move("/m", "/m"))
   host = Host([root_mount(:private)])

@@ -234,7 +234,7 @@ test "an unbindable mount that was unmounted from beneath a stack doesn't stop t
   expect ran.totals() == ["8", "6", "8", "9", "6"]
 }
 
-test "nor does it when it was inside a tree that's unmounted" {
+test "an unmount of a tree that has lost an unbindable mount from beneath a stack is counted" {
   table = [root_mount(peer(1)), mount(2, 1, "/a", :unbindable)]
   binds = [rbind("/", "/a"), rbind("/a", "/a/a"), rbind("/a/a", "/a")]
   expect checked_paths(table, binds + [unmount("/"), rbind("/", "/a"), unmount("/")]) == "/"
@@ -257,13 +257,13 @@ test "a bind that covers its own target can still be unmounted" {
   expect ran.totals() == ["4", "2"] and ran.table == table
 }
 
-test "so it can after a step that doesn't touch it" {
+test "a bind that covers its own target can be unmounted after a step that doesn't touch it" {
   table = [root_mount(peer(1)), mount(2, 1, "/m/q", peer(1)), mount(3, 1, "/zz", :private)]
   ran = run(table, [bind("/x", "/m/q/m"), bind("/zz/p", "/zz/q"), unmount("/m/q/m")])
   expect ran.totals() == ["5", "6", "4"] and ran.paths() == "/ /m/q /zz /zz/q"
 }
 
-test "but not once one of its copies has been moved" {
+test "a bind that covers its own target can't be unmounted once a copy of it has been moved" {
   aside: List<Mount> = [mount(3, 1, "/zz", :private), mount(4, 3, "/zz/c", slave_of(1))]
   table = [root_mount(peer(1)), mount(2, 1, "/m/q", peer(1))] + aside
   ran = run(table, [bind("/x", "/m/q/m"), move("/zz/c", "/zz/d"), unmount("/m/q/m")])
@@ -342,12 +342,12 @@ test "counts and tables are those of a model that builds every mount" (seed: u64
   compare_with_model(seed)
 }
 
-test "the model agrees in 1,500 more worlds" {
+test "counts and tables are the model's, in 1,500 fixed worlds" {
   set_time_limit(5m)
   for seed in 0..1_500 { compare_with_model(u64(seed)) }
 }
 
-test "it agrees where roots aren't plain paths too" {
+test "counts and tables are the model's where roots aren't plain paths" {
   set_time_limit(5m)
   roots = each(container_roots, cgroup_roots)
   for seed in 0..400 { compare_with_model(u64(seed), roots) }
@@ -388,7 +388,7 @@ test "the cause is the step that the model blames, under every cap" (seed: u64) 
   compare_causes_with_model(seed)
 }
 
-test "so it is in 1,000 more worlds" {
+test "the cause is the step that the model blames, in 1,000 fixed worlds" {
   set_time_limit(5m)
   for seed in 0..1_000 { compare_causes_with_model(u64(seed)) }
 }
@@ -515,7 +515,7 @@ test "a mount that has gone from beneath a stack plays no part in later steps" (
   compare_lowered_with_model(seed)
 }
 
-test "nor does it in 300 more worlds" {
+test "a mount that has gone from beneath a stack plays no later part, in 300 fixed worlds" {
   set_time_limit(5m)
   for seed in 0..300 { compare_lowered_with_model(u64(seed)) }
 }
@@ -595,7 +595,7 @@ test "an unmount takes what the model's does, however its copies were changed" (
   compare_unmounts_with_model(seed)
 }
 
-test "so it does in 600 more worlds" {
+test "an unmount of changed copies takes what the model's does, in 600 fixed worlds" {
   set_time_limit(5m)
   for seed in 0..600 { compare_unmounts_with_model(u64(seed)) }
 }
@@ -646,7 +646,7 @@ test "an unmount reaches the receivers that the model's does, wherever they are"
   compare_scattered_with_model(seed)
 }
 
-test "so it does in 400 more worlds" {
+test "an unmount reaches the scattered receivers that the model's does, in 400 fixed worlds" {
   set_time_limit(5m)
   for seed in 0..400 { compare_scattered_with_model(u64(seed)) }
 }
@@ -695,7 +695,7 @@ fn undo_each_bind(seed: u64) {
 
 test "unmounting an untouched bind removes just what it added" (seed: u64) { undo_each_bind(seed) }
 
-test "so it does in 500 more worlds" {
+test "unmounting an untouched bind removes just what it added, in 500 fixed worlds" {
   set_time_limit(5m)
   for seed in 0..500 { undo_each_bind(u64(seed)) }
 }
@@ -730,11 +730,11 @@ test "an unbindable mount is never copied, and a private one never receives a co
   }
 }
 
-test "the model agrees on scripts with makes" (seed: u64) {
+test "counts and tables are the model's on scripts with makes" (seed: u64) {
   compare_with_model(seed, draw: step_or_make)
 }
 
-test "so it does in 1,000 more worlds with makes" {
+test "counts and tables are the model's on scripts with makes, in 1,000 fixed worlds" {
   set_time_limit(5m)
   for seed in 0..1_000 { compare_with_model(u64(seed), draw: step_or_make) }
 }
@@ -754,7 +754,7 @@ test "a make touches a bind if it names one of its mounts, or one that they were
   expect ran.totals() == ["7", "7", if is_touched { "2" } else { "4" }]
 }
 
-test "so does a make of a mount that received a copy" {
+test "a make touches a bind if it names a mount that received a copy of it" {
   table = shared_dev() + [mount(5, 1, "/p", :private), mount(6, 5, "/p/q", peer(1))]
   (step, is_touched) =
     each((make(:shared, "/p/q"), true), (make(:rshared, "/p"), true), (make(:private, "/p"), false))
@@ -763,7 +763,7 @@ test "so does a make of a mount that received a copy" {
   expect ran.totals() == ["12", "12", if is_touched { "4" } else { "6" }]
 }
 
-test "the model blames the same step in 500 worlds with makes" {
+test "the cause is the step that the model blames, in 500 fixed worlds with makes" {
   set_time_limit(5m)
   for seed in 0..500 { compare_causes_with_model(u64(seed), step_or_make) }
 }
@@ -772,7 +772,7 @@ test "an unmount reaches the receivers that makes have left or given it" (seed: 
   compare_scattered_with_model(seed, has_makes: true)
 }
 
-test "so it does in 300 more worlds with makes" {
+test "an unmount reaches the receivers that makes have left or given it, in 300 fixed worlds" {
   set_time_limit(5m)
   for seed in 0..300 { compare_scattered_with_model(u64(seed), has_makes: true) }
 }
@@ -792,7 +792,7 @@ test "a make of a later copy of a bind doesn't touch it" {
   expect checked_paths(table, script) == "/ /dev /dev/pts /dev/shm /p /p/q"
 }
 
-test "a make of both the bind and such a copy touches it, even once the copy has gone" {
+test "a make of both a bind and a later copy of it touches it, even once the copy has gone" {
   inner = [
     mount(5, 1, "/p", :private),
     mount(6, 5, "/p/t", :private),
@@ -1033,7 +1033,7 @@ test "the model agrees on long scripts of makes, copies and unmounts" (seed: u64
   compare_long_with_model(seed)
 }
 
-test "so it does in 200 more worlds" {
+test "the model agrees on long scripts of makes, copies and unmounts, in 200 fixed worlds" {
   set_time_limit(5m)
   for seed in 0..200 { compare_long_with_model(u64(seed)) }
 }
