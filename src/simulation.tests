@@ -1,15 +1,10 @@
-import ./forecasts
-import ./hosts { Propagation }
-import ./scripts { Kind }
-import ./runs { Ran, checked_paths, lines_of, outline, run, table_of, table_within }
-import ./samples {
-  bind, copy_lowered, make, master_and_slave, mount, move, one_of, peer, rbind, root_mount,
-  self_binds, shared_dev, slave_of, two_peers, two_relays, unmount, with_lowest,
-}
-import ./worlds {
-  Draw, cgroup_roots, container_roots, plain_roots, random_make, random_step, random_table,
-  scattering_step, short_budgets, small_world, step_or_make, tampering_step,
-}
+// Named cases of binds and moves. Those of unmounts and makes are beside their own modules.
+import big { Nat }
+import ./budget { Budget }
+import ./hosts { Host }
+import ./runs { lines_of, run }
+import ./samples { bind, make, mount, move, peer, rbind, root_mount, self_binds, slave_of, unmount }
+import ./scripts { Refusal, Step }
 
 test "binding a shared root into itself takes n mounts to n + n * n, far past 128 bits" {
   ran = run([root_mount(peer(1))], self_binds(12, prefix: "tmp/m"))
@@ -113,78 +108,6 @@ test "a move that Linux would refuse changes nothing" {
     ran = run(table, [step])
     expect ran.steps[0].refused == refusal and ran.table == table
   }
-}
-
-fn compare_causes_with_model(seed: u64, draw: Draw = random_step) {
-  (table, script, model) = small_world(seed, draw)
-  forecast = forecasts.run(Host(table), script, 1)
-  for cap in 1..=model.size() {
-    cause = forecast.report(cap).cause
-    expect cause?.step == model.cause(cap) and cause?.by_totals is none
-  }
-}
-
-test "the cause is the step that the model blames, under every cap" (seed: u64) {
-  compare_causes_with_model(seed)
-}
-
-test "the cause is the step that the model blames, in 1,000 fixed worlds" {
-  set_time_limit(5m)
-  for seed in 0..1_000 { compare_causes_with_model(u64(seed)) }
-}
-
-test "wherever the budget runs out, above_cap is true, and is said if nothing left could undo it" {
-  set_time_limit(5m)
-  var early_verdicts = 0
-  for seed in 0..300 {
-    (table, script, model) = small_world(u64(seed), step_or_make)
-    for budget in short_budgets {
-      forecast = forecasts.run(Host(table), script, 1, budget)
-      uncounted = script[forecast.steps.size..]
-      may_fall = uncounted.any(step => step is :unmount(_))
-      for cap in 1..=25 {
-        report = forecast.report(cap)
-        is_above = report.verdict is :above_cap
-        if is_above { expect model.size() > cap }
-        expect is_above == (not may_fall and not listing.is_within_cap(forecast.total(), cap))
-        if uncounted.is_empty() { continue }
-
-        expect report.total is none and report.peak is none and report.table is none
-        if is_above { early_verdicts += 1 }
-      }
-    }
-  }
-
-  expect early_verdicts > 1_000
-}
-
-test "wherever the budget runs out, a cause is the model's or says that it goes by the totals" {
-  set_time_limit(5m)
-
-  // It takes a short script for the steps to cost less than finding the mounts that last.
-  var marked_though_counted = 0
-  for seed in 0..1_500 {
-    max_steps = if seed < 300 { 12 } else { 2 + seed % 2 }
-    (table, script, model) = small_world(u64(seed), step_or_make, max_steps)
-    for budget in short_budgets {
-      forecast = forecasts.run(Host(table), script, 1, budget)
-      for cap in 1..=25 {
-        cause = forecast.report(cap).cause else continue
-        if cause.by_totals != true {
-          expect forecast.is_counted and cause.step == model.cause(cap)
-        } else if forecast.is_counted {
-          marked_though_counted += 1
-        }
-      }
-    }
-  }
-
-  expect marked_though_counted > 50
-}
-
-test "the cause is the step that the model blames, in 500 fixed worlds with makes" {
-  set_time_limit(5m)
-  for seed in 0..500 { compare_causes_with_model(u64(seed), step_or_make) }
 }
 
 test "the numbers of a posted mount and group that have gone aren't used again" {
