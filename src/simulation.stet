@@ -13,7 +13,7 @@ import ./propagation { Reach, Watches }
 import ./remaking { Remaking }
 import ./scripts { Make, Refusal, Step, Transfer }
 import ./trees { Edge, Move, NodeId, Shape, Spot, Trees, count_is_exact, unbindable_is_exact }
-import ./undoing
+import ./undoing { Binds }
 import ./unmounting
 
 // What one peer group and its slaves received. `group` is none for a destination that isn't shared.
@@ -44,8 +44,8 @@ pub data Remains { posted: Nat, steps: List<Tally> }
 
 data Effect { refused: Refusal? = none, groups: List<Growth> = [] }
 
-// How things stood before a step, its target if it's a bind, and what it touched if it's a make.
-data Snapshot { root: NodeId, node_count: Int, bound: Text?, touched: Set<Key> = Set() }
+// How the trees stood before a step, so that it can be run again.
+data Checkpoint { root: NodeId, node_count: Int }
 
 // A step landed in a group that the trees didn't tell apart, and have to from the step `key` on.
 data Rewind { key: Key }
@@ -57,9 +57,10 @@ pub type Simulation {
   watches: Watches,
   names: Names,
   remaking: Remaking = Remaking(),
+  binds: Binds = Binds(),
   budget: Budget,
   root: NodeId,
-  before: List<Snapshot> = [],  // One for each step so far.
+  checkpoints: List<Checkpoint> = [],  // One for each step so far.
 }
 
 pub fn Simulation.new(take host: Host, take budget: Budget) -> Simulation {
@@ -84,7 +85,7 @@ pub fn Simulation.new(take host: Host, take budget: Budget) -> Simulation {
   Simulation { host, lineage, trees, watches: Watches(), names: Names(), budget, root }
 }
 
-pub spec fn Simulation.steps_run(self) -> Int { @before.size }
+pub spec fn Simulation.steps_run(self) -> Int { @checkpoints.size }
 
 // The number of mounts that there are now.
 pub spec fn Simulation.mounts(self) -> Int { @trees.mounts_in(@root) }
@@ -112,7 +113,7 @@ pub fn Simulation.remains(self, edit budget: Budget) -> Remains {
   }
 
   var total = copy posted, steps = List<Tally>()
-  for step in 0..@before.size {
+  for step in 0..@checkpoints.size {
     added = made.get(@lineage.key_of_step(step)) else Nat.zero()
     total = total.add(added)
     steps.push(Tally { added, total })
@@ -124,9 +125,9 @@ pub fn Simulation.remains(self, edit budget: Budget) -> Remains {
 
 // Runs the first step of `script` that hasn't been run.
 pub fn Simulation.advance(edit self, script: [Step]) -> StepCount {
-  require @before.size < script.size
+  require @checkpoints.size < script.size
   claim if succeeds {
-    result.step == old @before.size + 1 and result.step == @before.size
+    result.step == old @checkpoints.size + 1 and result.step == @checkpoints.size
   }
 
   claim if succeeds {
@@ -134,9 +135,11 @@ pub fn Simulation.advance(edit self, script: [Step]) -> StepCount {
   }
 
   // This holds because it's checked below, on every call.
-  claim if succeeds and script[old @before.size] is not :unmount(_) { result.removed.value() == 0 }
+  claim if succeeds and script[old @checkpoints.size] is not :unmount(_) {
+    result.removed.value() == 0
+  }
 
-  (step, total_before) = (@before.size + 1, @total())
+  (step, total_before) = (@checkpoints.size + 1, @total())
   Effect { refused, groups } = take @run_through(script, step)
 
   var added = Nat.zero()
@@ -155,16 +158,16 @@ pub fn Simulation.advance(edit self, script: [Step]) -> StepCount {
 // Runs steps, and earlier ones again if it has to, until `count` have been run. Returns what the
 // last of those did.
 fn Simulation.run_through(edit self, script: [Step], count: Int) -> Effect {
-  claim if succeeds { @before.size == count }
+  claim if succeeds { @checkpoints.size == count }
 
   loop {
-    effect = @run(script[@before.size]) catch Rewind(rewind) {
+    effect = @run(script[@checkpoints.size]) catch Rewind(rewind) {
       key = min(rewind.key, @watch_ahead(script[count..]) else rewind.key)
       @rewind_to(key - @lineage.key_of_step(0))
       continue
     }
 
-    if @before.size == count { return effect }
+    if @checkpoints.size == count { return effect }
   }
 }
 
@@ -184,17 +187,17 @@ fn Simulation.watch_ahead(edit self, steps: [Step]) -> Key? {
 }
 
 fn Simulation.rewind_to(edit self, step: Int) {
-  @root = @before[step].root
-  @trees.truncate(@before[step].node_count, edit @budget)
-  @remaking.truncate(@before[step].node_count, edit @budget)
+  @root = @checkpoints[step].root
+  @trees.truncate(@checkpoints[step].node_count, edit @budget)
+  @remaking.truncate(@checkpoints[step].node_count, edit @budget)
   @lineage.rewind_to(@lineage.key_of_step(step))
-  @before.truncate(step)
+  @binds.rewind_to(@lineage.key_of_step(step))
+  @checkpoints.truncate(step)
 }
 
 fn Simulation.run(edit self, step: Step) -> Effect {
-  key = @lineage.key_of_step(@before.size)
-  bound: Text? = if step is :bind(_) | :rbind(_) { step.target() } else { none }
-  @before.push(Snapshot { root: @root, node_count: @trees.nodes.size, bound })
+  key = @lineage.key_of_step(@checkpoints.size)
+  @checkpoints.push(Checkpoint { root: @root, node_count: @trees.nodes.size })
 
   groups = @apply(step, key) catch Refusal(why) { return Effect { refused: why } }
   Effect { groups }
@@ -223,12 +226,16 @@ fn Simulation.bind(edit self, transfer: Transfer, key: Key, is_recursive: Bool) 
   group = @watched_group(target)
   @lineage.record(key, Attachment { source: source.address, group })
 
-  shared = group else {
+  before = @root
+  groups: List<Growth> = if group is some(shared) {
+    @growth(@propagate(shared, target.folder, key, tree), tree)
+  } else {
     @attach(target, key, tree)
-    return [Growth { group: none, receivers: Nat.from_u64(1), added: @trees.nodes[tree].count }]
+    [Growth { group: none, receivers: Nat.from_u64(1), added: @trees.nodes[tree].count }]
   }
 
-  @growth(@propagate(shared, target.folder, key, tree), tree)
+  @binds.note_bind(key, transfer.target, before, after: @root)
+  groups
 }
 
 fn Simulation.move(edit self, transfer: Transfer, key: Key) -> List<Growth> {
@@ -284,10 +291,7 @@ fn Simulation.make(edit self, make: Make, key: Key) {
   target = @trees.find(@root, make.target, edit @budget)
   if not @trees.is_mount_root(target) { fail Refusal.not_a_mount_point }
 
-  first = @lineage.key_of_step(0)
-  @before[key - first].touched =
-    undoing.touched_by_make(@trees, target, make.kind.is_recursive, first, edit @budget)
-
+  @binds.note_make(@trees, @lineage, key, target, make.kind.is_recursive, edit @budget)
   @lineage.record_remake(Remake { key, kind: make.kind, target: target.address })
   changed = @remaking.apply(edit @trees, target.node, make.kind, edit @budget)
   marked = @watches.mark(edit @trees, @lineage, changed, key, none, edit @budget)
@@ -298,7 +302,7 @@ fn Simulation.make(edit self, make: Make, key: Key) {
 
 fn Simulation.unmount(edit self, path: Str) {
   target = @trees.find_top(@root, path, edit @budget)
-  if @without_bind(path, target) is some(root) {
+  if @binds.undo(edit @trees, @root, path, target, edit @budget) is some(root) {
     @root = root
     return
   }
@@ -313,16 +317,6 @@ fn Simulation.unmount(edit self, path: Str) {
   }
 
   @budget.free_scratch()
-}
-
-// If `path` was the target of a bind that nothing has touched, returns the tree without that bind.
-// Its copies can cover its own target, so it's enough that `spot` is in one of its mounts.
-fn Simulation.without_bind(edit self, path: Str, spot: Spot) -> NodeId? {
-  key = try spot.address.max()
-  step = Int(key) - @lineage.key_of_step(0)
-  before = try @before.get(step)
-  if before.bound != path or @before[step..].any(later => later.touched.has(key)) { return none }
-  undoing.undo(edit @trees, @root, key, before.root, @before[step + 1].root, edit @budget)
 }
 
 // Returns the peer group of the mount at `spot`, if it's shared. Fails with a Rewind unless the

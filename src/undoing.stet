@@ -1,19 +1,61 @@
-// Takes back a bind that nothing has touched, wherever its copies are and whatever has happened to
-// the other mounts since.
+// The whole rule for an untouched bind. Its unmount takes back just the mounts that it added,
+// wherever its copies are and whatever has happened to the other mounts since.
+//
+// A make leaves no trace in a tree, so the binds that it touches are noted as it runs. Any other
+// touch is found in the tree, when the bind's target is unmounted.
 import ./budget { Budget }
-import ./lineage { Key }
+import ./lineage { Key, Lineage }
 import ./trees { Edge, NodeId, Shape, Spot, Trees }
 
-// Returns a tree like `root` without the mounts that the bind `key` added, when it took the tree
-// from `before` to `after`. Returns none if a later step has touched them.
-pub fn undo(
+// A bind that took the tree from `before` to `after`. `touched_by` is the first make to touch it.
+data Bind { target: Text, before: NodeId, after: NodeId, touched_by: Key? = none }
+
+// The binds that have been carried out so far.
+pub type Binds { by_step: Map<Key, Bind> = Map() }
+
+pub fn Binds.new() -> Binds { Binds {} }
+
+pub fn Binds.note_bind(edit self, key: Key, target: Str, before: NodeId, after: NodeId) {
+  @by_step[key] = Bind { target, before, after }
+}
+
+// Call this before the make `key` changes `target`.
+pub fn Binds.note_make(
+  edit self,
+  trees: Trees,
+  lineage: Lineage,
+  key: Key,
+  target: Spot,
+  is_recursive: Bool,
+  edit budget: Budget,
+) {
+  for step in touched_by_make(trees, lineage, target, is_recursive, edit budget) {
+    if edit @by_step.get(step) is some(bind) and bind.touched_by is none { bind.touched_by = key }
+  }
+}
+
+// Forgets the binds and makes from the step `key` on, until they're run again.
+pub fn Binds.rewind_to(edit self, key: Key) {
+  @by_step.retain((step, _) => step < key)
+  for _, edit bind in @by_step {
+    if bind.touched_by is some(make) and make >= key { bind.touched_by = none }
+  }
+}
+
+// If `path` was the target of a bind that nothing has touched, returns `root` without that bind.
+// The path leads to `spot`. A bind's copies can cover its own target, so it's enough that the spot
+// is in one of its mounts.
+pub fn Binds.undo(
+  self,
   edit trees: Trees,
   root: NodeId,
-  key: Key,
-  before: NodeId,
-  after: NodeId,
+  path: Str,
+  spot: Spot,
   edit budget: Budget,
 ) -> NodeId? {
+  key = try spot.address.max()
+  Bind { target, before, after, touched_by } = try @by_step.get(key)
+  if target != path or touched_by is not none { return none }
   if root == after { return before }
 
   size = trees.nodes.size
@@ -32,18 +74,19 @@ pub fn undo(
 }
 
 // The steps that a make of `target` touches, which are those that put the mounts that it names
-// where they are, or put another on one of them. `first` is the first step's key.
-pub fn touched_by_make(
+// where they are, or put another on one of them.
+fn touched_by_make(
   trees: Trees,
+  lineage: Lineage,
   target: Spot,
   is_recursive: Bool,
-  first: Key,
   edit budget: Budget,
 ) -> Set<Key> {
   // A mount was placed by the latest key in its address, so an edge with an earlier one is a copy.
   // For each node, this has the earliest key that placed one of its mounts. Parents are taken
   // first.
-  var placed_by = Map.of_pairs([(target.node, max(target.address.max() else 0, first - 1))])
+  var placed_by =
+    Map.of_pairs([(target.node, max(target.address.max() else 0, lineage.key_of_step(0) - 1))])
   var touched = Set.of(placed_by.values()), waiting = Heap.of([target.node], (a, b) => a > b)
   while waiting.pop((a, b) => a > b) is some(node) {
     placed = placed_by[node]
