@@ -3,7 +3,7 @@ import server/http
 import server/private_rows { Private, Reader }
 import server/saved_state { Tx }
 import ./questions
-import ./state { Answer, Cap, Key, Settings, State, Submission }
+import ./state { Answer, Cap, RowKey, Settings, State, Submission }
 
 // The right to read one team's rows.
 pub check Viewer { reader: Reader }
@@ -23,7 +23,7 @@ pub fn writer_for(tx: Tx) -> Viewer {
 
 pub fn Viewer.team(self) -> Str { @reader.owner }
 
-pub fn Viewer.key(self, id: Str) -> Key { (@team(), id) }
+pub fn Viewer.key(self, id: Str) -> RowKey { (@team(), id) }
 
 // Reads a row that was found under the viewer's team.
 pub fn Viewer.open<T: Copy>(self, row: Private<T>) -> T {

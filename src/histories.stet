@@ -3,35 +3,35 @@
 // A mount gains things, such as a group's name, when a step shares it, and makes take them away. A
 // child gains what its parent had when it was attached, and what has come to both of them since.
 import ./budget { Budget }
-import ./lineage { Key, Lineage, Remake, end_of_script }
+import ./lineage { Stamp, Lineage, Remake, end_of_script }
 
 // When a mount had a gain.
 pub data Span {
-  // Of the makes that the walk is following, just those after this key came after the gain. It's
+  // Of the makes that the walk is following, just those after this stamp came after the gain. It's
   // no more exact than that, so that mounts with different pasts can share a visit.
-  since: Key = 0,
+  since: Stamp = 0,
 
-  until: Key = end_of_script,  // The make that took it from this mount alone.
-  is_deep: Bool = true,        // Whether the mounts that were then inside this one gained with it.
+  until: Stamp = end_of_script,  // The make that took it from this mount alone.
+  is_deep: Bool = true,  // Whether the mounts that were then inside this one gained with it.
 }
 
-// Whether the child at the edge `key` has a part in the gain.
-pub fn Span.reaches(self, key: Key) -> Bool { key < @until and (@is_deep or key > @since) }
+// Whether the child at the edge `stamp` has a part in the gain.
+pub fn Span.reaches(self, stamp: Stamp) -> Bool { stamp < @until and (@is_deep or stamp > @since) }
 
 // Whether the mount itself still has the gain.
 pub fn Span.lasts(self) -> Bool { @until == end_of_script }
 
 pub data Gain<T> { value: T, span: Span = Span {} }
 
-// A make whose target is `depth` keys down from its root, and then across the edge `next`. There's
-// no `next` once the walk is at the target.
-pub data Aim { make: Key, shares: Bool, depth: Int, next: Key? }
+// A make whose target is `depth` stamps down from its root, and then across the edge `next`.
+// There's no `next` once the walk is at the target.
+pub data Aim { make: Stamp, shares: Bool, depth: Int, next: Stamp? }
 
 pub data History<T> {
   gains: List<Gain<T>> = [],  // Oldest first.
 
   // The latest step that took all gains from this mount and those that were then inside it, or 0.
-  cut: Key = 0,
+  cut: Stamp = 0,
 
   aims: List<Aim> = [],  // The makes since then whose targets are inside it, in order.
 }
@@ -41,19 +41,25 @@ pub fn History.aim_at(edit self, remakes: [Remake], edit budget: Budget) {
   budget.spend(work: 10 * remakes.size)
   for remake in remakes {
     shares = remake.kind.change is :shared
-    @aims.push(Aim { make: remake.key, shares, depth: 0, next: remake.target.first() })
+    @aims.push(Aim { make: remake.stamp, shares, depth: 0, next: remake.target.first() })
   }
 }
 
-// Has the child at the edge `key` follow the makes that its parent's lead to. They came after the
+// Has the child at the edge `stamp` follow the makes that its parent's lead to. They came after the
 // edge, and so after those of the child's source.
-pub fn History.follow(edit self, lineage: Lineage, parent: [Aim], key: Key, edit budget: Budget) {
+pub fn History.follow(
+  edit self,
+  lineage: Lineage,
+  parent: [Aim],
+  stamp: Stamp,
+  edit budget: Budget,
+) {
   // What makes have added to the source's history has been copied, and will be hashed.
   budget.spend(
     work: 2 * parent.size + 10 * @aims.size + 20 * min(@gains.size, lineage.remakes.size)
   )
   for aim in parent {
-    if aim.next != key { continue }
+    if aim.next != stamp { continue }
 
     budget.spend(work: 30)
     depth = aim.depth + 1
@@ -61,11 +67,11 @@ pub fn History.follow(edit self, lineage: Lineage, parent: [Aim], key: Key, edit
   }
 }
 
-// The span that this child has, at the edge `key`, for its part in a gain of its parent's.
-pub fn History.span_across(self, parent: Span, key: Key) -> Span? {
-  if not parent.reaches(key) { return none }
+// The span that this child has, at the edge `stamp`, for its part in a gain of its parent's.
+pub fn History.span_across(self, parent: Span, stamp: Stamp) -> Span? {
+  if not parent.reaches(stamp) { return none }
 
-  earlier = @aims.partition_point(aim => aim.make <= max(parent.since, key))
+  earlier = @aims.partition_point(aim => aim.make <= max(parent.since, stamp))
   Span { since: @aims.get(earlier - 1)?.make else 0 }
 }
 
@@ -75,20 +81,20 @@ pub fn History.arrive<T, E>(
   edit self,
   lineage: Lineage,
   edit budget: Budget,
-  gained: fn(Key, edit Budget) -> T fails E,
+  gained: fn(Stamp, edit Budget) -> T fails E,
 ) {
   for aim in @aims.filter(aim => aim.next is none) {
     budget.spend(work: 50 + 4 * @gains.size)
-    (key, is_deep) = (aim.make, lineage.remake(aim.make).kind.is_recursive)
-    earlier = @gains.find_where(gain => gain.span.since >= key) else @gains.size
+    (stamp, is_deep) = (aim.make, lineage.remake(aim.make).kind.is_recursive)
+    earlier = @gains.find_where(gain => gain.span.since >= stamp) else @gains.size
     if aim.shares {
-      span = Span { since: key, is_deep }
-      @gains.insert(earlier, Gain { value: gained(key, edit budget), span })
+      span = Span { since: stamp, is_deep }
+      @gains.insert(earlier, Gain { value: gained(stamp, edit budget), span })
     } else if is_deep {
       @gains.remove_range(0, earlier)
-      @cut = key
+      @cut = stamp
     } else {
-      for edit gain in @gains[..earlier] { gain.span.until = min(gain.span.until, key) }
+      for edit gain in @gains[..earlier] { gain.span.until = min(gain.span.until, stamp) }
     }
   }
 

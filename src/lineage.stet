@@ -7,11 +7,12 @@ import ./hosts { Host, PeerGroup }
 import ./numbers { Numbers }
 import ./scripts { Kind }
 
-// Names what attached a mount: a row of the host's table or, after those, a step of the script.
-pub type Key = u32
+// Says what attached or changed a mount, in order of time. The rows of the host's table have the
+// first stamps, and the steps of the script have those that follow.
+pub type Stamp = u32
 
-// Names a mount by the keys that lead to it from the root. Only a move changes it.
-pub type Address = List<Key>
+// Names a mount by the stamps that lead to it from the root. Only a move changes it.
+pub type Address = List<Stamp>
 
 pub type GroupId = index of Lineage.groups
 
@@ -26,10 +27,10 @@ pub fn Tie.hears(self) -> GroupId? {
   }
 }
 
-// The step `key` made this group for the copies, received by `receiver`, of the mount that's at
+// The step `stamp` made this group for the copies, received by `receiver`, of the mount that's at
 // `position` in its source. A make has no receiver, and made it for the mount that's at `position`
 // in its target.
-pub data Birth { key: Key, receiver: GroupId?, position: Address }
+pub data Birth { stamp: Stamp, receiver: GroupId?, position: Address }
 
 pub type Origin = posted(PeerGroup) | made(Birth)
 pub data Group { origin: Origin, master: GroupId? }
@@ -42,10 +43,10 @@ pub data Attachment {
 }
 
 // A make that was carried out.
-pub data Remake { key: Key, kind: Kind, target: Address }
+pub data Remake { stamp: Stamp, kind: Kind, target: Address }
 
 // Whether it named the mount that was then at `address`.
-fn Remake.names(self, address: [Key]) -> Bool {
+fn Remake.names(self, address: [Stamp]) -> Bool {
   address.first_items(@target.size) == @target
     and (@kind.is_recursive or address.size == @target.size)
 }
@@ -56,7 +57,7 @@ pub data Identity { tie: Tie, row: Int? }
 pub type Lineage {
   pub readonly groups: List<Group>,  // Each comes after its master, and posted ones first.
   pub readonly posted: List<Tie>,    // By row.
-  pub readonly attachments: Map<Key, Attachment> = Map(),
+  pub readonly attachments: Map<Stamp, Attachment> = Map(),
   pub readonly remakes: List<Remake> = [],  // Those so far, in order.
   made: Map<Birth, GroupId> = Map(),
   traced: Map<Address, Identity> = Map(),  // As each was when it came to its address.
@@ -87,25 +88,25 @@ pub fn Lineage.new(host: Host) -> Lineage {
   Lineage { groups, posted, free_numbers: Numbers(host.groups.map(group => group.number)) }
 }
 
-pub fn Lineage.key_of_step(self, step: Int) -> Key { Key(@posted.size + step) }
+pub fn Lineage.stamp_of_step(self, step: Int) -> Stamp { Stamp(@posted.size + step) }
 
-pub fn Lineage.record(edit self, key: Key, take attachment: Attachment) {
-  @attachments[key] = attachment
+pub fn Lineage.record(edit self, stamp: Stamp, take attachment: Attachment) {
+  @attachments[stamp] = attachment
 }
 
 pub fn Lineage.record_remake(edit self, take remake: Remake) { @remakes.push(remake) }
 
-// Forgets the makes from the step `key` on, until they're run again.
-pub fn Lineage.rewind_to(edit self, key: Key) { @remakes.truncate(@remakes_before(key).size) }
+// Forgets the makes from the step `stamp` on, until they're run again.
+pub fn Lineage.rewind_to(edit self, stamp: Stamp) { @remakes.truncate(@remakes_before(stamp).size) }
 
-pub fn Lineage.remakes_before(self, key: Key) -> [Remake] {
-  @remakes[..@remakes.partition_point(remake => remake.key < key)]
+pub fn Lineage.remakes_before(self, stamp: Stamp) -> [Remake] {
+  @remakes[..@remakes.partition_point(remake => remake.stamp < stamp)]
 }
 
-pub fn Lineage.remake(self, key: Key) -> read Remake { @remakes[@remakes_before(key).size] }
+pub fn Lineage.remake(self, stamp: Stamp) -> read Remake { @remakes[@remakes_before(stamp).size] }
 
-// A key that's after every step's.
-pub const end_of_script: Key = u32.max_value()
+// A stamp that's after every step's.
+pub const end_of_script: Stamp = u32.max_value()
 
 // The number that a forecast shows for a group. One that the script made gets it when first shown.
 pub fn Lineage.number(edit self, group: GroupId) -> Int {
@@ -114,18 +115,18 @@ pub fn Lineage.number(edit self, group: GroupId) -> Int {
   @numbered[group]
 }
 
-pub fn Lineage.trace(edit self, address: [Key], edit budget: Budget) -> Identity {
+pub fn Lineage.trace(edit self, address: [Stamp], edit budget: Budget) -> Identity {
   @trace_before(address, end_of_script, edit budget)
 }
 
 // Traces a mount as it was just before the step `end`.
-fn Lineage.trace_before(edit self, address: [Key], end: Key, edit budget: Budget) -> Identity {
-  key = address.max() else 0
-  var identity = @trace_placed(address, key, edit budget)
+fn Lineage.trace_before(edit self, address: [Stamp], end: Stamp, edit budget: Budget) -> Identity {
+  stamp = address.max() else 0
+  var identity = @trace_placed(address, stamp, edit budget)
 
   // The makes that named it, latest first. Those before one that cut all its ties don't matter.
   var named = List<Int>()
-  for at in reverse @remakes_before(key).size..@remakes_before(end).size {
+  for at in reverse @remakes_before(stamp).size..@remakes_before(end).size {
     budget.spend(work: 3 + @remakes[at].target.size / 8)
     if not @remakes[at].names(address) { continue }
 
@@ -142,13 +143,13 @@ fn Lineage.trace_before(edit self, address: [Key], end: Key, edit budget: Budget
 
 // What the make at `at` does to the tie of the mount at `address`. A group that this leaves with no
 // members is kept, since its slaves still get what its master sends.
-fn Lineage.remade(edit self, tie: Tie, at: Int, address: [Key], edit budget: Budget) -> Tie {
+fn Lineage.remade(edit self, tie: Tie, at: Int, address: [Stamp], edit budget: Budget) -> Tie {
   match @remakes[at].kind.change {
     :shared => {
       if tie is :member(_) { return tie }
 
       position = copy address[@remakes[at].target.size..]
-      birth = Birth { key: @remakes[at].key, receiver: none, position }
+      birth = Birth { stamp: @remakes[at].stamp, receiver: none, position }
       :member(@group_for(birth, tie.hears(), edit budget))
     }
     :slave => if tie is :member(group) { :slave(group) } else { tie }
@@ -157,29 +158,39 @@ fn Lineage.remade(edit self, tie: Tie, at: Int, address: [Key], edit budget: Bud
   }
 }
 
-// Traces a mount as it was placed by `key`, which is the latest in its address.
-fn Lineage.trace_placed(edit self, address: [Key], key: Key, edit budget: Budget) -> Identity {
+// Traces a mount as it was placed by `stamp`, which is the latest in its address.
+fn Lineage.trace_placed(
+  edit self,
+  address: [Stamp],
+  stamp: Stamp,
+  edit budget: Budget,
+) -> Identity {
   budget.spend(work: 20 + 4 * address.size)
-  if key < @posted.size {
+  if stamp < @posted.size {
     row = Int(address.last() else 0)
     return Identity { tie: @posted[row], row }
   }
 
   if @traced.get(address) is some(known) { return known }
 
-  // allow(may-not-terminate): that only traces addresses whose keys are all before this one.
-  identity = @trace_attached(address, key, edit budget)
+  // allow(may-not-terminate): that only traces addresses whose stamps are all before this one.
+  identity = @trace_attached(address, stamp, edit budget)
   budget.spend(work: 200, memory: 96 + 4 * address.size)
   @traced[address] = identity
   identity
 }
 
-// Traces a mount that the step `key` attached, which is the latest in its address.
-fn Lineage.trace_attached(edit self, address: [Key], key: Key, edit budget: Budget) -> Identity {
-  Attachment { source, group, moved_to } = copy @attachments[key]
-  split = address.find_last_where(each => each == key) else panic("the key is from the address")
+// Traces a mount that the step `stamp` attached, which is the latest in its address.
+fn Lineage.trace_attached(
+  edit self,
+  address: [Stamp],
+  stamp: Stamp,
+  edit budget: Budget,
+) -> Identity {
+  Attachment { source, group, moved_to } = copy @attachments[stamp]
+  split = address.find_last_where(each => each == stamp) else panic("the stamp is from the address")
   (receiver, position) = (address[..split], address[split + 1..])
-  original = @trace_before(source + position, key, edit budget)
+  original = @trace_before(source + position, stamp, edit budget)
   row = if moved_to is some(destination) and destination == receiver { original.row } else { none }
   destination = group else return Identity { tie: original.tie, row }
 
@@ -187,16 +198,25 @@ fn Lineage.trace_attached(edit self, address: [Key], key: Key, edit budget: Budg
   joined = match original.tie {
     :member(own) => own
     :slave(_) | :private => {
-      @group_for(Birth { key, receiver: destination, position }, original.tie.hears(), edit budget)
+      @group_for(
+        Birth { stamp, receiver: destination, position },
+        original.tie.hears(),
+        edit budget,
+      )
     }
     :unbindable => panic("an unbindable mount is never attached to a shared one")
   }
 
   // A moved tree can receive copies of itself, which it does as it was before the move.
-  before = if receiver.find(key) is some(at) { source + receiver[at + 1..] } else { copy receiver }
-  tie: Tie = match @trace_before(before, key, edit budget).tie {
-    :member(own) => :member(@relay(own, destination, joined, key, position, edit budget))
-    :slave(master) => :slave(@relay(master, destination, joined, key, position, edit budget))
+  before = if receiver.find(stamp) is some(at) {
+    source + receiver[at + 1..]
+  } else {
+    copy receiver
+  }
+
+  tie: Tie = match @trace_before(before, stamp, edit budget).tie {
+    :member(own) => :member(@relay(own, destination, joined, stamp, position, edit budget))
+    :slave(master) => :slave(@relay(master, destination, joined, stamp, position, edit budget))
     :private | :unbindable => panic("a private mount never receives a copy")
   }
 
@@ -210,13 +230,13 @@ fn Lineage.relay(
   receiver: GroupId,
   destination: GroupId,
   joined: GroupId,
-  key: Key,
-  position: [Key],
+  stamp: Stamp,
+  position: [Stamp],
   edit budget: Budget,
 ) -> GroupId {
   var chain = List<GroupId>(), upstream = receiver, group = joined
   while upstream != destination {
-    if @made.get(Birth { key, receiver: upstream, position: copy position }) is some(known) {
+    if @made.get(Birth { stamp, receiver: upstream, position: copy position }) is some(known) {
       group = known
       break
     }
@@ -226,7 +246,7 @@ fn Lineage.relay(
   }
 
   for link in chain.reversed() {
-    group = @group_for(Birth { key, receiver: link, position: copy position }, group, edit budget)
+    group = @group_for(Birth { stamp, receiver: link, position: copy position }, group, edit budget)
   }
 
   group

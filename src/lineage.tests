@@ -1,6 +1,6 @@
 import ./samples { mount, peer, root_mount, slave_of }
 
-// Key 6 is a recursive bind of row 4 onto the root, which rows 1 to 3 receive too.
+// Stamp 6 is a recursive bind of row 4 onto the root, which rows 1 to 3 receive too.
 fn after_a_bind() -> Lineage {
   var lineage = Lineage(Host([
     root_mount(peer(1)),
@@ -15,7 +15,7 @@ fn after_a_bind() -> Lineage {
   lineage
 }
 
-fn Lineage.tie_at(edit self, address: [Key]) -> Tie {
+fn Lineage.tie_at(edit self, address: [Stamp]) -> Tie {
   var budget = Budget {}
   (@trace(address, edit budget) catch _ { panic("over budget") }).tie
 }

@@ -1,4 +1,4 @@
-import ./lineage { Key }
+import ./lineage { Stamp }
 import ./samples { mount, peer, root_mount, slave_of }
 
 // Lists a posted table, after taking out the mounts at these addresses.

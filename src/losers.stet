@@ -2,7 +2,7 @@
 // mount receives from. There may be too many of both to visit, so this goes by the groups' names.
 import ./budget { Budget }
 import ./histories { Gain, History }
-import ./lineage { GroupId, Key, Lineage, Remake }
+import ./lineage { GroupId, Stamp, Lineage, Remake }
 import ./losses { LossId, Losses }
 import ./names { Name, Names, Standing, own_label, own_name }
 import ./trees { Edge, Node, NodeId, Place, Shape, Spot, Trees }
@@ -20,7 +20,7 @@ pub fn bytes_of(heard: Heard) -> Int {
 }
 
 // What's lost under each posted group and each make that a name starts with.
-data Gathered { posted: Map<GroupId, LossId> = Map(), remade: Map<Key, LossId> = Map() }
+data Gathered { posted: Map<GroupId, LossId> = Map(), remade: Map<Stamp, LossId> = Map() }
 
 pub type Losers {
   losses: Losses,
@@ -30,7 +30,7 @@ pub type Losers {
   nearest: List<GroupId?>,
   gathered: Gathered,
   remakes: List<Remake>,  // Those that change what a mount hears of these losses.
-  by_source: Map<Key, Heard> = Map(),
+  by_source: Map<Stamp, Heard> = Map(),
 }
 
 // `named` has been taken off `parent`. Returns none if no group loses anything.
@@ -68,7 +68,7 @@ pub fn find(
 
   budget.spend(work: lineage.remakes.sum(remake => 30 + remake.target.size))
   remakes = lineage.remakes.filter(remake => match remake.kind.change {
-    :shared => gathered.remade.has(remake.key)
+    :shared => gathered.remade.has(remake.stamp)
     :slave => false
     :private | :unbindable => true
   })
@@ -90,39 +90,39 @@ pub fn Losers.is_lost_to(self, heard: Heard, place: Place) -> Bool {
 pub fn Losers.at(
   edit self,
   lineage: Lineage,
-  address: [Key],
-  end: Key,
+  address: [Stamp],
+  end: Stamp,
   edit budget: Budget,
 ) -> Heard {
   var heard = @of_source(lineage, 0, edit budget)
-  heard.aim_at(@remakes[..@remakes.partition_point(remake => remake.key < end)], edit budget)
+  heard.aim_at(@remakes[..@remakes.partition_point(remake => remake.stamp < end)], edit budget)
   @arrive(lineage, edit heard, edit budget)
-  for key in address { heard = @across(lineage, heard, key, edit budget) }
+  for stamp in address { heard = @across(lineage, heard, stamp, edit budget) }
   heard
 }
 
-// What the child at the edge `key` hears. That's all that its source did, and the groups that were
-// made for it under those that its parent heard, less what makes have taken away since.
+// What the child at the edge `stamp` hears. That's all that its source did, and the groups that
+// were made for it under those that its parent heard, less what makes have taken away since.
 pub fn Losers.across(
   edit self,
   lineage: Lineage,
   parent: Heard,
-  key: Key,
+  stamp: Stamp,
   edit budget: Budget,
 ) -> Heard {
-  // allow(may-not-terminate): a step's source only has earlier keys.
-  var heard = if parent.cut > key {
+  // allow(may-not-terminate): a step's source only has earlier stamps.
+  var heard = if parent.cut > stamp {
     Heard { cut: parent.cut }
   } else {
-    @of_source(lineage, key, edit budget)
+    @of_source(lineage, stamp, edit budget)
   }
 
   budget.spend(work: 10 + 10 * size_of(parent))
-  heard.follow(lineage, parent.aims, key, edit budget)
+  heard.follow(lineage, parent.aims, stamp, edit budget)
   for gain in parent.gains {
-    span = heard.span_across(gain.span, key) else continue
+    span = heard.span_across(gain.span, stamp) else continue
     for id in gain.value {
-      next = @losses.all[id].after(key) else continue
+      next = @losses.all[id].after(stamp) else continue
       if heard.gains.last()?.span != span { heard.gains.push(Gain { value: [], span }) }
       heard.gains[heard.gains.size - 1].value.push(next)
     }
@@ -142,8 +142,8 @@ fn Losers.arrive(self, lineage: Lineage, edit heard: Heard, edit budget: Budget)
 }
 
 // What a posted row hears, or the mount that a step copied or moved.
-pub fn Losers.of_source(edit self, lineage: Lineage, key: Key, edit budget: Budget) -> Heard {
-  if lineage.posted.get(key) is some(tie) {
+pub fn Losers.of_source(edit self, lineage: Lineage, stamp: Stamp, edit budget: Budget) -> Heard {
+  if lineage.posted.get(stamp) is some(tie) {
     var ids = List<LossId>(), upstream = tie.hears()
     while upstream is some(own) and @nearest[Int(own)] is some(group) {
       budget.spend(work: 10)
@@ -154,14 +154,14 @@ pub fn Losers.of_source(edit self, lineage: Lineage, key: Key, edit budget: Budg
     return if ids.is_empty() { Heard {} } else { Heard { gains: [Gain { value: ids }] } }
   }
 
-  if not @by_source.has(key) {
-    heard = @at(lineage, lineage.attachments[key].source, key, edit budget)
+  if not @by_source.has(stamp) {
+    heard = @at(lineage, lineage.attachments[stamp].source, stamp, edit budget)
     budget.spend(scratch: 64 + bytes_of(heard))
-    @by_source[key] = heard
+    @by_source[stamp] = heard
   }
 
-  budget.spend(work: 10 + bytes_of(@by_source[key]))
-  @by_source[key]
+  budget.spend(work: 10 + bytes_of(@by_source[stamp]))
+  @by_source[stamp]
 }
 
 // `is_covered` means that another edge is above the node's stack.
@@ -206,10 +206,10 @@ fn Search.visit(
   edit budget: Budget,
 ) -> List<LossId?> {
   Node { shape, latest, has_hearer, .. } = trees.nodes[stop.node]
-  is_all_private = not standing.may_gain() and not has_hearer and latest < lineage.key_of_step(0)
+  is_all_private = not standing.may_gain() and not has_hearer and latest < lineage.stamp_of_step(0)
   if is_all_private { return [] }
 
-  // All cuts after the node's latest key have the same effect, so they can share a visit.
+  // All cuts after the node's latest stamp have the same effect, so they can share a visit.
   standing.cut = min(standing.cut, latest + 1)
   if @done.get((stop, standing)) is some(known) { return known }
 
@@ -218,18 +218,18 @@ fn Search.visit(
     work: 100 + 4 * shape.edges.size,
     scratch: 128 + 32 * labels.size + standing.aim_bytes(),
   )
-  var branches = List.filled(labels.size, List<(Key, LossId)>())
+  var branches = List.filled(labels.size, List<(Stamp, LossId)>())
   for at, edge in shape.edges {
     next = stop.next(shape, at)
     if trees.nodes[edge.node].shape.edges.is_empty() and not next.is_covered { continue }
 
-    child = names.across(lineage, standing, edge.key, edit budget)
+    child = names.across(lineage, standing, edge.stamp, edit budget)
 
     // allow(may-not-terminate): a child is older than its parent, and a tree's height is limited.
     for below, loss in @visit(trees, lineage, edit names, next, child, edit budget) {
       id = loss else continue
-      from = names.origin(lineage, standing, edge.key, child.gains[below])
-      branches[from else panic("a source's names are spelled out")].push((edge.key, id))
+      from = names.origin(lineage, standing, edge.stamp, child.gains[below])
+      branches[from else panic("a source's names are spelled out")].push((edge.stamp, id))
     }
   }
 
@@ -264,8 +264,8 @@ fn Search.gather(edit self, names: Names, edit budget: Budget) -> Gathered {
     id = @losses.union(@entered[name], edit budget)
     match names.spellings[name] {
       :posted(group) => found.posted[group] = id
-      :remade(key) => found.remade[key] = id
-      :extended(above, key) => @enter(above, @losses.add([], [(key, id)], edit budget))
+      :remade(stamp) => found.remade[stamp] = id
+      :extended(above, stamp) => @enter(above, @losses.add([], [(stamp, id)], edit budget))
     }
   }
 

@@ -1,13 +1,13 @@
 // Sets of peer groups, each with the places where it loses a mount. A set is kept by its groups'
 // names (src/names.stet), and shares its equal parts, so it can hold any number of them.
 import ./budget { Budget }
-import ./lineage { Key }
+import ./lineage { Stamp }
 import ./trees { Place }
 
 pub type LossId = index of Losses.all
 
 // What's lost by the group of one name, and by those whose names go on from it. Both are sorted.
-pub data Loss { places: List<Place>, next: List<(Key, LossId)> }
+pub data Loss { places: List<Place>, next: List<(Stamp, LossId)> }
 
 pub type Losses {
   pub readonly all: List<Loss> = [],
@@ -21,16 +21,16 @@ pub fn Losses.new() -> Losses { Losses {} }
 pub fn Losses.add(
   edit self,
   take places: List<Place>,
-  take branches: List<(Key, LossId)>,
+  take branches: List<(Stamp, LossId)>,
   edit budget: Budget,
 ) -> LossId {
   budget.spend(work: 100 + 10 * places.size + 30 * branches.size)
   places.sort_by_int(place => Int(place))
   places.dedup()
-  branches.sort_by_int(((key, _)) => Int(key))
+  branches.sort_by_int(((stamp, _)) => Int(stamp))
 
-  var next = List<(Key, LossId)>()
-  for same in branches.chunks_by(((key, _)) => key) {
+  var next = List<(Stamp, LossId)>()
+  for same in branches.chunks_by(((stamp, _)) => stamp) {
     // allow(may-not-terminate): a loss is older than those that lead to it.
     next.push((same[0].0, @union(same.map(((_, id)) => id), edit budget)))
   }
@@ -62,8 +62,8 @@ pub fn Loss.has(self, place: Place) -> Bool {
   @places.get(@places.partition_point(other => other < place)) == place
 }
 
-// What's lost under the name that has `key` added to this one's.
-pub fn Loss.after(self, key: Key) -> LossId? {
-  (found, id) = try @next.get(@next.partition_point(((other, _)) => other < key))
-  if found == key { id } else { none }
+// What's lost under the name that has `stamp` added to this one's.
+pub fn Loss.after(self, stamp: Stamp) -> LossId? {
+  (found, id) = try @next.get(@next.partition_point(((other, _)) => other < stamp))
+  if found == stamp { id } else { none }
 }

@@ -1,10 +1,10 @@
 // A group's name after its posted group, and a place where it loses a mount.
-data Lost { keys: List<Bool>, place: u8 }
+data Lost { stamps: List<Bool>, place: u8 }
 
 fn Losses.of(edit self, lost: Lost, edit budget: Budget) -> LossId {
   var id = @add([Place(lost.place % 4)], [], edit budget)
-  for key in lost.keys.reversed() {
-    id = @add([], [(Key(if key { 1 } else { 0 }), id)], edit budget)
+  for stamp in lost.stamps.reversed() {
+    id = @add([], [(Stamp(if stamp { 1 } else { 0 }), id)], edit budget)
   }
 
   id
@@ -12,8 +12,8 @@ fn Losses.of(edit self, lost: Lost, edit budget: Budget) -> LossId {
 
 fn Losses.holds(self, set: LossId, lost: Lost) -> Bool {
   var id = set
-  for key in lost.keys {
-    id = @all[id].after(if key { 1 } else { 0 }) else return false
+  for stamp in lost.stamps {
+    id = @all[id].after(if stamp { 1 } else { 0 }) else return false
   }
 
   @all[id].has(Place(lost.place % 4))
@@ -41,10 +41,10 @@ test "two sets of 2^80 groups are joined in little time and room" {
   }
 
   union = losses.union(sets, edit budget)
-  keys = List.filled_by(80, at => at % 3 == 0)
-  expect losses.holds(union, Lost { keys, place: 0 })
-    and losses.holds(union, Lost { keys, place: 1 })
-  expect not losses.holds(union, Lost { keys, place: 2 })
+  stamps = List.filled_by(80, at => at % 3 == 0)
+  expect losses.holds(union, Lost { stamps, place: 0 })
+    and losses.holds(union, Lost { stamps, place: 1 })
+  expect not losses.holds(union, Lost { stamps, place: 2 })
 
   budget.free_scratch()
   expect budget.memory == 100_000

@@ -1,20 +1,20 @@
 // Works out which step made each of a tree's mounts. A posted mount's maker is its row.
 import big { Nat }
 import ./budget { Budget }
-import ./lineage { Key }
+import ./lineage { Stamp }
 import ./trees { Edge, NodeId, Trees }
 
 // The maker of the mount at `edge`, on one that `parent` made.
-fn across(trees: Trees, edge: Edge, parent: Key) -> Key {
-  if parent > edge.key { return parent }  // It was copied along with its parent.
-  move = trees.nodes[edge.node].shape.moved else return edge.key
-  if move.key == edge.key { move.maker } else { edge.key }
+fn across(trees: Trees, edge: Edge, parent: Stamp) -> Stamp {
+  if parent > edge.stamp { return parent }  // It was copied along with its parent.
+  move = trees.nodes[edge.node].shape.moved else return edge.stamp
+  if move.stamp == edge.stamp { move.maker } else { edge.stamp }
 }
 
-pub fn of(trees: Trees, root: NodeId, address: [Key]) -> Key {
-  var node = root, maker = Key(0)
-  for key in address {
-    edge = trees.nodes[node].shape.edge(key)
+pub fn of(trees: Trees, root: NodeId, address: [Stamp]) -> Stamp {
+  var node = root, maker = Stamp(0)
+  for stamp in address {
+    edge = trees.nodes[node].shape.edge(stamp)
     maker = across(trees, edge, maker)
     node = edge.node
   }
@@ -23,9 +23,9 @@ pub fn of(trees: Trees, root: NodeId, address: [Key]) -> Key {
 }
 
 // Counts a tree's mounts by their makers, from the ways that lead from the root to each node.
-pub fn count(trees: Trees, root: NodeId, edit budget: Budget) -> Map<Key, Nat> {
-  var ways = Map<NodeId, Map<Key, Nat>>(), made = Map<Key, Nat>()
-  ways[root] = Map.of_pairs([(Key(0), Nat.from_u64(1))])
+pub fn count(trees: Trees, root: NodeId, edit budget: Budget) -> Map<Stamp, Nat> {
+  var ways = Map<NodeId, Map<Stamp, Nat>>(), made = Map<Stamp, Nat>()
+  ways[root] = Map.of_pairs([(Stamp(0), Nat.from_u64(1))])
   for id: NodeId, node in reverse trees.nodes {
     arrivals = ways.swap_remove(id) else continue
     for maker, here in arrivals {
@@ -47,7 +47,7 @@ pub fn count(trees: Trees, root: NodeId, edit budget: Budget) -> Map<Key, Nat> {
   made
 }
 
-fn add_to(edit counts: Map<Key, Nat>, maker: Key, amount: Nat) {
+fn add_to(edit counts: Map<Stamp, Nat>, maker: Stamp, amount: Nat) {
   edit count = counts.get_or_insert(maker, Nat.zero())
   count = count.add(amount)
 }

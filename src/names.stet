@@ -1,18 +1,19 @@
 // Names peer groups so that a walk down a tree can tell which one each mount is in, where tracing
 // each mount's lineage would take too long.
 //
-// A name is a posted group or a make, and then some keys. A group that a step made is named by its
-// birth: the name of the receiver if there's one, the step's key, and then the position. So a
-// child's name is its parent's and one more key, unless the child has kept the group of its source.
+// A name is a posted group or a make, and then some stamps. A group that a step made is named by
+// its birth: the name of the receiver if there's one, the step's stamp, and then the position. So a
+// child's name is its parent's and one more stamp, unless the child has kept the group of its
+// source.
 import ./budget { Budget }
 import ./histories { Gain, History }
-import ./lineage { GroupId, Key, Lineage, end_of_script }
+import ./lineage { GroupId, Stamp, Lineage, end_of_script }
 
 pub type Name = index of Names.spellings
-pub type Spelling = posted(GroupId) | remade(Key) | extended(Name, Key)
+pub type Spelling = posted(GroupId) | remade(Stamp) | extended(Name, Stamp)
 
 // A name that a mount has. There are too many to keep, so `name` is none unless it has been spelled
-// out. `era` is that of its latest key.
+// out. `era` is that of its latest stamp.
 pub data Label { era: Int, name: Name? }
 
 // The era of the name that this gives the child at an edge of `era`, if it gives one.
@@ -36,70 +37,70 @@ pub fn own_name(standing: Standing) -> Name? { standing.gains[try own_label(stan
 pub type Names {
   pub readonly spellings: List<Spelling> = [],  // Each comes after the one that it extends.
   ids: Map<Spelling, Name> = Map(),
-  destinations: Map<Key, Name> = Map(),  // The group that each step landed in.
-  sources: Map<Key, Standing> = Map(),
-  nested: List<Key> = [],  // In order.
+  destinations: Map<Stamp, Name> = Map(),  // The group that each step landed in.
+  sources: Map<Stamp, Standing> = Map(),
+  nested: List<Stamp> = [],  // In order.
 }
 
 pub fn Names.new() -> Names { Names {} }
 
-// Notes that the step `key` moved a tree that received copies of itself.
-pub fn Names.note_nested(edit self, key: Key) { @nested.push_unique(key) }
+// Notes that the step `stamp` moved a tree that received copies of itself.
+pub fn Names.note_nested(edit self, stamp: Stamp) { @nested.push_unique(stamp) }
 
 // A name that the posted table gave says nothing of the posted mounts inside, and nor does one from
 // a nested move about the copies that it put inside. Each of those has an even era to itself, and
 // the steps between them share an odd one. Only the oldest name of an era can ever be a group's,
 // unless a make comes between them.
-pub fn Names.era(self, lineage: Lineage, key: Key) -> Int {
-  if key < lineage.key_of_step(0) { return 0 }
+pub fn Names.era(self, lineage: Lineage, stamp: Stamp) -> Int {
+  if stamp < lineage.stamp_of_step(0) { return 0 }
 
-  before = @nested.partition_point(each => each < key)
-  2 * before + if @nested.get(before) == key { 2 } else { 1 }
+  before = @nested.partition_point(each => each < stamp)
+  2 * before + if @nested.get(before) == stamp { 2 } else { 1 }
 }
 
 // The standing of the mount at `address`, with all its names spelled out. Start a walk with this.
-pub fn Names.at(edit self, lineage: Lineage, address: [Key], edit budget: Budget) -> Standing {
+pub fn Names.at(edit self, lineage: Lineage, address: [Stamp], edit budget: Budget) -> Standing {
   budget.spend(work: 8 * lineage.attachments.size)
-  for key, attachment in lineage.attachments {
-    if attachment.group is some(group) and not @destinations.has(key) {
-      @destinations[key] = @of_group(lineage, group, edit budget)
+  for stamp, attachment in lineage.attachments {
+    if attachment.group is some(group) and not @destinations.has(stamp) {
+      @destinations[stamp] = @of_group(lineage, group, edit budget)
     }
   }
 
   @spell_out(lineage, address, end_of_script, edit budget)
 }
 
-// The standing of the child at the edge `key`.
+// The standing of the child at the edge `stamp`.
 pub fn Names.across(
   edit self,
   lineage: Lineage,
   parent: Standing,
-  key: Key,
+  stamp: Stamp,
   edit budget: Budget,
   spells_out: Bool = false,
 ) -> Standing {
   budget.spend(work: 30 + 20 * parent.gains.size)
-  name_then = parent.gains.first_where(gain => gain.span.until > key)?.value.name
-  var child = if parent.cut > key {
+  name_then = parent.gains.first_where(gain => gain.span.until > stamp)?.value.name
+  var child = if parent.cut > stamp {
     Standing { cut: parent.cut }
-  } else if @destinations.get(key) is some(group) and name_then != group {
-    Standing { cut: key }
+  } else if @destinations.get(stamp) is some(group) and name_then != group {
+    Standing { cut: stamp }
   } else {
-    // allow(may-not-terminate): a step's source only has earlier keys.
-    @of_source(lineage, key, edit budget)
+    // allow(may-not-terminate): a step's source only has earlier stamps.
+    @of_source(lineage, stamp, edit budget)
   }
 
-  child.follow(lineage, parent.aims, key, edit budget)
-  edge_era = @era(lineage, key)
+  child.follow(lineage, parent.aims, stamp, edit budget)
+  edge_era = @era(lineage, stamp)
   for gain in parent.gains {
     label = gain.value
     era = label.era_across(edge_era) else continue
-    span = child.span_across(gain.span, key) else continue
+    span = child.span_across(gain.span, stamp) else continue
     if child.gains.last() is some(last) and last.value.era == era and last.span == span { continue }
 
     var name: Name? = none
     if label.name is some(above) {
-      spelling: Spelling = :extended(above, key)
+      spelling: Spelling = :extended(above, stamp)
       name = if spells_out { @spell(spelling, edit budget) } else { @ids.get(spelling) }
     }
 
@@ -115,14 +116,14 @@ pub fn Names.origin(
   self,
   lineage: Lineage,
   parent: Standing,
-  key: Key,
+  stamp: Stamp,
   child: Gain<Label>,
 ) -> Int? {
-  era = @era(lineage, key)
+  era = @era(lineage, stamp)
   parent.gains.find_where(gain => {
-    gain.span.reaches(key)
+    gain.span.reaches(stamp)
       and gain.value.era_across(era) == child.value.era
-      and max(gain.span.since, key) >= child.span.since
+      and max(gain.span.since, stamp) >= child.span.since
   })
 }
 
@@ -136,34 +137,34 @@ fn Names.arrive(edit self, lineage: Lineage, edit standing: Standing, edit budge
 fn Names.spell_out(
   edit self,
   lineage: Lineage,
-  address: [Key],
-  end: Key,
+  address: [Stamp],
+  end: Stamp,
   edit budget: Budget,
 ) -> Standing {
   var standing = @of_source(lineage, 0, edit budget)
   standing.aim_at(lineage.remakes_before(end), edit budget)
   @arrive(lineage, edit standing, edit budget)
-  for key in address {
-    standing = @across(lineage, standing, key, edit budget, spells_out: true)
+  for stamp in address {
+    standing = @across(lineage, standing, stamp, edit budget, spells_out: true)
   }
 
   standing
 }
 
 // The standing of a posted row, or of the mount that a step copied or moved.
-fn Names.of_source(edit self, lineage: Lineage, key: Key, edit budget: Budget) -> Standing {
-  if lineage.posted.get(key) is some(tie) {
+fn Names.of_source(edit self, lineage: Lineage, stamp: Stamp, edit budget: Budget) -> Standing {
+  if lineage.posted.get(stamp) is some(tie) {
     :member(group) = tie else return Standing {}
     label = Label { era: 0, name: @spell(:posted(group), edit budget) }
     return Standing { gains: [Gain { value: label }] }
   }
 
-  if not @sources.has(key) {
-    @sources[key] = @spell_out(lineage, lineage.attachments[key].source, key, edit budget)
-    budget.spend(memory: @sources[key].aim_bytes())
+  if not @sources.has(stamp) {
+    @sources[stamp] = @spell_out(lineage, lineage.attachments[stamp].source, stamp, edit budget)
+    budget.spend(memory: @sources[stamp].aim_bytes())
   }
 
-  @sources[key]
+  @sources[stamp]
 }
 
 fn Names.of_group(edit self, lineage: Lineage, group: GroupId, edit budget: Budget) -> Name {
@@ -172,14 +173,14 @@ fn Names.of_group(edit self, lineage: Lineage, group: GroupId, edit budget: Budg
   // allow(may-not-terminate): a receiver is older than the groups of its copies.
   var name = @spell(
     if birth.receiver is some(receiver) {
-      :extended(@of_group(lineage, receiver, edit budget), birth.key)
+      :extended(@of_group(lineage, receiver, edit budget), birth.stamp)
     } else {
-      :remade(birth.key)
+      :remade(birth.stamp)
     },
     edit budget,
   )
 
-  for key in birth.position { name = @spell(:extended(name, key), edit budget) }
+  for stamp in birth.position { name = @spell(:extended(name, stamp), edit budget) }
   name
 }
 

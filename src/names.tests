@@ -3,7 +3,7 @@ import ./lineage { Address, Attachment, Remake }
 import ./samples { mount, peer, root_mount, slave_of }
 import ./scripts { Kind }
 
-// Each of these is a row, and so a key. The steps' keys start at 8.
+// Each of these is a row, and so a stamp. The steps' stamps start at 8.
 fn posted() -> Lineage {
   Lineage(Host([
     root_mount(:private),
@@ -17,7 +17,7 @@ fn posted() -> Lineage {
   ]))
 }
 
-fn Lineage.group_at(edit self, address: [Key]) -> GroupId? {
+fn Lineage.group_at(edit self, address: [Stamp]) -> GroupId? {
   var budget = Budget {}
   :member(group) = @trace(address, edit budget).tie else return none
   group
@@ -36,7 +36,7 @@ fn check(edit names: Names, edit lineage: Lineage, addresses: [Address]) {
 test "a copy is named by its group, whoever received it and whatever its source was" {
   var names = Names(), lineage = posted()
   lineage.record(8, Attachment { source: [5], group: lineage.group_at([1]) })
-  receiver: Key = each(1, 2, 3, 4)
+  receiver: Stamp = each(1, 2, 3, 4)
   check(edit names, edit lineage, [[receiver, 8], [receiver, 8, 6], [receiver, 8, 6, 7]])
 
   // It's then copied to a private mount, and into a group that the first step made.
@@ -63,7 +63,10 @@ test "a walk only spells out the names that steps have landed in" {
   standing = names.across(lineage, standing, 8, edit budget)
   expect standing.gains[0].value.name is not none
 
-  for key in [Key(6), 7] { standing = names.across(lineage, standing, key, edit budget) }
+  for stamp in [Stamp(6), 7] {
+    standing = names.across(lineage, standing, stamp, edit budget)
+  }
+
   expect standing.gains == [Gain { value: Label { era: 1, name: none } }]
 }
 
@@ -73,13 +76,13 @@ test "a mount is named by its group after any two makes, and so are its copies" 
 
   // An unbindable mount would have no copies to name.
   first = each(Kind.all.filter(kind => kind.change is not :unbindable))
-  lineage.record_remake(Remake { key: 8, kind: first, target: source[each(0, 1)] })
-  receiver: Key = each(1, 4)
+  lineage.record_remake(Remake { stamp: 8, kind: first, target: source[each(0, 1)] })
+  receiver: Stamp = each(1, 4)
   lineage.record(9, Attachment { source: [5], group: lineage.group_at([1]) })
   target: Address = [receiver, 9, 6]
-  lineage.record_remake(Remake { key: 10, kind: each(Kind.all), target: target[..each(1, 3)] })
+  lineage.record_remake(Remake { stamp: 10, kind: each(Kind.all), target: target[..each(1, 3)] })
   check(edit names, edit lineage, source)
-  for at in [Key(1), 2, 3, 4] {
+  for at in [Stamp(1), 2, 3, 4] {
     check(edit names, edit lineage, [[at, 9], [at, 9, 6], [at, 9, 6, 7]])
   }
 }
@@ -87,8 +90,8 @@ test "a mount is named by its group after any two makes, and so are its copies" 
 test "a mount that has left its group still names what it received there" {
   var names = Names(), lineage = posted()
   lineage.record(8, Attachment { source: [5], group: lineage.group_at([1]) })
-  lineage.record_remake(Remake { key: 9, kind: :private, target: [1] })
-  lineage.record_remake(Remake { key: 10, kind: :shared, target: [1] })
+  lineage.record_remake(Remake { stamp: 9, kind: :private, target: [1] })
+  lineage.record_remake(Remake { stamp: 10, kind: :shared, target: [1] })
   lineage.record(11, Attachment { source: [5], group: lineage.group_at([1]) })
   expect lineage.group_at([1, 8]) == lineage.group_at([2, 8])
   check(edit names, edit lineage, [[1], [1, 8], [1, 8, 6, 7], [1, 11], [1, 11, 6, 7]])

@@ -2,44 +2,44 @@
 // the number of nodes, and not on the number of mounts that they stand for.
 import big { Nat }
 import ./budget { Budget }
-import ./lineage { GroupId, Key, Lineage }
+import ./lineage { GroupId, Stamp, Lineage }
 import ./paths
 import ./trees { Edge, NodeId, Place, Shape, Trees }
 
 // The groups that the trees tell apart. Mounts in other groups share nodes, and hear the nearest
 // watched group upstream of them, which is all that matters until a step lands in one of them.
 // Posted groups are always watched.
-pub type Watches { by_step: Map<Key, Set<GroupId>> }
+pub type Watches { by_step: Map<Stamp, Set<GroupId>> }
 
 pub fn Watches.new() -> Watches { Watches { by_step: Map() } }
 
 // Starts to watch `group`. If it wasn't watched, returns the first step that has to be run again.
-pub fn Watches.add(edit self, lineage: Lineage, group: GroupId) -> Key? {
-  var next = group, earliest: Key? = none
+pub fn Watches.add(edit self, lineage: Lineage, group: GroupId) -> Stamp? {
+  var next = group, earliest: Stamp? = none
   while lineage.groups[next].origin is :made(birth) {
-    edit watched = @by_step.get_or_insert(birth.key, Set())
+    edit watched = @by_step.get_or_insert(birth.stamp, Set())
     if watched.has(next) { break }
 
     watched.add(next)
-    earliest = birth.key
+    earliest = birth.stamp
     next = birth.receiver else break  // Its copies can only be told apart if it can.
   }
 
   earliest
 }
 
-// Returns `tree` as the step `key` gives it to `receiver`, with the watched groups that that makes.
-// A make has no receiver, and `tree` is its target.
+// Returns `tree` as the step `stamp` gives it to `receiver`, with the watched groups that that
+// makes. A make has no receiver, and `tree` is its target.
 pub fn Watches.mark(
   self,
   edit trees: Trees,
   lineage: Lineage,
   tree: NodeId,
-  key: Key,
+  stamp: Stamp,
   receiver: GroupId?,
   edit budget: Budget,
 ) -> NodeId {
-  watched = @by_step.get(key) else return tree
+  watched = @by_step.get(stamp) else return tree
   budget.spend(work: 4 * watched.size)
 
   var marked = tree
@@ -158,7 +158,7 @@ pub fn Reach.spread(
   lineage: Lineage,
   watches: Watches,
   tree: NodeId,
-  key: Key,
+  stamp: Stamp,
   edit budget: Budget,
 ) -> NodeId {
   // A mount that hears no group gets no copy.
@@ -170,7 +170,7 @@ pub fn Reach.spread(
 
     budget.spend(work: 30)
     upstream = if id == @group { tree } else { copies[group.master else panic("it's downstream")] }
-    copies[id] = watches.mark(edit trees, lineage, upstream, key, id, edit budget)
+    copies[id] = watches.mark(edit trees, lineage, upstream, stamp, id, edit budget)
   }
 
   place = trees.place(@folder, edit budget)
@@ -179,7 +179,7 @@ pub fn Reach.spread(
     var shape = copy trees.nodes[node].shape
     for edit edge in shape.edges { edge.node = changed.get(edge.node) else edge.node }
     if shape.hears is some(group) and @line_of(shape) is not none {
-      shape.attach(Edge { place, key, node: copies[group] })
+      shape.attach(Edge { place, stamp, node: copies[group] })
     }
 
     new = trees.add(shape, edit budget)

@@ -4,7 +4,7 @@ import json { Json }
 import ./budget { Budget }
 import ./copies
 import ./hosts { Host, Mount }
-import ./lineage { Attachment, GroupId, Key, Lineage, Remake }
+import ./lineage { Attachment, GroupId, Stamp, Lineage, Remake }
 import ./listing
 import ./losers
 import ./makers
@@ -47,8 +47,8 @@ data Effect { refused: Refusal? = none, groups: List<Growth> = [] }
 // How the trees stood before a step, so that it can be run again.
 data Checkpoint { root: NodeId, node_count: Int }
 
-// A step landed in a group that the trees didn't tell apart, and have to from the step `key` on.
-data Rewind { key: Key }
+// A step landed in a group that the trees didn't tell apart, and have to from the step `stamp` on.
+data Rewind { stamp: Stamp }
 
 pub type Simulation {
   host: Host,
@@ -109,12 +109,12 @@ pub fn Simulation.remains(self, edit budget: Budget) -> Remains {
   made = makers.count(@trees, @root, edit budget)
   var posted = Nat.zero()
   for maker, count in made {
-    if maker < @lineage.key_of_step(0) { posted = posted.add(count) }
+    if maker < @lineage.stamp_of_step(0) { posted = posted.add(count) }
   }
 
   var total = copy posted, steps = List<Tally>()
   for step in 0..@checkpoints.size {
-    added = made.get(@lineage.key_of_step(step)) else Nat.zero()
+    added = made.get(@lineage.stamp_of_step(step)) else Nat.zero()
     total = total.add(added)
     steps.push(Tally { added, total })
   }
@@ -162,8 +162,8 @@ fn Simulation.run_through(edit self, script: [Step], count: Int) -> Effect {
 
   loop {
     effect = @run(script[@checkpoints.size]) catch Rewind(rewind) {
-      key = min(rewind.key, @watch_ahead(script[count..]) else rewind.key)
-      @rewind_to(key - @lineage.key_of_step(0))
+      stamp = min(rewind.stamp, @watch_ahead(script[count..]) else rewind.stamp)
+      @rewind_to(stamp - @lineage.stamp_of_step(0))
       continue
     }
 
@@ -173,72 +173,77 @@ fn Simulation.run_through(edit self, script: [Step], count: Int) -> Effect {
 
 // Watches the groups that later steps look likely to land in, so that one rewind serves them all.
 // A wrong guess changes no count. Returns the first step that has to be run again for them.
-fn Simulation.watch_ahead(edit self, steps: [Step]) -> Key? {
-  var keys = List<Key>()
+fn Simulation.watch_ahead(edit self, steps: [Step]) -> Stamp? {
+  var stamps = List<Stamp>()
   for step in steps {
     if step is :unmount(_) | :make(_) { continue }
 
     spot = @trees.find_top(@root, step.target(), edit @budget)
     group = @trees.group_of(spot.node, spot.address, edit @lineage, edit @budget) else continue
-    if @watches.add(@lineage, group) is some(key) { keys.push(key) }
+    if @watches.add(@lineage, group) is some(stamp) { stamps.push(stamp) }
   }
 
-  keys.min()
+  stamps.min()
 }
 
 fn Simulation.rewind_to(edit self, step: Int) {
   @root = @checkpoints[step].root
   @trees.truncate(@checkpoints[step].node_count, edit @budget)
   @remaking.truncate(@checkpoints[step].node_count, edit @budget)
-  @lineage.rewind_to(@lineage.key_of_step(step))
-  @binds.rewind_to(@lineage.key_of_step(step))
+  @lineage.rewind_to(@lineage.stamp_of_step(step))
+  @binds.rewind_to(@lineage.stamp_of_step(step))
   @checkpoints.truncate(step)
 }
 
 fn Simulation.run(edit self, step: Step) -> Effect {
-  key = @lineage.key_of_step(@checkpoints.size)
+  stamp = @lineage.stamp_of_step(@checkpoints.size)
   @checkpoints.push(Checkpoint { root: @root, node_count: @trees.nodes.size })
 
-  groups = @apply(step, key) catch Refusal(why) { return Effect { refused: why } }
+  groups = @apply(step, stamp) catch Refusal(why) { return Effect { refused: why } }
   Effect { groups }
 }
 
-fn Simulation.apply(edit self, step: Step, key: Key) -> List<Growth> {
+fn Simulation.apply(edit self, step: Step, stamp: Stamp) -> List<Growth> {
   match step {
-    :bind(transfer) => @bind(transfer, key, is_recursive: false)
-    :rbind(transfer) => @bind(transfer, key, is_recursive: true)
-    :move(transfer) => @move(transfer, key)
+    :bind(transfer) => @bind(transfer, stamp, is_recursive: false)
+    :rbind(transfer) => @bind(transfer, stamp, is_recursive: true)
+    :move(transfer) => @move(transfer, stamp)
     :unmount(removal) => {
       @unmount(removal.target)
       []
     }
     :make(make) => {
-      @make(make, key)
+      @make(make, stamp)
       []
     }
   }
 }
 
-fn Simulation.bind(edit self, transfer: Transfer, key: Key, is_recursive: Bool) -> List<Growth> {
+fn Simulation.bind(
+  edit self,
+  transfer: Transfer,
+  stamp: Stamp,
+  is_recursive: Bool,
+) -> List<Growth> {
   source = @trees.find(@root, transfer.source, edit @budget)
   target = @trees.find_top(@root, transfer.target, edit @budget)
   tree = copies.of(edit @trees, source, is_recursive, edit @budget)
   group = @watched_group(target)
-  @lineage.record(key, Attachment { source: source.address, group })
+  @lineage.record(stamp, Attachment { source: source.address, group })
 
   before = @root
   groups: List<Growth> = if group is some(shared) {
-    @growth(@propagate(shared, target.folder, key, tree), tree)
+    @growth(@propagate(shared, target.folder, stamp, tree), tree)
   } else {
-    @attach(target, key, tree)
+    @attach(target, stamp, tree)
     [Growth { group: none, receivers: Nat.from_u64(1), added: @trees.nodes[tree].count }]
   }
 
-  @binds.note_bind(key, transfer.target, before, after: @root)
+  @binds.note_bind(stamp, transfer.target, before, after: @root)
   groups
 }
 
-fn Simulation.move(edit self, transfer: Transfer, key: Key) -> List<Growth> {
+fn Simulation.move(edit self, transfer: Transfer, stamp: Stamp) -> List<Growth> {
   source = @trees.find(@root, transfer.source, edit @budget)
   target = @trees.find_top(@root, transfer.target, edit @budget)
   if not @trees.is_mount_point(source) { fail Refusal.not_a_mount_point }
@@ -258,25 +263,25 @@ fn Simulation.move(edit self, transfer: Transfer, key: Key) -> List<Growth> {
     fail Refusal.target_is_in_source
   }
 
-  @lineage.record(key, Attachment { source: source.address, group, moved_to: target.address })
-  move = Move { key, maker: makers.of(@trees, @root, source.address) }
+  @lineage.record(stamp, Attachment { source: source.address, group, moved_to: target.address })
+  move = Move { stamp, maker: makers.of(@trees, @root, source.address) }
 
   shared = group else {
     @root = without_source
-    @attach(target, key, @moved(source.node, move))
+    @attach(target, stamp, @moved(source.node, move))
     return []
   }
 
   // The tree may itself have receivers in it, so it gets its copies before it moves. Then it takes
   // the place of the target's copy.
   proof unbindable_is_exact(@trees, source.node)
-  var receivers = @propagate(shared, target.folder, key, source.node)
+  var receivers = @propagate(shared, target.folder, stamp, source.node)
   received = @trees.node_at(@root, source.address)
-  if received != source.node { @names.note_nested(key) }
+  if received != source.node { @names.note_nested(stamp) }
   arriving = @moved(received, move)
-  moved = @watches.mark(edit @trees, @lineage, arriving, key, shared, edit @budget)
+  moved = @watches.mark(edit @trees, @lineage, arriving, stamp, shared, edit @budget)
   @root = @trees.replace(@root, source.address, none, edit @budget)
-  @root = @trees.replace(@root, target.address + [key], moved, edit @budget)
+  @root = @trees.replace(@root, target.address + [stamp], moved, edit @budget)
 
   receivers[shared] = receivers[shared].checked_sub(Nat.from_u64(1)) else panic("the target is one")
   receivers.retain((_, count) => not count.is_zero())
@@ -287,14 +292,14 @@ fn Simulation.moved(edit self, node: NodeId, move: Move) -> NodeId {
   @trees.add(Shape { ..@trees.nodes[node].shape, moved: move }, edit @budget)
 }
 
-fn Simulation.make(edit self, make: Make, key: Key) {
+fn Simulation.make(edit self, make: Make, stamp: Stamp) {
   target = @trees.find(@root, make.target, edit @budget)
   if not @trees.is_mount_root(target) { fail Refusal.not_a_mount_point }
 
-  @binds.note_make(@trees, @lineage, key, target, make.kind.is_recursive, edit @budget)
-  @lineage.record_remake(Remake { key, kind: make.kind, target: target.address })
+  @binds.note_make(@trees, @lineage, stamp, target, make.kind.is_recursive, edit @budget)
+  @lineage.record_remake(Remake { stamp, kind: make.kind, target: target.address })
   changed = @remaking.apply(edit @trees, target.node, make.kind, edit @budget)
-  marked = @watches.mark(edit @trees, @lineage, changed, key, none, edit @budget)
+  marked = @watches.mark(edit @trees, @lineage, changed, stamp, none, edit @budget)
   if marked != target.node {
     @root = @trees.replace(@root, target.address, marked, edit @budget)
   }
@@ -323,7 +328,7 @@ fn Simulation.unmount(edit self, path: Str) {
 // trees already tell that group apart.
 fn Simulation.watched_group(edit self, spot: Spot) -> GroupId? {
   group = try @trees.group_of(spot.node, spot.address, edit @lineage, edit @budget)
-  if @watches.add(@lineage, group) is some(key) { fail Rewind { key } }
+  if @watches.add(@lineage, group) is some(stamp) { fail Rewind { stamp } }
   group
 }
 
@@ -332,20 +337,20 @@ fn Simulation.propagate(
   edit self,
   group: GroupId,
   folder: Str,
-  key: Key,
+  stamp: Stamp,
   tree: NodeId,
 ) -> Map<GroupId, Nat> {
   proved require @trees.is_all_bindable(tree)
 
   reach = Reach(@trees, @lineage, @root, group, folder, edit @budget)
-  @root = reach.spread(edit @trees, @lineage, @watches, tree, key, edit @budget)
+  @root = reach.spread(edit @trees, @lineage, @watches, tree, stamp, edit @budget)
   reach.count_receivers(@trees, edit @budget)
 }
 
 // Mounts `tree` at one spot, with no propagation.
-fn Simulation.attach(edit self, target: Spot, key: Key, tree: NodeId) {
+fn Simulation.attach(edit self, target: Spot, stamp: Stamp, tree: NodeId) {
   var shape = copy @trees.nodes[@trees.node_at(@root, target.address)].shape
-  shape.attach(Edge { place: @trees.place(target.folder, edit @budget), key, node: tree })
+  shape.attach(Edge { place: @trees.place(target.folder, edit @budget), stamp, node: tree })
   parent = @trees.add(shape, edit @budget)
   @root = @trees.replace(@root, target.address, parent, edit @budget)
 }

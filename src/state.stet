@@ -12,7 +12,7 @@ pub type Cap = Int where 1 <= it <= 100_000
 pub data Settings { cap: Cap = 10_000 }
 
 // A team, and an id or a digest.
-pub type Key = (Text, Text)
+pub type RowKey = (Text, Text)
 
 pub type Status = waiting | done | failed
 
@@ -26,12 +26,12 @@ pub data Submission {
 }
 
 pub data SubmissionIndexes {
-  waiting: store.Index<Text>,  // By team.
-  asking: store.Index<Key>,    // By team and digest.
+  waiting: store.Index<Text>,   // By team.
+  asking: store.Index<RowKey>,  // By team and digest.
 }
 
-pub SubmissionIndexes is store.Indexes<Key, Private<Submission>> {
-  fn add_keys(edit self, key: Key, row: Private<Submission>) {
+pub SubmissionIndexes is store.Indexes<RowKey, Private<Submission>> {
+  fn add_keys(edit self, key: RowKey, row: Private<Submission>) {
     if row.read_for_index(@waiting).status is :waiting { @waiting.add(key.0) }
     @asking.add((key.0, row.read_for_index(@asking).digest))
   }
@@ -42,8 +42,8 @@ pub data Answer { forecast: Forecast, bytes: Size }
 
 pub data AnswerIndexes { bytes: store.Index<Text> }  // By team.
 
-pub AnswerIndexes is store.Indexes<Key, Private<Frozen<Answer>>> {
-  fn add_keys(edit self, key: Key, row: Private<Frozen<Answer>>) {
+pub AnswerIndexes is store.Indexes<RowKey, Private<Frozen<Answer>>> {
+  fn add_keys(edit self, key: RowKey, row: Private<Frozen<Answer>>) {
     @bytes.add_amount(key.0, row.read_for_index(@bytes).bytes)
   }
 }
@@ -53,14 +53,14 @@ pub type State {
   pub settings: store.Table<Text, Private<Settings>> = store.Table(),
 
   // By team and id, which is the order that they were sent in.
-  pub submissions: store.Table<Key, Private<Submission>, store.InMemory, SubmissionIndexes> =
+  pub submissions: store.Table<RowKey, Private<Submission>, store.InMemory, SubmissionIndexes> =
     store.Table(),
 
   // The JSON of each submission that's waiting, under the same key.
-  pub questions: store.Table<Key, Private<Text>, store.OnDisk> = store.Table(),
+  pub questions: store.Table<RowKey, Private<Text>, store.OnDisk> = store.Table(),
 
   // By team and digest. One is kept for as long as a submission has its digest.
-  pub answers: store.Table<Key, Private<Frozen<Answer>>, store.OnDisk, AnswerIndexes> =
+  pub answers: store.Table<RowKey, Private<Frozen<Answer>>, store.OnDisk, AnswerIndexes> =
     store.Table(),
 }
 
@@ -86,7 +86,7 @@ fn belongs_to<T>(team: Str, key_team: Str, row: Private<T>?) -> Bool {
 }
 
 // Whether the submission at `key`, if it's waiting, has its question.
-fn State.has_question_for(self, viewer: Viewer, key: Key) -> Bool {
+fn State.has_question_for(self, viewer: Viewer, key: RowKey) -> Bool {
   viewer.peek(@submissions.get(key))?.status != :waiting or @questions.has(key)
 }
 

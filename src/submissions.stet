@@ -8,7 +8,7 @@ import ./access
 import ./forecasts { Report }
 import ./keys
 import ./questions
-import ./state { database, Answer, Cap, Key, Settings, State, Status, Submission }
+import ./state { database, Answer, Cap, RowKey, Settings, State, Status, Submission }
 import ./turns
 
 const max_waiting = 100
@@ -122,7 +122,7 @@ pub fn poll_ignores_others(
   edit state: State,
   viewer: access.Viewer,
   id: Str,
-  key: Key,
+  key: RowKey,
   submission: Private<Submission>?,
   answer: Private<Frozen<Answer>>?,
   question: Private<Text>?,

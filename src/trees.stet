@@ -10,7 +10,7 @@ part meaning
 import big { Nat }
 import ./budget { Budget }
 import ./hosts { Host }
-import ./lineage { Address, GroupId, Key, Lineage, Tie }
+import ./lineage { Address, GroupId, Stamp, Lineage, Tie }
 import ./paths
 
 pub type NodeId = index of Trees.nodes
@@ -18,14 +18,14 @@ pub type NodeId = index of Trees.nodes
 // A folder, by its path within a file system (see paths.folder_of).
 pub type Place = index of Trees.places
 
-pub data Edge { place: Place, key: Key, node: NodeId }
+pub data Edge { place: Place, stamp: Stamp, node: NodeId }
 
 // A node that's `unmounted` isn't a mount. It only keeps the address of the stack on its root.
 pub type Presence = mounted | unmounted
 
-// The step `key` moved a mount that `maker` had made. That's only true across the edge with this
-// key, since a bind of the mount copies its shape.
-pub data Move { key: Key, maker: Key }
+// The step `stamp` moved a mount that `maker` had made. That's only true across the edge with this
+// stamp, since a bind of the mount copies its shape.
+pub data Move { stamp: Stamp, maker: Stamp }
 
 pub data Shape {
   row: Int,  // The posted mount that this is, or is descended from.
@@ -42,12 +42,12 @@ pub data Shape {
   where presence is :mounted or hears is none,  // What has been unmounted receives nothing.
     not is_unbindable or (presence is :mounted and hears is none)
 
-// Everything but `shape` is about the node and all that it leads to. `latest` is the highest key.
+// Everything but `shape` is about the node and all that it leads to. `latest` is the highest stamp.
 pub data Node {
   shape: Shape,
   count: Nat,
   height: Int,
-  latest: Key,
+  latest: Stamp,
   has_unbindable: Bool,
   has_hearer: Bool,
 }
@@ -91,7 +91,7 @@ pub fn Trees.add(edit self, take shape: Shape, edit budget: Budget) -> NodeId {
   }
 
   var count = Nat.from_u64(if shape.presence is :unmounted { 0 } else { 1 })
-  var height = 1, latest = Key(0), has_unbindable = shape.is_unbindable
+  var height = 1, latest = Stamp(0), has_unbindable = shape.is_unbindable
   var has_hearer = shape.hears is not none
   for at, edge in shape.edges {
     invariant has_unbindable
@@ -100,7 +100,7 @@ pub fn Trees.add(edit self, take shape: Shape, edit budget: Budget) -> NodeId {
     child = @nodes[edge.node]
     count = count.add(child.count)
     height = max(height, child.height + 1)
-    latest = max(latest, max(edge.key, child.latest))
+    latest = max(latest, max(edge.stamp, child.latest))
     has_unbindable = has_unbindable or child.has_unbindable
     has_hearer = has_hearer or child.has_hearer
   }
@@ -177,7 +177,7 @@ pub fn Trees.load(edit self, host: Host, ties: [Tie], edit budget: Budget) -> No
 
     (holder, place) = holders[row]
     if holder >= row { panic("a mount comes after its parent") }
-    children[holder].push(Edge { place, key: Key(row), node })
+    children[holder].push(Edge { place, stamp: Stamp(row), node })
   }
 
   panic("a host has a root")
@@ -203,10 +203,10 @@ pub fn Shape.edges_at(self, place: Place) -> [Edge] {
   @edges[from..@edges.partition_point(other => other.place <= place)]
 }
 
-pub fn Shape.edge(self, key: Key) -> Edge { @edges[@position_of(key)] }
+pub fn Shape.edge(self, stamp: Stamp) -> Edge { @edges[@position_of(stamp)] }
 
-fn Shape.position_of(self, key: Key) -> Int {
-  @edges.find_where(edge => edge.key == key) else panic("an address leads to a mount")
+fn Shape.position_of(self, stamp: Stamp) -> Int {
+  @edges.find_where(edge => edge.stamp == stamp) else panic("an address leads to a mount")
 }
 
 // Where a path leads: a mount, and a folder of its file system.
@@ -246,15 +246,15 @@ fn Trees.climb(self, edit spot: Spot, edit budget: Budget) {
   while @nodes[spot.node].shape.edges_at(place).last() is some(edge) {
     place = @nodes[edge.node].shape.root
     budget.spend(work: 8 + @places[place].size / 4)
-    spot.address.push(edge.key)
+    spot.address.push(edge.stamp)
     spot.node = edge.node
     spot.folder = @places[place]
   }
 }
 
-pub fn Trees.node_at(self, root: NodeId, address: [Key]) -> NodeId {
+pub fn Trees.node_at(self, root: NodeId, address: [Stamp]) -> NodeId {
   var node = root
-  for key in address { node = @nodes[node].shape.edge(key).node }
+  for stamp in address { node = @nodes[node].shape.edge(stamp).node }
 
   node
 }
@@ -263,7 +263,7 @@ pub fn Trees.node_at(self, root: NodeId, address: [Key]) -> NodeId {
 pub fn Trees.group_of(
   self,
   node: NodeId,
-  address: [Key],
+  address: [Stamp],
   edit lineage: Lineage,
   edit budget: Budget,
 ) -> GroupId? {
@@ -276,21 +276,21 @@ pub fn Trees.group_of(
 pub fn Trees.replace(
   edit self,
   root: NodeId,
-  address: [Key],
+  address: [Stamp],
   new: NodeId?,
   edit budget: Budget,
 ) -> NodeId {
   var trail = List<Shape>(), node = root
-  for key in address {
+  for stamp in address {
     shape = @nodes[node].shape
-    node = shape.edge(key).node
+    node = shape.edge(stamp).node
     trail.push(shape)
   }
 
   var below = new
-  for key in address.reversed() {
-    var shape = trail.pop() else panic("there's a shape for each key")
-    at = shape.position_of(key)
+  for stamp in address.reversed() {
+    var shape = trail.pop() else panic("there's a shape for each stamp")
+    at = shape.position_of(stamp)
     if below is some(child) { shape.edges[at].node = child } else { _ = shape.edges.remove(at) }
     below = @add_if_any(shape, edit budget)
   }

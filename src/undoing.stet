@@ -4,41 +4,41 @@
 // A make leaves no trace in a tree, so the binds that it touches are noted as it runs. Any other
 // touch is found in the tree, when the bind's target is unmounted.
 import ./budget { Budget }
-import ./lineage { Key, Lineage }
+import ./lineage { Stamp, Lineage }
 import ./trees { Edge, NodeId, Shape, Spot, Trees }
 
 // A bind that took the tree from `before` to `after`. `touched_by` is the first make to touch it.
-data Bind { target: Text, before: NodeId, after: NodeId, touched_by: Key? = none }
+data Bind { target: Text, before: NodeId, after: NodeId, touched_by: Stamp? = none }
 
 // The binds that have been carried out so far.
-pub type Binds { by_step: Map<Key, Bind> = Map() }
+pub type Binds { by_step: Map<Stamp, Bind> = Map() }
 
 pub fn Binds.new() -> Binds { Binds {} }
 
-pub fn Binds.note_bind(edit self, key: Key, target: Str, before: NodeId, after: NodeId) {
-  @by_step[key] = Bind { target, before, after }
+pub fn Binds.note_bind(edit self, stamp: Stamp, target: Str, before: NodeId, after: NodeId) {
+  @by_step[stamp] = Bind { target, before, after }
 }
 
-// Call this before the make `key` changes `target`.
+// Call this before the make `stamp` changes `target`.
 pub fn Binds.note_make(
   edit self,
   trees: Trees,
   lineage: Lineage,
-  key: Key,
+  stamp: Stamp,
   target: Spot,
   is_recursive: Bool,
   edit budget: Budget,
 ) {
   for step in touched_by_make(trees, lineage, target, is_recursive, edit budget) {
-    if edit @by_step.get(step) is some(bind) and bind.touched_by is none { bind.touched_by = key }
+    if edit @by_step.get(step) is some(bind) and bind.touched_by is none { bind.touched_by = stamp }
   }
 }
 
-// Forgets the binds and makes from the step `key` on, until they're run again.
-pub fn Binds.rewind_to(edit self, key: Key) {
-  @by_step.retain((step, _) => step < key)
+// Forgets the binds and makes from the step `stamp` on, until they're run again.
+pub fn Binds.rewind_to(edit self, stamp: Stamp) {
+  @by_step.retain((step, _) => step < stamp)
   for _, edit bind in @by_step {
-    if bind.touched_by is some(make) and make >= key { bind.touched_by = none }
+    if bind.touched_by is some(make) and make >= stamp { bind.touched_by = none }
   }
 }
 
@@ -53,13 +53,13 @@ pub fn Binds.undo(
   spot: Spot,
   edit budget: Budget,
 ) -> NodeId? {
-  key = try spot.address.max()
-  Bind { target, before, after, touched_by } = try @by_step.get(key)
+  stamp = try spot.address.max()
+  Bind { target, before, after, touched_by } = try @by_step.get(stamp)
   if target != path or touched_by is not none { return none }
   if root == after { return before }
 
   size = trees.nodes.size
-  var undoing = Undoing { key }
+  var undoing = Undoing { stamp }
   left = undoing.visit(edit trees, root, edit budget) catch Touched(_) { none }
 
   // If some of its mounts have been unmounted or moved away, too few were found.
@@ -81,12 +81,12 @@ fn touched_by_make(
   target: Spot,
   is_recursive: Bool,
   edit budget: Budget,
-) -> Set<Key> {
-  // A mount was placed by the latest key in its address, so an edge with an earlier one is a copy.
-  // For each node, this has the earliest key that placed one of its mounts. Parents are taken
-  // first.
+) -> Set<Stamp> {
+  // A mount was placed by the latest stamp in its address, so an edge with an earlier one is a
+  // copy. For each node, this has the earliest stamp that placed one of its mounts. Parents are
+  // taken first.
   var placed_by =
-    Map.of_pairs([(target.node, max(target.address.max() else 0, lineage.key_of_step(0) - 1))])
+    Map.of_pairs([(target.node, max(target.address.max() else 0, lineage.stamp_of_step(0) - 1))])
   var touched = Set.of(placed_by.values()), waiting = Heap.of([target.node], (a, b) => a > b)
   while waiting.pop((a, b) => a > b) is some(node) {
     placed = placed_by[node]
@@ -95,13 +95,13 @@ fn touched_by_make(
     edges = trees.nodes[node].shape.edges
     budget.spend(work: 100 + 4 * edges.size)
     for edge in edges {
-      key = max(placed, edge.key)
-      if key > placed { touched.add(key) }
-      if not is_recursive or trees.nodes[edge.node].latest <= key { continue }
+      stamp = max(placed, edge.stamp)
+      if stamp > placed { touched.add(stamp) }
+      if not is_recursive or trees.nodes[edge.node].latest <= stamp { continue }
 
       budget.spend(work: 50)
       if not placed_by.has(edge.node) { waiting.push(edge.node, (a, b) => a > b) }
-      placed_by[edge.node] = min(key, placed_by.get(edge.node) else key)
+      placed_by[edge.node] = min(stamp, placed_by.get(edge.node) else stamp)
     }
   }
 
@@ -111,11 +111,11 @@ fn touched_by_make(
 
 data Touched {}
 
-type Undoing { key: Key, done: Map<NodeId, NodeId?> = Map() }
+type Undoing { stamp: Stamp, done: Map<NodeId, NodeId?> = Map() }
 
 // Returns what's left of `node`, which is the node itself if it has none of the bind's mounts.
 fn Undoing.visit(edit self, edit trees: Trees, node: NodeId, edit budget: Budget) -> NodeId? {
-  if trees.nodes[node].latest < @key { return node }
+  if trees.nodes[node].latest < @stamp { return node }
   if @done.get(node) is some(known) { return known }
 
   shape = copy trees.nodes[node].shape
@@ -123,14 +123,16 @@ fn Undoing.visit(edit self, edit trees: Trees, node: NodeId, edit budget: Budget
   var edges = List<Edge>()
   for edge in shape.edges {
     child = trees.nodes[edge.node]
-    if edge.key == @key and child.shape.presence is not :unmounted {
-      if child.latest > @key { fail Touched {} }  // Something has been mounted in it or on it.
+    if edge.stamp == @stamp and child.shape.presence is not :unmounted {
+      if child.latest > @stamp { fail Touched {} }  // Something has been mounted in it or on it.
       continue
     }
 
     // allow(may-not-terminate): a child is older than its parent, and a tree's height is limited.
     left = @visit(edit trees, edge.node, edit budget)
-    if edge.key > @key and left != edge.node { fail Touched {} }  // It has been copied or moved.
+
+    // It has been copied or moved.
+    if edge.stamp > @stamp and left != edge.node { fail Touched {} }
     if left is some(kept) { edges.push(Edge { ..edge, node: kept }) }
   }
 

@@ -56,7 +56,7 @@ fn Withdrawal.search(
     has_place = has_place or below is not :nothing or @losers.is_lost_anywhere(edge.place)
     has_receiver = has_receiver
       or below is :receiver
-      or (below is :place and @losers.of_source(lineage, edge.key, edit budget).may_gain())
+      or (below is :place and @losers.of_source(lineage, edge.stamp, edit budget).may_gain())
   }
 
   lead: Lead = if has_receiver { :receiver } else if has_place { :place } else { :nothing }
@@ -105,12 +105,12 @@ fn Withdrawal.visit(
         heard: if @leads[Int(edge.node)] == :nothing {
           Heard {}
         } else {
-          @losers.across(lineage, heard, edge.key, edit budget)
+          @losers.across(lineage, heard, edge.stamp, edit budget)
         },
         is_candidate: below.is_next_candidate,
       }
 
-      // All cuts after the node's latest key have the same effect, so they can share a visit.
+      // All cuts after the node's latest stamp have the same effect, so they can share a visit.
       next.heard.cut = min(next.heard.cut, trees.nodes[edge.node].latest + 1)
 
       // allow(may-not-terminate): a child is older than its parent, and a tree's height is limited.
