@@ -88,7 +88,14 @@ pub fn Lineage.new(host: Host) -> Lineage {
   Lineage { groups, posted, free_numbers: Numbers(host.groups.map(group => group.number)) }
 }
 
-pub fn Lineage.stamp_of_step(self, step: Int) -> Stamp { Stamp(@posted.size + step) }
+// A step's position in the script counts from 0. These are all that relate it to a stamp.
+pub fn Lineage.stamp_at(self, position: Int) -> Stamp { Stamp(@posted.size + position) }
+pub fn Lineage.position_of(self, step: Stamp) -> Int { Int(step) - @posted.size }
+
+// Whether the stamp is a posted row's, and not a step's.
+pub fn Lineage.is_row(self, stamp: Stamp) -> Bool { stamp < @posted.size }
+
+pub fn Lineage.last_row(self) -> Stamp { Stamp(@posted.size - 1) }
 
 pub fn Lineage.record(edit self, stamp: Stamp, take attachment: Attachment) {
   @attachments[stamp] = attachment
@@ -166,7 +173,7 @@ fn Lineage.trace_placed(
   edit budget: Budget,
 ) -> Identity {
   budget.spend(work: 20 + 4 * address.size)
-  if stamp < @posted.size {
+  if @is_row(stamp) {
     row = Int(address.last() else 0)
     return Identity { tie: @posted[row], row }
   }

@@ -206,7 +206,7 @@ fn Search.visit(
   edit budget: Budget,
 ) -> List<LossId?> {
   Node { shape, latest, has_hearer, .. } = trees.nodes[stop.node]
-  is_all_private = not standing.may_gain() and not has_hearer and latest < lineage.stamp_of_step(0)
+  is_all_private = not standing.may_gain() and not has_hearer and lineage.is_row(latest)
   if is_all_private { return [] }
 
   // All cuts after the node's latest stamp have the same effect, so they can share a visit.

@@ -52,7 +52,7 @@ pub fn Names.note_nested(edit self, stamp: Stamp) { @nested.push_unique(stamp) }
 // the steps between them share an odd one. Only the oldest name of an era can ever be a group's,
 // unless a make comes between them.
 pub fn Names.era(self, lineage: Lineage, stamp: Stamp) -> Int {
-  if stamp < lineage.stamp_of_step(0) { return 0 }
+  if lineage.is_row(stamp) { return 0 }
 
   before = @nested.partition_point(each => each < stamp)
   2 * before + if @nested.get(before) == stamp { 2 } else { 1 }

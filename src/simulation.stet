@@ -21,7 +21,7 @@ pub data Growth { group: Int?, receivers: Nat, added: Nat }
 pub Growth is Json { writes_null = true }
 
 pub data StepCount is Json {
-  step: Int,  // The first is 1.
+  step: Int,  // Its number in a report, which counts from 1.
   refused: Refusal? = none,
   added: Nat,
   removed: Nat,
@@ -109,12 +109,12 @@ pub fn Simulation.remains(self, edit budget: Budget) -> Remains {
   made = makers.count(@trees, @root, edit budget)
   var posted = Nat.zero()
   for maker, count in made {
-    if maker < @lineage.stamp_of_step(0) { posted = posted.add(count) }
+    if @lineage.is_row(maker) { posted = posted.add(count) }
   }
 
   var total = copy posted, steps = List<Tally>()
-  for step in 0..@checkpoints.size {
-    added = made.get(@lineage.stamp_of_step(step)) else Nat.zero()
+  for position in 0..@checkpoints.size {
+    added = made.get(@lineage.stamp_at(position)) else Nat.zero()
     total = total.add(added)
     steps.push(Tally { added, total })
   }
@@ -139,8 +139,8 @@ pub fn Simulation.advance(edit self, script: [Step]) -> StepCount {
     result.removed.value() == 0
   }
 
-  (step, total_before) = (@checkpoints.size + 1, @total())
-  Effect { refused, groups } = take @run_through(script, step)
+  (position, total_before) = (@checkpoints.size, @total())
+  Effect { refused, groups } = take @run_through(script, position)
 
   var added = Nat.zero()
   for growth in groups { added = added.add(growth.added) }
@@ -148,26 +148,24 @@ pub fn Simulation.advance(edit self, script: [Step]) -> StepCount {
   // The groups were counted from the root down, and the total from the leaves up.
   total = @total()
   removed = total_before.add(added).checked_sub(total) else panic("only groups add mounts")
-  may_remove = script[step - 1] is :unmount(_) and refused is none
+  may_remove = script[position] is :unmount(_) and refused is none
   if not may_remove and not removed.is_zero() { panic("only an unmount removes mounts") }
 
   @budget.spend(output: (groups.size + 2) * (64 + 40 * total.limbs.size))
-  StepCount { step, refused, added, removed, total, groups }
+  StepCount { step: position + 1, refused, added, removed, total, groups }
 }
 
-// Runs steps, and earlier ones again if it has to, until `count` have been run. Returns what the
-// last of those did.
-fn Simulation.run_through(edit self, script: [Step], count: Int) -> Effect {
-  claim if succeeds { @checkpoints.size == count }
+// Runs the step at `position`, and earlier ones again if it has to. Returns what that step did.
+fn Simulation.run_through(edit self, script: [Step], position: Int) -> Effect {
+  claim if succeeds { @checkpoints.size == position + 1 }
 
   loop {
     effect = @run(script[@checkpoints.size]) catch Rewind(rewind) {
-      stamp = min(rewind.stamp, @watch_ahead(script[count..]) else rewind.stamp)
-      @rewind_to(stamp - @lineage.stamp_of_step(0))
+      @rewind_to(min(rewind.stamp, @watch_ahead(script[position + 1..]) else rewind.stamp))
       continue
     }
 
-    if @checkpoints.size == count { return effect }
+    if @checkpoints.size == position + 1 { return effect }
   }
 }
 
@@ -186,17 +184,20 @@ fn Simulation.watch_ahead(edit self, steps: [Step]) -> Stamp? {
   stamps.min()
 }
 
-fn Simulation.rewind_to(edit self, step: Int) {
-  @root = @checkpoints[step].root
-  @trees.truncate(@checkpoints[step].node_count, edit @budget)
-  @remaking.truncate(@checkpoints[step].node_count, edit @budget)
-  @lineage.rewind_to(@lineage.stamp_of_step(step))
-  @binds.rewind_to(@lineage.stamp_of_step(step))
-  @checkpoints.truncate(step)
+// Goes back to just before the step `stamp`.
+fn Simulation.rewind_to(edit self, stamp: Stamp) {
+  position = @lineage.position_of(stamp)
+  Checkpoint { root, node_count } = @checkpoints[position]
+  @root = root
+  @trees.truncate(node_count, edit @budget)
+  @remaking.truncate(node_count, edit @budget)
+  @lineage.rewind_to(stamp)
+  @binds.rewind_to(stamp)
+  @checkpoints.truncate(position)
 }
 
 fn Simulation.run(edit self, step: Step) -> Effect {
-  stamp = @lineage.stamp_of_step(@checkpoints.size)
+  stamp = @lineage.stamp_at(@checkpoints.size)
   @checkpoints.push(Checkpoint { root: @root, node_count: @trees.nodes.size })
 
   groups = @apply(step, stamp) catch Refusal(why) { return Effect { refused: why } }

@@ -86,7 +86,7 @@ fn touched_by_make(
   // copy. For each node, this has the earliest stamp that placed one of its mounts. Parents are
   // taken first.
   var placed_by =
-    Map.of_pairs([(target.node, max(target.address.max() else 0, lineage.stamp_of_step(0) - 1))])
+    Map.of_pairs([(target.node, max(target.address.max() else 0, lineage.last_row()))])
   var touched = Set.of(placed_by.values()), waiting = Heap.of([target.node], (a, b) => a > b)
   while waiting.pop((a, b) => a > b) is some(node) {
     placed = placed_by[node]
