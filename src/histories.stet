@@ -3,7 +3,7 @@
 // A mount gains things, such as a group's name, when a step shares it, and makes take them away. A
 // child gains what its parent had when it was attached, and what has come to both of them since.
 import ./budget { Budget }
-import ./lineage { Stamp, Lineage, Remake, end_of_script }
+import ./lineage { Lineage, PastMake, Stamp, end_of_script }
 
 // When a mount had a gain.
 pub data Span {
@@ -37,11 +37,11 @@ pub data History<T> {
 }
 
 // Has the root mount's history follow these makes. Call `arrive` next.
-pub fn History.aim_at(edit self, remakes: [Remake], edit budget: Budget) {
-  budget.spend(work: 10 * remakes.size)
-  for remake in remakes {
-    shares = remake.kind.change is :shared
-    @aims.push(Aim { make: remake.stamp, shares, depth: 0, next: remake.target.first() })
+pub fn History.aim_at(edit self, makes: [PastMake], edit budget: Budget) {
+  budget.spend(work: 10 * makes.size)
+  for make in makes {
+    shares = make.kind.change is :shared
+    @aims.push(Aim { make: make.stamp, shares, depth: 0, next: make.target.first() })
   }
 }
 
@@ -55,15 +55,13 @@ pub fn History.follow(
   edit budget: Budget,
 ) {
   // What makes have added to the source's history has been copied, and will be hashed.
-  budget.spend(
-    work: 2 * parent.size + 10 * @aims.size + 20 * min(@gains.size, lineage.remakes.size)
-  )
+  budget.spend(work: 2 * parent.size + 10 * @aims.size + 20 * min(@gains.size, lineage.makes.size))
   for aim in parent {
     if aim.next != stamp { continue }
 
     budget.spend(work: 30)
     depth = aim.depth + 1
-    @aims.push(Aim { ..aim, depth, next: lineage.remake(aim.make).target.get(depth) })
+    @aims.push(Aim { ..aim, depth, next: lineage.make_of(aim.make).target.get(depth) })
   }
 }
 
@@ -85,7 +83,7 @@ pub fn History.arrive<T, E>(
 ) {
   for aim in @aims.filter(aim => aim.next is none) {
     budget.spend(work: 50 + 4 * @gains.size)
-    (stamp, is_deep) = (aim.make, lineage.remake(aim.make).kind.is_recursive)
+    (stamp, is_deep) = (aim.make, lineage.make_of(aim.make).kind.is_recursive)
     earlier = @gains.find_where(gain => gain.span.since >= stamp) else @gains.size
     if aim.shares {
       span = Span { since: stamp, is_deep }

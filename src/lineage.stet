@@ -32,7 +32,7 @@ pub fn Tie.hears(self) -> GroupId? {
 // in its target.
 pub data Birth { stamp: Stamp, receiver: GroupId?, position: Address }
 
-pub type Origin = posted(PeerGroup) | made(Birth)
+pub type Origin = posted(PeerGroup) | born(Birth)
 pub data Group { origin: Origin, master: GroupId? }
 
 // What a bind or a move attached.
@@ -43,10 +43,10 @@ pub data Attachment {
 }
 
 // A make that was carried out.
-pub data Remake { stamp: Stamp, kind: Kind, target: Address }
+pub data PastMake { stamp: Stamp, kind: Kind, target: Address }
 
 // Whether it named the mount that was then at `address`.
-fn Remake.names(self, address: [Stamp]) -> Bool {
+fn PastMake.names(self, address: [Stamp]) -> Bool {
   address.first_items(@target.size) == @target
     and (@kind.is_recursive or address.size == @target.size)
 }
@@ -58,8 +58,8 @@ pub type Lineage {
   pub readonly groups: List<Group>,  // Each comes after its master, and posted ones first.
   pub readonly posted: List<Tie>,    // By row.
   pub readonly attachments: Map<Stamp, Attachment> = Map(),
-  pub readonly remakes: List<Remake> = [],  // Those so far, in order.
-  made: Map<Birth, GroupId> = Map(),
+  pub readonly makes: List<PastMake> = [],  // Those so far, in order.
+  born: Map<Birth, GroupId> = Map(),
   traced: Map<Address, Identity> = Map(),  // As each was when it came to its address.
   numbered: Map<GroupId, Int> = Map(),
   free_numbers: Numbers,
@@ -101,16 +101,16 @@ pub fn Lineage.record(edit self, stamp: Stamp, take attachment: Attachment) {
   @attachments[stamp] = attachment
 }
 
-pub fn Lineage.record_remake(edit self, take remake: Remake) { @remakes.push(remake) }
+pub fn Lineage.record_make(edit self, take make: PastMake) { @makes.push(make) }
 
 // Forgets the makes from the step `stamp` on, until they're run again.
-pub fn Lineage.rewind_to(edit self, stamp: Stamp) { @remakes.truncate(@remakes_before(stamp).size) }
+pub fn Lineage.rewind_to(edit self, stamp: Stamp) { @makes.truncate(@makes_before(stamp).size) }
 
-pub fn Lineage.remakes_before(self, stamp: Stamp) -> [Remake] {
-  @remakes[..@remakes.partition_point(remake => remake.stamp < stamp)]
+pub fn Lineage.makes_before(self, stamp: Stamp) -> [PastMake] {
+  @makes[..@makes.partition_point(make => make.stamp < stamp)]
 }
 
-pub fn Lineage.remake(self, stamp: Stamp) -> read Remake { @remakes[@remakes_before(stamp).size] }
+pub fn Lineage.make_of(self, stamp: Stamp) -> read PastMake { @makes[@makes_before(stamp).size] }
 
 // A stamp that's after every step's.
 pub const end_of_script: Stamp = u32.max_value()
@@ -133,16 +133,16 @@ fn Lineage.trace_before(edit self, address: [Stamp], end: Stamp, edit budget: Bu
 
   // The makes that named it, latest first. Those before one that cut all its ties don't matter.
   var named = List<Int>()
-  for at in reverse @remakes_before(stamp).size..@remakes_before(end).size {
-    budget.spend(work: 3 + @remakes[at].target.size / 8)
-    if not @remakes[at].names(address) { continue }
+  for at in reverse @makes_before(stamp).size..@makes_before(end).size {
+    budget.spend(work: 3 + @makes[at].target.size / 8)
+    if not @makes[at].names(address) { continue }
 
     named.push(at)
-    if @remakes[at].kind.change is :private | :unbindable { break }
+    if @makes[at].kind.change is :private | :unbindable { break }
   }
 
   for at in named.reversed() {
-    identity.tie = @remade(identity.tie, at, address, edit budget)
+    identity.tie = @after_make(identity.tie, at, address, edit budget)
   }
 
   identity
@@ -150,13 +150,13 @@ fn Lineage.trace_before(edit self, address: [Stamp], end: Stamp, edit budget: Bu
 
 // What the make at `at` does to the tie of the mount at `address`. A group that this leaves with no
 // members is kept, since its slaves still get what its master sends.
-fn Lineage.remade(edit self, tie: Tie, at: Int, address: [Stamp], edit budget: Budget) -> Tie {
-  match @remakes[at].kind.change {
+fn Lineage.after_make(edit self, tie: Tie, at: Int, address: [Stamp], edit budget: Budget) -> Tie {
+  match @makes[at].kind.change {
     :shared => {
       if tie is :member(_) { return tie }
 
-      position = copy address[@remakes[at].target.size..]
-      birth = Birth { stamp: @remakes[at].stamp, receiver: none, position }
+      position = copy address[@makes[at].target.size..]
+      birth = Birth { stamp: @makes[at].stamp, receiver: none, position }
       :member(@group_for(birth, tie.hears(), edit budget))
     }
     :slave => if tie is :member(group) { :slave(group) } else { tie }
@@ -243,7 +243,7 @@ fn Lineage.relay(
 ) -> GroupId {
   var chain = List<GroupId>(), upstream = receiver, group = joined
   while upstream != destination {
-    if @made.get(Birth { stamp, receiver: upstream, position: copy position }) is some(known) {
+    if @born.get(Birth { stamp, receiver: upstream, position: copy position }) is some(known) {
       group = known
       break
     }
@@ -261,11 +261,11 @@ fn Lineage.relay(
 
 fn Lineage.group_for(edit self, birth: Birth, master: GroupId?, edit budget: Budget) -> GroupId {
   budget.spend(work: 50 + 4 * birth.position.size)
-  if @made.get(birth) is some(known) { return known }
+  if @born.get(birth) is some(known) { return known }
 
   budget.spend(memory: 192 + 8 * birth.position.size)
   id = GroupId(@groups.size)
-  @groups.push(Group { origin: :made(birth), master })
-  @made[birth] = id
+  @groups.push(Group { origin: :born(birth), master })
+  @born[birth] = id
   id
 }

@@ -2,7 +2,7 @@
 // mount receives from. There may be too many of both to visit, so this goes by the groups' names.
 import ./budget { Budget }
 import ./histories { Gain, History }
-import ./lineage { GroupId, Stamp, Lineage, Remake }
+import ./lineage { GroupId, Lineage, PastMake, Stamp }
 import ./losses { LossId, Losses }
 import ./names { Name, Names, Standing, own_label, own_name }
 import ./trees { Edge, Node, NodeId, Place, Shape, Spot, Trees }
@@ -20,7 +20,7 @@ pub fn bytes_of(heard: Heard) -> Int {
 }
 
 // What's lost under each posted group and each make that a name starts with.
-data Gathered { posted: Map<GroupId, LossId> = Map(), remade: Map<Stamp, LossId> = Map() }
+data Gathered { by_group: Map<GroupId, LossId> = Map(), by_make: Map<Stamp, LossId> = Map() }
 
 pub type Losers {
   losses: Losses,
@@ -29,7 +29,7 @@ pub type Losers {
   // For each posted group, the nearest one at or upstream of it whose name leads to a loss.
   nearest: List<GroupId?>,
   gathered: Gathered,
-  remakes: List<Remake>,  // Those that change what a mount hears of these losses.
+  makes: List<PastMake>,  // Those that change what a mount hears of these losses.
   by_source: Map<Stamp, Heard> = Map(),
 }
 
@@ -52,7 +52,7 @@ pub fn find(
   standing = names.at(lineage, named.address, edit budget)
   _ = search.visit(trees, lineage, edit names, top, standing, edit budget)
   gathered = search.gather(names, edit budget)
-  if gathered.posted.is_empty() and gathered.remade.is_empty() { return none }
+  if gathered.by_group.is_empty() and gathered.by_make.is_empty() { return none }
 
   budget.spend(work: 8 * lineage.groups.size + trees.places.size / 8)
   var is_lost = List.filled(trees.places.size, false), nearest = List<GroupId?>()
@@ -61,19 +61,19 @@ pub fn find(
   }
 
   for id: GroupId, group in lineage.groups {
-    if group.origin is :made(_) { break }  // Those come after all that were posted.
+    if group.origin is :born(_) { break }  // Those come after all that were posted.
     upstream = if group.master is some(master) { nearest[Int(master)] } else { none }
-    nearest.push(if gathered.posted.has(id) { id } else { upstream })
+    nearest.push(if gathered.by_group.has(id) { id } else { upstream })
   }
 
-  budget.spend(work: lineage.remakes.sum(remake => 30 + remake.target.size))
-  remakes = lineage.remakes.filter(remake => match remake.kind.change {
-    :shared => gathered.remade.has(remake.stamp)
+  budget.spend(work: lineage.makes.sum(make => 30 + make.target.size))
+  makes = lineage.makes.filter(make => match make.kind.change {
+    :shared => gathered.by_make.has(make.stamp)
     :slave => false
     :private | :unbindable => true
   })
 
-  Losers { losses: search.losses, is_lost, nearest, gathered, remakes }
+  Losers { losses: search.losses, is_lost, nearest, gathered, makes }
 }
 
 pub fn Losers.is_lost_anywhere(self, place: Place) -> Bool { @is_lost[Int(place)] }
@@ -95,7 +95,7 @@ pub fn Losers.at(
   edit budget: Budget,
 ) -> Heard {
   var heard = @of_source(lineage, 0, edit budget)
-  heard.aim_at(@remakes[..@remakes.partition_point(remake => remake.stamp < end)], edit budget)
+  heard.aim_at(@makes[..@makes.partition_point(make => make.stamp < end)], edit budget)
   @arrive(lineage, edit heard, edit budget)
   for stamp in address { heard = @across(lineage, heard, stamp, edit budget) }
   heard
@@ -138,7 +138,7 @@ pub fn Losers.across(
 }
 
 fn Losers.arrive(self, lineage: Lineage, edit heard: Heard, edit budget: Budget) {
-  heard.arrive(lineage, edit budget, (make, _) => [@gathered.remade[make]])
+  heard.arrive(lineage, edit budget, (make, _) => [@gathered.by_make[make]])
 }
 
 // What a posted row hears, or the mount that a step copied or moved.
@@ -147,7 +147,7 @@ pub fn Losers.of_source(edit self, lineage: Lineage, stamp: Stamp, edit budget: 
     var ids = List<LossId>(), upstream = tie.hears()
     while upstream is some(own) and @nearest[Int(own)] is some(group) {
       budget.spend(work: 10)
-      ids.push(@gathered.posted[group])
+      ids.push(@gathered.by_group[group])
       upstream = lineage.groups[group].master
     }
 
@@ -263,8 +263,8 @@ fn Search.gather(edit self, names: Names, edit budget: Budget) -> Gathered {
     budget.spend(work: 100)
     id = @losses.union(@entered[name], edit budget)
     match names.spellings[name] {
-      :posted(group) => found.posted[group] = id
-      :remade(stamp) => found.remade[stamp] = id
+      :posted(group) => found.by_group[group] = id
+      :make(stamp) => found.by_make[stamp] = id
       :extended(above, stamp) => @enter(above, @losses.add([], [(stamp, id)], edit budget))
     }
   }

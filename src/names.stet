@@ -7,10 +7,10 @@
 // source.
 import ./budget { Budget }
 import ./histories { Gain, History }
-import ./lineage { GroupId, Stamp, Lineage, end_of_script }
+import ./lineage { GroupId, Lineage, Stamp, end_of_script }
 
 pub type Name = index of Names.spellings
-pub type Spelling = posted(GroupId) | remade(Stamp) | extended(Name, Stamp)
+pub type Spelling = posted(GroupId) | make(Stamp) | extended(Name, Stamp)
 
 // A name that a mount has. There are too many to keep, so `name` is none unless it has been spelled
 // out. `era` is that of its latest stamp.
@@ -129,7 +129,7 @@ pub fn Names.origin(
 
 fn Names.arrive(edit self, lineage: Lineage, edit standing: Standing, edit budget: Budget) {
   standing.arrive(lineage, edit budget, (make, left) => {
-    Label { era: @era(lineage, make), name: @spell(:remade(make), edit left) }
+    Label { era: @era(lineage, make), name: @spell(:make(make), edit left) }
   })
 }
 
@@ -142,7 +142,7 @@ fn Names.spell_out(
   edit budget: Budget,
 ) -> Standing {
   var standing = @of_source(lineage, 0, edit budget)
-  standing.aim_at(lineage.remakes_before(end), edit budget)
+  standing.aim_at(lineage.makes_before(end), edit budget)
   @arrive(lineage, edit standing, edit budget)
   for stamp in address {
     standing = @across(lineage, standing, stamp, edit budget, spells_out: true)
@@ -168,14 +168,14 @@ fn Names.of_source(edit self, lineage: Lineage, stamp: Stamp, edit budget: Budge
 }
 
 fn Names.of_group(edit self, lineage: Lineage, group: GroupId, edit budget: Budget) -> Name {
-  :made(birth) = lineage.groups[group].origin else return @spell(:posted(group), edit budget)
+  :born(birth) = lineage.groups[group].origin else return @spell(:posted(group), edit budget)
 
   // allow(may-not-terminate): a receiver is older than the groups of its copies.
   var name = @spell(
     if birth.receiver is some(receiver) {
       :extended(@of_group(lineage, receiver, edit budget), birth.stamp)
     } else {
-      :remade(birth.stamp)
+      :make(birth.stamp)
     },
     edit budget,
   )

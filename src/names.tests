@@ -1,5 +1,5 @@
 import ./hosts { Host }
-import ./lineage { Address, Attachment, Remake }
+import ./lineage { Address, Attachment, PastMake }
 import ./samples { mount, peer, root_mount, slave_of }
 import ./scripts { Kind }
 
@@ -76,11 +76,11 @@ test "a mount is named by its group after any two makes, and so are its copies" 
 
   // An unbindable mount would have no copies to name.
   first = each(Kind.all.filter(kind => kind.change is not :unbindable))
-  lineage.record_remake(Remake { stamp: 8, kind: first, target: source[each(0, 1)] })
+  lineage.record_make(PastMake { stamp: 8, kind: first, target: source[each(0, 1)] })
   receiver: Stamp = each(1, 4)
   lineage.record(9, Attachment { source: [5], group: lineage.group_at([1]) })
   target: Address = [receiver, 9, 6]
-  lineage.record_remake(Remake { stamp: 10, kind: each(Kind.all), target: target[..each(1, 3)] })
+  lineage.record_make(PastMake { stamp: 10, kind: each(Kind.all), target: target[..each(1, 3)] })
   check(edit names, edit lineage, source)
   for at in [Stamp(1), 2, 3, 4] {
     check(edit names, edit lineage, [[at, 9], [at, 9, 6], [at, 9, 6, 7]])
@@ -90,8 +90,8 @@ test "a mount is named by its group after any two makes, and so are its copies" 
 test "a mount that has left its group still names what it received there" {
   var names = Names(), lineage = posted()
   lineage.record(8, Attachment { source: [5], group: lineage.group_at([1]) })
-  lineage.record_remake(Remake { stamp: 9, kind: :private, target: [1] })
-  lineage.record_remake(Remake { stamp: 10, kind: :shared, target: [1] })
+  lineage.record_make(PastMake { stamp: 9, kind: :private, target: [1] })
+  lineage.record_make(PastMake { stamp: 10, kind: :shared, target: [1] })
   lineage.record(11, Attachment { source: [5], group: lineage.group_at([1]) })
   expect lineage.group_at([1, 8]) == lineage.group_at([2, 8])
   check(edit names, edit lineage, [[1], [1, 8], [1, 8, 6, 7], [1, 11], [1, 11, 6, 7]])

@@ -2,7 +2,7 @@
 // the number of nodes, and not on the number of mounts that they stand for.
 import big { Nat }
 import ./budget { Budget }
-import ./lineage { GroupId, Stamp, Lineage }
+import ./lineage { GroupId, Lineage, Stamp }
 import ./paths
 import ./trees { Edge, NodeId, Place, Shape, Trees }
 
@@ -16,7 +16,7 @@ pub fn Watches.new() -> Watches { Watches { by_step: Map() } }
 // Starts to watch `group`. If it wasn't watched, returns the first step that has to be run again.
 pub fn Watches.add(edit self, lineage: Lineage, group: GroupId) -> Stamp? {
   var next = group, earliest: Stamp? = none
-  while lineage.groups[next].origin is :made(birth) {
+  while lineage.groups[next].origin is :born(birth) {
     edit watched = @by_step.get_or_insert(birth.stamp, Set())
     if watched.has(next) { break }
 
@@ -44,7 +44,7 @@ pub fn Watches.mark(
 
   var marked = tree
   for group in watched {
-    :made(birth) = lineage.groups[group].origin else panic("posted groups aren't added")
+    :born(birth) = lineage.groups[group].origin else panic("posted groups aren't added")
     if birth.receiver != receiver { continue }
 
     shape = Shape { ..trees.nodes[trees.node_at(marked, birth.position)].shape, hears: group }

@@ -3,14 +3,14 @@ import big { Nat }
 import json { Json }
 import ./budget { Budget }
 import ./copies
+import ./creators
 import ./hosts { Host, Mount }
-import ./lineage { Attachment, GroupId, Stamp, Lineage, Remake }
+import ./lineage { Attachment, GroupId, Lineage, PastMake, Stamp }
 import ./listing
 import ./losers
-import ./makers
+import ./makes { Rewrites }
 import ./names { Names }
 import ./propagation { Reach, Watches }
-import ./remaking { Remaking }
 import ./scripts { Make, Refusal, Step, Transfer }
 import ./trees { Edge, Move, NodeId, Shape, Spot, Trees, count_is_exact, unbindable_is_exact }
 import ./undoing { Binds }
@@ -56,7 +56,7 @@ pub type Simulation {
   trees: Trees,
   watches: Watches,
   names: Names,
-  remaking: Remaking = Remaking(),
+  rewrites: Rewrites = Rewrites(),
   binds: Binds = Binds(),
   budget: Budget,
   root: NodeId,
@@ -106,10 +106,10 @@ pub fn Simulation.build(edit self) -> List<Mount> {
 pub fn Simulation.remains(self, edit budget: Budget) -> Remains {
   claim if succeeds { result.steps.size == @steps_run() }
 
-  made = makers.count(@trees, @root, edit budget)
+  made = creators.count(@trees, @root, edit budget)
   var posted = Nat.zero()
-  for maker, count in made {
-    if @lineage.is_row(maker) { posted = posted.add(count) }
+  for creator, count in made {
+    if @lineage.is_row(creator) { posted = posted.add(count) }
   }
 
   var total = copy posted, steps = List<Tally>()
@@ -119,7 +119,7 @@ pub fn Simulation.remains(self, edit budget: Budget) -> Remains {
     steps.push(Tally { added, total })
   }
 
-  if total != @total() { panic("each mount has one maker") }
+  if total != @total() { panic("each mount has one creator") }
   Remains { posted, steps }
 }
 
@@ -190,7 +190,7 @@ fn Simulation.rewind_to(edit self, stamp: Stamp) {
   Checkpoint { root, node_count } = @checkpoints[position]
   @root = root
   @trees.truncate(node_count, edit @budget)
-  @remaking.truncate(node_count, edit @budget)
+  @rewrites.truncate(node_count, edit @budget)
   @lineage.rewind_to(stamp)
   @binds.rewind_to(stamp)
   @checkpoints.truncate(position)
@@ -265,7 +265,7 @@ fn Simulation.move(edit self, transfer: Transfer, stamp: Stamp) -> List<Growth> 
   }
 
   @lineage.record(stamp, Attachment { source: source.address, group, moved_to: target.address })
-  move = Move { stamp, maker: makers.of(@trees, @root, source.address) }
+  move = Move { stamp, creator: creators.of(@trees, @root, source.address) }
 
   shared = group else {
     @root = without_source
@@ -298,8 +298,8 @@ fn Simulation.make(edit self, make: Make, stamp: Stamp) {
   if not @trees.is_mount_root(target) { fail Refusal.not_a_mount_point }
 
   @binds.note_make(@trees, @lineage, stamp, target, make.kind.is_recursive, edit @budget)
-  @lineage.record_remake(Remake { stamp, kind: make.kind, target: target.address })
-  changed = @remaking.apply(edit @trees, target.node, make.kind, edit @budget)
+  @lineage.record_make(PastMake { stamp, kind: make.kind, target: target.address })
+  changed = @rewrites.apply(edit @trees, target.node, make.kind, edit @budget)
   marked = @watches.mark(edit @trees, @lineage, changed, stamp, none, edit @budget)
   if marked != target.node {
     @root = @trees.replace(@root, target.address, marked, edit @budget)

@@ -10,7 +10,7 @@ part meaning
 import big { Nat }
 import ./budget { Budget }
 import ./hosts { Host }
-import ./lineage { Address, GroupId, Stamp, Lineage, Tie }
+import ./lineage { Address, GroupId, Lineage, Stamp, Tie }
 import ./paths
 
 pub type NodeId = index of Trees.nodes
@@ -23,9 +23,9 @@ pub data Edge { place: Place, stamp: Stamp, node: NodeId }
 // A node that's `unmounted` isn't a mount. It only keeps the address of the stack on its root.
 pub type Presence = mounted | unmounted
 
-// The step `stamp` moved a mount that `maker` had made. That's only true across the edge with this
-// stamp, since a bind of the mount copies its shape.
-pub data Move { stamp: Stamp, maker: Stamp }
+// The step `stamp` moved a mount that `creator` had created. That's only true across the edge with
+// this stamp, since a bind of the mount copies its shape.
+pub data Move { stamp: Stamp, creator: Stamp }
 
 pub data Shape {
   row: Int,  // The posted mount that this is, or is descended from.

@@ -4,7 +4,7 @@
 // A make leaves no trace in a tree, so the binds that it touches are noted as it runs. Any other
 // touch is found in the tree, when the bind's target is unmounted.
 import ./budget { Budget }
-import ./lineage { Stamp, Lineage }
+import ./lineage { Lineage, Stamp }
 import ./trees { Edge, NodeId, Shape, Spot, Trees }
 
 // A bind that took the tree from `before` to `after`. `touched_by` is the first make to touch it.

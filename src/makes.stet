@@ -6,14 +6,14 @@ import ./trees { Node, NodeId, Shape, Trees }
 
 // What recursive makes have turned each node into. It's kept from step to step, so that the copies
 // of a tree still share their nodes when each has been changed in the same way.
-pub type Remaking { done: Map<(NodeId, Change), NodeId> = Map() }
+pub type Rewrites { done: Map<(NodeId, Change), NodeId> = Map() }
 
-pub fn Remaking.new() -> Remaking { Remaking {} }
+pub fn Rewrites.new() -> Rewrites { Rewrites {} }
 
 const entry_bytes = 32
 
 // Returns `node` as a make of this kind leaves it.
-pub fn Remaking.apply(
+pub fn Rewrites.apply(
   edit self,
   edit trees: Trees,
   node: NodeId,
@@ -27,13 +27,13 @@ pub fn Remaking.apply(
 }
 
 // Call this when the trees forget all but their first `size` nodes.
-pub fn Remaking.truncate(edit self, size: Size, edit budget: Budget) {
+pub fn Rewrites.truncate(edit self, size: Size, edit budget: Budget) {
   budget.spend(work: 20 * @done.size)
   budget.memory += entry_bytes * @done.count((_, new) => Int(new) >= size)
   @done.retain((_, new) => Int(new) < size)
 }
 
-fn Remaking.visit(
+fn Rewrites.visit(
   edit self,
   edit trees: Trees,
   node: NodeId,
