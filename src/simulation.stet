@@ -7,7 +7,6 @@ import ./creators
 import ./hosts { Host, Mount }
 import ./lineage { Attachment, GroupId, Lineage, PastMake, Stamp }
 import ./listing
-import ./losers
 import ./makes { Rewrites }
 import ./names { Names }
 import ./propagation { Reach, Watches }
@@ -210,7 +209,15 @@ fn Simulation.apply(edit self, step: Step, stamp: Stamp) -> List<Growth> {
     :rbind(transfer) => @bind(transfer, stamp, is_recursive: true)
     :move(transfer) => @move(transfer, stamp)
     :unmount(removal) => {
-      @unmount(removal.target)
+      @root = unmounting.apply(
+        edit @trees,
+        @lineage,
+        edit @names,
+        @binds,
+        @root,
+        removal.target,
+        edit @budget,
+      )
       []
     }
     :make(make) => {
@@ -304,25 +311,6 @@ fn Simulation.make(edit self, make: Make, stamp: Stamp) {
   if marked != target.node {
     @root = @trees.replace(@root, target.address, marked, edit @budget)
   }
-}
-
-fn Simulation.unmount(edit self, path: Str) {
-  target = @trees.find_top(@root, path, edit @budget)
-  if @binds.undo(edit @trees, @root, path, target, edit @budget) is some(root) {
-    @root = root
-    return
-  }
-
-  if not @trees.is_mount_point(target) { fail Refusal.not_a_mount_point }
-
-  @root = @trees.replace(@root, target.address, none, edit @budget)
-
-  parent = @trees.find_top(@root, path, edit @budget)
-  if losers.find(edit @trees, @lineage, edit @names, target, parent, edit @budget) is some(found) {
-    @root = unmounting.spread(edit @trees, @lineage, @root, found, edit @budget)
-  }
-
-  @budget.free_scratch()
 }
 
 // Returns the peer group of the mount at `spot`, if it's shared. Fails with a Rewind unless the

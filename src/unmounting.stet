@@ -1,14 +1,57 @@
-// Carries an unmount to the mounts that receive it, as Linux does for `umount -l`.
+// An unmount, from start to end. Unless it undoes an untouched bind, it's Linux's `umount -l`.
 //
 // Each mount that's unmounted has candidates, which are the mounts at the same folder on all that
-// receive from its parent. A candidate goes unless something inside it stays.
+// receive from its parent. A candidate goes unless something inside it stays. There may be too many
+// mounts to take one at a time, so `apply` walks the shared nodes twice: first the unmounted tree,
+// for the groups that lose a mount (src/losers.stet), and then the rest, for their candidates.
+//
+// The comments here and in the files that help all use one example, which is also a test. Its
+// numbers are stamps.
+//
+//   0 /        private        5 rbind /src /a/m      This adds /a/m, /a/m/k, /b/m and /b/m/k.
+//   1 /a       in group 1     6 rbind /a/m /c        /c is a peer of /a/m, and /c/k of /a/m/k.
+//   2 /b       in group 1     7 make private /b/m    This touches the bind 5.
+//   3 /src     private        8 unmount /a/m
+//   4 /src/k   private
+//
+// Step 8 takes /a/m and /a/m/k. So group 1 loses a mount at /m, and /a/m's group loses one at /k.
+// /c is in that group, so /c/k is a candidate, and goes. /b/m is one too. But it has left that
+// group, so /b/m/k isn't one, and both stay.
 import ./budget { Budget }
 import ./lineage { Lineage, end_of_script }
 import ./losers { Heard, Losers, bytes_of, size_of }
+import ./names { Names }
+import ./scripts { Refusal }
 import ./trees { Edge, NodeId, Shape, Trees }
+import ./undoing { Binds }
+
+// Returns the tree that's left of `root` when `path` is unmounted.
+pub fn apply(
+  edit trees: Trees,
+  lineage: Lineage,
+  edit names: Names,
+  binds: Binds,
+  root: NodeId,
+  path: Str,
+  edit budget: Budget,
+) -> NodeId {
+  target = trees.find_top(root, path, edit budget)
+  if binds.undo(edit trees, root, path, target, edit budget) is some(undone) { return undone }
+  if not trees.is_mount_point(target) { fail Refusal.not_a_mount_point }
+
+  // Once the target has been taken off, its path leads to the mount that it was on.
+  var left = trees.replace(root, target.address, none, edit budget)
+  parent = trees.find_top(left, path, edit budget)
+  if losers.find(edit trees, lineage, edit names, target, parent, edit budget) is some(found) {
+    left = withdraw(edit trees, lineage, left, found, edit budget)
+  }
+
+  budget.free_scratch()
+  left
+}
 
 // Returns a tree like `root` without the candidates that go.
-pub fn spread(
+fn withdraw(
   edit trees: Trees,
   lineage: Lineage,
   root: NodeId,

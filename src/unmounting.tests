@@ -3,10 +3,16 @@ import big { Nat }
 import ./hosts { Propagation }
 import ./runs { checked_paths, lines_of, run }
 import ./samples {
-  bind, copy_lowered, master_and_slave, mount, move, peer, rbind, root_mount, self_binds,
-  shared_dev, slave_of, two_relays, unmount, with_lowest,
+  bind, copy_lowered, make, master_and_slave, mount, move, peer, rbind, root_mount, self_binds,
+  shared_dev, slave_of, two_peers, two_relays, unmount, with_lowest,
 }
 import ./scripts { Refusal, Step }
+
+test "the example in src/unmounting.stet takes /c/k, and leaves the copy that was made private" {
+  table = two_peers() + [mount(4, 1, "/src", :private), mount(5, 4, "/src/k", :private)]
+  script = [rbind("/src", "/a/m"), rbind("/a/m", "/c"), make(:private, "/b/m"), unmount("/a/m")]
+  expect checked_paths(table, script) == "/ /a /b /b/m /b/m/k /c /src /src/k"
+}
 
 test "an unmount takes its copies too, except one that has mounts of its own" {
   table = [
