@@ -99,6 +99,10 @@ pub fn History.arrive<T, E>(
   @aims.retain(aim => aim.next is not none and aim.make > @cut)
 }
 
+// Forgets what can't matter to a node whose highest stamp is `latest`. All cuts after that have the
+// same effect on it, so their mounts can share a visit.
+pub fn History.limit_to(edit self, latest: Stamp) { @cut = min(@cut, latest + 1) }
+
 // Whether this mount, or one inside it, may have gained anything but from the edges in between.
 pub fn History.may_gain(self) -> Bool { not @gains.is_empty() or @aims.any(aim => aim.shares) }
 

@@ -209,8 +209,7 @@ fn Search.visit(
   is_all_private = not standing.may_gain() and not has_hearer and lineage.is_row(latest)
   if is_all_private { return [] }
 
-  // All cuts after the node's latest stamp have the same effect, so they can share a visit.
-  standing.cut = min(standing.cut, latest + 1)
+  standing.limit_to(latest)
   if @done.get((stop, standing)) is some(known) { return known }
 
   labels = standing.gains

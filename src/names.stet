@@ -12,13 +12,26 @@ import ./lineage { GroupId, Lineage, Stamp, end_of_script }
 pub type Name = index of Names.spellings
 pub type Spelling = posted(GroupId) | make(Stamp) | extended(Name, Stamp)
 
+// A stretch of stamps. Only the oldest name that a mount gets in an era can ever be its group's,
+// unless a make comes between them, so a walk keeps just that one.
+//
+// The posted table is an era by itself, and so is each nested move. The ordinary steps that follow
+// one of those, up to the next, share an era. Eras are ordered by time.
+pub data Era { nested_moves: u32, has_ordinary_steps: Bool }
+pub Era is Ordered
+
+const posted_era = Era { nested_moves: 0, has_ordinary_steps: false }
+
 // A name that a mount has. There are too many to keep, so `name` is none unless it has been spelled
 // out. `era` is that of its latest stamp.
-pub data Label { era: Int, name: Name? }
+pub data Label { era: Era, name: Name? }
 
-// The era of the name that this gives the child at an edge of `era`, if it gives one.
-pub fn Label.era_across(self, era: Int) -> Int? {
-  if era == @era and era % 2 == 0 { none } else { max(era, @era) }
+// The era of the name that this gives the child at an edge of `era`, if it gives one. A name that
+// the posted table gave says nothing of the posted mounts inside, and nor does one from a nested
+// move about the copies that it put inside.
+fn Label.era_across(self, era: Era) -> Era? {
+  if era == @era and not era.has_ordinary_steps { return none }
+  if era > @era { era } else { @era }
 }
 
 // What a walk knows of a mount. Each step that shares it offers it a name, and the oldest that
@@ -44,18 +57,14 @@ pub type Names {
 
 pub fn Names.new() -> Names { Names {} }
 
-// Notes that the step `stamp` moved a tree that received copies of itself.
+// Notes that the step `stamp` was a nested move, which is of a tree that received copies of itself.
 pub fn Names.note_nested(edit self, stamp: Stamp) { @nested.push_unique(stamp) }
 
-// A name that the posted table gave says nothing of the posted mounts inside, and nor does one from
-// a nested move about the copies that it put inside. Each of those has an even era to itself, and
-// the steps between them share an odd one. Only the oldest name of an era can ever be a group's,
-// unless a make comes between them.
-pub fn Names.era(self, lineage: Lineage, stamp: Stamp) -> Int {
-  if lineage.is_row(stamp) { return 0 }
+fn Names.era(self, lineage: Lineage, stamp: Stamp) -> Era {
+  if lineage.is_row(stamp) { return posted_era }
 
-  before = @nested.partition_point(each => each < stamp)
-  2 * before + if @nested.get(before) == stamp { 2 } else { 1 }
+  so_far = @nested.partition_point(each => each <= stamp)
+  Era { nested_moves: u32(so_far), has_ordinary_steps: @nested.get(so_far - 1) != stamp }
 }
 
 // The standing of the mount at `address`, with all its names spelled out. Start a walk with this.
@@ -155,7 +164,7 @@ fn Names.spell_out(
 fn Names.of_source(edit self, lineage: Lineage, stamp: Stamp, edit budget: Budget) -> Standing {
   if lineage.posted.get(stamp) is some(tie) {
     :member(group) = tie else return Standing {}
-    label = Label { era: 0, name: @spell(:posted(group), edit budget) }
+    label = Label { era: posted_era, name: @spell(:posted(group), edit budget) }
     return Standing { gains: [Gain { value: label }] }
   }
 

@@ -67,7 +67,8 @@ test "a walk only spells out the names that steps have landed in" {
     standing = names.across(lineage, standing, stamp, edit budget)
   }
 
-  expect standing.gains == [Gain { value: Label { era: 1, name: none } }]
+  era = Era { nested_moves: 0, has_ordinary_steps: true }
+  expect standing.gains == [Gain { value: Label { era, name: none } }]
 }
 
 test "a mount is named by its group after any two makes, and so are its copies" {

@@ -153,8 +153,7 @@ fn Withdrawal.visit(
         is_candidate: below.is_next_candidate,
       }
 
-      // All cuts after the node's latest stamp have the same effect, so they can share a visit.
-      next.heard.cut = min(next.heard.cut, trees.nodes[edge.node].latest + 1)
+      next.heard.limit_to(trees.nodes[edge.node].latest)
 
       // allow(may-not-terminate): a child is older than its parent, and a tree's height is limited.
       below = @visit(edit trees, lineage, next, edit budget)
