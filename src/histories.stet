@@ -2,10 +2,13 @@
 //
 // A mount gains things, such as a group's name, when a step shares it, and makes take them away. A
 // child gains what its parent had when it was attached, and what has come to both of them since.
+//
+// The examples go on from the one in src/unmounting.stet.
 import ./budget { Budget }
 import ./lineage { Lineage, PastMake, Stamp, end_of_script }
 
-// When a mount had a gain.
+// When a mount had a gain. /b/m gained its group's name at 5, and has that `until` the make 7. The
+// span still reaches /b/m/k, whose edge, 4, is older than that.
 pub data Span {
   // Of the makes that the walk is following, just those after this stamp came after the gain. It's
   // no more exact than that, so that mounts with different pasts can share a visit.
@@ -21,12 +24,16 @@ pub fn Span.reaches(self, stamp: Stamp) -> Bool { stamp < @until and (@is_deep o
 // Whether the mount itself still has the gain.
 pub fn Span.lasts(self) -> Bool { @until == end_of_script }
 
+// One thing that a mount has gained, and when. The walk of an unmounted tree gains names
+// (names.Standing), and the walk of the rest gains losses (losers.Heard).
 pub data Gain<T> { value: T, span: Span = Span {} }
 
-// A make whose target is `depth` stamps down from its root, and then across the edge `next`.
-// There's no `next` once the walk is at the target.
+// A make whose target the walk is on its way to. The walk is `depth` edges down from the root, and
+// the way goes on across the edge `next`. The make 7's target, /b/m, has the address [2, 5]. So its
+// `next` is 2 at the root, 5 at /b, and none at /b/m, where it's carried out.
 pub data Aim { make: Stamp, shares: Bool, depth: Int, next: Stamp? }
 
+// What a walk carries from a mount to its children.
 pub data History<T> {
   gains: List<Gain<T>> = [],  // Oldest first.
 

@@ -1,5 +1,7 @@
 // Finds the groups that lose a mount when a tree is unmounted, and tells which of them any other
 // mount receives from. There may be too many of both to visit, so this goes by the groups' names.
+//
+// The examples go on from the one in src/unmounting.stet.
 import ./budget { Budget }
 import ./histories { Gain, History }
 import ./lineage { GroupId, Lineage, PastMake, Stamp }
@@ -10,11 +12,15 @@ import ./trees { Edge, Node, NodeId, Place, Shape, Spot, Trees }
 // What a mount receives, as the losses under the names of its own group and of those upstream.
 // Each gain is sorted, and leaves out the names that lead to no loss. Only a make that takes the
 // mount from its master takes them away.
+//
+// /b hears the loss of /m under "group 1", and /c hears that of /k under "group 1, 5". /b/m heard
+// that too until the make 7, so it has no candidate at /k.
 pub type Heard = History<List<LossId>>
 
 pub fn size_of(heard: Heard) -> Int { heard.gains.sum(gain => gain.value.size) }
 
-// Without makes there's at most one gain, which is paid for with whatever keeps it.
+// The bytes that it takes to keep. Each caller adds a fixed charge, which covers the first gain's
+// list and span.
 pub fn bytes_of(heard: Heard) -> Int {
   4 * size_of(heard) + 56 * max(heard.gains.size - 1, 0) + heard.aim_bytes()
 }

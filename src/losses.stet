@@ -6,7 +6,8 @@ import ./trees { Place }
 
 pub type LossId = index of Losses.all
 
-// What's lost by the group of one name, and by those whose names go on from it. Both are sorted.
+// What's lost by the group of one name, and by those whose names go on from it. Both are sorted. In
+// src/unmounting.stet's example, group 1's has the place /m, and at 5 leads to one with /k.
 pub data Loss { places: List<Place>, next: List<(Stamp, LossId)> }
 
 pub type Losses {

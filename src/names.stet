@@ -5,6 +5,9 @@
 // its birth: the name of the receiver if there's one, the step's stamp, and then the position. So a
 // child's name is its parent's and one more stamp, unless the child has kept the group of its
 // source.
+//
+// In the example in src/unmounting.stet, the bind 5 landed in group 1. So /a/m's group is named
+// "group 1, 5", and /a/m/k's is "group 1, 5, 4". /c has kept the group of /a/m, and so its name.
 import ./budget { Budget }
 import ./histories { Gain, History }
 import ./lineage { GroupId, Lineage, Stamp, end_of_script }
@@ -23,7 +26,8 @@ pub Era is Ordered
 const posted_era = Era { nested_moves: 0, has_ordinary_steps: false }
 
 // A name that a mount has. There are too many to keep, so `name` is none unless it has been spelled
-// out. `era` is that of its latest stamp.
+// out, which is only done on the way to a mount that a step names. So /a/m's label has its `name`,
+// and /a/m/k's doesn't. `era` is that of the name's latest stamp.
 pub data Label { era: Era, name: Name? }
 
 // The era of the name that this gives the child at an edge of `era`, if it gives one. A name that
@@ -38,6 +42,9 @@ fn Label.era_across(self, era: Era) -> Era? {
 // lasts is its group's. The others are for the mounts inside it. Its names are taken away by any
 // make but one that shares, and by a step that gives it to a slave, so that it isn't a peer of its
 // source.
+//
+// /a/m has one label, which lasts. /b/m has the same one until the make 7, so it's in no group, but
+// still gives /b/m/k the name of /a/m/k's.
 pub type Standing = History<Label>
 
 // Which of its names is its group's, if it's shared.

@@ -1,6 +1,7 @@
+import ./histories { Span }
 import ./hosts { Host }
 import ./lineage { Address, Attachment, PastMake }
-import ./samples { mount, peer, root_mount, slave_of }
+import ./samples { mount, peer, root_mount, slave_of, two_peers }
 import ./scripts { Kind }
 
 // Each of these is a row, and so a stamp. The steps' stamps start at 8.
@@ -96,4 +97,23 @@ test "a mount that has left its group still names what it received there" {
   lineage.record(11, Attachment { source: [5], group: lineage.group_at([1]) })
   expect lineage.group_at([1, 8]) == lineage.group_at([2, 8])
   check(edit names, edit lineage, [[1], [1, 8], [1, 8, 6, 7], [1, 11], [1, 11, 6, 7]])
+}
+
+test "the example in src/unmounting.stet has the names that the comments give it" {
+  table = two_peers() + [mount(4, 1, "/src", :private), mount(5, 4, "/src/k", :private)]
+  var names = Names(), lineage = Lineage(Host(table)), budget = Budget {}
+  lineage.record(5, Attachment { source: [3], group: lineage.group_at([1]) })
+  lineage.record(6, Attachment { source: [1, 5], group: none })
+  lineage.record_make(PastMake { stamp: 7, kind: :private, target: [2, 5] })
+
+  group_1 = own_name(names.at(lineage, [1], edit budget)) else panic("/a is shared")
+  a_m = names.at(lineage, [1, 5], edit budget)
+  expect a_m.gains.size == 1 and own_name(a_m) == names.ids[:extended(group_1, 5)]
+  expect names.across(lineage, a_m, 4, edit budget).gains.map(gain => gain.value.name) == [none]
+  expect own_name(names.at(lineage, [6], edit budget)) == own_name(a_m)
+
+  b_m = names.at(lineage, [2, 5], edit budget)
+  expect b_m.gains == [Gain { value: a_m.gains[0].value, span: Span { until: 7 } }]
+  check(edit names, edit lineage, [[2, 5], [2, 5, 4]])
+  expect lineage.group_at([2, 5, 4]) == lineage.group_at([1, 5, 4])
 }
