@@ -1,6 +1,5 @@
 // What a bind copies.
 import ./budget { Budget }
-import ./paths
 import ./scripts { Refusal }
 import ./trees { Edge, NodeId, Place, Shape, Spot, Trees, holds_at, unbindable_is_exact }
 
@@ -15,8 +14,8 @@ pub fn of(edit trees: Trees, source: Spot, is_recursive: Bool, edit budget: Budg
   shape = trees.nodes[source.node].shape
   var edges = List<Edge>()
   if is_recursive {
-    budget.spend(work: shape.edges.size * (8 + source.folder.size / 16))
-    edges = shape.edges.filter(edge => paths.is_within(trees.places[edge.place], source.folder))
+    budget.spend(work: shape.edges.size * (8 + source.folder.bytes() / 16))
+    edges = shape.edges.filter(edge => source.folder.holds(trees.places[edge.place]))
   }
 
   whole = trees.add(Shape { ..shape, root, edges }, edit budget)

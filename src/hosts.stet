@@ -1,6 +1,7 @@
 // A host's mount table, as a team posts it and as a forecast lists it.
 import json { Json }
-import ./paths { AbsolutePath, Root }
+import ./paths { AbsolutePath }
+import ./roots { Root }
 
 // A shared mount is in a peer group, and the group may also receive from a master.
 pub data Shared { group: Int, master: Int? = none }

@@ -6,7 +6,7 @@ import ./budget { Budget }
 import ./hosts { Host, Mount, Propagation, Shared, Slave }
 import ./lineage { Address, GroupId, Lineage, Tie }
 import ./numbers { Numbers }
-import ./paths
+import ./roots
 import ./trees { NodeId, Trees, count_at, count_is_exact, count_is_of_parts, count_of }
 
 pub fn is_within_cap(count: Nat, cap: Size) -> Bool {
@@ -48,7 +48,7 @@ pub fn build(
       id: if identities[at].row is some(row) { host.mounts[row].id } else { free_ids.next() },
       parent: each.parent.map(parent => mounts[parent].id),
       path: each.path,
-      root: paths.root_of(trees.places[shape.root], host.mounts[shape.row].root),
+      root: roots.root_of(trees.places[shape.root], host.mounts[shape.row].root),
       source: host.mounts[shape.row].source,
       propagation: describe(identities[at].tie, masters, edit lineage),
     }
@@ -72,7 +72,7 @@ fn unfold(trees: Trees, here: Found, edit found: List<Found>, edit budget: Budge
 
   budget.spend(memory: 96 + 4 * here.address.size, output: here.path.size)
   shape = trees.nodes[here.node].shape
-  budget.spend(work: (shape.edges.size + 1) * (20 + trees.places[shape.root].size / 16))
+  budget.spend(work: (shape.edges.size + 1) * (20 + trees.places[shape.root].bytes() / 16))
   own = if shape.presence is :unmounted {
     here.parent
   } else {
@@ -80,14 +80,15 @@ fn unfold(trees: Trees, here: Found, edit found: List<Found>, edit budget: Budge
     some(found.size - 1)
   }
 
-  edges = shape.edges.sorted_by(edge => (edge.place == shape.root, trees.places[edge.place][..]))
+  edges =
+    shape.edges.sorted_by(edge => (edge.place == shape.root, trees.places[edge.place].path[..]))
   var top = own
   proof count_is_of_parts(trees, here.node)
   for at, edge in edges {
     invariant found.size == old found.size + shape.own_count() + count_of(edges[..at], trees.nodes)
 
     if at > 0 and edges[at - 1].place != edge.place { top = own }
-    path = paths.rebase(trees.places[edge.place], trees.places[shape.root], here.path)
+    path = trees.places[shape.root].path_to(trees.places[edge.place], here.path)
     next = Found { node: edge.node, address: copy here.address + [edge.stamp], path, parent: top }
 
     // allow(may-not-terminate): a child is older than its parent, and a tree's height is limited.

@@ -1,6 +1,7 @@
 // Reads the text of /proc/self/mountinfo as the mounts of a table.
 import ./hosts { Mount, Propagation, Shared, Slave }
-import ./paths { AbsolutePath, Root }
+import ./paths { AbsolutePath }
+import ./roots { Root }
 
 pub table Flaw        | message: Literal {
   missing_field       | "it lacks a field"

@@ -2,8 +2,8 @@
 // the number of nodes, and not on the number of mounts that they stand for.
 import big { Nat }
 import ./budget { Budget }
+import ./folders { Folder }
 import ./lineage { GroupId, Lineage, Stamp }
-import ./paths
 import ./trees { Edge, NodeId, Place, Shape, Trees }
 
 // The groups that the trees tell apart. Mounts in other groups share nodes, and hear the nearest
@@ -58,7 +58,7 @@ pub fn Watches.mark(
 // The mounts of one tree that receive a change at `folder` of a mount in `group`.
 pub type Reach {
   group: GroupId,
-  folder: Text,
+  folder: Folder,
 
   // For each group that's downstream, the group that a forecast counts it under.
   lines: List<GroupId?>,
@@ -75,7 +75,7 @@ pub fn Reach.new(
   lineage: Lineage,
   root: NodeId,
   group: GroupId,
-  folder: Str,
+  folder: Folder,
   edit budget: Budget,
 ) -> Reach {
   budget.spend(work: 8 * lineage.groups.size + trees.nodes.size / 8)
@@ -104,8 +104,8 @@ fn Reach.search(
   shape = trees.nodes[node].shape
   budget.spend(work: 4 + 2 * shape.edges.size)
   if @line_heard_by(shape) is not none and not @shows.has(shape.root) {
-    budget.spend(work: 20 + @folder.size / 16)
-    @shows[shape.root] = paths.is_within(@folder, trees.places[shape.root])
+    budget.spend(work: 20 + @folder.bytes() / 16)
+    @shows[shape.root] = trees.places[shape.root].holds(@folder)
   }
 
   var holds = @line_of(shape) is not none

@@ -4,6 +4,7 @@ import json { Json }
 import ./budget { Budget }
 import ./copies
 import ./creators
+import ./folders { Folder }
 import ./hosts { Host, Mount }
 import ./lineage { Attachment, GroupId, Lineage, PastMake, Stamp }
 import ./listing
@@ -325,7 +326,7 @@ fn Simulation.watched_group(edit self, spot: Spot) -> GroupId? {
 fn Simulation.propagate(
   edit self,
   group: GroupId,
-  folder: Str,
+  folder: Folder,
   stamp: Stamp,
   tree: NodeId,
 ) -> Map<GroupId, Nat> {

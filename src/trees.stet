@@ -9,13 +9,14 @@ part meaning
 
 import big { Nat }
 import ./budget { Budget }
+import ./folders { Folder }
 import ./hosts { Host }
 import ./lineage { Address, GroupId, Lineage, Stamp, Tie }
-import ./paths
+import ./roots
 
 pub type NodeId = index of Trees.nodes
 
-// A folder, by its path within a file system (see paths.folder_of).
+// A folder that a mount shows or is put on.
 pub type Place = index of Trees.places
 
 pub data Edge { place: Place, stamp: Stamp, node: NodeId }
@@ -54,8 +55,8 @@ pub data Node {
 
 pub type Trees {
   pub readonly nodes: List<Node> = [],
-  pub readonly places: List<Text> = [],
-  place_ids: Map<Text, Place> = Map(),
+  pub readonly places: List<Folder> = [],
+  place_ids: Map<Folder, Place> = Map(),
 }
   claim every at, node in @nodes { node.is_sound(@nodes[..at]) }
   claim every node in @nodes {
@@ -65,13 +66,13 @@ pub type Trees {
 
 pub fn Trees.new() -> Trees { Trees {} }
 
-pub fn Trees.place(edit self, path: Str, edit budget: Budget) -> Place {
-  if @place_ids.get(path) is some(known) { return known }
+pub fn Trees.place(edit self, folder: Folder, edit budget: Budget) -> Place {
+  if @place_ids.get(folder) is some(known) { return known }
 
-  budget.spend(memory: 64 + 2 * path.size)
+  budget.spend(memory: 64 + 2 * folder.bytes())
   place = Place(@places.size)
-  @places.push(path)
-  @place_ids[path] = place
+  @places.push(folder)
+  @place_ids[folder] = place
   place
 }
 
@@ -140,6 +141,7 @@ pub fn Trees.load(edit self, host: Host, ties: [Tie], edit budget: Budget) -> No
   }
 
   mounts = host.mounts
+  shown = mounts.map(mount => roots.folder_of(mount.root))
   var rows = Map<Int, Int>(), holders = List<(Int, Place)>()
   for row, mount in mounts {
     rows[mount.id] = row
@@ -149,20 +151,19 @@ pub fn Trees.load(edit self, host: Host, ties: [Tie], edit budget: Budget) -> No
       if is_stacked {
         holders[parent]
       } else {
-        shown = paths.folder_of(mounts[parent].root)
-        (parent, @place(paths.rebase(mount.path, mounts[parent].path, shown), edit budget))
+        (parent, @place(shown[parent].reached_by(mount.path, mounts[parent].path), edit budget))
       }
     )
   }
 
   // Children are added before their parents, so each list of edges is built backwards.
   var children = List.filled(mounts.size, List<Edge>())
-  for row, mount in reverse mounts {
+  for row in reverse 0..mounts.size {
     invariant children[..row].sum(edges => count_of(edges, @nodes)) == mounts.size - row
 
     shape = Shape {
       row,
-      root: @place(paths.folder_of(mount.root), edit budget),
+      root: @place(shown[row], edit budget),
       presence: :mounted,
       is_unbindable: ties[row] is :unbindable,
       hears: ties[row].hears(),
@@ -210,7 +211,7 @@ fn Shape.position_of(self, stamp: Stamp) -> Int {
 }
 
 // Where a path leads: a mount, and a folder of its file system.
-pub data Spot { address: Address, node: NodeId, folder: Text }
+pub data Spot { address: Address, node: NodeId, folder: Folder }
 
 pub fn Trees.is_mount_root(self, spot: Spot) -> Bool {
   spot.folder == @places[@nodes[spot.node].shape.root]
@@ -226,8 +227,8 @@ pub fn Trees.find(self, root: NodeId, path: Str, edit budget: Budget) -> Spot {
   var spot = Spot { address: [], node: root, folder: @places[@nodes[root].shape.root] }
   for name in path.split('/') {
     if name.is_empty() { continue }
-    budget.spend(work: 50 + spot.folder.size / 4)
-    spot.folder = paths.rebase("/{name}", "/", spot.folder)
+    budget.spend(work: 50 + spot.folder.bytes() / 4)
+    spot.folder.enter(name)
     @climb(edit spot, edit budget)
   }
 
@@ -245,7 +246,7 @@ fn Trees.climb(self, edit spot: Spot, edit budget: Budget) {
   var place = @place_ids.get(spot.folder) else return
   while @nodes[spot.node].shape.edges_at(place).last() is some(edge) {
     place = @nodes[edge.node].shape.root
-    budget.spend(work: 8 + @places[place].size / 4)
+    budget.spend(work: 8 + @places[place].bytes() / 4)
     spot.address.push(edge.stamp)
     spot.node = edge.node
     spot.folder = @places[place]

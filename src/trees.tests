@@ -18,7 +18,7 @@ test "a path leads to the top of each stack, and not to what that hides" {
 
   var budget = Budget {}
   spot = trees.find(root, "/a/hidden", edit budget)
-  expect spot.address == [3] and spot.folder == "/inner/hidden"
+  expect spot.address == [3] and spot.folder == roots.folder_of("/inner/hidden")
   expect trees.is_mount_point(trees.find(root, "/a", edit budget))
     and not trees.is_mount_point(spot)
   expect trees.nodes[root].count == Nat.from_u64(4)
