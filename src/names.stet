@@ -19,23 +19,22 @@ pub type Spelling = posted(GroupId) | make(Stamp) | extended(Name, Stamp)
 // unless a make comes between them, so a walk keeps just that one.
 //
 // The posted table is an era by itself, and so is each nested move. The ordinary steps that follow
-// one of those, up to the next, share an era. Eras are ordered by time.
-pub data Era { nested_moves: u32, has_ordinary_steps: Bool }
-pub Era is Ordered
+// one of those, up to the next, share an era.
+data Era { start: Stamp, has_ordinary_steps: Bool }
 
-const posted_era = Era { nested_moves: 0, has_ordinary_steps: false }
+const posted_era = Era { start: 0, has_ordinary_steps: false }
 
 // A name that a mount has. There are too many to keep, so `name` is none unless it has been spelled
 // out, which is only done on the way to a mount that a step names. So /a/m's label has its `name`,
-// and /a/m/k's doesn't. `era` is that of the name's latest stamp.
-pub data Label { era: Era, name: Name? }
+// and /a/m/k's doesn't. `era_start` is that of the era of the name's latest stamp.
+pub data Label { era_start: Stamp, name: Name? }
 
-// The era of the name that this gives the child at an edge of `era`, if it gives one. A name that
-// the posted table gave says nothing of the posted mounts inside, and nor does one from a nested
-// move about the copies that it put inside.
-fn Label.era_across(self, era: Era) -> Era? {
-  if era == @era and not era.has_ordinary_steps { return none }
-  if era > @era { era } else { @era }
+// The `era_start` of the name that this gives the child at an edge of `era`, if it gives one. A
+// name that the posted table gave says nothing of the posted mounts inside, and nor does one from a
+// nested move about the copies that it put inside.
+fn Label.era_across(self, era: Era) -> Stamp? {
+  if era.start == @era_start and not era.has_ordinary_steps { return none }
+  max(era.start, @era_start)
 }
 
 // What a walk knows of a mount. Each step that shares it offers it a name, and the oldest that
@@ -70,8 +69,9 @@ pub fn Names.note_nested(edit self, stamp: Stamp) { @nested.push_unique(stamp) }
 fn Names.era(self, lineage: Lineage, stamp: Stamp) -> Era {
   if lineage.is_row(stamp) { return posted_era }
 
-  so_far = @nested.partition_point(each => each <= stamp)
-  Era { nested_moves: u32(so_far), has_ordinary_steps: @nested.get(so_far - 1) != stamp }
+  last = @nested.get(@nested.partition_point(each => each <= stamp) - 1) else lineage.last_row()
+  if last == stamp { return Era { start: stamp, has_ordinary_steps: false } }
+  Era { start: last + 1, has_ordinary_steps: true }
 }
 
 // The standing of the mount at `address`, with all its names spelled out. Start a walk with this.
@@ -110,9 +110,13 @@ pub fn Names.across(
   edge_era = @era(lineage, stamp)
   for gain in parent.gains {
     label = gain.value
-    era = label.era_across(edge_era) else continue
+    era_start = label.era_across(edge_era) else continue
     span = child.span_across(gain.span, stamp) else continue
-    if child.gains.last() is some(last) and last.value.era == era and last.span == span { continue }
+    if child.gains.last() is some(last)
+        and last.value.era_start == era_start
+        and last.span == span {
+      continue
+    }
 
     var name: Name? = none
     if label.name is some(above) {
@@ -120,7 +124,7 @@ pub fn Names.across(
       name = if spells_out { @spell(spelling, edit budget) } else { @ids.get(spelling) }
     }
 
-    child.gains.push(Gain { value: Label { era, name }, span })
+    child.gains.push(Gain { value: Label { era_start, name }, span })
   }
 
   @arrive(lineage, edit child, edit budget)
@@ -138,14 +142,14 @@ pub fn Names.origin(
   era = @era(lineage, stamp)
   parent.gains.find_where(gain => {
     gain.span.reaches(stamp)
-      and gain.value.era_across(era) == child.value.era
+      and gain.value.era_across(era) == child.value.era_start
       and max(gain.span.since, stamp) >= child.span.since
   })
 }
 
 fn Names.arrive(edit self, lineage: Lineage, edit standing: Standing, edit budget: Budget) {
   standing.arrive(lineage, edit budget, (make, left) => {
-    Label { era: @era(lineage, make), name: @spell(:make(make), edit left) }
+    Label { era_start: @era(lineage, make).start, name: @spell(:make(make), edit left) }
   })
 }
 
@@ -171,7 +175,7 @@ fn Names.spell_out(
 fn Names.of_source(edit self, lineage: Lineage, stamp: Stamp, edit budget: Budget) -> Standing {
   if lineage.posted.get(stamp) is some(tie) {
     :member(group) = tie else return Standing {}
-    label = Label { era: posted_era, name: @spell(:posted(group), edit budget) }
+    label = Label { era_start: posted_era.start, name: @spell(:posted(group), edit budget) }
     return Standing { gains: [Gain { value: label }] }
   }
 

@@ -68,8 +68,7 @@ test "a walk only spells out the names that steps have landed in" {
     standing = names.across(lineage, standing, stamp, edit budget)
   }
 
-  era = Era { nested_moves: 0, has_ordinary_steps: true }
-  expect standing.gains == [Gain { value: Label { era, name: none } }]
+  expect standing.gains == [Gain { value: Label { era_start: 8, name: none } }]
 }
 
 test "a mount is named by its group after any two makes, and so are its copies" {

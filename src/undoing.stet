@@ -7,11 +7,14 @@ import ./budget { Budget }
 import ./lineage { Lineage, Stamp }
 import ./trees { Edge, NodeId, Shape, Spot, Trees }
 
-// A bind that took the tree from `before` to `after`. `touched_by` is the first make to touch it.
-data Bind { target: Text, before: NodeId, after: NodeId, touched_by: Stamp? = none }
+// A bind that took the tree from `before` to `after`.
+data Bind { target: Text, before: NodeId, after: NodeId }
 
-// The binds that have been carried out so far.
-pub type Binds { by_step: Map<Stamp, Bind> = Map() }
+// The steps that a make touched.
+data Touch { make: Stamp, steps: Set<Stamp> }
+
+// The binds that have been carried out so far, and what has touched them.
+pub type Binds { by_step: Map<Stamp, Bind> = Map(), touches: List<Touch> = [] }
 
 pub fn Binds.new() -> Binds { Binds {} }
 
@@ -29,17 +32,14 @@ pub fn Binds.note_make(
   is_recursive: Bool,
   edit budget: Budget,
 ) {
-  for step in touched_by_make(trees, lineage, target, is_recursive, edit budget) {
-    if edit @by_step.get(step) is some(bind) and bind.touched_by is none { bind.touched_by = stamp }
-  }
+  steps = touched_by_make(trees, lineage, target, is_recursive, edit budget)
+  @touches.push(Touch { make: stamp, steps })
 }
 
 // Forgets the binds and makes from the step `stamp` on, until they're run again.
 pub fn Binds.rewind_to(edit self, stamp: Stamp) {
   @by_step.retain((step, _) => step < stamp)
-  for _, edit bind in @by_step {
-    if bind.touched_by is some(make) and make >= stamp { bind.touched_by = none }
-  }
+  @touches.retain(touch => touch.make < stamp)
 }
 
 // If `path` was the target of a bind that nothing has touched, returns `root` without that bind.
@@ -54,8 +54,9 @@ pub fn Binds.undo(
   edit budget: Budget,
 ) -> NodeId? {
   stamp = try spot.address.max()
-  Bind { target, before, after, touched_by } = try @by_step.get(stamp)
-  if target != path or touched_by is not none { return none }
+  Bind { target, before, after } = try @by_step.get(stamp)
+  if target != path { return none }
+  if @touches.any(touch => touch.make > stamp and touch.steps.has(stamp)) { return none }
   if root == after { return before }
 
   size = trees.nodes.size
