@@ -2,7 +2,7 @@
 import ./paths
 
 // How many `/..` a root starts with.
-pub type Climbs = Int where it >= 1
+pub type Climbs = u32 where it >= 1
 
 // Not all of a file system can be reached from its "/". No folder holds one in another region.
 pub type Region =
@@ -13,8 +13,9 @@ pub type Region =
 // `path` is absolute, from the top of its region.
 pub data Folder { region: Region, path: Text }
 
-// Whether `other` is this folder, or somewhere below it.
-pub fn Folder.holds(self, other: Folder) -> Bool {
+// Whether `other` is this folder, or somewhere below it. A recursive bind asks this of every mount
+// in its source, so it's inline.
+pub inline fn Folder.holds(self, other: Folder) -> Bool {
   paths.is_within(other.path, @path) and other.region == @region
 }
 
@@ -43,6 +44,6 @@ pub fn Folder.bytes(self) -> Int {
   match @region {
     :plain => @path.size
     :cut_off => 7 + below
-    :above(climbs) => 4 + climbs.ilog10() + below
+    :above(climbs) => 4 + Int(climbs).ilog10() + below
   }
 }

@@ -7,10 +7,10 @@ pub type Root = Text
 
 // The forms that Linux prints a root in.
 type Form =
-  | plain                                 // /a
-  | deleted(path: Str)                    // /a//deleted
-  | namespace                             // net:[123]
-  | climbing(climbs: Climbs, names: Str)  // /../../a, as seen from inside a cgroup namespace.
+  | plain                              // /a
+  | deleted(path: Str)                 // /a//deleted
+  | namespace                          // net:[123]
+  | climbing(climbs: Int, names: Str)  // /../../a, as seen from inside a cgroup namespace.
 
 const deleted = "//deleted"
 
@@ -59,7 +59,7 @@ pub fn folder_of(root: Str) -> Folder {
     :deleted(path) => Folder { region: :cut_off, path }
     :namespace => Folder { region: :cut_off, path: "/{root}" }
     :climbing(climbs, names) => Folder {
-      region: :above(climbs),
+      region: :above(Climbs(climbs)),
       path: if names.is_empty() { "/" } else { names },
     }
   }

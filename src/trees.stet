@@ -66,13 +66,13 @@ pub type Trees {
 
 pub fn Trees.new() -> Trees { Trees {} }
 
-pub fn Trees.place(edit self, folder: Folder, edit budget: Budget) -> Place {
+pub fn Trees.place(edit self, take folder: Folder, edit budget: Budget) -> Place {
   if @place_ids.get(folder) is some(known) { return known }
 
   budget.spend(memory: 64 + 2 * folder.bytes())
   place = Place(@places.size)
-  @places.push(folder)
   @place_ids[folder] = place
+  @places.push(folder)
   place
 }
 
@@ -141,7 +141,6 @@ pub fn Trees.load(edit self, host: Host, ties: [Tie], edit budget: Budget) -> No
   }
 
   mounts = host.mounts
-  shown = mounts.map(mount => roots.folder_of(mount.root))
   var rows = Map<Int, Int>(), holders = List<(Int, Place)>()
   for row, mount in mounts {
     rows[mount.id] = row
@@ -151,19 +150,20 @@ pub fn Trees.load(edit self, host: Host, ties: [Tie], edit budget: Budget) -> No
       if is_stacked {
         holders[parent]
       } else {
-        (parent, @place(shown[parent].reached_by(mount.path, mounts[parent].path), edit budget))
+        shown = roots.folder_of(mounts[parent].root)
+        (parent, @place(shown.reached_by(mount.path, mounts[parent].path), edit budget))
       }
     )
   }
 
   // Children are added before their parents, so each list of edges is built backwards.
   var children = List.filled(mounts.size, List<Edge>())
-  for row in reverse 0..mounts.size {
+  for row, mount in reverse mounts {
     invariant children[..row].sum(edges => count_of(edges, @nodes)) == mounts.size - row
 
     shape = Shape {
       row,
-      root: @place(shown[row], edit budget),
+      root: @place(roots.folder_of(mount.root), edit budget),
       presence: :mounted,
       is_unbindable: ties[row] is :unbindable,
       hears: ties[row].hears(),
