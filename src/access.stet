@@ -2,7 +2,7 @@
 import server/http
 import server/private_rows { Private, Reader }
 import server/saved_state { Tx }
-import ./questions
+import ./digests
 import ./state { Answer, Cap, RowKey, Settings, State, Submission }
 
 // The right to read one team's rows.
@@ -61,6 +61,6 @@ pub fn next_waiting(state: State, team: Str) -> Waiting? {
   (key, row) = try state.submissions.all_with_key(it => it.waiting, team).limit(1).to_list().first()
   question = state.questions.get(key) else panic("a waiting submission has its question")
   Submission { cap, digest, .. } = viewer.open(row)
-  earlier = if questions.is_current(digest) { viewer.answer(state, digest) } else { none }
+  earlier = if digests.is_current(digest) { viewer.answer(state, digest) } else { none }
   Waiting { id: key.1, cap, question: viewer.open(question), earlier }
 }

@@ -1,8 +1,7 @@
 // The table and script that a team posts. The table may come as the text of a host's mountinfo.
-import codec
 import error
 import json { Json }
-import sha256
+import ./digests
 import ./hosts { Host, Mount }
 import ./mountinfo
 import ./scripts { Step }
@@ -16,9 +15,6 @@ Body is Json { null_is_none = false }
 const max_mounts = 100_000  // Linux's default fs.mount-max.
 const max_steps = 1_000
 const max_path_bytes = 4_096  // Linux's PATH_MAX.
-
-// Raise this when a question's answer changes, so that a repeat isn't given the old one.
-const rules_version = 5
 
 // A valid question, as JSON that doesn't depend on its spacing, its fields' order or its Form.
 pub data Checked { text: Text, digest: Text }
@@ -45,11 +41,8 @@ pub fn check(body: [u8]) -> Checked {
   }
 
   text = json.encode(question)
-  Checked { digest: "{rules_version}:{codec.hex(sha256.sha256(text))}", text }
+  Checked { digest: digests.of(text), text }
 }
-
-// Whether a digest was made under today's rules.
-pub fn is_current(digest: Str) -> Bool { digest.starts_with("{rules_version}:") }
 
 // How a table was posted. That only decides how a 400 names a mount.
 type Form = table | mountinfo(line_numbers: List<Int>)

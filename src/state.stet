@@ -18,7 +18,7 @@ pub type Status = waiting | done | failed
 
 // One request for a forecast.
 pub data Submission {
-  digest: Text,  // Of its table and script.
+  digest: Text,  // Of its table and script (src/digests.stet).
   cap: Cap,      // The team's, when it was sent.
   submitted_at: Moment,
   status: Status = :waiting,
@@ -78,6 +78,11 @@ pub fn State.remove_some(edit self, edit tx: Tx, _team: Str) -> Bool {
   _ = @submissions.remove_range(:under(tx.user_id))
   not @questions.remove_range(:under(tx.user_id), limit: 1).is_empty()
     or not @answers.remove_range(:under(tx.user_id), limit: 1).is_empty()
+}
+
+// Removes the answer under a team and digest, unless a submission still has that digest.
+pub fn State.remove_answer_if_unasked(edit self, key: RowKey) {
+  if @submissions.count_by(it => it.asking, key) == 0 { @answers.remove(key) }
 }
 
 // Whether a row is `team`'s by its key and, unless it was removed, by its owner.

@@ -182,5 +182,5 @@ fn remove(edit state: State, viewer: access.Viewer, id: Str, is_key: Bool) {
   asked = viewer.key(submission.digest)
   state.submissions.remove(viewer.key(id))
   state.questions.remove(viewer.key(id))
-  if state.submissions.count_by(it => it.asking, asked) == 0 { state.answers.remove(asked) }
+  state.remove_answer_if_unasked(asked)
 }

@@ -10,6 +10,7 @@ import server/private_rows { Private }
 import server/saved_state { Operator, Tx }
 import server/store
 import ./access
+import ./digests
 import ./forecasts
 import ./hosts { Host }
 import ./questions { Question }
@@ -109,8 +110,7 @@ fn save(edit state: State, viewer: access.Viewer, turn: Turn) {
   asked = viewer.key(submission.digest)
   submission.status = match turn.outcome {
     :answered(answer) => {
-      // One that was sent before the rules changed mustn't replace an answer under the old ones.
-      if not questions.is_current(submission.digest) { submission.digest += ":{turn.id}" }
+      submission.digest = digests.for_new_answer(submission.digest, turn.id)
       state.answers.put(viewer.key(submission.digest), Private(viewer.team(), answer))
       Status.done
     }
@@ -126,7 +126,7 @@ fn save(edit state: State, viewer: access.Viewer, turn: Turn) {
   state.questions.remove(viewer.key(turn.id))
 
   // If it has just been given a digest of its own, nothing may be asking for the old answer now.
-  if submission.digest != asked.1 and state.submissions.count_by(it => it.asking, asked) == 0 {
-    state.answers.remove(asked)
-  }
+  // The condition is only for the proof that a done submission has its answer. With its old digest,
+  // this submission would keep that answer anyway, but the prover can't find it in the index.
+  if submission.digest != asked.1 { state.remove_answer_if_unasked(asked) }
 }

@@ -10,12 +10,6 @@ test "a forecast that panics ends as failed, so that it isn't tried forever" {
   expect work_out("not a question", 10) is :failed
 }
 
-// The digest that a release with these rules gave a question.
-fn digest_under(rules_version: Int, question: Question) -> Text {
-  today = questions.check(json.encode(question)).digest
-  "{rules_version}:{today.cut(':').1 else panic("it starts with its version")}"
-}
-
 fn sent(digest: Str, cap: Cap) -> Submission {
   Submission { digest, cap, submitted_at: Moment.epoch() }
 }
@@ -49,7 +43,7 @@ fn forecast_of(state: State, viewer: access.Viewer, id: Str) -> Forecast? {
 // `cap`.
 fn waited_through_a_release(cap: Cap, keeps_first: Bool = true) -> (State, access.Viewer) {
   question = Question { table: [root_mount(:private)], script: [] }
-  digest = digest_under(3, question)
+  digest = digests.under_rules(3, json.encode(question))
   after_a_release(question, digest, nine_mounts(), sent(digest, cap), keeps_first)
 }
 
@@ -73,7 +67,8 @@ test "a blowup that an earlier release found too complex stays so, and its repea
   Forecast { posted, steps, .. } = forecasts.run(Host(question.table), question.script, 10_000)
   forecast = Forecast { cap: 10_000, posted, steps, is_counted: false, table: none }
   repeat = sent(questions.check(json.encode(question)).digest, 10_000)
-  (state, viewer) = after_a_release(question, digest_under(4, question), forecast, repeat)
+  digest = digests.under_rules(4, json.encode(question))
+  (state, viewer) = after_a_release(question, digest, forecast, repeat)
 
   reports =
     ["1", "2"].map(id => (forecast_of(state, viewer, id) else panic("it's done")).report(10_000))
