@@ -17,8 +17,7 @@ pub data Forecast {
   is_counted: Bool,        // Whether that's all of them.
   table: List<Mount>?,     // None if it's above the cap, or the budget ran out.
 
-  // These two and `is_by_totals` are how a Lasting is saved. Use `read_lasting` and
-  // `write_lasting`.
+  // These two are part of a saved Lasting, which src/causes.stet reads and writes.
   lasting: List<Tally> = [],
   posted_left: Nat? = none,
 
@@ -26,7 +25,7 @@ pub data Forecast {
   // false in an earlier release's forecasts, which keep the verdict that they had.
   can_only_grow: Bool = false,
 
-  is_by_totals: Bool = false,
+  is_by_totals: Bool = false,  // The last part of the Lasting.
 }
 
 pub fn run(
